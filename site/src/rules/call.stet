@@ -1,0 +1,52 @@
+// What happened in a call: who was there, who spoke and who shared a screen.
+import ./span { Span, Time }
+
+pub type Kind = face | screen
+
+// Something that a tile can show.
+pub data Source { person: Text, kind: Kind }
+
+pub fn face(person: Str) -> Source { Source { person, kind: :face } }
+
+pub fn screen(person: Str) -> Source { Source { person, kind: :screen } }
+
+pub fn Source.label(self) -> Text {
+  match @kind {
+    :face => @person
+    :screen => "{@person}’s screen"
+  }
+}
+
+// A stretch in which a source has a picture: from joining to leaving, or the length of a share.
+pub data Feed { source: Source, span: Span }
+
+pub data Speech { person: Text, span: Span }
+
+// `people` is in the order in which they first joined.
+pub data Call { people: List<Text> = [], feeds: List<Feed> = [], speech: List<Speech> = [] }
+
+// A call lasts until the last person has left it.
+pub fn Call.length(self) -> Time {
+  claim every feed in @feeds { feed.span.to <= result }
+
+  var length: Time = 0
+  for feed in @feeds { length = max(length, feed.span.to) }
+
+  length
+}
+
+pub fn Call.feeds_at(self, at: Time) -> List<Feed> { @feeds.filter(feed => feed.span.has(at)) }
+
+// Whether the source has a picture for the whole span.
+pub fn Call.has_picture(self, source: Source, span: Span) -> Bool {
+  claim result == any feed in @feeds {
+    feed.source == source and feed.span.from <= span.from and span.to <= feed.span.to
+  }
+
+  @feeds.any(feed => feed.source == source and feed.span.covers(span))
+}
+
+// The moments at which someone joins or leaves, or a share starts or ends.
+pub fn Call.comings_and_goings(self) -> List<Time> {
+  @feeds.flat_map(feed => [feed.span.from, feed.span.to])
+}

@@ -1,0 +1,47 @@
+// Times as people write them, such as 1:05, 1:05.25 and 14:01:05.
+import ./span { Span, Time, hour, minute, second }
+
+pub fn parse(text: Str) -> Time? {
+  (whole, fraction) = text.trim().cut('.')
+  seconds = match whole.split(':').list() {
+    [m, s] => try number(m, below: 1000) * 60 + try number(s, below: 60)
+    [h, m, s] => try number(h, below: 100) * 3600 + try number(m) * 60 + try number(s)
+    else => return none
+  }
+
+  Time.of(seconds * second + try milliseconds(fraction else "0"))
+}
+
+fn number(digits: Str, below: Int = 60) -> Int? {
+  value = try digits.parse_digits(10)
+  if value < below { Int(value) } else { none }
+}
+
+// Digits past the third are finer than a Time can hold, and are dropped.
+fn milliseconds(digits: Str) -> Int? {
+  if digits.is_empty() or not digits.bytes.all(byte => byte.is_digit()) { return none }
+  number(digits.first_bytes(3).pad_end(3, fill: '0'), below: second)
+}
+
+// Writes the time exactly, with no more decimals than it needs.
+pub fn show(at: Time) -> Text { whole_seconds(at) + decimals(at) }
+
+// Always has one decimal, so that a running clock keeps its width.
+pub fn show_tenths(at: Time) -> Text { "{whole_seconds(at)}.{at % second / 100}" }
+
+pub fn show_span(span: Span) -> Text { "{show(span.from)}–{show(span.to)}" }
+
+pub fn show_seconds(length: Time) -> Text { "{length / second}{decimals(length)} s" }
+
+fn whole_seconds(at: Time) -> Text {
+  seconds = (at % minute / second).zero_pad(2)
+  minutes = at % hour / minute
+  if at < hour { "{minutes}:{seconds}" } else { "{at / hour}:{minutes.zero_pad(2)}:{seconds}" }
+}
+
+fn decimals(at: Time) -> Text {
+  rest = at % second
+  if rest == 0 { return "" }
+  if rest % 100 == 0 { return ".{rest / 100}" }
+  if rest % 10 == 0 { ".{(rest / 10).zero_pad(2)}" } else { ".{rest.zero_pad(3)}" }
+}
