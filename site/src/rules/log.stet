@@ -1,0 +1,201 @@
+// Turns a pasted log into a Call. A line that makes no sense is reported, and the rest still count.
+import unicode
+import ./call { Call, Feed, Speech, face, screen }
+import ./log_line { Entry }
+import ./span { Span, Time, hour, max_time, second }
+
+pub data Problem { line: Size, message: Text }
+
+pub data Reading { call: Call = Call {}, problems: List<Problem> = [] }
+
+// If a log ends just as something begins, the recording is taken to run on for this long.
+const tail = 10 * second
+
+pub fn read(text: Str) -> Reading {
+  var reading = Reading {}
+  var entries = reading.parse_lines(text)
+  unify_names(edit entries)
+  carry_past_midnight(edit entries)
+  entries.retain(entry => reading.check_range(entry))
+  entries.sort_by(entry => entry.at)
+
+  if recording_of(entries) is some(recording) {
+    reading.add_stays(entries)
+    reading.add_activities(entries)
+    reading.call = within(reading.call, recording)
+  } else if entries.last_where(entry => entry.verb is :recording_ends) is some(end) {
+    reading.report(end.line, "The recording ends before it has started.")
+  }
+
+  reading.problems.sort_by(problem => problem.line)
+  reading
+}
+
+fn Reading.report(edit self, line: Size, message: Str) { @problems.push(Problem { line, message }) }
+
+fn Reading.parse_lines(edit self, text: Str) -> List<Entry> {
+  var entries = List<Entry>()
+  for index, line in text.lines() {
+    content = unicode.trim(line)
+    if content.is_empty() or content.starts_with("#") { continue }
+    entry = log_line.parse(content, index + 1) catch unreadable {
+      @report(index + 1, unreadable.message)
+      continue
+    }
+
+    entries.push(entry)
+  }
+
+  entries
+}
+
+fn Reading.check_range(edit self, entry: Entry) -> Bool {
+  is_backward = entry.until is some(until) and until <= entry.at
+  if is_backward {
+    @report(entry.line, "This range has to end after it begins.")
+  }
+
+  not is_backward
+}
+
+// "ana" and "Ana" are one person, who keeps the spelling that comes first.
+fn unify_names(edit entries: List<Entry>) {
+  var spellings = Map<Text, Text>()
+  for edit entry in entries {
+    entry.person = spellings.get_or_insert(unicode.name_key(entry.person), entry.person)
+  }
+}
+
+// In a log that has evening times, the small hours belong to the next day.
+fn carry_past_midnight(edit entries: List<Entry>) {
+  if not entries.any(entry => entry.at >= 18 * hour) { return }
+  for edit entry in entries {
+    entry.at = after_evening(entry.at)
+    entry.until = entry.until.map(after_evening)
+  }
+}
+
+fn after_evening(at: Time) -> Time {
+  if at < 6 * hour { at + 24 * hour } else { at }
+}
+
+// The part of the log's clock that was recorded. A log that begins an hour or more after zero has
+// clock times, and is counted from its first event.
+fn recording_of(entries: [Entry]) -> Span? {
+  first = (try entries.first()).at
+  start = entries.first_where(entry => entry.verb is :recording_starts)?.at
+  end = entries.last_where(entry => entry.verb is :recording_ends)?.at
+  Span.between(
+    start else if first >= hour { first } else { 0 },
+    end else try entries.map(last_moment).max(),
+  )
+}
+
+fn last_moment(entry: Entry) -> Time {
+  is_ending = entry.verb is :leaves | :stops_speaking | :stops_sharing
+  entry.until else if is_ending { entry.at } else { min(entry.at + tail, max_time) }
+}
+
+fn Reading.add_stays(edit self, entries: [Entry]) {
+  for index, entry in entries {
+    if entry.verb is not :joins { continue }
+    span = span_of(entry, entries[index + 1..]) else continue
+    if not @call.people.has(entry.person) { @call.people.push(entry.person) }
+    @add_feed(Feed { source: face(entry.person), span })
+  }
+}
+
+// Speech and shares count only while their person is in the call, so the stays have to come first.
+fn Reading.add_activities(edit self, entries: [Entry]) {
+  for index, entry in entries {
+    match entry.verb {
+      :speaks => if @while_present(entry, entries[index + 1..]) is some(span) {
+        @call.speech.push(Speech { person: entry.person, span })
+      }
+      :shares => if @while_present(entry, entries[index + 1..]) is some(span) {
+        @add_feed(Feed { source: screen(entry.person), span })
+      }
+      :leaves | :stops_speaking | :stops_sharing => {
+        is_present = @stays_of(entry.person).any(stay => stay.from <= entry.at <= stay.to)
+        if not is_present { @report_absence(entry) }
+      }
+      :joins | :recording_starts | :recording_ends => {}
+    }
+  }
+}
+
+fn Reading.while_present(edit self, entry: Entry, later: [Entry]) -> Span? {
+  span = try span_of(entry, later)
+  shared = @stays_of(entry.person).filter_map(stay => stay.shared_with(span)).first()
+  if shared?.from == span.from { return shared }
+  @report_absence(entry)
+
+  // Only a range says that this was still going on when the person arrived.
+  if entry.until is none { none } else { shared }
+}
+
+fn Reading.report_absence(edit self, entry: Entry) {
+  @report(entry.line, "{entry.person} isn’t in the call at this time. Is a “joins” line missing?")
+}
+
+fn Reading.stays_of(self, person: Str) -> List<Span> {
+  @call.feeds.filter(feed => feed.source == face(person)).map(feed => feed.span)
+}
+
+// Feeds of one source that touch become one, so the end of a feed always means that it has gone.
+fn Reading.add_feed(edit self, feed: Feed) {
+  if edit @call.feeds.last_where(other => other.source == feed.source) is some(last)
+      and feed.span.from <= last.span.to {
+    last.span = Span { from: last.span.from, to: max(last.span.to, feed.span.to) }
+  } else {
+    @call.feeds.push(feed)
+  }
+}
+
+// How long something lasts: to the end of its range, or until a later line puts a stop to it.
+fn span_of(entry: Entry, later: [Entry]) -> Span? {
+  limit = entry.until else handover(entry, later) else max_time
+  for next in later {
+    if next.at >= limit { break }
+    if next.person == entry.person and stops(next.verb, entry.verb) {
+      return Span.between(entry.at, next.at)
+    }
+  }
+
+  Span.between(entry.at, limit)
+}
+
+table stops(later: log_line.Verb, earlier: log_line.Verb) -> Bool {
+  :leaves         | _       => true
+  :stops_speaking | :speaks => true
+  :stops_sharing  | :shares => true
+  _               | _       => false
+}
+
+// Speech with no range and no "stops speaking" lasts until the next such line, as in a log of who
+// the active speaker is.
+fn handover(entry: Entry, later: [Entry]) -> Time? {
+  if entry.verb is not :speaks { return none }
+  own_next = later.first_where(next => {
+    next.person == entry.person and next.verb is :speaks | :stops_speaking
+  })
+
+  if own_next?.verb == :stops_speaking { return none }
+  later.first_where(next => next.verb is :speaks and next.until is none)?.at
+}
+
+// Keeps what was recorded, and counts its times from the start of the recording.
+fn within(call: Call, recording: Span) -> Call {
+  feeds = call.feeds.filter_map(feed => Feed { ..feed, span: try recorded(feed.span, recording) })
+  speech = call.speech.filter_map(it => Speech { ..it, span: try recorded(it.span, recording) })
+  Call {
+    people: call.people.filter(person => feeds.any(feed => feed.source.person == person)),
+    speech: speech.sorted_by(it => it.span.from),
+    feeds,
+  }
+}
+
+fn recorded(span: Span, recording: Span) -> Span? {
+  shared = try span.shared_with(recording)
+  Span { from: shared.from - recording.from, to: shared.to - recording.from }
+}

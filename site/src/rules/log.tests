@@ -1,0 +1,69 @@
+import ./timecode
+
+fn feeds(text: Str) -> List<Text> {
+  read(text).call.feeds.map(feed => "{feed.source.label()} {timecode.show_span(feed.span)}")
+}
+
+fn speech(text: Str) -> List<Text> {
+  read(text).call.speech.map(it => "{it.person} {timecode.show_span(it.span)}")
+}
+
+fn problem_lines(text: Str) -> List<Size> { read(text).problems.map(problem => problem.line) }
+
+expect read("") == Reading {}
+expect feeds("0:00 Ana joins") == ["Ana 0:00–0:10"]
+expect problem_lines("0:00 Ana joins\n0:00 recording ends") == [2]
+
+test "lines may come in any order and any case, and people may come back" {
+  text = "# A comment\r\n0:50 Ana joins\r\n0:20 ana leaves\n\n0:05 ANA joins\n1:00 recording ends"
+  expect feeds(text) == ["Ana 0:05–0:20", "Ana 0:50–1:00"]
+  expect problem_lines(text) == []
+}
+
+test "leaving ends a share, and coming back doesn't resume it" {
+  text = "0:00 Ana joins\n0:10-0:50 Ana shares\n0:20 Ana leaves\n0:30 Ana joins"
+  expect feeds(text) == ["Ana 0:00–0:20", "Ana 0:30–0:50", "Ana’s screen 0:10–0:20"]
+}
+
+test "speech with no range lasts until it's stopped, or else until the next speaker" {
+  start = "0:00 Ana joins\n0:00 Ben joins\n0:01 Ana speaks\n0:03-0:04 Ben speaks\n0:09 Ben speaks\n"
+  expect speech(start) == ["Ana 0:01–0:09", "Ben 0:03–0:04", "Ben 0:09–0:19"]
+  expect speech(start + "0:12 Ana stops speaking")[0] == "Ana 0:01–0:12"
+}
+
+test "what someone does outside the call is reported, and left out" {
+  text = "0:10 Ana joins\n0:05-0:20 Ana speaks\nhello\n0:12 Anna leaves\n0:19-0:15 Ana shares"
+  expect speech(text) == ["Ana 0:10–0:20"]
+  expect problem_lines(text) == [2, 3, 4, 5]
+}
+
+test "clock times count from the start of the recording, even past midnight" {
+  expect feeds("14:00:30 Ana joins\n14:01:00 Ana leaves") == ["Ana 0:00–0:30"]
+  late = "23:50:00 Ana joins\n23:59:00 recording starts\n00:02:00 Ana leaves"
+  expect feeds(late) == ["Ana 0:00–3:00"]
+}
+
+type Step = joins | leaves | shares | stops
+type Who = ana | ben
+
+test "the feeds match a replay of the log, second by second" (steps: List<(Who, Step)>) {
+  var text = "{timecode.show((steps.size + 1) * second)} recording ends"
+  for index, (who, step) in steps {
+    text = "{timecode.show(index * second)} {who.name} {step.name} sharing\n{text}"
+  }
+
+  call = read(text).call
+  var present = Set<Who>(), sharing = Set<Who>()
+  for index, (who, step) in steps {
+    if step is :joins { present.add(who) }
+    if step is :leaves { present.swap_remove(who) }
+    if step is :shares and present.has(who) { sharing.add(who) }
+    if step is :leaves | :stops { sharing.swap_remove(who) }
+
+    sources = call.feeds_at(index * second).map(feed => feed.source)
+    for person in Who.all {
+      expect sources.has(face(person.name)) == present.has(person)
+      expect sources.has(screen(person.name)) == sharing.has(person)
+    }
+  }
+}
