@@ -1,0 +1,92 @@
+// Divides a call into scenes, which are long enough to be worth a layout each. Since the whole log
+// is known, a quick exchange can be one scene from its first word, which no live mixer could do.
+import ./call { Call, Source }
+import ./pace { Pace }
+import ./span { Span, Time, second }
+import ./turns { Turn }
+
+// A silence that's shorter than this belongs to whoever spoke last.
+const pause = 8 * second
+
+pub data Scene { span: Span, screen: Source?, speakers: List<Text> }
+
+// The scenes follow one another from the start of the call to its end.
+pub fn of(call: Call, pace: Pace) -> List<Scene> {
+  whole = Span.between(0, call.length()) else return []
+  spoken = turns.of(call).filter(turn => not turn.is_interjection(pace))
+  moments = call.comings_and_goings() + spoken.flat_map(turn => [turn.span.from, turn.span.to])
+  beats = whole.cut_at(moments).map(span => {
+    Scene {
+      span,
+      screen: screen_at(call, span.from),
+      speakers: speakers_at(spoken, span.from, pace),
+    }
+  })
+
+  runs = merge(beats, (last, next) => last.speakers == next.speakers)
+  spells = merge(runs, (last, next) => {
+    last.speakers == next.speakers or (next.speakers.is_empty() and next.span.length() < pause)
+  })
+
+  // A scene that's still short was cut off by a share or by the end, so it joins the one before.
+  merge(lengthen(spells, pace), (_, next) => next.span.length() < pace.minimum)
+}
+
+// If several screens are being shared, the newest is the one that people are looking at.
+pub fn screen_at(call: Call, at: Time) -> Source? {
+  call.feeds_at(at)
+    .filter(feed => feed.source.kind is :screen)
+    .max_by(feed => feed.span.from)?.source
+}
+
+// Someone who's only finishing a sentence as the next person begins has already handed over.
+fn speakers_at(spoken: [Turn], at: Time, pace: Pace) -> List<Text> {
+  active = spoken.filter(turn => turn.span.has(at))
+  newest = active.last() else return []
+  active
+    .filter(turn => turn == newest or turn.span.to - newest.span.from >= pace.interjection)
+    .map(turn => turn.person)
+}
+
+// Joins neighbors that belong together, but never across a change of screen.
+fn merge(scenes: [Scene], belong_together: fn(Scene, Scene) -> Bool) -> List<Scene> {
+  var merged = List<Scene>()
+  for next in scenes {
+    if edit merged.last() is some(last)
+        and last.screen == next.screen
+        and belong_together(last, next) {
+      last.run_into(next, until: next.span.to)
+    } else {
+      merged.push(next)
+    }
+  }
+
+  merged
+}
+
+// Gathers short spells into exchanges. One that's still too short takes time from the next spell,
+// and shows that spell's speakers too, so that nobody is heard without being seen.
+fn lengthen(spells: [Scene], pace: Pace) -> List<Scene> {
+  var scenes = List<Scene>(), is_in_exchange = false
+  for spell in spells {
+    var from = spell.span.from
+    if is_in_exchange and edit scenes.last() is some(last) and last.screen == spell.screen {
+      needed = max(from, last.span.from + pace.minimum)
+      from = if spell.span.to - needed < pace.minimum { spell.span.to } else { needed }
+      if from > last.span.to { last.run_into(spell, until: from) }
+    }
+
+    span = Span.between(from, spell.span.to) else continue
+    scenes.push(Scene { ..spell, span })
+    is_in_exchange = span.length() < pace.minimum
+  }
+
+  scenes
+}
+
+fn Scene.run_into(edit self, next: Scene, until: Time) {
+  @span = Span { from: @span.from, to: until }
+  for person in next.speakers {
+    if not @speakers.has(person) { @speakers.push(person) }
+  }
+}
