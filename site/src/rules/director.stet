@@ -1,0 +1,96 @@
+// Chooses a layout for each scene, and when to change to it. These are matters of taste. The rules
+// that must always hold are kept by track.stet, whatever is chosen here.
+import ./call { Call, Source, face }
+import ./layout { Layout }
+import ./pace { Pace }
+import ./scenes { Scene }
+import ./span { Time, second }
+
+// Someone who speaks alone for this long gets the whole frame.
+const monologue_length = 20 * second
+
+pub table Reason | explanation: Str {
+  monologue      | "One person has the floor for a good while."
+  remark         | "One person speaks briefly, so the others stay in view."
+  conversation   | "Two people are talking with each other."
+  discussion     | "Several people are talking."
+  quiet          | "Nobody has the floor, so everyone is shown."
+  presenting     | "The presenter is talking over a shared screen."
+  questions      | "Others are talking while a screen is shared."
+  silent_demo    | "A screen is shared, and nobody has the floor."
+}
+
+pub data Shot { layout: Layout, reason: Reason }
+
+// `moments` are the times at which another layout might be wanted, in order.
+pub type Director { call: Call, pace: Pace, scenes: List<Scene>, moments: List<Time> }
+
+pub fn Director.new(call: Call, pace: Pace) -> Director {
+  all = scenes.of(call, pace)
+  moments = all.map(scene => scene.span.from) + call.comings_and_goings()
+  Director { call, pace, scenes: all, moments: moments.sorted() }
+}
+
+// The best layout to begin at this time.
+pub fn Director.shot_at(self, at: Time) -> Shot {
+  ahead = @scenes.filter(scene => at < scene.span.to and scene.span.from < at + @pace.minimum)
+  speakers = @faces_at(at).filter(it => ahead.any(scene => scene.speakers.has(it.person)))
+  screen = scenes.screen_at(@call, at)
+  reason =
+    reason_for(screen, speakers, is_long: ahead.any(it => it.span.length() >= monologue_length))
+  slides: List<Source> = if screen is some(shared) { [shared] } else { [] }
+  everyone = @everyone_at(at, speakers)
+  layout = match reason {
+    :monologue | :conversation => Layout(:even, speakers)
+    :discussion | :quiet => Layout(:even, everyone)
+    :remark | :questions => Layout(:featured, slides + everyone)
+    :presenting | :silent_demo => Layout(:featured, slides + speakers)
+  }
+
+  Shot { layout, reason }
+}
+
+fn reason_for(screen: Source?, speakers: [Source], is_long: Bool) -> Reason {
+  if screen is some(shared) {
+    if speakers.is_empty() { return :silent_demo }
+    return if speakers == [face(shared.person)] { :presenting } else { :questions }
+  }
+
+  match speakers.size {
+    0 => :quiet
+    1 => if is_long { :monologue } else { :remark }
+    2 => :conversation
+    else => :discussion
+  }
+}
+
+fn Director.faces_at(self, at: Time) -> List<Source> {
+  @call.feeds_at(at).map(feed => feed.source).filter(source => source.kind is :face)
+}
+
+// The speakers come first, so they have seats however large the call is. A listener who's about to
+// leave is left out, since that would force another change.
+fn Director.everyone_at(self, at: Time, speakers: List<Source>) -> List<Source> {
+  soon = min(at + @pace.minimum, @call.length())
+  staying = @call.feeds_at(at).filter(feed => feed.source.kind is :face and feed.span.to >= soon)
+  speakers + if staying.is_empty() { @faces_at(at) } else { staying.map(feed => feed.source) }
+}
+
+// The first time from `earliest` up to `latest` at which it's worth leaving the layout.
+pub fn Director.next_change(self, layout: Layout, earliest: Int, latest: Int) -> Time? {
+  claim if result is some(at) { earliest <= at <= latest }
+
+  first = try Time.of(earliest)
+  candidates: List<Time> = [first] + @moments.filter(at => at > first)
+  candidates.first_where(at => at <= latest and @is_worth_changing(layout, at))
+}
+
+// A layout that misses the screen or a speaker has to go. Otherwise a change has to last.
+fn Director.is_worth_changing(self, layout: Layout, at: Time) -> Bool {
+  scene = @scenes.first_where(it => it.span.has(at)) else return false
+  if @shot_at(at).layout.is_like(layout) { return false }
+  misses_screen = scene.screen is some(screen) and not layout.sources.has(screen)
+  misses_speaker =
+    @faces_at(at).any(it => scene.speakers.has(it.person) and not layout.sources.has(it))
+  misses_screen or misses_speaker or at + @pace.minimum <= scene.span.to
+}
