@@ -1,0 +1,30 @@
+// The ranges whose layouts an organizer has fixed.
+import ./layout { Layout }
+import ./span { Span }
+
+pub data Pin { span: Span, layout: Layout }
+
+pub type Pins { pub readonly list: List<Pin> = [] }
+  // Pins are in order, and never overlap.
+  claim every j in 0..@list.size {
+    every i in 0..j { @list[i].span.to <= @list[j].span.from }
+  }
+
+pub fn Pins.new() -> Pins { Pins {} }
+
+// Removes each pin that has any time in the span.
+pub fn Pins.clear(edit self, span: Span) {
+  claim @list == (old @list).filter(pin => not pin.span.overlaps(span))
+
+  @list.retain(pin => not pin.span.overlaps(span))
+}
+
+// Adds the pin, in place of any that it overlaps.
+pub fn Pins.put(edit self, pin: Pin) {
+  claim @list.has(pin)
+  claim every other in old @list { other.span.overlaps(pin.span) or @list.has(other) }
+
+  before = @list.filter(other => other.span.to <= pin.span.from)
+  after = @list.filter(other => pin.span.to <= other.span.from)
+  @list = before + [pin] + after
+}

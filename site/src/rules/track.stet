@@ -1,0 +1,157 @@
+// Builds the track of layouts around the pins. The director proposes, and this file keeps the
+// rules.
+import ./call { Call, Feed }
+import ./director { Director, Reason }
+import ./layout { Layout }
+import ./pace { Pace }
+import ./pins { Pin, Pins }
+import ./seating
+import ./span { Span, Time, max_time }
+
+pub type Origin =
+  | automatic(Reason)
+  | pinned
+  | borrowed  // There's no room for an automatic layout, so that of a pin next to it is shown.
+  | vacant    // Nobody is in the call.
+
+pub data Clip { span: Span, layout: Layout, origin: Origin }
+
+pub fn clip_of(pin: Pin) -> Clip { Clip { span: pin.span, layout: pin.layout, origin: :pinned } }
+
+pub fn build(call: Call, pace: Pace, pins: Pins) -> List<Clip> {
+  // The clips follow one another from the start, until everyone has left.
+  claim is_unbroken(result)
+  claim every feed in call.feeds { feed.span.to <= end_of(result) }
+
+  // Whatever the log and the settings, each pinned range is there exactly as it was pinned.
+  claim every pin in pins.list {
+    result.has(Clip { span: pin.span, layout: pin.layout, origin: :pinned })
+  }
+
+  claim every clip in result { keeps_the_rules(clip, call, pace, pins.list) }
+
+  director = Director(call, pace)
+  var clips = List<Clip>()
+  for index, pin in pins.list {
+    invariant is_unbroken(clips)
+    invariant end_of(clips) == if index == 0 { 0 } else { pins.list[index - 1].span.to }
+
+    while end_of(clips) < pin.span.from {
+      invariant is_unbroken(clips) and end_of(clips) <= pin.span.from
+
+      clips.push(clip_before(pins.list, index, clips, director, call, pace))
+    }
+
+    clips.push(clip_of(pin))
+  }
+
+  while end_of(clips) < call.length() {
+    invariant is_unbroken(clips)
+
+    clips.push(next_clip(clips, director, call, pace, latest_change: max_time))
+  }
+
+  clips
+}
+
+pub fn end_of(clips: [Clip]) -> Time { clips.last()?.span.to else 0 }
+
+spec fn is_unbroken(clips: [Clip]) -> Bool {
+  every i in 0..clips.size {
+    clips[i].span.from == if i == 0 { 0 } else { clips[i - 1].span.to }
+  }
+}
+
+spec fn keeps_the_rules(clip: Clip, call: Call, pace: Pace, pins: [Pin]) -> Bool {
+  (span, sources) = (clip.span, clip.layout.sources)
+  is_long_enough = span.to - span.from >= pace.minimum
+  match clip.origin {
+    :automatic(_) => {
+      is_cut_short = any feed in call.feeds { sources.has(feed.source) and feed.span.to == span.to }
+      is_all_there = every source in sources { call.has_picture(source, span) }
+      sources.size > 0 and is_all_there and (is_long_enough or is_cut_short)
+    }
+    :pinned => any pin in pins { pin.span == span and pin.layout == clip.layout }
+    :borrowed => not is_long_enough and any pin in pins {
+      pin.layout == clip.layout and (pin.span.to == span.from or pin.span.from == span.to)
+    }
+    :vacant => sources.size == 0 and every feed in call.feeds { not feed.span.overlaps(span) }
+  }
+}
+
+// The next clip, when the pin at `index` lies ahead of it.
+fn clip_before(
+  pins: [Pin],
+  index: Size,
+  clips: [Clip],
+  director: Director,
+  call: Call,
+  pace: Pace,
+) -> Clip {
+  require index < pins.size and end_of(clips) < pins[index].span.from
+  claim result.span.from == end_of(clips) and result.span.to <= pins[index].span.from
+  claim keeps_the_rules(result, call, pace, pins)
+
+  limit = pins[index].span.from
+  clip = next_clip(clips, director, call, pace, latest_change: limit - pace.minimum)
+  if clip.span.to <= limit { return clip }
+
+  span = Span { from: clip.span.from, to: limit }
+  if clip.origin is :vacant or span.length() >= pace.minimum { return Clip { ..clip, span } }
+  lender = if index > 0 and can_run_on(pins[index - 1], span, call) { index - 1 } else { index }
+  Clip { span, layout: pins[lender].layout, origin: :borrowed }
+}
+
+fn can_run_on(pin: Pin, span: Span, call: Call) -> Bool {
+  pin.span.to == span.from and pin.layout.sources.all(source => call.has_picture(source, span))
+}
+
+// After `latest_change`, the clip ends only if it has to.
+fn next_clip(
+  clips: [Clip],
+  director: Director,
+  call: Call,
+  pace: Pace,
+  latest_change: Int,
+) -> Clip {
+  require end_of(clips) < max_time
+  claim result.span.from == end_of(clips) and keeps_the_rules(result, call, pace, [])
+
+  from = end_of(clips)
+  feeds = call.feeds_at(from)
+  if feeds.is_empty() {
+    return Clip {
+      span: Span { from, to: next_arrival(call, from) },
+      layout: Layout(:even, []),
+      origin: :vacant,
+    }
+  }
+
+  shot = director.shot_at(from)
+  layout = seating.settle(limited_to(feeds, shot.layout), clips.map(clip => clip.layout))
+  lost = first_to_end(feeds, layout).span.to
+  change =
+    director.next_change(layout, earliest: from + pace.minimum, latest: min(lost, latest_change))
+  Clip { span: Span { from, to: change else lost }, layout, origin: :automatic(shot.reason) }
+}
+
+fn next_arrival(call: Call, after: Time) -> Time {
+  call.feeds.filter(feed => feed.span.from > after).map(feed => feed.span.from).min() else max_time
+}
+
+fn limited_to(feeds: [Feed], proposed: Layout) -> Layout {
+  claim every source in result.sources {
+    any feed in feeds { feed.source == source }
+  }
+
+  claim result.sources.is_empty() == feeds.is_empty()
+
+  present = feeds.map(feed => feed.source)
+  kept = proposed.sources.filter(source => present.has(source))
+  Layout(proposed.style, if kept.is_empty() { present } else { kept })
+}
+
+fn first_to_end(feeds: [Feed], layout: Layout) -> Feed {
+  shown = feeds.filter(feed => layout.sources.has(feed.source))
+  shown.min_by(feed => feed.span.to) else panic("the layout shows one of the feeds")
+}

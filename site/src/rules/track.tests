@@ -1,0 +1,76 @@
+import ./call { face }
+import ./calls { Event, generated, trio }
+import ./log
+import ./span { second }
+import ./timecode
+
+pub fn pin(from: u8, to: u8, names: [Text]) -> Pin {
+  span = Span { from: Int(from) * second, to: Int(to) * second }
+  Pin { span, layout: Layout(:even, names.map(name => face(name))) }
+}
+
+pub fn pins_of(list: [Pin]) -> Pins {
+  var all = Pins()
+  for one in list { all.put(one) }
+
+  all
+}
+
+fn outline(call: Call, pinned: [Pin] = []) -> List<Text> {
+  build(call, Pace {}, pins_of(pinned)).map(clip => {
+    mark = if clip.origin is :automatic(_) {
+      ""
+    } else if clip.origin is :pinned {
+      "!"
+    } else {
+      "~"
+    }
+
+    "{timecode.show(clip.span.from)}{mark} {clip.layout.cast()}"
+  })
+}
+
+const two_talks: List<Text> = ["0:00-1:00 Ana speaks", "1:00-2:00 Ben speaks"]
+
+expect outline(Call {}) == []
+
+test "the layout follows the speaker, but not an interjection" {
+  expect outline(trio(two_talks + ["0:30-0:31 Cy speaks"])) == ["0:00 Ana", "1:00 Ben"]
+}
+
+test "a share that ends cuts its layout short" {
+  expect outline(trio(["0:00-2:00 Ana speaks", "0:30-0:33 Ana shares"]))
+    == ["0:00 Ana", "0:30 Ana’s screen, Ana", "0:33 Ana"]
+}
+
+test "a share that starts has to wait for the minimum" {
+  expect outline(trio(["0:00-2:00 Ana speaks", "0:02 Ana shares"]))[1] == "0:06 Ana’s screen, Ana"
+}
+
+test "someone who leaves ends only a layout that they're in" {
+  expect outline(trio(two_talks + ["0:02 Cy leaves"])) == ["0:00 Ana", "1:00 Ben"]
+  expect outline(trio(["0:00-0:03 Cy speaks", "0:03 Cy leaves"]))[1].starts_with("0:03 ")
+}
+
+test "the frame is empty until someone joins, and a second arrival waits for the minimum" {
+  call = log.read("0:02 Ana joins\n0:03 Ben joins\n0:30 recording ends").call
+  expect outline(call) == ["0:00~ ", "0:02 Ana", "0:08 Ana, Ben"]
+}
+
+test "no change is made just before a pin" {
+  expect outline(trio(two_talks), [pin(63, 80, ["Cy"])]) == ["0:00 Ana", "1:03! Cy", "1:20 Ben"]
+}
+
+test "a gap that's too short for a layout of its own borrows a pin's" {
+  pinned = [pin(2, 20, ["Cy"]), pin(25, 120, ["Ben"])]
+  expect outline(trio(two_talks), pinned) == ["0:00~ Cy", "0:02! Cy", "0:20~ Cy", "0:25! Ben"]
+}
+
+test "a pin outlasts the log that it was made for" {
+  expect outline(Call {}, [pin(10, 20, ["Cy"])]) == ["0:00~ ", "0:10! Cy"]
+}
+
+test "each automatic change is to a different layout" (events: List<Event>, pace: Pace) {
+  clips = build(generated(events), pace, Pins())
+  for at in 1..clips.size { expect not clips[at].layout.is_like(clips[at - 1].layout) }
+}
