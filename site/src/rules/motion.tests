@@ -1,0 +1,64 @@
+import ./calls { Event, generated, trio }
+import ./pace { Pace }
+import ./pins { Pin }
+import ./track { pin, pins_of }
+
+fn motion_of(call: Call, pinned: [Pin] = [], pace: Pace = Pace {}) -> List<Segment> {
+  segments(call, track.build(call, pace, pins_of(pinned)), pace.glide)
+}
+
+fn frame(all: [Segment], at: Time) -> List<Text> {
+  segment = all.first_where(it => it.span.has(at)) else return []
+  segment.moves.map(move => {
+    Pose { rect, opacity } = move.pose_at(at, segment.span)
+    "{move.source.label()} {rect.x},{rect.y} {rect.width}x{rect.height} {opacity}%"
+  })
+}
+
+test "a tile that stays glides, and one that arrives fades in" {
+  all = motion_of(trio([]), [pin(0, 10, ["Ana"]), pin(10, 20, ["Ben", "Ana"])])
+  expect frame(all, 10_000) == ["Ben 23,279 928x522 0%", "Ana 0,0 1920x1080 100%"]
+  expect frame(all, 10_200) == ["Ben 23,279 928x522 16%", "Ana 151,44 1765x993 100%"]
+  expect frame(all, 10_800) == ["Ben 23,279 928x522 100%", "Ana 969,279 928x522 100%"]
+}
+
+test "someone who's pinned is shown only while they're in the call" {
+  all = motion_of(trio(["0:12 Ben leaves", "0:15 Ben joins"]), [pin(10, 20, ["Ben", "Ana"])])
+  expect frame(all, each(11_999, 15_000)).size == 2
+  expect frame(all, each(12_000, 14_999)) == ["Ana 969,279 928x522 100%"]
+}
+
+test "someone who leaves during a glide is gone at once" {
+  all = motion_of(trio(["0:10.4 Ana leaves"]), [pin(0, 10, ["Ana"]), pin(10, 20, ["Ben"])])
+  expect frame(all, 10_399).size == 2
+  expect frame(all, 10_400) == ["Ben 0,0 1920x1080 50%"]
+}
+
+test "every frame of a pinned range is the same after a rebuild" (pace: Pace) {
+  talk = each("0:00-0:30 Cy speaks", "0:09-0:21 Ben shares", "0:19-2:00 Ana speaks")
+  all = motion_of(trio([talk]), [pin(10, 20, ["Ben", "Ana"])], pace)
+  for at in 10_000..20_000 by 333 {
+    expect frame(all, at) == ["Ben 23,279 928x522 100%", "Ana 969,279 928x522 100%"]
+  }
+}
+
+test "the segments cover the track, and leave out nobody who's there" (
+  events: List<Event>,
+  pace: Pace,
+) {
+  call = generated(events)
+  clips = track.build(call, pace, pins_of([pin(9, 14, ["cy", "ana"]), pin(14, 15, ["di"])]))
+  var reached = 0
+  for segment in segments(call, clips, pace.glide) {
+    expect segment.span.from == reached
+    reached = segment.span.to
+    clip = clips.first_where(it => it.span.covers(segment.span)) else panic("it's in one clip")
+    present = call.feeds_at(segment.span.from).map(feed => feed.source)
+    for tile in clip.layout.tiles().filter(it => present.has(it.source)) {
+      move = segment.moves.first_where(it => it.source == tile.source) else panic("it's missing")
+      expect move.start.rect == tile.rect or not segment.is_settled
+    }
+  }
+
+  expect reached == track.end_of(clips)
+}
