@@ -1,0 +1,68 @@
+// The playhead.
+import ../rules/span { Span, Time, max_time }
+import ./editor
+
+pub const speeds = [1, 2, 4, 8]
+
+var position: Time = 0
+pub var is_playing = false
+pub var speed = 1
+
+// The track may have become shorter since the playhead was put in place.
+pub live playhead: Time = min(@position, editor.length)
+
+// The very end belongs to no clip, so the last frame is shown there.
+pub live shown_at: Time = max(0, min(@position, editor.length - 1))
+
+pub live clip = editor.clips.first_where(it => it.span.has(@shown_at))
+
+pub fn seek(at: Int) { @position = at.clamp(0, max_time) }
+
+pub fn pause() { @is_playing = false }
+
+pub fn toggle() {
+  if @playhead == editor.length { @position = 0 }
+  @is_playing = not @is_playing
+}
+
+pub fn set_speed(chosen: Int) { @speed = chosen }
+
+// Goes to a moment of the span at which its tiles have settled, unless the playhead is at one. At
+// its very start, a layout still looks like the one before.
+pub fn show(span: Span) {
+  settled = editor.segments.filter(it => it.is_settled).filter_map(it => it.span.shared_with(span))
+  if not settled.any(it => it.has(@playhead)) { seek(settled.first()?.from else span.from) }
+}
+
+pub fn go_to_previous_clip() {
+  from = @clip?.span.from else 0
+  if editor.clips.last_where(it => it.span.to == from) is some(clip) {
+    show(clip.span)
+  } else {
+    seek(0)
+  }
+}
+
+pub fn go_to_next_clip() {
+  to = @clip?.span.to else 0
+  if editor.clips.first_where(it => it.span.from == to) is some(clip) {
+    show(clip.span)
+  } else {
+    seek(to)
+  }
+}
+
+task play {
+  run while @is_playing
+
+  var last_frame = await Window.next_frame()
+  loop {
+    now = await Window.next_frame()
+
+    // A hidden tab gets no frames, and shouldn't jump ahead when it's shown again.
+    elapsed = (now.round() - last_frame.round()).to_int_clamped(0, 250)
+    last_frame = now
+    seek(min(@playhead + elapsed * @speed, editor.length))
+    if @playhead == editor.length { pause() }
+  }
+}

@@ -1,0 +1,36 @@
+// The buttons that play the track, and its clock.
+import icons { Icon }
+import ../rules/timecode
+import ../state/editor
+import ../state/playback
+import ./controls { IconButton }
+
+pub view Transport() {
+  <div class="transport">
+    <IconButton
+      icon={icons.skip_back}
+      label="Previous layout"
+      on.click={playback.go_to_previous_clip()}
+    />
+    <button
+      class="icon play"
+      aria-label={if playback.is_playing { "Pause" } else { "Play" }}
+      disabled={editor.length == 0}
+      on.click={playback.toggle()}
+    >
+      <Icon name={if playback.is_playing { icons.pause } else { icons.play }}/>
+    </button>
+    <IconButton
+      icon={icons.skip_forward}
+      label="Next layout"
+      on.click={playback.go_to_next_clip()}
+    />
+    <p class="clock">
+      <b>{timecode.show_tenths(playback.playhead)}</b>
+      " / {timecode.show_tenths(editor.length)}"
+    </p>
+    <select aria-label="Speed" value={playback.speed} on.change={playback.set_speed(value)}>
+      for speed in playback.speeds { <option value={speed}>"{speed}×"</option> }
+    </select>
+  </div>
+}
