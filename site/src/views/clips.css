@@ -1,0 +1,20 @@
+ol { position: relative; height: var(--clips-height); margin: 0; padding: 0; list-style: none }
+
+.clip { container-type: inline-size; top: 3px; bottom: 5px }
+
+.clip > div {
+  position: absolute;
+  inset: 0 1px;
+  display: grid;
+  align-content: space-between;
+  padding: 5px min(6px, 8cqw) 3px;
+  overflow: hidden;
+  border-radius: 6px;
+  background: #2b2d3a;
+}
+
+.clip[aria-current="true"] > div { background: #3d3880; box-shadow: inset 0 0 0 2px #a79dff }
+
+span { overflow: hidden; font-size: 11px; text-overflow: ellipsis; white-space: nowrap }
+
+@container (width < 44px) { span { opacity: 0 } }

@@ -1,0 +1,46 @@
+// A lane of the timeline for each person, which shows what the log says about them.
+import ../rules/timecode { show_span }
+import ../rules/turns
+import ../state/editor
+import ./art
+import ./scale { Bar }
+
+live all_turns = turns.of(editor.call)
+
+pub view Name(person: Str) {
+  <p class="name" style.--hue={art.hue_of(person)}>{person}</p>
+}
+
+pub view Lane(person: Str) {
+  <ul class="lane" aria-label={person} style.--hue={art.hue_of(person)}>
+    for feed in editor.call.feeds.filter(it => it.source.person == person) key feed {
+      match feed.source.kind {
+        :face => <Bar
+          span={feed.span}
+          class="stay"
+          aria-label="In the call {show_span(feed.span)}"
+        />
+        :screen => <Bar span={feed.span} class="share" aria-label="Sharing {show_span(feed.span)}"/>
+      }
+    }
+    for turn in @all_turns.filter(it => it.person == person) key turn.span {
+      if turn.is_interjection(editor.pace) {
+        <Bar span={turn.span} class="ignored" aria-label="Ignored {show_span(turn.span)}"/>
+      } else {
+        <Bar span={turn.span} class="turn" aria-label="Speaking {show_span(turn.span)}"/>
+      }
+    }
+  </ul>
+}
+
+pub view Legend() {
+  live ignored = @all_turns.count(turn => turn.is_interjection(editor.pace))
+
+  <p class="legend">
+    <span><i class="turn"></i>"Speaking"</span>
+    <span><i class="share"></i>"Sharing"</span>
+    <span>
+      <i class="ignored"></i>"{@ignored.with_noun("interjection", "interjections")} ignored"
+    </span>
+  </p>
+}

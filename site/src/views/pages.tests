@@ -1,0 +1,22 @@
+// Steps and questions that the page tests share.
+import test_tabs { BrowserTab, css }
+
+const example_seconds = 180.0
+
+pub fn clock(tab: BrowserTab) -> Text { tab.texts(css(".clock b"))[0] }
+
+// Moves the pointer along the row of layouts, on the example's timeline.
+pub fn point_at_second(tab: BrowserTab, second: F64) {
+  width = tab.bounding_box(css("#tracks")).width
+  tab.point_at(css("#tracks"), second / example_seconds * width, 60.0)
+}
+
+// The seconds at which an element begins and ends, as measured on the example's timeline.
+pub fn seconds_of(tab: BrowserTab, selector: Str) -> (Int, Int) {
+  (tracks, box) = (tab.bounding_box(css("#tracks")), tab.bounding_box(css(selector)))
+  edges = [box.x, box.x + box.width].map(x => {
+    ((x - tracks.x) / tracks.width * example_seconds).round().to_int() else panic("it's a number")
+  })
+
+  (edges[0], edges[1])
+}

@@ -1,0 +1,118 @@
+// The timeline: a ruler, the layouts and a lane for each person. Dragging anywhere on it scrubs.
+import icons
+import page
+import ../rules/span { hour, second }
+import ../rules/timecode
+import ../state/editor
+import ../state/playback
+import ./clips { Clips }
+import ./controls { IconButton }
+import ./lanes
+import ./scale
+
+const max_zoom = 64
+const tick_seconds = [1, 2, 5, 10, 15, 30, 60, 120, 300, 600, 900, 1800, 3600, 7200]
+
+var zoom = 1
+
+pub view Timeline() {
+  var is_scrubbing = false
+
+  task follow_playhead {
+    run while @zoom > 1 and not @is_scrubbing
+    restart on playback.playhead, @zoom
+
+    await next_draw()
+    reveal_playhead()
+  }
+
+  fn press(event: PointerEvent) {
+    if event.button != 0 { return }
+    @is_scrubbing = true
+    playback.pause()
+    move(event)
+  }
+
+  fn move(event: PointerEvent) {
+    if @is_scrubbing { playback.seek(scale.time_at(event)) }
+  }
+
+  <section aria-label="Timeline">
+    <div id="scroller">
+      <div id="sheet" style.width="{@zoom * 100}%">
+        <div id="names">
+          <p class="top">"Layouts"</p>
+          for person in editor.call.people { <lanes.Name person={person}/> }
+        </div>
+        <div
+          id="tracks"
+          on.pointerdown={press(event)}
+          on.pointermove={move(event)}
+          on.pointerup={@is_scrubbing = false}
+          on.pointercancel={@is_scrubbing = false}
+        >
+          <div class="top"><Ruler/><Clips/></div>
+          for person in editor.call.people { <lanes.Lane person={person}/> }
+          <div id="playhead" style.left="{scale.percent(playback.playhead)}%"></div>
+        </div>
+      </div>
+    </div>
+    <Footer/>
+  </section>
+}
+
+fn reveal_playhead() {
+  box = page.rect("#scroller") else return
+  sheet = page.rect("#sheet") else return
+  names = page.rect("#names") else return
+  playhead = page.rect("#playhead") else return
+  if names.x + names.width <= playhead.x < box.x + box.width { return }
+  left = playhead.x - sheet.x - box.width / 2.0
+  Window.scroll(
+    "scroller",
+    left.to_int_clamped(0, 1 << 24),
+    (box.y - sheet.y).to_int_clamped(0, 1 << 24),
+  )
+}
+
+view Ruler() {
+  live step = tick_seconds
+      .map(it => it * second)
+      .first_where(it => editor.length <= it * 12 * @zoom)
+    else (6 * hour)
+
+  <div
+    class="ruler"
+    role="slider"
+    tabindex="0"
+    aria-label="Playhead"
+    aria-valuemin="0"
+    aria-valuemax={editor.length / second}
+    aria-valuenow={playback.playhead / second}
+    aria-valuetext={timecode.show_tenths(playback.playhead)}
+  >
+    for tick in 0..editor.length.ceil_div(@step) {
+      <span style.left="{scale.percent(tick * @step)}%">{timecode.show(tick * @step)}</span>
+    }
+  </div>
+}
+
+view Footer() {
+  <footer>
+    <lanes.Legend/>
+    <div class="zoom">
+      <IconButton
+        icon={icons.zoom_out}
+        label="Zoom out"
+        disabled={@zoom == 1}
+        on.click={@zoom /= 2}
+      />
+      <IconButton
+        icon={icons.zoom_in}
+        label="Zoom in"
+        disabled={@zoom == max_zoom}
+        on.click={@zoom *= 2}
+      />
+    </div>
+  </footer>
+}
