@@ -77,7 +77,7 @@ table shape_of(style: Style, first: call.Kind, count: Size) -> Shape {
   :featured | :screen | _ => :slides_and_grid
 }
 
-pub fn Layout.name(self) -> Text { @shape()?.label else "Nobody here" }
+pub fn Layout.name(self) -> Text { @shape()?.label else "Empty frame" }
 
 pub fn Layout.cast(self) -> Text { @sources.map(source => source.label()).join(", ") }
 
@@ -87,5 +87,5 @@ test "a layout is named for what it shows" {
   expect Layout(:featured, [ana, slides]).name() == "Spotlight"
   expect Layout(:featured, [slides, ana, ben]).name() == "Slides + grid"
   expect Layout(:featured, [slides, ana]).cast() == "Ben’s screen, Ana"
-  expect Layout(:even, []).name() == "Nobody here"
+  expect Layout(:even, []).name() == "Empty frame"
 }
