@@ -4,4 +4,4 @@
 
 :root { --font-size: 14px; --spacing: 3.5px }
 
-.app { display: flex; flex-direction: column; height: 100dvh }
+h2 { margin: 0; font-size: 1rem }

@@ -1,4 +1,5 @@
 // A layout says which sources are shown, and in which seats.
+import json { Json }
 import ./call { Source }
 import ./seats { Rect, Style, are_apart, max_seats }
 
@@ -11,6 +12,8 @@ pub type Layout { pub readonly style: Style, pub readonly sources: List<Source> 
   claim every j in 0..@sources.size {
     every i in 0..j { @sources[i] != @sources[j] }
   }
+
+pub Layout is Json
 
 // Leaves out any repeats, and any sources for which there's no seat left.
 pub fn Layout.new(style: Style, wanted: [Source]) -> Layout {

@@ -1,5 +1,6 @@
 // What an organizer has done to a track by hand. The track itself is never stored, but is always
 // built again from the log and these.
+import json { Json }
 import ./pins { Pin, Pins }
 import ./span { Span, Time }
 import ./track { Clip }
@@ -7,6 +8,7 @@ import ./track { Clip }
 // A split only divides a proposed layout into pieces that can be pinned one at a time. It changes
 // nothing on screen, so it can't make a layout shorter than the minimum.
 pub type Overrides { pub readonly pins: Pins = Pins(), pub readonly splits: List<Time> = [] }
+pub Overrides is Json
 
 pub fn Overrides.new() -> Overrides { Overrides {} }
 

@@ -1,4 +1,5 @@
 // The ranges whose layouts an organizer has fixed.
+import json { Json }
 import ./layout { Layout }
 import ./span { Span }
 
@@ -9,6 +10,8 @@ pub type Pins { pub readonly list: List<Pin> = [] }
   claim every j in 0..@list.size {
     every i in 0..j { @list[i].span.to <= @list[j].span.from }
   }
+
+pub Pins is Json
 
 pub fn Pins.new() -> Pins { Pins {} }
 

@@ -1,14 +1,20 @@
-// The demo that's open, and all that follows from it.
+// All that follows from the demo that's open. The track is rebuilt whenever the log, the pace or
+// the pins change, so it's never out of date.
 import ../rules/log
 import ../rules/motion
-import ../rules/pace { Pace }
-import ../rules/pins { Pins }
 import ../rules/track
+import ./store
 
-const example: Str = embed "../samples/tidewatch.txt"
+// Each part of the demo has its own live value, so that a change to one doesn't redo all the work.
+pub live log_text = store.demo.log
+pub live pace = store.demo.pace
+pub live overrides = store.demo.overrides
 
-pub live pace = Pace {}
-pub live call = log.read(example).call
-pub live clips = track.build(@call, @pace, Pins())
-pub live length = track.end_of(@clips)
-pub live segments = motion.segments(@call, @clips, @pace.glide)
+live reading = log.read(@log_text)
+pub live call = @reading.call
+pub live problems = @reading.problems
+
+live built = track.build(@call, @pace, @overrides.pins)
+pub live clips = @overrides.pieces_of(@built)
+pub live length = track.end_of(@built)
+pub live segments = motion.segments(@call, @built, @pace.glide)

@@ -1,0 +1,14 @@
+header {
+  display: flex;
+  flex-wrap: wrap;
+  align-items: center;
+  gap: 0.5rem 1.5rem;
+  padding: 0.6rem 1rem;
+  border-bottom: 1px solid var(--border);
+  background: var(--card);
+}
+
+h1 { display: flex; align-items: center; gap: 0.5rem; margin: 0; color: var(--primary-text); font-size: 1rem }
+h1 span { color: var(--foreground) }
+
+.actions { display: flex; align-items: center; gap: 0.35rem; margin-left: auto }
