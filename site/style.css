@@ -2,6 +2,6 @@
 
 @palette { color: #7c6cf6; gray: cool }
 
-:root { --font-size: 14px; --spacing: 3.5px }
+:root { --font-size: 14px; --spacing: 3.5px; --pin: #f5bf4f }
 
 h2 { margin: 0; font-size: 1rem }

@@ -15,6 +15,8 @@ pub live playhead: Time = min(@position, editor.length)
 pub live shown_at: Time = max(0, min(@position, editor.length - 1))
 
 pub live clip = editor.clips.first_where(it => it.span.has(@shown_at))
+pub live previous_clip = editor.clips.first_where(it => it.span.to == @clip?.span.from)
+pub live next_clip = editor.clips.first_where(it => it.span.from == @clip?.span.to)
 
 pub fn seek(at: Int) { @position = at.clamp(0, max_time) }
 
@@ -35,21 +37,11 @@ pub fn show(span: Span) {
 }
 
 pub fn go_to_previous_clip() {
-  from = @clip?.span.from else 0
-  if editor.clips.last_where(it => it.span.to == from) is some(clip) {
-    show(clip.span)
-  } else {
-    seek(0)
-  }
+  if @previous_clip is some(clip) { show(clip.span) } else { seek(0) }
 }
 
 pub fn go_to_next_clip() {
-  to = @clip?.span.to else 0
-  if editor.clips.first_where(it => it.span.from == to) is some(clip) {
-    show(clip.span)
-  } else {
-    seek(to)
-  }
+  if @next_clip is some(clip) { show(clip.span) } else { seek(editor.length) }
 }
 
 task play {

@@ -18,3 +18,19 @@ ol { position: relative; height: var(--clips-height); margin: 0; padding: 0; lis
 span { overflow: hidden; font-size: 11px; text-overflow: ellipsis; white-space: nowrap }
 
 @container (width < 44px) { span { opacity: 0 } }
+
+.pinned > div { background: #4a3a17 }
+.pinned[aria-current="true"] > div { background: #624a14; box-shadow: inset 0 0 0 2px var(--pin) }
+.borrowed > div { background: repeating-linear-gradient(135deg, #4a3a17 0 4px, #2b2d3a 4px 8px) }
+
+i {
+  position: absolute;
+  top: 3px;
+  right: 3px;
+  display: flex;
+  padding: 2px;
+  border-radius: 50%;
+  background: var(--pin);
+  color: black;
+  font-size: 10px;
+}

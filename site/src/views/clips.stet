@@ -1,4 +1,5 @@
 // The row of the timeline that has the layouts.
+import icons { Icon }
 import ../rules/timecode { show_span }
 import ../state/editor
 import ../state/playback
@@ -11,10 +12,18 @@ pub view Clips() {
       <Bar
         span={clip.span}
         class="clip"
+        class.pinned={clip.origin is :pinned}
+        class.borrowed={clip.origin is :borrowed}
         aria-current={clip.span == playback.clip?.span}
         aria-label="{show_span(clip.span)} {clip.layout.name()}: {clip.layout.cast()}"
       >
-        <div><Thumbnail layout={clip.layout}/><span>{clip.layout.name()}</span></div>
+        <div>
+          <Thumbnail layout={clip.layout}/>
+          <span>{clip.layout.name()}</span>
+          if clip.origin is :pinned {
+            <i role="img" aria-label="Pinned"><Icon name={icons.pin}/></i>
+          }
+        </div>
       </Bar>
     }
   </ol>

@@ -26,7 +26,7 @@
   display: flex;
   flex-wrap: wrap;
   gap: 0.25rem 1rem;
-  margin: 0;
+  margin: 0 1rem 0 0;
   color: var(--muted-foreground);
   font-size: 0.8rem;
 }

@@ -20,3 +20,14 @@ pub fn seconds_of(tab: BrowserTab, selector: Str) -> (Int, Int) {
 
   (edges[0], edges[1])
 }
+
+pub fn scrub_to(tab: BrowserTab, second: F64) {
+  point_at_second(tab, second)
+  tab.pointer_down()
+  tab.pointer_up()
+}
+
+// The range, the name and the tiles of the layout at the playhead.
+pub fn current(tab: BrowserTab) -> Text? {
+  tab.attribute(css(".clip[aria-current=true]"), "aria-label")
+}

@@ -53,6 +53,6 @@ p.top {
 
 footer { display: flex; flex-wrap: wrap; align-items: center; gap: 0 1rem; padding: 0.25rem 1rem }
 
-.zoom { display: flex; margin-left: auto }
+.extras { display: flex; align-items: center; margin-left: auto }
 
 @media (width < 700px) { .ruler span:not(:nth-child(3n + 1)) { display: none } }

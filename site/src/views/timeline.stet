@@ -8,6 +8,7 @@ import ../state/playback
 import ./clips { Clips }
 import ./controls { IconButton }
 import ./lanes
+import ./pace_sliders { PaceSliders }
 import ./scale
 
 const max_zoom = 64
@@ -99,8 +100,9 @@ view Ruler() {
 
 view Footer() {
   <footer>
-    <lanes.Legend/>
-    <div class="zoom">
+    <PaceSliders/>
+    <div class="extras">
+      <lanes.Legend/>
       <IconButton
         icon={icons.zoom_out}
         label="Zoom out"

@@ -1,4 +1,4 @@
-.transport { display: flex; align-items: center; gap: 0.25rem }
+.transport { display: flex; flex-wrap: wrap; align-items: center; gap: 0.5rem 0.25rem }
 
 .play { border-radius: 50%; background: var(--foreground); color: var(--background) }
 
@@ -12,3 +12,7 @@
 b { color: var(--foreground); font-size: 1.1rem }
 
 select { width: auto }
+
+.edits { display: flex; gap: 0.35rem; margin-left: auto }
+
+.pinned { border-color: var(--pin); color: var(--pin) }

@@ -1,7 +1,8 @@
-// The buttons that play the track, and its clock.
+// The buttons that play, split and pin the track, and its clock.
 import icons { Icon }
 import ../rules/timecode
 import ../state/editor
+import ../state/edits
 import ../state/playback
 import ./controls { IconButton }
 
@@ -32,5 +33,34 @@ pub view Transport() {
     <select aria-label="Speed" value={playback.speed} on.change={playback.set_speed(value)}>
       for speed in playback.speeds { <option value={speed}>"{speed}×"</option> }
     </select>
+    <Edits/>
+  </div>
+}
+
+view Edits() {
+  <div class="edits">
+    <button
+      disabled={not edits.can_split}
+      data-tip="Split this layout at the playhead"
+      on.click={edits.split()}
+    >
+      <Icon name={icons.scissors}/>"Split"
+    </button>
+    <button
+      disabled={not edits.can_join}
+      data-tip="Remove the split before this layout"
+      on.click={edits.join()}
+    >
+      <Icon name={icons.fold_horizontal}/>"Join"
+    </button>
+    <button
+      class.pinned={edits.is_pinned}
+      disabled={playback.clip is none}
+      data-tip="A pinned layout stays as it is when the track is rebuilt"
+      on.click={edits.toggle_pin()}
+    >
+      <Icon name={icons.pin}/>
+      if edits.is_pinned { "Unpin" } else { "Pin" }
+    </button>
   </div>
 }

@@ -1,4 +1,5 @@
 import test_tabs { css, open_tab, wait }
+import ./pages { current, scrub_to }
 
 with test_tabs
 
@@ -26,4 +27,28 @@ test "playing stops at the end, and starts again from the top" {
   expect tab.count(css(".tile")) == 3
   tab.click("Play")
   expect tab.texts(css(".clock")) == ["0:00.0 / 3:00.0"]
+}
+
+test "splitting twice at one place splits once, and Join takes it back" {
+  tab = open_tab("/")
+  scrub_to(tab, 20.5)
+  expect tab.is_disabled("Join")
+  tab.click("Split")
+  expect current(tab) == "0:20.5–0:37 Single face: Chloe" and tab.is_disabled("Split")
+  tab.click("Join")
+  expect current(tab) == "0:12–0:37 Single face: Chloe"
+}
+
+test "a pin survives a new pace, a new log and a reload, until it's unpinned" {
+  tab = open_tab("/")
+  scrub_to(tab, 75.0)
+  tab.click("Pin")
+  tab.type("Minimum time", "30000")
+  tab.type("Log", tab.value("Log") + "1:05-1:25 Ana speaks")
+  tab.reload()
+  scrub_to(tab, 75.0)
+  expect current(tab) == "1:08–1:22 Slides only: Ben’s screen"
+  expect tab.texts(css(".clip.pinned")) == ["Slides only"]
+  tab.click("Unpin")
+  expect tab.texts(css(".clip[aria-current=true]")) == ["Slides + grid"]
 }

@@ -1,0 +1,26 @@
+import test_tabs { css, open_tab }
+import ./pages { clock, current, scrub_to }
+
+with test_tabs
+
+test "each slider changes its own setting, and the track follows" {
+  tab = open_tab("/")
+  expect tab.value("Minimum time") == "6000"
+  tab.type("Ignore speech under", "1000")
+  tab.type("Minimum time", "4500")
+  tab.type("Glide", "300")
+  expect tab.texts(css("[aria-label=Pace] b")) == ["4.5 s", "1 s", "0.3 s"]
+  expect tab.is_visible("0 interjections ignored")
+  scrub_to(tab, 15.0)
+  tab.click("Next layout")
+  expect current(tab) == "0:21–0:25.5 Side by side: Ana, Chloe" and clock(tab) == "0:21.3"
+}
+
+test "each slider can go to both of its ends" {
+  tab = open_tab("/")
+  for (key, shown) in [("end", "30 s, 10 s, 2 s"), ("home", "1 s, 0 s, 0 s")] {
+    for slider in ["Minimum time", "Ignore speech under", "Glide"] { tab.press_in(slider, key) }
+
+    expect tab.texts(css("[aria-label=Pace] b")).join(", ") == shown
+  }
+}
