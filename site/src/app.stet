@@ -1,6 +1,7 @@
 import extra/panes { Pane, Panes }
 import widgets/tooltips
 import ./state/store
+import ./views/inspector { Inspector }
 import ./views/log_pane { LogPane }
 import ./views/stage { Stage }
 import ./views/timeline { Timeline }
@@ -10,6 +11,7 @@ import ./views/transport { Transport }
 const columns = [
   Pane { label: "Log pane", size: 290, least: 200, collapses: true },
   Pane { label: "Preview pane", least: 380 },
+  Pane { label: "Layout pane", size: 330, least: 250 },
 ]
 
 view Page() {
@@ -19,7 +21,11 @@ view Page() {
       <div class="workspace">
         <Panes panes={columns}>
           view pane(index) {
-            if index == 0 { <LogPane key={store.demo.id}/> } else { <Preview/> }
+            match index {
+              0 => <LogPane key={store.demo.id}/>
+              1 => <Preview/>
+              else => <Inspector/>
+            }
           }
         </Panes>
       </div>

@@ -1,6 +1,6 @@
 // Builds the track of layouts around the pins. The director proposes, and this file keeps the
 // rules.
-import ./call { Call, Feed }
+import ./call { Call, Feed, Source }
 import ./director { Director, Reason }
 import ./layout { Layout }
 import ./pace { Pace }
@@ -16,7 +16,12 @@ pub type Origin =
 
 pub data Clip { span: Span, layout: Layout, origin: Origin }
 
-pub fn clip_of(pin: Pin) -> Clip { Clip { span: pin.span, layout: pin.layout, origin: :pinned } }
+// The sources that have no picture for some of the clip, which only a pin can ask for.
+pub fn Clip.absent(self, call: Call) -> List<Source> {
+  @layout.sources.filter(source => not call.has_picture(source, @span))
+}
+
+fn clip_of(pin: Pin) -> Clip { Clip { span: pin.span, layout: pin.layout, origin: :pinned } }
 
 pub fn build(call: Call, pace: Pace, pins: Pins) -> List<Clip> {
   // The clips follow one another from the start, until everyone has left.

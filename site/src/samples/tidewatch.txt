@@ -1,4 +1,4 @@
-# An example. Paste your own log over it.
+# An example to play with.
 0:00 Ana joins
 0:00 Ben joins
 0:00 Chloe joins

@@ -34,3 +34,5 @@ i {
   color: black;
   font-size: 10px;
 }
+
+.has-gap { background: #ff8b7d }

@@ -20,7 +20,11 @@ pub view Clips() {
         <div>
           <Thumbnail layout={clip.layout}/>
           <span>{clip.layout.name()}</span>
-          if clip.origin is :pinned {
+          if not clip.absent(editor.call).is_empty() {
+            <i class="has-gap" role="img" aria-label="Has an empty tile">
+              <Icon name={icons.triangle_alert}/>
+            </i>
+          } else if clip.origin is :pinned {
             <i role="img" aria-label="Pinned"><Icon name={icons.pin}/></i>
           }
         </div>

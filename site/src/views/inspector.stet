@@ -1,0 +1,77 @@
+// Explains the layout at the playhead, and offers others in its place.
+import ../rules/casting
+import ../rules/layout { Layout, Shape }
+import ../rules/seating
+import ../rules/timecode
+import ../rules/track { Clip, Origin }
+import ../state/editor
+import ../state/edits
+import ../state/playback
+import ./thumbnail { Thumbnail }
+import ./tile_list { TileList }
+
+pub view Inspector() {
+  // Playing stops at a press, or the layout could change before the button is let go.
+  <section class="inspector" aria-label="This layout" on.pointerdown={playback.pause()}>
+    if playback.clip is some(clip) {
+      <header>
+        <h2>{clip.layout.name()}</h2>
+        <span class="badge" class.warning={edits.is_pinned}>{badge(clip.origin)}</span>
+        <span class="length">{timecode.show_seconds(clip.span.length())}</span>
+      </header>
+      <p class="why">{explanation(clip.origin)}</p>
+      <h3>"Change it to"</h3>
+      <Shapes clip={clip}/>
+      <h3>"Tiles"</h3>
+      <TileList clip={clip}/>
+      for source in clip.absent(editor.call) key source {
+        <p class="alert warning">
+          "{source.label()} isn’t in the call for all of this range, so that tile is left empty meanwhile."
+        </p>
+      }
+    } else {
+      <h2>"No layouts yet"</h2>
+      <p class="why">"Once someone joins in the log, you can change their layout here."</p>
+    }
+  </section>
+}
+
+table badge(origin: Origin) -> Str {
+  :automatic(_) => "Automatic"
+  :pinned       => "Pinned"
+  :borrowed     => "Beside a pin"
+  :vacant       => "Nobody here"
+}
+
+fn explanation(origin: Origin) -> Text {
+  match origin {
+    :automatic(reason) => reason.explanation
+    :pinned => "This stays as it is when the log or the pace changes."
+    :borrowed => "This is under the minimum time, so it has the layout of a pin beside it."
+    :vacant => "The log has nobody in the call at this time."
+  }
+}
+
+view Shapes(clip: Clip) {
+  live earlier = editor.clips.filter(it => it.span.to <= clip.span.from).map(it => it.layout)
+
+  <div class="shapes">
+    for shape in Shape.all {
+      is_current = clip.layout.shape() == shape
+      offer: Layout? = if is_current {
+        clip.layout
+      } else {
+        casting.fill(shape, editor.call, clip.span).map(it => seating.settle(it, @earlier))
+      }
+      <button
+        class="plain"
+        aria-pressed={is_current}
+        disabled={offer is none}
+        on.click={edits.pin(offer else return)}
+      >
+        <Thumbnail layout={offer else Layout(:even, [])}/>
+        {shape.label}
+      </button>
+    }
+  </div>
+}

@@ -1,0 +1,59 @@
+import test_tabs { css, open_tab, wait }
+import ./pages { clock, current, scrub_to }
+
+with test_tabs
+
+test "choosing a shape pins just the piece at the playhead, and shows it at once" {
+  tab = open_tab("/")
+  scrub_to(tab, 30.0)
+  expect tab.texts(css(".inspector header > *")) == ["Single face", "Automatic", "25 s"]
+  expect tab.is_visible("One person has the floor for a good while.")
+  tab.click("Pin")
+  tab.click("Split")
+  expect tab.is_disabled(css(".shapes button", text: "Slides only"))
+  tab.click(css(".shapes button", text: "Grid"))
+  expect tab.texts(css(".inspector header > *")) == ["Grid", "Pinned", "7 s"]
+  expect tab.texts(css(".clip.pinned")) == ["Single face", "Grid"]
+
+  // The last seat of four is at 969, 549 in a frame that's 1920 wide.
+  (stage, tile) = (tab.bounding_box(css(".stage")), tab.bounding_box(css(".tile:last-child")))
+  measured = [tile.x - stage.x, tile.y - stage.y, tile.width, tile.height]
+  expect measured.map(it => (it * 1920.0 / stage.width).round()) == [969.0, 549.0, 896.0, 504.0]
+}
+
+test "tiles can be added, reordered and removed, and each is a step to undo" {
+  tab = open_tab("/")
+  scrub_to(tab, 75.0)
+  expect tab.is_disabled("Remove Ben’s screen")
+  tab.click("Add Dev")
+  expect current(tab) == "1:08–1:22 Slides + face: Ben’s screen, Dev"
+  tab.press_in(css(".shown li:last-child button:not(.ghost)"), "space")
+  tab.press("left")
+  tab.press("space")
+  expect current(tab) == "1:08–1:22 Spotlight: Dev, Ben’s screen" and clock(tab) == "1:15.0"
+  tab.click("Remove Ben’s screen")
+  expect tab.texts(css(".tile")) == ["Dev"]
+  for _ in 0..3 { tab.click("Undo") }
+
+  expect tab.count(css(".clip.pinned")) == 0 and tab.is_disabled("Undo")
+}
+
+test "someone who's pinned before they join is flagged, and appears only once they have" {
+  tab = open_tab("/")
+  scrub_to(tab, 29.9)
+  expect tab.count(css(".inspector .alert")) == 0
+  tab.click("Add Dev")
+  expect tab.has_text(css(".inspector .alert"), "Dev isn’t in the call")
+  expect tab.count(css(".clip .has-gap")) == 1
+  expect tab.texts(css(".tile")) == ["Chloe"]
+  scrub_to(tab, 30.0)
+  expect tab.texts(css(".tile")) == ["Chloe", "Dev"]
+}
+
+test "an edit stops the track from playing on" {
+  tab = open_tab("/")
+  tab.click("Play")
+  tab.click("Remove Ben")
+  wait(20s)
+  expect current(tab) == "0:00–0:12 Spotlight: Ana, Chloe"
+}
