@@ -7,6 +7,7 @@ pub data Pin { span: Span, layout: Layout }
 
 pub type Pins { pub readonly list: List<Pin> = [] }
   // Pins are in order, and never overlap.
+  // allow(slow-guard): pins are made by hand, so there are few.
   claim every j in 0..@list.size {
     every i in 0..j { @list[i].span.to <= @list[j].span.from }
   }

@@ -3,12 +3,13 @@
 import ../rules/log
 import ../rules/motion
 import ../rules/track
+import ./cuts
 import ./store
 
 // Each part of the demo has its own live value, so that a change to one doesn't redo all the work.
 pub live log_text = store.demo.log
 pub live pace = store.demo.pace
-pub live overrides = store.demo.overrides
+pub live overrides = cuts.previewed
 
 live reading = log.read(@log_text)
 pub live call = @reading.call

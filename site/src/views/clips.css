@@ -36,3 +36,6 @@ i {
 }
 
 .has-gap { background: #ff8b7d }
+
+.cut { position: absolute; bottom: 5px; width: 10px; height: 60px; margin-left: -5px; cursor: col-resize }
+.cut:hover { border-inline: 3px solid transparent; background: var(--pin) padding-box }

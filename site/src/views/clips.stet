@@ -1,6 +1,7 @@
-// The row of the timeline that has the layouts.
+// The row of the timeline that has the layouts, with a handle on each cut between them.
 import icons { Icon }
 import ../rules/timecode { show_span }
+import ../state/cuts
 import ../state/editor
 import ../state/playback
 import ./scale { Bar }
@@ -31,4 +32,12 @@ pub view Clips() {
       </Bar>
     }
   </ol>
+  for index in 1..editor.clips.size {
+    (left, right) = (editor.clips[index - 1], editor.clips[index])
+    <div
+      class="cut"
+      style.left="{scale.percent(right.span.from)}%"
+      on.pointerdown={if event.button == 0 { cuts.grab(left, right) }}
+    ></div>
+  }
 }

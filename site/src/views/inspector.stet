@@ -7,6 +7,7 @@ import ../rules/track { Clip, Origin }
 import ../state/editor
 import ../state/edits
 import ../state/playback
+import ./range_fields { RangeFields }
 import ./thumbnail { Thumbnail }
 import ./tile_list { TileList }
 
@@ -20,6 +21,7 @@ pub view Inspector() {
         <span class="length">{timecode.show_seconds(clip.span.length())}</span>
       </header>
       <p class="why">{explanation(clip.origin)}</p>
+      <RangeFields clip={clip}/>
       <h3>"Change it to"</h3>
       <Shapes clip={clip}/>
       <h3>"Tiles"</h3>
@@ -59,7 +61,7 @@ view Shapes(clip: Clip) {
     for shape in Shape.all {
       is_current = clip.layout.shape() == shape
       offer: Layout? = if is_current {
-        clip.layout
+        copy clip.layout
       } else {
         casting.fill(shape, editor.call, clip.span).map(it => seating.settle(it, @earlier))
       }

@@ -8,7 +8,8 @@ section {
 #scroller { max-height: 34dvh; overflow: auto; isolation: isolate; scrollbar-width: thin }
 #sheet { display: grid; grid-template-columns: clamp(4.5rem, 8vw, 7rem) 1fr; padding-right: 1rem }
 #names { position: sticky; left: 0; z-index: 3; padding: 0 0.4rem 0 1rem; background: var(--card) }
-#tracks { position: relative; margin-left: 6px; cursor: col-resize; user-select: none }
+#tracks { position: relative; margin-left: 6px; cursor: pointer; user-select: none }
+#tracks.dragging { cursor: col-resize }
 
 /* A finger scrubs on the ruler and the layouts, and scrolls on the lanes below. */
 .top { position: sticky; top: 0; z-index: 1; background: var(--card); touch-action: none }

@@ -1,8 +1,10 @@
-// The timeline: a ruler, the layouts and a lane for each person. Dragging anywhere on it scrubs.
+// The timeline: a ruler, the layouts and a lane for each person. Dragging on it scrubs, unless the
+// drag begins on a cut.
 import icons
 import page
 import ../rules/span { hour, second }
 import ../rules/timecode
+import ../state/cuts
 import ../state/editor
 import ../state/playback
 import ./clips { Clips }
@@ -12,6 +14,7 @@ import ./pace_sliders { PaceSliders }
 import ./scale
 
 const max_zoom = 64
+const snap_pixels = 5.0
 const tick_seconds = [1, 2, 5, 10, 15, 30, 60, 120, 300, 600, 900, 1800, 3600, 7200]
 
 var zoom = 1
@@ -20,7 +23,7 @@ pub view Timeline() {
   var is_scrubbing = false
 
   task follow_playhead {
-    run while @zoom > 1 and not @is_scrubbing
+    run while @zoom > 1 and not @is_scrubbing and not cuts.is_dragging
     restart on playback.playhead, @zoom
 
     await next_draw()
@@ -29,13 +32,25 @@ pub view Timeline() {
 
   fn press(event: PointerEvent) {
     if event.button != 0 { return }
-    @is_scrubbing = true
+    @is_scrubbing = not cuts.is_dragging
     playback.pause()
     move(event)
+    Window.focus("ruler")
   }
 
   fn move(event: PointerEvent) {
     if @is_scrubbing { playback.seek(scale.time_at(event)) }
+    if cuts.is_dragging {
+      cuts.drag_to(scale.time_at(event), reach: scale.time_at(PointerEvent {
+        ..event,
+        x: snap_pixels,
+      }))
+    }
+  }
+
+  fn release(is_interrupted: Bool) {
+    @is_scrubbing = false
+    if is_interrupted { cuts.cancel() } else { cuts.drop() }
   }
 
   <section aria-label="Timeline">
@@ -47,10 +62,11 @@ pub view Timeline() {
         </div>
         <div
           id="tracks"
+          class.dragging={cuts.is_dragging}
           on.pointerdown={press(event)}
           on.pointermove={move(event)}
-          on.pointerup={@is_scrubbing = false}
-          on.pointercancel={@is_scrubbing = false}
+          on.pointerup={release(is_interrupted: false)}
+          on.pointercancel={release(is_interrupted: true)}
         >
           <div class="top"><Ruler/><Clips/></div>
           for person in editor.call.people { <lanes.Lane person={person}/> }
@@ -83,6 +99,7 @@ view Ruler() {
     else (6 * hour)
 
   <div
+    id="ruler"
     class="ruler"
     role="slider"
     tabindex="0"

@@ -1,5 +1,5 @@
 import test_tabs { css, open_tab }
-import ./pages { clock, point_at_second, seconds_of }
+import ./pages { clock, current, point_at_second, seconds_of }
 
 with test_tabs
 
@@ -46,4 +46,40 @@ test "a timeline that's zoomed in keeps the playhead in view" {
   width = tab.bounding_box(css("#scroller")).width
   expect tab.bounding_box(css("#tracks")).width > 7.0 * width
   expect 100.0 < tab.bounding_box(css("#playhead")).x < width
+}
+
+test "a dragged cut snaps to the log, and is one step to undo" {
+  tab = open_tab("/")
+  point_at_second(tab, 12.0)
+  tab.pointer_down()
+  for at in [5.0, 170.0, 29.6] { point_at_second(tab, at) }
+
+  tab.pointer_up()
+  expect tab.texts(css(".clip.pinned")) == ["Spotlight"]
+  expect current(tab) == "0:30–0:37 Single face: Chloe"
+  tab.click("Undo")
+  expect seconds_of(tab, ".clip:nth-child(2)") == (12, 37) and tab.is_disabled("Undo")
+}
+
+test "a drag that's interrupted, or a mere click on a cut, changes nothing" {
+  tab = open_tab("/")
+  point_at_second(tab, 12.4)
+  tab.pointer_down()
+  tab.pointer_up()
+  tab.pointer_down()
+  point_at_second(tab, 26.0)
+  expect seconds_of(tab, ".clip.pinned") == (0, 26)
+  tab.fire_event(css("#tracks"), "pointercancel")
+  tab.pointer_up()
+  expect tab.count(css(".clip.pinned")) == 0 and tab.is_disabled("Undo")
+}
+
+test "a drag is dropped if another tab changes the demo meanwhile" {
+  (other, tab) = (open_tab("/"), open_tab("/"))
+  point_at_second(tab, 12.0)
+  tab.pointer_down()
+  point_at_second(tab, 26.0)
+  other.click("Pin")
+  tab.pointer_up()
+  expect seconds_of(tab, ".clip.pinned") == (0, 12)
 }

@@ -1,0 +1,34 @@
+import test_tabs { css, open_tab }
+import ./pages { current, scrub_to }
+
+with test_tabs
+
+test "typing a time moves the cut, and the same layout stays selected" {
+  tab = open_tab("/")
+  expect tab.is_disabled("From")
+  scrub_to(tab, 14.0)
+  tab.type("From", "0:16.25")
+  tab.press("enter")
+  expect current(tab) == "0:16.25–0:37 Single face: Chloe"
+  expect tab.texts(css(".clip.pinned")) == ["Spotlight"]
+}
+
+test "a time that won't do is refused, and isn't carried to the next layout" {
+  tab = open_tab("/")
+  for typed in ["soon", "0:37", "0:00"] {
+    tab.type("To", typed)
+    tab.press("enter")
+    expect tab.is_visible("Give a time between 0:00 and 0:37.") and tab.is_disabled("Undo")
+  }
+
+  tab.click("Next layout")
+  expect tab.value("To") == "0:37" and tab.count(css(".range p")) == 0
+}
+
+test "a time that's left by a click on the timeline goes to the layout that it was typed for" {
+  tab = open_tab("/")
+  tab.type("To", "0:20")
+  scrub_to(tab, 25.0)
+  expect tab.texts(css(".clip.pinned")) == ["Spotlight"]
+  expect current(tab) == "0:20–0:37 Single face: Chloe"
+}
