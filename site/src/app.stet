@@ -1,4 +1,5 @@
 import extra/panes { Pane, Panes }
+import widgets/toasts
 import widgets/tooltips
 import ./state/store
 import ./views/inspector { Inspector }
@@ -31,6 +32,7 @@ view Page() {
       </div>
       <Timeline/>
     </main>
+    <toasts.ToastList/>
     <tooltips.Tooltips/>
   </div>
 }

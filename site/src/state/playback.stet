@@ -1,6 +1,7 @@
 // The playhead.
 import ../rules/span { Span, Time, max_time }
 import ./editor
+import ./store
 
 pub const speeds = [1, 2, 4, 8]
 
@@ -42,6 +43,13 @@ pub fn go_to_previous_clip() {
 
 pub fn go_to_next_clip() {
   if @next_clip is some(clip) { show(clip.span) } else { seek(editor.length) }
+}
+
+task rewind_for_another_demo {
+  restart on store.demo.id
+
+  pause()
+  seek(0)
 }
 
 task play {

@@ -3,37 +3,55 @@ import storage
 import extra/undo { History }
 import ../rules/library { Demo, Library }
 
-const example_log: Str = embed "../samples/tidewatch.txt"
+const tidewatch: Str = embed "../samples/tidewatch.txt"
+const pantry_pal: Str = embed "../samples/pantry_pal.txt"
 
 // Changes of one of these kinds that come close together are one step for Undo.
 pub type Burst = log | title | pace
 
-live saved = storage.slot(
-  "demos",
-  Library("Tidewatch (example)", example_log),
-  area: :unsent,
-  on.outside_change: forget_history(),
-)
+live saved = storage.slot("demos", examples(), area: :unsent, on.outside_change: forget_history())
 
 live open_id = storage.slot("open-demo", 1, area: :session)
 var history = History<Library>.new(max_steps: 200)
 var burst: Burst? = none
 
+pub live demos = @saved.value.demos
 pub live demo = @saved.value.get_or_first(@open_id.value)
 pub live can_undo = @history.can_undo()
 pub live can_redo = @history.can_redo()
+
+fn examples() -> Library {
+  var library = Library("Tidewatch (example)", tidewatch)
+  _ = library.add("Pantry Pal (example)", pantry_pal)
+  library
+}
+
+pub fn open(id: Int) {
+  @open_id.set(id)
+  @burst = none
+}
+
+pub fn add(title: Str, log: Str) -> Int {
+  // A text field has only line feeds, and the log should be the same as what its field shows.
+  change(library => library.add(title, log.replace("\r\n", "\n")))
+}
+
+pub fn remove(id: Int) -> Demo? { change(library => library.remove(id)) }
+
+pub fn put_back(removed: Demo) { change(library => library.put_back(removed)) }
 
 pub fn change_demo(make_change: pure fn(edit Demo), part_of: Burst? = none) {
   id = @demo.id
   change(library => library.update(id, make_change), part_of: part_of)
 }
 
-fn change(make_change: pure fn(edit Library), part_of: Burst? = none) {
+fn change<R: Owned>(make_change: pure fn(edit Library) -> R, part_of: Burst? = none) -> R {
   before = copy @saved.value
-  @saved.change(library => make_change(edit library))
-  if @saved.value == before { return }
+  outcome = @saved.change(library => make_change(edit library))
+  if @saved.value == before { return outcome }
   if part_of is none or part_of != @burst { @history.record(before) }
   continue_burst(part_of)
+  outcome
 }
 
 action continue_burst(kind: Burst?) {
@@ -54,8 +72,9 @@ pub fn redo() {
   if @history.redo(edit library) { restore(library) }
 }
 
+// The demo that's affected is opened, so that nothing changes out of sight.
 fn restore(library: Library) {
-  @burst = none
+  open(library.demos.first_where(it => not @demos.has(it))?.id else @demo.id)
   @saved.set(library)
 }
 

@@ -31,3 +31,9 @@ pub fn scrub_to(tab: BrowserTab, second: F64) {
 pub fn current(tab: BrowserTab) -> Text? {
   tab.attribute(css(".clip[aria-current=true]"), "aria-label")
 }
+
+// Replaces the log, without the many rebuilds that typing it a key at a time would cause.
+pub fn paste_log(tab: BrowserTab, text: Str) {
+  tab.type("Log", "")
+  tab.paste("Log", text)
+}

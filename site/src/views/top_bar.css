@@ -12,3 +12,9 @@ h1 { display: flex; align-items: center; gap: 0.5rem; margin: 0; color: var(--pr
 h1 span { color: var(--foreground) }
 
 .actions { display: flex; align-items: center; gap: 0.35rem; margin-left: auto }
+
+.switcher { display: flex; flex-wrap: wrap; align-items: center; gap: 0.5rem 0.75rem }
+.title { display: flex; align-items: center; gap: 0.2rem }
+.title input { width: 15rem; font-weight: 600 }
+
+small { margin: 0; color: var(--muted-foreground); font-size: inherit }

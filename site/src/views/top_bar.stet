@@ -1,10 +1,13 @@
+// The bar along the top: which demo is open, and what can be done with it as a whole.
 import icons { Icon }
 import ../state/store
 import ./controls { IconButton }
+import ./demo_list { DemoList }
 
 pub view TopBar() {
   <header>
     <h1><Icon name={icons.layout_panel_left}/><span>"Team Demo Layout Editor"</span></h1>
+    <Switcher/>
     <div class="actions">
       <IconButton
         icon={icons.undo_2}
@@ -20,4 +23,47 @@ pub view TopBar() {
       />
     </div>
   </header>
+}
+
+view Switcher() {
+  var shows_list = false
+  live previous = store.demos.last_where(it => it.id < store.demo.id)?.id
+  live next = store.demos.first_where(it => it.id > store.demo.id)?.id
+
+  <div class="switcher">
+    <button aria-label="Demos" on.click={@shows_list = true}>
+      <Icon name={icons.list_video}/>"Demos"
+      <small>"{store.demos.count(it => it.is_done)} of {store.demos.size} done"</small>
+    </button>
+    <div class="title">
+      <IconButton
+        icon={icons.chevron_left}
+        label="Previous demo"
+        disabled={@previous is none}
+        on.click={store.open(@previous else return)}
+      />
+      <input
+        aria-label="Title"
+        key={store.demo.id}
+        placeholder={store.demo.name()}
+        value={store.demo.title}
+        on.input={store.change_demo(demo => demo.title = copy value, part_of: :title)}
+      />
+      <IconButton
+        icon={icons.chevron_right}
+        label="Next demo"
+        disabled={@next is none}
+        on.click={store.open(@next else return)}
+      />
+    </div>
+    <label>
+      <input
+        type="checkbox"
+        checked={store.demo.is_done}
+        on.change={store.change_demo(demo => demo.is_done = checked)}
+      />
+      "Done"
+    </label>
+  </div>
+  if @shows_list { <DemoList on.close={@shows_list = false}/> }
 }

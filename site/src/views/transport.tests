@@ -1,5 +1,5 @@
 import test_tabs { css, open_tab, wait }
-import ./pages { current, scrub_to }
+import ./pages { current, paste_log, scrub_to }
 
 with test_tabs
 
@@ -44,7 +44,7 @@ test "a pin survives a new pace, a new log and a reload, until it's unpinned" {
   scrub_to(tab, 75.0)
   tab.click("Pin")
   tab.type("Minimum time", "30000")
-  tab.type("Log", tab.value("Log") + "1:05-1:25 Ana speaks")
+  paste_log(tab, tab.value("Log") + "1:05-1:25 Ana speaks")
   tab.reload()
   scrub_to(tab, 75.0)
   expect current(tab) == "1:08–1:22 Slides only: Ben’s screen"
