@@ -3,8 +3,11 @@ import icons { Icon }
 import ../state/store
 import ./controls { IconButton }
 import ./demo_list { DemoList }
+import ./export_dialog { ExportDialog }
 
 pub view TopBar() {
+  var is_exporting = false
+
   <header>
     <h1><Icon name={icons.layout_panel_left}/><span>"Team Demo Layout Editor"</span></h1>
     <Switcher/>
@@ -21,8 +24,12 @@ pub view TopBar() {
         disabled={not store.can_redo}
         on.click={store.redo()}
       />
+      <button class="primary" on.click={@is_exporting = true}>
+        <Icon name={icons.download}/>"Export"
+      </button>
     </div>
   </header>
+  if @is_exporting { <ExportDialog on.close={@is_exporting = false}/> }
 }
 
 view Switcher() {
