@@ -1,6 +1,7 @@
 import extra/panes { Pane, Panes }
 import widgets/toasts
 import widgets/tooltips
+import ./state/keys
 import ./state/store
 import ./views/inspector { Inspector }
 import ./views/log_pane { LogPane }
@@ -16,7 +17,7 @@ const columns = [
 ]
 
 view Page() {
-  <div class="app dark">
+  <div class="app dark" on.keydown={keys.press(event)} on.pointerdown={keys.notice_pointer()}>
     <TopBar/>
     <main>
       <div class="workspace">

@@ -1,5 +1,8 @@
 // The bar along the top: which demo is open, and what can be done with it as a whole.
 import icons { Icon }
+import widgets/menus
+import widgets/shortcuts
+import ../state/keys
 import ../state/store
 import ./controls { IconButton }
 import ./demo_list { DemoList }
@@ -12,6 +15,15 @@ pub view TopBar() {
     <h1><Icon name={icons.layout_panel_left}/><span>"Team Demo Layout Editor"</span></h1>
     <Switcher/>
     <div class="actions">
+      <menus.Popover
+        class="icon ghost wide-only"
+        aria-label="Shortcuts"
+        data-tip="Shortcuts"
+        popup_label="Shortcuts"
+      >
+        view label() { <Icon name={icons.keyboard}/> }
+        <shortcuts.Sheet commands={keys.commands}/>
+      </menus.Popover>
       <IconButton
         icon={icons.undo_2}
         label="Undo"

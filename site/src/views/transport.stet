@@ -42,6 +42,7 @@ view Edits() {
     <button
       disabled={not edits.can_split}
       data-tip="Split this layout at the playhead"
+      data-tip-keys="S"
       on.click={edits.split()}
     >
       <Icon name={icons.scissors}/>"Split"
@@ -49,6 +50,7 @@ view Edits() {
     <button
       disabled={not edits.can_join}
       data-tip="Remove the split before this layout"
+      data-tip-keys="J"
       on.click={edits.join()}
     >
       <Icon name={icons.fold_horizontal}/>"Join"
@@ -57,6 +59,7 @@ view Edits() {
       class.pinned={edits.is_pinned}
       disabled={playback.clip is none}
       data-tip="A pinned layout stays as it is when the track is rebuilt"
+      data-tip-keys="P"
       on.click={edits.toggle_pin()}
     >
       <Icon name={icons.pin}/>
