@@ -13,3 +13,5 @@ main { display: flex; flex: 1; flex-direction: column }
   padding: 1rem 1rem 0.75rem;
   background: radial-gradient(ellipse at 50% 40%, #1f1d33, var(--background) 75%);
 }
+
+.stacked-log { height: 28rem; border-top: 1px solid var(--border); background: var(--card) }

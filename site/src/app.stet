@@ -16,25 +16,48 @@ const columns = [
   Pane { label: "Layout pane", size: 330, least: 250 },
 ]
 
+// The panes need this much room. In a narrower window, the parts are stacked.
+const wide = "(min-width: 900px)"
+
+var is_wide = Window.matches_media(wide)
+
+task follow_window {
+  loop {
+    await Window.wait_for(["resize"])
+    @is_wide = Window.matches_media(wide)
+  }
+}
+
 view Page() {
   <div class="app dark" on.keydown={keys.press(event)} on.pointerdown={keys.notice_pointer()}>
     <TopBar/>
     <main>
-      <div class="workspace">
-        <Panes panes={columns}>
-          view pane(index) {
-            match index {
-              0 => <LogPane key={store.demo.id}/>
-              1 => <Preview/>
-              else => <Inspector/>
-            }
-          }
-        </Panes>
-      </div>
-      <Timeline/>
+      if @is_wide {
+        <Workspace/>
+        <Timeline/>
+      } else {
+        <Preview/>
+        <Timeline/>
+        <Inspector/>
+        <div class="stacked-log"><LogPane key={store.demo.id}/></div>
+      }
     </main>
     <toasts.ToastList/>
     <tooltips.Tooltips/>
+  </div>
+}
+
+view Workspace() {
+  <div class="workspace">
+    <Panes panes={columns}>
+      view pane(index) {
+        match index {
+          0 => <LogPane key={store.demo.id}/>
+          1 => <Preview/>
+          else => <Inspector/>
+        }
+      }
+    </Panes>
   </div>
 }
 

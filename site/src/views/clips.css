@@ -39,3 +39,6 @@ i {
 
 .cut { position: absolute; bottom: 5px; width: 10px; height: 60px; margin-left: -5px; cursor: col-resize }
 .cut:hover { border-inline: 3px solid transparent; background: var(--pin) padding-box }
+
+/* A finger that means to scrub would too often land on a cut. */
+@media (pointer: coarse) { .cut:not(.selected) { display: none } }

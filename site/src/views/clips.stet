@@ -36,6 +36,7 @@ pub view Clips() {
     (left, right) = (editor.clips[index - 1], editor.clips[index])
     <div
       class="cut"
+      class.selected={left == playback.clip or right == playback.clip}
       style.left="{scale.percent(right.span.from)}%"
       on.pointerdown={if event.button == 0 { cuts.grab(left, right) }}
     ></div>

@@ -40,3 +40,5 @@ span {
   text-overflow: ellipsis;
   white-space: nowrap;
 }
+
+@media (width < 900px) { .surround { flex: none; height: min((100vw - 2rem) * 9 / 16, 55dvh) } }

@@ -18,3 +18,16 @@ h1 span { color: var(--foreground) }
 .title input { width: 15rem; font-weight: 600 }
 
 small { margin: 0; color: var(--muted-foreground); font-size: inherit }
+
+@media (width < 1050px) {
+  header { column-gap: 0.5rem }
+  .switcher { order: 1; width: 100% }
+  .title { flex: 1 1 14rem }
+  .title input { flex: 1; width: 0 }
+}
+
+@media (width < 700px) {
+  h1 { flex: 1; font-size: 0.85rem; line-height: 1.1 }
+  .title { order: 1 }
+  label { margin-left: auto }
+}
