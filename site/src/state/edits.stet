@@ -1,5 +1,6 @@
 // What an organizer can do to the layout at the playhead.
 import ../rules/layout { Layout }
+import ../rules/overrides { Overrides }
 import ../rules/pins { Pin }
 import ../rules/span { Time }
 import ./editor
@@ -10,6 +11,7 @@ import ./store
 live split_at: Time = playback.playhead / 100 * 100
 
 pub live is_pinned = playback.clip?.origin == :pinned
+pub live has_any = editor.overrides != Overrides()
 pub live can_split = playback.clip is some(clip) and clip.span.from < @split_at < clip.span.to
 
 pub live can_join = playback.previous_clip is some(left)
@@ -44,3 +46,5 @@ pub fn pin(layout: Layout) {
   playback.pause()
   playback.show(span)
 }
+
+pub fn clear_all() { store.change_demo(demo => demo.overrides = Overrides()) }

@@ -25,3 +25,5 @@ p { margin: 0; font-size: 0.85rem }
 .shapes button:enabled:hover { background: #2b2d3a }
 .shapes button:disabled { opacity: 0.35 }
 .shapes button:enabled[aria-pressed="true"] { background: #3d3880; box-shadow: inset 0 0 0 1.5px #a79dff }
+
+.clear { justify-self: start; font-size: 0.8rem }

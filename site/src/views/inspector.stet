@@ -31,6 +31,11 @@ pub view Inspector() {
           "{source.label()} isn’t in the call for all of this range, so that tile is left empty meanwhile."
         </p>
       }
+      if edits.has_any {
+        <button class="link clear" on.click={edits.clear_all()}>
+          "Clear all of this demo’s pins and splits"
+        </button>
+      }
     } else {
       <h2>"No layouts yet"</h2>
       <p class="why">"Once someone joins in the log, you can change their layout here."</p>

@@ -1,5 +1,5 @@
 import test_tabs { css, open_tab, wait }
-import ./pages { clock, current, scrub_to }
+import ./pages { clock, current, paste_log, scrub_to }
 
 with test_tabs
 
@@ -56,4 +56,14 @@ test "an edit stops the track from playing on" {
   tab.click("Remove Ben")
   wait(20s)
   expect current(tab) == "0:00–0:12 Spotlight: Ana, Chloe"
+}
+
+test "pins from a log that was pasted over stay until they're cleared" {
+  tab = open_tab("/")
+  tab.click("Pin")
+  paste_log(tab, "0:00-0:30 Ida joins")
+  expect current(tab) == "0:00–0:12 Spotlight: Ana, Ben, Chloe"
+  expect tab.is_visible("Nobody is on screen.")
+  tab.click("Clear all of this demo’s pins and splits")
+  expect current(tab) == "0:00–0:30 Single face: Ida"
 }
