@@ -1,4 +1,6 @@
-import test_tabs { css, open_blank_tab, open_tab }
+import test_tabs { css, open_blank_tab, open_tab, wait }
+import ./rules/timecode
+import ./views/pages { paste_log }
 
 with test_tabs
 
@@ -28,4 +30,28 @@ test "saved pins that overlap aren't loaded" {
     tab.reload()
     expect tab.value("Title") == title
   }
+}
+
+test "an hour of a busy call can be pasted, pinned, played and exported" {
+  set_time_limit(120s)
+  var log = ""
+  for number in 0..20 { log.add("0:{number.zero_pad(2)} Guest{number} joins\n") }
+
+  for turn in 0..1200 {
+    (from, speaker) =
+      (20_000 + turn * 3000, if turn % 4 == 0 { turn * 7 / 4 % 20 } else { turn / 9 % 20 })
+    log.add(
+      "{timecode.show(from)}-{timecode.show(from + 900 + turn % 5 * 600)} Guest{speaker} speaks\n"
+    )
+  }
+
+  tab = open_tab("/")
+  paste_log(tab, log)
+  tab.click("Pin")
+  tab.click("Play")
+  wait(2s)
+  expect tab.is_visible("20 people · no problems") and tab.count(css(".clip")) > 100
+  tab.click("Export")
+  tab.click("Download")
+  expect tab.downloads()[0].text().contains(`"length_ms": 3620300`)
 }

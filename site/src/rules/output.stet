@@ -79,7 +79,7 @@ fn as_csv(document: Document) -> Text {
   for demo in document.demos {
     for tile in demo.tiles {
       names: List<Text> = [demo.title, tile.person, tile.kind.name]
-      for span in tile.spans { writer.write_row(names + span.cells()) }
+      for span in tile.spans { writer.write_row((copy names) + span.cells()) }
     }
   }
 
