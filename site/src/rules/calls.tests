@@ -19,7 +19,9 @@ pub type Doing = joins | speaks | talks | shares | leaves
 // Times are in half seconds and close together, so that events often tie and overlap.
 pub data Event { who: Who, doing: Doing, at: u8, length: u8 }
 
-pub fn generated(events: [Event]) -> Call {
+pub fn generated(events: [Event]) -> Call { log.read(log_of(events)).call }
+
+pub fn log_of(events: [Event]) -> Text {
   var text = "0:01 ana joins\n0:03 ben joins\n"
   for event in events {
     from = timecode.show(Int(event.at) * 500)
@@ -28,5 +30,5 @@ pub fn generated(events: [Event]) -> Call {
     text.add("{times} {event.who.name} {event.doing.name}\n")
   }
 
-  log.read(text).call
+  text
 }

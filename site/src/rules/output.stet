@@ -53,7 +53,7 @@ fn tracks_of(demo: Demo) -> DemoTracks {
       by_source.get_or_insert(move.source, []).push(TileSpan {
         from_ms: segment.span.from,
         to_ms: segment.span.to,
-        easing: if move.start == move.end { :hold } else { :smoothstep },
+        easing: if segment.is_settled { :hold } else { :smoothstep },
         layer,
         start: placement_of(move.start),
         end: placement_of(move.end),

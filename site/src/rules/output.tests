@@ -1,3 +1,5 @@
+import ./calls { Event }
+import ./overrides { Overrides }
 import ./pace
 
 // Ida has the frame, makes room for Jo at 0:10, and leaves along with Jo at 0:20.
@@ -35,3 +37,33 @@ test "a title can't run as a formula in a spreadsheet" {
 
 expect file_name(" Café / Team 7! ", :csv) == "café-team-7-layouts.csv"
 expect file_name("../..", :json) == "layouts.json"
+
+test "no exported tile is shown while absent, or is held over another" (
+  events: List<Event>,
+  chosen: pace.Pace,
+) {
+  var overrides = Overrides()
+  overrides.pin(track.pin(2, 30, ["di", "ben", "cy"]))
+  tiles =
+    tracks_of(Demo { id: 1, title: "", log: calls.log_of(events), pace: chosen, overrides }).tiles
+  call = calls.generated(events)
+  for at in tiles.flat_map(tile => tile.spans.flat_map(it => [it.from_ms, it.to_ms - 1])) {
+    var held = List<seats.Rect>()
+    for tile in tiles {
+      span = tile.spans.first_where(it => it.from_ms <= at < it.to_ms) else continue
+      expect call.feeds_at(at)
+        .any(it => it.source.person == tile.person and it.source.kind == tile.kind)
+      if span.easing is not :hold { continue }
+      Placement { x, y, width, height, .. } = span.start
+      rect = seats.Rect { x, y, width, height }
+      expect held.all(other => seats.are_apart(rect, other))
+      held.push(rect)
+    }
+  }
+}
+
+test "the last millisecond of a glide isn't called a hold, though nothing moves in it" {
+  text = "0:00-0:50 Ida joins\n0:00-0:30 Jo joins\n0:30.799-0:50 Jo joins"
+  spans = tracks_of(Demo { id: 1, title: "", log: text }).tiles.flat_map(tile => tile.spans)
+  expect spans.filter(it => it.from_ms == 30_799).map(it => it.easing) == [:smoothstep, :smoothstep]
+}
