@@ -24,7 +24,11 @@ pub fn Span.has(self, at: Int) -> Bool { @from <= at < @to }
 
 pub fn Span.covers(self, other: Span) -> Bool { @from <= other.from and other.to <= @to }
 
-pub fn Span.overlaps(self, other: Span) -> Bool { @from < other.to and other.from < @to }
+pub fn Span.overlaps(self, other: Span) -> Bool {
+  claim result == (@shared_with(other) is not none)
+
+  @from < other.to and other.from < @to
+}
 
 pub fn Span.shared_with(self, other: Span) -> Span? {
   claim every at: Time {

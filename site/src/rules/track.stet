@@ -103,12 +103,25 @@ fn clip_before(
 
   span = Span { from: clip.span.from, to: limit }
   if clip.origin is :vacant or span.length() >= pace.minimum { return Clip { ..clip, span } }
-  lender = if index > 0 and can_run_on(pins[index - 1], span, call) { index - 1 } else { index }
+  lender = if index > 0 and should_run_on(pins[index - 1], pins[index], span, call) {
+    index - 1
+  } else {
+    index
+  }
+
   Clip { span, layout: pins[lender].layout, origin: :borrowed }
 }
 
-fn can_run_on(pin: Pin, span: Span, call: Call) -> Bool {
-  pin.span.to == span.from and pin.layout.sources.all(source => call.has_picture(source, span))
+// The pin before a gap runs on through it, unless the next one would leave fewer of its seats
+// empty.
+fn should_run_on(before: Pin, after: Pin, gap: Span, call: Call) -> Bool {
+  before.span.to == gap.from
+    and percent_filled(before, gap, call) >= percent_filled(after, gap, call)
+}
+
+fn percent_filled(pin: Pin, span: Span, call: Call) -> Int {
+  sources = pin.layout.sources
+  100 * sources.count(source => call.has_picture(source, span)) / max(sources.size, 1)
 }
 
 // After `latest_change`, the clip ends only if it has to.

@@ -74,3 +74,34 @@ test "each automatic change is to a different layout" (events: List<Event>, pace
   clips = build(generated(events), pace, Pins())
   for at in 1..clips.size { expect not clips[at].layout.is_like(clips[at - 1].layout) }
 }
+
+test "a short gap isn't left blank if the pin before it has anyone to show" {
+  call = trio(["0:22 Cy leaves", "0:25 Di joins"])
+  expect outline(call, [pin(0, 20, ["Ana", "Cy"]), pin(25, 120, ["Di"])])[1] == "0:20~ Ana, Cy"
+}
+
+test "someone who drops and is back in the same instant causes no change" {
+  expect outline(trio(["0:02 Cy leaves", "0:02 Cy joins"])) == ["0:00 Ana, Ben, Cy"]
+}
+
+type Speaker = ana | ben | cy
+
+test "when people take turns, whoever has the floor is on screen" (
+  talk: List<(Speaker, u8, u8)>,
+  pace: Pace,
+) {
+  var events = List<Text>(), at = 0
+  for (speaker, length, silence) in talk {
+    to = at + (Int(length) + 1) * 100
+    events.push("{timecode.show(at)}-{timecode.show(to)} {speaker.name} speaks")
+    at = to + Int(silence) * 100
+  }
+
+  call = trio(events)
+  clips = build(call, pace, Pins())
+  for speech in call.speech.filter(it => it.span.length() >= pace.interjection) {
+    for clip in clips.filter(it => it.span.overlaps(speech.span)) {
+      expect clip.layout.sources.has(face(speech.person))
+    }
+  }
+}
