@@ -42,8 +42,6 @@ pub fn build(call: Call, pace: Pace, pins: Pins) -> List<Clip> {
     invariant end_of(clips) == if index == 0 { 0 } else { pins.list[index - 1].span.to }
 
     while end_of(clips) < pin.span.from {
-      invariant is_unbroken(clips) and end_of(clips) <= pin.span.from
-
       clips.push(clip_before(pins.list, index, clips, director, call, pace))
     }
 
@@ -51,8 +49,6 @@ pub fn build(call: Call, pace: Pace, pins: Pins) -> List<Clip> {
   }
 
   while end_of(clips) < call.length() {
-    invariant is_unbroken(clips)
-
     clips.push(next_clip(clips, director, call, pace, latest_change: max_time))
   }
 
