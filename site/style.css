@@ -6,5 +6,5 @@
 
 h2 { margin: 0; font-size: 1rem }
 
-dialog.large { width: min(56rem, 100vw - 1.5rem); max-width: none }
+dialog.large { width: min(62rem, 100vw - 1.5rem); max-width: none }
 dialog > header { display: flex; align-items: center; justify-content: space-between }

@@ -15,6 +15,7 @@ test "the list has each demo's figures, and each demo keeps its own work" {
   expect tab.texts(css("tbody td")).join("|")
     == "Tides|Done|3:00|4|10|1|2||Pantry Pal (example)|To do|2:40|5|9|0|0|"
 
+  expect tab.bounding_box(css("dialog table")).width < tab.bounding_box(css("dialog")).width
   tab.click("Pantry Pal (example)")
   expect clock(tab) == "0:00.0" and tab.texts(css(".tile")) == ["Imani"]
   expect tab.count(css(".clip.pinned")) == 0 and not tab.is_checked("Done")
