@@ -31,6 +31,9 @@ task follow_window {
 view Page() {
   <div class="app dark" on.keydown={keys.press(event)} on.pointerdown={keys.notice_pointer()}>
     <TopBar/>
+    if store.is_unreadable {
+      <p class="alert danger" role="alert">"Your saved demos couldn’t be read."</p>
+    }
     <main>
       if @is_wide {
         <Workspace/>

@@ -29,6 +29,7 @@ test "saved pins that overlap aren't loaded" {
     tab.store(:unsent, "demos", `{"next_id":2,"demos":[` + demo + `]}`)
     tab.reload()
     expect tab.value("Title") == title
+    expect tab.is_visible("Your saved demos couldn’t be read.") == (title != "Mine")
   }
 }
 

@@ -17,6 +17,7 @@ var burst: Burst? = none
 
 pub live demos = @saved.value.demos
 pub live demo = @saved.value.get_or_first(@open_id.value)
+pub live is_unreadable = @saved.is_unreadable
 pub live can_undo = @history.can_undo()
 pub live can_redo = @history.can_redo()
 
