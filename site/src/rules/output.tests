@@ -1,6 +1,7 @@
 import ./calls { Event }
 import ./overrides { Overrides }
 import ./pace
+import ./pins { Pin }
 
 // Ida has the frame, makes room for Jo at 0:10, and leaves along with Jo at 0:20.
 const duet = "0:00-0:20 Ida joins\n0:10-0:20 Jo joins"
@@ -66,4 +67,85 @@ test "the last millisecond of a glide isn't called a hold, though nothing moves 
   text = "0:00-0:50 Ida joins\n0:00-0:30 Jo joins\n0:30.799-0:50 Jo joins"
   spans = tracks_of(Demo { id: 1, title: "", log: text }).tiles.flat_map(tile => tile.spans)
   expect spans.filter(it => it.from_ms == 30_799).map(it => it.easing) == [:smoothstep, :smoothstep]
+}
+
+// A slash separates the lines of the log.
+fn demo_of(lines: Str) -> Demo { Demo { id: 1, title: "", log: lines.replace(" / ", "\n") } }
+
+fn clips_of(demo: Demo) -> List<track.Clip> {
+  track.build(log.read(demo.log).call, demo.pace, demo.overrides.pins)
+}
+
+fn with_first_cut_at(take demo: Demo, at: Time) -> Demo {
+  clips = clips_of(demo)
+  demo.overrides.move_cut(clips[0], clips[1], at)
+  demo
+}
+
+fn with_slides_pinned(take demo: Demo) -> Demo {
+  for clip in clips_of(demo).filter(it => it.layout.shape() == :slides) {
+    demo.overrides.pin(Pin { span: clip.span, layout: clip.layout })
+  }
+
+  demo
+}
+
+// Each exported span that begins before `until`, in order of time.
+fn exported(demo: Demo, until: Int = Int.max_value()) -> List<Text> {
+  rows = tracks_of(demo).tiles.flat_map(tile => {
+    name = Source { person: tile.person, kind: tile.kind }.label()
+    tile.spans.filter(it => it.from_ms < until).map(it => {
+      way = if it.easing is :hold { it.start.show() } else { "{it.start.show()} → {it.end.show()}" }
+      (it.from_ms, it.layer, "{it.from_ms}-{it.to_ms} {name}: {way}")
+    })
+  })
+
+  rows.sorted().map(row => row.2)
+}
+
+fn Placement.show(self) -> Text { "{@width}x{@height} at {@x},{@y} {@opacity}%" }
+
+test "a face stands in for slides that haven't started" {
+  var demo = demo_of(
+    "0:00 Ana joins / 0:00 Ben joins / 0:00-0:04 Ana speaks / 0:04-1:00 Ana shares / 0:30-1:00 Ana speaks / 1:20 recording ends"
+  )
+
+  demo.pace.glide = 0
+  expect exported(with_first_cut_at(demo, 4000), until: 30_000)
+    == ["0-4000 Ana: 1920x1080 at 0,0 100%", "4000-30000 Ana’s screen: 1920x1080 at 0,0 100%"]
+}
+
+const talk_over_slides =
+  "0:00 Ana joins / 0:00-1:00 Ana speaks / 0:04-1:00 Ana shares / 1:20 recording ends"
+
+test "the speaker moves up to a large seat with no picture, and a listener takes hers" {
+  demo = with_first_cut_at(demo_of("{talk_over_slides} / 0:00 Ben joins"), 4000)
+  expect exported(demo, until: 60_000) == [
+    "0-3200 Ana: 1408x792 at 23,144 100%",
+    "0-3200 Ben: 448x252 at 1449,414 100%",
+    "3200-4000 Ben: 448x252 at 1449,414 100% → 448x252 at 1449,414 0%",
+    "3200-4000 Ana: 1408x792 at 23,144 100% → 448x252 at 1449,414 100%",
+    "4000-60000 Ana’s screen: 1408x792 at 23,144 100%",
+    "4000-60000 Ana: 448x252 at 1449,414 100%",
+  ]
+}
+
+test "with nobody to take it, the seat of someone who moves up is empty" {
+  expect exported(with_first_cut_at(demo_of(talk_over_slides), 4000), until: 3200)
+    == ["0-3200 Ana: 1408x792 at 23,144 100%"]
+}
+
+test "raising the minimum time doesn't black out what's between two pins" {
+  var demo = with_slides_pinned(
+    demo_of(
+      "0:00 Ana joins / 0:00 Ben joins / 0:00-0:30 Ana shares / 0:30-0:38 Ben speaks / 0:38-1:10 Ben shares"
+    )
+  )
+
+  demo.pace = pace.Pace { minimum: 10_000, glide: 0 }
+  expect exported(demo) == [
+    "0-30000 Ana’s screen: 1920x1080 at 0,0 100%",
+    "30000-38000 Ben: 1920x1080 at 0,0 100%",
+    "38000-70000 Ben’s screen: 1920x1080 at 0,0 100%",
+  ]
 }
