@@ -46,6 +46,11 @@ pub fn Call.has_picture(self, source: Source, span: Span) -> Bool {
   @feeds.any(feed => feed.source == source and feed.span.covers(span))
 }
 
+// Whether each screen is shared by someone who's in the call, as it is in any log that was read.
+pub fn Call.has_every_sharer(self) -> Bool {
+  @feeds.all(feed => @has_picture(face(feed.source.person), feed.span))
+}
+
 // The moments at which someone joins or leaves, or a share starts or ends.
 pub fn Call.comings_and_goings(self) -> List<Time> {
   @feeds.flat_map(feed => [feed.span.from, feed.span.to])

@@ -1,3 +1,4 @@
+import ./calls
 import ./timecode
 
 fn feeds(text: Str) -> List<Text> {
@@ -66,4 +67,8 @@ test "the feeds match a replay of the log, second by second" (steps: List<(Who, 
       expect sources.has(screen(person.name)) == sharing.has(person)
     }
   }
+}
+
+test "whoever shares a screen is in the call throughout" (events: List<calls.Event>) {
+  expect read(calls.log_of(events)).call.has_every_sharer()
 }

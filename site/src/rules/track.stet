@@ -35,6 +35,11 @@ pub fn build(call: Call, pace: Pace, pins: Pins) -> List<Clip> {
 
   claim every clip in result { keeps_the_rules(clip, call, pace, pins.list) }
 
+  // Outside the pins, there's a picture whenever anyone is in the call.
+  claim if call.has_every_sharer() {
+    every clip in result { clip.origin is :pinned or not is_blacked_out(clip, call) }
+  }
+
   director = Director(call, pace)
   var clips = List<Clip>()
   for index, pin in pins.list {
@@ -61,6 +66,12 @@ spec fn is_unbroken(clips: [Clip]) -> Bool {
   every i in 0..clips.size {
     clips[i].span.from == if i == 0 { 0 } else { clips[i - 1].span.to }
   }
+}
+
+spec fn is_blacked_out(clip: Clip, call: Call) -> Bool {
+  is_anyone_there = any feed in call.feeds { feed.span.overlaps(clip.span) }
+  is_anyone_there
+    and every source in clip.layout.sources { not call.has_picture(source, clip.span) }
 }
 
 spec fn keeps_the_rules(clip: Clip, call: Call, pace: Pace, pins: [Pin]) -> Bool {
