@@ -89,8 +89,7 @@ pub fn Director.next_change(self, layout: Layout, earliest: Int, latest: Int) ->
 fn Director.is_worth_changing(self, layout: Layout, at: Time) -> Bool {
   scene = @scenes.first_where(it => it.span.has(at)) else return false
   if @shot_at(at).layout.is_like(layout) { return false }
-  misses_screen = scene.screen is some(screen) and not layout.sources.has(screen)
-  misses_speaker =
-    @faces_at(at).any(it => scene.speakers.has(it.person) and not layout.sources.has(it))
+  misses_screen = scene.screen is some(screen) and not layout.shows(screen)
+  misses_speaker = @faces_at(at).any(it => scene.speakers.has(it.person) and not layout.shows(it))
   misses_screen or misses_speaker or at + @pace.minimum <= scene.span.to
 }

@@ -1,41 +1,63 @@
 // A layout says which sources are shown, and in which seats.
 import json { Json }
 import ./call { Source }
-import ./seats { Rect, Style, are_apart, max_seats }
+import ./seats { Rect, Style, are_apart, arrange, max_seats }
 
 pub data Tile { source: Source, rect: Rect }
 
-// `sources` is in the order of the seats.
-pub type Layout { pub readonly style: Style, pub readonly sources: List<Source> }
-  where sources.size <= max_seats
+// `seats` has the source that's in each seat, or none if it's empty.
+pub type Layout { pub readonly style: Style, pub readonly seats: List<Source?> }
+  where seats.size <= max_seats
   // Nobody is shown twice.
-  claim every j in 0..@sources.size {
-    every i in 0..j { @sources[i] != @sources[j] }
+  claim every j in 0..@seats.size {
+    every i in 0..j { @seats[i] is none or @seats[i] != @seats[j] }
   }
 
-pub Layout is Json
+pub Layout is Json { seats as "sources" }
 
 // Leaves out any repeats, and any sources for which there's no seat left.
 pub fn Layout.new(style: Style, wanted: [Source]) -> Layout {
-  claim every source in result.sources { wanted.has(source) }
-  claim result.sources.is_empty() == wanted.is_empty()
+  claim every source in result.sources() { wanted.has(source) }
+  claim result.is_empty() == wanted.is_empty()
 
-  var sources = List<Source>()
+  var sources = List<Source?>()
   for source in wanted {
     if sources.size < max_seats and not sources.has(source) { sources.push(source) }
   }
 
   // One tile looks the same in either style, and layouts that look the same should be equal.
-  Layout { style: if sources.size > 1 { style } else { :even }, sources }
+  Layout { style: if sources.size > 1 { style } else { :even }, seats: sources }
 }
+
+// Gives the seat at `index` to the source. Any other seat that it had is left empty.
+pub fn Layout.give_seat(edit self, index: Size, source: Source) {
+  require index < @seats.size
+
+  for edit seat in @seats {
+    if seat == source { seat = none }
+  }
+
+  @seats[index] = source
+}
+
+// In the order of their seats.
+pub fn Layout.sources(self) -> List<Source> { @seats.filter_map(seat => seat) }
+
+pub fn Layout.shows(self, source: Source) -> Bool { @seats.any(seat => seat == source) }
+
+pub fn Layout.is_empty(self) -> Bool { @seats.all(seat => seat is none) }
 
 pub fn Layout.tiles(self) -> List<Tile> {
   claim every j in 0..result.size {
     every i in 0..j { are_apart(result[i].rect, result[j].rect) }
   }
 
-  rects = seats.arrange(@style, @sources.size)
-  List.filled_by(rects.size, index => Tile { source: @sources[index], rect: rects[index] })
+  var tiles = List<Tile>()
+  for index, rect in arrange(@style, @seats.size) {
+    if @seats[index] is some(source) { tiles.push(Tile { source, rect }) }
+  }
+
+  tiles
 }
 
 pub fn Layout.rect_of(self, source: Source) -> Rect? {
@@ -44,14 +66,15 @@ pub fn Layout.rect_of(self, source: Source) -> Rect? {
 
 // The source in the large seat, if there is one.
 pub fn Layout.featured(self) -> Source? {
-  if @style is :featured { @sources.first() } else { none }
+  if @style is :featured { try @seats.first() } else { none }
 }
 
 // Whether the two differ only in who has which of the seats that are the same size.
 pub fn Layout.is_like(self, other: Layout) -> Bool {
   @featured() == other.featured()
-    and @sources.size == other.sources.size
-    and @sources.all(source => other.sources.has(source))
+    and @seats.size == other.seats.size
+    and @sources().size == other.sources().size
+    and @sources().all(source => other.shows(source))
 }
 
 pub table Shape   | label: Str {
@@ -66,8 +89,8 @@ pub table Shape   | label: Str {
 
 // What a person would call this layout. It's none if the layout is empty.
 pub fn Layout.shape(self) -> Shape? {
-  first = try @sources.first()
-  shape_of(@style, first.kind, @sources.size)
+  first = try @sources().first()
+  shape_of(@style, first.kind, @seats.size)
 }
 
 table shape_of(style: Style, first: call.Kind, count: Size) -> Shape {
@@ -82,7 +105,7 @@ table shape_of(style: Style, first: call.Kind, count: Size) -> Shape {
 
 pub fn Layout.name(self) -> Text { @shape()?.label else "Empty frame" }
 
-pub fn Layout.cast(self) -> Text { @sources.map(source => source.label()).join(", ") }
+pub fn Layout.cast(self) -> Text { @sources().map(source => source.label()).join(", ") }
 
 test "a layout is named for what it shows" {
   (ana, ben, slides) = (call.face("Ana"), call.face("Ben"), call.screen("Ben"))
@@ -91,4 +114,19 @@ test "a layout is named for what it shows" {
   expect Layout(:featured, [slides, ana, ben]).name() == "Slides + grid"
   expect Layout(:featured, [slides, ana]).cast() == "Ben’s screen, Ana"
   expect Layout(:even, []).name() == "Empty frame"
+}
+
+test "someone who changes seats leaves an empty one, and nobody else moves" {
+  (ana, ben) = (call.face("Ana"), call.face("Ben"))
+  var layout = Layout(:featured, [call.screen("Ben"), ana, ben])
+  before = layout.tiles()
+  layout.give_seat(0, ana)
+  expect layout.tiles() == [Tile { source: ana, rect: before[0].rect }, before[2]]
+  expect layout.name() == "Spotlight" and layout.cast() == "Ana, Ben"
+  expect json.try_decode<Layout>(json.encode(layout)) == layout
+}
+
+test "a layout that was saved with every seat taken still opens" {
+  saved = `{"style":"even","sources":[{"person":"Ana","kind":"face"}]}`
+  expect json.try_decode<Layout>(saved) == Layout(:even, [call.face("Ana")])
 }

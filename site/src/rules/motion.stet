@@ -92,7 +92,7 @@ fn gliding(span: Span, before: Layout, after: Layout) -> Segment {
 
   var fading = List<Move>(), staying = List<Move>()
   for Tile { source, rect } in before.tiles() {
-    if after.sources.has(source) { continue }
+    if after.shows(source) { continue }
     fading.push(Move { source, start: Pose { rect }, end: Pose { rect, opacity: 0 } })
   }
 

@@ -12,12 +12,12 @@ type Memory { seat: Rect?, place: Rect? }
 
 // Rearranges the layout to suit those before it. Whatever is in the large seat stays there.
 pub fn settle(layout: Layout, earlier: [Layout]) -> Layout {
-  claim every source in result.sources { layout.sources.has(source) }
-  claim result.sources.is_empty() == layout.sources.is_empty()
+  claim every source in result.sources() { layout.shows(source) }
+  claim result.is_empty() == layout.is_empty()
 
-  rects = seats.arrange(layout.style, layout.sources.size)
-  var sources = layout.sources
-  var memories = layout.sources.map(source => recall(source, layout, earlier))
+  var sources = layout.sources()
+  rects = seats.arrange(layout.style, sources.size)
+  var memories = sources.map(source => recall(source, layout, earlier))
   first = if layout.featured() is none { 0 } else { 1 }
 
   // Each swap lowers the total cost, so this ends.
@@ -32,10 +32,9 @@ pub fn settle(layout: Layout, earlier: [Layout]) -> Layout {
 // Having the large seat or the whole frame says nothing about where someone usually sits.
 fn recall(source: Source, layout: Layout, earlier: [Layout]) -> Memory {
   alike: read Layout? =
-    earlier.last_where(it => it.style == layout.style and it.sources.size == layout.sources.size)
-  among_others: read Layout? = earlier.last_where(
-    it => it.sources.size > 1 and it.sources.has(source) and it.featured() != source
-  )
+    earlier.last_where(it => it.style == layout.style and it.seats.size == layout.seats.size)
+  among_others: read Layout? =
+    earlier.last_where(it => it.seats.size > 1 and it.shows(source) and it.featured() != source)
   Memory { seat: alike?.rect_of(source), place: among_others?.rect_of(source) }
 }
 

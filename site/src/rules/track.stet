@@ -18,7 +18,7 @@ pub data Clip { span: Span, layout: Layout, origin: Origin }
 
 // The sources that have no picture for some of the clip, which only a pin can ask for.
 pub fn Clip.absent(self, call: Call) -> List<Source> {
-  @layout.sources.filter(source => not call.has_picture(source, @span))
+  @layout.sources().filter(source => not call.has_picture(source, @span))
 }
 
 fn clip_of(pin: Pin) -> Clip { Clip { span: pin.span, layout: pin.layout, origin: :pinned } }
@@ -71,11 +71,11 @@ spec fn is_unbroken(clips: [Clip]) -> Bool {
 spec fn is_blacked_out(clip: Clip, call: Call) -> Bool {
   is_anyone_there = any feed in call.feeds { feed.span.overlaps(clip.span) }
   is_anyone_there
-    and every source in clip.layout.sources { not call.has_picture(source, clip.span) }
+    and every source in clip.layout.sources() { not call.has_picture(source, clip.span) }
 }
 
 spec fn keeps_the_rules(clip: Clip, call: Call, pace: Pace, pins: [Pin]) -> Bool {
-  (span, sources) = (clip.span, clip.layout.sources)
+  (span, sources) = (clip.span, clip.layout.sources())
   is_long_enough = span.to - span.from >= pace.minimum
   match clip.origin {
     :automatic(_) => {
@@ -127,7 +127,7 @@ fn should_run_on(before: Pin, after: Pin, gap: Span, call: Call) -> Bool {
 }
 
 fn percent_filled(pin: Pin, span: Span, call: Call) -> Int {
-  sources = pin.layout.sources
+  sources = pin.layout.sources()
   100 * sources.count(source => call.has_picture(source, span)) / max(sources.size, 1)
 }
 
@@ -165,18 +165,18 @@ fn next_arrival(call: Call, after: Time) -> Time {
 }
 
 fn limited_to(feeds: [Feed], proposed: Layout) -> Layout {
-  claim every source in result.sources {
+  claim every source in result.sources() {
     any feed in feeds { feed.source == source }
   }
 
-  claim result.sources.is_empty() == feeds.is_empty()
+  claim result.is_empty() == feeds.is_empty()
 
   present = feeds.map(feed => feed.source)
-  kept = proposed.sources.filter(source => present.has(source))
+  kept = proposed.sources().filter(source => present.has(source))
   Layout(proposed.style, if kept.is_empty() { present } else { kept })
 }
 
 fn first_to_end(feeds: [Feed], layout: Layout) -> Feed {
-  shown = feeds.filter(feed => layout.sources.has(feed.source))
+  shown = feeds.filter(feed => layout.shows(feed.source))
   shown.min_by(feed => feed.span.to) else panic("the layout shows one of the feeds")
 }

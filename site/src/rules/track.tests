@@ -101,7 +101,7 @@ test "when people take turns, whoever has the floor is on screen" (
   clips = build(call, pace, Pins())
   for speech in call.speech.filter(it => it.span.length() >= pace.interjection) {
     for clip in clips.filter(it => it.span.overlaps(speech.span)) {
-      expect clip.layout.sources.has(face(speech.person))
+      expect clip.layout.shows(face(speech.person))
     }
   }
 }

@@ -11,7 +11,7 @@ import ../state/edits
 import ./art
 
 pub view TileList(clip: Clip) {
-  live shown = clip.layout.sources
+  live shown = clip.layout.sources()
   live others = casting.available(editor.call, clip.span).filter(it => not @shown.has(it))
 
   // Slides that had the whole frame stay large when a face is added.
