@@ -32,9 +32,11 @@ These are **proved**, for any call, settings and pins, whenever the code returns
 - **Settled tiles never overlap** (motion.stet). Each seat is 16:9 and inside the frame (seats.stet), and no layout has anyone twice (layout.stet).
 - **An automatic layout lasts the minimum time,** counting its glides, unless it ends just as someone in it leaves or its share ends. It's never empty (track.stet).
 - **Rebuilding leaves each pinned range with the same times, tiles and seats** (track.stet). Pinning, splitting or moving a cut keeps every pin outside the layouts that are being changed (overrides.stet).
-- **The track has no holes.** Whatever isn't automatic or pinned is either a time when nobody is in the call, or a short gap that borrows a pin's layout, as below (track.stet).
+- **The track has no holes.** Whatever isn't automatic or pinned is either a time when nobody is in the call, or a short gap that borrows a pin's seats, as below (track.stet).
+- **Outside the pins, each layout has a tile with a picture from start to end,** unless nobody is in the call (track.stet). That takes it that whoever shares a screen is in the call, which is only tested.
+- **A stand-in is the face of someone who's there for the whole gap.** A borrowed tile that has a picture keeps its seat, unless it moves up to a large seat that has none (stand_ins.stet).
 
-These are **only tested**: reading the log, ignoring interjections, the choice of layouts, familiar seats, the glides, that a pin's frames look the same after a rebuild, that everyone in a layout who's there is drawn, writing the export, and all of the page itself.
+These are **only tested**: reading the log, ignoring interjections, the choice of layouts, who stands in and that every seat gets one that can, familiar seats, the glides, that a pin's frames look the same after a rebuild, that everyone in a layout who's there is drawn, writing the export, and all of the page itself.
 
 ## Where the rules meet
 
@@ -42,6 +44,11 @@ The brief leaves these open, and this is what the page does.
 
 - **A pin has someone who isn't there,** perhaps because the log was corrected. The pin stays as it is, their seat is empty while they're away, and the timeline flags it.
 - **There's less than the minimum time before a pin.** No automatic layout is squeezed in. The pin before runs on, or the next one's layout comes early.
+- **A borrowed tile has no picture for some of that gap.** For the whole gap, it's replaced by a stand-in: the face of someone who's in the call for all of it. Pins never get stand-ins.
+  - Whoever speaks longest in the gap comes first, and then whoever joined first. Interjections count, speech that's logged twice counts once, and someone who has rejoined counts from their first arrival.
+  - The large seat, if it needs one, gets the first of them, even from a small seat, which then needs one too. The other seats get, in order, those who have no seat yet.
+  - If nobody is left, the seat keeps its borrowed tile, or is empty if its person moved up. Pinning the gap keeps it as it looks, and such a seat stays empty in a gap that borrows from that pin.
+  - A pinned empty frame has no seats to lend, so the first stand-in gets the whole frame.
 - **A glide into a pin** ends before the pin begins, so a rebuild can't change the pin's first frames. Between two pins, it's at the start of the second, and follows the Glide slider.
 - **A share starts too soon after a change.** The minimum time wins, and the slides wait.
 - **The recording ends.** That counts as everyone leaving.

@@ -46,9 +46,11 @@ pub fn Call.has_picture(self, source: Source, span: Span) -> Bool {
   @feeds.any(feed => feed.source == source and feed.span.covers(span))
 }
 
-// Whether each screen is shared by someone who's in the call, as it is in any log that was read.
-pub fn Call.has_every_sharer(self) -> Bool {
-  @feeds.all(feed => @has_picture(face(feed.source.person), feed.span))
+// Whether each feed is from one of `people`, while they're in the call. That's so of any log.
+pub fn Call.is_consistent(self) -> Bool {
+  @feeds.all(feed => {
+    @people.has(feed.source.person) and @has_picture(face(feed.source.person), feed.span)
+  })
 }
 
 // The moments at which someone joins or leaves, or a share starts or ends.

@@ -1,7 +1,8 @@
 // A layout says which sources are shown, and in which seats.
 import json { Json }
-import ./call { Source }
+import ./call { Call, Source }
 import ./seats { Rect, Style, are_apart, arrange, max_seats }
+import ./span { Span }
 
 pub data Tile { source: Source, rect: Rect }
 
@@ -19,6 +20,7 @@ pub Layout is Json { seats as "sources" }
 pub fn Layout.new(style: Style, wanted: [Source]) -> Layout {
   claim every source in result.sources() { wanted.has(source) }
   claim result.is_empty() == wanted.is_empty()
+  claim not result.seats.has(none)
 
   var sources = List<Source?>()
   for source in wanted {
@@ -32,6 +34,11 @@ pub fn Layout.new(style: Style, wanted: [Source]) -> Layout {
 // Gives the seat at `index` to the source. Any other seat that it had is left empty.
 pub fn Layout.give_seat(edit self, index: Size, source: Source) {
   require index < @seats.size
+  claim @style == old @style and @seats.size == old @seats.size and @seats[index] == source
+  claim every other in 0..@seats.size {
+    was = (old @seats)[other]
+    other == index or @seats[other] == if was == source { none } else { was }
+  }
 
   for edit seat in @seats {
     if seat == source { seat = none }
@@ -41,11 +48,22 @@ pub fn Layout.give_seat(edit self, index: Size, source: Source) {
 }
 
 // In the order of their seats.
-pub fn Layout.sources(self) -> List<Source> { @seats.filter_map(seat => seat) }
+pub fn Layout.sources(self) -> List<Source> {
+  claim every source: Source { result.has(source) == @shows(source) }
+
+  @seats.filter_map(seat => seat)
+}
 
 pub fn Layout.shows(self, source: Source) -> Bool { @seats.any(seat => seat == source) }
 
 pub fn Layout.is_empty(self) -> Bool { @seats.all(seat => seat is none) }
+
+// Whether one of its tiles has a picture for the whole span.
+pub fn Layout.has_picture(self, call: Call, span: Span) -> Bool {
+  claim result == any source in @sources() { call.has_picture(source, span) }
+
+  @seats.any(seat => seat is some(source) and call.has_picture(source, span))
+}
 
 pub fn Layout.tiles(self) -> List<Tile> {
   claim every j in 0..result.size {

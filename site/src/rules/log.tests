@@ -69,6 +69,6 @@ test "the feeds match a replay of the log, second by second" (steps: List<(Who, 
   }
 }
 
-test "whoever shares a screen is in the call throughout" (events: List<calls.Event>) {
-  expect read(calls.log_of(events)).call.has_every_sharer()
+test "whoever has a feed is listed, and is in the call throughout" (events: List<calls.Event>) {
+  expect read(calls.log_of(events)).call.is_consistent()
 }

@@ -14,6 +14,7 @@ type Memory { seat: Rect?, place: Rect? }
 pub fn settle(layout: Layout, earlier: [Layout]) -> Layout {
   claim every source in result.sources() { layout.shows(source) }
   claim result.is_empty() == layout.is_empty()
+  claim not result.seats.has(none)
 
   var sources = layout.sources()
   rects = seats.arrange(layout.style, sources.size)

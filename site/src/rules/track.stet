@@ -7,12 +7,13 @@ import ./pace { Pace }
 import ./pins { Pin, Pins }
 import ./seating
 import ./span { Span, Time, max_time }
+import ./stand_ins
 
 pub type Origin =
   | automatic(Reason)
   | pinned
-  | borrowed  // There's no room for an automatic layout, so that of a pin next to it is shown.
-  | vacant    // Nobody is in the call.
+  | borrowed(has_stand_ins: Bool)  // It's too short to be automatic, so it has a pin's seats.
+  | vacant                         // Nobody is in the call.
 
 pub data Clip { span: Span, layout: Layout, origin: Origin }
 
@@ -36,7 +37,7 @@ pub fn build(call: Call, pace: Pace, pins: Pins) -> List<Clip> {
   claim every clip in result { keeps_the_rules(clip, call, pace, pins.list) }
 
   // Outside the pins, there's a picture whenever anyone is in the call.
-  claim if call.has_every_sharer() {
+  claim if call.is_consistent() {
     every clip in result { clip.origin is :pinned or not is_blacked_out(clip, call) }
   }
 
@@ -80,12 +81,14 @@ spec fn keeps_the_rules(clip: Clip, call: Call, pace: Pace, pins: [Pin]) -> Bool
   match clip.origin {
     :automatic(_) => {
       is_cut_short = any feed in call.feeds { sources.has(feed.source) and feed.span.to == span.to }
-      is_all_there = every source in sources { call.has_picture(source, span) }
+      is_all_there = not clip.layout.seats.has(none)
+        and every source in sources { call.has_picture(source, span) }
       sources.size > 0 and is_all_there and (is_long_enough or is_cut_short)
     }
     :pinned => any pin in pins { pin.span == span and pin.layout == clip.layout }
-    :borrowed => not is_long_enough and any pin in pins {
-      pin.layout == clip.layout and (pin.span.to == span.from or pin.span.from == span.to)
+    :borrowed(_) => not is_long_enough and any pin in pins {
+      (pin.span.to == span.from or pin.span.from == span.to)
+        and stand_ins.is_borrowed_from(clip.layout, pin.layout, call, span)
     }
     :vacant => sources.size == 0 and every feed in call.feeds { not feed.span.overlaps(span) }
   }
@@ -103,6 +106,7 @@ fn clip_before(
   require index < pins.size and end_of(clips) < pins[index].span.from
   claim result.span.from == end_of(clips) and result.span.to <= pins[index].span.from
   claim keeps_the_rules(result, call, pace, pins)
+  claim if call.is_consistent() { not is_blacked_out(result, call) }
 
   limit = pins[index].span.from
   clip = next_clip(clips, director, call, pace, latest_change: limit - pace.minimum)
@@ -116,7 +120,8 @@ fn clip_before(
     index
   }
 
-  Clip { span, layout: pins[lender].layout, origin: :borrowed }
+  layout = stand_ins.fill(pins[lender].layout, call, span)
+  Clip { span, layout, origin: :borrowed(has_stand_ins: layout != pins[lender].layout) }
 }
 
 // The pin before a gap runs on through it, unless the next one would leave fewer of its seats
@@ -141,6 +146,7 @@ fn next_clip(
 ) -> Clip {
   require end_of(clips) < max_time
   claim result.span.from == end_of(clips) and keeps_the_rules(result, call, pace, [])
+  claim not is_blacked_out(result, call)
 
   from = end_of(clips)
   feeds = call.feeds_at(from)

@@ -77,7 +77,15 @@ test "each automatic change is to a different layout" (events: List<Event>, pace
 
 test "a short gap isn't left blank if the pin before it has anyone to show" {
   call = trio(["0:22 Cy leaves", "0:25 Di joins"])
-  expect outline(call, [pin(0, 20, ["Ana", "Cy"]), pin(25, 120, ["Di"])])[1] == "0:20~ Ana, Cy"
+  expect outline(call, [pin(0, 20, ["Ana", "Cy"]), pin(25, 120, ["Di"])])[1] == "0:20~ Ana, Ben"
+}
+
+test "a gap beside a pinned empty frame shows whoever is there" {
+  expect outline(trio(two_talks), [pin(3, 120, [])]) == ["0:00~ Ana", "0:03! "]
+}
+
+test "a pin gets no stand-ins, though the gap beside it does" {
+  expect outline(trio(two_talks), [pin(3, 120, ["Di", "Cy"])]) == ["0:00~ Ana, Cy", "0:03! Di, Cy"]
 }
 
 test "someone who drops and is back in the same instant causes no change" {

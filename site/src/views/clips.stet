@@ -14,7 +14,7 @@ pub view Clips() {
         span={clip.span}
         class="clip"
         class.pinned={clip.origin is :pinned}
-        class.borrowed={clip.origin is :borrowed}
+        class.borrowed={clip.origin is :borrowed(_)}
         aria-current={clip.span == playback.clip?.span}
         aria-label="{show_span(clip.span)} {clip.layout.name()}: {clip.layout.cast()}"
       >

@@ -46,7 +46,7 @@ pub view Inspector() {
 table badge(origin: Origin) -> Str {
   :automatic(_) => "Automatic"
   :pinned       => "Pinned"
-  :borrowed     => "Beside a pin"
+  :borrowed(_)  => "Beside a pin"
   :vacant       => "Nobody here"
 }
 
@@ -54,7 +54,7 @@ fn explanation(origin: Origin) -> Text {
   match origin {
     :automatic(reason) => reason.explanation
     :pinned => "This stays as it is when the log or the pace changes."
-    :borrowed => "This is under the minimum time, so it has the layout of a pin beside it."
+    :borrowed(_) => "This is under the minimum time, so it has the layout of a pin beside it."
     :vacant => "The log has nobody in the call at this time."
   }
 }
