@@ -22,6 +22,11 @@ pub fn Clip.absent(self, call: Call) -> List<Source> {
   @layout.sources().filter(source => not call.has_picture(source, @span))
 }
 
+// Whether a seat shows nothing for some of the clip.
+pub fn Clip.has_empty_seat(self, call: Call) -> Bool {
+  @layout.seats.has(none) or not @absent(call).is_empty()
+}
+
 fn clip_of(pin: Pin) -> Clip { Clip { span: pin.span, layout: pin.layout, origin: :pinned } }
 
 pub fn build(call: Call, pace: Pace, pins: Pins) -> List<Clip> {

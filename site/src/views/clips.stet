@@ -21,7 +21,7 @@ pub view Clips() {
         <div>
           <Thumbnail layout={clip.layout}/>
           <span>{clip.layout.name()}</span>
-          if not clip.absent(editor.call).is_empty() {
+          if clip.has_empty_seat(editor.call) {
             <i class="has-gap" role="img" aria-label="Has an empty tile">
               <Icon name={icons.triangle_alert}/>
             </i>

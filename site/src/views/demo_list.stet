@@ -40,7 +40,7 @@ fn row_for(demo: Demo) -> Row {
     people: call.people.size,
     layouts: demo.overrides.pieces_of(clips).size,
     pins: demo.overrides.pins.list.size,
-    problems: problems.size + clips.count(clip => not clip.absent(call).is_empty()),
+    problems: problems.size + clips.count(clip => clip.has_empty_seat(call)),
   }
 }
 

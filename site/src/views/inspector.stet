@@ -31,6 +31,11 @@ pub view Inspector() {
           "{source.label()} isn’t in the call for all of this range, so that tile is left empty meanwhile."
         </p>
       }
+      if clip.layout.seats.has(none) {
+        <p class="alert warning">
+          "A small seat is left empty, because its person moved up to the large one."
+        </p>
+      }
       if edits.has_any {
         <button class="link clear" on.click={edits.clear_all()}>
           "Clear all of this demo’s pins and splits"
@@ -54,7 +59,11 @@ fn explanation(origin: Origin) -> Text {
   match origin {
     :automatic(reason) => reason.explanation
     :pinned => "This stays as it is when the log or the pace changes."
-    :borrowed(_) => "This is under the minimum time, so it has the layout of a pin beside it."
+    :borrowed(has_stand_ins) => if has_stand_ins {
+      "This is under the minimum time, so it has the seats of a pin beside it, with stand-ins for tiles that have no picture."
+    } else {
+      "This is under the minimum time, so it has the layout of a pin beside it."
+    }
     :vacant => "The log has nobody in the call at this time."
   }
 }

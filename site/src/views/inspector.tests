@@ -1,4 +1,4 @@
-import test_tabs { css, open_tab, wait }
+import test_tabs { BrowserTab, css, open_tab, wait }
 import ./pages { clock, current, paste_log, scrub_to }
 
 with test_tabs
@@ -66,4 +66,47 @@ test "pins from a log that was pasted over stay until they're cleared" {
   expect tab.is_visible("Nobody is on screen.")
   tab.click("Clear all of this demo’s pins and splits")
   expect current(tab) == "0:00–0:30 Single face: Ida"
+}
+
+const talk_over_slides =
+  "0:00 Ana joins\n0:00-1:00 Ana speaks\n0:04-1:00 Ana shares\n1:20 recording ends"
+
+// Moves the second layout to begin at `from`, and goes to the gap that's left before it.
+fn open_gap(log: Str, from: Str) -> BrowserTab {
+  tab = open_tab("/")
+  paste_log(tab, log)
+  tab.click("Next layout")
+  tab.type("From", from)
+  tab.press("enter")
+  tab.click("Previous layout")
+  tab
+}
+
+test "a gap says that it has stand-ins, and has no warning if they fill its seats" {
+  tab = open_gap("{talk_over_slides}\n0:00 Ben joins", "0:04")
+  expect current(tab) == "0:00–0:04 Spotlight: Ana, Ben"
+  expect tab.texts(css(".tile")) == ["Ana", "Ben"]
+  expect tab.has_text(css(".why"), "stand-ins")
+  expect tab.count(css(".inspector .alert")) == 0 and tab.count(css(".clip .has-gap")) == 0
+
+  paste_log(tab, talk_over_slides.replace("0:04", "0:00"))
+  expect tab.texts(css(".tile > span")) == ["Ana’s screen", "Ana"]
+  expect tab.is_visible("Beside a pin") and not tab.has_text(css(".why"), "stand-ins")
+}
+
+test "a seat that someone moved up from is flagged, and stays empty if the gap is pinned" {
+  tab = open_gap(talk_over_slides, "0:04")
+  warning = "A small seat is left empty, because its person moved up to the large one."
+  expect tab.has_text(css(".why"), "stand-ins")
+  expect tab.texts(css(".inspector .alert")) == [warning] and tab.count(css(".clip .has-gap")) == 1
+
+  tab.click("Pin")
+  tab.reload()
+  expect tab.texts(css(".inspector header > *")) == ["Spotlight", "Pinned", "4 s"]
+  expect tab.texts(css(".inspector .alert")) == [warning] and tab.texts(css(".tile")) == ["Ana"]
+  (stage, tile) = (tab.bounding_box(css(".stage")), tab.bounding_box(css(".tile")))
+  expect (tile.width * 1920.0 / stage.width).round() == 1408.0
+
+  tab.click("Demos")
+  expect tab.texts(css("tbody .warning")) == ["1"]
 }
