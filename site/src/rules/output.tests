@@ -110,7 +110,7 @@ test "a face stands in for slides that haven't started" {
     "0:00 Ana joins / 0:00 Ben joins / 0:00-0:04 Ana speaks / 0:04-1:00 Ana shares / 0:30-1:00 Ana speaks / 1:20 recording ends"
   )
 
-  demo.pace.glide = 0
+  demo.pace.glide = each(0, 800)
   expect exported(with_first_cut_at(demo, 4000), until: 30_000)
     == ["0-4000 Ana: 1920x1080 at 0,0 100%", "4000-30000 Ana’s screen: 1920x1080 at 0,0 100%"]
 }
@@ -142,10 +142,30 @@ test "raising the minimum time doesn't black out what's between two pins" {
     )
   )
 
-  demo.pace = pace.Pace { minimum: 10_000, glide: 0 }
+  demo.pace = pace.Pace { minimum: 10_000, glide: each(0, 800) }
   expect exported(demo) == [
     "0-30000 Ana’s screen: 1920x1080 at 0,0 100%",
     "30000-38000 Ben: 1920x1080 at 0,0 100%",
     "38000-70000 Ben’s screen: 1920x1080 at 0,0 100%",
+  ]
+}
+
+const solo = "0:00 Ana joins / 0:04-0:31 Ana speaks / 0:40-2:10 Ana shares / 3:00 Ana leaves"
+
+test "slides fade in over a face, but give way by a plain cut when their share ends" {
+  expect exported(demo_of(solo)) == [
+    "0-40000 Ana: 1920x1080 at 0,0 100%",
+    "40000-40800 Ana: 1920x1080 at 0,0 100% → 1920x1080 at 0,0 0%",
+    "40000-40800 Ana’s screen: 1920x1080 at 0,0 0% → 1920x1080 at 0,0 100%",
+    "40800-130000 Ana’s screen: 1920x1080 at 0,0 100%",
+    "130000-180000 Ana: 1920x1080 at 0,0 100%",
+  ]
+}
+
+test "a face doesn't fade out before pinned slides that haven't started" {
+  expect exported(with_slides_pinned(demo_of(solo))) == [
+    "0-40000 Ana: 1920x1080 at 0,0 100%",
+    "40000-130000 Ana’s screen: 1920x1080 at 0,0 100%",
+    "130000-180000 Ana: 1920x1080 at 0,0 100%",
   ]
 }
