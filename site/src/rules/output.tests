@@ -1,7 +1,9 @@
 import ./calls { Event }
+import ./layout { Layout }
 import ./overrides { Overrides }
 import ./pace
 import ./pins { Pin }
+import ./span { Span }
 
 // Ida has the frame, makes room for Jo at 0:10, and leaves along with Jo at 0:20.
 const duet = "0:00-0:20 Ida joins\n0:10-0:20 Jo joins"
@@ -168,4 +170,64 @@ test "a face doesn't fade out before pinned slides that haven't started" {
     "40000-130000 Ana’s screen: 1920x1080 at 0,0 100%",
     "130000-180000 Ana: 1920x1080 at 0,0 100%",
   ]
+}
+
+// The opacity of the clearest tile, worked out from the export as README.md says to.
+fn brightness(spans: [TileSpan], at: Int) -> F64 {
+  var brightest = 0.0
+  for span in spans.filter(it => it.from_ms <= at < it.to_ms) {
+    t = F64(at - span.from_ms) / F64(span.to_ms - span.from_ms)
+    change = F64(span.end.opacity - span.start.opacity) * (3.0 * t * t - 2.0 * t * t * t)
+    brightest = max(brightest, F64(span.start.opacity) + change)
+  }
+
+  brightest
+}
+
+// `clip` picks one of the track's layouts, and times are in tenths of a second.
+type Edit =
+  | pin_as_it_is(clip: u8)
+  | move_cut(clip: u8, after: u8)
+  | pin_tiles(clip: u8, after: u8, style: seats.Style, tiles: List<(calls.Who, Kind)>)
+
+fn apply(edit demo: Demo, change: Edit) {
+  clips = clips_of(demo)
+  if clips.is_empty() { return }
+  match change {
+    :pin_as_it_is(pick) => {
+      clip = clips[Int(pick) % clips.size]
+      demo.overrides.pin(Pin { span: clip.span, layout: clip.layout })
+    }
+    :move_cut(pick, after) => {
+      index = Int(pick) % clips.size
+      right = clips.get(index + 1) else return
+      to = clips[index].span.from + (Int(after) + 1) * 100
+      if to < right.span.to { demo.overrides.move_cut(clips[index], right, to) }
+    }
+    :pin_tiles(pick, after, style, tiles) => {
+      from = clips[Int(pick) % clips.size].span.from + Int(after) * 100
+      layout = Layout(style, tiles.map(((who, kind)) => Source { person: who.name, kind }))
+      demo.overrides.pin(Pin { span: Span { from, to: from + 3000 }, layout })
+    }
+  }
+}
+
+test "while anyone is there, a tile is at least half opaque, outside the pins and in any glide" (
+  events: List<Event>,
+  changes: List<Edit>,
+  chosen: pace.Pace,
+) {
+  var demo = Demo { id: 1, title: "", log: calls.log_of(events) }
+  for change in changes { apply(edit demo, change) }
+
+  demo.pace = chosen
+  (call, pinned) = (calls.generated(events), demo.overrides.pins.list.map(pin => pin.span))
+  spans = tracks_of(demo).tiles.flat_map(tile => tile.spans)
+  within: List<Time> =
+    spans.flat_map(it => [it.from_ms, (it.from_ms + it.to_ms) / 2, it.to_ms - 1, it.to_ms])
+  for at in Set.of(within + call.comings_and_goings() + pinned.map(span => span.to)) {
+    is_free = not call.feeds_at(at).is_empty() and not pinned.any(span => span.has(at))
+    is_gliding = spans.any(it => it.easing is :smoothstep and it.from_ms <= at < it.to_ms)
+    if is_free or is_gliding { expect brightness(spans, at) >= 50.0 }
+  }
 }
