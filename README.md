@@ -36,7 +36,7 @@ These are **proved**, for any call, settings and pins, whenever the code returns
 - **Outside the pins, each layout has a tile with a picture from start to end,** unless nobody is in the call (track.stet). That takes it that whoever shares a screen is in the call, which is only tested.
 - **A stand-in is the face of someone who's there for the whole gap.** A borrowed tile that has a picture keeps its seat, unless it moves up to a large seat that has none (stand_ins.stet).
 
-These are **only tested**: reading the log, ignoring interjections, the choice of layouts, who stands in and that every seat gets one that can, familiar seats, the glides, that a pin's frames look the same after a rebuild, that everyone in a layout who's there is drawn, writing the export, and all of the page itself.
+These are **only tested**: reading the log, ignoring interjections, the choice of layouts, who stands in and that every seat gets one that can, familiar seats, the glides, that a tile stays at least half opaque through each of them, that a pin's frames look the same after a rebuild, that everyone in a layout who's there is drawn, writing the export, and all of the page itself.
 
 ## Where the rules meet
 
@@ -50,6 +50,7 @@ The brief leaves these open, and this is what the page does.
   - If nobody is left, the seat keeps its borrowed tile, or is empty if its person moved up. Pinning the gap keeps it as it looks, and such a seat stays empty in a gap that borrows from that pin.
   - A pinned empty frame has no seats to lend, so the first stand-in gets the whole frame.
 - **A glide into a pin** ends before the pin begins, so a rebuild can't change the pin's first frames. Between two pins, it's at the start of the second, and follows the Glide slider.
+- **A glide would pass through black.** A change glides only if the layouts on both sides each have a tile with a picture for the whole glide. Otherwise it's a plain cut, as it is from or to an empty frame. So outside the pins, whenever anyone is in the call, a tile is at least half opaque.
 - **A share starts too soon after a change.** The minimum time wins, and the slides wait.
 - **The recording ends.** That counts as everyone leaving.
 - **There are more than 16 tiles to show.** The screen and the speakers get seats first.

@@ -24,7 +24,7 @@ pub fn segments(call: Call, clips: [Clip], glide: Glide) -> List<Segment> {
 
   var all = List<Segment>()
   for index in 0..clips.size {
-    for planned in plan(clips, index, glide) { all.append(without_absent(planned, call)) }
+    for planned in plan(call, clips, index, glide) { all.append(without_absent(planned, call)) }
   }
 
   all
@@ -43,7 +43,7 @@ spec fn are_at_rest_and_apart(moves: [Move]) -> Bool {
 
 // A glide begins with its clip, except that one into a pin is over before the pin begins. Otherwise
 // a rebuild would change how the pin's first frames look.
-fn plan(clips: [Clip], index: Size, glide: Glide) -> List<Segment> {
+fn plan(call: Call, clips: [Clip], index: Size, glide: Glide) -> List<Segment> {
   claim every segment in result {
     if segment.is_settled { are_at_rest_and_apart(segment.moves) }
   }
@@ -53,17 +53,21 @@ fn plan(clips: [Clip], index: Size, glide: Glide) -> List<Segment> {
   var (from, to) = (clip.span.from, clip.span.to)
   var opening = List<Segment>(), closing = List<Segment>()
   if length > 0 and index > 0 and glide_between(clips[index - 1], clip) == :after_cut {
-    from += length
-    opening.push(
-      gliding(Span { from: clip.span.from, to: from }, clips[index - 1].layout, clip.layout)
-    )
+    span = Span { from, to: from + length }
+    if can_glide(call, span, clips[index - 1].layout, clip.layout) {
+      opening.push(gliding(span, clips[index - 1].layout, clip.layout))
+      from = span.to
+    }
   }
 
   if length > 0
       and clips.get(index + 1) is some(next)
       and glide_between(clip, next) == :before_cut {
-    to -= length
-    closing.push(gliding(Span { from: to, to: clip.span.to }, clip.layout, next.layout))
+    span = Span { from: to - length, to }
+    if can_glide(call, span, clip.layout, next.layout) {
+      closing.push(gliding(span, clip.layout, next.layout))
+      to = span.from
+    }
   }
 
   opening + [settled(Span { from, to }, clip.layout)] + closing
@@ -74,6 +78,12 @@ type Timing = before_cut | after_cut
 fn glide_between(earlier: Clip, later: Clip) -> Timing? {
   if earlier.layout == later.layout { return none }
   if later.origin is :pinned and earlier.origin is not :pinned { :before_cut } else { :after_cut }
+}
+
+// Without a picture on each side, a glide would fade from or to black, so the change is a plain
+// cut.
+fn can_glide(call: Call, span: Span, before: Layout, after: Layout) -> Bool {
+  before.has_picture(call, span) and after.has_picture(call, span)
 }
 
 fn settled(span: Span, layout: Layout) -> Segment {

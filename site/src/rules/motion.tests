@@ -29,9 +29,26 @@ test "someone who's pinned is shown only while they're in the call" {
 }
 
 test "someone who leaves during a glide is gone at once" {
-  all = motion_of(trio(["0:10.4 Ana leaves"]), [pin(0, 10, ["Ana"]), pin(10, 20, ["Ben"])])
-  expect frame(all, 10_399).size == 2
-  expect frame(all, 10_400) == ["Ben 0,0 1920x1080 50%"]
+  all = motion_of(trio(["0:10.4 Ana leaves"]), [pin(0, 10, ["Ana", "Cy"]), pin(10, 20, ["Ben"])])
+  expect frame(all, 10_399).size == 3
+  expect frame(all, 10_400) == ["Cy 969,279 928x522 50%", "Ben 0,0 1920x1080 50%"]
+}
+
+test "a change is a plain cut if either side lacks a picture for some of the glide" {
+  event = each("0:10.4 Ana leaves", "0:10.799 Ana leaves", "0:10.799 Ben leaves")
+  all = motion_of(trio([event]), [pin(0, 10, ["Ana"]), pin(10, 20, ["Ben"])])
+  expect frame(all, 9999) == ["Ana 0,0 1920x1080 100%"]
+  expect frame(all, each(10_000, 10_400)) == ["Ben 0,0 1920x1080 100%"]
+}
+
+test "a picture that lasts just as long as the glide is enough" {
+  event = each("0:10.8 Ana leaves", "0:10.8 Ben leaves")
+  all = motion_of(trio([event]), [pin(0, 10, ["Ana"]), pin(10, 20, ["Ben"])])
+  expect frame(all, 10_400) == ["Ana 0,0 1920x1080 50%", "Ben 0,0 1920x1080 50%"]
+}
+
+test "a change from or to an empty frame is a plain cut" {
+  expect motion_of(trio([]), [pin(10, 20, [])]).all(segment => segment.is_settled)
 }
 
 test "every frame of a pinned range is the same after a rebuild" (pace: Pace) {
