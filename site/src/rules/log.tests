@@ -72,3 +72,25 @@ test "the feeds match a replay of the log, second by second" (steps: List<(Who, 
 test "whoever has a feed is listed, and is in the call throughout" (events: List<calls.Event>) {
   expect read(calls.log_of(events)).call.is_consistent()
 }
+
+test "AM or PM belongs to the time, and not to the name" {
+  text =
+    "2:00:00 PM Ana joins\n2:00:05pm Ben joins\n2:00:10 PM Ana speaks\n2:01:00 PM recording ends"
+  expect read(text).call.people == ["Ana", "Ben"] and problem_lines(text) == []
+  expect feeds(text) == ["Ana 0:00–1:00", "Ben 0:05–1:00"]
+}
+
+test "a call can cross noon" {
+  text = "11:59:00 AM Ana joins\n11:59:30 am Ben joins\n12:00:10-12:00:40 PM Ben speaks\n12:01 PM recording ends"
+  expect feeds(text) == ["Ana 0:00–2:00", "Ben 0:30–2:00"]
+  expect speech(text) == ["Ben 1:10–1:40"] and problem_lines(text) == []
+}
+
+test "a time just after 12 AM is a clock time" {
+  expect feeds("12:10 AM Ana joins\n12:12 AM Ana leaves") == ["Ana 0:00–2:00"]
+}
+
+test "an hour past 12 is marked, but someone can still be called PM" {
+  text = "13:00:00 PM Ana joins\n0:05 PM joins"
+  expect problem_lines(text) == [1] and feeds(text) == ["PM 0:05–0:15"]
+}
