@@ -94,3 +94,54 @@ test "an hour past 12 is marked, but someone can still be called PM" {
   text = "13:00:00 PM Ana joins\n0:05 PM joins"
   expect problem_lines(text) == [1] and feeds(text) == ["PM 0:05–0:15"]
 }
+
+type TimeOfDay = Int where 0 <= it < 24 * hour
+type Marked = both | first | last
+
+data Spelling { is_lower: Bool, is_spaced: Bool, has_seconds: Bool, marked: Marked, joint: Joint }
+
+table Joint | text: Str {
+  dash      | "-"
+  spaced    | " – "
+  word      | " to "
+  comma     | ","
+}
+
+fn Spelling.clock(self, at: Int, is_marked: Bool = true) -> Text {
+  (hours, minutes, rest) = (at / hour % 24, at / 60_000 % 60, at % 60_000)
+  var text = "{(hours + 11) % 12 + 1}:{minutes.zero_pad(2)}"
+  if @has_seconds or rest > 0 { text.add(":{(rest / second).zero_pad(2)}") }
+  if rest % second > 0 { text.add(".{(rest % second).zero_pad(3)}") }
+  if not is_marked { return text }
+  if @is_spaced { text.add(" ") }
+  text.add(if hours < 12 { "AM" } else { "PM" })
+  if @is_lower { text.lower_ascii() } else { text }
+}
+
+fn Spelling.range(self, from: Int, to: Int) -> Text {
+  marked = if from / (12 * hour) == to / (12 * hour) { @marked } else { Marked.both }
+  @clock(from, is_marked: marked != :last) + @joint.text + @clock(to, is_marked: marked != :first)
+}
+
+test "a call reads the same by a 12-hour clock, whenever it starts and however that's written" (
+  events: List<(calls.Event, Spelling)>,
+  opening: Spelling,
+  any_time: TimeOfDay,
+) {
+  start = each(any_time, 60_000, 12 * hour - 60_000, 13 * hour - 60_000, 24 * hour - 60_000)
+  first = each("ana joins", "recording starts")
+  var elapsed = "0:00 {first}\n", clocked = "{opening.clock(start)} {first}\n"
+  for (event, spelling) in events {
+    (from, to) = (Int(event.at) * 5000, (Int(event.at) + event.length + 1) * 5000)
+    what = "{event.who.name} {event.doing.name}\n"
+    if event.doing is :leaves {
+      elapsed.add("{timecode.show(from)} {what}")
+      clocked.add("{spelling.clock(start + from)} {what}")
+    } else {
+      elapsed.add("{timecode.show(from)}-{timecode.show(to)} {what}")
+      clocked.add("{spelling.range(start + from, start + to)} {what}")
+    }
+  }
+
+  expect read(clocked) == read(elapsed)
+}
