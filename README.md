@@ -22,6 +22,8 @@ It's written in Stet, whose pages are experimental, and has been tried only in C
 
 The track is rebuilt around the pins after every change, so there's no button for that. Work is saved in the browser, and there's Undo.
 
+A clock time may have AM or PM, in either case, with or without a space: `2:05 PM` or `2:05:30pm`. It's then an hour from 1 to 12, minutes, and perhaps seconds, and the demo counts from "recording starts", or else from the first event. If a range has only one AM or PM, that applies to both ends, so one that crosses noon or midnight needs both. A separate AM or PM with no other name before the verb is the name, as in `0:05 PM joins`.
+
 An export gives each tile a list of spans, from `from_ms` up to but not including `to_ms`, in a 1920 × 1080 frame. In a `hold` the tiles have settled. In a `smoothstep` they go from start to end by 3t² − 2t³, and may pass over each other, with the higher `layer` on top. Opacity is a percentage, and a tile is hidden outside its spans.
 
 ## The rules that it keeps

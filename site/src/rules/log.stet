@@ -79,14 +79,15 @@ fn after_evening(at: Time) -> Time {
   if at < 6 * hour { at + 24 * hour } else { at }
 }
 
-// The part of the log's clock that was recorded. A log that begins an hour or more after zero has
-// clock times, and is counted from its first event.
+// The part of the log's clock that was recorded. A log that says AM or PM, or begins an hour or
+// more after zero, has clock times, and is counted from its first event.
 fn recording_of(entries: [Entry]) -> Span? {
   first = (try entries.first()).at
+  has_clock_times = first >= hour or entries.any(entry => entry.has_am_or_pm)
   start = entries.first_where(entry => entry.verb is :recording_starts)?.at
   end = entries.last_where(entry => entry.verb is :recording_ends)?.at
   Span.between(
-    start else if first >= hour { first } else { 0 },
+    start else if has_clock_times { first } else { 0 },
     end else try entries.map(last_moment).max(),
   )
 }

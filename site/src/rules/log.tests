@@ -145,3 +145,7 @@ test "a call reads the same by a 12-hour clock, whenever it starts and however t
 
   expect read(clocked) == read(elapsed)
 }
+
+test "a range's one PM applies to both ends, even if that makes it run backward" {
+  expect problem_lines("11:58 AM Ana joins\n11:59-12:01 PM Ana speaks") == [2]
+}

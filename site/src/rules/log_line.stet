@@ -1,7 +1,7 @@
 // Reads one line of a log: a time or a range of times, a name, and what that person did.
 import unicode
 import ./span { Time }
-import ./timecode
+import ./timecode { Half }
 
 pub type Verb =
   | joins
@@ -14,21 +14,29 @@ pub type Verb =
   | recording_ends
 
 // `person` is empty on a line about the recording.
-pub data Entry { line: Size, at: Time, until: Time?, person: Text, verb: Verb }
+pub data Entry {
+  line: Size,
+  at: Time,
+  until: Time?,
+  has_am_or_pm: Bool = false,
+  person: Text,
+  verb: Verb,
+}
 
 pub table Unreadable | message: Str {
   no_time            | "Begin with a time such as 1:05, or a range such as 1:05-1:30."
+  no_clock_time      | "With AM or PM, write an hour from 1 to 12 and its minutes, as in 2:05 PM."
   no_verb            | "After the time, write a name and then joins, leaves, speaks or shares."
   needs_one_time     | "This happens at one time, so it can’t have a range."
 }
 
 pub fn parse(text: Str, line: Size) -> Entry {
   words = words_of(text)
-  time_count = words.find_where(word => not is_about_time(word)) else words.size
-  (at, until) = parse_times(words[..time_count]) else fail Unreadable.no_time
-  (person, verb) = parse_event(words[time_count..]) else fail Unreadable.no_verb
+  (times, event_start) = leading_times(words)
+  (at, until, has_am_or_pm) = parse_times(times)
+  (person, verb) = parse_event(words[event_start..]) else fail Unreadable.no_verb
   if until is not none and verb is not :joins | :speaks | :shares { fail Unreadable.needs_one_time }
-  Entry { line, at, until, person, verb }
+  Entry { line, at, until, has_am_or_pm, person, verb }
 }
 
 // Commas, quotes and brackets count as spaces, so rows from a spreadsheet or a chat read too.
@@ -45,16 +53,61 @@ fn words_of(text: Str) -> List<Text> {
   spaced.words().list().map(word => Text(word))
 }
 
-fn is_about_time(word: Str) -> Bool {
-  word == "to" or word.bytes.all(byte => byte is '0'..='9' | ':' | '.' | '-')
+// The words that are about time, with each AM or PM joined to its time, and where the rest begin.
+fn leading_times(words: [Text]) -> (List<Text>, Size) {
+  var times = List<Text>()
+  for index, word in words {
+    if is_about_time(word) {
+      times.push(word)
+    } else if edit times.last() is some(last)
+        and is_about_time("{last}{word}")
+        and not is_named_am_or_pm(words[index..]) {
+      last.add(word)
+    } else {
+      return (times, index)
+    }
+  }
+
+  (times, words.size)
 }
 
-fn parse_times(words: [Text]) -> (Time, Time?)? {
+fn is_about_time(word: Str) -> Bool {
+  word == "to" or word.split('-').list().all(part => {
+    cut_half(part).0.bytes.all(byte => byte is '0'..='9' | ':' | '.')
+  })
+}
+
+fn is_named_am_or_pm(event: [Text]) -> Bool {
+  parse_event(event) is some((person, _)) and Half.from_name(person.lower_ascii()) is not none
+}
+
+// Takes off an AM or a PM that follows a digit. Some clocks put a narrow space between the two.
+fn cut_half(time: Str) -> (Text, Half?) {
+  plain = without_stop(time).lower_ascii()
+  for half in Half.all {
+    digits = unicode.trim(plain.strip_suffix(half.name) else continue)
+    if digits.bytes.last() is some('0'..='9') { return (digits, half) }
+  }
+
+  (time, none)
+}
+
+// Also says whether there's an AM or a PM. If a range has only one, it applies to both ends.
+fn parse_times(words: [Text]) -> (Time, Time?, Bool) {
   joined = words.filter(word => word != "to").join(" ").replace("-", " ")
-  match joined.words().list() {
-    [at] => (try timecode.parse(at), none)
-    [at, until] => (try timecode.parse(at), some(try timecode.parse(until)))
-    else => none
+  ends = joined.words().list().map(end => cut_half(end))
+  either = ends.filter_map(((_, half)) => half).first()
+  match ends.map(((digits, half)) => parse_time(digits, if half is none { either } else { half })) {
+    [at] => (at, none, either is not none)
+    [at, until] => (at, some(until), either is not none)
+    else => fail Unreadable.no_time
+  }
+}
+
+fn parse_time(digits: Str, half: Half?) -> Time {
+  match half {
+    some(given) => timecode.parse_clock(digits, given) else fail Unreadable.no_clock_time
+    none => timecode.parse(digits) else fail Unreadable.no_time
   }
 }
 

@@ -28,6 +28,40 @@ test "a line that can't be read says what it lacks" {
   expect parse("0:01-0:05 Ana leaves", 1) fails :needs_one_time
 }
 
+test "a range by a 12-hour clock can be written in many ways" {
+  text = each(
+    "2:05-2:30 PM Ana Li speaks",
+    "2:05pm-2:30 Ana Li speaks",
+    "[02:05:00 Pm – 02:30:00 pM] Ana Li: speaking",
+    `2:05 PM,2:30 PM,"Ana Li",Speaks`,
+    "2:05\u{202f}PM to 2:30\u{202f}PM Ana Li is talking.",
+    "2:05 PM-2:30 PM: Ana Li speaks",
+  )
+
+  Entry { at, until, person, .. } = parse(text, 1)
+  expect at == timecode.parse("14:05:00") and until == timecode.parse("14:30:00")
+  expect person == "Ana Li"
+}
+
+test "a time with AM or PM needs an hour from 1 to 12, and minutes" {
+  time = each("0:05 AM", "13:00pm", "12:59-13:01 PM", "2 PM", "2:60 PM", "2:05.5 PM")
+  expect parse("{time} Ana joins", 1) fails :no_clock_time
+}
+
+test "a separate AM or PM is the name if there's no other" {
+  name = each("PM", "Am")
+  event = each("joins", "has joined", "is talking", "started screen sharing", "spoke of who left")
+  entry = parse("2:05 {name} {event}", 1)
+  expect entry.person == name and entry.at == 125_000 and not entry.has_am_or_pm
+  expect parse("2:05{name} joins", 1) fails :no_verb
+}
+
+test "a name that looks like AM or PM is left whole" {
+  name = each("PM", "Am Lee", "Pam", "Amy", "Ana PM")
+  expect parse("{each("2:05 PM", "2:05pm")} {name} joins", 1).person == name
+  expect parse("2:05 {each("Pam", "Amy", "Am-Li", "Ana PM")} joins", 1).at == 125_000
+}
+
 test "no line causes a panic" (text: Text) {
-  _ = parse("{each("", "0:01 ")}{text}", 1) catch _ { return }
+  _ = parse("{each("", "0:01 ", "2:01 PM")}{text}", 1) catch _ { return }
 }

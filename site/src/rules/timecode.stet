@@ -12,6 +12,16 @@ pub fn parse(text: Str) -> Time? {
   Time.of(seconds * second + try milliseconds(fraction else "0"))
 }
 
+pub type Half = am | pm
+
+// A time by a 12-hour clock, which is hours and minutes, and perhaps seconds.
+pub fn parse_clock(text: Str, half: Half) -> Time? {
+  has_seconds = text.split(':').list().size > 2
+  at = try parse(if has_seconds { text } else { "{text}:00" })
+  if not (1 <= at / hour <= 12) { return none }
+  at % (12 * hour) + if half is :pm { 12 * hour } else { 0 }
+}
+
 fn number(digits: Str, below: Int = 60) -> Int? {
   value = try digits.parse_digits(10)
   if value < below { Int(value) } else { none }

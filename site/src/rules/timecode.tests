@@ -2,6 +2,10 @@ expect parse("1:05") == 65_000
 expect parse(" 75:00.5 ") == 4_500_500
 expect parse("14:01:05.0259") == 50_465_025
 
+expect parse_clock("12:00", :am) == 0
+expect parse_clock("12:00", :pm) == 12 * hour
+expect parse_clock("11:59:59.5", :pm) == 24 * hour - 500
+
 expect show(65_250) == "1:05.25"
 expect show(3_600_007) == "1:00:00.007"
 expect show_tenths(59_999) == "0:59.9"

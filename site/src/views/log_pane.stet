@@ -70,6 +70,8 @@ view Help() {
     <p>
       "Speech that has no end lasts until the next such line. Rows from a spreadsheet work too."
     </p>
+    <p>"Clock times can have AM or PM. In a range, one will do for both ends."</p>
+    <pre>"2:03 PM Ben joins\n2:03:10-2:03:40 PM Ben speaks"</pre>
     <p>"To line clock times up with the video, add:"</p>
     <pre>"14:02:10 recording starts\n14:07:45 recording ends"</pre>
   </menus.Popover>

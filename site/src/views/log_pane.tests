@@ -1,5 +1,5 @@
 import test_tabs { css, open_tab, wait }
-import ./pages { clock }
+import ./pages { clock, paste_log }
 
 with test_tabs
 
@@ -28,6 +28,19 @@ test "bad lines are listed, and the rest still count" {
   expect tab.is_visible("2 people · 2 problems") and tab.count(css(".clip")) == 2
   tab.click("Line 6")
   expect tab.is_focused("Log")
+}
+
+test "the help's example of AM and PM reads, and an hour past 12 is marked" {
+  tab = open_tab("/")
+  tab.click("How to write it")
+  example = ["2:03 PM Ben joins", "2:03:10-2:03:40 PM Ben speaks"]
+  for line in example { expect tab.has_text(css(".log-help"), line) }
+
+  tab.press("escape")
+  paste_log(tab, "{example.join("\n")}\n13:00 PM Ana joins")
+  expect tab.texts(css(".tile")) == ["Ben"] and tab.value("To") == "0:40"
+  expect tab.texts(css(".problems li"))
+    == ["Line 3 With AM or PM, write an hour from 1 to 12 and its minutes, as in 2:05 PM."]
 }
 
 test "an empty log says what to do" {
