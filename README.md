@@ -35,10 +35,10 @@ These are **proved**, for any call, settings and pins, whenever the code returns
 - **An automatic layout lasts the minimum time,** counting its glides, unless it ends just as someone in it leaves or its share ends. It's never empty (track.stet).
 - **Rebuilding leaves each pinned range with the same times, tiles and seats** (track.stet). Pinning, splitting or moving a cut keeps every pin outside the layouts that are being changed (overrides.stet).
 - **The track has no holes.** Whatever isn't automatic or pinned is either a time when nobody is in the call, or a short gap that borrows a pin's seats, as below (track.stet).
-- **Outside the pins, each layout has a tile with a picture from start to end,** unless nobody is in the call (track.stet). That takes it that whoever shares a screen is in the call, which is only tested.
+- **Outside the pins, each layout has a tile with a picture from start to end,** unless nobody is in the call (track.stet). This assumes that the log's reader lists everyone who joins, and ends a share when its person leaves, which is only tested.
 - **A stand-in is the face of someone who's there for the whole gap.** A borrowed tile that has a picture keeps its seat, unless it moves up to a large seat that has none (stand_ins.stet).
 
-These are **only tested**: reading the log, ignoring interjections, the choice of layouts, who stands in and that every seat gets one that can, familiar seats, the glides, that a tile stays at least half opaque through each of them, that a pin's frames look the same after a rebuild, that everyone in a layout who's there is drawn, writing the export, and all of the page itself.
+These are **only tested**: reading the log, ignoring interjections, the choice of layouts, who stands in, that no seat is left empty while a stand-in is free, familiar seats, the glides, that a tile stays at least half opaque through each of them, that a pin's frames look the same after a rebuild, that everyone in a layout who's there is drawn, writing the export, and all of the page itself.
 
 ## Where the rules meet
 
@@ -59,6 +59,6 @@ The brief leaves these open, and this is what the page does.
 
 ## The code
 
-site/src/rules has no vars or views. A log goes through `log`, `turns`, `scenes`, `director` and `seating`, which propose, and then `track` and `motion`, which keep the rules. site/src/state has the saved demos, the playhead and the edits, and site/src/views draws them.
+site/src/rules has no vars or views. A log goes through `log`, `turns`, `scenes`, `director` and `seating`, which propose, and then `track`, `stand_ins` and `motion`, which keep the rules. site/src/state has the saved demos, the playhead and the edits, and site/src/views draws them.
 
 The page uses Stet's look, icons, panes, code_view, data_table, sortable, undo, uploads, dialog, menus, toasts, tooltips and shortcuts. It leaves out three parts that come close. zoomable scales both ways and pans on a drag, where the timeline stretches only time and scrubs. MultiSelect can't put a layout's tiles in order. range_slider has two thumbs, and the timeline needs a handle on every cut.

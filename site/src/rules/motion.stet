@@ -80,8 +80,7 @@ fn glide_between(earlier: Clip, later: Clip) -> Timing? {
   if later.origin is :pinned and earlier.origin is not :pinned { :before_cut } else { :after_cut }
 }
 
-// Without a picture on each side, a glide would fade from or to black, so the change is a plain
-// cut.
+// Without a picture on each side, a glide would fade from or to black, so the change is a cut.
 fn can_glide(call: Call, span: Span, before: Layout, after: Layout) -> Bool {
   before.has_picture(call, span) and after.has_picture(call, span)
 }

@@ -17,7 +17,7 @@ pub type Origin =
 
 pub data Clip { span: Span, layout: Layout, origin: Origin }
 
-// The sources that have no picture for some of the clip, which only a pin can ask for.
+// The sources that have no picture for some of the clip: a pin's, or a gap's that got no stand-in.
 pub fn Clip.absent(self, call: Call) -> List<Source> {
   @layout.sources().filter(source => not call.has_picture(source, @span))
 }
