@@ -19,16 +19,44 @@ pub fn Overrides.pieces_of(self, clips: [Clip]) -> List<Clip> {
 pub fn Overrides.pin(edit self, pin: Pin) {
   claim @pins.list.has(pin)
   claim every other in old @pins.list { other.span.overlaps(pin.span) or @pins.list.has(other) }
+  claim every other in @pins.list { other == pin or (old @pins.list).has(other) }
 
   @pins.put(pin)
   @splits.retain(at => at < pin.span.from or at > pin.span.to)
 }
 
-pub fn Overrides.unpin(edit self, span: Span) { @pins.clear(span) }
+pub fn Overrides.unpin(edit self, span: Span) {
+  // The pins in the span go, and nothing else changes.
+  claim every pin in old @pins.list {
+    @pins.list.has(pin) == (pin.span.to <= span.from or span.to <= pin.span.from)
+  }
+
+  claim every pin in @pins.list { (old @pins.list).has(pin) }
+  claim @splits == old @splits
+
+  @pins.clear(span)
+}
+
+// Each moment that's pinned in `before` is pinned to the same layout in `after`.
+spec fn keeps_pinned(before: Pins, after: Pins) -> Bool {
+  every pin in before.list {
+    every at in pin.span.from..pin.span.to {
+      any kept in after.list { kept.span.has(at) and kept.layout == pin.layout }
+    }
+  }
+}
+
+// A clip that was drawn before the pins last changed may show a pin that has gone.
+spec fn is_current(clip: Clip, pins: Pins) -> Bool {
+  clip.origin is not :pinned or pins.list.has(Pin { span: clip.span, layout: clip.layout })
+}
 
 pub fn Overrides.split(edit self, piece: Clip, at: Time) {
   require piece.span.from < at < piece.span.to
   claim every other in old @pins.list { other.span.overlaps(piece.span) or @pins.list.has(other) }
+  claim if is_current(piece, old @pins) {
+    keeps_pinned(old @pins, @pins) and keeps_pinned(@pins, old @pins)
+  }
 
   if piece.origin is :pinned {
     @pin(Pin { span: Span { from: piece.span.from, to: at }, layout: piece.layout })
@@ -40,14 +68,30 @@ pub fn Overrides.split(edit self, piece: Clip, at: Time) {
 
 // Whether nothing but a split lies between two neighbors.
 pub fn Overrides.can_join(self, left: Clip, right: Clip) -> Bool {
-  are_both_pinned = left.origin is :pinned and right.origin is :pinned
-  @splits.has(left.span.to) or (are_both_pinned and left.layout == right.layout)
+  @splits.has(left.span.to) or are_pinned_alike(left, right)
+}
+
+fn are_pinned_alike(left: Clip, right: Clip) -> Bool {
+  left.origin is :pinned and right.origin is :pinned and left.layout == right.layout
 }
 
 pub fn Overrides.join(edit self, left: Clip, right: Clip) {
   require left.span.to == right.span.from and @can_join(left, right)
+  claim every other in old @pins.list {
+    other.span.overlaps(left.span) or other.span.overlaps(right.span) or @pins.list.has(other)
+  }
 
-  if left.origin is :pinned {
+  // The cut goes, and no moment gains, loses or changes its pinned layout.
+  claim not @splits.has(left.span.to)
+  claim if left.origin is :pinned and right.origin is :pinned and left.layout == right.layout {
+    @pins.list.has(Pin { span: Span { ..left.span, to: right.span.to }, layout: left.layout })
+  }
+
+  claim if is_current(left, old @pins) and is_current(right, old @pins) {
+    keeps_pinned(old @pins, @pins) and keeps_pinned(@pins, old @pins)
+  }
+
+  if are_pinned_alike(left, right) {
     @pin(Pin { span: Span { from: left.span.from, to: right.span.to }, layout: left.layout })
   } else {
     @splits.retain(at => at != left.span.to)

@@ -43,3 +43,12 @@ test "moving a cut pins the side that grows, and trims a pin on the other" {
   overrides.move_cut(pieces(overrides)[0], pieces(overrides)[1], 50_000)
   expect outline(overrides) == ["0:00! Ana", "0:50! Ben"]
 }
+
+test "joining at a split on a pin's edge doesn't stretch the pin" {
+  var overrides = Overrides()
+  drawn_in_another_tab = pieces(overrides)[0]
+  overrides.pin(track.pin(10, 30, ["Cy"]))
+  overrides.split(drawn_in_another_tab, 30_000)
+  overrides.join(pieces(overrides)[1], pieces(overrides)[2])
+  expect outline(overrides) == ["0:00 Ana", "0:10! Cy", "0:30 Ana", "1:00 Ben"]
+}

@@ -27,6 +27,7 @@ pub fn Pins.clear(edit self, span: Span) {
 pub fn Pins.put(edit self, pin: Pin) {
   claim @list.has(pin)
   claim every other in old @list { other.span.overlaps(pin.span) or @list.has(other) }
+  claim every other in @list { other == pin or (old @list).has(other) }
 
   before = @list.filter(other => other.span.to <= pin.span.from)
   after = @list.filter(other => pin.span.to <= other.span.from)
