@@ -1,6 +1,8 @@
 import extra/panes { Pane, Panes }
 import widgets/toasts
 import widgets/tooltips
+import ./state/cuts
+import ./state/edits
 import ./state/keys
 import ./state/store
 import ./views/inspector { Inspector }
@@ -9,6 +11,16 @@ import ./views/stage { Stage }
 import ./views/timeline { Timeline }
 import ./views/top_bar { TopBar }
 import ./views/transport { Transport }
+
+// Only an organizer's own edits change a demo's pins and splits.
+claim never uses store.change_overrides except [
+  edits.pin,
+  edits.toggle_pin,
+  edits.split,
+  edits.join,
+  edits.clear_all,
+  cuts.move,
+]
 
 const columns = [
   Pane { label: "Log pane", size: 290, least: 200, collapses: true },

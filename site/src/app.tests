@@ -1,6 +1,9 @@
-import test_tabs { css, open_blank_tab, open_tab, wait }
+import json
+import test_tabs { BrowserTab, css, open_blank_tab, open_tab, wait }
+import ./rules/library { Demo, Library }
+import ./rules/pace { Pace }
 import ./rules/timecode
-import ./views/pages { paste_log }
+import ./views/pages { paste_log, scrub_to }
 
 with test_tabs
 
@@ -30,6 +33,36 @@ test "saved pins that overlap aren't loaded" {
     tab.reload()
     expect tab.value("Title") == title
     expect tab.is_visible("Your saved demos couldn’t be read.") == (title != "Mine")
+  }
+}
+
+fn saved_demo(tab: BrowserTab) -> Demo {
+  json.decode<Library>(tab.stored(:unsent, "demos") else panic("something was saved")).demos[0]
+}
+
+test "changing the log, a slider, the title or Done leaves the saved pins and splits alone" {
+  tab = open_tab("/")
+  for (second, button) in [(30.0, "Pin"), (75.0, "Split")] {
+    scrub_to(tab, second)
+    tab.click(button)
+  }
+
+  overrides = saved_demo(tab).overrides
+  expect overrides.pins.list.size == 1 and overrides.splits.size == 1
+  paste_log(tab, "0:00 Ida joins")
+  tab.type("Minimum time", "30000")
+  tab.type("Ignore speech under", "500")
+  tab.type("Glide", "0")
+  tab.type("Title", "Solo")
+  tab.click("Done")
+  tab.reload()
+  expect saved_demo(tab) == Demo {
+    id: 1,
+    title: "Solo",
+    log: "0:00 Ida joins",
+    pace: Pace { minimum: 30_000, interjection: 500, glide: 0 },
+    overrides,
+    is_done: true,
   }
 }
 

@@ -16,6 +16,9 @@ pub fn Demo.name(self) -> Text {
   if @title.is_blank() { "Demo {@id}" } else { @title.trim() }
 }
 
+// A new value for any part of a demo but its overrides.
+pub type Detail = title(Text) | log(Text) | pace(Pace) | is_done(Bool)
+
 // The demos are in the order of their ids.
 pub type Library { pub readonly demos: List<Demo>, next_id: Int } where demos.size > 0
 pub Library is Json
@@ -29,9 +32,30 @@ pub fn Library.get_or_first(self, id: Int) -> Demo {
   @demos.first_where(demo => demo.id == id) else @demos[0]
 }
 
-pub fn Library.update(edit self, id: Int, change: pure fn(edit Demo)) {
+pub fn Library.set(edit self, id: Int, detail: Detail) {
+  claim keeps_others(old @demos, @demos, id)
+
+  // Changing the log or a slider leaves the saved pins and splits alone.
+  claim every i, demo in old @demos { @demos[i].overrides == demo.overrides }
+
   index = @demos.find_where(demo => demo.id == id) else return
-  change(edit @demos[index])
+  match detail {
+    :title(title) => @demos[index].title = title
+    :log(log) => @demos[index].log = log
+    :pace(pace) => @demos[index].pace = pace
+    :is_done(is_done) => @demos[index].is_done = is_done
+  }
+}
+
+pub fn Library.change_overrides(edit self, id: Int, change: pure fn(edit Overrides)) {
+  claim keeps_others(old @demos, @demos, id)
+
+  index = @demos.find_where(demo => demo.id == id) else return
+  change(edit @demos[index].overrides)
+}
+
+spec fn keeps_others(before: [Demo], after: [Demo], id: Int) -> Bool {
+  after.size == before.size and every i, demo in before { demo.id == id or after[i] == demo }
 }
 
 // Returns the new demo's id.

@@ -26,7 +26,7 @@ fn with_drag(take overrides: Overrides, drag: Drag?) -> Overrides {
 // Returns false if that time isn't inside the two layouts.
 pub fn move(left: Clip, right: Clip, to: Time) -> Bool {
   if not (left.span.from < to < right.span.to) { return false }
-  store.change_demo(demo => demo.overrides.move_cut(left, right, to))
+  store.change_overrides(overrides => overrides.move_cut(left, right, to))
   true
 }
 

@@ -21,19 +21,19 @@ pub live can_join = playback.previous_clip is some(left)
 pub fn split() {
   if not @can_split { return }
   (clip, at) = (playback.clip else return, @split_at)
-  store.change_demo(demo => demo.overrides.split(clip, at))
+  store.change_overrides(overrides => overrides.split(clip, at))
 }
 
 pub fn join() {
   if not @can_join { return }
   (left, right) = (playback.previous_clip else return, playback.clip else return)
-  store.change_demo(demo => demo.overrides.join(left, right))
+  store.change_overrides(overrides => overrides.join(left, right))
 }
 
 pub fn toggle_pin() {
   clip = playback.clip else return
   if @is_pinned {
-    store.change_demo(demo => demo.overrides.unpin(clip.span))
+    store.change_overrides(overrides => overrides.unpin(clip.span))
   } else {
     pin(clip.layout)
   }
@@ -42,9 +42,9 @@ pub fn toggle_pin() {
 // Playing stops, so that the next edit is to this same range.
 pub fn pin(layout: Layout) {
   span = playback.clip?.span else return
-  store.change_demo(demo => demo.overrides.pin(Pin { span, layout }))
+  store.change_overrides(overrides => overrides.pin(Pin { span, layout }))
   playback.pause()
   playback.show(span)
 }
 
-pub fn clear_all() { store.change_demo(demo => demo.overrides = Overrides()) }
+pub fn clear_all() { store.change_overrides(overrides => overrides = Overrides()) }

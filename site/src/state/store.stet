@@ -1,13 +1,21 @@
 // The saved demos, which of them is open, and the history for Undo.
 import storage
 import extra/undo { History }
-import ../rules/library { Demo, Library }
+import ../rules/library { Demo, Detail, Library }
+import ../rules/overrides { Overrides }
 
 const tidewatch: Str = embed "../samples/tidewatch.txt"
 const pantry_pal: Str = embed "../samples/pantry_pal.txt"
 
 // Changes of one of these kinds that come close together are one step for Undo.
-pub type Burst = log | title | pace
+type Burst = log | title | pace
+
+table burst_of(detail: Detail) -> Burst? {
+  :log(_)     => :log
+  :title(_)   => :title
+  :pace(_)    => :pace
+  :is_done(_) => none
+}
 
 live saved = storage.slot("demos", examples(), area: :unsent, on.outside_change: forget_history())
 
@@ -41,9 +49,14 @@ pub fn remove(id: Int) -> Demo? { change(library => library.remove(id)) }
 
 pub fn put_back(removed: Demo) { change(library => library.put_back(removed)) }
 
-pub fn change_demo(make_change: pure fn(edit Demo), part_of: Burst? = none) {
+pub fn set(detail: Detail) {
   id = @demo.id
-  change(library => library.update(id, make_change), part_of: part_of)
+  change(library => library.set(id, detail), part_of: burst_of(detail))
+}
+
+pub fn change_overrides(make_change: pure fn(edit Overrides)) {
+  id = @demo.id
+  change(library => library.change_overrides(id, make_change))
 }
 
 fn change<R: Owned>(make_change: pure fn(edit Library) -> R, part_of: Burst? = none) -> R {

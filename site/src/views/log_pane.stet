@@ -33,7 +33,7 @@ pub view LogPane() {
         placeholder="0:00 Ana joins\n0:04-0:31 Ana speaks\n0:40-2:10 Ana shares\n3:00 Ana leaves"
         value={edit @text}
         marks={@marks}
-        on.input={store.change_demo(demo => demo.log = copy value, part_of: :log)}
+        on.input={store.set(:log(value))}
       />
     </div>
     <Problems on.pick={go_to_line(value)}/>

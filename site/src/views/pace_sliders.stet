@@ -34,7 +34,7 @@ pub view PaceSliders() {
   </div>
 }
 
-fn set(pace: Pace) { store.change_demo(demo => demo.pace = pace, part_of: :pace) }
+fn set(pace: Pace) { store.set(:pace(pace)) }
 
 view Slider(label: Str, length: Time, on.slide: Time, ...input) {
   <label>

@@ -66,7 +66,7 @@ view Switcher() {
         key={store.demo.id}
         placeholder={store.demo.name()}
         value={store.demo.title}
-        on.input={store.change_demo(demo => demo.title = copy value, part_of: :title)}
+        on.input={store.set(:title(value))}
       />
       <IconButton
         icon={icons.chevron_right}
@@ -76,11 +76,7 @@ view Switcher() {
       />
     </div>
     <label>
-      <input
-        type="checkbox"
-        checked={store.demo.is_done}
-        on.change={store.change_demo(demo => demo.is_done = checked)}
-      />
+      <input type="checkbox" checked={store.demo.is_done} on.change={store.set(:is_done(checked))}/>
       "Done"
     </label>
   </div>
