@@ -37,6 +37,13 @@ pub fn Call.length(self) -> Time {
 
 pub fn Call.feeds_at(self, at: Time) -> List<Feed> { @feeds.filter(feed => feed.span.has(at)) }
 
+// Whether the source has a picture at that moment.
+pub spec fn Call.is_there(self, source: Source, at: Int) -> Bool {
+  any feed in @feeds {
+    feed.source == source and feed.span.from <= at < feed.span.to
+  }
+}
+
 // Whether the source has a picture for the whole span.
 pub fn Call.has_picture(self, source: Source, span: Span) -> Bool {
   claim result == any feed in @feeds {

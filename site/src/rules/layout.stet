@@ -65,10 +65,24 @@ pub fn Layout.has_picture(self, call: Call, span: Span) -> Bool {
   @seats.any(seat => seat is some(source) and call.has_picture(source, span))
 }
 
+// Whether the source has a seat, and that's where it is.
+pub spec fn Layout.seats_at(self, source: Source, rect: Rect) -> Bool {
+  any index, seat in @seats {
+    seat == source and rect == seats.seat(@style, @seats.size, index)
+  }
+}
+
 pub fn Layout.tiles(self) -> List<Tile> {
   claim every j in 0..result.size {
     every i in 0..j { are_apart(result[i].rect, result[j].rect) }
   }
+
+  // There's one tile for each seat that's taken, and it's in that seat.
+  claim every seat in @seats {
+    seat is none or any tile in result { tile.source == seat }
+  }
+
+  claim every tile in result { @seats_at(tile.source, tile.rect) }
 
   var tiles = List<Tile>()
   for index, rect in arrange(@style, @seats.size) {
@@ -79,6 +93,9 @@ pub fn Layout.tiles(self) -> List<Tile> {
 }
 
 pub fn Layout.rect_of(self, source: Source) -> Rect? {
+  claim (result is none) == not @shows(source)
+  claim if result is some(rect) { @seats_at(source, rect) }
+
   @tiles().first_where(tile => tile.source == source)?.rect
 }
 

@@ -22,9 +22,86 @@ pub fn segments(call: Call, clips: [Clip], glide: Glide) -> List<Segment> {
     if segment.is_settled { are_at_rest_and_apart(segment.moves) }
   }
 
+  // Each moment of the track is in just one segment, which draws that moment's clip.
+  claim if track.is_unbroken(clips) { fill(result, 0, track.end_of(clips)) }
+  claim every segment in result {
+    any clip in clips {
+      clip.span.covers(segment.span) and draws(segment, clip.layout, call)
+    }
+  }
+
   var all = List<Segment>()
   for index in 0..clips.size {
-    for planned in plan(call, clips, index, glide) { all.append(without_absent(planned, call)) }
+    invariant if track.is_unbroken(clips) { fill(all, 0, track.end_of(clips[..index])) }
+
+    all.append(segments_of(call, clips, index, glide))
+  }
+
+  all
+}
+
+// The segments are in order, and fill the time from `from` to `to` with no gap or overlap.
+pub spec fn fill(all: [Segment], from: Int, to: Int) -> Bool {
+  is_inside = every segment in all { from <= segment.span.from and segment.span.to <= to }
+  has_no_gap = every at in from..to {
+    any segment in all { segment.span.has(at) }
+  }
+
+  from <= to and is_inside and has_no_gap and every j in 0..all.size {
+    every i in 0..j { all[i].span.to <= all[j].span.from }
+  }
+}
+
+// Everyone in the layout who's there is drawn. Once the tiles have settled, there are no others,
+// and each is in its seat and fully opaque.
+pub spec fn draws(segment: Segment, layout: Layout, call: Call) -> Bool {
+  has_everyone = every feed in call.feeds {
+    if feed.span.overlaps(segment.span) and layout.shows(feed.source) {
+      any move in segment.moves { move.source == feed.source }
+    }
+  }
+
+  has_everyone
+    and if segment.is_settled {
+      every move in segment.moves { is_seated(move, layout) }
+    }
+}
+
+pub spec fn is_seated(move: Move, layout: Layout) -> Bool {
+  move.start == move.end
+    and move.start.opacity == 100
+    and layout.seats_at(move.source, move.start.rect)
+}
+
+pub spec fn has_move(moves: [Move], source: Source) -> Bool {
+  any move in moves { move.source == source }
+}
+
+spec fn has_all_of(moves: [Move], layout: Layout) -> Bool {
+  every seat in layout.seats {
+    seat is none or any move in moves { move.source == seat }
+  }
+}
+
+fn segments_of(call: Call, clips: [Clip], index: Size, glide: Glide) -> List<Segment> {
+  require index < clips.size
+  claim fill(result, clips[index].span.from, clips[index].span.to)
+  claim every segment in result {
+    shows_only_who_is_there(segment, call)
+      and draws(segment, clips[index].layout, call)
+      and if segment.is_settled { are_at_rest_and_apart(segment.moves) }
+  }
+
+  planned = plan(call, clips, index, glide)
+  var all = List<Segment>()
+  for done, segment in planned {
+    invariant fill(
+      all,
+      clips[index].span.from,
+      if done == 0 { clips[index].span.from } else { planned[done - 1].span.to },
+    )
+
+    all.append(without_absent(segment, call))
   }
 
   all
@@ -44,8 +121,19 @@ spec fn are_at_rest_and_apart(moves: [Move]) -> Bool {
 // A glide begins with its clip, except that one into a pin is over before the pin begins. Otherwise
 // a rebuild would change how the pin's first frames look.
 fn plan(call: Call, clips: [Clip], index: Size, glide: Glide) -> List<Segment> {
+  require index < clips.size
   claim every segment in result {
     if segment.is_settled { are_at_rest_and_apart(segment.moves) }
+  }
+
+  claim result.size > 0 and result[0].span.from == clips[index].span.from
+  claim result[result.size - 1].span.to == clips[index].span.to
+  claim every i in 1..result.size { result[i].span.from == result[i - 1].span.to }
+  claim every segment in result {
+    has_all_of(segment.moves, clips[index].layout)
+      and if segment.is_settled {
+        every move in segment.moves { is_seated(move, clips[index].layout) }
+      }
   }
 
   clip = clips[index]
@@ -87,6 +175,8 @@ fn can_glide(call: Call, span: Span, before: Layout, after: Layout) -> Bool {
 
 fn settled(span: Span, layout: Layout) -> Segment {
   claim are_at_rest_and_apart(result.moves)
+  claim result.span == span and result.is_settled and has_all_of(result.moves, layout)
+  claim every move in result.moves { is_seated(move, layout) }
 
   moves = layout.tiles().map(tile => {
     Move { source: tile.source, start: Pose { rect: tile.rect }, end: Pose { rect: tile.rect } }
@@ -98,14 +188,30 @@ fn settled(span: Span, layout: Layout) -> Segment {
 // Tiles that come or go fade where they are, and those that stay glide over them, largest first.
 fn gliding(span: Span, before: Layout, after: Layout) -> Segment {
   claim not result.is_settled
+  claim result.span == span
+  claim has_all_of(result.moves, after)
+  claim has_all_of(result.moves, before)
+  claim every move in result.moves {
+    is_shown_as_in(before, move.source, move.start, move.end)
+      and is_shown_as_in(after, move.source, move.end, move.start)
+  }
 
   var fading = List<Move>(), staying = List<Move>()
-  for Tile { source, rect } in before.tiles() {
+  (old_tiles, new_tiles) = (before.tiles(), after.tiles())
+  for done, Tile { source, rect } in old_tiles {
+    invariant every i in 0..done {
+      after.shows(old_tiles[i].source) or has_move(fading, old_tiles[i].source)
+    }
+
     if after.shows(source) { continue }
     fading.push(Move { source, start: Pose { rect }, end: Pose { rect, opacity: 0 } })
   }
 
-  for Tile { source, rect } in after.tiles() {
+  for done, Tile { source, rect } in new_tiles {
+    invariant every i in 0..done {
+      has_move(fading, new_tiles[i].source) or has_move(staying, new_tiles[i].source)
+    }
+
     if before.rect_of(source) is some(was) {
       staying.push(Move { source, start: Pose { rect: was }, end: Pose { rect } })
     } else {
@@ -113,7 +219,19 @@ fn gliding(span: Span, before: Layout, after: Layout) -> Segment {
     }
   }
 
-  Segment { span, is_settled: false, moves: fading + staying }
+  moves = fading + staying
+  prove every tile in new_tiles { has_move(moves, tile.source) }
+  prove every tile in old_tiles { has_move(moves, tile.source) }
+  Segment { span, is_settled: false, moves }
+}
+
+// At each end of a glide, a tile is in its seat. If it has none there, it's invisible.
+spec fn is_shown_as_in(layout: Layout, source: Source, pose: Pose, other_end: Pose) -> Bool {
+  if layout.shows(source) {
+    pose.opacity == 100 and layout.seats_at(source, pose.rect)
+  } else {
+    pose.opacity == 0 and other_end == Pose { rect: pose.rect }
+  }
 }
 
 // Cuts the segment wherever one of its sources comes or goes. An absent source's seat stays empty.
@@ -126,18 +244,50 @@ fn without_absent(segment: Segment, call: Call) -> List<Segment> {
     every piece in result { are_at_rest_and_apart(piece.moves) }
   }
 
-  shown = call.feeds.filter(feed => segment.moves.any(move => move.source == feed.source))
-  segment.span.cut_at(shown.flat_map(feed => [feed.span.from, feed.span.to])).map(span => {
-    moves = segment.moves.filter(move => call.has_picture(move.source, span)).map(move => {
-      Move {
-        ..move,
-        start: move.pose_at(span.from, segment.span),
-        end: move.pose_at(span.to, segment.span),
-      }
-    })
+  claim fill(result, segment.span.from, segment.span.to)
+  claim every piece in result { is_piece_of(piece, segment, call) }
 
-    Segment { span, is_settled: segment.is_settled, moves }
-  })
+  shown = call.feeds.filter(feed => segment.moves.any(move => move.source == feed.source))
+  spans = segment.span.cut_at(shown.flat_map(feed => [feed.span.from, feed.span.to]))
+  spans.map(span => segment.piece(span, call))
+}
+
+// The piece has each of the segment's tiles that's there, and those at rest are as they were.
+spec fn is_piece_of(piece: Segment, segment: Segment, call: Call) -> Bool {
+  has_everyone = every feed in call.feeds {
+    if feed.span.overlaps(piece.span) and any move in segment.moves { move.source == feed.source } {
+      any move in piece.moves { move.source == feed.source }
+    }
+  }
+
+  has_everyone
+    and if are_at_rest_and_apart(segment.moves) {
+      every move in piece.moves { segment.moves.has(move) }
+    }
+}
+
+// A part of the segment, with only the tiles that have a picture throughout it.
+fn Segment.piece(self, span: Span, call: Call) -> Segment {
+  claim result.span == span and result.is_settled == @is_settled
+  claim shows_only_who_is_there(result, call)
+  claim every move in @moves {
+    if call.has_picture(move.source, span) {
+      any kept in result.moves { kept.source == move.source }
+    }
+  }
+
+  claim if are_at_rest_and_apart(@moves) {
+    are_at_rest_and_apart(result.moves) and every move in result.moves { @moves.has(move) }
+  }
+
+  present = @moves.filter(move => call.has_picture(move.source, span))
+  Segment { span, is_settled: @is_settled, moves: present.map(move => move.during(span, @span)) }
+}
+
+fn Move.during(self, part: Span, whole: Span) -> Move {
+  claim result.source == @source and if @start == @end { result == self }
+
+  Move { ..self, start: @pose_at(part.from, whole), end: @pose_at(part.to, whole) }
 }
 
 // Where the tile is at a moment of its segment. It eases in and out by the smoothstep curve.

@@ -25,6 +25,7 @@ pub fn are_apart(a: Rect, b: Rect) -> Bool {
 
 pub fn arrange(style: Style, count: Count) -> List<Rect> {
   claim result.size == count
+  claim every index in 0..count { result[index] == seat(style, count, index) }
   claim every j in 0..result.size {
     every i in 0..j { are_apart(result[i], result[j]) }
   }
@@ -39,7 +40,7 @@ pub fn arrange(style: Style, count: Count) -> List<Rect> {
   List.filled_by(count, index => seat(style, count, index))
 }
 
-fn seat(style: Style, count: Count, index: Count) -> Rect {
+pub fn seat(style: Style, count: Count, index: Count) -> Rect {
   if style is :even or count <= 1 {
     (columns, unit) = even_grid(count)
     return Grid { left: (frame_width - width_of(columns, unit)) / 2, count, columns, unit }.cell(

@@ -41,6 +41,17 @@ pub fn Span.shared_with(self, other: Span) -> Span? {
 // Cuts the span at each of the moments that lie inside it, which may come in any order.
 pub fn Span.cut_at(self, moments: [Time]) -> List<Span> {
   claim every piece in result { @covers(piece) }
+  claim every at in @from..@to {
+    any piece in result { piece.has(at) }
+  }
+
+  claim every j in 0..result.size {
+    every i in 0..j { result[i].to <= result[j].from }
+  }
+
+  claim every piece in result {
+    every moment in moments { moment <= piece.from or piece.to <= moment }
+  }
 
   var pieces = List<Span>(), from = @from
   for moment in moments.filter(at => @has(at)).sorted() {

@@ -68,7 +68,7 @@ pub fn build(call: Call, pace: Pace, pins: Pins) -> List<Clip> {
 
 pub fn end_of(clips: [Clip]) -> Time { clips.last()?.span.to else 0 }
 
-spec fn is_unbroken(clips: [Clip]) -> Bool {
+pub spec fn is_unbroken(clips: [Clip]) -> Bool {
   every i in 0..clips.size {
     clips[i].span.from == if i == 0 { 0 } else { clips[i - 1].span.to }
   }
