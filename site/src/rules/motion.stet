@@ -25,8 +25,10 @@ pub fn segments(call: Call, clips: [Clip], glide: Glide) -> List<Segment> {
   // Each moment of the track is in just one segment, which draws that moment's clip.
   claim if track.is_unbroken(clips) { fill(result, 0, track.end_of(clips)) }
   claim every segment in result {
-    any clip in clips {
-      clip.span.covers(segment.span) and draws(segment, clip.layout, call)
+    any index, clip in clips {
+      clip.span.covers(segment.span)
+        and draws(segment, clip.layout, call)
+        and is_timed_right(segment, call, clips, index, glide)
     }
   }
 
@@ -57,7 +59,7 @@ pub spec fn fill(all: [Segment], from: Int, to: Int) -> Bool {
 pub spec fn draws(segment: Segment, layout: Layout, call: Call) -> Bool {
   has_everyone = every feed in call.feeds {
     if feed.span.overlaps(segment.span) and layout.shows(feed.source) {
-      any move in segment.moves { move.source == feed.source }
+      has_move(segment.moves, feed.source)
     }
   }
 
@@ -71,6 +73,54 @@ pub spec fn is_seated(move: Move, layout: Layout) -> Bool {
   move.start == move.end
     and move.start.opacity == 100
     and layout.seats_at(move.source, move.start.rect)
+}
+
+pub spec fn is_timed_right(
+  segment: Segment,
+  call: Call,
+  clips: [Clip],
+  index: Int,
+  glide: Glide,
+) -> Bool {
+  require 0 <= index < clips.size
+
+  every at in segment.span.from..segment.span.to {
+    segment.is_settled != is_gliding(call, clips, index, glide, at)
+  }
+}
+
+// Whether tiles glide at this moment of the clip at `index`. Any other change is a plain cut.
+pub spec fn is_gliding(call: Call, clips: [Clip], index: Int, glide: Glide, at: Int) -> Bool {
+  require 0 <= index < clips.size
+
+  clip = clips[index]
+  (from, to) = (clip.span.from, clip.span.to)
+  length = min(glide, (to - from) / 3)
+  if at < from + length {
+    index > 0
+      and not is_into_pin(clips[index - 1], clip)
+      and may_glide(call, clips[index - 1].layout, clip.layout, from, from + length)
+  } else {
+    at >= to - length
+      and index + 1 < clips.size
+      and is_into_pin(clip, clips[index + 1])
+      and may_glide(call, clip.layout, clips[index + 1].layout, to - length, to)
+  }
+}
+
+spec fn is_into_pin(earlier: Clip, later: Clip) -> Bool {
+  earlier.origin is not :pinned and later.origin is :pinned
+}
+
+// The layouts differ, and each has a tile with a picture for all of that time.
+spec fn may_glide(call: Call, before: Layout, after: Layout, from: Int, to: Int) -> Bool {
+  before != after and has_picture(before, call, from, to) and has_picture(after, call, from, to)
+}
+
+spec fn has_picture(layout: Layout, call: Call, from: Int, to: Int) -> Bool {
+  any feed in call.feeds {
+    layout.shows(feed.source) and feed.span.from <= from and to <= feed.span.to
+  }
 }
 
 pub spec fn has_move(moves: [Move], source: Source) -> Bool {
@@ -91,6 +141,8 @@ fn segments_of(call: Call, clips: [Clip], index: Size, glide: Glide) -> List<Seg
       and draws(segment, clips[index].layout, call)
       and if segment.is_settled { are_at_rest_and_apart(segment.moves) }
   }
+
+  claim every segment in result { is_timed_right(segment, call, clips, index, glide) }
 
   planned = plan(call, clips, index, glide)
   var all = List<Segment>()
@@ -136,6 +188,8 @@ fn plan(call: Call, clips: [Clip], index: Size, glide: Glide) -> List<Segment> {
       }
   }
 
+  claim every segment in result { is_timed_right(segment, call, clips, index, glide) }
+
   clip = clips[index]
   length = min(glide, clip.span.length() / 3)
   var (from, to) = (clip.span.from, clip.span.to)
@@ -170,6 +224,10 @@ fn glide_between(earlier: Clip, later: Clip) -> Timing? {
 
 // Without a picture on each side, a glide would fade from or to black, so the change is a cut.
 fn can_glide(call: Call, span: Span, before: Layout, after: Layout) -> Bool {
+  claim result
+    == (has_picture(before, call, span.from, span.to)
+      and has_picture(after, call, span.from, span.to))
+
   before.has_picture(call, span) and after.has_picture(call, span)
 }
 
@@ -255,8 +313,8 @@ fn without_absent(segment: Segment, call: Call) -> List<Segment> {
 // The piece has each of the segment's tiles that's there, and those at rest are as they were.
 spec fn is_piece_of(piece: Segment, segment: Segment, call: Call) -> Bool {
   has_everyone = every feed in call.feeds {
-    if feed.span.overlaps(piece.span) and any move in segment.moves { move.source == feed.source } {
-      any move in piece.moves { move.source == feed.source }
+    if feed.span.overlaps(piece.span) and has_move(segment.moves, feed.source) {
+      has_move(piece.moves, feed.source)
     }
   }
 
@@ -271,9 +329,7 @@ fn Segment.piece(self, span: Span, call: Call) -> Segment {
   claim result.span == span and result.is_settled == @is_settled
   claim shows_only_who_is_there(result, call)
   claim every move in @moves {
-    if call.has_picture(move.source, span) {
-      any kept in result.moves { kept.source == move.source }
-    }
+    if call.has_picture(move.source, span) { has_move(result.moves, move.source) }
   }
 
   claim if are_at_rest_and_apart(@moves) {
