@@ -32,6 +32,9 @@ pub fn segments(call: Call, clips: [Clip], glide: Glide) -> List<Segment> {
     }
   }
 
+  // No glide passes through black. See `stays_half_opaque`.
+  claim every segment in result { segment.is_settled or is_lit(segment.moves) }
+
   var all = List<Segment>()
   for index in 0..clips.size {
     invariant if track.is_unbroken(clips) { fill(all, 0, track.end_of(clips[..index])) }
@@ -123,6 +126,25 @@ spec fn has_picture(layout: Layout, call: Call, from: Int, to: Int) -> Bool {
   }
 }
 
+// One tile stays opaque, or one fades in just as fast as another fades out.
+pub spec fn is_lit(moves: [Move]) -> Bool {
+  any a in moves {
+    any b in moves { make_a_whole(a, b) }
+  }
+}
+
+spec fn make_a_whole(a: Move, b: Move) -> Bool {
+  (a.start.opacity == 100 and a.end.opacity == 100)
+    or (a.start.opacity + b.start.opacity == 100 and a.end.opacity + b.end.opacity == 100)
+}
+
+pub proof fn stays_half_opaque(segment: Segment, at: Time) {
+  require is_lit(segment.moves)
+  claim if every move in segment.moves { move.pose_at(at, segment.span) returns _ } {
+    any move in segment.moves { move.pose_at(at, segment.span).opacity >= 50 }
+  }
+}
+
 pub spec fn has_move(moves: [Move], source: Source) -> Bool {
   any move in moves { move.source == source }
 }
@@ -143,6 +165,8 @@ fn segments_of(call: Call, clips: [Clip], index: Size, glide: Glide) -> List<Seg
   }
 
   claim every segment in result { is_timed_right(segment, call, clips, index, glide) }
+
+  claim every segment in result { segment.is_settled or is_lit(segment.moves) }
 
   planned = plan(call, clips, index, glide)
   var all = List<Segment>()
@@ -190,6 +214,8 @@ fn plan(call: Call, clips: [Clip], index: Size, glide: Glide) -> List<Segment> {
 
   claim every segment in result { is_timed_right(segment, call, clips, index, glide) }
 
+  claim every segment in result { segment.is_settled or is_lit_by_who_is_there(segment, call) }
+
   clip = clips[index]
   length = min(glide, clip.span.length() / 3)
   var (from, to) = (clip.span.from, clip.span.to)
@@ -213,6 +239,16 @@ fn plan(call: Call, clips: [Clip], index: Size, glide: Glide) -> List<Segment> {
   }
 
   opening + [settled(Span { from, to }, clip.layout)] + closing
+}
+
+spec fn is_lit_by_who_is_there(segment: Segment, call: Call) -> Bool {
+  any a in segment.moves {
+    any b in segment.moves {
+      make_a_whole(a, b)
+        and call.has_picture(a.source, segment.span)
+        and call.has_picture(b.source, segment.span)
+    }
+  }
 }
 
 type Timing = before_cut | after_cut
@@ -252,6 +288,13 @@ fn gliding(span: Span, before: Layout, after: Layout) -> Segment {
   claim every move in result.moves {
     is_shown_as_in(before, move.source, move.start, move.end)
       and is_shown_as_in(after, move.source, move.end, move.start)
+  }
+
+  claim every call: Call {
+    if has_picture(before, call, span.from, span.to)
+        and has_picture(after, call, span.from, span.to) {
+      is_lit_by_who_is_there(result, call)
+    }
   }
 
   var fading = List<Move>(), staying = List<Move>()
@@ -305,6 +348,10 @@ fn without_absent(segment: Segment, call: Call) -> List<Segment> {
   claim fill(result, segment.span.from, segment.span.to)
   claim every piece in result { is_piece_of(piece, segment, call) }
 
+  claim if is_lit_by_who_is_there(segment, call) {
+    every piece in result { is_lit(piece.moves) }
+  }
+
   shown = call.feeds.filter(feed => segment.moves.any(move => move.source == feed.source))
   spans = segment.span.cut_at(shown.flat_map(feed => [feed.span.from, feed.span.to]))
   spans.map(span => segment.piece(span, call))
@@ -336,6 +383,8 @@ fn Segment.piece(self, span: Span, call: Call) -> Segment {
     are_at_rest_and_apart(result.moves) and every move in result.moves { @moves.has(move) }
   }
 
+  claim if @span.covers(span) and is_lit_by_who_is_there(self, call) { is_lit(result.moves) }
+
   present = @moves.filter(move => call.has_picture(move.source, span))
   Segment { span, is_settled: @is_settled, moves: present.map(move => move.during(span, @span)) }
 }
@@ -343,27 +392,42 @@ fn Segment.piece(self, span: Span, call: Call) -> Segment {
 fn Move.during(self, part: Span, whole: Span) -> Move {
   claim result.source == @source and if @start == @end { result == self }
 
+  claim result.start.opacity == blend(@start.opacity, @end.opacity, part.from, whole)
+  claim result.end.opacity == blend(@start.opacity, @end.opacity, part.to, whole)
+
   Move { ..self, start: @pose_at(part.from, whole), end: @pose_at(part.to, whole) }
 }
 
-// Where the tile is at a moment of its segment. It eases in and out by the smoothstep curve.
+// Where the tile is at a moment of its segment.
 pub fn Move.pose_at(self, at: Time, span: Span) -> Pose {
   claim if @start == @end { result == @start }
+  claim result.opacity == blend(@start.opacity, @end.opacity, at, span)
 
   if @start == @end { return @start }
-  elapsed = F64(at - span.from) / F64(span.length())
-  progress = elapsed * elapsed * (3.0 - 2.0 * elapsed)
   (a, b) = (@start.rect, @end.rect)
   rect = Rect {
-    x: blend(a.x, b.x, progress),
-    y: blend(a.y, b.y, progress),
-    width: blend(a.width, b.width, progress),
-    height: blend(a.height, b.height, progress),
+    x: blend(a.x, b.x, at, span),
+    y: blend(a.y, b.y, at, span),
+    width: blend(a.width, b.width, at, span),
+    height: blend(a.height, b.height, at, span),
   }
 
-  Pose { rect, opacity: blend(@start.opacity, @end.opacity, progress) }
+  Pose { rect, opacity: blend(@start.opacity, @end.opacity, at, span) }
 }
 
-fn blend(start: Int, end: Int, progress: F64) -> Int {
-  start + ((F64(end - start) * progress).round().to_int() else panic("progress is a fraction"))
+// A rise and a fall are rounded alike, so the two sides of a fade always add up to a whole.
+fn blend(start: Int, end: Int, at: Time, span: Span) -> Int {
+  if start == end { return start }
+  if start < end {
+    start + eased(end - start, at, span)
+  } else {
+    start - eased(start - end, at, span)
+  }
+}
+
+// How much of the distance is behind at that moment. It eases in and out by the smoothstep curve.
+fn eased(distance: Int, at: Time, span: Span) -> Int {
+  elapsed = F64(at - span.from) / F64(span.length())
+  progress = elapsed * elapsed * (3.0 - 2.0 * elapsed)
+  (F64(distance) * progress).round().to_int() else panic("progress is a fraction")
 }
