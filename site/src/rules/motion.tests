@@ -3,11 +3,11 @@ import ./pace { Pace }
 import ./pins { Pin }
 import ./track { pin, pins_of }
 
-fn motion_of(call: Call, pinned: [Pin] = [], pace: Pace = Pace {}) -> List<Segment> {
+pub fn motion_of(call: Call, pinned: [Pin] = [], pace: Pace = Pace {}) -> List<Segment> {
   segments(call, track.build(call, pace, pins_of(pinned)), pace.glide)
 }
 
-fn frame(all: [Segment], at: Time) -> List<Text> {
+pub fn frame(all: [Segment], at: Time) -> List<Text> {
   segment = all.first_where(it => it.span.has(at)) else return []
   segment.moves.map(move => {
     Pose { rect, opacity } = move.pose_at(at, segment.span)

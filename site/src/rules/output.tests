@@ -1,5 +1,5 @@
 import ./calls { Event }
-import ./layout { Layout }
+import ./demos { Edit, apply, clips_of }
 import ./overrides { Overrides }
 import ./pace
 import ./pins { Pin }
@@ -73,10 +73,6 @@ test "the last millisecond of a glide isn't called a hold, though nothing moves 
 
 // A slash separates the lines of the log.
 fn demo_of(lines: Str) -> Demo { Demo { id: 1, title: "", log: lines.replace(" / ", "\n") } }
-
-fn clips_of(demo: Demo) -> List<track.Clip> {
-  track.build(log.read(demo.log).call, demo.pace, demo.overrides.pins)
-}
 
 fn with_first_cut_at(take demo: Demo, at: Time) -> Demo {
   clips = clips_of(demo)
@@ -182,34 +178,6 @@ fn brightness(spans: [TileSpan], at: Int) -> F64 {
   }
 
   brightest
-}
-
-// `clip` picks one of the track's layouts, and times are in tenths of a second.
-type Edit =
-  | pin_as_it_is(clip: u8)
-  | move_cut(clip: u8, after: u8)
-  | pin_tiles(clip: u8, after: u8, style: seats.Style, tiles: List<(calls.Who, Kind)>)
-
-fn apply(edit demo: Demo, change: Edit) {
-  clips = clips_of(demo)
-  if clips.is_empty() { return }
-  match change {
-    :pin_as_it_is(pick) => {
-      clip = clips[Int(pick) % clips.size]
-      demo.overrides.pin(Pin { span: clip.span, layout: clip.layout })
-    }
-    :move_cut(pick, after) => {
-      index = Int(pick) % clips.size
-      right = clips.get(index + 1) else return
-      to = clips[index].span.from + (Int(after) + 1) * 100
-      if to < right.span.to { demo.overrides.move_cut(clips[index], right, to) }
-    }
-    :pin_tiles(pick, after, style, tiles) => {
-      from = clips[Int(pick) % clips.size].span.from + Int(after) * 100
-      layout = Layout(style, tiles.map(((who, kind)) => Source { person: who.name, kind }))
-      demo.overrides.pin(Pin { span: Span { from, to: from + 3000 }, layout })
-    }
-  }
 }
 
 test "while anyone is there, a tile is at least half opaque, outside the pins and in any glide" (
