@@ -41,6 +41,8 @@ pub fn Span.shared_with(self, other: Span) -> Span? {
 // Cuts the span at each of the moments that lie inside it, which may come in any order.
 pub fn Span.cut_at(self, moments: [Time]) -> List<Span> {
   claim every piece in result { @covers(piece) }
+  claim result.size > 0 and result[0].from == @from and result[result.size - 1].to == @to
+  claim every i in 1..result.size { result[i].from == result[i - 1].to }
   claim every at in @from..@to {
     any piece in result { piece.has(at) }
   }

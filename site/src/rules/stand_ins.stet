@@ -2,16 +2,22 @@
 // for those.
 import ./call { Call, Source, face }
 import ./layout { Layout }
-import ./span { Span }
+import ./span { Span, Time }
+
+part proofs/stand_ins
 
 pub fn fill(borrowed: Layout, call: Call, gap: Span) -> Layout {
   claim is_borrowed_from(result, borrowed, call, gap)
+  claim are_in_turn(result, borrowed, call, gap)
+  claim wastes_no_seat(result, borrowed, call, gap)
   claim if any person in call.people { call.has_picture(face(person), gap) } {
     result.has_picture(call, gap)
   }
 
   faces = ranked(call, gap)
   first = faces.first() else return borrowed
+
+  prove every other in call.people { gives_way(other, first.person, call, gap) }
 
   // A pinned empty frame has no seat to lend, and the gap mustn't be black.
   if borrowed.is_empty() { return Layout(:even, [first]) }
@@ -25,10 +31,29 @@ pub fn fill(borrowed: Layout, call: Call, gap: Span) -> Layout {
     // Until the layout has a picture, the loop has passed only empty seats.
     invariant layout.has_picture(call, gap)
       or (layout == borrowed and every i in 0..index { borrowed.seats[i] is none })
+    invariant every i in 0..index {
+      borrowed.seats[i] is none or is_lit(layout.seats[i], call, gap)
+    }
+
+    invariant every i in max(index, 1)..borrowed.seats.size {
+      layout.seats[i] is none or layout.seats[i] == borrowed.seats[i]
+    }
+
+    invariant borrowed.featured() is none or is_lit(layout.seats[0], call, gap)
+    invariant is_borrowed_from(layout, borrowed, call, gap)
+    invariant are_in_turn(layout, borrowed, call, gap)
 
     is_filled = layout.seats[index] is some(source) and call.has_picture(source, gap)
     if is_filled or lent is none { continue }
-    layout.give_seat(index, faces.first_where(it => not layout.shows(it)) else break)
+    next = faces.first_where(it => not layout.shows(it)) else break
+    prove every other in call.people {
+      gives_way(other, next.person, call, gap) or layout.shows(face(other))
+    }
+
+    spec before = layout
+    layout.give_seat(index, next)
+    prove every i, seat in layout.seats { i == index or seat == before.seats[i] }
+    proof stays_in_turn(before, layout, borrowed, index, next, call, gap)
   }
 
   layout
@@ -54,6 +79,62 @@ pub spec fn is_borrowed_from(layout: Layout, lender: Layout, call: Call, gap: Sp
     }
 }
 
+// Each stand-in comes before all the others who could have taken that seat.
+pub spec fn are_in_turn(layout: Layout, lender: Layout, call: Call, gap: Span) -> Bool {
+  every index, seat in layout.seats {
+    if seat is some(stand_in) and not has_seat(lender, index, stand_in) {
+      every other in call.people {
+        gives_way(other, stand_in.person, call, gap) or is_taken(face(other), index, layout, lender)
+      }
+    }
+  }
+}
+
+spec fn gives_way(other: Text, chosen: Text, call: Call, gap: Span) -> Bool {
+  opaque
+
+  other == chosen
+    or not call.has_picture(face(other), gap)
+    or comes_before(chosen, other, call, gap)
+}
+
+// Someone who has their own seat, or one before `index`, isn't free for it unless it's the large
+// one.
+spec fn is_taken(source: Source, index: Int, layout: Layout, lender: Layout) -> Bool {
+  (index > 0 or lender.featured() is none) and any at, seat in layout.seats {
+    seat == source and (at < index or has_seat(lender, at, source))
+  }
+}
+
+spec fn has_seat(layout: Layout, index: Int, source: Source) -> Bool {
+  0 <= index < layout.seats.size and layout.seats[index] == source
+}
+
+// Whoever speaks longest in the gap comes first, and then whoever joined first.
+spec fn comes_before(a: Text, b: Text, call: Call, gap: Span) -> Bool {
+  has_joined_first = any j, later in call.people {
+    later == b and any i in 0..j { call.people[i] == a }
+  }
+
+  time_heard(a, call, gap) > time_heard(b, call, gap)
+    or (time_heard(a, call, gap) == time_heard(b, call, gap) and has_joined_first)
+}
+
+// A borrowed tile's seat goes without a picture only if everyone who could take it has a seat.
+pub spec fn wastes_no_seat(layout: Layout, lender: Layout, call: Call, gap: Span) -> Bool {
+  is_anyone_free = any person in call.people {
+    call.has_picture(face(person), gap) and not layout.shows(face(person))
+  }
+
+  every i in 0..min(lender.seats.size, layout.seats.size) {
+    lender.seats[i] is none or is_lit(layout.seats[i], call, gap) or not is_anyone_free
+  }
+}
+
+spec fn is_lit(seat: Source?, call: Call, gap: Span) -> Bool {
+  seat is some(source) and call.has_picture(source, gap)
+}
+
 spec fn can_stand_in(seat: Source?, call: Call, gap: Span) -> Bool {
   seat is some(source) and source.kind is :face and call.has_picture(source, gap)
 }
@@ -63,6 +144,13 @@ spec fn can_stand_in(seat: Source?, call: Call, gap: Span) -> Bool {
 fn ranked(call: Call, gap: Span) -> List<Source> {
   claim every source in result { can_stand_in(source, call, gap) }
   claim result.is_empty() == every person in call.people { not call.has_picture(face(person), gap) }
+  claim every person in call.people {
+    result.has(face(person)) == call.has_picture(face(person), gap)
+  }
+
+  claim every j in 0..result.size {
+    every i in 0..j { comes_before(result[i].person, result[j].person, call, gap) }
+  }
 
   call.people
     .map(person => face(person))
@@ -72,8 +160,28 @@ fn ranked(call: Call, gap: Span) -> List<Source> {
 
 // A person's lines may overlap, and a moment that's in several of them counts once.
 fn time_heard(person: Str, call: Call, gap: Span) -> Int {
+  claim result == moments_heard(person, call, gap.from, gap.to)
+
   spans = call.speech.filter(it => it.span.overlaps(gap) and it.person == person).map(it => it.span)
-  gap.cut_at(spans.flat_map(span => [span.from, span.to]))
-    .filter(piece => spans.any(span => span.covers(piece)))
-    .sum(piece => piece.length())
+  pieces = gap.cut_at(spans.flat_map(span => [span.from, span.to]))
+  prove every at in gap.from..gap.to {
+    is_heard(person, call, at) == spans.any(span => span.has(at))
+  }
+
+  proof pieces_add_up(pieces, spans, person, call)
+  pieces.sum(piece => time_covered(piece, spans))
+}
+
+fn time_covered(piece: Span, spans: [Span]) -> Time {
+  if spans.any(span => span.covers(piece)) { piece.length() } else { 0 }
+}
+
+spec fn moments_heard(person: Str, call: Call, from: Int, to: Int) -> Int {
+  range_list(from, to).count(at => is_heard(person, call, at))
+}
+
+spec fn is_heard(person: Str, call: Call, at: Int) -> Bool {
+  any speech in call.speech {
+    speech.person == person and speech.span.from <= at < speech.span.to
+  }
 }

@@ -94,6 +94,8 @@ spec fn keeps_the_rules(clip: Clip, call: Call, pace: Pace, pins: [Pin]) -> Bool
     :borrowed(_) => not is_long_enough and any pin in pins {
       (pin.span.to == span.from or pin.span.from == span.to)
         and stand_ins.is_borrowed_from(clip.layout, pin.layout, call, span)
+        and stand_ins.are_in_turn(clip.layout, pin.layout, call, span)
+        and stand_ins.wastes_no_seat(clip.layout, pin.layout, call, span)
     }
     :vacant => sources.size == 0 and every feed in call.feeds { not feed.span.overlaps(span) }
   }
