@@ -1,7 +1,7 @@
 // A layout says which sources are shown, and in which seats.
 import json { Json }
 import ./call { Call, Source }
-import ./seats { Rect, Style, are_apart, arrange, max_seats }
+import ./seats { Rect, Style, are_apart, arrange, is_in_frame, max_seats }
 import ./span { Span }
 
 pub data Tile { source: Source, rect: Rect }
@@ -21,14 +21,28 @@ pub fn Layout.new(style: Style, wanted: [Source]) -> Layout {
   claim every source in result.sources() { wanted.has(source) }
   claim result.is_empty() == wanted.is_empty()
   claim not result.seats.has(none)
+  claim result.style == if result.seats.size > 1 { style } else { :even }
+  claim if wanted.size <= max_seats and are_distinct(wanted) {
+    result.seats.size == wanted.size and every i, source in wanted { result.seats[i] == source }
+  }
 
   var sources = List<Source?>()
-  for source in wanted {
+  for done, source in wanted {
+    invariant if wanted.size <= max_seats and are_distinct(wanted) {
+      sources.size == done and every i in 0..done { sources[i] == wanted[i] }
+    }
+
     if sources.size < max_seats and not sources.has(source) { sources.push(source) }
   }
 
   // One tile looks the same in either style, and layouts that look the same should be equal.
   Layout { style: if sources.size > 1 { style } else { :even }, seats: sources }
+}
+
+pub spec fn are_distinct(sources: [Source]) -> Bool {
+  every j in 0..sources.size {
+    every i in 0..j { sources[i] != sources[j] }
+  }
 }
 
 // Gives the seat at `index` to the source. Any other seat that it had is left empty.
@@ -50,6 +64,9 @@ pub fn Layout.give_seat(edit self, index: Size, source: Source) {
 // In the order of their seats.
 pub fn Layout.sources(self) -> List<Source> {
   claim every source: Source { result.has(source) == @shows(source) }
+  claim if not @seats.has(none) {
+    result.size == @seats.size and every i, source in result { @seats[i] == source }
+  }
 
   @seats.filter_map(seat => seat)
 }
@@ -82,7 +99,7 @@ pub fn Layout.tiles(self) -> List<Tile> {
     seat is none or any tile in result { tile.source == seat }
   }
 
-  claim every tile in result { @seats_at(tile.source, tile.rect) }
+  claim every tile in result { @seats_at(tile.source, tile.rect) and is_in_frame(tile.rect) }
 
   var tiles = List<Tile>()
   for index, rect in arrange(@style, @seats.size) {
@@ -94,7 +111,7 @@ pub fn Layout.tiles(self) -> List<Tile> {
 
 pub fn Layout.rect_of(self, source: Source) -> Rect? {
   claim (result is none) == not @shows(source)
-  claim if result is some(rect) { @seats_at(source, rect) }
+  claim if result is some(rect) { @seats_at(source, rect) and is_in_frame(rect) }
 
   @tiles().first_where(tile => tile.source == source)?.rect
 }

@@ -23,6 +23,11 @@ pub fn are_apart(a: Rect, b: Rect) -> Bool {
   a.x + a.width <= b.x or b.x + b.width <= a.x or a.y + a.height <= b.y or b.y + b.height <= a.y
 }
 
+pub spec fn is_in_frame(rect: Rect) -> Bool {
+  0 <= rect.x < rect.x + rect.width <= frame_width
+    and 0 <= rect.y < rect.y + rect.height <= frame_height
+}
+
 pub fn arrange(style: Style, count: Count) -> List<Rect> {
   claim result.size == count
   claim every index in 0..count { result[index] == seat(style, count, index) }
@@ -30,12 +35,13 @@ pub fn arrange(style: Style, count: Count) -> List<Rect> {
     every i in 0..j { are_apart(result[i], result[j]) }
   }
 
-  claim every seat in result {
-    0 <= seat.x < seat.x + seat.width <= frame_width
-      and 0 <= seat.y < seat.y + seat.height <= frame_height
-  }
-
+  claim every seat in result { is_in_frame(seat) }
   claim every seat in result { seat.width * 9 == seat.height * 16 }
+
+  // All but the large one are the same size.
+  claim every index, seat in result {
+    (seat.width == result[count - 1].width) == (index > 0 or style is :even or count == 1)
+  }
 
   List.filled_by(count, index => seat(style, count, index))
 }

@@ -46,10 +46,12 @@ pub fn build(call: Call, pace: Pace, pins: Pins) -> List<Clip> {
     every clip in result { clip.origin is :pinned or not is_blacked_out(clip, call) }
   }
 
+  claim has_familiar_seats(result)
+
   director = Director(call, pace)
   var clips = List<Clip>()
   for index, pin in pins.list {
-    invariant is_unbroken(clips)
+    invariant is_unbroken(clips) and has_familiar_seats(clips)
     invariant end_of(clips) == if index == 0 { 0 } else { pins.list[index - 1].span.to }
 
     while end_of(clips) < pin.span.from {
@@ -72,6 +74,16 @@ pub spec fn is_unbroken(clips: [Clip]) -> Bool {
   every i in 0..clips.size {
     clips[i].span.from == if i == 0 { 0 } else { clips[i - 1].span.to }
   }
+}
+
+spec fn has_familiar_seats(clips: [Clip]) -> Bool {
+  every index, clip in clips { is_familiar(clip, clips[..index]) }
+}
+
+spec fn is_familiar(clip: Clip, earlier: [Clip]) -> Bool {
+  opaque
+
+  clip.origin is not :automatic(_) or seating.keeps_seats(clip.layout, earlier.map(it => it.layout))
 }
 
 spec fn is_blacked_out(clip: Clip, call: Call) -> Bool {
@@ -112,7 +124,7 @@ fn clip_before(
 ) -> Clip {
   require index < pins.size and end_of(clips) < pins[index].span.from
   claim result.span.from == end_of(clips) and result.span.to <= pins[index].span.from
-  claim keeps_the_rules(result, call, pace, pins)
+  claim keeps_the_rules(result, call, pace, pins) and is_familiar(result, clips)
   claim if call.is_consistent() { not is_blacked_out(result, call) }
 
   limit = pins[index].span.from
@@ -153,7 +165,7 @@ fn next_clip(
 ) -> Clip {
   require end_of(clips) < max_time
   claim result.span.from == end_of(clips) and keeps_the_rules(result, call, pace, [])
-  claim not is_blacked_out(result, call)
+  claim not is_blacked_out(result, call) and is_familiar(result, clips)
 
   from = end_of(clips)
   feeds = call.feeds_at(from)
