@@ -35,6 +35,8 @@ pub fn Call.length(self) -> Time {
   length
 }
 
+pub fn Call.without_speech(self) -> Call { Call { people: @people, feeds: @feeds } }
+
 pub fn Call.feeds_at(self, at: Time) -> List<Feed> { @feeds.filter(feed => feed.span.has(at)) }
 
 // Whether the source has a picture at that moment.

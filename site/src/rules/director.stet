@@ -5,6 +5,7 @@ import ./layout { Layout }
 import ./pace { Pace }
 import ./scenes { Scene }
 import ./span { Time, second }
+import ./turns
 
 // Someone who speaks alone for this long gets the whole frame.
 const monologue_length = 20 * second
@@ -22,13 +23,25 @@ pub table Reason | explanation: Str {
 
 pub data Shot { layout: Layout, reason: Reason }
 
-// `moments` are the times at which another layout might be wanted, in order.
+// It hears of speech only through the scenes, so `call` has none. `moments` are the times at which
+// another layout might be wanted, in order.
 pub type Director { call: Call, pace: Pace, scenes: List<Scene>, moments: List<Time> }
 
 pub fn Director.new(call: Call, pace: Pace) -> Director {
   all = scenes.of(call, pace)
-  moments = all.map(scene => scene.span.from) + call.comings_and_goings()
-  Director { call, pace, scenes: all, moments: moments.sorted() }
+  silent = call.without_speech()
+  moments = all.map(scene => scene.span.from) + silent.comings_and_goings()
+  Director { call: silent, pace, scenes: all, moments: moments.sorted() }
+}
+
+// Two calls that differ only in their interjections get the same layouts and changes proposed.
+pub proof fn interjections_are_ignored(a: Call, b: Call, pace: Pace) {
+  require a.people == b.people and a.feeds == b.feeds
+  claim if Director(a, pace) returns first {
+    if Director(b, pace) returns other {
+      if turns.that_count(a, pace) == turns.that_count(b, pace) { first == other }
+    }
+  }
 }
 
 // The best layout to begin at this time.

@@ -12,8 +12,11 @@ pub data Scene { span: Span, screen: Source?, speakers: List<Text> }
 
 // The scenes follow one another from the start of the call to its end.
 pub fn of(call: Call, pace: Pace) -> List<Scene> {
+  of_turns(call.without_speech(), turns.that_count(call, pace), pace)
+}
+
+fn of_turns(call: Call, spoken: [Turn], pace: Pace) -> List<Scene> {
   whole = Span.between(0, call.length()) else return []
-  spoken = turns.of(call).filter(turn => not turn.is_interjection(pace))
   moments = call.comings_and_goings() + spoken.flat_map(turn => [turn.span.from, turn.span.to])
   beats = whole.cut_at(moments).map(span => {
     Scene {

@@ -1,4 +1,4 @@
-import ./call { face }
+import ./call { Speech, face }
 import ./calls { Event, generated, trio }
 import ./log
 import ./span { second }
@@ -112,4 +112,24 @@ test "when people take turns, whoever has the floor is on screen" (
       expect clip.layout.shows(face(speech.person))
     }
   }
+}
+
+test "no interjection changes the track, whoever makes it and whenever" (
+  events: List<Event>,
+  remarks: List<(calls.Who, u8, u16)>,
+  pace: Pace,
+) {
+  plain = generated(events)
+  var chatty = copy plain
+  for (who, at, under) in remarks {
+    from = Int(at) * 500
+    span = Span.between(from, from + max(0, pace.interjection - 1 - Int(under))) else continue
+    is_within_a_breath = chatty.speech.any(it => {
+      it.person == who.name and it.span.from <= span.to + second and from <= it.span.to + second
+    })
+
+    if not is_within_a_breath { chatty.speech.push(Speech { person: who.name, span }) }
+  }
+
+  expect build(chatty, pace, Pins()) == build(plain, pace, Pins())
 }
