@@ -55,7 +55,7 @@ pub fn Call.has_picture(self, source: Source, span: Span) -> Bool {
   @feeds.any(feed => feed.source == source and feed.span.covers(span))
 }
 
-// Whether each feed is from one of `people`, while they're in the call. That's so of any log.
+// Whether each feed is from one of `people`, while they're in the call. `log.read` proves it.
 pub fn Call.is_consistent(self) -> Bool {
   @feeds.all(feed => {
     @people.has(feed.source.person) and @has_picture(face(feed.source.person), feed.span)

@@ -2,7 +2,10 @@
 import unicode
 import ./call { Call, Feed, Speech, face, screen }
 import ./log_line { Entry }
+import ./presence { is_going_on, may_appear, start_of }
 import ./span { Span, Time, hour, max_time, second }
+
+part proofs/log
 
 pub data Problem { line: Size, message: Text }
 
@@ -12,13 +15,11 @@ pub data Reading { call: Call = Call {}, problems: List<Problem> = [] }
 const tail = 10 * second
 
 pub fn read(text: Str) -> Reading {
-  var reading = Reading {}
-  var entries = reading.parse_lines(text)
-  unify_names(edit entries)
-  carry_past_midnight(edit entries)
-  entries.retain(entry => reading.check_range(entry))
-  entries.sort_by(entry => entry.at)
+  claim is_as_logged(result.call, entries_of(text).0)
+  claim result.call.is_consistent() and never_touch(result.call.feeds)
 
+  (entries, problems) = entries_of(text)
+  var reading = Reading { problems }
   if recording_of(entries) is some(recording) {
     reading.add_stays(entries)
     reading.add_activities(entries)
@@ -29,6 +30,57 @@ pub fn read(text: Str) -> Reading {
 
   reading.problems.sort_by(problem => problem.line)
   reading
+}
+
+// Nothing has a picture unless the log says that it's there, and everyone who's in the call has one
+// for as long as it's recorded.
+pub spec fn is_as_logged(call: Call, entries: [Entry]) -> Bool {
+  are_logged(call.feeds, entries, start_of(entries))
+    and if recording_of(entries) is some(recording) {
+      every index, entry in entries {
+        every at in recording.from..recording.to {
+          if entry.verb is :joins and is_going_on(entry, entries[index + 1..], at) {
+            call.is_there(face(entry.person), at - start_of(entries))
+          }
+        }
+      }
+    }
+}
+
+spec fn are_logged(feeds: [Feed], entries: [Entry], start: Int) -> Bool {
+  every feed in feeds {
+    every at in start + feed.span.from..start + feed.span.to {
+      may_appear(entries, feed.source, at)
+    }
+  }
+}
+
+// So the end of a feed, which may cut a layout short, always means that its source has gone.
+pub spec fn never_touch(feeds: [Feed]) -> Bool {
+  every j in 0..feeds.size {
+    every i in 0..j {
+      feeds[i].source != feeds[j].source or feeds[i].span.to < feeds[j].span.from
+    }
+  }
+}
+
+// The lines that make sense, in order of time, and the problems with the rest.
+pub fn entries_of(text: Str) -> (List<Entry>, List<Problem>) {
+  claim are_in_order(result.0)
+
+  var reading = Reading {}
+  var entries = reading.parse_lines(text)
+  unify_names(edit entries)
+  carry_past_midnight(edit entries)
+  entries.retain(entry => reading.check_range(entry))
+  entries.sort_by(entry => entry.at)
+  (entries, reading.problems)
+}
+
+spec fn are_in_order(entries: [Entry]) -> Bool {
+  every j in 0..entries.size {
+    every i in 0..j { entries[i].at <= entries[j].at }
+  }
 }
 
 fn Reading.report(edit self, line: Size, message: Str) { @problems.push(Problem { line, message }) }
@@ -82,6 +134,8 @@ fn after_evening(at: Time) -> Time {
 // The part of the log's clock that was recorded. A log that says AM or PM, or begins an hour or
 // more after zero, has clock times, and is counted from its first event.
 fn recording_of(entries: [Entry]) -> Span? {
+  claim if result is some(recording) { recording.from == start_of(entries) }
+
   first = (try entries.first()).at
   has_clock_times = first >= hour or entries.any(entry => entry.has_am_or_pm)
   start = entries.first_where(entry => entry.verb is :recording_starts)?.at
@@ -98,7 +152,15 @@ fn last_moment(entry: Entry) -> Time {
 }
 
 fn Reading.add_stays(edit self, entries: [Entry]) {
+  proved require @call.feeds.is_empty() and are_in_order(entries)
+  claim is_sound(@call, entries) and has_stays(@call, entries, entries.size)
+
   for index, entry in entries {
+    invariant is_sound(@call, entries) and has_stays(@call, entries, index)
+    invariant every feed in @call.feeds {
+      every i in index..entries.size { feed.span.from <= entries[i].at }
+    }
+
     if entry.verb is not :joins { continue }
     span = span_of(entry, entries[index + 1..]) else continue
     if not @call.people.has(entry.person) { @call.people.push(entry.person) }
@@ -108,7 +170,12 @@ fn Reading.add_stays(edit self, entries: [Entry]) {
 
 // Speech and shares count only while their person is in the call, so the stays have to come first.
 fn Reading.add_activities(edit self, entries: [Entry]) {
+  proved require is_sound(@call, entries) and are_in_order(entries)
+  claim is_sound(@call, entries) and has_all_of(@call, old @call.feeds)
+
   for index, entry in entries {
+    invariant is_sound(@call, entries) and has_all_of(@call, old @call.feeds)
+
     match entry.verb {
       :speaks => if @while_present(entry, entries[index + 1..]) is some(span) {
         @call.speech.push(Speech { person: entry.person, span })
@@ -126,6 +193,13 @@ fn Reading.add_activities(edit self, entries: [Entry]) {
 }
 
 fn Reading.while_present(edit self, entry: Entry, later: [Entry]) -> Span? {
+  proved require are_in_order(later)
+  claim @call == old @call
+  claim if result is some(span) { @call.has_picture(face(entry.person), span) }
+  claim if entry.verb is :shares and result is some(span) {
+    every at in span.from..span.to { is_going_on(entry, later, at) }
+  }
+
   span = try span_of(entry, later)
   shared = @stays_of(entry.person).filter_map(stay => stay.shared_with(span)).first()
   if shared?.from == span.from { return shared }
@@ -143,8 +217,29 @@ fn Reading.stays_of(self, person: Str) -> List<Span> {
   @call.feeds.filter(feed => feed.source == face(person)).map(feed => feed.span)
 }
 
-// Feeds of one source that touch become one, so the end of a feed always means that it has gone.
+// Feeds of one source that touch become one.
 fn Reading.add_feed(edit self, feed: Feed) {
+  proved require never_touch(@call.feeds)
+  claim never_touch(@call.feeds)
+    and has_all_of(@call, old @call.feeds)
+    and @call.people == old @call.people
+  claim every now in @call.feeds {
+    every at in now.span.from..now.span.to {
+      (old @call).is_there(now.source, at) or (now.source == feed.source and feed.span.has(at))
+    }
+  }
+
+  claim if every other in old @call.feeds { other.span.from <= feed.span.from } {
+    @call.has_picture(feed.source, feed.span)
+  }
+
+  claim if (old @call).is_consistent()
+      and @call.people.has(feed.source.person)
+      and (feed.source.kind is :face
+        or (old @call).has_picture(face(feed.source.person), feed.span)) {
+    @call.is_consistent()
+  }
+
   if edit @call.feeds.last_where(other => other.source == feed.source) is some(last)
       and feed.span.from <= last.span.to {
     last.span = Span { from: last.span.from, to: max(last.span.to, feed.span.to) }
@@ -155,6 +250,13 @@ fn Reading.add_feed(edit self, feed: Feed) {
 
 // How long something lasts: to the end of its range, or until a later line puts a stop to it.
 fn span_of(entry: Entry, later: [Entry]) -> Span? {
+  proved require are_in_order(later)
+  claim if entry.verb is :joins | :shares {
+    every at in 0..max_time {
+      (result is some(span) and span.has(at)) == is_going_on(entry, later, at)
+    }
+  }
+
   limit = entry.until else handover(entry, later) else max_time
   for next in later {
     if next.at >= limit { break }
@@ -187,7 +289,37 @@ fn handover(entry: Entry, later: [Entry]) -> Time? {
 
 // Keeps what was recorded, and counts its times from the start of the recording.
 fn within(call: Call, recording: Span) -> Call {
+  claim if call.is_consistent() { result.is_consistent() }
+  claim if never_touch(call.feeds) { never_touch(result.feeds) }
+  claim every kept in result.feeds {
+    any feed in call.feeds { is_recorded_part(kept, feed, recording) }
+  }
+
+  claim every feed in call.feeds {
+    if feed.span.overlaps(recording) {
+      any kept in result.feeds { is_recorded_part(kept, feed, recording) }
+    }
+  }
+
   feeds = call.feeds.filter_map(feed => Feed { ..feed, span: try recorded(feed.span, recording) })
+  prove every kept in feeds {
+    any feed in call.feeds { is_recorded_part(kept, feed, recording) }
+  }
+
+  prove every feed in call.feeds {
+    if feed.span.overlaps(recording) {
+      any kept in feeds { is_recorded_part(kept, feed, recording) }
+    }
+  }
+
+  prove if call.is_consistent() {
+    every kept in feeds {
+      any stay in feeds {
+        stay.source == face(kept.source.person) and stay.span.covers(kept.span)
+      }
+    }
+  }
+
   speech = call.speech.filter_map(it => Speech { ..it, span: try recorded(it.span, recording) })
   Call {
     people: call.people.filter(person => feeds.any(feed => feed.source.person == person)),

@@ -1,0 +1,26 @@
+part of log
+
+spec fn is_sound(call: Call, entries: [Entry]) -> Bool {
+  are_logged(call.feeds, entries, 0) and call.is_consistent() and never_touch(call.feeds)
+}
+
+// The call has each stay that the first `count` entries begin.
+spec fn has_stays(call: Call, entries: [Entry], count: Int) -> Bool {
+  every index, entry in entries {
+    every at in 0..max_time {
+      if index < count and entry.verb is :joins and is_going_on(entry, entries[index + 1..], at) {
+        call.is_there(face(entry.person), at)
+      }
+    }
+  }
+}
+
+spec fn has_all_of(call: Call, feeds: [Feed]) -> Bool {
+  every feed in feeds { call.has_picture(feed.source, feed.span) }
+}
+
+spec fn is_recorded_part(kept: Feed, feed: Feed, recording: Span) -> Bool {
+  kept.source == feed.source
+    and recording.from + kept.span.from == max(feed.span.from, recording.from)
+    and recording.from + kept.span.to == min(feed.span.to, recording.to)
+}
