@@ -1,13 +1,11 @@
 // Turns a pasted log into a Call. A line that makes no sense is reported, and the rest still count.
-import unicode
 import ./call { Call, Feed, Speech, face, screen }
+import ./log_entries { Problem, are_in_order }
 import ./log_line { Entry }
 import ./presence { is_going_on, may_appear, start_of }
 import ./span { Span, Time, hour, max_time, second }
 
 part proofs/log
-
-pub data Problem { line: Size, message: Text }
 
 pub data Reading { call: Call = Call {}, problems: List<Problem> = [] }
 
@@ -15,10 +13,10 @@ pub data Reading { call: Call = Call {}, problems: List<Problem> = [] }
 const tail = 10 * second
 
 pub fn read(text: Str) -> Reading {
-  claim is_as_logged(result.call, entries_of(text).0)
+  claim is_as_logged(result.call, log_entries.of(text).0)
   claim result.call.is_consistent() and never_touch(result.call.feeds)
 
-  (entries, problems) = entries_of(text)
+  (entries, problems) = log_entries.of(text)
   var reading = Reading { problems }
   if recording_of(entries) is some(recording) {
     reading.add_stays(entries)
@@ -64,72 +62,7 @@ pub spec fn never_touch(feeds: [Feed]) -> Bool {
   }
 }
 
-// The lines that make sense, in order of time, and the problems with the rest.
-pub fn entries_of(text: Str) -> (List<Entry>, List<Problem>) {
-  claim are_in_order(result.0)
-
-  var reading = Reading {}
-  var entries = reading.parse_lines(text)
-  unify_names(edit entries)
-  carry_past_midnight(edit entries)
-  entries.retain(entry => reading.check_range(entry))
-  entries.sort_by(entry => entry.at)
-  (entries, reading.problems)
-}
-
-spec fn are_in_order(entries: [Entry]) -> Bool {
-  every j in 0..entries.size {
-    every i in 0..j { entries[i].at <= entries[j].at }
-  }
-}
-
 fn Reading.report(edit self, line: Size, message: Str) { @problems.push(Problem { line, message }) }
-
-fn Reading.parse_lines(edit self, text: Str) -> List<Entry> {
-  var entries = List<Entry>()
-  for index, line in text.lines() {
-    content = unicode.trim(line)
-    if content.is_empty() or content.starts_with("#") { continue }
-    entry = log_line.parse(content, index + 1) catch unreadable {
-      @report(index + 1, unreadable.message)
-      continue
-    }
-
-    entries.push(entry)
-  }
-
-  entries
-}
-
-fn Reading.check_range(edit self, entry: Entry) -> Bool {
-  is_backward = entry.until is some(until) and until <= entry.at
-  if is_backward {
-    @report(entry.line, "This range has to end after it begins.")
-  }
-
-  not is_backward
-}
-
-// "ana" and "Ana" are one person, who keeps the spelling that comes first.
-fn unify_names(edit entries: List<Entry>) {
-  var spellings = Map<Text, Text>()
-  for edit entry in entries {
-    entry.person = spellings.get_or_insert(unicode.name_key(entry.person), entry.person)
-  }
-}
-
-// In a log that has evening times, the small hours belong to the next day.
-fn carry_past_midnight(edit entries: List<Entry>) {
-  if not entries.any(entry => entry.at >= 18 * hour) { return }
-  for edit entry in entries {
-    entry.at = after_evening(entry.at)
-    entry.until = entry.until.map(after_evening)
-  }
-}
-
-fn after_evening(at: Time) -> Time {
-  if at < 6 * hour { at + 24 * hour } else { at }
-}
 
 // The part of the log's clock that was recorded. A log that says AM or PM, or begins an hour or
 // more after zero, has clock times, and is counted from its first event.

@@ -31,6 +31,8 @@ pub table Unreadable | message: Str {
 }
 
 pub fn parse(text: Str, line: Size) -> Entry {
+  claim if succeeds { result.line == line }
+
   words = words_of(text)
   (times, event_start) = leading_times(words)
   (at, until, has_am_or_pm) = parse_times(times)

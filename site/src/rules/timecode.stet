@@ -12,6 +12,29 @@ pub fn parse(text: Str) -> Time? {
   Time.of(seconds * second + try milliseconds(fraction else "0"))
 }
 
+pub proof fn reads_minutes_and_seconds(minutes: Size, seconds: Size) {
+  require minutes < 1000 and seconds < 60
+  claim parse("{minutes}:{seconds.zero_pad(2)}") == (minutes * 60 + seconds) * 1000
+}
+
+pub proof fn reads_hours_too(hours: Size, minutes: Size, seconds: Size) {
+  require hours < 24 and minutes < 60 and seconds < 60
+
+  spec text = "{hours}:{minutes.zero_pad(2)}:{seconds.zero_pad(2)}"
+  claim parse(text) == (hours * 3600 + minutes * 60 + seconds) * 1000
+
+  prove every byte in text.bytes { byte is '0'..='9' | ':' }
+  prove text.trim() == text
+  prove text.cut('.') == (text, none)
+  prove milliseconds("0") == 0
+  prove text.parts(':').size == 3
+  prove text.parts(':')[0] == "{hours}"
+  prove text.parts(':')[1] == minutes.zero_pad(2)
+  prove text.parts(':')[2] == seconds.zero_pad(2)
+  prove number("{hours}", below: 100) == hours
+  prove number(minutes.zero_pad(2)) == minutes and number(seconds.zero_pad(2)) == seconds
+}
+
 pub type Half = am | pm
 
 // A time by a 12-hour clock, which is hours and minutes, and perhaps seconds.
