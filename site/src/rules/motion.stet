@@ -183,11 +183,11 @@ fn segments_of(call: Call, clips: [Clip], index: Size, glide: Glide) -> List<Seg
   all
 }
 
-spec fn shows_only_who_is_there(segment: Segment, call: Call) -> Bool {
+pub spec fn shows_only_who_is_there(segment: Segment, call: Call) -> Bool {
   every move in segment.moves { call.has_picture(move.source, segment.span) }
 }
 
-spec fn are_at_rest_and_apart(moves: [Move]) -> Bool {
+pub spec fn are_at_rest_and_apart(moves: [Move]) -> Bool {
   every j in 0..moves.size {
     moves[j].start == moves[j].end
       and every i in 0..j { are_apart(moves[i].start.rect, moves[j].start.rect) }

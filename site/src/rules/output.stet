@@ -1,13 +1,19 @@
 // Writes each tile's rectangle over time, for whatever will composite the videos.
 import csv
 import json { Json }
-import ./call { Kind, Source }
+import ./call { Call, Kind, Source }
 import ./library { Demo }
 import ./log
-import ./motion { Pose }
-import ./seats { frame_height, frame_width }
+import ./log_entries
+import ./motion { Pose, Segment }
+import ./pace { Pace }
+import ./pins { Pins }
+import ./presence { may_appear, start_of }
+import ./seats { Rect, are_apart, frame_height, frame_width }
 import ./span { Time }
 import ./track
+
+part proofs/output
 
 pub table Format | label: Str {
   json           | "JSON"
@@ -37,19 +43,115 @@ Document is Json
 const csv_header = "demo,person,kind,from_ms,to_ms,easing,layer,x,y,width,height,opacity,end_x,end_y,end_width,end_height,end_opacity"
 
 pub fn write(demos: [Demo], format: Format) -> Text {
-  document = Document { frame_width, frame_height, demos: demos.map(tracks_of) }
+  claim if format is :json {
+    json.value_of(result) == json.value_of(json.encode(document_of(demos)))
+  }
+
+  document = document_of(demos)
   match format {
     :json => json.pretty(json.encode(document))
     :csv => as_csv(document)
   }
 }
 
+fn document_of(demos: [Demo]) -> Document {
+  claim result.demos.size == demos.size
+    and every i, demo in demos { result.demos[i] == tracks_of(demo) }
+
+  Document { frame_width, frame_height, demos: demos.map(tracks_of) }
+}
+
 fn tracks_of(demo: Demo) -> DemoTracks {
+  // By the log's own lines, nobody appears before joining or after leaving.
+  spec entries = log_entries.of(demo.log).0
+  claim every tile in result.tiles {
+    every span in tile.spans {
+      every at in span.from_ms..span.to_ms {
+        may_appear(entries, tile.source(), start_of(entries) + at)
+      }
+    }
+  }
+
+  claim are_held_apart(result.tiles)
+
+  // Outside the pins, there's a picture whenever anyone is in the call.
+  claim every feed in log.read(demo.log).call.feeds {
+    every at in feed.span.from..feed.span.to {
+      is_lit(result.tiles, at) or any pin in demo.overrides.pins.list { pin.span.has(at) }
+    }
+  }
+
   call = log.read(demo.log).call
   clips = track.build(call, demo.pace, demo.overrides.pins)
+  all = motion.segments(call, clips, demo.pace.glide)
+  tiles = tiles_of(all)
+  proof only_who_is_there_is_written(tiles, all, call)
+  proof holds_are_written_apart(tiles, all, track.end_of(clips))
+  proof light_is_written(tiles, all)
+  proof unpinned_moments_are_lit(call, demo.pace, demo.overrides.pins)
+  DemoTracks { title: demo.name(), length_ms: track.end_of(clips), tiles }
+}
+
+spec fn TileTrack.source(self) -> Source { Source { person: @person, kind: @kind } }
+
+spec fn Placement.rect(self) -> Rect { Rect { x: @x, y: @y, width: @width, height: @height } }
+
+// While any tile holds, they all do, and no two overlap.
+spec fn are_held_apart(tiles: [TileTrack]) -> Bool {
+  every tile in tiles {
+    every other in tiles {
+      every a in tile.spans {
+        every b in other.spans {
+          if a.easing is :hold and a.from_ms < b.to_ms and b.from_ms < a.to_ms {
+            b.easing is :hold
+              and b.start == b.end
+              and ((a == b and tile.source() == other.source())
+                or are_apart(a.start.rect(), b.start.rect()))
+          }
+        }
+      }
+    }
+  }
+}
+
+// One tile is opaque at that moment, or two have opacities that add up to a whole.
+spec fn is_lit(tiles: [TileTrack], at: Int) -> Bool {
+  any tile in tiles {
+    any a in tile.spans {
+      a.from_ms <= at < a.to_ms and any other in tiles {
+        any b in other.spans { make_a_whole(a, b) }
+      }
+    }
+  }
+}
+
+spec fn make_a_whole(a: TileSpan, b: TileSpan) -> Bool {
+  is_a_fade = a.start.opacity + b.start.opacity == 100 and a.end.opacity + b.end.opacity == 100
+  (a.start.opacity == 100 and a.end.opacity == 100)
+    or (is_a_fade and a.from_ms == b.from_ms and a.to_ms == b.to_ms)
+}
+
+fn tiles_of(all: [Segment]) -> List<TileTrack> {
+  // The export has just what the preview has.
+  claim adds_nothing(result, all)
+  claim leaves_nothing_out(result, all)
+
   var by_source = Map<Source, List<TileSpan>>()
-  for segment in motion.segments(call, clips, demo.pace.glide) {
+  for done, segment in all {
+    invariant every source, spans in by_source {
+      every span in spans { is_from(span, source, all) }
+    }
+
+    invariant every i in 0..done { is_filed(all[i], all[i].moves.size, by_source) }
+
     for layer, move in segment.moves {
+      invariant every source, spans in by_source {
+        every span in spans { is_from(span, source, all) }
+      }
+
+      invariant every i in 0..done { is_filed(all[i], all[i].moves.size, by_source) }
+      invariant is_filed(segment, layer, by_source)
+
       by_source.get_or_insert(move.source, []).push(TileSpan {
         from_ms: segment.span.from,
         to_ms: segment.span.to,
@@ -61,9 +163,41 @@ fn tracks_of(demo: Demo) -> DemoTracks {
     }
   }
 
-  tiles =
-    by_source.map((source, spans) => TileTrack { person: source.person, kind: source.kind, spans })
-  DemoTracks { title: demo.name(), length_ms: track.end_of(clips), tiles }
+  by_source.map((source, spans) => TileTrack { person: source.person, kind: source.kind, spans })
+}
+
+spec fn adds_nothing(tiles: [TileTrack], all: [Segment]) -> Bool {
+  every tile in tiles {
+    every span in tile.spans { is_from(span, tile.source(), all) }
+  }
+}
+
+spec fn is_from(span: TileSpan, source: Source, all: [Segment]) -> Bool {
+  any segment in all { describes(span, source, segment) }
+}
+
+spec fn leaves_nothing_out(tiles: [TileTrack], all: [Segment]) -> Bool {
+  every segment in all {
+    every layer, move in segment.moves {
+      any tile in tiles {
+        tile.source() == move.source and has_layer(tile.spans, move.source, segment, layer)
+      }
+    }
+  }
+}
+
+spec fn has_layer(spans: [TileSpan], source: Source, segment: Segment, layer: Int) -> Bool {
+  any span in spans { span.layer == layer and describes(span, source, segment) }
+}
+
+spec fn describes(span: TileSpan, source: Source, segment: Segment) -> Bool {
+  move = segment.moves.get(span.layer) else return false
+  span.from_ms == segment.span.from
+    and span.to_ms == segment.span.to
+    and (span.easing is :hold) == segment.is_settled
+    and source == move.source
+    and move.start == Pose { rect: span.start.rect(), opacity: span.start.opacity }
+    and move.end == Pose { rect: span.end.rect(), opacity: span.end.opacity }
 }
 
 fn placement_of(pose: Pose) -> Placement {
