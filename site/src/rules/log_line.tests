@@ -65,3 +65,23 @@ test "a name that looks like AM or PM is left whole" {
 test "no line causes a panic" (text: Text) {
   _ = parse("{each("", "0:01 ", "2:01 PM")}{text}", 1) catch _ { return }
 }
+
+// Each verb, and the ways of saying it.
+const wordings: List<(Verb, Text)> = [
+  (:joins, "join, joins, joined, has joined, rejoins, rejoined"),
+  (:leaves, "leave, leaves, left, has left, left the meeting"),
+  (:speaks, "speak, speaks, spoke, is speaking, talks, talked, start talking, began speaking"),
+  (:stops_speaking, "stop speaking, stops talking, stopped speaking"),
+  (:shares, "share, shares, shared, presents, presented, is presenting, begins sharing"),
+  (:shares, "starts sharing, started screen sharing"),
+  (:stops_sharing, "stops sharing, stopped screen sharing, ends presenting, ended sharing"),
+]
+
+test "a line reads back as it was written, in each of the words for its verb" (at: Time) {
+  for (verb, ways) in wordings {
+    for words in ways.split_text(", ") {
+      expect parse("{timecode.show(at)} Mary Ann {words}", 7)
+        == Entry { line: 7, at, until: none, person: "Mary Ann", verb }
+    }
+  }
+}

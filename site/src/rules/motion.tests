@@ -1,6 +1,7 @@
 import ./calls { Event, generated, trio }
 import ./pace { Pace }
 import ./pins { Pin }
+import ./timecode
 import ./track { pin, pins_of }
 
 pub fn motion_of(call: Call, pinned: [Pin] = [], pace: Pace = Pace {}) -> List<Segment> {
@@ -78,4 +79,19 @@ test "the segments cover the track, and leave out nobody who's there" (
   }
 
   expect reached == track.end_of(clips)
+}
+
+test "no tile jumps during a glide, even one that's cut by a coming or a going" (
+  leaves: u8,
+  away: u8,
+) {
+  (left, back) = (10_000 + Int(leaves) * 4, 10_001 + (Int(leaves) + away) * 4)
+  call = trio(["{timecode.show(left)} Cy leaves", "{timecode.show(back)} Cy joins"])
+  all = motion_of(call, [pin(0, 10, ["Ana", "Cy"]), pin(10, 120, ["Cy", "Ben", "Ana"])])
+  for index in 1..all.size {
+    for move in all[index].moves {
+      was = all[index - 1].moves.first_where(it => it.source == move.source) else continue
+      expect move.start == was.end
+    }
+  }
 }

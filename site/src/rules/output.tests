@@ -199,3 +199,71 @@ test "while anyone is there, a tile is at least half opaque, outside the pins an
     if is_free or is_gliding { expect brightness(spans, at) >= 50.0 }
   }
 }
+
+// Replays the log's lines up to that moment, without the reader. The first two are in any such log.
+fn is_logged_as_there(events: List<Event>, person: Str, kind: Str, at: Int) -> Bool {
+  opening: List<(Int, Int, Text, calls.Doing)> = [
+    (1000, span.max_time, "ana", :joins),
+    (3000, span.max_time, "ben", :joins),
+  ]
+  lines = opening + events.map(
+    it => (Int(it.at) * 500, (Int(it.at) + it.length + 1) * 500, Text(it.who.name), it.doing)
+  )
+  var stays_until = 0, shares_until = 0
+  for (from, to, name, doing) in lines.sorted_by(line => line.0) {
+    if from > at or name != person { continue }
+    if doing is :joins { stays_until = max(stays_until, to) }
+    if doing is :shares { shares_until = max(shares_until, to) }
+    if doing is :leaves { (stays_until, shares_until) = (0, 0) }
+  }
+
+  at < stays_until and (kind == "face" or at < shares_until)
+}
+
+fn edited(events: [Event], changes: [Edit], chosen: Pace) -> Demo {
+  var demo = Demo { id: 1, title: "", log: calls.log_of(events), pace: chosen }
+  for change in changes { apply(edit demo, change) }
+
+  demo
+}
+
+test "the written CSV shows nobody whom a replay of the log has away" (
+  events: List<Event>,
+  changes: List<Edit>,
+  chosen: Pace,
+) {
+  for row in csv.rows(write([edited(events, changes, chosen)], :csv), ',')[1..] {
+    [from, to] = row[3..5].filter_map(cell => cell.to_int()) else panic("both are numbers")
+    for at in from..to by 500 { expect is_logged_as_there(events, row[1], row[2], at) }
+
+    expect is_logged_as_there(events, row[1], row[2], to - 1)
+  }
+}
+
+test "the written CSV and JSON say the same of several demos, column by column" (
+  events: List<Event>,
+  changes: List<Edit>,
+  chosen: Pace,
+) {
+  both = [edited(events, changes, chosen), Demo { id: 2, title: "Two, \"too\"", log: solo }]
+  var reader = csv.named_reader(write(both, :csv), ',')
+  for demo in json.decode<Document>(write(both, :json)).demos {
+    for tile in demo.tiles {
+      for it in tile.spans {
+        expect reader.next()
+        expect cells(reader, "demo person kind from_ms to_ms easing layer")
+          == "{demo.title} {tile.person} {tile.kind.name} {it.from_ms} {it.to_ms} {it.easing.name} {it.layer}"
+        expect cells(reader, "x y width height opacity") == it.start.figures()
+        expect cells(reader, "end_x end_y end_width end_height end_opacity") == it.end.figures()
+      }
+    }
+  }
+
+  expect not reader.next()
+}
+
+fn cells(reader: csv.Reader, columns: Str) -> Text {
+  columns.words().list().map(name => Text(reader.get(name) else "missing")).join(" ")
+}
+
+fn Placement.figures(self) -> Text { "{@x} {@y} {@width} {@height} {@opacity}" }
