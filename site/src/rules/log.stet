@@ -69,6 +69,11 @@ fn Reading.report(edit self, line: Size, message: Str) { @problems.push(Problem 
 fn recording_of(entries: [Entry]) -> Span? {
   claim if result is some(recording) { recording.from == start_of(entries) }
 
+  // It runs until a line says that it ends, or else past all that's logged.
+  spec reached = result?.to else start_of(entries)
+  claim entries.any(entry => entry.verb is :recording_ends and entry.at <= reached)
+    or every entry in entries { (entry.until else entry.at) <= reached }
+
   first = (try entries.first()).at
   has_clock_times = first >= hour or entries.any(entry => entry.has_am_or_pm)
   start = entries.first_where(entry => entry.verb is :recording_starts)?.at
