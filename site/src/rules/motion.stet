@@ -7,6 +7,9 @@ import ./seats { Rect, are_apart }
 import ./span { Span, Time }
 import ./track { Clip }
 
+part motion_rules
+part proofs/motion
+
 // `opacity` is a percentage.
 pub data Pose { rect: Rect, opacity: Int = 100 }
 
@@ -45,116 +48,6 @@ pub fn segments(call: Call, clips: [Clip], glide: Glide) -> List<Segment> {
   all
 }
 
-// The segments are in order, and fill the time from `from` to `to` with no gap or overlap.
-pub spec fn fill(all: [Segment], from: Int, to: Int) -> Bool {
-  is_inside = every segment in all { from <= segment.span.from and segment.span.to <= to }
-  has_no_gap = every at in from..to {
-    any segment in all { segment.span.has(at) }
-  }
-
-  from <= to and is_inside and has_no_gap and every j in 0..all.size {
-    every i in 0..j { all[i].span.to <= all[j].span.from }
-  }
-}
-
-// Everyone in the layout who's there is drawn. Once the tiles have settled, there are no others,
-// and each is in its seat and fully opaque.
-pub spec fn draws(segment: Segment, layout: Layout, call: Call) -> Bool {
-  has_everyone = every feed in call.feeds {
-    if feed.span.overlaps(segment.span) and layout.shows(feed.source) {
-      has_move(segment.moves, feed.source)
-    }
-  }
-
-  has_everyone
-    and if segment.is_settled {
-      every move in segment.moves { is_seated(move, layout) }
-    }
-}
-
-pub spec fn is_seated(move: Move, layout: Layout) -> Bool {
-  move.start == move.end
-    and move.start.opacity == 100
-    and layout.seats_at(move.source, move.start.rect)
-}
-
-pub spec fn is_timed_right(
-  segment: Segment,
-  call: Call,
-  clips: [Clip],
-  index: Int,
-  glide: Glide,
-) -> Bool {
-  require 0 <= index < clips.size
-
-  every at in segment.span.from..segment.span.to {
-    segment.is_settled != is_gliding(call, clips, index, glide, at)
-  }
-}
-
-// Whether tiles glide at this moment of the clip at `index`. Any other change is a plain cut.
-pub spec fn is_gliding(call: Call, clips: [Clip], index: Int, glide: Glide, at: Int) -> Bool {
-  require 0 <= index < clips.size
-
-  clip = clips[index]
-  (from, to) = (clip.span.from, clip.span.to)
-  length = min(glide, (to - from) / 3)
-  if at < from + length {
-    index > 0
-      and not is_into_pin(clips[index - 1], clip)
-      and may_glide(call, clips[index - 1].layout, clip.layout, from, from + length)
-  } else {
-    at >= to - length
-      and index + 1 < clips.size
-      and is_into_pin(clip, clips[index + 1])
-      and may_glide(call, clip.layout, clips[index + 1].layout, to - length, to)
-  }
-}
-
-spec fn is_into_pin(earlier: Clip, later: Clip) -> Bool {
-  earlier.origin is not :pinned and later.origin is :pinned
-}
-
-// The layouts differ, and each has a tile with a picture for all of that time.
-spec fn may_glide(call: Call, before: Layout, after: Layout, from: Int, to: Int) -> Bool {
-  before != after and has_picture(before, call, from, to) and has_picture(after, call, from, to)
-}
-
-spec fn has_picture(layout: Layout, call: Call, from: Int, to: Int) -> Bool {
-  any feed in call.feeds {
-    layout.shows(feed.source) and feed.span.from <= from and to <= feed.span.to
-  }
-}
-
-// One tile stays opaque, or one fades in just as fast as another fades out.
-pub spec fn is_lit(moves: [Move]) -> Bool {
-  any a in moves {
-    any b in moves { make_a_whole(a, b) }
-  }
-}
-
-spec fn make_a_whole(a: Move, b: Move) -> Bool {
-  (a.start.opacity == 100 and a.end.opacity == 100)
-    or (a.start.opacity + b.start.opacity == 100 and a.end.opacity + b.end.opacity == 100)
-}
-
-pub proof fn stays_half_opaque(segment: Segment, at: Time) {
-  require is_lit(segment.moves)
-  claim if every move in segment.moves { move.pose_at(at, segment.span) returns _ } {
-    any move in segment.moves { move.pose_at(at, segment.span).opacity >= 50 }
-  }
-}
-
-pub spec fn has_move(moves: [Move], source: Source) -> Bool {
-  any move in moves { move.source == source }
-}
-
-spec fn has_all_of(moves: [Move], layout: Layout) -> Bool {
-  every seat in layout.seats {
-    seat is none or any move in moves { move.source == seat }
-  }
-}
-
 fn segments_of(call: Call, clips: [Clip], index: Size, glide: Glide) -> List<Segment> {
   require index < clips.size
   claim fill(result, clips[index].span.from, clips[index].span.to)
@@ -165,7 +58,6 @@ fn segments_of(call: Call, clips: [Clip], index: Size, glide: Glide) -> List<Seg
   }
 
   claim every segment in result { is_timed_right(segment, call, clips, index, glide) }
-
   claim every segment in result { segment.is_settled or is_lit(segment.moves) }
 
   planned = plan(call, clips, index, glide)
@@ -181,17 +73,6 @@ fn segments_of(call: Call, clips: [Clip], index: Size, glide: Glide) -> List<Seg
   }
 
   all
-}
-
-pub spec fn shows_only_who_is_there(segment: Segment, call: Call) -> Bool {
-  every move in segment.moves { call.has_picture(move.source, segment.span) }
-}
-
-pub spec fn are_at_rest_and_apart(moves: [Move]) -> Bool {
-  every j in 0..moves.size {
-    moves[j].start == moves[j].end
-      and every i in 0..j { are_apart(moves[i].start.rect, moves[j].start.rect) }
-  }
 }
 
 // A glide begins with its clip, except that one into a pin is over before the pin begins. Otherwise
@@ -213,7 +94,6 @@ fn plan(call: Call, clips: [Clip], index: Size, glide: Glide) -> List<Segment> {
   }
 
   claim every segment in result { is_timed_right(segment, call, clips, index, glide) }
-
   claim every segment in result { segment.is_settled or is_lit_by_who_is_there(segment, call) }
 
   clip = clips[index]
@@ -239,16 +119,6 @@ fn plan(call: Call, clips: [Clip], index: Size, glide: Glide) -> List<Segment> {
   }
 
   opening + [settled(Span { from, to }, clip.layout)] + closing
-}
-
-spec fn is_lit_by_who_is_there(segment: Segment, call: Call) -> Bool {
-  any a in segment.moves {
-    any b in segment.moves {
-      make_a_whole(a, b)
-        and call.has_picture(a.source, segment.span)
-        and call.has_picture(b.source, segment.span)
-    }
-  }
 }
 
 type Timing = before_cut | after_cut
@@ -281,8 +151,7 @@ fn settled(span: Span, layout: Layout) -> Segment {
 
 // Tiles that come or go fade where they are, and those that stay glide over them, largest first.
 fn gliding(span: Span, before: Layout, after: Layout) -> Segment {
-  claim not result.is_settled
-  claim result.span == span
+  claim not result.is_settled and result.span == span
   claim has_all_of(result.moves, after)
   claim has_all_of(result.moves, before)
   claim every move in result.moves {
@@ -347,7 +216,6 @@ fn without_absent(segment: Segment, call: Call) -> List<Segment> {
 
   claim fill(result, segment.span.from, segment.span.to)
   claim every piece in result { is_piece_of(piece, segment, call) }
-
   claim if is_lit_by_who_is_there(segment, call) {
     every piece in result { is_lit(piece.moves) }
   }
@@ -355,20 +223,6 @@ fn without_absent(segment: Segment, call: Call) -> List<Segment> {
   shown = call.feeds.filter(feed => segment.moves.any(move => move.source == feed.source))
   spans = segment.span.cut_at(shown.flat_map(feed => [feed.span.from, feed.span.to]))
   spans.map(span => segment.piece(span, call))
-}
-
-// The piece has each of the segment's tiles that's there, and those at rest are as they were.
-spec fn is_piece_of(piece: Segment, segment: Segment, call: Call) -> Bool {
-  has_everyone = every feed in call.feeds {
-    if feed.span.overlaps(piece.span) and has_move(segment.moves, feed.source) {
-      has_move(piece.moves, feed.source)
-    }
-  }
-
-  has_everyone
-    and if are_at_rest_and_apart(segment.moves) {
-      every move in piece.moves { segment.moves.has(move) }
-    }
 }
 
 // A part of the segment, with only the tiles that have a picture throughout it.
@@ -391,7 +245,6 @@ fn Segment.piece(self, span: Span, call: Call) -> Segment {
 
 fn Move.during(self, part: Span, whole: Span) -> Move {
   claim result.source == @source and if @start == @end { result == self }
-
   claim result.start.opacity == blend(@start.opacity, @end.opacity, part.from, whole)
   claim result.end.opacity == blend(@start.opacity, @end.opacity, part.to, whole)
 
