@@ -21,7 +21,9 @@ pub fn read(text: Str) -> Reading {
   if recording_of(entries) is some(recording) {
     reading.add_stays(entries)
     reading.add_activities(entries)
+    spec whole = reading.call
     reading.call = within(reading.call, recording)
+    proof the_recording_is_as_logged(reading.call, whole, entries, recording)
   } else if entries.last_where(entry => entry.verb is :recording_ends) is some(end) {
     reading.report(end.line, "The recording ends before it has started.")
   }

@@ -24,3 +24,19 @@ spec fn is_recorded_part(kept: Feed, feed: Feed, recording: Span) -> Bool {
     and recording.from + kept.span.from == max(feed.span.from, recording.from)
     and recording.from + kept.span.to == min(feed.span.to, recording.to)
 }
+
+proof fn the_recording_is_as_logged(kept: Call, whole: Call, entries: [Entry], recording: Span) {
+  require recording_of(entries) == recording and recording.from == start_of(entries)
+  require are_logged(whole.feeds, entries, 0) and has_stays(whole, entries, entries.size)
+  require every part in kept.feeds {
+    any feed in whole.feeds { is_recorded_part(part, feed, recording) }
+  }
+
+  require every feed in whole.feeds {
+    if feed.span.overlaps(recording) {
+      any part in kept.feeds { is_recorded_part(part, feed, recording) }
+    }
+  }
+
+  claim is_as_logged(kept, entries)
+}
