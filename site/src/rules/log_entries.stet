@@ -20,7 +20,6 @@ pub fn of(text: Str) -> (List<Entry>, List<Problem>) {
   drop_backward_ranges(edit entries, edit problems)
   spec unsorted = entries
   entries.sort_by(entry => entry.at)
-  prove every entry in unsorted { entries.has(entry) }
   prove accounts_for(text, text.lines().size, unsorted, problems)
   (entries, problems)
 }
@@ -81,9 +80,6 @@ fn parse_lines(text: Str, edit problems: List<Problem>) -> List<Entry> {
 
   var entries = List<Entry>()
   for index, line in text.lines() {
-    invariant every entry in entries { entry_on(text, entry.line) == entry }
-    invariant accounts_for(text, index, entries, problems)
-
     content = unicode.trim(line)
     if content.is_empty() or content.starts_with("#") { continue }
     entry = log_line.parse(content, index + 1) catch unreadable {

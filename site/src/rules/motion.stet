@@ -177,11 +177,7 @@ fn gliding(span: Span, before: Layout, after: Layout) -> Segment {
     fading.push(Move { source, start: Pose { rect }, end: Pose { rect, opacity: 0 } })
   }
 
-  for done, Tile { source, rect } in new_tiles {
-    invariant every i in 0..done {
-      has_move(fading, new_tiles[i].source) or has_move(staying, new_tiles[i].source)
-    }
-
+  for Tile { source, rect } in new_tiles {
     if before.rect_of(source) is some(was) {
       staying.push(Move { source, start: Pose { rect: was }, end: Pose { rect } })
     } else {

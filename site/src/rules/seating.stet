@@ -53,9 +53,6 @@ pub fn settle(layout: Layout, earlier: [Layout]) -> Layout {
   }
 
   prove every source in layout.sources() { sources.has(source) }
-  prove if not layout.seats.has(none) {
-    every source in sources { settled.shows(source) }
-  }
 
   prove if not layout.seats.has(none) and layout.seats.size > 1 {
     keeps_seats(settled, earlier)

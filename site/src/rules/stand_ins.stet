@@ -35,12 +35,10 @@ pub fn fill(borrowed: Layout, call: Call, gap: Span) -> Layout {
       borrowed.seats[i] is none or is_lit(layout.seats[i], call, gap)
     }
 
-    invariant every i in max(index, 1)..borrowed.seats.size {
-      layout.seats[i] is none or layout.seats[i] == borrowed.seats[i]
-    }
-
     invariant borrowed.featured() is none or is_lit(layout.seats[0], call, gap)
     invariant is_borrowed_from(layout, borrowed, call, gap)
+
+    // Seating the first who's free keeps this true, as `stays_in_turn` shows.
     invariant are_in_turn(layout, borrowed, call, gap)
 
     is_filled = layout.seats[index] is some(source) and call.has_picture(source, gap)

@@ -61,8 +61,6 @@ proof fn unpinned_moments_are_lit(call: Call, pace: Pace, pins: Pins) {
             motion.is_lit(segment.moves)
           }
         }
-      } by {
-        a_held_picture_is_lit(segment, clip, call)
       }
 
       prove every feed in call.feeds {
@@ -74,10 +72,4 @@ proof fn unpinned_moments_are_lit(call: Call, pace: Pace, pins: Pins) {
       }
     }
   }
-}
-
-proof fn a_held_picture_is_lit(segment: Segment, clip: track.Clip, call: Call) {
-  require segment.is_settled and motion.draws(segment, clip.layout, call)
-  require clip.span.covers(segment.span) and clip.layout.has_picture(call, clip.span)
-  claim motion.is_lit(segment.moves)
 }

@@ -63,9 +63,5 @@ proof fn seats_are_kept(
         }
       }
     }
-  } by {
-    prove memories[now].seat == rects[was]
-    prove memories[was].seat == rects[was]
-    prove last.seats[was] == sources[was]
   }
 }

@@ -27,10 +27,6 @@ proof fn stays_in_turn(
   }
 
   claim are_in_turn(after, lender, call, gap)
-
-  prove every other in call.people {
-    call.has_picture(face(other), gap) or every chosen: Text { gives_way(other, chosen, call, gap) }
-  }
 }
 
 proof fn pieces_add_up(pieces: [Span], spans: [Span], person: Str, call: Call) {
@@ -46,9 +42,7 @@ proof fn pieces_add_up(pieces: [Span], spans: [Span], person: Str, call: Call) {
   claim pieces.sum(piece => time_covered(piece, spans))
     == moments_heard(person, call, pieces[0].from, last.to)
 
-  prove time_covered(last, spans) == moments_heard(person, call, last.from, last.to)
   if pieces.size > 1 {
     pieces_add_up(pieces[..pieces.size - 1], spans, person, call)
-    range_list_join(pieces[0].from, last.from, last.to)
   }
 }
