@@ -44,6 +44,11 @@ test "clock times count from the start of the recording, even past midnight" {
   expect feeds(late) == ["Ana 0:00–3:00"]
 }
 
+test "a recording that was restarted runs from its first start to its last end" {
+  text = "0:00 Ana joins\n0:05 recording starts\n0:10 recording ends\n0:20 recording starts\n0:45 recording ends"
+  expect feeds(text) == ["Ana 0:00–0:40"]
+}
+
 type Step = joins | leaves | shares | stops
 type Who = ana | ben
 

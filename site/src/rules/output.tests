@@ -34,6 +34,11 @@ test "the JSON names each of its figures" {
       + `}]}]}]}`
 }
 
+test "the export glides for as long as the demo's own setting" {
+  demo = Demo { id: 1, title: "", log: duet, pace: Pace { glide: 300 } }
+  expect tracks_of(demo).tiles[1].spans.map(it => it.to_ms) == [10_300, 20_000]
+}
+
 test "a title can't run as a formula in a spreadsheet" {
   expect write([Demo { id: 1, title: "=1+1", log: duet }], :csv).contains("'=1+1")
 }

@@ -106,6 +106,14 @@ pub fn Overrides.move_cut(edit self, left: Clip, right: Clip, to: Time) {
     other.span.overlaps(left.span) or other.span.overlaps(right.span) or @pins.list.has(other)
   }
 
+  // A pin on either side is trimmed or stretched, and never lost.
+  claim if not (old @splits).has(left.span.to) {
+    (left.origin is not :pinned
+        or @pins.list.has(Pin { span: Span { ..left.span, to }, layout: left.layout }))
+      and (right.origin is not :pinned
+        or @pins.list.has(Pin { span: Span { ..right.span, from: to }, layout: right.layout }))
+  }
+
   if left.layout == right.layout and @splits.find(left.span.to) is some(index) {
     @splits[index] = to
     return

@@ -52,3 +52,10 @@ test "joining at a split on a pin's edge doesn't stretch the pin" {
   overrides.join(pieces(overrides)[1], pieces(overrides)[2])
   expect outline(overrides) == ["0:00 Ana", "0:10! Cy", "0:30 Ana", "1:00 Ben"]
 }
+
+test "moving a cut into the pin after it keeps the rest of that pin" {
+  var overrides = Overrides()
+  overrides.pin(track.pin(10, 30, ["Cy"]))
+  overrides.move_cut(pieces(overrides)[0], pieces(overrides)[1], 15_000)
+  expect outline(overrides) == ["0:00! Ana", "0:15! Cy", "0:30 Ana", "1:00 Ben"]
+}

@@ -20,6 +20,15 @@ test "two people keep their sides" {
   expect settle(of(:even, "A D"), earlier) == of(:even, "A D")
 }
 
+test "a turn in the large seat or the whole frame doesn't change someone's side" {
+  earlier = [of(:even, "A B C D E F"), each(of(:featured, "C D"), of(:even, "C"))]
+  expect settle(of(:even, "C B"), earlier) == of(:even, "B C")
+}
+
+test "people who come to share a column keep their order from top to bottom" {
+  expect settle(of(:featured, "A D B"), [of(:even, "A B C D")]) == of(:featured, "A B D")
+}
+
 test "a newcomer takes the seat that's left" {
   expect settle(of(:even, "C B A"), [of(:even, "A B")]) == of(:even, "A B C")
 }

@@ -80,6 +80,11 @@ test "a short gap isn't left blank if the pin before it has anyone to show" {
   expect outline(call, [pin(0, 20, ["Ana", "Cy"]), pin(25, 120, ["Di"])])[1] == "0:20~ Ana, Ben"
 }
 
+test "a short gap borrows from the next pin if more of its tiles have a picture" {
+  pinned = [pin(0, 20, ["Cy"]), pin(25, 120, ["Ben"])]
+  expect outline(trio(["0:20 Cy leaves"]), pinned)[1] == "0:20~ Ben"
+}
+
 test "a gap beside a pinned empty frame shows whoever is there" {
   expect outline(trio(two_talks), [pin(3, 120, [])]) == ["0:00~ Ana", "0:03! "]
 }
