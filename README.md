@@ -28,30 +28,40 @@ An export gives each tile a list of spans, from `from_ms` up to but not includin
 
 ## The rules that it keeps
 
-These are **proved**, for any call, settings and pins, whenever the code returns an answer. The files are in site/src/rules.
+These are **proved**, for any log, settings and pins, whenever the code returns an answer. Each says where its proof stops. The files are in site/src/rules.
 
-- **Nobody appears before joining or after leaving,** and no screen appears outside its share, even in a pin or a glide (motion.stet). Reading those times from the log is only tested.
-- **Settled tiles never overlap** (motion.stet). Each seat is 16:9 and inside the frame (seats.stet), and no layout has anyone twice (layout.stet).
+- **Nobody appears before joining or after leaving,** and no screen appears outside its share, even in a pin or a glide. That's proved of the exported spans, against the log's own lines (presence.stet, log.stet, motion.stet, output.stet). What a single line's words mean is only tested.
+- **No line of the log is lost.** Each is blank, a comment, read as it's written or marked as a problem (log_entries.stet). Whoever joins is in the call until they leave or the recording ends (log.stet). That speech and shares get all of their time is only tested.
+- **Settled tiles never overlap,** in the export too (motion.stet, output.stet). Each seat is 16:9 and inside the frame (seats.stet), and no layout has anyone twice (layout.stet).
 - **An automatic layout lasts the minimum time,** counting its glides, unless it ends just as someone in it leaves or its share ends. It's never empty (track.stet).
-- **Rebuilding leaves each pinned range with the same times, tiles and seats** (track.stet). Pinning, splitting or moving a cut keeps every pin outside the layouts that are being changed (overrides.stet).
+- **Rebuilding leaves each pinned range with the same times, tiles and seats** (track.stet). In each of its frames, those tiles that are there are at rest in their seats (rebuilding.stet). That leaves out the glide between two pins that touch. It's only tested that speech and the other two sliders don't change that glide.
+- **Pinning, unpinning, splitting, joining or moving a cut keeps every pin outside the layouts that are being changed.** Split and Join change no moment's pinned layout, provided that the pins they're used on are still there (overrides.stet).
+- **Changing the log, a slider, the title or Done leaves the pins and splits alone** (library.stet). The compiler checks that only the edits above and clearing them all can call the code that edits pins (app.stet). Undo, deleting a demo, and that each control calls the right one are only tested.
 - **The track has no holes.** Whatever isn't automatic or pinned is either a time when nobody is in the call, or a short gap that borrows a pin's seats, as below (track.stet).
-- **Outside the pins, each layout has a tile with a picture from start to end,** unless nobody is in the call (track.stet). This assumes that the log's reader lists everyone who joins, and ends a share when its person leaves, which is only tested.
-- **A stand-in is the face of someone who's there for the whole gap.** A borrowed tile that has a picture keeps its seat, unless it moves up to a large seat that has none (stand_ins.stet).
+- **Everyone in a layout who's there is drawn,** at every moment of the track. Once the tiles have settled, each is opaque and in its seat, and there are no others (motion.stet).
+- **Outside the pins, whenever anyone is in the call, a tile is at least half opaque.** Each layout there has a tile with a picture from start to end (track.stet). In any glide, one tile stays opaque or two add up to a whole (motion.stet, output.stet).
+- **A change glides just when it should,** by the rules below, and is otherwise a plain cut (motion_rules.stet). The path that a tile takes is only tested.
+- **A stand-in is the face of someone who's there for the whole gap.** They're seated in the order below, and no borrowed tile goes without a picture while one is free. A borrowed tile that has a picture keeps its seat, unless it moves up to a large seat that has none (stand_ins.stet). Which pin lends its seats, and that the reader lists people by their first arrival, are only tested.
+- **Interjections make no difference to the layouts and changes that are proposed** (director.stet), and a line that reaches the limit never counts as one (turns.stet). Adding up a turn's length, that the finished track is the same too, and that whoever has the floor is shown are only tested.
+- **In an automatic layout, people get back the seats that they had** the last time that the frame was divided in the same way, unless they move into or out of the large one (seating.stet, track.stet). That they stay near their old places in any other arrangement is only tested.
+- **The export has just the moves that the motion gives it** (output.stet). The JSON's names, the CSV's text, and that it's built with the demo's own pins and settings are only tested.
 
-These are **only tested**: reading the log, ignoring interjections, the choice of layouts, who stands in, that no seat is left empty while a stand-in is free, familiar seats, the glides, that a tile stays at least half opaque through each of them, that a pin's frames look the same after a rebuild, that everyone in a layout who's there is drawn, writing the export, and all of the page itself.
+These are also **only tested**: times, apart from the plain forms 1:05 and 14:01:05 (timecode.stet); that lines with the same time keep their order; the choice of layouts; and all of the page itself, including what the preview draws.
+
+These are **checked at run time**: that saved pins don't overlap, as they're loaded, and any index or range that the compiler couldn't prove. Nothing proves that the code never panics, or that it always ends.
 
 ## Where the rules meet
 
 The brief leaves these open, and this is what the page does.
 
 - **A pin has someone who isn't there,** perhaps because the log was corrected. The pin stays as it is, their seat is empty while they're away, and the timeline flags it.
-- **There's less than the minimum time before a pin.** No automatic layout is squeezed in. The pin before runs on, or the next one's layout comes early.
+- **There's less than the minimum time before a pin.** No automatic layout is squeezed in, unless someone's leaving or the end of its share would cut it short anyway. The pin before runs on, or the next one's layout comes early.
 - **A borrowed tile has no picture for some of that gap.** For the whole gap, it's replaced by a stand-in: the face of someone who's in the call for all of it. The page says so, and flags only a seat that's still empty. Pins never get stand-ins.
   - Whoever speaks longest in the gap comes first, and then whoever joined first. Interjections count, speech that's logged twice counts once, and someone who has rejoined counts from their first arrival.
   - The large seat, if it needs one, gets the first of them, even from a small seat, which then needs one too. The other seats get, in order, those who have no seat yet.
   - If nobody is left, the seat keeps its borrowed tile, or is empty if its person moved up. Pinning the gap keeps it as it looks, and such a seat stays empty in a gap that borrows from that pin.
   - A pinned empty frame has no seats to lend, so the first stand-in gets the whole frame.
-- **A glide into a pin** ends before the pin begins, so a rebuild can't change the pin's first frames. Between two pins, it's at the start of the second, and follows the Glide slider.
+- **A glide into a pin** ends before the pin begins, so a rebuild can't change the pin's first frames. Between two pins, it's at the start of the second, and follows the Glide slider. Any other glide begins with its layout, and none takes more than a third of the layout that it's in.
 - **A glide would pass through black.** A change glides only if the layouts on both sides each have a tile with a picture for the whole glide. Otherwise it's a plain cut, as it is from or to an empty frame. So outside the pins, whenever anyone is in the call, a tile is at least half opaque.
 - **A share starts too soon after a change.** The minimum time wins, and the slides wait.
 - **The recording ends.** That counts as everyone leaving.
@@ -59,6 +69,6 @@ The brief leaves these open, and this is what the page does.
 
 ## The code
 
-site/src/rules has no vars or views. A log goes through `log`, `turns`, `scenes`, `director` and `seating`, which propose, and then `track`, `stand_ins` and `motion`, which keep the rules. site/src/state has the saved demos, the playhead and the edits, and site/src/views draws them.
+site/src/rules has no vars or views. A log goes through `log_entries`, `log`, `turns`, `scenes`, `director` and `seating`, which propose, and then `track`, `stand_ins` and `motion`, which keep the rules. Their lemmas are in site/src/rules/proofs. site/src/state has the saved demos, the playhead and the edits, and site/src/views draws them.
 
 The page uses Stet's look, icons, panes, code_view, data_table, sortable, undo, uploads, dialog, menus, toasts, tooltips and shortcuts. It leaves out three parts that come close. zoomable scales both ways and pans on a drag, where the timeline stretches only time and scrubs. MultiSelect can't put a layout's tiles in order. range_slider has two thumbs, and the timeline needs a handle on every cut.
