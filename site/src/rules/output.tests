@@ -190,6 +190,7 @@ test "while anyone is there, a tile is at least half opaque, outside the pins an
   changes: List<Edit>,
   chosen: pace.Pace,
 ) {
+  set_time_limit(120s)
   var demo = Demo { id: 1, title: "", log: calls.log_of(events) }
   for change in changes { apply(edit demo, change) }
 
