@@ -273,3 +273,10 @@ fn cells(reader: csv.Reader, columns: Str) -> Text {
 }
 
 fn Placement.figures(self) -> Text { "{@x} {@y} {@width} {@height} {@opacity}" }
+
+test "a pin still shows someone whose name has been given its capital letter" {
+  var demo = demo_of("0:00 ana joins / 0:00-1:00 ana speaks")
+  apply(edit demo, :pin_as_it_is(0))
+  demo.log = demo.log.replace("ana joins", "Ana joins")
+  expect exported(demo) == ["0-60000 Ana: 1920x1080 at 0,0 100%"]
+}
