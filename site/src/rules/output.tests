@@ -280,3 +280,19 @@ test "a pin still shows someone whose name has been given its capital letter" {
   demo.log = demo.log.replace("ana joins", "Ana joins")
   expect exported(demo) == ["0-60000 Ana: 1920x1080 at 0,0 100%"]
 }
+
+test "the export is the same however each line of an edited demo comes to be capitalized" (
+  events: List<Event>,
+  changes: List<Edit>,
+  chosen: Pace,
+  in_capitals: List<Bool>,
+) {
+  demo = edited(events, changes, chosen)
+  var lines = List<Text>()
+  for index, line in demo.log.lines() {
+    lines.push(if in_capitals.get(index) == true { line.upper_ascii() } else { line })
+  }
+
+  expect write([Demo { ..demo, log: lines.join("\n") }], :csv).lower_ascii()
+    == write([demo], :csv).lower_ascii()
+}
