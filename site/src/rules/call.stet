@@ -1,4 +1,5 @@
 // What happened in a call: who was there, who spoke and who shared a screen.
+import unicode
 import ./span { Span, Time }
 
 pub type Kind = face | screen
@@ -15,6 +16,16 @@ pub fn Source.label(self) -> Text {
     :face => @person
     :screen => "{@person}’s screen"
   }
+}
+
+// "ana" and "Ana" are one person. A name that isn't among `people` stays as it is.
+pub fn Source.spelled_as(self, people: [Text]) -> Source {
+  claim result.kind == @kind and unicode.name_key(result.person) == unicode.name_key(@person)
+  claim people.has(result.person)
+    or every person in people { unicode.name_key(person) != unicode.name_key(@person) }
+
+  folded = unicode.name_key(@person)
+  Source { ..self, person: people.first_where(it => unicode.name_key(it) == folded) else @person }
 }
 
 // A stretch in which a source has a picture: from joining to leaving, or the length of a share.

@@ -61,6 +61,36 @@ pub fn Layout.give_seat(edit self, index: Size, source: Source) {
   @seats[index] = source
 }
 
+// Someone who has a seat under each of two spellings is still shown only once.
+pub fn Layout.spelled_as(self, people: [Text]) -> Layout {
+  claim result.style == @style and result.seats.size == @seats.size
+  claim every index, seat in @seats {
+    now = result.seats[index]
+    now == seat or (seat is some(source) and now == source.spelled_as(people))
+  }
+
+  claim every seat in @seats {
+    if seat is some(source) {
+      if source.spelled_as(people) returns wanted { result.shows(wanted) }
+    }
+  }
+
+  var layout = self
+  for index, seat in @seats {
+    invariant every i in index..@seats.size { layout.seats[i] == @seats[i] }
+    invariant every i in 0..index {
+      if @seats[i] is some(source) {
+        if source.spelled_as(people) returns wanted { layout.shows(wanted) }
+      }
+    }
+
+    respelled = (seat else continue).spelled_as(people)
+    if not layout.shows(respelled) { layout.give_seat(index, respelled) }
+  }
+
+  layout
+}
+
 // In the order of their seats.
 pub fn Layout.sources(self) -> List<Source> {
   claim every source: Source { result.has(source) == @shows(source) }
@@ -181,4 +211,9 @@ test "someone who changes seats leaves an empty one, and nobody else moves" {
 test "a layout that was saved with every seat taken still opens" {
   saved = `{"style":"even","sources":[{"person":"Ana","kind":"face"}]}`
   expect json.try_decode<Layout>(saved) == Layout(:even, [call.face("Ana")])
+}
+
+test "a layout takes the log's spellings, and still has nobody twice" {
+  tiles = [call.screen("ana"), call.face("ANA"), call.face("Ana"), call.face("ben")]
+  expect Layout(:featured, tiles).spelled_as(["Ana", "Cy"]).cast() == "Ana’s screen, ANA, Ana, ben"
 }

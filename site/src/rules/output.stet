@@ -82,13 +82,18 @@ fn tracks_of(demo: Demo) -> DemoTracks {
   }
 
   call = log.read(demo.log).call
-  clips = track.build(call, demo.pace, demo.overrides.pins)
+  clips = demo.overrides.build_track(call, demo.pace)
   all = motion.segments(call, clips, demo.pace.glide)
   tiles = tiles_of(all)
   proof only_who_is_there_is_written(tiles, all, call)
   proof holds_are_written_apart(tiles, all, track.end_of(clips))
   proof light_is_written(tiles, all)
-  proof unpinned_moments_are_lit(call, demo.pace, demo.overrides.pins)
+  spec respelled = demo.overrides.pins.spelled_as(call.people)
+  proof unpinned_moments_are_lit(call, demo.pace, respelled)
+  prove every kept in respelled.list {
+    any pin in demo.overrides.pins.list { pin.span == kept.span }
+  }
+
   DemoTracks { title: demo.name(), length_ms: track.end_of(clips), tiles }
 }
 

@@ -16,6 +16,12 @@ pub Pins is Json
 
 pub fn Pins.new() -> Pins { Pins {} }
 
+pub fn Pins.spelled_as(self, people: [Text]) -> Pins {
+  claim result.list == @list.map(pin => Pin { ..pin, layout: pin.layout.spelled_as(people) })
+
+  Pins { list: @list.map(pin => Pin { ..pin, layout: pin.layout.spelled_as(people) }) }
+}
+
 // Removes each pin that has any time in the span.
 pub fn Pins.clear(edit self, span: Span) {
   claim @list == (old @list).filter(pin => not pin.span.overlaps(span))

@@ -15,7 +15,7 @@ live reading = log.read(@log_text)
 pub live call = @reading.call
 pub live problems = @reading.problems
 
-live built = track.build(@call, @pace, @overrides.pins)
+live built = @overrides.build_track(@call, @pace)
 pub live clips = @overrides.pieces_of(@built)
 pub live length = track.end_of(@built)
 pub live segments = motion.segments(@call, @built, @pace.glide)

@@ -31,7 +31,7 @@ Row is fields.Fields
 
 fn row_for(demo: Demo) -> Row {
   log.Reading { call, problems } = log.read(demo.log)
-  clips = track.build(call, demo.pace, demo.overrides.pins)
+  clips = demo.overrides.build_track(call, demo.pace)
   Row {
     id: demo.id,
     title: demo.name(),

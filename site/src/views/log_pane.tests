@@ -78,3 +78,17 @@ test "work goes on when the browser has no room to save it" {
   expect tab.count(css(".clip")) == 2
   expect tab.has_text(css("body"), "saved")
 }
+
+test "a pin follows a change of capitals in the preview and the list, and can still be edited" {
+  tab = open_tab("/")
+  tab.click("Next layout")
+  tab.click("Pin")
+  paste_log(tab, tab.value("Log").replace("Chloe joins", "CHLOE joins"))
+  expect tab.texts(css(".tile")) == ["CHLOE"]
+  tab.click("Demos")
+  expect tab.texts(css("tbody td"))[5..7] == ["1", "0"]
+  tab.click("Close")
+  for button in ["Split", "Join", "Unpin"] { tab.click(button) }
+
+  expect tab.count(css(".clip.pinned")) == 0
+}
