@@ -138,3 +138,13 @@ test "no interjection changes the track, whoever makes it and whenever" (
 
   expect build(chatty, pace, Pins()) == build(plain, pace, Pins())
 }
+
+test "someone who shares again takes the frame back, though no share was stopped" {
+  call = trio(["0:00 Ana shares", "0:40 Ben shares", "1:10 Ana shares"])
+  expect outline(call) == ["0:00 Ana’s screen", "0:40 Ben’s screen", "1:10 Ana’s screen"]
+}
+
+test "of two shares that began before the recording, the newer is shown" {
+  call = trio(["0:10 Ana shares", "0:20 Ben shares", "0:30 recording starts"])
+  expect outline(call) == ["0:00 Ben’s screen"]
+}
