@@ -148,3 +148,42 @@ test "of two shares that began before the recording, the newer is shown" {
   call = trio(["0:10 Ana shares", "0:20 Ben shares", "0:30 recording starts"])
   expect outline(call) == ["0:00 Ben’s screen"]
 }
+
+// Each event has ten seconds to itself, so the minimum time never holds a change back.
+type Sharing = starts | stops | for_fifteen_seconds
+
+test "the screen that's shown is from the latest line whose share is still going on" (
+  steps: List<(Speaker, Sharing)>,
+  recorded_from: u8,
+) {
+  start = Int(recorded_from) % 4 * 10 * second
+  var lines: List<Text> = ["{timecode.show(start)} recording starts", "1:00:00 recording ends"]
+  for who in Speaker.all { lines.push("0:00 {who.name} joins") }
+
+  for index, (who, step) in steps {
+    at = index * 10 * second
+    lines.push(match step {
+      :starts => "{timecode.show(at)} {who.name} starts sharing"
+      :stops => "{timecode.show(at)} {who.name} stops sharing"
+      :for_fifteen_seconds =>
+        "{timecode.show(at)}-{timecode.show(at + 15 * second)} {who.name} shares"
+    })
+  }
+
+  clips = build(log.read(lines.join("\n")).call, Pace { minimum: second }, Pins())
+  var going_on = List<(Speaker, Int)>()
+  for index, (who, step) in steps {
+    at = index * 10 * second
+    match step {
+      :starts => going_on.push((who, max_time))
+      :stops => going_on.retain(share => share.0 != who)
+      :for_fifteen_seconds => going_on.push((who, at + 15 * second))
+    }
+
+    for now in [at, at + 5 * second] {
+      clip = clips.first_where(it => it.span.has(now - start)) else continue
+      shown = clip.layout.sources().first_where(it => it.kind is :screen)?.person else "nobody"
+      expect shown == (going_on.last_where(share => now < share.1)?.0.name else "nobody")
+    }
+  }
+}
