@@ -33,8 +33,17 @@ pub data Feed { source: Source, span: Span }
 
 pub data Speech { person: Text, span: Span }
 
-// `people` is in the order in which they first joined.
-pub data Call { people: List<Text> = [], feeds: List<Feed> = [], speech: List<Speech> = [] }
+// One line's share. A screen's feed runs on through shares that overlap, so it can't say which is
+// the newest.
+pub data Share { person: Text, span: Span }
+
+// `people` is in the order in which they first joined, and `shares` in that in which they began.
+pub data Call {
+  people: List<Text> = [],
+  feeds: List<Feed> = [],
+  speech: List<Speech> = [],
+  shares: List<Share> = [],
+}
 
 // A call lasts until the last person has left it.
 pub fn Call.length(self) -> Time {
@@ -46,7 +55,7 @@ pub fn Call.length(self) -> Time {
   length
 }
 
-pub fn Call.without_speech(self) -> Call { Call { people: @people, feeds: @feeds } }
+pub fn Call.without_speech(self) -> Call { Call { people: @people, feeds: @feeds, shares: @shares } }
 
 pub fn Call.feeds_at(self, at: Time) -> List<Feed> { @feeds.filter(feed => feed.span.has(at)) }
 
@@ -75,5 +84,6 @@ pub fn Call.is_consistent(self) -> Bool {
 
 // The moments at which someone joins or leaves, or a share starts or ends.
 pub fn Call.comings_and_goings(self) -> List<Time> {
-  @feeds.flat_map(feed => [feed.span.from, feed.span.to])
+  spans = @feeds.map(feed => feed.span) + @shares.map(share => share.span)
+  spans.flat_map(span => [span.from, span.to])
 }

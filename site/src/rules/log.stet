@@ -1,5 +1,5 @@
 // Turns a pasted log into a Call. A line that makes no sense is reported, and the rest still count.
-import ./call { Call, Feed, Speech, face, screen }
+import ./call { Call, Feed, Share, Speech, face, screen }
 import ./log_entries { Problem, are_in_order }
 import ./log_line { Entry }
 import ./presence { is_going_on, may_appear, start_of }
@@ -122,6 +122,7 @@ fn Reading.add_activities(edit self, entries: [Entry]) {
       }
       :shares => if @while_present(entry, entries[index + 1..]) is some(span) {
         @add_feed(Feed { source: screen(entry.person), span })
+        @call.shares.push(Share { person: entry.person, span })
       }
       :leaves | :stops_speaking | :stops_sharing => {
         is_present = @stays_of(entry.person).any(stay => stay.from <= entry.at <= stay.to)
@@ -264,6 +265,7 @@ fn within(call: Call, recording: Span) -> Call {
   Call {
     people: call.people.filter(person => feeds.any(feed => feed.source.person == person)),
     speech: speech.sorted_by(it => it.span.from),
+    shares: call.shares.filter_map(it => Share { ..it, span: try recorded(it.span, recording) }),
     feeds,
   }
 }

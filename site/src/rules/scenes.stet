@@ -1,6 +1,6 @@
 // Divides a call into scenes, which are long enough to be worth a layout each. Since the whole log
 // is known, a quick exchange can be one scene from its first word, which no live mixer could do.
-import ./call { Call, Source }
+import ./call { Call, Source, screen }
 import ./pace { Pace }
 import ./span { Span, Time, second }
 import ./turns { Turn }
@@ -37,9 +37,7 @@ fn of_turns(call: Call, spoken: [Turn], pace: Pace) -> List<Scene> {
 
 // If several screens are being shared, the newest is the one that people are looking at.
 pub fn screen_at(call: Call, at: Time) -> Source? {
-  call.feeds_at(at)
-    .filter(feed => feed.source.kind is :screen)
-    .max_by(feed => feed.span.from)?.source
+  screen((try call.shares.last_where(share => share.span.has(at))).person)
 }
 
 // Someone who's only finishing a sentence as the next person begins has already handed over.
