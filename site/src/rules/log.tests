@@ -154,3 +154,8 @@ test "a call reads the same by a 12-hour clock, whenever it starts and however t
 test "a range's one PM applies to both ends, even if that makes it run backward" {
   expect problem_lines("11:58 AM Ana joins\n11:59-12:01 PM Ana speaks") == [2]
 }
+
+test "a recording that's restarted and not ended again runs to the end of the log" {
+  text = "0:00 Ana joins\n0:05 recording starts\n0:10 recording stops\n0:20 recording starts\n0:30-2:05 Ben joins"
+  expect feeds(text) == ["Ana 0:00–2:00", "Ben 0:25–2:00"] and problem_lines(text) == []
+}
