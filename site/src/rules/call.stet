@@ -55,7 +55,9 @@ pub fn Call.length(self) -> Time {
   length
 }
 
-pub fn Call.without_speech(self) -> Call { Call { people: @people, feeds: @feeds, shares: @shares } }
+pub fn Call.without_speech(self) -> Call {
+  Call { people: @people, feeds: @feeds, shares: @shares }
+}
 
 pub fn Call.feeds_at(self, at: Time) -> List<Feed> { @feeds.filter(feed => feed.span.has(at)) }
 

@@ -71,10 +71,15 @@ fn Reading.report(edit self, line: Size, message: Str) { @problems.push(Problem 
 fn recording_of(entries: [Entry]) -> Span? {
   claim if result is some(recording) { recording.from == start_of(entries) }
 
-  // It runs until a line says that it ends, or else past all that's logged.
+  // It runs past all that's logged, unless a line ends it and no later line starts it again.
   spec reached = result?.to else start_of(entries)
-  claim entries.any(entry => entry.verb is :recording_ends and entry.at <= reached)
-    or every entry in entries { (entry.until else entry.at) <= reached }
+  spec is_ended = any index, end in entries {
+    end.verb is :recording_ends
+      and end.at <= reached
+      and every next in entries[index + 1..] { next.verb is not :recording_starts }
+  }
+
+  claim is_ended or every entry in entries { (entry.until else entry.at) <= reached }
 
   first = (try entries.first()).at
   has_clock_times = first >= hour or entries.any(entry => entry.has_am_or_pm)
