@@ -18,13 +18,17 @@ pub fn read(text: Str) -> Reading {
 
   (entries, problems) = log_entries.of(text)
   var reading = Reading { problems }
-  if recording_of(entries) is some(recording) {
+  span = recording_of(entries)
+  if span is some(recording) {
     reading.add_stays(entries)
     reading.add_activities(entries)
     spec whole = reading.call
     reading.call = within(reading.call, recording)
     proof the_recording_is_as_logged(reading.call, whole, entries, recording)
-  } else if entries.last_where(entry => entry.verb is :recording_ends) is some(end) {
+  }
+
+  if entries.last_where(entry => entry.verb is :recording_ends) is some(end)
+      and end.at <= (span?.from else end.at) {
     reading.report(end.line, "The recording ends before it has started.")
   }
 
@@ -84,7 +88,8 @@ fn recording_of(entries: [Entry]) -> Span? {
   first = (try entries.first()).at
   has_clock_times = first >= hour or entries.any(entry => entry.has_am_or_pm)
   start = entries.first_where(entry => entry.verb is :recording_starts)?.at
-  end = entries.last_where(entry => entry.verb is :recording_ends)?.at
+  last = entries.last_where(entry => entry.verb is :recording_starts | :recording_ends)
+  end: Time? = if last?.verb == :recording_ends { last?.at } else { none }
   Span.between(
     start else if has_clock_times { first } else { 0 },
     end else try entries.map(last_moment).max(),

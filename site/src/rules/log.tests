@@ -159,3 +159,8 @@ test "a recording that's restarted and not ended again runs to the end of the lo
   text = "0:00 Ana joins\n0:05 recording starts\n0:10 recording stops\n0:20 recording starts\n0:30-2:05 Ben joins"
   expect feeds(text) == ["Ana 0:00–2:00", "Ben 0:25–2:00"] and problem_lines(text) == []
 }
+
+test "an end before the only start is marked, and the rest still count" {
+  text = "0:00-1:00 Ana joins\n0:10 recording ends\n0:20 recording starts"
+  expect feeds(text) == ["Ana 0:00–0:40"] and problem_lines(text) == [2]
+}
