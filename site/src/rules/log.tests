@@ -164,3 +164,8 @@ test "an end before the only start is marked, and the rest still count" {
   text = "0:00-1:00 Ana joins\n0:10 recording ends\n0:20 recording starts"
   expect feeds(text) == ["Ana 0:00–0:40"] and problem_lines(text) == [2]
 }
+
+test "a spreadsheet's share start and share stop are the two ends of one share" {
+  text = "0:00,Ana,join\n0:10,Ana,share start\n0:40,Ana,share stop\n2:00,Ana,leave"
+  expect feeds(text) == ["Ana 0:00–2:00", "Ana’s screen 0:10–0:40"] and problem_lines(text) == []
+}
