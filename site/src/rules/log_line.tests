@@ -85,3 +85,26 @@ test "a line reads back as it was written, in each of the words for its verb" (a
     }
   }
 }
+
+table Activity | words: Str                                   | begun: Verb | ended: Verb {
+  speech       | "speak, speaking, talking"                   | :speaks     | :stops_speaking
+  share        | "share, sharing, presenting, sharing screen" | :shares     | :stops_sharing
+}
+
+test "a word for starting or stopping means the same on either side of the activity" {
+  for activity in Activity.all {
+    for (verb, words) in [
+      (activity.begun, "start, starts, started, begins, began, has started"),
+      (activity.ended, "stop, stops, stopped, ends, ended, has stopped"),
+    ] {
+      for doing in activity.words.split_text(", ") {
+        for word in words.split_text(", ") {
+          for event in ["{word} {doing}", "{doing} {word}", "{doing},{word.upper_ascii()}."] {
+            expect parse("0:01 Mary Ann {event}", 7)
+              == Entry { line: 7, at: 1000, until: none, person: "Mary Ann", verb }
+          }
+        }
+      }
+    }
+  }
+}
