@@ -113,7 +113,7 @@ fn parse_time(digits: Str, half: Half?) -> Time {
   }
 }
 
-// The name is all that comes before the verb, and whatever follows the verb is only a remark.
+// The name is all that comes before the verb, which may be several words. The rest is a remark.
 fn parse_event(words: [Text]) -> (Text, Verb)? {
   plain = words.map(word => without_stop(word).lower_ascii())
   if plain is ["recording", word, ..] {
@@ -122,7 +122,7 @@ fn parse_event(words: [Text]) -> (Text, Verb)? {
   }
 
   for at in 1..plain.size {
-    verb = verb_for(plain[at], plain.get(at + 1) else "") else continue
+    verb = verb_for(plain[at], plain[at + 1..]) else continue
     name_end = if at > 1 and plain[at - 1] is "has" | "is" { at - 1 } else { at }
     return (without_stop(words[..name_end].join(" ")), verb)
   }
@@ -132,17 +132,32 @@ fn parse_event(words: [Text]) -> (Text, Verb)? {
 
 fn without_stop(text: Str) -> Text { text.strip_suffix(":") else text.strip_suffix(".") else text }
 
-fn verb_for(word: Str, next: Str) -> Verb? {
-  if not means_start(word) and not means_stop(word) { return plain_verb(word) }
+fn verb_for(word: Str, rest: [Text]) -> Verb? {
+  if plain_verb(word) is some(verb) {
+    is_noun = word.ends_with("ing") or word is "speak" | "share"
+    return if is_noun and says_it_stopped(rest) { end_of(verb) } else { verb }
+  }
 
   // As in "started screen sharing".
+  next = try rest.first()
   activity = if next == "screen" { Verb.shares } else { try plain_verb(next) }
   if means_start(word) { return activity }
-  match activity {
-    :speaks => :stops_speaking
-    :shares => :stops_sharing
-    else => none
+  if means_stop(word) { end_of(activity) } else { none }
+}
+
+// As in "share stop" or "sharing has ended at last", but not "speaking: Stop me if I overrun".
+fn says_it_stopped(rest: [Text]) -> Bool {
+  match rest.filter(word => word is not "screen" | "has" | "is") {
+    ["stopped" | "ended", ..] | ["end"] => true
+    [word] => means_stop(word)
+    else => false
   }
+}
+
+table end_of(activity: Verb) -> Verb? {
+  :speaks => :stops_speaking
+  :shares => :stops_sharing
+  else    => none
 }
 
 fn means_start(word: Str) -> Bool { word is "start" | "starts" | "started" | "begins" | "began" }

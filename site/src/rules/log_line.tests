@@ -108,3 +108,12 @@ test "a word for starting or stopping means the same on either side of the activ
     }
   }
 }
+
+test "a word for stopping in a remark or a name stops nothing" {
+  event = each("speaking: Stop me if I overrun", `speaks,"Stop."`, "talking about what stopped")
+  Entry { person, verb, .. } = parse("0:01 Front End {event}", 1)
+  expect person == "Front End" and verb == :speaks
+}
+
+expect parse("0:01 Ana {each("share end", "sharing stopped by the host")}", 1).verb
+  == :stops_sharing
