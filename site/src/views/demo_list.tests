@@ -63,3 +63,12 @@ test "a deleted demo comes back in its place with its pins, and the last can't b
   tab.click("Tidewatch (example)")
   expect tab.is_visible("Unpin")
 }
+
+test "a file whose lines end in a carriage return alone is read to its end" {
+  tab = open_tab("/")
+  tab.add_file("mac.csv", "text/csv", "0:00,Ida,joins\r0:00,Jo,joins\r".bytes)
+  tab.click("Demos")
+  tab.drop_files(css(".drop-zone"), ["mac.csv"])
+  tab.click("mac")
+  expect tab.texts(css(".tile")) == ["Ida", "Jo"]
+}
