@@ -72,3 +72,23 @@ test "a file whose lines end in a carriage return alone is read to its end" {
   tab.click("mac")
   expect tab.texts(css(".tile")) == ["Ida", "Jo"]
 }
+
+test "whatever mix of line endings a file has, each line that its field shows is read" {
+  (tab, endings) = (open_tab("/"), ["\n", "\r\n", "\r"])
+  var text = "", count = 0
+  for first in endings {
+    for second in endings {
+      count += 1
+      text.add("0:00 Guest{count} joins{first}{second}oops{second}")
+    }
+  }
+
+  tab.add_file("mixed.txt", "text/plain", text.bytes)
+  tab.click("Demos")
+  tab.drop_files(css(".drop-zone"), ["mixed.txt"])
+  tab.click("mixed")
+  shown = tab.value("Log").lines()
+  bad = List.filled_by(shown.size, index => index).filter(index => shown[index] == "oops")
+  expect tab.texts(css(".summary")) == ["9 people · 9 problems"]
+  expect tab.texts(css(".problems button")) == bad.map(index => "Line {index + 1}")
+}
