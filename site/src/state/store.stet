@@ -42,7 +42,7 @@ pub fn open(id: Int) {
 
 pub fn add(title: Str, log: Str) -> Int {
   // A text field has only line feeds, and the log should be the same as what its field shows.
-  change(library => library.add(title, log.replace("\r\n", "\n")))
+  change(library => library.add(title, log.replace("\r\n", "\n").replace("\r", "\n")))
 }
 
 pub fn remove(id: Int) -> Demo? { change(library => library.remove(id)) }
