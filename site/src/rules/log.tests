@@ -169,3 +169,8 @@ test "a spreadsheet's share start and share stop are the two ends of one share" 
   text = "0:00,Ana,join\n0:10,Ana,share start\n0:40,Ana,share stop\n2:00,Ana,leave"
   expect feeds(text) == ["Ana 0:00–2:00", "Ana’s screen 0:10–0:40"] and problem_lines(text) == []
 }
+
+test "p.m. with its stops belongs to the time too" {
+  text = "2:05 p.m. Ana joins\n2:06 p.m. Ben joins\n2:10 p.m. Ana leaves"
+  expect feeds(text) == ["Ana 0:00–5:00", "Ben 1:00–5:00"] and problem_lines(text) == []
+}
