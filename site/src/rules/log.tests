@@ -103,7 +103,20 @@ test "an hour past 12 is marked, but someone can still be called PM" {
 type TimeOfDay = Int where 0 <= it < 24 * hour
 type Marked = both | first | last
 
-data Spelling { is_lower: Bool, is_spaced: Bool, has_seconds: Bool, marked: Marked, joint: Joint }
+data Spelling {
+  is_lower: Bool,
+  is_spaced: Bool,
+  has_seconds: Bool,
+  marked: Marked,
+  joint: Joint,
+  letters: Letters,
+}
+
+table Letters | am: Str | pm: Str {
+  plain       | "AM"    | "PM"
+  one_stop    | "A.M"   | "P.M"
+  two_stops   | "A.M."  | "P.M."
+}
 
 table Joint | text: Str {
   dash      | "-"
@@ -119,7 +132,7 @@ fn Spelling.clock(self, at: Int, is_marked: Bool = true) -> Text {
   if rest % second > 0 { text.add(".{(rest % second).zero_pad(3)}") }
   if not is_marked { return text }
   if @is_spaced { text.add(" ") }
-  text.add(if hours < 12 { "AM" } else { "PM" })
+  text.add(if hours < 12 { @letters.am } else { @letters.pm })
   if @is_lower { text.lower_ascii() } else { text }
 }
 
