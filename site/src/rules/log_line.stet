@@ -80,12 +80,15 @@ fn is_about_time(word: Str) -> Bool {
 }
 
 fn is_named_am_or_pm(event: [Text]) -> Bool {
-  parse_event(event) is some((person, _)) and Half.from_name(person.lower_ascii()) is not none
+  parse_event(event) is some((person, _)) and Half.from_name(with_plain_half(person)) is not none
 }
+
+// "P.M." becomes "pm".
+fn with_plain_half(text: Str) -> Text { text.lower_ascii().replace(".m.", "m").replace(".m", "m") }
 
 // Takes off an AM or a PM that follows a digit. Some clocks put a narrow space between the two.
 fn cut_half(time: Str) -> (Text, Half?) {
-  plain = without_stop(time).lower_ascii()
+  plain = with_plain_half(without_stop(time))
   for half in Half.all {
     digits = unicode.trim(plain.strip_suffix(half.name) else continue)
     if digits.bytes.last() is some('0'..='9') { return (digits, half) }

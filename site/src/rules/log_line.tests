@@ -36,6 +36,7 @@ test "a range by a 12-hour clock can be written in many ways" {
     `2:05 PM,2:30 PM,"Ana Li",Speaks`,
     "2:05\u{202f}PM to 2:30\u{202f}PM Ana Li is talking.",
     "2:05 PM-2:30 PM: Ana Li speaks",
+    "2:05 p.m.-2:30 p.m.: Ana Li speaks",
   )
 
   Entry { at, until, person, .. } = parse(text, 1)
@@ -49,7 +50,7 @@ test "a time with AM or PM needs an hour from 1 to 12, and minutes" {
 }
 
 test "a separate AM or PM is the name if there's no other" {
-  name = each("PM", "Am")
+  name = each("PM", "Am", "A.M")
   event = each("joins", "has joined", "is talking", "started screen sharing", "spoke of who left")
   entry = parse("2:05 {name} {event}", 1)
   expect entry.person == name and entry.at == 125_000 and not entry.has_am_or_pm
