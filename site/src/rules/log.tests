@@ -187,3 +187,8 @@ test "p.m. with its stops belongs to the time too" {
   text = "2:05 p.m. Ana joins\n2:06 p.m. Ben joins\n2:10 p.m. Ana leaves"
   expect feeds(text) == ["Ana 0:00–5:00", "Ben 1:00–5:00"] and problem_lines(text) == []
 }
+
+test "a time whose PM was left off is marked, and brings nobody in early" {
+  text = "2:00 PM recording starts\n2:00-2:05 PM Ana joins\n{each("2:01", "2:01:00")} Ben joins"
+  expect feeds(text) == ["Ana 0:00–5:00"] and problem_lines(text) == [3]
+}
