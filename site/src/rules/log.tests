@@ -192,3 +192,27 @@ test "a time whose PM was left off is marked, and brings nobody in early" {
   text = "2:00 PM recording starts\n2:00-2:05 PM Ana joins\n{each("2:01", "2:01:00")} Ben joins"
   expect feeds(text) == ["Ana 0:00–5:00"] and problem_lines(text) == [3]
 }
+
+test "among times with AM or PM, one with neither is read as it was meant, or else marked" (
+  spelling: Spelling,
+  any_time: TimeOfDay,
+  minutes_later: u8,
+) {
+  start = each(any_time / 60_000, 0, 12 * 60 - 1, 13 * 60 - 1, 24 * 60 - 1) * 60_000
+  later = (Int(minutes_later) % 60 + 1) * 60_000
+  by_24_hours = (start + later) % (24 * hour)
+  is_by_24_hours = each(false, true) and by_24_hours >= hour
+  time = if is_by_24_hours {
+    timecode.show(by_24_hours)
+  } else {
+    spelling.clock(start + later, is_marked: false)
+  }
+
+  Reading { call, problems } = read("{spelling.clock(start)} Ana joins\n{time} Ben joins")
+  arrivals = call.feeds.map(feed => "{feed.source.person} {feed.span.from}")
+  if is_by_24_hours or problems.is_empty() {
+    expect arrivals == ["Ana 0", "Ben {later}"] and problems == []
+  } else {
+    expect arrivals == ["Ana 0"] and problems.map(problem => problem.line) == [2]
+  }
+}
