@@ -17,7 +17,7 @@ pub fn of(text: Str) -> (List<Entry>, List<Problem>) {
   var entries = parse_lines(text, edit problems)
   unify_names(edit entries)
   carry_past_midnight(edit entries)
-  drop_backward_ranges(edit entries, edit problems)
+  drop_wrong_times(edit entries, edit problems)
   spec unsorted = entries
   entries.sort_by(entry => entry.at)
   prove accounts_for(text, text.lines().size, unsorted, problems)
@@ -93,22 +93,38 @@ fn parse_lines(text: Str, edit problems: List<Problem>) -> List<Entry> {
   entries
 }
 
-fn drop_backward_ranges(edit entries: List<Entry>, edit problems: List<Problem>) {
+fn drop_wrong_times(edit entries: List<Entry>, edit problems: List<Problem>) {
   claim every entry in entries { (old entries).has(entry) }
   claim every line: Int {
     if mentions(line, old entries, old problems) { mentions(line, entries, problems) }
   }
 
+  clock = entries.first_where(entry => entry.has_am_or_pm)?.at
   for entry in entries {
-    if is_backward(entry) {
-      problems.push(Problem { line: entry.line, message: "This range has to end after it begins." })
+    if fault_of(entry, clock) is some(fault) {
+      problems.push(Problem { line: entry.line, message: fault.message })
     }
   }
 
-  entries.retain(entry => not is_backward(entry))
+  entries.retain(entry => fault_of(entry, clock) is none)
 }
 
-fn is_backward(entry: Entry) -> Bool { entry.until is some(until) and until <= entry.at }
+table Fault | message: Str {
+  backward | "This range has to end after it begins."
+  no_half | "Other lines have AM or PM, so this time needs one too."
+}
+
+// `clock` is one of the log's times that has an AM or a PM.
+fn fault_of(entry: Entry, clock: Time?) -> Fault? {
+  if entry.until is some(until) and until <= entry.at { return :backward }
+  if entry.has_am_or_pm or fits_by_24_hours(entry.at, try clock) { none } else { :no_half }
+}
+
+// Without its PM, 2:05 reads as less than an hour past midnight, and 2:05:00 as half a day away.
+fn fits_by_24_hours(at: Time, clock: Time) -> Bool {
+  apart = (at - clock).floor_mod(24 * hour)
+  at % (24 * hour) >= hour and min(apart, 24 * hour - apart) < 6 * hour
+}
 
 // "ana" and "Ana" are one person, who keeps the spelling that comes first.
 fn unify_names(edit entries: List<Entry>) {
