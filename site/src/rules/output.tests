@@ -296,3 +296,13 @@ test "the export is the same however each line of an edited demo comes to be cap
   expect write([Demo { ..demo, log: lines.join("\n") }], :csv).lower_ascii()
     == write([demo], :csv).lower_ascii()
 }
+
+test "two demos with one title can be told apart in the CSV" {
+  both = [
+    Demo { id: 1, title: "log", log: "0:00-0:10 Ida joins" },
+    Demo { id: 2, title: "log", log: "0:00-0:10 Jo joins" },
+  ]
+
+  expect csv.rows(write(both, :csv), ',')[1..].map(row => row[..2].join(": "))
+    == ["log: Ida", "log (2): Jo"]
+}
