@@ -58,6 +58,11 @@ fn document_of(demos: [Demo]) -> Document {
   claim result.demos.size == demos.size
     and every i, demo in demos { result.demos[i] == tracks_of(demo) }
 
+  // A row of the CSV has only the title to say which demo it's from.
+  claim every j in 0..demos.size {
+    every i in 0..j { result.demos[i].title != result.demos[j].title }
+  }
+
   Document { frame_width, frame_height, demos: demos.map(tracks_of) }
 }
 
