@@ -110,8 +110,8 @@ fn drop_wrong_times(edit entries: List<Entry>, edit problems: List<Problem>) {
 }
 
 table Fault | message: Str {
-  backward | "This range has to end after it begins."
-  no_half | "Other lines have AM or PM, so this time needs one too."
+  backward  | "This range has to end after it begins."
+  no_half   | "Other lines have AM or PM, so this time needs one too."
 }
 
 // `clock` is one of the log's times that has an AM or a PM.

@@ -56,14 +56,46 @@ pub fn write(demos: [Demo], format: Format) -> Text {
 
 fn document_of(demos: [Demo]) -> Document {
   claim result.demos.size == demos.size
-    and every i, demo in demos { result.demos[i] == tracks_of(demo) }
+  claim every i, demo in demos {
+    result.demos[i] == DemoTracks { ..tracks_of(demo), title: result.demos[i].title }
+  }
 
   // A row of the CSV has only the title to say which demo it's from.
   claim every j in 0..demos.size {
     every i in 0..j { result.demos[i].title != result.demos[j].title }
   }
 
-  Document { frame_width, frame_height, demos: demos.map(tracks_of) }
+  titles = told_apart(demos.map(demo => demo.name()))
+  all = List.filled_by(demos.size, i => DemoTracks { ..tracks_of(demos[i]), title: titles[i] })
+  Document { frame_width, frame_height, demos: all }
+}
+
+// A name that's repeated gets a number, as in "log (2)".
+fn told_apart(names: [Text]) -> List<Text> {
+  claim result.size == names.size and every j in 0..names.size {
+    every i in 0..j { result[i] != result[j] }
+  }
+
+  claim every index, name in names { result[index] == name or names[..index].has(name) }
+
+  var titles = List<Text>()
+  for done, name in names {
+    invariant every i in 0..done {
+      titles[i] == names[i] or (names[..i].has(names[i]) and not names.has(titles[i]))
+    }
+
+    var title = Text(name), number = 1
+    while titles.has(title) or (title != name and names.has(title)) {
+      invariant title == name or titles.has(name)
+
+      number += 1
+      title = "{name} ({number})"
+    }
+
+    titles.push(title)
+  }
+
+  titles
 }
 
 fn tracks_of(demo: Demo) -> DemoTracks {

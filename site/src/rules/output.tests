@@ -306,3 +306,5 @@ test "two demos with one title can be told apart in the CSV" {
   expect csv.rows(write(both, :csv), ',')[1..].map(row => row[..2].join(": "))
     == ["log: Ida", "log (2): Jo"]
 }
+
+expect told_apart(["a", "a", "a (2)", "b", "a"]) == ["a", "a (3)", "a (2)", "b", "a (4)"]
