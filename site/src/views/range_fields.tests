@@ -32,3 +32,12 @@ test "a time that's left by a click on the timeline goes to the layout that it w
   expect tab.texts(css(".clip.pinned")) == ["Spotlight"]
   expect current(tab) == "0:20–0:37 Single face: Chloe"
 }
+
+test "a time that was typed for a demo that has gone pins nothing in the next one" {
+  (tab, other) = (open_tab("/"), open_tab("/"))
+  tab.type("To", "0:20")
+  other.click("Demos")
+  other.click("Delete Tidewatch (example)")
+  tab.press("enter")
+  expect tab.value("Title") == "Pantry Pal (example)" and tab.count(css(".clip.pinned")) == 0
+}
