@@ -1,5 +1,5 @@
 import test_tabs { css, open_tab }
-import ./pages { current, scrub_to }
+import ./pages { current, paste_log, scrub_to }
 
 with test_tabs
 
@@ -40,4 +40,19 @@ test "a time that was typed for a demo that has gone pins nothing in the next on
   other.click("Delete Tidewatch (example)")
   tab.press("enter")
   expect tab.value("Title") == "Pantry Pal (example)" and tab.count(css(".clip.pinned")) == 0
+}
+
+test "a typed time is dropped once the demo has changed, so it can't undo that change" {
+  set_time_limit(120s)
+  (tab, other) = (open_tab("/"), open_tab("/"))
+  tab.type("To", "0:20")
+  match each("shape", "log", "pace") {
+    "shape" => other.click(css(".shapes button", text: "Grid"))
+    "log" => paste_log(other, "0:00 Ida joins\n0:30-1:00 Jo joins")
+    else => other.type("Minimum time", "30000")
+  }
+
+  saved = tab.stored(:unsent, "demos")
+  tab.press("enter")
+  expect tab.stored(:unsent, "demos") == saved and tab.value("To") == other.value("To")
 }
