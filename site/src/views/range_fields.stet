@@ -4,6 +4,7 @@ import ../rules/timecode
 import ../rules/track { Clip }
 import ../state/cuts
 import ../state/playback
+import ../state/store
 
 pub view RangeFields(clip: Clip) {
   <div class="range">
@@ -35,10 +36,17 @@ view CutField(label: Str, at: Time, left: Clip?, right: Clip?, on.move: Time) {
   var refusal: Text? = none
 
   task start_over {
-    restart on at
+    restart on at, store.demo
 
     @text = timecode.show(at)
     @refusal = none
+  }
+
+  // The two layouts that a time was typed for may be gone once the demo has changed.
+  task drop_when_outdated {
+    restart on store.demo
+
+    @draft = none
   }
 
   fn apply() {
