@@ -7,6 +7,20 @@ It's written in Stet, whose pages are experimental, and has been tried only in C
     stet run --watch
     stet prove --thorough && stet test --thorough
 
+## Open questions for the owner
+
+Each of these could surprise an organizer, and nothing on the page warns of it.
+
+1. **Should a glide between two pins be fixed too?** It plays in the second pin's first frames, so the Glide slider changes them, and so can a split near that pin's start. A plain cut there would keep every pinned frame exactly.
+2. **Should pins move with a log of clock times?** With no "recording starts", adding an earlier line moves 0:00. Everything in the log shifts, and the pins don't.
+3. **Is `14:02` ever a clock time?** With no AM or PM it's 14 minutes and 2 seconds, even beside `14:00:00`. It could be marked there.
+4. **Should a paused recording's gap be cut out?** It's kept, so if the video skips it, all that follows is late.
+5. **Should a "yeah" end speech that has no end of its own?** `0:20 Ben speaks` ends it even if Ben stops a second later, while `0:20-0:21 Ben speaks` never does, however long the range. It could depend on the length.
+6. **Should speech and a share resume after a dropout?** Leaving ends both, even if the person is back within their range.
+7. **Should a join and a leave at the same time always mean a reconnection?** They count in the order in which they're written, so if the join is first, the person is gone.
+8. **May a stand-in be on screen for only an instant?** A gap of 0.2 s between two pinned screens shows a face for 0.2 s.
+9. **Should odd names be marked?** `Ana just joined`, `Ana - joins` and `Ben and Cy join` each make one person, named by all that comes before the verb.
+
 ## Using it
 
 1. **Paste a log,** or drop twenty of them on the list under Demos. A line that makes no sense is marked, and the rest still count. "How to write it" has the other forms, such as clock times.
@@ -17,36 +31,40 @@ It's written in Stet, whose pages are experimental, and has been tried only in C
        3:00 Ana leaves
 
 2. **Play or scrub** the timeline. The sliders under it set the minimum time, how short an interjection is, and how long tiles glide.
-3. **Split and pin.** Choosing another shape, or changing a layout's tiles, pins it. Dragging a cut pins the side that grows. A split alone changes nothing on screen.
+3. **Split and pin.** Choosing another shape, or changing a layout's tiles, pins it. Dragging a cut pins the side that grows. A split alone changes no layout.
 4. **Export** one demo or all of them, as JSON or CSV.
 
 The track is rebuilt around the pins after every change, so there's no button for that. Work is saved in the browser, and there's Undo.
 
-A clock time may have AM or PM, in either case, with or without a space: `2:05 PM` or `2:05:30pm`. It's then an hour from 1 to 12, minutes, and perhaps seconds, and the demo counts from "recording starts", or else from the first event. If a range has only one AM or PM, that applies to both ends, so one that crosses noon or midnight needs both. A separate AM or PM with no other name before the verb is the name, as in `0:05 PM joins`.
+Names that differ only in their capitals are one person, who's spelled as in their first line, in pins too. "Stop" may come before or after the activity, as in `Ana stops sharing` or `Ana sharing stopped`. Any other words after the verb are a remark.
 
-An export gives each tile a list of spans, from `from_ms` up to but not including `to_ms`, in a 1920 × 1080 frame. In a `hold` the tiles have settled. In a `smoothstep` they go from start to end by 3t² − 2t³, and may pass over each other, with the higher `layer` on top. Opacity is a percentage, and a tile is hidden outside its spans.
+A clock time may have AM or PM, in either case, with or without a space or stops: `2:05 PM`, `2:05:30pm` or `2:05 p.m.` It's then an hour from 1 to 12, minutes, and perhaps seconds, and the demo counts from "recording starts", or else from the first event. If a range has only one AM or PM, that applies to both ends, so one that crosses noon or midnight needs both. A separate AM or PM with no other name before the verb is the name, as in `0:05 PM joins`.
+
+In such a log, a time with no AM or PM is read by the 24-hour clock. It's marked if that puts it in the hour after midnight, or six hours or more from the first line that has one. A log with no AM or PM has clock times if it begins at 1:00:00 or later.
+
+An export gives each tile a list of spans, from `from_ms` up to but not including `to_ms`, in a 1920 × 1080 frame. In a `hold` the tiles have settled. In a `smoothstep` they go from start to end by 3t² − 2t³, and may pass over each other, with the higher `layer` on top. Opacity is a percentage, and a tile is hidden outside its spans. A title that's repeated gets a number, as in "log (2)". In the CSV, a name such as `@ana` gets a `'` in front, so that a spreadsheet won't run it.
 
 ## The rules that it keeps
 
 These are **proved**, for any log, settings and pins, whenever the code returns an answer. Each says where its proof stops. The files are in site/src/rules.
 
 - **Nobody appears before joining or after leaving,** and no screen appears outside its share, even in a pin or a glide. That's proved of the exported spans, against the log's own lines (presence.stet, log.stet, motion.stet, output.stet). What a single line's words mean is only tested.
-- **No line of the log is lost.** Each is blank, a comment, read as it's written or marked as a problem (log_entries.stet). Whoever joins is in the call until they leave or the recording ends (log.stet). That speech and shares get all of their time is only tested.
+- **No line of the log is lost.** Each is blank, a comment, read as it's written or marked as a problem (log_entries.stet). Whoever joins is in the call until they leave or the recording ends (log.stet). That speech and shares get all of their time is only tested. Whatever falls outside the recording, or is ended just as it begins, is left out and isn't marked.
 - **Settled tiles never overlap,** in the export too (motion.stet, output.stet). Each seat is 16:9 and inside the frame (seats.stet), and no layout has anyone twice (layout.stet).
 - **An automatic layout lasts the minimum time,** counting its glides, unless it ends just as someone in it leaves or its share ends. It's never empty (track.stet).
-- **Rebuilding leaves each pinned range with the same times, tiles and seats** (track.stet). In each of its frames, those tiles that are there are at rest in their seats (rebuilding.stet). That leaves out the glide between two pins that touch. It's only tested that speech and the other two sliders don't change that glide.
-- **Pinning, unpinning, splitting, joining or moving a cut keeps every pin outside the layouts that are being changed.** Split and Join change no moment's pinned layout, provided that the pins they're used on are still there (overrides.stet).
+- **Rebuilding leaves each pinned range with the same times, tiles and seats** (track.stet), though a name's capitals follow the log (overrides.stet, layout.stet). In each of its frames, those tiles that are there are at rest in their seats (rebuilding.stet). That leaves out the glide between two pins that touch. It's only tested that speech and the other two sliders don't change that glide.
+- **Pinning, unpinning, splitting, joining or moving a cut keeps every pin outside the layouts that are being changed.** Split and Join change no moment's pinned layout, provided that the pins they're used on are still there, with the same capitals (overrides.stet).
 - **Changing the log, a slider, the title or Done leaves the pins and splits alone** (library.stet). The compiler checks that only the edits above and clearing them all can call the code that edits pins (app.stet). Undo, deleting a demo, and that each control calls the right one are only tested.
 - **The track has no holes.** Whatever isn't automatic or pinned is either a time when nobody is in the call, or a short gap that borrows a pin's seats, as below (track.stet).
 - **Everyone in a layout who's there is drawn,** at every moment of the track. Once the tiles have settled, each is opaque and in its seat, and there are no others (motion.stet).
 - **Outside the pins, whenever anyone is in the call, a tile is at least half opaque.** Each layout there has a tile with a picture from start to end (track.stet). In any glide, one tile stays opaque or two add up to a whole (motion.stet, output.stet).
 - **A change glides just when it should,** by the rules below, and is otherwise a plain cut (motion_rules.stet). The path that a tile takes is only tested.
 - **A stand-in is the face of someone who's there for the whole gap.** They're seated in the order below, and no borrowed tile goes without a picture while one is free. A borrowed tile that has a picture keeps its seat, unless it moves up to a large seat that has none (stand_ins.stet). Which pin lends its seats, and that the reader lists people by their first arrival, are only tested.
-- **Interjections make no difference to the layouts and changes that are proposed** (director.stet), and a line that reaches the limit never counts as one (turns.stet). Adding up a turn's length, that the finished track is the same too, and that whoever has the floor is shown are only tested.
+- **Interjections make no difference to the layouts and changes that are proposed** (director.stet), and a line that reaches the limit never counts as one (turns.stet). That's once the log has been read, since an interjection's line can still end someone's speech or lengthen the recording. Adding up a turn's length, that the finished track is the same too, and that whoever has the floor is shown are only tested.
 - **In an automatic layout, people get back the seats that they had** the last time that the frame was divided in the same way, unless they move into or out of the large one (seating.stet, track.stet). That they stay near their old places in any other arrangement is only tested.
-- **The export has just the moves that the motion gives it** (output.stet). The JSON's names, the CSV's text, and that it's built with the demo's own pins and settings are only tested.
+- **The export has just the moves that the motion gives it,** and no two of its demos have the same title (output.stet). The JSON's names, the CSV's text, and that it's built with the demo's own pins and settings are only tested.
 
-These are also **only tested**: times, apart from the plain forms 1:05 and 14:01:05 (timecode.stet); that lines with the same time keep their order; the choice of layouts; and all of the page itself, including what the preview draws.
+These are also **only tested**: times, apart from the plain forms 1:05 and 14:01:05 (timecode.stet); that lines with the same time keep their order; the choice of layouts, and of which screen to show; and all of the page itself, including what the preview draws.
 
 These are **checked at run time**: that saved pins don't overlap, as they're loaded, and any index or range that the compiler couldn't prove. Nothing proves that the code never panics, or that it always ends.
 
@@ -64,7 +82,9 @@ The brief leaves these open, and this is what the page does.
 - **A glide into a pin** ends before the pin begins, so a rebuild can't change the pin's first frames. Between two pins, it's at the start of the second, and follows the Glide slider. Any other glide begins with its layout, and none takes more than a third of the layout that it's in.
 - **A glide would pass through black.** A change glides only if the layouts on both sides each have a tile with a picture for the whole glide. Otherwise it's a plain cut, as it is from or to an empty frame. So outside the pins, whenever anyone is in the call, a tile is at least half opaque.
 - **A share starts too soon after a change.** The minimum time wins, and the slides wait.
-- **The recording ends.** That counts as everyone leaving.
+- **Several screens are shared at once.** The one whose line began last is shown, so sharing again takes the frame back.
+- **The recording ends.** That counts as everyone leaving. If it's started again, the demo runs from the first start to the last end, or to the end of the log if no end follows.
+- **The demo changes while a cut is being dragged or typed,** perhaps in another tab. That edit is dropped.
 - **There are more than 16 tiles to show.** The screen and the speakers get seats first.
 
 ## The code
