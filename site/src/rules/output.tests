@@ -3,6 +3,7 @@ import ./demos { Edit, apply, clips_of }
 import ./overrides { Overrides }
 import ./pace
 import ./pins { Pin }
+import ./readings { dropout, duo }
 import ./span { Span }
 
 // Ida has the frame, makes room for Jo at 0:10, and leaves along with Jo at 0:20.
@@ -308,3 +309,14 @@ test "two demos with one title can be told apart in the CSV" {
 }
 
 expect told_apart(["a", "a", "a (2)", "b", "a"]) == ["a", "a (3)", "a (2)", "b", "a (4)"]
+
+test "the export has someone's face and slides on both sides of a dropout, and neither during it" {
+  tiles = tracks_of(duo("0:10-1:20 Ana speaks / 0:10-1:20 Ana shares / {dropout}")).tiles
+  for at in 10_000..80_000 by 500 {
+    shown = tiles.count(tile => {
+      tile.person == "Ana" and tile.spans.any(it => it.from_ms < at + 500 and at < it.to_ms)
+    })
+
+    expect shown == if 30_000 <= at < 40_000 { 0 } else { 2 }
+  }
+}

@@ -1,0 +1,47 @@
+// What the lines of a log mean for the layouts, from its text to the finished track.
+import ./demos { clips_of }
+import ./library { Demo }
+import ./log
+import ./timecode
+
+// Ana and Ben join a call of 1:30, in which these things happen. A slash separates the lines.
+pub fn duo(lines: Str) -> Demo {
+  text = "0:00 Ana joins / 0:00 Ben joins / {lines} / 1:30 recording ends".replace(" / ", "\n")
+  expect log.read(text).problems == []
+  Demo { id: 1, title: "", log: text }
+}
+
+fn layouts(demo: Demo) -> List<Text> {
+  clips_of(demo).map(clip => {
+    "{timecode.show_span(clip.span)} {clip.layout.name()}: {clip.layout.cast()}"
+  })
+}
+
+pub const dropout = "0:30 Ana leaves / 0:40 Ana joins"
+
+test "a talk over slides carries on after a dropout" {
+  expect layouts(duo("0:10-1:20 Ana speaks / 0:10-1:20 Ana shares / {dropout}")) == [
+    "0:00–0:10 Side by side: Ana, Ben",
+    "0:10–0:30 Slides + face: Ana’s screen, Ana",
+    "0:30–0:40 Single face: Ben",
+    "0:40–1:20 Slides + face: Ana’s screen, Ana",
+    "1:20–1:30 Side by side: Ana, Ben",
+  ]
+}
+
+fn slides(demo: Demo) -> List<Text> { layouts(demo).filter(it => it.contains("screen")) }
+
+test "a share with a range resumes until it's stopped, and one with none doesn't resume" {
+  rest = "{dropout} / 1:00 Ana stops sharing"
+  expect slides(duo("0:10-1:20 Ana shares / {rest}"))
+    == ["0:10–0:30 Slides only: Ana’s screen", "0:40–1:00 Slides only: Ana’s screen"]
+  expect slides(duo("0:10 Ana shares / {rest}")) == ["0:10–0:30 Slides only: Ana’s screen"]
+}
+
+test "a share that resumes doesn't take the frame from a newer one" {
+  expect slides(duo("0:10-1:20 Ana shares / 0:20-1:00 Ben shares / {dropout}")) == [
+    "0:10–0:20 Slides only: Ana’s screen",
+    "0:20–1:00 Slides only: Ben’s screen",
+    "1:00–1:20 Slides only: Ana’s screen",
+  ]
+}
