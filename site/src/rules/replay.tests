@@ -1,0 +1,108 @@
+// Checks the reader against a slow replay of the log, which follows README.md a second at a time.
+import ./call { face, screen }
+import ./log
+import ./scenes
+import ./span { second }
+import ./timecode
+
+type Who = ana | ben
+
+table Step       | words: Str       | may_have_range: Bool {
+  joins          | "joins"          | true
+  leaves         | "leaves"         | false
+  speaks         | "speaks"         | true
+  stops_speaking | "stops speaking" | false
+  shares         | "shares"         | true
+  stops_sharing  | "stops sharing"  | false
+}
+
+// Times are in seconds. `wait` is the time since the line before.
+type Wait = Int where 1 <= it <= 2
+type Length = Int where 1 <= it <= 20
+data Drawn { who: Who, step: Step, wait: Wait, length: Length? }
+
+data Line { who: Who, step: Step, at: Int, until: Int? = none }
+
+// Both begin in the call, so that most of what's drawn counts.
+fn lines_of(drawn: [Drawn]) -> List<Line> {
+  var lines = Who.all.map(who => Line { who, step: :joins, at: 0 }), at = 0
+  for it in drawn {
+    at += it.wait
+    until = if it.step.may_have_range { it.length.map(length => at + length) } else { none }
+    lines.push(Line { who: it.who, step: it.step, at, until })
+  }
+
+  lines
+}
+
+fn Line.text(self) -> Text {
+  range = if @until is some(until) { "-{timecode.show(until * second)}" } else { "" }
+  "{timecode.show(@at * second)}{range} {@who.name} {@step.words}"
+}
+
+// A line that's still in force. `has_stop` is for speech whose speaker's next line about speaking
+// is a stop.
+data Begun { line: Line, has_stop: Bool }
+
+data Replay { going_on: List<Begun> = [] }
+
+fn Replay.has(self, who: Who, step: Step) -> Bool {
+  @going_on.any(it => it.line.who == who and it.line.step == step)
+}
+
+fn Replay.is_doing(self, who: Who, step: Step) -> Bool { @has(who, :joins) and @has(who, step) }
+
+fn Replay.end(edit self, is_over: fn(Line) -> Bool) { @going_on.retain(it => not is_over(it.line)) }
+
+fn Replay.follow(edit self, line: Line, later: [Line]) {
+  next = later.first_where(it => it.who == line.who and it.step is :speaks | :stops_speaking)
+  has_stop = next?.step == :stops_speaking
+  if line.step is :speaks and line.until is none {
+    @going_on.retain(it => it.line.step is not :speaks or it.line.until is not none or it.has_stop)
+  }
+
+  match line.step {
+    :joins | :speaks | :shares => @going_on.push(Begun { line, has_stop })
+    :leaves => @end(it => it.who == line.who and (it.step is :joins or it.until is none))
+    :stops_speaking => @end(it => it.who == line.who and it.step is :speaks)
+    :stops_sharing => @end(it => it.who == line.who and it.step is :shares)
+  }
+}
+
+fn Replay.play_second(edit self, lines: [Line], now: Int) {
+  @end(it => it.until == now)
+  for index, line in lines {
+    if line.at == now { @follow(line, lines[index + 1..]) }
+  }
+
+  away = Who.all.filter(who => not @has(who, :joins))
+  @end(it => away.has(it.who) and it.until is none)
+}
+
+fn Replay.newest_screen(self) -> call.Source? {
+  newest = try @going_on.last_where(it => it.line.step is :shares and @has(it.line.who, :joins))
+  screen(newest.line.who.name)
+}
+
+test "who's there, speaking and sharing, and whose screen is newest, all match the replay" (
+  drawn: List<Drawn>,
+) {
+  lines = lines_of(drawn)
+  end = lines[lines.size - 1].at + 21
+  text = "{lines.map(line => line.text()).join("\n")}\n{timecode.show(end * second)} recording ends"
+  read = log.read(text).call
+  var replay = Replay {}
+  for now in 0..end {
+    replay.play_second(lines, now)
+    at = now * second
+    sources = read.feeds_at(at).map(feed => feed.source)
+    for who in Who.all {
+      is_heard = read.speech.any(it => it.person == who.name and it.span.has(at))
+      expect sources.has(face(who.name)) == replay.has(who, :joins)
+      expect sources.has(screen(who.name)) == replay.is_doing(who, :shares)
+      expect is_heard == replay.is_doing(who, :speaks)
+    }
+
+    expect scenes.screen_at(read, at) == replay.newest_screen()
+  }
+}
