@@ -33,11 +33,11 @@ pub data Feed { source: Source, span: Span }
 
 pub data Speech { person: Text, span: Span }
 
-// One line's share. A screen's feed runs on through shares that overlap, so it can't say which is
-// the newest.
+// One line's share, during one stay. A screen's feed runs on through shares that overlap, so it
+// can't say which is the newest.
 pub data Share { person: Text, span: Span }
 
-// `people` is in the order in which they first joined, and `shares` in that in which they began.
+// `people` is in the order in which they first joined, and `shares` in that of their lines' times.
 pub data Call {
   people: List<Text> = [],
   feeds: List<Feed> = [],

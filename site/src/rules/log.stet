@@ -22,6 +22,7 @@ pub fn read(text: Str) -> Reading {
   if span is some(recording) {
     reading.add_stays(entries)
     reading.add_activities(entries)
+    reading.add_screens()
     spec whole = reading.call
     reading.call = within(reading.call, recording)
     proof the_recording_is_as_logged(reading.call, whole, entries, recording)
@@ -127,11 +128,10 @@ fn Reading.add_activities(edit self, entries: [Entry]) {
     invariant is_sound(@call, entries) and has_all_of(@call, old @call.feeds)
 
     match entry.verb {
-      :speaks => if @while_present(entry, entries[index + 1..]) is some(span) {
+      :speaks => for span in @while_present(entry, entries[index + 1..]) {
         @call.speech.push(Speech { person: entry.person, span })
       }
-      :shares => if @while_present(entry, entries[index + 1..]) is some(span) {
-        @add_feed(Feed { source: screen(entry.person), span })
+      :shares => for span in @while_present(entry, entries[index + 1..]) {
         @call.shares.push(Share { person: entry.person, span })
       }
       :leaves | :stops_speaking | :stops_sharing => {
@@ -143,21 +143,37 @@ fn Reading.add_activities(edit self, entries: [Entry]) {
   }
 }
 
-fn Reading.while_present(edit self, entry: Entry, later: [Entry]) -> Span? {
+// Feeds have to be added in order of time, and a share that resumes is listed with its line.
+fn Reading.add_screens(edit self) {
+  for share in @call.shares.sorted_by(it => it.span.from) {
+    @add_feed(Feed { source: screen(share.person), span: share.span })
+  }
+}
+
+// The parts of some speech or a share for which its person is in the call.
+fn Reading.while_present(edit self, entry: Entry, later: [Entry]) -> List<Span> {
   proved require are_in_order(later)
   claim @call == old @call
-  claim if result is some(span) { @call.has_picture(face(entry.person), span) }
-  claim if entry.verb is :shares and result is some(span) {
-    every at in span.from..span.to { is_going_on(entry, later, at) }
+  claim every span in result { @call.has_picture(face(entry.person), span) }
+  claim if entry.verb is :shares {
+    every span in result {
+      every at in span.from..span.to { is_going_on(entry, later, at) }
+    }
   }
 
-  span = try span_of(entry, later)
-  shared = @stays_of(entry.person).filter_map(stay => stay.shared_with(span)).first()
-  if shared?.from == span.from { return shared }
-  @report_absence(entry)
+  span = span_of(entry, later) else return []
+  parts = @stays_of(entry.person).filter_map(stay => stay.shared_with(span))
+  is_present = parts.first()?.from == span.from
+  if not is_present and not leaves_at_once(entry, later) { @report_absence(entry) }
 
-  // Only a range says that this was still going on when the person arrived.
-  if entry.until is none { none } else { shared }
+  // Only a range says that this was still going on when the person arrived, or came back.
+  if entry.until is not none { return parts }
+  if is_present { [parts[0]] } else { [] }
+}
+
+fn leaves_at_once(entry: Entry, later: [Entry]) -> Bool {
+  same_time = later[..later.partition_point(next => next.at <= entry.at)]
+  same_time.any(next => next.person == entry.person and next.verb is :leaves)
 }
 
 fn Reading.report_absence(edit self, entry: Entry) {
@@ -211,7 +227,7 @@ fn span_of(entry: Entry, later: [Entry]) -> Span? {
   limit = entry.until else handover(entry, later) else max_time
   for next in later {
     if next.at >= limit { break }
-    if next.person == entry.person and stops(next.verb, entry.verb) {
+    if next.person == entry.person and stops(next.verb, entry.verb, entry.until is not none) {
       return Span.between(entry.at, next.at)
     }
   }
@@ -219,11 +235,12 @@ fn span_of(entry: Entry, later: [Entry]) -> Span? {
   Span.between(entry.at, limit)
 }
 
-table stops(later: log_line.Verb, earlier: log_line.Verb) -> Bool {
-  :leaves         | _       => true
-  :stops_speaking | :speaks => true
-  :stops_sharing  | :shares => true
-  _               | _       => false
+table stops(later: log_line.Verb, earlier: log_line.Verb, has_range: Bool) -> Bool {
+  :leaves         | :joins  | _     => true
+  :leaves         | _       | false => true
+  :stops_speaking | :speaks | _     => true
+  :stops_sharing  | :shares | _     => true
+  _               | _       | _     => false
 }
 
 // Speech with no range and no "stops speaking" lasts until the next such line, as in a log of who

@@ -21,9 +21,25 @@ test "lines may come in any order and any case, and people may come back" {
   expect problem_lines(text) == []
 }
 
-test "leaving ends a share, and coming back doesn't resume it" {
+test "coming back resumes a share only if it has a range" {
   text = "0:00 Ana joins\n0:10-0:50 Ana shares\n0:20 Ana leaves\n0:30 Ana joins"
-  expect feeds(text) == ["Ana 0:00–0:20", "Ana 0:30–0:50", "Ana’s screen 0:10–0:20"]
+  expect feeds(text)
+    == ["Ana 0:00–0:20", "Ana 0:30–0:50", "Ana’s screen 0:10–0:20", "Ana’s screen 0:30–0:50"]
+  expect feeds(text.replace("-0:50", ""))
+    == ["Ana 0:00–0:20", "Ana 0:30–0:40", "Ana’s screen 0:10–0:20"]
+}
+
+test "a range that begins while its person is away is marked, unless they leave just after it" {
+  (range, leave) = ("0:20-0:50 Ana speaks", "0:20 Ana leaves")
+  for (lines, marked) in [("{range}\n{leave}", 0), ("{leave}\n{range}", 1)] {
+    text = "0:00 Ana joins\n{lines}\n0:30 Ana joins"
+    expect speech(text) == ["Ana 0:30–0:50"] and problem_lines(text).size == marked
+  }
+}
+
+test "a stop while its person is away is marked, and still ends a range for good" {
+  text = "0:00-0:20 Ana joins\n0:10-0:50 Ana speaks\n0:25 Ana stops speaking\n0:30 Ana joins"
+  expect speech(text) == ["Ana 0:10–0:20"] and problem_lines(text) == [3]
 }
 
 test "speech with no range lasts until it's stopped, or else until the next speaker" {

@@ -221,7 +221,7 @@ fn is_logged_as_there(events: List<Event>, person: Str, kind: Str, at: Int) -> B
     if from > at or name != person { continue }
     if doing is :joins { stays_until = max(stays_until, to) }
     if doing is :shares { shares_until = max(shares_until, to) }
-    if doing is :leaves { (stays_until, shares_until) = (0, 0) }
+    if doing is :leaves { stays_until = 0 }
   }
 
   at < stays_until and (kind == "face" or at < shares_until)
