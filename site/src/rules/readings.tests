@@ -45,3 +45,27 @@ test "a share that resumes doesn't take the frame from a newer one" {
     "1:00–1:20 Slides only: Ana’s screen",
   ]
 }
+
+// Ben says something at 0:20, while Ana has the floor, and takes over at 1:00.
+pub fn ben_stops_at(time: Str) -> Demo {
+  duo("0:00 Ana speaks / 0:20 Ben speaks / {time} Ben stops speaking / 1:00 Ben speaks")
+}
+
+const ana_then_ben: List<Text> = ["0:00–1:00 Single face: Ana", "1:00–1:30 Single face: Ben"]
+
+test "a yeah with a stop of its own doesn't take the speaker off" {
+  expect layouts(ben_stops_at(each("0:20", "0:21", "0:21.999"))) == ana_then_ben
+}
+
+test "speech that reaches the limit ends the speaker's, until the limit is raised" {
+  var demo = ben_stops_at("0:22")
+  expect layouts(demo) == [
+    "0:00–0:20 Single face: Ana",
+    "0:20–0:26 Spotlight: Ben, Ana",
+    "0:26–1:00 Side by side: Ben, Ana",
+    "1:00–1:30 Single face: Ben",
+  ]
+
+  demo.pace.interjection = 3000
+  expect layouts(demo) == ana_then_ben
+}

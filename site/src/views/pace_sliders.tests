@@ -1,5 +1,6 @@
 import test_tabs { css, open_tab }
-import ./pages { clock, current, scrub_to }
+import ../rules/readings { ben_stops_at }
+import ./pages { clock, current, paste_log, scrub_to }
 
 with test_tabs
 
@@ -23,4 +24,20 @@ test "each slider can go to both of its ends" {
 
     expect tab.texts(css("[aria-label=Pace] b")).join(", ") == shown
   }
+}
+
+test "the limit decides at once whether speech ends someone else's, in the list and the export too" {
+  tab = open_tab("/")
+  paste_log(tab, ben_stops_at("0:22").log)
+  expect tab.texts(css(".clip")) == ["Single face", "Spotlight", "Side by side", "Single face"]
+  tab.type("Ignore speech under", "3000")
+  expect tab.texts(css(".clip")) == ["Single face", "Single face"]
+  expect tab.is_visible("1 interjection ignored")
+  tab.click("Demos")
+  expect tab.texts(css("tbody td"))[4] == "2"
+  tab.click("Close")
+  tab.click("Export")
+  tab.click("Download")
+  written = tab.downloads()[0].text()
+  expect written.contains(`"to_ms": 60000`) and not written.contains(`"to_ms": 20000`)
 }
