@@ -1,6 +1,9 @@
 // Checks the reader against a slow replay of the log, which follows README.md a second at a time.
 import ./call { face, screen }
+import ./demos { clips_of }
+import ./library { Demo }
 import ./log
+import ./pace { Pace }
 import ./scenes
 import ./span { second }
 import ./timecode
@@ -38,6 +41,14 @@ fn lines_of(drawn: [Drawn]) -> List<Line> {
 fn Line.text(self) -> Text {
   range = if @until is some(until) { "-{timecode.show(until * second)}" } else { "" }
   "{timecode.show(@at * second)}{range} {@who.name} {@step.words}"
+}
+
+// When the recording ends, which is after any range has.
+fn end_of(lines: [Line]) -> Int { lines[lines.size - 1].at + 21 }
+
+fn log_of(lines: [Line]) -> Text {
+  ending = "{timecode.show(end_of(lines) * second)} recording ends"
+  "{lines.map(line => line.text()).join("\n")}\n{ending}"
 }
 
 // A line that's still in force. `has_stop` is for speech whose speaker's next line about speaking
@@ -88,11 +99,9 @@ test "who's there, speaking and sharing, and whose screen is newest, all match t
   drawn: List<Drawn>,
 ) {
   lines = lines_of(drawn)
-  end = lines[lines.size - 1].at + 21
-  text = "{lines.map(line => line.text()).join("\n")}\n{timecode.show(end * second)} recording ends"
-  read = log.read(text).call
+  read = log.read(log_of(lines)).call
   var replay = Replay {}
-  for now in 0..end {
+  for now in 0..end_of(lines) {
     replay.play_second(lines, now)
     at = now * second
     sources = read.feeds_at(at).map(feed => feed.source)
@@ -105,4 +114,31 @@ test "who's there, speaking and sharing, and whose screen is newest, all match t
 
     expect scenes.screen_at(read, at) == replay.newest_screen()
   }
+}
+
+type Percent = Int where 0 <= it < 100
+
+test "a listener's interjections change nothing in the track, with a range or with a stop" (
+  drawn: List<Drawn>,
+  interjections: List<(Length, Percent, Bool)>,
+  pace: Pace,
+) {
+  if pace.interjection == 0 { return }
+  quiet = Demo { id: 1, title: "", log: "0:00 cy joins\n{log_of(lines_of(drawn))}", pace }
+  var noisy = copy quiet, at = 0
+  for (pause, percent, is_range) in interjections {
+    // Each comes more than a breath after the last, so that they don't add up to a turn.
+    from = at + second + pause * 100
+    at = from + pace.interjection * percent / 100
+    (start, stop) = (timecode.show(from), timecode.show(at))
+    noisy.log.add(
+      if is_range {
+        "\n{start}-{stop} cy speaks"
+      } else {
+        "\n{start} cy speaks\n{stop} cy stops speaking"
+      }
+    )
+  }
+
+  expect clips_of(noisy) == clips_of(quiet)
 }
