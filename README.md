@@ -15,7 +15,6 @@ Each of these could surprise an organizer, and nothing on the page warns of it.
 2. **Should pins move with a log of clock times?** With no "recording starts", adding an earlier line moves 0:00. Everything in the log shifts, and the pins don't.
 3. **Is `14:02` ever a clock time?** With no AM or PM it's 14 minutes and 2 seconds, even beside `14:00:00`. It could be marked there.
 4. **Should a paused recording's gap be cut out?** It's kept, so if the video skips it, all that follows is late.
-5. **Should a "yeah" end speech that has no end of its own?** `0:20 Ben speaks` ends it even if Ben stops a second later, while `0:20-0:21 Ben speaks` never does, however long the range. It could depend on the length.
 7. **Should a join and a leave at the same time always mean a reconnection?** They count in the order in which they're written, so if the join is first, the person is gone.
 8. **May a stand-in be on screen for only an instant?** A gap of 0.2 s between two pinned screens shows a face for 0.2 s.
 9. **Should odd names be marked?** `Ana just joined`, `Ana - joins` and `Ben and Cy join` each make one person, named by all that comes before the verb.
@@ -82,6 +81,7 @@ The brief leaves these open, and this is what the page does.
 - **A glide would pass through black.** A change glides only if the layouts on both sides each have a tile with a picture for the whole glide. Otherwise it's a plain cut, as it is from or to an empty frame. So outside the pins, whenever anyone is in the call, a tile is at least half opaque.
 - **A share starts too soon after a change.** The minimum time wins, and the slides wait.
 - **Several screens are shared at once.** The one whose line began last is shown, so sharing again takes the frame back. A share that resumes keeps the place of its line.
+- **Speech has no range and no stop.** It lasts until the next "speaks" line with no range. Someone else's line doesn't end it if their next line about speaking is a "stops speaking", less than "Ignore speech under" later. Leaving doesn't count as that stop.
 - **Someone drops out and comes back.** Speech or a share that has a range counts for all of it that they're in the call for, until their own "stops" line. Leaving ends one that has no range, and a "joins" range.
 - **The recording ends.** That counts as everyone leaving. If it's started again, the demo runs from the first start to the last end, or to the end of the log if no end follows.
 - **The demo changes while a cut is being dragged or typed,** perhaps in another tab. That edit is dropped.

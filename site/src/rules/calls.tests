@@ -1,11 +1,14 @@
 // Calls for other tests to use.
 import ./call { Call }
 import ./log
+import ./pace { Pace }
 import ./timecode
+
+pub fn read_by_default(text: Str) -> log.Reading { log.read(text, Pace {}.interjection) }
 
 // Ana, Ben and Cy are there for all of a two-minute call, in which `events` happen.
 pub fn trio(events: [Text]) -> Call {
-  reading = log.read(
+  reading = read_by_default(
     "0:00 Ana joins\n0:00 Ben joins\n0:00 Cy joins\n{events.join("\n")}\n2:00 recording ends"
   )
 
@@ -19,7 +22,7 @@ pub type Doing = joins | speaks | talks | shares | leaves
 // Times are in half seconds and close together, so that events often tie and overlap.
 pub data Event { who: Who, doing: Doing, at: u8, length: u8 }
 
-pub fn generated(events: [Event]) -> Call { log.read(log_of(events)).call }
+pub fn generated(events: [Event]) -> Call { read_by_default(log_of(events)).call }
 
 pub fn log_of(events: [Event]) -> Text {
   var text = "0:01 ana joins\n0:03 ben joins\n"

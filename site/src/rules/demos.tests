@@ -10,7 +10,7 @@ import ./span { Span }
 import ./track
 
 pub fn clips_of(demo: Demo) -> List<track.Clip> {
-  demo.overrides.build_track(log.read(demo.log).call, demo.pace)
+  demo.overrides.build_track(log.read(demo.log, demo.pace.interjection).call, demo.pace)
 }
 
 // `clip` picks one of the track's layouts, and times are in tenths of a second.

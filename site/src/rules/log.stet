@@ -2,6 +2,7 @@
 import ./call { Call, Feed, Share, Speech, face, screen }
 import ./log_entries { Problem, are_in_order }
 import ./log_line { Entry }
+import ./pace { Interjection }
 import ./presence { is_going_on, may_appear, start_of }
 import ./span { Span, Time, hour, max_time, second }
 
@@ -12,7 +13,8 @@ pub data Reading { call: Call = Call {}, problems: List<Problem> = [] }
 // If a log ends just as something begins, the recording is taken to run on for this long.
 const tail = 10 * second
 
-pub fn read(text: Str) -> Reading {
+// Speech that's stopped in less than `interjection` ends nobody else's.
+pub fn read(text: Str, interjection: Interjection) -> Reading {
   claim is_as_logged(result.call, log_entries.of(text).0)
   claim result.call.is_consistent() and never_touch(result.call.feeds)
 
@@ -20,8 +22,8 @@ pub fn read(text: Str) -> Reading {
   var reading = Reading { problems }
   span = recording_of(entries)
   if span is some(recording) {
-    reading.add_stays(entries)
-    reading.add_activities(entries)
+    reading.add_stays(entries, interjection)
+    reading.add_activities(entries, interjection)
     reading.add_screens()
     spec whole = reading.call
     reading.call = within(reading.call, recording)
@@ -102,7 +104,7 @@ fn last_moment(entry: Entry) -> Time {
   entry.until else if is_ending { entry.at } else { min(entry.at + tail, max_time) }
 }
 
-fn Reading.add_stays(edit self, entries: [Entry]) {
+fn Reading.add_stays(edit self, entries: [Entry], interjection: Interjection) {
   proved require @call.feeds.is_empty() and are_in_order(entries)
   claim is_sound(@call, entries) and has_stays(@call, entries, entries.size)
 
@@ -113,14 +115,14 @@ fn Reading.add_stays(edit self, entries: [Entry]) {
     }
 
     if entry.verb is not :joins { continue }
-    span = span_of(entry, entries[index + 1..]) else continue
+    span = span_of(entry, entries[index + 1..], interjection) else continue
     if not @call.people.has(entry.person) { @call.people.push(entry.person) }
     @add_feed(Feed { source: face(entry.person), span })
   }
 }
 
 // Speech and shares count only while their person is in the call, so the stays have to come first.
-fn Reading.add_activities(edit self, entries: [Entry]) {
+fn Reading.add_activities(edit self, entries: [Entry], interjection: Interjection) {
   proved require is_sound(@call, entries) and are_in_order(entries)
   claim is_sound(@call, entries) and has_all_of(@call, old @call.feeds)
 
@@ -128,10 +130,10 @@ fn Reading.add_activities(edit self, entries: [Entry]) {
     invariant is_sound(@call, entries) and has_all_of(@call, old @call.feeds)
 
     match entry.verb {
-      :speaks => for span in @while_present(entry, entries[index + 1..]) {
+      :speaks => for span in @while_present(entry, entries[index + 1..], interjection) {
         @call.speech.push(Speech { person: entry.person, span })
       }
-      :shares => for span in @while_present(entry, entries[index + 1..]) {
+      :shares => for span in @while_present(entry, entries[index + 1..], interjection) {
         @call.shares.push(Share { person: entry.person, span })
       }
       :leaves | :stops_speaking | :stops_sharing => {
@@ -151,7 +153,12 @@ fn Reading.add_screens(edit self) {
 }
 
 // The parts of some speech or a share for which its person is in the call.
-fn Reading.while_present(edit self, entry: Entry, later: [Entry]) -> List<Span> {
+fn Reading.while_present(
+  edit self,
+  entry: Entry,
+  later: [Entry],
+  interjection: Interjection,
+) -> List<Span> {
   proved require are_in_order(later)
   claim @call == old @call
   claim every span in result { @call.has_picture(face(entry.person), span) }
@@ -161,7 +168,7 @@ fn Reading.while_present(edit self, entry: Entry, later: [Entry]) -> List<Span> 
     }
   }
 
-  span = span_of(entry, later) else return []
+  span = span_of(entry, later, interjection) else return []
   parts = @stays_of(entry.person).filter_map(stay => stay.shared_with(span))
   is_present = parts.first()?.from == span.from
   if not is_present and not leaves_at_once(entry, later) { @report_absence(entry) }
@@ -216,7 +223,7 @@ fn Reading.add_feed(edit self, feed: Feed) {
 }
 
 // How long something lasts: to the end of its range, or until a later line puts a stop to it.
-fn span_of(entry: Entry, later: [Entry]) -> Span? {
+fn span_of(entry: Entry, later: [Entry], interjection: Interjection) -> Span? {
   proved require are_in_order(later)
   claim if entry.verb is :joins | :shares {
     every at in 0..max_time {
@@ -224,7 +231,7 @@ fn span_of(entry: Entry, later: [Entry]) -> Span? {
     }
   }
 
-  limit = entry.until else handover(entry, later) else max_time
+  limit = entry.until else handover(entry, later, interjection) else max_time
   for next in later {
     if next.at >= limit { break }
     if next.person == entry.person and stops(next.verb, entry.verb, entry.until is not none) {
@@ -244,15 +251,25 @@ table stops(later: log_line.Verb, earlier: log_line.Verb, has_range: Bool) -> Bo
 }
 
 // Speech with no range and no "stops speaking" lasts until the next such line, as in a log of who
-// the active speaker is.
-fn handover(entry: Entry, later: [Entry]) -> Time? {
-  if entry.verb is not :speaks { return none }
-  own_next = later.first_where(next => {
+// the active speaker is. Someone else's interjection isn't such a line.
+fn handover(entry: Entry, later: [Entry], interjection: Interjection) -> Time? {
+  if entry.verb is not :speaks or own_stop(entry, later) is not none { return none }
+  for index, next in later {
+    if next.verb is not :speaks or next.until is not none { continue }
+    is_brief = own_stop(next, later[index + 1..]) is some(stop) and stop - next.at < interjection
+    if next.person == entry.person or not is_brief { return next.at }
+  }
+
+  none
+}
+
+// When the speaker stops, if that's their next line about speaking.
+fn own_stop(entry: Entry, later: [Entry]) -> Time? {
+  own_next = try later.first_where(next => {
     next.person == entry.person and next.verb is :speaks | :stops_speaking
   })
 
-  if own_next?.verb == :stops_speaking { return none }
-  later.first_where(next => next.verb is :speaks and next.until is none)?.at
+  if own_next.verb is :stops_speaking { own_next.at } else { none }
 }
 
 // Keeps what was recorded, and counts its times from the start of the recording.

@@ -1,17 +1,20 @@
-import ./calls
+import ./calls { read_by_default }
 import ./timecode
 
 fn feeds(text: Str) -> List<Text> {
-  read(text).call.feeds.map(feed => "{feed.source.label()} {timecode.show_span(feed.span)}")
+  read_by_default(text).call.feeds
+    .map(feed => "{feed.source.label()} {timecode.show_span(feed.span)}")
 }
 
 fn speech(text: Str) -> List<Text> {
-  read(text).call.speech.map(it => "{it.person} {timecode.show_span(it.span)}")
+  read_by_default(text).call.speech.map(it => "{it.person} {timecode.show_span(it.span)}")
 }
 
-fn problem_lines(text: Str) -> List<Size> { read(text).problems.map(problem => problem.line) }
+fn problem_lines(text: Str) -> List<Size> {
+  read_by_default(text).problems.map(problem => problem.line)
+}
 
-expect read("") == Reading {}
+expect read_by_default("") == Reading {}
 expect feeds("0:00 Ana joins") == ["Ana 0:00–0:10"]
 expect problem_lines("0:00 Ana joins\n0:00 recording ends") == [2]
 
@@ -48,6 +51,13 @@ test "speech with no range lasts until it's stopped, or else until the next spea
   expect speech(start + "0:12 Ana stops speaking")[0] == "Ana 0:01–0:12"
 }
 
+test "a brief line ends other speech as any does, unless its next line about speaking is a stop" {
+  start = "0:00 Ana joins\n0:00 Ben joins\n0:00 Ana speaks\n0:20 Ben speaks\n"
+  expect speech("{start}0:20.5 Ben shares\n0:21 Ben stops speaking")[0] == "Ana 0:00–0:30.5"
+  rest = each("0:21 Ben leaves", "0:21 Ben speaks\n0:21.5 Ben stops speaking")
+  expect speech(start + rest)[0] == "Ana 0:00–0:20"
+}
+
 test "what someone does outside the call is reported, and left out" {
   text = "0:10 Ana joins\n0:05-0:20 Ana speaks\nhello\n0:12 Anna leaves\n0:19-0:15 Ana shares"
   expect speech(text) == ["Ana 0:10–0:20"]
@@ -74,7 +84,7 @@ test "the feeds match a replay of the log, second by second" (steps: List<(Who, 
     text = "{timecode.show(index * second)} {who.name} {step.name} sharing\n{text}"
   }
 
-  call = read(text).call
+  call = read_by_default(text).call
   var present = Set<Who>(), sharing = Set<Who>()
   for index, (who, step) in steps {
     if step is :joins { present.add(who) }
@@ -91,13 +101,13 @@ test "the feeds match a replay of the log, second by second" (steps: List<(Who, 
 }
 
 test "whoever has a feed is listed, and is in the call throughout" (events: List<calls.Event>) {
-  expect read(calls.log_of(events)).call.is_consistent()
+  expect read_by_default(calls.log_of(events)).call.is_consistent()
 }
 
 test "AM or PM belongs to the time, and not to the name" {
   text =
     "2:00:00 PM Ana joins\n2:00:05pm Ben joins\n2:00:10 PM Ana speaks\n2:01:00 PM recording ends"
-  expect read(text).call.people == ["Ana", "Ben"] and problem_lines(text) == []
+  expect read_by_default(text).call.people == ["Ana", "Ben"] and problem_lines(text) == []
   expect feeds(text) == ["Ana 0:00–1:00", "Ben 0:05–1:00"]
 }
 
@@ -177,7 +187,7 @@ test "a call reads the same by a 12-hour clock, whenever it starts and however t
     }
   }
 
-  expect read(clocked) == read(elapsed)
+  expect read_by_default(clocked) == read_by_default(elapsed)
 }
 
 test "a range's one PM applies to both ends, even if that makes it run backward" {
@@ -224,7 +234,8 @@ test "among times with AM or PM, one with neither is read as it was meant, or el
     spelling.clock(start + later, is_marked: false)
   }
 
-  Reading { call, problems } = read("{spelling.clock(start)} Ana joins\n{time} Ben joins")
+  Reading { call, problems } =
+    read_by_default("{spelling.clock(start)} Ana joins\n{time} Ben joins")
   arrivals = call.feeds.map(feed => "{feed.source.person} {feed.span.from}")
   if is_by_24_hours or problems.is_empty() {
     expect arrivals == ["Ana 0", "Ben {later}"] and problems == []

@@ -112,13 +112,13 @@ fn tracks_of(demo: Demo) -> DemoTracks {
   claim are_held_apart(result.tiles)
 
   // Outside the pins, there's a picture whenever anyone is in the call.
-  claim every feed in log.read(demo.log).call.feeds {
+  claim every feed in log.read(demo.log, demo.pace.interjection).call.feeds {
     every at in feed.span.from..feed.span.to {
       is_lit(result.tiles, at) or any pin in demo.overrides.pins.list { pin.span.has(at) }
     }
   }
 
-  call = log.read(demo.log).call
+  call = log.read(demo.log, demo.pace.interjection).call
   clips = demo.overrides.build_track(call, demo.pace)
   all = motion.segments(call, clips, demo.pace.glide)
   tiles = tiles_of(all)

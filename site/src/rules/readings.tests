@@ -1,13 +1,13 @@
 // What the lines of a log mean for the layouts, from its text to the finished track.
+import ./calls { read_by_default }
 import ./demos { clips_of }
 import ./library { Demo }
-import ./log
 import ./timecode
 
 // Ana and Ben join a call of 1:30, in which these things happen. A slash separates the lines.
 pub fn duo(lines: Str) -> Demo {
   text = "0:00 Ana joins / 0:00 Ben joins / {lines} / 1:30 recording ends".replace(" / ", "\n")
-  expect log.read(text).problems == []
+  expect read_by_default(text).problems == []
   Demo { id: 1, title: "", log: text }
 }
 

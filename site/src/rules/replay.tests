@@ -3,7 +3,7 @@ import ./call { face, screen }
 import ./demos { clips_of }
 import ./library { Demo }
 import ./log
-import ./pace { Pace }
+import ./pace { Interjection, Pace }
 import ./scenes
 import ./span { second }
 import ./timecode
@@ -55,7 +55,7 @@ fn log_of(lines: [Line]) -> Text {
 // is a stop.
 data Begun { line: Line, has_stop: Bool }
 
-data Replay { going_on: List<Begun> = [] }
+data Replay { limit: Interjection, going_on: List<Begun> = [] }
 
 fn Replay.has(self, who: Who, step: Step) -> Bool {
   @going_on.any(it => it.line.who == who and it.line.step == step)
@@ -68,8 +68,12 @@ fn Replay.end(edit self, is_over: fn(Line) -> Bool) { @going_on.retain(it => not
 fn Replay.follow(edit self, line: Line, later: [Line]) {
   next = later.first_where(it => it.who == line.who and it.step is :speaks | :stops_speaking)
   has_stop = next?.step == :stops_speaking
+  is_brief = has_stop and next is some(stop) and (stop.at - line.at) * second < @limit
   if line.step is :speaks and line.until is none {
-    @going_on.retain(it => it.line.step is not :speaks or it.line.until is not none or it.has_stop)
+    @going_on.retain(it => {
+      is_open = it.line.step is :speaks and it.line.until is none and not it.has_stop
+      not is_open or (is_brief and it.line.who != line.who)
+    })
   }
 
   match line.step {
@@ -97,10 +101,11 @@ fn Replay.newest_screen(self) -> call.Source? {
 
 test "who's there, speaking and sharing, and whose screen is newest, all match the replay" (
   drawn: List<Drawn>,
+  any_limit: Interjection,
 ) {
-  lines = lines_of(drawn)
-  read = log.read(log_of(lines)).call
-  var replay = Replay {}
+  (lines, limit) = (lines_of(drawn), each(any_limit, 2 * second))
+  read = log.read(log_of(lines), limit).call
+  var replay = Replay { limit }
   for now in 0..end_of(lines) {
     replay.play_second(lines, now)
     at = now * second

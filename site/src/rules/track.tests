@@ -1,6 +1,5 @@
 import ./call { Speech, face }
-import ./calls { Event, generated, trio }
-import ./log
+import ./calls { Event, generated, read_by_default, trio }
 import ./span { second }
 import ./timecode
 
@@ -53,7 +52,7 @@ test "someone who leaves ends only a layout that they're in" {
 }
 
 test "the frame is empty until someone joins, and a second arrival waits for the minimum" {
-  call = log.read("0:02 Ana joins\n0:03 Ben joins\n0:30 recording ends").call
+  call = read_by_default("0:02 Ana joins\n0:03 Ben joins\n0:30 recording ends").call
   expect outline(call) == ["0:00~ ", "0:02 Ana", "0:08 Ana, Ben"]
 }
 
@@ -170,7 +169,7 @@ test "the screen that's shown is from the latest line whose share is still going
     })
   }
 
-  clips = build(log.read(lines.join("\n")).call, Pace { minimum: second }, Pins())
+  clips = build(read_by_default(lines.join("\n")).call, Pace { minimum: second }, Pins())
   var going_on = List<(Speaker, Int)>()
   for index, (who, step) in steps {
     at = index * 10 * second

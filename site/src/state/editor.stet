@@ -11,7 +11,8 @@ pub live log_text = store.demo.log
 pub live pace = store.demo.pace
 pub live overrides = cuts.previewed
 
-live reading = log.read(@log_text)
+live interjection = @pace.interjection
+live reading = log.read(@log_text, @interjection)
 pub live call = @reading.call
 pub live problems = @reading.problems
 

@@ -68,7 +68,8 @@ view Help() {
       "0:00 Ana joins\n0:04-0:31.5 Ana speaks\n0:40 Ana starts sharing\n2:10 Ana stops sharing\n3:00 Ana leaves"
     </pre>
     <p>
-      "Speech that has no end lasts until the next such line. Rows from a spreadsheet work too."
+      "Speech that has no end lasts until the next “speaks” line with no range, unless that’s "
+      "someone else who stops soon enough to be ignored. Rows from a spreadsheet work too."
     </p>
     <p>"Clock times can have AM or PM. In a range, one will do for both ends."</p>
     <pre>"2:03 PM Ben joins\n2:03:10-2:03:40 PM Ben speaks"</pre>
