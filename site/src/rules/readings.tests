@@ -69,3 +69,14 @@ test "speech that reaches the limit ends the speaker's, until the limit is raise
   demo.pace.interjection = 3000
   expect layouts(demo) == ana_then_ben
 }
+
+test "someone who reconnects stays in the call, whichever of the two lines is first" {
+  lines = each("0:30 Ana joins / 0:30 Ana leaves", "0:30 Ana leaves / 0:30 Ana joins")
+  expect layouts(duo(lines)) == ["0:00–1:30 Side by side: Ana, Ben"]
+}
+
+test "slides carry on when their share is started again just before it's stopped" {
+  again = "0:20 Ana starts sharing / 0:20 Ana stops sharing"
+  expect slides(duo("0:00 Ana starts sharing / {again} / 0:50 Ana stops sharing"))
+    == ["0:00–0:50 Slides only: Ana’s screen"]
+}
