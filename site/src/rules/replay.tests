@@ -1,5 +1,6 @@
 // Checks the reader against a slow replay of the log, which follows README.md a second at a time.
 import ./call { face, screen }
+import ./calls { read_by_default }
 import ./demos { clips_of }
 import ./library { Demo }
 import ./log
@@ -20,9 +21,18 @@ table Step       | words: Str       | may_have_range: Bool {
 }
 
 // Times are in seconds. `wait` is the time since the line before.
-type Wait = Int where 1 <= it <= 2
+type Wait = Int where 0 <= it <= 2
 type Length = Int where 1 <= it <= 20
-data Drawn { who: Who, step: Step, wait: Wait, length: Length? }
+
+// Chance alone would seldom put a start and its end together, so `is_undone` adds the end.
+data Drawn { who: Who, step: Step, wait: Wait, length: Length?, is_undone: Bool }
+
+table end_for(start: Step) -> Step? {
+  :joins  => :leaves
+  :speaks => :stops_speaking
+  :shares => :stops_sharing
+  else    => none
+}
 
 data Line { who: Who, step: Step, at: Int, until: Int? = none }
 
@@ -33,6 +43,9 @@ fn lines_of(drawn: [Drawn]) -> List<Line> {
     at += it.wait
     until = if it.step.may_have_range { it.length.map(length => at + length) } else { none }
     lines.push(Line { who: it.who, step: it.step, at, until })
+    if it.is_undone and end_for(it.step) is some(step) {
+      lines.push(Line { who: it.who, step, at })
+    }
   }
 
   lines
@@ -41,6 +54,10 @@ fn lines_of(drawn: [Drawn]) -> List<Line> {
 fn Line.text(self) -> Text {
   range = if @until is some(until) { "-{timecode.show(until * second)}" } else { "" }
   "{timecode.show(@at * second)}{range} {@who.name} {@step.words}"
+}
+
+fn Line.undoes(self, start: Line) -> Bool {
+  @at == start.at and @who == start.who and @step == end_for(start.step)
 }
 
 // When the recording ends, which is after any range has.
@@ -86,8 +103,15 @@ fn Replay.follow(edit self, line: Line, later: [Line]) {
 
 fn Replay.play_second(edit self, lines: [Line], now: Int) {
   @end(it => it.until == now)
-  for index, line in lines {
-    if line.at == now { @follow(line, lines[index + 1..]) }
+  var to_come = lines.filter(line => line.at >= now)
+  while to_come.first()?.at == now {
+    line = to_come.remove(0)
+    is_again = line.step is :joins | :shares and @is_doing(line.who, line.step)
+    if is_again and to_come.find_where(it => it.undoes(line)) is some(index) {
+      @follow(to_come.remove(index), [])
+    }
+
+    @follow(line, to_come)
   }
 
   away = Who.all.filter(who => not @has(who, :joins))
@@ -146,4 +170,22 @@ test "a listener's interjections change nothing in the track, with a range or wi
   }
 
   expect clips_of(noisy) == clips_of(quiet)
+}
+
+test "a start and its end at one time neither take anyone off nor bring anyone on" (
+  drawn: List<Drawn>,
+  who: Who,
+  seconds: u8,
+) {
+  lines = lines_of(drawn.map(it => Drawn { ..it, length: none }))
+  (start, end) = each(("joins", "leaves"), ("starts sharing", "stops sharing"))
+  time = timecode.show(Int(seconds) % end_of(lines) * second + 500)
+  plain = log_of(lines)
+  doubled = "{plain}\n{time} {who.name} {start}\n{time} {who.name} {end}"
+  [before, after] = [plain, doubled].map(text => {
+    // Leaving ends a share that has no range, even in a reconnection.
+    read_by_default(text).call.feeds.filter(it => start != "joins" or it.source.kind is :face)
+  }) else panic("there are two")
+
+  expect after == before
 }
