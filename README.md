@@ -15,7 +15,6 @@ Each of these could surprise an organizer, and nothing on the page warns of it.
 2. **Should pins move with a log of clock times?** With no "recording starts", adding an earlier line moves 0:00. Everything in the log shifts, and the pins don't.
 3. **Is `14:02` ever a clock time?** With no AM or PM it's 14 minutes and 2 seconds, even beside `14:00:00`. It could be marked there.
 4. **Should a paused recording's gap be cut out?** It's kept, so if the video skips it, all that follows is late.
-7. **Should a join and a leave at the same time always mean a reconnection?** They count in the order in which they're written, so if the join is first, the person is gone.
 8. **May a stand-in be on screen for only an instant?** A gap of 0.2 s between two pinned screens shows a face for 0.2 s.
 9. **Should odd names be marked?** `Ana just joined`, `Ana - joins` and `Ben and Cy join` each make one person, named by all that comes before the verb.
 
@@ -83,6 +82,9 @@ The brief leaves these open, and this is what the page does.
 - **Several screens are shared at once.** The one whose line began last is shown, so sharing again takes the frame back. A share that resumes keeps the place of its line.
 - **Speech has no range and no stop.** It lasts until the next "speaks" line with no range. Someone else's line doesn't end it if their next line about speaking is a "stops speaking", less than "Ignore speech under" later. Leaving doesn't count as that stop.
 - **Someone drops out and comes back.** Speech or a share that has a range counts for all of it that they're in the call for, until their own "stops" line. Leaving ends one that has no range, and a "joins" range.
+- **Lines have the same time.** They count in the order in which they're written, except in a reconnection. If someone joins while they're already in the call, and a later line has them leave at that time, the leave counts as if it came just before the join. The same goes for someone who shares while they're already sharing, and stops at that time.
+  - Each start moves one end. A range is over at its last time, so a start at just that time is a new one.
+  - The leave still ends speech or a share that has no range.
 - **The recording ends.** That counts as everyone leaving. If it's started again, the demo runs from the first start to the last end, or to the end of the log if no end follows.
 - **The demo changes while a cut is being dragged or typed,** perhaps in another tab. That edit is dropped.
 - **There are more than 16 tiles to show.** The screen and the speakers get seats first.

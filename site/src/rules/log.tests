@@ -243,3 +243,39 @@ test "among times with AM or PM, one with neither is read as it was meant, or el
     expect arrivals == ["Ana 0"] and problems.map(problem => problem.line) == [2]
   }
 }
+
+// A slash separates lines that all have this time.
+fn all_at(time: Str, lines: Str) -> Text {
+  lines.split('/').list().map(line => "\n{time} {line.trim()}").join("")
+}
+
+test "a reconnection reads as if the leave came just before the join, whatever is between them" {
+  start = "0:00 Ana joins\n0:00 Ben joins\n0:10 Ana shares\n0:10-1:00 Ana speaks"
+  between = each("Ben leaves", "Ana shares", "Ana speaks")
+  written = start + all_at("0:30", "Ana joins / {between} / ana leaves")
+  expect feeds(written) == feeds(start + all_at("0:30", "Ana leaves / Ana joins / {between}"))
+  expect feeds(written)[0] == "Ana 0:00–1:00" and problem_lines(written) == []
+}
+
+test "a join excuses only one leave, and only for someone who's already in the call" {
+  start = "0:00-1:00 Ben joins\n"
+  gone: List<Text> = ["Ben 0:00–1:00", "Ana 0:00–0:30"]
+  pair = all_at("0:30", "Ana joins / Ana leaves")
+  expect feeds(start + pair) == ["Ben 0:00–1:00"]
+  expect feeds("{start}0:00-0:30 Ana joins{pair}") == gone
+  expect feeds("{start}0:00 Ana joins{pair}\n0:30 Ana leaves") == gone
+}
+
+test "a share that doesn't count any more isn't restarted by a start and a stop" {
+  start =
+    each("0:00 Ana shares\n0:10 Ana joins", "0:00-0:05 Ana joins\n0:00 Ana shares\n0:10 Ana joins")
+  text = "{start}\n1:00 recording ends"
+  expect feeds(text + all_at("0:20", "Ana shares / Ana stops sharing")) == feeds(text)
+}
+
+test "speech with the same time counts in the order in which it's written" {
+  start = "0:00-1:00 Ana joins\n0:10 Ana speaks"
+  expect speech(start + all_at("0:20", "Ana speaks / Ana stops speaking")) == ["Ana 0:10–0:20"]
+  expect speech(start + all_at("0:20", "Ana stops speaking / Ana speaks"))
+    == ["Ana 0:10–0:20", "Ana 0:20–1:00"]
+}

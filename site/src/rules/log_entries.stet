@@ -1,6 +1,7 @@
 // Reads all the lines of a log, and puts them on one clock, with one spelling of each name.
 import unicode
 import ./log_line { Entry }
+import ./reconnections
 import ./span { Time, hour }
 
 pub data Problem { line: Size, message: Text }
@@ -20,6 +21,7 @@ pub fn of(text: Str) -> (List<Entry>, List<Problem>) {
   drop_wrong_times(edit entries, edit problems)
   spec unsorted = entries
   entries.sort_by(entry => entry.at)
+  reconnections.put_ends_first(edit entries)
   prove accounts_for(text, text.lines().size, unsorted, problems)
   (entries, problems)
 }

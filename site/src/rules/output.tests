@@ -216,9 +216,18 @@ fn is_logged_as_there(events: List<Event>, person: Str, kind: Str, at: Int) -> B
   lines = opening + events.map(
     it => (Int(it.at) * 500, (Int(it.at) + it.length + 1) * 500, Text(it.who.name), it.doing)
   )
+  var to_come = lines.filter(line => line.0 <= at and line.2 == person).sorted_by(line => line.0)
   var stays_until = 0, shares_until = 0
-  for (from, to, name, doing) in lines.sorted_by(line => line.0) {
-    if from > at or name != person { continue }
+  while not to_come.is_empty() {
+    (from, to, _, doing) = to_come.remove(0)
+
+    // In a reconnection, the leave comes first.
+    leave = to_come.find_where(line => line.0 == from and line.3 is :leaves)
+    if doing is :joins and from < stays_until and leave is some(index) {
+      _ = to_come.remove(index)
+      stays_until = 0
+    }
+
     if doing is :joins { stays_until = max(stays_until, to) }
     if doing is :shares { shares_until = max(shares_until, to) }
     if doing is :leaves { stays_until = 0 }

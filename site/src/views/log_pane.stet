@@ -63,10 +63,15 @@ view Problems(on.pick: Size) {
 view Help() {
   <menus.Popover class="ghost small" popup_label="How to write a log" popup_class="log-help">
     view label() { "How to write it" }
-    <p>"Each line has a time or a range, a name, and what they did. Any order will do."</p>
+    <p>"Each line has a time or a range, a name, and what they did."</p>
     <pre>
       "0:00 Ana joins\n0:04-0:31.5 Ana speaks\n0:40 Ana starts sharing\n2:10 Ana stops sharing\n3:00 Ana leaves"
     </pre>
+    <p>
+      "Any order will do, but lines with the same time, including all speech, count in the order "
+      "in which they’re written. The exception is someone who joins or shares again just as they "
+      "leave or stop. That’s a reconnection, and they carry on."
+    </p>
     <p>
       "Speech that has no end lasts until the next “speaks” line with no range, unless that’s "
       "someone else who stops soon enough to be ignored. Rows from a spreadsheet work too."

@@ -1,0 +1,64 @@
+// A call can log a new connection, or a new share, just before it drops the old one. This puts the
+// two lines the right way round, so that the end is the old one's.
+import ./log_line { Entry, Verb }
+import ./span { Time, max_time }
+
+// The entries are in order of time, and stay so.
+pub fn put_ends_first(edit entries: List<Entry>) {
+  claim is_permutation(entries, old entries)
+  claim every i, was in old entries { entries[i].at == was.at }
+
+  var people = Map<Text, Standing>()
+  for index in 0..entries.size {
+    edit standing = people.get_or_insert(entries[index].person, Standing {})
+    if standing.is_already_doing(entries[index]) and end_at_once(entries, index) is some(end) {
+      for at in reverse index..end { entries.swap(at, at + 1) }
+    }
+
+    standing.follow(entries[index])
+  }
+}
+
+// Where a later line with the same time ends what's begun at `index`.
+fn end_at_once(entries: [Entry], index: Size) -> Size? {
+  start = entries[index]
+  for later in index + 1..entries.size {
+    next = entries[later]
+    if next.at != start.at { break }
+    if next.person == start.person and next.verb == end_of(start.verb) { return later }
+  }
+
+  none
+}
+
+table end_of(start: Verb) -> Verb? {
+  :joins  => :leaves
+  :shares => :stops_sharing
+  else    => none
+}
+
+// What the lines so far say of one person. `open_share` is when their latest share with no range
+// began, and `shares_until` is when those with one end.
+data Standing { stays_until: Time = 0, open_share: Time? = none, shares_until: Time = 0 }
+
+fn Standing.is_already_doing(self, entry: Entry) -> Bool {
+  is_sharing = @open_share is not none or entry.at < @shares_until
+  entry.at < @stays_until and (entry.verb is :joins or (entry.verb is :shares and is_sharing))
+}
+
+fn Standing.follow(edit self, entry: Entry) {
+  match entry.verb {
+    :joins => {
+      // A share with no range doesn't last through a time when its person is away.
+      if @stays_until < entry.at and @open_share != entry.at { @open_share = none }
+      @stays_until = max(@stays_until, entry.until else max_time)
+    }
+    :shares => match entry.until {
+      some(until) => @shares_until = max(@shares_until, until)
+      none => @open_share = entry.at
+    }
+    :leaves => self = Standing { shares_until: @shares_until }
+    :stops_sharing => self = Standing { stays_until: @stays_until }
+    :speaks | :stops_speaking | :recording_starts | :recording_ends => {}
+  }
+}
