@@ -80,3 +80,16 @@ test "slides carry on when their share is started again just before it's stopped
   expect slides(duo("0:00 Ana starts sharing / {again} / 0:50 Ana stops sharing"))
     == ["0:00–0:50 Slides only: Ana’s screen"]
 }
+
+test "slides carry on when a new connection joins and shares before the old one stops and leaves" {
+  old_one =
+    each("0:20 Ana stops sharing / 0:20 Ana leaves", "0:20 Ana leaves / 0:20 Ana stops sharing")
+  expect slides(duo("0:00 Ana shares / 0:20 Ana joins / 0:20 Ana shares / {old_one}"))
+    == ["0:00–1:30 Slides only: Ana’s screen"]
+}
+
+test "a share that starts and stops after the old connection has left is over" {
+  reconnection = each("0:20 Ana joins / 0:20 Ana leaves", "0:20 Ana leaves / 0:20 Ana joins")
+  expect slides(duo("0:00 Ana shares / {reconnection} / 0:20 Ana shares / 0:20 Ana stops sharing"))
+    == ["0:00–0:20 Slides only: Ana’s screen"]
+}
