@@ -84,7 +84,7 @@ The brief leaves these open, and this is what the page does.
 - **Someone drops out and comes back.** Speech or a share that has a range counts for all of it that they're in the call for, until their own "stops" line. Leaving ends one that has no range, and a "joins" range.
 - **Lines have the same time.** They count in the order in which they're written, except in a reconnection. If someone joins while they're already in the call, and a later line has them leave at that time, the leave counts as if it came just before the join. The same goes for someone who shares while they're already sharing, and stops at that time.
   - Each start moves one end. A range is over at its last time, so a start at just that time is a new one.
-  - The leave still ends speech or a share that has no range.
+  - The leave still ends speech or a share that has no range. Whether someone is "already sharing" goes by the order as it's written, so a new connection can join and share before the old one stops and leaves.
 - **The recording ends.** That counts as everyone leaving. If it's started again, the demo runs from the first start to the last end, or to the end of the log if no end follows.
 - **The demo changes while a cut is being dragged or typed,** perhaps in another tab. That edit is dropped.
 - **There are more than 16 tiles to show.** The screen and the speakers get seats first.

@@ -37,12 +37,18 @@ table end_of(start: Verb) -> Verb? {
   else    => none
 }
 
-// What the lines so far say of one person. `open_share` is when their latest share with no range
-// began, and `shares_until` is when those with one end.
-data Standing { stays_until: Time = 0, open_share: Time? = none, shares_until: Time = 0 }
+// What the lines so far say of one person.
+data Standing {
+  stays_until: Time = 0,
+  shares_until: Time = 0,     // The end of their shares that have a range.
+  open_share: Time? = none,   // The start of their latest share that has none.
+  dropped_by: Entry? = none,  // The leave that ended such a share.
+}
 
 fn Standing.is_already_doing(self, entry: Entry) -> Bool {
-  is_sharing = @open_share is not none or entry.at < @shares_until
+  // A leave may have been moved ahead of a line that was written while its share was still on.
+  was_sharing = @dropped_by is some(leave) and leave.at == entry.at and entry.line < leave.line
+  is_sharing = @open_share is not none or entry.at < @shares_until or was_sharing
   entry.at < @stays_until and (entry.verb is :joins or (entry.verb is :shares and is_sharing))
 }
 
@@ -57,7 +63,10 @@ fn Standing.follow(edit self, entry: Entry) {
       some(until) => @shares_until = max(@shares_until, until)
       none => @open_share = entry.at
     }
-    :leaves => self = Standing { shares_until: @shares_until }
+    :leaves => {
+      if @open_share.take() is not none { @dropped_by = entry }
+      @stays_until = 0
+    }
     :stops_sharing => self = Standing { stays_until: @stays_until }
     :speaks | :stops_speaking | :recording_starts | :recording_ends => {}
   }

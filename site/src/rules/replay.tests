@@ -101,6 +101,14 @@ fn Replay.follow(edit self, line: Line, later: [Line]) {
   }
 }
 
+// Up to the line on which they leave, someone who's reconnecting is still sharing.
+fn restart_share(edit lines: List<Line>, who: Who, before: Size) {
+  first = lines[..before].find_where(it => it.who == who and it.step is :shares | :stops_sharing)
+  start = first else return
+  stop = lines.find_where(it => it.undoes(lines[start])) else return
+  lines.insert(start, lines.remove(stop))
+}
+
 fn Replay.play_second(edit self, lines: [Line], now: Int) {
   @end(it => it.until == now)
   var to_come = lines.filter(line => line.at >= now)
@@ -108,7 +116,12 @@ fn Replay.play_second(edit self, lines: [Line], now: Int) {
     line = to_come.remove(0)
     is_again = line.step is :joins | :shares and @is_doing(line.who, line.step)
     if is_again and to_come.find_where(it => it.undoes(line)) is some(index) {
-      @follow(to_come.remove(index), [])
+      end = to_come.remove(index)
+      if end.step is :leaves and @has(end.who, :shares) {
+        restart_share(edit to_come, end.who, before: index)
+      }
+
+      @follow(end, [])
     }
 
     @follow(line, to_come)
@@ -123,11 +136,7 @@ fn Replay.newest_screen(self) -> call.Source? {
   screen(newest.line.who.name)
 }
 
-test "who's there, speaking and sharing, and whose screen is newest, all match the replay" (
-  drawn: List<Drawn>,
-  any_limit: Interjection,
-) {
-  (lines, limit) = (lines_of(drawn), each(any_limit, 2 * second))
+fn compare_with_replay(lines: [Line], limit: Interjection) {
   read = log.read(log_of(lines), limit).call
   var replay = Replay { limit }
   for now in 0..end_of(lines) {
@@ -142,6 +151,34 @@ test "who's there, speaking and sharing, and whose screen is newest, all match t
     }
 
     expect scenes.screen_at(read, at) == replay.newest_screen()
+  }
+}
+
+test "who's there, speaking and sharing, and whose screen is newest, all match the replay" (
+  drawn: List<Drawn>,
+  any_limit: Interjection,
+) {
+  compare_with_replay(lines_of(drawn), each(any_limit, 2 * second))
+}
+
+test "every order of five joins, leaves, shares and stops at one time matches the replay" {
+  steps: List<Step> = [:joins, :leaves, :shares, :stops_sharing]
+  (stay, share) = (each(1, 2, 9), each(none, some(2), some(9)))
+  for number in 0..steps.size.pow(5) {
+    var lines: List<Line> = [
+      Line { who: :ana, step: :joins, at: 0, until: stay },
+      Line { who: :ana, step: :shares, at: 0, until: share },
+    ]
+
+    for place in 0..5 {
+      lines.push(Line {
+        who: :ana,
+        step: steps[number / steps.size.pow(place) % steps.size],
+        at: 2,
+      })
+    }
+
+    compare_with_replay(lines, 0)
   }
 }
 
