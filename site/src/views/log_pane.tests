@@ -1,4 +1,4 @@
-import test_tabs { css, open_tab, wait }
+import test_tabs { BrowserTab, css, open_tab, wait }
 import ./pages { clock, paste_log }
 
 with test_tabs
@@ -100,4 +100,44 @@ test "the help says how lines with the same time count" {
     css(".log-help"),
     "same time, including all speech, count in the order in which",
   )
+}
+
+fn note_on(clock_time: Str) -> List<Text> {
+  [
+    "0:00 is {clock_time}, the time of the earliest line. An earlier line would move everything but the pins. A “recording starts” line prevents that.",
+  ]
+}
+
+fn labels(tab: BrowserTab) -> List<Text?> {
+  [".clip.pinned", ".lane .share"].map(part => tab.attribute(css(part), "aria-label"))
+}
+
+test "a note says which clock time 0:00 is, until the log says when the recording starts" {
+  tab = open_tab("/")
+  text = "14:00:30 Ana joins\n14:00:40-14:01:30 Ana shares\n14:02:00 recording ends"
+  paste_log(tab, text)
+  expect tab.texts(css(".zero-note")) == note_on("14:00:30")
+  expect tab.is_visible("1 person · no problems")
+  tab.click("Next layout")
+  tab.click("Pin")
+  lined_up = labels(tab)
+  expect lined_up[0]?.starts_with("0:10–1:00") == true and lined_up[1] == "Sharing 0:10–1:00"
+
+  paste_log(tab, "{text}\n14:00:00 Ben joins")
+  expect tab.texts(css(".zero-note")) == note_on("14:00:00")
+  expect labels(tab)[0]?.starts_with("0:10–1:00") == true and labels(tab)[1] == "Sharing 0:40–1:30"
+
+  paste_log(tab, "{text}\n14:00:00 Ben joins\n14:00:30 recording starts")
+  expect tab.count(css(".zero-note")) == 0 and labels(tab) == lined_up
+}
+
+test "the note has the log's PM and isn't a problem, and a log that counts from 0:00 has none" {
+  tab = open_tab("/")
+  paste_log(tab, "2:05 PM Ana joins")
+  expect tab.texts(css(".zero-note")) == note_on("2:05:00 PM")
+  tab.click("Demos")
+  expect tab.texts(css("tbody td"))[6] == "0"
+  tab.click("Close")
+  paste_log(tab, "0:00 Ana joins\n0:04-0:31 Ana speaks\n0:40-2:10 Ana shares\n3:00 Ana leaves")
+  expect tab.count(css(".zero-note")) == 0
 }
