@@ -5,10 +5,16 @@ import ./log_line { Entry }
 import ./pace { Interjection }
 import ./presence { is_going_on, may_appear, start_of }
 import ./span { Span, Time, hour, max_time, second }
+import ./timecode { ClockTime }
 
 part proofs/log
 
-pub data Reading { call: Call = Call {}, problems: List<Problem> = [] }
+// `loose_zero` is the clock time of 0:00, if an earlier line would change it.
+pub data Reading {
+  call: Call = Call {},
+  problems: List<Problem> = [],
+  loose_zero: ClockTime? = none,
+}
 
 // If a log ends just as something begins, the recording is taken to run on for this long.
 const tail = 10 * second
@@ -17,6 +23,7 @@ const tail = 10 * second
 pub fn read(text: Str, interjection: Interjection) -> Reading {
   claim is_as_logged(result.call, log_entries.of(text).0)
   claim result.call.is_consistent() and never_touch(result.call.feeds)
+  claim warns_of_a_loose_zero(result.loose_zero, log_entries.of(text).0)
 
   (entries, problems) = log_entries.of(text)
   var reading = Reading { problems }
@@ -60,6 +67,14 @@ spec fn are_logged(feeds: [Feed], entries: [Entry], start: Int) -> Bool {
       may_appear(entries, feed.source, at)
     }
   }
+}
+
+// Unless a line fixes it, 0:00 is either the log's own zero or is warned of, at its true time.
+spec fn warns_of_a_loose_zero(zero: ClockTime?, entries: [Entry]) -> Bool {
+  is_fixed = any entry in entries { entry.verb is :recording_starts }
+  says_am_or_pm = any entry in entries { entry.has_am_or_pm }
+  if is_fixed or (start_of(entries) == 0 and not says_am_or_pm) { return zero is none }
+  zero is some(told) and told.at == start_of(entries) and told.has_am_or_pm == says_am_or_pm
 }
 
 // So the end of a feed, which may cut a layout short, always means that its source has gone.

@@ -234,7 +234,7 @@ test "among times with AM or PM, one with neither is read as it was meant, or el
     spelling.clock(start + later, is_marked: false)
   }
 
-  Reading { call, problems } =
+  Reading { call, problems, .. } =
     read_by_default("{spelling.clock(start)} Ana joins\n{time} Ben joins")
   arrivals = call.feeds.map(feed => "{feed.source.person} {feed.span.from}")
   if is_by_24_hours or problems.is_empty() {

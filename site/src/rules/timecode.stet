@@ -37,6 +37,9 @@ pub proof fn reads_hours_too(hours: Size, minutes: Size, seconds: Size) {
 
 pub type Half = am | pm
 
+// A time of day, and whether its log writes times by the 12-hour clock.
+pub data ClockTime { at: Time, has_am_or_pm: Bool }
+
 // A time by a 12-hour clock, which is hours and minutes, and perhaps seconds.
 pub fn parse_clock(text: Str, half: Half) -> Time? {
   has_seconds = text.split(':').list().size > 2

@@ -30,7 +30,7 @@ data Row {
 Row is fields.Fields
 
 fn row_for(demo: Demo) -> Row {
-  log.Reading { call, problems } = log.read(demo.log, demo.pace.interjection)
+  log.Reading { call, problems, .. } = log.read(demo.log, demo.pace.interjection)
   clips = demo.overrides.build_track(call, demo.pace)
   Row {
     id: demo.id,
