@@ -12,7 +12,6 @@ It's written in Stet, whose pages are experimental, and has been tried only in C
 Each of these could surprise an organizer, and nothing on the page warns of it.
 
 1. **Should a glide between two pins be fixed too?** It plays in the second pin's first frames, so the Glide slider changes them, and so can a split near that pin's start. A plain cut there would keep every pinned frame exactly.
-2. **Should pins move with a log of clock times?** With no "recording starts", adding an earlier line moves 0:00. Everything in the log shifts, and the pins don't.
 3. **Is `14:02` ever a clock time?** With no AM or PM it's 14 minutes and 2 seconds, even beside `14:00:00`. It could be marked there.
 4. **Should a paused recording's gap be cut out?** It's kept, so if the video skips it, all that follows is late.
 8. **May a stand-in be on screen for only an instant?** A gap of 0.2 s between two pinned screens shows a face for 0.2 s.
@@ -38,6 +37,8 @@ Names that differ only in their capitals are one person, who's spelled as in the
 A clock time may have AM or PM, in either case, with or without a space or stops: `2:05 PM`, `2:05:30pm` or `2:05 p.m.` It's then an hour from 1 to 12, minutes, and perhaps seconds, and the demo counts from "recording starts", or else from the first event. If a range has only one AM or PM, that applies to both ends, so one that crosses noon or midnight needs both. A separate AM or PM with no other name before the verb is the name, as in `0:05 PM joins`.
 
 In such a log, a time with no AM or PM is read by the 24-hour clock. It's marked if that puts it in the hour after midnight, or six hours or more from the first line that has one. A log with no AM or PM has clock times if it begins at 1:00:00 or later.
+
+If a log has clock times and no "recording starts", adding an earlier line moves everything but the pins. A note under the log says so, and says which clock time 0:00 is. It isn't counted as a problem.
 
 An export gives each tile a list of spans, from `from_ms` up to but not including `to_ms`, in a 1920 × 1080 frame. In a `hold` the tiles have settled. In a `smoothstep` they go from start to end by 3t² − 2t³, and may pass over each other, with the higher `layer` on top. Opacity is a percentage, and a tile is hidden outside its spans. A title that's repeated gets a number, as in "log (2)". In the CSV, a name such as `@ana` gets a `'` in front, so that a spreadsheet won't run it.
 

@@ -26,7 +26,7 @@ pub fn read(text: Str, interjection: Interjection) -> Reading {
   claim warns_of_a_loose_zero(result.loose_zero, log_entries.of(text).0)
 
   (entries, problems) = log_entries.of(text)
-  var reading = Reading { problems }
+  var reading = Reading { problems, loose_zero: loose_zero_of(entries) }
   span = recording_of(entries)
   if span is some(recording) {
     reading.add_stays(entries, interjection)
@@ -88,8 +88,16 @@ pub spec fn never_touch(feeds: [Feed]) -> Bool {
 
 fn Reading.report(edit self, line: Size, message: Str) { @problems.push(Problem { line, message }) }
 
-// The part of the log's clock that was recorded. A log that says AM or PM, or begins an hour or
-// more after zero, has clock times, and is counted from its first event.
+// A log that says AM or PM, or begins an hour or more after zero, has clock times. It's counted
+// from its first event, unless it says when the recording starts.
+fn loose_zero_of(entries: [Entry]) -> ClockTime? {
+  if entries.any(entry => entry.verb is :recording_starts) { return none }
+  first = (try entries.first()).at
+  has_am_or_pm = entries.any(entry => entry.has_am_or_pm)
+  if first >= hour or has_am_or_pm { ClockTime { at: first, has_am_or_pm } } else { none }
+}
+
+// The part of the log's clock that was recorded.
 fn recording_of(entries: [Entry]) -> Span? {
   claim if result is some(recording) { recording.from == start_of(entries) }
 
@@ -103,13 +111,11 @@ fn recording_of(entries: [Entry]) -> Span? {
 
   claim is_ended or every entry in entries { (entry.until else entry.at) <= reached }
 
-  first = (try entries.first()).at
-  has_clock_times = first >= hour or entries.any(entry => entry.has_am_or_pm)
   start = entries.first_where(entry => entry.verb is :recording_starts)?.at
   last = entries.last_where(entry => entry.verb is :recording_starts | :recording_ends)
   end: Time? = if last?.verb == :recording_ends { last?.at } else { none }
   Span.between(
-    start else if has_clock_times { first } else { 0 },
+    start else loose_zero_of(entries)?.at else 0,
     end else try entries.map(last_moment).max(),
   )
 }

@@ -187,7 +187,30 @@ test "a call reads the same by a 12-hour clock, whenever it starts and however t
     }
   }
 
-  expect read_by_default(clocked) == read_by_default(elapsed)
+  loose_zero: ClockTime? = if first == "ana joins" {
+    ClockTime { at: start, has_am_or_pm: true }
+  } else {
+    none
+  }
+
+  expect read_by_default(clocked) == Reading { ..read_by_default(elapsed), loose_zero }
+}
+
+test "starting the recording at the time in the note moves nothing, and then no earlier line does" (
+  spelling: Spelling,
+  any_time: TimeOfDay,
+  is_by_24_hours: Bool,
+) {
+  start = max(any_time, hour + 60_000)
+  [earlier, first, last] = [start - 60_000, start, start + 30_000].map(at => {
+    if is_by_24_hours { timecode.show(at) } else { spelling.clock(at) }
+  }) else panic("there are three")
+
+  text = "{last} Ana leaves\n{first} Ana joins"
+  zero = read_by_default(text).loose_zero else panic("it has clock times")
+  fixed = "{text}\n{timecode.show_clock(zero)} recording starts"
+  expect read_by_default(fixed) == Reading { call: read_by_default(text).call }
+  expect feeds("{fixed}\n{earlier} Ben joins").has("Ana 0:00–0:30")
 }
 
 test "a range's one PM applies to both ends, even if that makes it run backward" {

@@ -67,6 +67,15 @@ pub fn show_tenths(at: Time) -> Text { "{whole_seconds(at)}.{at % second / 100}"
 
 pub fn show_span(span: Span) -> Text { "{show(span.from)}–{show(span.to)}" }
 
+// Always has hours and seconds, so it can be copied into the log.
+pub fn show_clock(time: ClockTime) -> Text {
+  hours = time.at / hour % 24
+  (minutes, seconds) = (time.at % hour / minute, time.at % minute / second)
+  rest = "{minutes.zero_pad(2)}:{seconds.zero_pad(2)}{decimals(time.at)}"
+  if not time.has_am_or_pm { return "{hours}:{rest}" }
+  "{(hours + 11) % 12 + 1}:{rest} {if hours < 12 { "AM" } else { "PM" }}"
+}
+
 pub fn show_seconds(length: Time) -> Text { "{length / second}{decimals(length)} s" }
 
 fn whole_seconds(at: Time) -> Text {

@@ -11,6 +11,10 @@ expect show(3_600_007) == "1:00:00.007"
 expect show_tenths(59_999) == "0:59.9"
 expect show_seconds(61_500) == "61.5 s"
 
+expect show_clock(ClockTime { at: 0, has_am_or_pm: true }) == "12:00:00 AM"
+expect show_clock(ClockTime { at: 12 * hour + 500, has_am_or_pm: true }) == "12:00:00.5 PM"
+expect show_clock(ClockTime { at: 24 * hour + 10 * minute, has_am_or_pm: false }) == "0:10:00"
+
 test "what isn't a time is refused" {
   expect parse(each("", "5", "1:60", "1:", ":05", "-1:05", "1:05.", "1:05.1x", "49:00:00")) is none
   expect parse("99999999999999999999:00") is none

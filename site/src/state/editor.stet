@@ -15,6 +15,7 @@ live interjection = @pace.interjection
 live reading = log.read(@log_text, @interjection)
 pub live call = @reading.call
 pub live problems = @reading.problems
+pub live loose_zero = @reading.loose_zero
 
 live built = @overrides.build_track(@call, @pace)
 pub live clips = @overrides.pieces_of(@built)

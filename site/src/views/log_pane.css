@@ -10,7 +10,7 @@ header { display: flex; align-items: center; justify-content: space-between }
   min-height: 6rem;
 }
 
-.summary { margin: 0; font-size: 0.8rem }
+.summary, .zero-note { margin: 0; font-size: 0.8rem }
 .summary:not(.warning) { color: var(--muted-foreground) }
 
 .problems { max-height: 7rem; margin: 0; padding: 0; overflow: auto; font-size: 0.8rem; list-style: none }

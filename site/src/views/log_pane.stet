@@ -1,6 +1,7 @@
 // The field that the log is pasted into, with any problems that were found in it.
 import extra/code_view { CodeField, Mark }
 import widgets/menus
+import ../rules/timecode { show_clock }
 import ../state/editor
 import ../state/store
 
@@ -36,6 +37,12 @@ pub view LogPane() {
         on.input={store.set(:log(value))}
       />
     </div>
+    if editor.loose_zero is some(zero) {
+      <p class="zero-note">
+        "0:00 is {show_clock(zero)}, the time of the earliest line. An earlier line would move "
+        "everything but the pins. A “recording starts” line prevents that."
+      </p>
+    }
     <Problems on.pick={go_to_line(value)}/>
   </section>
 }
