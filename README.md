@@ -7,16 +7,6 @@ It's written in Stet, whose pages are experimental, and has been tried only in C
     stet run --watch
     stet prove --thorough && stet test --thorough
 
-## Open questions for the owner
-
-Each of these could surprise an organizer, and nothing on the page warns of it.
-
-1. **Should a glide between two pins be fixed too?** It plays in the second pin's first frames, so the Glide slider changes them, and so can a split near that pin's start. A plain cut there would keep every pinned frame exactly.
-3. **Is `14:02` ever a clock time?** With no AM or PM it's 14 minutes and 2 seconds, even beside `14:00:00`. It could be marked there.
-4. **Should a paused recording's gap be cut out?** It's kept, so if the video skips it, all that follows is late.
-8. **May a stand-in be on screen for only an instant?** A gap of 0.2 s between two pinned screens shows a face for 0.2 s.
-9. **Should odd names be marked?** `Ana just joined`, `Ana - joins` and `Ben and Cy join` each make one person, named by all that comes before the verb.
-
 ## Using it
 
 1. **Paste a log,** or drop twenty of them on the list under Demos. A line that makes no sense is marked, and the rest still count. "How to write it" has the other forms, such as clock times.
@@ -89,6 +79,14 @@ The brief leaves these open, and this is what the page does.
 - **The recording ends.** That counts as everyone leaving. If it's started again, the demo runs from the first start to the last end, or to the end of the log if no end follows.
 - **The demo changes while a cut is being dragged or typed,** perhaps in another tab. That edit is dropped.
 - **There are more than 16 tiles to show.** The screen and the speakers get seats first.
+
+## Limits
+
+- **The Glide slider sets every glide,** including one between two pins, which plays in the second pin's first frames. A split near that pin's start may shorten it.
+- **`14:02` with no AM or PM is always minutes and seconds,** even beside `14:00:00`.
+- **A paused recording's gap is kept,** so if the video skips it, all that follows is late.
+- **A stand-in may be brief.** A gap of 0.2 s between two pinned screens shows a face for 0.2 s.
+- **The name is all that comes before the verb.** `Ana just joined`, `Ana - joins` and `Ben and Cy join` each make one person, and aren't marked.
 
 ## The code
 

@@ -83,7 +83,10 @@ view Help() {
       "Speech that has no end lasts until the next “speaks” line with no range, unless that’s "
       "someone else who stops soon enough to be ignored. Rows from a spreadsheet work too."
     </p>
-    <p>"Clock times can have AM or PM. In a range, one will do for both ends."</p>
+    <p>
+      "Clock times can have AM or PM. In a range, one will do for both ends. With no AM or PM, "
+      "14:02 is always minutes and seconds, so write 14:02:00 for the time of day."
+    </p>
     <pre>"2:03 PM Ben joins\n2:03:10-2:03:40 PM Ben speaks"</pre>
     <p>"To line clock times up with the video, add:"</p>
     <pre>"14:02:10 recording starts\n14:07:45 recording ends"</pre>

@@ -93,13 +93,15 @@ test "a pin follows a change of capitals in the preview and the list, and can st
   expect tab.count(css(".clip.pinned")) == 0
 }
 
-test "the help says how lines with the same time count" {
+test "the help says how lines with the same time count, and what 14:02 means" {
   tab = open_tab("/")
   tab.click("How to write it")
   expect tab.has_text(
     css(".log-help"),
     "same time, including all speech, count in the order in which",
   )
+
+  expect tab.has_text(css(".log-help"), "14:02 is always minutes and seconds")
 }
 
 fn note_on(clock_time: Str) -> List<Text> {
