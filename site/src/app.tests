@@ -66,6 +66,25 @@ test "changing the log, a slider, the title or Done leaves the saved pins and sp
   }
 }
 
+test "a saved pin stays as it was, though its log has a dropout, a yeah and a reconnection" {
+  (tab, lines) = (
+    open_tab("/"),
+    [
+      "0:00 Ana joins / 0:00 Ben joins / 0:00 Ana speaks / 0:05 Ben speaks / 0:06 Ben stops speaking",
+      "0:10-1:20 Ana shares / 0:30 Ana leaves / 0:40 Ana joins / 0:50 Ben joins / 0:50 Ben leaves",
+    ],
+  )
+  log = json.encode(lines.join(" / ").replace(" / ", "\n"))
+  layout = `{"style":"even","sources":[{"person":"Ana","kind":"face"}]}`
+  pins = `{"list":[{"span":{"from":50000,"to":70000},"layout":` + layout + `}]}`
+  demo = `{"id":1,"title":"Mine","log":` + log + `,"overrides":{"pins":` + pins + `}}`
+  saved = `{"next_id":2,"demos":[` + demo + `]}`
+  tab.store(:unsent, "demos", saved)
+  tab.reload()
+  expect tab.attribute(css(".clip.pinned"), "aria-label") == "0:50–1:10 Single face: Ana"
+  expect tab.texts(css(".clip"))[3] == "Slides only" and tab.stored(:unsent, "demos") == saved
+}
+
 test "an hour of a busy call can be pasted, pinned, played and exported" {
   set_time_limit(120s)
   var log = ""
