@@ -128,9 +128,11 @@ fn last_moment(entry: Entry) -> Time {
 fn Reading.add_stays(edit self, entries: [Entry], interjection: Interjection) {
   proved require @call.feeds.is_empty() and are_in_order(entries)
   claim is_sound(@call, entries) and has_stays(@call, entries, entries.size)
+  claim @call.shares == old @call.shares
 
   for index, entry in entries {
     invariant is_sound(@call, entries) and has_stays(@call, entries, index)
+    invariant @call.shares == old @call.shares
     invariant every feed in @call.feeds {
       every i in index..entries.size { feed.span.from <= entries[i].at }
     }
@@ -144,11 +146,13 @@ fn Reading.add_stays(edit self, entries: [Entry], interjection: Interjection) {
 
 // Speech and shares count only while their person is in the call, so the stays have to come first.
 fn Reading.add_activities(edit self, entries: [Entry], interjection: Interjection) {
-  proved require is_sound(@call, entries) and are_in_order(entries)
-  claim is_sound(@call, entries) and has_all_of(@call, old @call.feeds)
+  proved require @call.shares.is_empty() and are_in_order(entries)
+  claim @call.feeds == old @call.feeds and @call.people == old @call.people
+  claim shares_are_logged(@call, entries)
 
   for index, entry in entries {
-    invariant is_sound(@call, entries) and has_all_of(@call, old @call.feeds)
+    invariant @call.feeds == old @call.feeds and @call.people == old @call.people
+    invariant shares_are_logged(@call, entries)
 
     match entry.verb {
       :speaks => for span in @while_present(entry, entries[index + 1..], interjection) {
@@ -168,7 +172,13 @@ fn Reading.add_activities(edit self, entries: [Entry], interjection: Interjectio
 
 // Feeds have to be added in order of time, and a share that resumes is listed with its line.
 fn Reading.add_screens(edit self) {
+  proved require never_touch(@call.feeds) and @call.is_consistent()
+  proved require every share in @call.shares { @call.has_picture(face(share.person), share.span) }
+  claim adds_only_screens(@call, old @call)
+
   for share in @call.shares.sorted_by(it => it.span.from) {
+    invariant adds_only_screens(@call, old @call)
+
     @add_feed(Feed { source: screen(share.person), span: share.span })
   }
 }
@@ -217,7 +227,7 @@ fn Reading.add_feed(edit self, feed: Feed) {
   proved require never_touch(@call.feeds)
   claim never_touch(@call.feeds)
     and has_all_of(@call, old @call.feeds)
-    and @call.people == old @call.people
+    and @call == Call { ..old @call, feeds: @call.feeds }
   claim every now in @call.feeds {
     every at in now.span.from..now.span.to {
       (old @call).is_there(now.source, at) or (now.source == feed.source and feed.span.has(at))

@@ -5,22 +5,42 @@ import ./span { Time, max_time }
 
 // The entries are in order of time, and stay so.
 pub fn put_ends_first(edit entries: List<Entry>) {
-  claim is_permutation(entries, old entries)
-  claim every i, was in old entries { entries[i].at == was.at }
+  claim only_ties_differ(entries, old entries)
 
   var people = Map<Text, Standing>()
   for index in 0..entries.size {
+    invariant only_ties_differ(entries, old entries)
+
     edit standing = people.get_or_insert(entries[index].person, Standing {})
     if standing.is_already_doing(entries[index]) and end_at_once(entries, index) is some(end) {
-      for at in reverse index..end { entries.swap(at, at + 1) }
+      move_back(edit entries, end, index)
     }
 
     standing.follow(entries[index])
   }
 }
 
+spec fn only_ties_differ(entries: [Entry], before: [Entry]) -> Bool {
+  is_permutation(entries, before) and every i, was in before { entries[i].at == was.at }
+}
+
+fn move_back(edit entries: List<Entry>, from: Size, to: Size) {
+  proved require from < entries.size and every i in to..=from { entries[i].at == entries[from].at }
+  claim only_ties_differ(entries, old entries)
+
+  for at in reverse to..from {
+    invariant only_ties_differ(entries, old entries)
+
+    entries.swap(at, at + 1)
+  }
+}
+
 // Where a later line with the same time ends what's begun at `index`.
 fn end_at_once(entries: [Entry], index: Size) -> Size? {
+  claim if result is some(end) {
+    end < entries.size and every i in index..=end { entries[i].at == entries[end].at }
+  }
+
   start = entries[index]
   for later in index + 1..entries.size {
     next = entries[later]

@@ -15,6 +15,29 @@ spec fn has_stays(call: Call, entries: [Entry], count: Int) -> Bool {
   }
 }
 
+spec fn adds_only_screens(call: Call, before: Call) -> Bool {
+  call == Call { ..before, feeds: call.feeds }
+    and call.is_consistent()
+    and never_touch(call.feeds)
+    and has_all_of(call, before.feeds)
+    and every feed in call.feeds {
+      every at in feed.span.from..feed.span.to {
+        before.is_there(feed.source, at) or any share in before.shares {
+          feed.source == screen(share.person) and share.span.has(at)
+        }
+      }
+    }
+}
+
+spec fn shares_are_logged(call: Call, entries: [Entry]) -> Bool {
+  every share in call.shares {
+    call.has_picture(face(share.person), share.span)
+      and every at in share.span.from..share.span.to {
+        presence.is_doing(entries, share.person, :shares, at)
+      }
+  }
+}
+
 spec fn has_all_of(call: Call, feeds: [Feed]) -> Bool {
   every feed in feeds { call.has_picture(feed.source, feed.span) }
 }
