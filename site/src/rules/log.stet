@@ -22,6 +22,7 @@ const tail = 10 * second
 // Speech that's stopped in less than `interjection` ends nobody else's.
 pub fn read(text: Str, interjection: Interjection) -> Reading {
   claim is_as_logged(result.call, log_entries.of(text).0)
+  claim has_whole_ranges(result.call, log_entries.of(text).0)
   claim result.call.is_consistent() and never_touch(result.call.feeds)
   claim warns_of_a_loose_zero(result.loose_zero, log_entries.of(text).0)
 
@@ -31,10 +32,12 @@ pub fn read(text: Str, interjection: Interjection) -> Reading {
   if span is some(recording) {
     reading.add_stays(entries, interjection)
     reading.add_activities(entries, interjection)
+    spec without_screens = reading.call
     reading.add_screens()
     spec whole = reading.call
     reading.call = within(reading.call, recording)
     proof the_recording_is_as_logged(reading.call, whole, entries, recording)
+    proof the_recording_has_whole_ranges(reading.call, whole, without_screens, entries, recording)
   }
 
   if entries.last_where(entry => entry.verb is :recording_ends) is some(end)
@@ -59,6 +62,30 @@ pub spec fn is_as_logged(call: Call, entries: [Entry]) -> Bool {
         }
       }
     }
+}
+
+// Speech or a share that has a range counts at each recorded moment of it at which its person is in
+// the call, until their own line stops it.
+spec fn has_whole_ranges(call: Call, entries: [Entry]) -> Bool {
+  if recording_of(entries) is some(recording) {
+    every index, entry in entries {
+      every at in recording.from..recording.to {
+        if entry.until is not none
+            and is_going_on(entry, entries[index + 1..], at)
+            and may_appear(entries, face(entry.person), at) {
+          (entry.verb is not :speaks or is_heard(call, entry.person, at - recording.from))
+            and (entry.verb is not :shares
+              or call.is_there(screen(entry.person), at - recording.from))
+        }
+      }
+    }
+  }
+}
+
+spec fn is_heard(call: Call, person: Text, at: Int) -> Bool {
+  any speech in call.speech {
+    speech.person == person and speech.span.from <= at < speech.span.to
+  }
 }
 
 spec fn are_logged(feeds: [Feed], entries: [Entry], start: Int) -> Bool {
@@ -128,11 +155,11 @@ fn last_moment(entry: Entry) -> Time {
 fn Reading.add_stays(edit self, entries: [Entry], interjection: Interjection) {
   proved require @call.feeds.is_empty() and are_in_order(entries)
   claim is_sound(@call, entries) and has_stays(@call, entries, entries.size)
-  claim @call.shares == old @call.shares
+  claim has_only_faces(@call) and @call.shares == old @call.shares
 
   for index, entry in entries {
     invariant is_sound(@call, entries) and has_stays(@call, entries, index)
-    invariant @call.shares == old @call.shares
+    invariant has_only_faces(@call) and @call.shares == old @call.shares
     invariant every feed in @call.feeds {
       every i in index..entries.size { feed.span.from <= entries[i].at }
     }
@@ -148,11 +175,11 @@ fn Reading.add_stays(edit self, entries: [Entry], interjection: Interjection) {
 fn Reading.add_activities(edit self, entries: [Entry], interjection: Interjection) {
   proved require @call.shares.is_empty() and are_in_order(entries)
   claim @call.feeds == old @call.feeds and @call.people == old @call.people
-  claim shares_are_logged(@call, entries)
+  claim shares_are_logged(@call, entries) and has_ranges(@call, entries, entries.size)
 
   for index, entry in entries {
     invariant @call.feeds == old @call.feeds and @call.people == old @call.people
-    invariant shares_are_logged(@call, entries)
+    invariant shares_are_logged(@call, entries) and has_ranges(@call, entries, index)
 
     match entry.verb {
       :speaks => for span in @while_present(entry, entries[index + 1..], interjection) {
@@ -172,12 +199,22 @@ fn Reading.add_activities(edit self, entries: [Entry], interjection: Interjectio
 
 // Feeds have to be added in order of time, and a share that resumes is listed with its line.
 fn Reading.add_screens(edit self) {
-  proved require never_touch(@call.feeds) and @call.is_consistent()
+  proved require never_touch(@call.feeds) and @call.is_consistent() and has_only_faces(@call)
   proved require every share in @call.shares { @call.has_picture(face(share.person), share.span) }
   claim adds_only_screens(@call, old @call)
+  claim every share in @call.shares { @call.has_picture(screen(share.person), share.span) }
 
-  for share in @call.shares.sorted_by(it => it.span.from) {
+  in_order = @call.shares.sorted_by(it => it.span.from)
+  for done, share in in_order {
     invariant adds_only_screens(@call, old @call)
+    invariant every i in 0..done {
+      @call.has_picture(screen(in_order[i].person), in_order[i].span)
+    }
+
+    invariant every feed in @call.feeds {
+      feed.source.kind is :face
+        or every i in done..in_order.size { feed.span.from <= in_order[i].span.from }
+    }
 
     @add_feed(Feed { source: screen(share.person), span: share.span })
   }
@@ -196,6 +233,14 @@ fn Reading.while_present(
   claim if entry.verb is :shares {
     every span in result {
       every at in span.from..span.to { is_going_on(entry, later, at) }
+    }
+  }
+
+  claim if entry.until is not none and entry.verb is :speaks | :shares {
+    every at in 0..max_time {
+      if is_going_on(entry, later, at) and @call.is_there(face(entry.person), at) {
+        any span in result { span.has(at) }
+      }
     }
   }
 
@@ -234,7 +279,9 @@ fn Reading.add_feed(edit self, feed: Feed) {
     }
   }
 
-  claim if every other in old @call.feeds { other.span.from <= feed.span.from } {
+  claim if every other in old @call.feeds {
+    other.source != feed.source or other.span.from <= feed.span.from
+  } {
     @call.has_picture(feed.source, feed.span)
   }
 
@@ -256,7 +303,7 @@ fn Reading.add_feed(edit self, feed: Feed) {
 // How long something lasts: to the end of its range, or until a later line puts a stop to it.
 fn span_of(entry: Entry, later: [Entry], interjection: Interjection) -> Span? {
   proved require are_in_order(later)
-  claim if entry.verb is :joins | :shares {
+  claim if entry.verb is :joins | :shares or (entry.verb is :speaks and entry.until is not none) {
     every at in 0..max_time {
       (result is some(span) and span.has(at)) == is_going_on(entry, later, at)
     }
@@ -314,6 +361,12 @@ fn within(call: Call, recording: Span) -> Call {
   claim every feed in call.feeds {
     if feed.span.overlaps(recording) {
       any kept in result.feeds { is_recorded_part(kept, feed, recording) }
+    }
+  }
+
+  claim every person: Text {
+    every at in recording.from..recording.to {
+      if is_heard(call, person, at) { is_heard(result, person, at - recording.from) }
     }
   }
 

@@ -16,11 +16,12 @@ pub spec fn is_doing(entries: [Entry], person: Text, verb: Verb, at: Int) -> Boo
   }
 }
 
-// The stay or the share has begun, and neither its range nor a later line has ended it. Leaving
-// doesn't end a share that has a range, though it's hidden while its person is away.
+// It has begun, and neither its range nor a later line of its person's has ended it. Leaving
+// doesn't end speech or a share that has a range, though it doesn't count while they're away.
 pub spec fn is_going_on(entry: Entry, later: [Entry], at: Int) -> Bool {
   entry.at <= at < (entry.until else max_time) and every next in later {
     is_ending = (next.verb is :leaves and (entry.verb is :joins or entry.until is none))
+      or (next.verb is :stops_speaking and entry.verb is :speaks)
       or (next.verb is :stops_sharing and entry.verb is :shares)
     not (is_ending and next.person == entry.person and next.at <= at)
   }

@@ -15,6 +15,26 @@ spec fn has_stays(call: Call, entries: [Entry], count: Int) -> Bool {
   }
 }
 
+spec fn has_only_faces(call: Call) -> Bool {
+  every feed in call.feeds { feed.source.kind is :face }
+}
+
+// The call has the speech and the shares of the ranges among the first `count` entries.
+spec fn has_ranges(call: Call, entries: [Entry], count: Int) -> Bool {
+  every index, entry in entries {
+    every at in 0..max_time {
+      if index < count
+          and entry.until is not none
+          and is_going_on(entry, entries[index + 1..], at)
+          and call.is_there(face(entry.person), at) {
+        (entry.verb is not :speaks or is_heard(call, entry.person, at))
+          and (entry.verb is not :shares
+            or any share in call.shares { share.person == entry.person and share.span.has(at) })
+      }
+    }
+  }
+}
+
 spec fn adds_only_screens(call: Call, before: Call) -> Bool {
   call == Call { ..before, feeds: call.feeds }
     and call.is_consistent()
@@ -62,4 +82,33 @@ proof fn the_recording_is_as_logged(kept: Call, whole: Call, entries: [Entry], r
   }
 
   claim is_as_logged(kept, entries)
+}
+
+proof fn the_recording_has_whole_ranges(
+  kept: Call,
+  whole: Call,
+  without_screens: Call,
+  entries: [Entry],
+  recording: Span,
+) {
+  require recording_of(entries) == recording
+  require has_stays(without_screens, entries, entries.size)
+    and has_ranges(without_screens, entries, entries.size)
+  require every share in without_screens.shares {
+    whole.has_picture(screen(share.person), share.span)
+  }
+
+  require every feed in whole.feeds {
+    if feed.span.overlaps(recording) {
+      any part in kept.feeds { is_recorded_part(part, feed, recording) }
+    }
+  }
+
+  require every person: Text {
+    every at in recording.from..recording.to {
+      if is_heard(without_screens, person, at) { is_heard(kept, person, at - recording.from) }
+    }
+  }
+
+  claim has_whole_ranges(kept, entries)
 }
