@@ -309,6 +309,19 @@ fn span_of(entry: Entry, later: [Entry], interjection: Interjection) -> Span? {
     }
   }
 
+  // Speech that's under the limit, and has an end of its own, never cuts short anyone else's.
+  claim every at in 0..max_time {
+    if is_going_on(entry, later, at) and not (result is some(span) and span.has(at)) {
+      any index, next in later {
+        next.verb is :speaks
+          and next.until is none
+          and next.at <= at
+          and (next.person == entry.person
+            or not stops_within(next, later[index + 1..], interjection))
+      }
+    }
+  }
+
   limit = entry.until else handover(entry, later, interjection) else max_time
   for next in later {
     if next.at >= limit { break }
@@ -318,6 +331,18 @@ fn span_of(entry: Entry, later: [Entry], interjection: Interjection) -> Span? {
   }
 
   Span.between(entry.at, limit)
+}
+
+// The speaker's next line about speaking is a stop, less than `limit` later.
+spec fn stops_within(entry: Entry, later: [Entry], limit: Int) -> Bool {
+  any index, stop in later {
+    stop.person == entry.person
+      and stop.verb is :stops_speaking
+      and stop.at - entry.at < limit
+      and every between in later[..index] {
+        between.person != entry.person or between.verb is not :speaks | :stops_speaking
+      }
+  }
 }
 
 table stops(later: log_line.Verb, earlier: log_line.Verb, has_range: Bool) -> Bool {
