@@ -159,7 +159,6 @@ fn Reading.add_stays(edit self, entries: [Entry], interjection: Interjection) {
 
   for index, entry in entries {
     invariant is_sound(@call, entries) and has_stays(@call, entries, index)
-    invariant has_only_faces(@call) and @call.shares == old @call.shares
     invariant every feed in @call.feeds {
       every i in index..entries.size { feed.span.from <= entries[i].at }
     }
@@ -178,9 +177,6 @@ fn Reading.add_activities(edit self, entries: [Entry], interjection: Interjectio
   claim shares_are_logged(@call, entries) and has_ranges(@call, entries, entries.size)
 
   for index, entry in entries {
-    invariant @call.feeds == old @call.feeds and @call.people == old @call.people
-    invariant shares_are_logged(@call, entries) and has_ranges(@call, entries, index)
-
     match entry.verb {
       :speaks => for span in @while_present(entry, entries[index + 1..], interjection) {
         @call.speech.push(Speech { person: entry.person, span })
@@ -206,7 +202,6 @@ fn Reading.add_screens(edit self) {
 
   in_order = @call.shares.sorted_by(it => it.span.from)
   for done, share in in_order {
-    invariant adds_only_screens(@call, old @call)
     invariant every i in 0..done {
       @call.has_picture(screen(in_order[i].person), in_order[i].span)
     }

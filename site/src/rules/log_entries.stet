@@ -22,6 +22,7 @@ pub fn of(text: Str) -> (List<Entry>, List<Problem>) {
   spec unsorted = entries
   entries.sort_by(entry => entry.at)
   reconnections.put_ends_first(edit entries)
+  prove every entry in unsorted { is_as_written(entry, text) }
   prove accounts_for(text, text.lines().size, unsorted, problems)
   (entries, problems)
 }

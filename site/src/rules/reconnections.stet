@@ -9,8 +9,6 @@ pub fn put_ends_first(edit entries: List<Entry>) {
 
   var people = Map<Text, Standing>()
   for index in 0..entries.size {
-    invariant only_ties_differ(entries, old entries)
-
     edit standing = people.get_or_insert(entries[index].person, Standing {})
     if standing.is_already_doing(entries[index]) and end_at_once(entries, index) is some(end) {
       move_back(edit entries, end, index)
@@ -28,11 +26,7 @@ fn move_back(edit entries: List<Entry>, from: Size, to: Size) {
   proved require from < entries.size and every i in to..=from { entries[i].at == entries[from].at }
   claim only_ties_differ(entries, old entries)
 
-  for at in reverse to..from {
-    invariant only_ties_differ(entries, old entries)
-
-    entries.swap(at, at + 1)
-  }
+  for at in reverse to..from { entries.swap(at, at + 1) }
 }
 
 // Where a later line with the same time ends what's begun at `index`.
