@@ -36,8 +36,10 @@ An export gives each tile a list of spans, from `from_ms` up to but not includin
 
 These are **proved**, for any log, settings and pins, whenever the code returns an answer. Each says where its proof stops. The files are in site/src/rules.
 
-- **Nobody appears before joining or after leaving,** and no screen appears outside its share, even in a pin or a glide. That's proved of the exported spans, against the log's own lines (presence.stet, log.stet, motion.stet, output.stet). What a single line's words mean is only tested.
-- **No line of the log is lost.** Each is blank, a comment, read as it's written or marked as a problem (log_entries.stet). Whoever joins is in the call until they leave or the recording ends (log.stet). That speech and shares get all of their time is only tested. Whatever falls outside the recording, or is ended just as it begins, is left out and isn't marked.
+- **Nobody appears before joining or after leaving,** and no screen appears outside its share, even in a pin or a glide. That's proved of the exported spans, against the log's own lines (presence.stet, log.stet, motion.stet, output.stet). What a single line's words mean, and which lines are a reconnection, are only tested.
+- **No line of the log is lost.** Each is blank, a comment, read as it's written or marked as a problem (log_entries.stet). Whoever joins is in the call until they leave or the recording ends (log.stet). Speech or a share that has a range gets all of it that its person is in the call for, until their own "stops" line (log.stet). That those with no range get all of their time, and that speech gets no more than its own, are only tested. Whatever falls outside the recording, or is ended just as it begins, is left out and isn't marked.
+- **Speech that's under the limit, and has a range or a stop of its own, never cuts short anyone else's** (log.stet). That's proved of where each line's speech ends. That the page passes in the slider's value is only tested.
+- **The clock time of 0:00 is reported just when a log has clock times and no "recording starts"** (log.stet). That the note shows it, and how it's written there, are only tested.
 - **Settled tiles never overlap,** in the export too (motion.stet, output.stet). Each seat is 16:9 and inside the frame (seats.stet), and no layout has anyone twice (layout.stet).
 - **An automatic layout lasts the minimum time,** counting its glides, unless it ends just as someone in it leaves or its share ends. It's never empty (track.stet).
 - **Rebuilding leaves each pinned range with the same times, tiles and seats** (track.stet), though a name's capitals follow the log (overrides.stet, layout.stet). In each of its frames, those tiles that are there are at rest in their seats (rebuilding.stet). That leaves out the glide between two pins that touch. It's only tested that speech and the other two sliders don't change that glide.
@@ -48,11 +50,11 @@ These are **proved**, for any log, settings and pins, whenever the code returns 
 - **Outside the pins, whenever anyone is in the call, a tile is at least half opaque.** Each layout there has a tile with a picture from start to end (track.stet). In any glide, one tile stays opaque or two add up to a whole (motion.stet, output.stet).
 - **A change glides just when it should,** by the rules below, and is otherwise a plain cut (motion_rules.stet). The path that a tile takes is only tested.
 - **A stand-in is the face of someone who's there for the whole gap.** They're seated in the order below, and no borrowed tile goes without a picture while one is free. A borrowed tile that has a picture keeps its seat, unless it moves up to a large seat that has none (stand_ins.stet). Which pin lends its seats, and that the reader lists people by their first arrival, are only tested.
-- **Interjections make no difference to the layouts and changes that are proposed** (director.stet), and a line that reaches the limit never counts as one (turns.stet). That's once the log has been read, since an interjection's line can still end someone's speech or lengthen the recording. Adding up a turn's length, that the finished track is the same too, and that whoever has the floor is shown are only tested.
+- **Interjections make no difference to the layouts and changes that are proposed** (director.stet), and a line that reaches the limit never counts as one (turns.stet). That's once the log has been read, since an interjection's line can still lengthen the recording, end its own speaker's speech or, if it has no stop of its own, end someone else's. Adding up a turn's length, that the finished track is the same too, and that whoever has the floor is shown are only tested.
 - **In an automatic layout, people get back the seats that they had** the last time that the frame was divided in the same way, unless they move into or out of the large one (seating.stet, track.stet). That they stay near their old places in any other arrangement is only tested.
 - **The export has just the moves that the motion gives it,** and no two of its demos have the same title (output.stet). The JSON's names, the CSV's text, and that it's built with the demo's own pins and settings are only tested.
 
-These are also **only tested**: times, apart from the plain forms 1:05 and 14:01:05 (timecode.stet); that lines with the same time keep their order; the choice of layouts, and of which screen to show; and all of the page itself, including what the preview draws.
+These are also **only tested**: times, apart from the plain forms 1:05 and 14:01:05 (timecode.stet); the order of lines with the same time; the choice of layouts, and of which screen to show; and all of the page itself, including what the preview draws.
 
 These are **checked at run time**: that saved pins don't overlap, as they're loaded, and any index or range that the compiler couldn't prove. Nothing proves that the code never panics, or that it always ends.
 
@@ -90,6 +92,6 @@ The brief leaves these open, and this is what the page does.
 
 ## The code
 
-site/src/rules has no vars or views. A log goes through `log_entries`, `log`, `turns`, `scenes`, `director` and `seating`, which propose, and then `track`, `stand_ins` and `motion`, which keep the rules. Their lemmas are in site/src/rules/proofs. site/src/state has the saved demos, the playhead and the edits, and site/src/views draws them.
+site/src/rules has no vars or views. A log goes through `log_entries`, `reconnections`, `log`, `turns`, `scenes`, `director` and `seating`, which propose, and then `track`, `stand_ins` and `motion`, which keep the rules. Their lemmas are in site/src/rules/proofs. site/src/state has the saved demos, the playhead and the edits, and site/src/views draws them.
 
 The page uses Stet's look, icons, panes, code_view, data_table, sortable, undo, uploads, dialog, menus, toasts, tooltips and shortcuts. It leaves out three parts that come close. zoomable scales both ways and pans on a drag, where the timeline stretches only time and scrubs. MultiSelect can't put a layout's tiles in order. range_slider has two thumbs, and the timeline needs a handle on every cut.
