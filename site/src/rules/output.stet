@@ -131,6 +131,12 @@ fn tracks_of(demo: Demo) -> DemoTracks {
     any pin in demo.overrides.pins.list { pin.span == kept.span }
   }
 
+  prove every feed in call.feeds {
+    every at in feed.span.from..feed.span.to {
+      is_lit(tiles, at) or any kept in respelled.list { kept.span.has(at) }
+    }
+  }
+
   DemoTracks { title: demo.name(), length_ms: track.end_of(clips), tiles }
 }
 
