@@ -18,7 +18,8 @@ It's written in Stet, whose pages are experimental, and has been tried only in C
 
 2. **Play or scrub** the timeline. The sliders under it set the minimum time, how short an interjection is, and how long tiles glide.
 3. **Split and pin.** Choosing another shape, or changing a layout's tiles, pins it. Dragging a cut pins the side that grows. A split alone changes no layout.
-4. **Export** one demo or all of them, as JSON or CSV.
+4. **Trim** the waiting out, as described [below](#trimming).
+5. **Export** one demo or all of them, as JSON or CSV, or as an edit list for the sound.
 
 The track is rebuilt around the pins after every change, so there's no button for that. Work is saved in the browser, and there's Undo.
 
@@ -28,9 +29,32 @@ A clock time may have AM or PM, in either case, with or without a space or stops
 
 In such a log, a time with no AM or PM is read by the 24-hour clock. It's marked if that puts it in the hour after midnight, or six hours or more from the first line that has one. A log with no AM or PM has clock times if it begins at 1:00:00 or later.
 
-If a log has clock times and no "recording starts", adding an earlier line moves everything but the pins. A note under the log says so, and says which clock time 0:00 is. It isn't counted as a problem.
+If a log has clock times and no "recording starts", adding an earlier line moves everything but the pins and trims. A note under the log says so, and says which clock time 0:00 is. It isn't counted as a problem.
 
 An export gives each tile a list of spans, from `from_ms` up to but not including `to_ms`, in a 1920 × 1080 frame. In a `hold` the tiles have settled. In a `smoothstep` they go from start to end by 3t² − 2t³, and may pass over each other, with the higher `layer` on top. Opacity is a percentage, and a tile is hidden outside its spans. A title that's repeated gets a number, as in "log (2)". In the CSV, a name such as `@ana` gets a `'` in front, so that a spreadsheet won't run it.
+
+## Trimming
+
+A **trim** is a range of the recording that's left out. The **finished video** is all the rest, joined at **seams**.
+
+The Trim buttons take out the layout under the playhead (T), everything before the playhead (I) or everything after it (O). Drag a trim's ends, or click in it to type them or to Restore it (R). None of that changes a pin or a split. Trims that touch or overlap become one. One that would have none of the demo in it, or would leave no video, is refused with a reason.
+
+The log, the timeline, the playhead and the pins stay in the recording's time, and playing skips the trims. The finished length is beside the clock and in the list of demos. A trim keeps its times when the log changes, and any part beyond the demo's end does nothing. If nothing is left, the page says so, and the demo exports no tiles.
+
+The log is read as if there were no trims. The track is then built for the finished video, as if the trimmed time had never happened, and all the rules below hold there.
+
+- **Only kept time counts.** The minimum time runs across a seam, and so may a glide. The kept part of some speech may be an interjection, and its lane then shows it as one.
+- **Joining, leaving, or a share's start or end inside a trim happens at its seam.** Someone who leaves and returns within one trim is never away, though that still ends their speech or share if it has no range. The finished video's end counts as everyone leaving.
+- **A pin's kept parts have its tiles and seats,** and only they can be flagged for an empty seat. What's pinned under a trim stays there through every edit but "Clear all", which clears all pins and splits and leaves the trims.
+- **A trim divides a layout into pieces on the timeline,** which are edited separately. Join doesn't cross a trim, and a cut can't be moved into one.
+
+**An export is in the finished video's time,** including `length_ms`. In the JSON, each demo's `kept` lists its kept ranges in order. The edit list has the same ranges as CSV, so that the sound can be cut to match. With 0:28 to 0:42 trimmed from a demo of 1:30, it's:
+
+    demo,from_ms,to_ms,source_ms
+    Tide,0,28000,0
+    Tide,28000,76000,42000
+
+To find a finished time `t` in the recording, take the range with `from_ms` ≤ `t` < `to_ms`. It's at `source_ms + t − from_ms`, so 30000 here is 44000 in the recording.
 
 ## The rules that it keeps
 
