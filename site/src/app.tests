@@ -36,6 +36,17 @@ test "saved pins that overlap aren't loaded" {
   }
 }
 
+test "saved trims that touch aren't loaded" {
+  tab = open_tab("/")
+  for (from, title) in [(9001, "Mine"), (9000, "Tidewatch (example)")] {
+    trims = `{"list":[{"from":0,"to":9000},{"from":` + "{from}" + `,"to":9500}]}`
+    demo = `{"id":1,"title":"Mine","trims":` + trims + `}`
+    tab.store(:unsent, "demos", `{"next_id":2,"demos":[` + demo + `]}`)
+    tab.reload()
+    expect tab.value("Title") == title
+  }
+}
+
 fn saved_demo(tab: BrowserTab) -> Demo {
   json.decode<Library>(tab.stored(:unsent, "demos") else panic("something was saved")).demos[0]
 }

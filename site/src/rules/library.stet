@@ -2,6 +2,7 @@
 import json { Json }
 import ./overrides { Overrides }
 import ./pace { Pace }
+import ./trims { Trims }
 
 pub data Demo {
   key id: Int,
@@ -9,6 +10,7 @@ pub data Demo {
   log: Text = "",
   pace: Pace = Pace {},
   overrides: Overrides = Overrides(),
+  trims: Trims = Trims(),
   is_done: Bool = false,
 }
 
@@ -17,7 +19,7 @@ pub fn Demo.name(self) -> Text {
 }
 
 // A new value for any part of a demo but its overrides.
-pub type Detail = title(Text) | log(Text) | pace(Pace) | is_done(Bool)
+pub type Detail = title(Text) | log(Text) | pace(Pace) | trims(Trims) | is_done(Bool)
 
 // The demos are in the order of their ids.
 pub type Library { pub readonly demos: List<Demo>, next_id: Int } where demos.size > 0
@@ -35,20 +37,23 @@ pub fn Library.get_or_first(self, id: Int) -> Demo {
 pub fn Library.set(edit self, id: Int, detail: Detail) {
   claim keeps_others(old @demos, @demos, id)
 
-  // Changing the log or a slider leaves the saved pins and splits alone.
+  // Changing the log, a slider or the trims leaves the saved pins and splits alone.
   claim every i, demo in old @demos { @demos[i].overrides == demo.overrides }
+  claim every i, demo in old @demos { detail is :trims(_) or @demos[i].trims == demo.trims }
 
   index = @demos.find_where(demo => demo.id == id) else return
   match detail {
     :title(title) => @demos[index].title = title
     :log(log) => @demos[index].log = log
     :pace(pace) => @demos[index].pace = pace
+    :trims(trims) => @demos[index].trims = trims
     :is_done(is_done) => @demos[index].is_done = is_done
   }
 }
 
 pub fn Library.change_overrides(edit self, id: Int, change: pure fn(edit Overrides)) {
   claim keeps_others(old @demos, @demos, id)
+  claim every i, demo in old @demos { @demos[i].trims == demo.trims }
 
   index = @demos.find_where(demo => demo.id == id) else return
   change(edit @demos[index].overrides)

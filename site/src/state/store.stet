@@ -14,6 +14,7 @@ table burst_of(detail: Detail) -> Burst? {
   :log(_)     => :log
   :title(_)   => :title
   :pace(_)    => :pace
+  :trims(_)   => none
   :is_done(_) => none
 }
 
