@@ -1,5 +1,6 @@
 // The ranges whose layouts an organizer has fixed.
 import json { Json }
+import ./kept { Kept }
 import ./layout { Layout }
 import ./span { Span }
 
@@ -20,6 +21,11 @@ pub fn Pins.spelled_as(self, people: [Text]) -> Pins {
   claim result.list == @list.map(pin => Pin { ..pin, layout: pin.layout.spelled_as(people) })
 
   Pins { list: @list.map(pin => Pin { ..pin, layout: pin.layout.spelled_as(people) }) }
+}
+
+// The kept parts of each pin, which join up in the finished video.
+pub fn Pins.in_finished_time(self, kept: Kept) -> Pins {
+  Pins { list: @list.filter_map(pin => Pin { ..pin, span: try kept.finished_span(pin.span) }) }
 }
 
 // Removes each pin that has any time in the span.

@@ -29,7 +29,10 @@ pub fn Clip.has_empty_seat(self, call: Call) -> Bool {
 
 fn clip_of(pin: Pin) -> Clip { Clip { span: pin.span, layout: pin.layout, origin: :pinned } }
 
-pub fn build(call: Call, pace: Pace, pins: Pins) -> List<Clip> {
+fn vacant(span: Span) -> Clip { Clip { span, layout: Layout(:even, []), origin: :vacant } }
+
+// The track lasts at least `length`, since a trim can end a video while nobody is in the call.
+pub fn build(call: Call, pace: Pace, pins: Pins, length: Time = 0) -> List<Clip> {
   // The clips follow one another from the start, until everyone has left.
   claim is_unbroken(result)
   claim every feed in call.feeds { feed.span.to <= end_of(result) }
@@ -65,6 +68,7 @@ pub fn build(call: Call, pace: Pace, pins: Pins) -> List<Clip> {
     clips.push(next_clip(clips, director, call, pace, latest_change: max_time))
   }
 
+  if Span.between(end_of(clips), length) is some(rest) { clips.push(vacant(rest)) }
   clips
 }
 
@@ -169,13 +173,7 @@ fn next_clip(
 
   from = end_of(clips)
   feeds = call.feeds_at(from)
-  if feeds.is_empty() {
-    return Clip {
-      span: Span { from, to: next_arrival(call, from) },
-      layout: Layout(:even, []),
-      origin: :vacant,
-    }
-  }
+  if feeds.is_empty() { return vacant(Span { from, to: next_arrival(call, from) }) }
 
   shot = director.shot_at(from)
   layout = seating.settle(limited_to(feeds, shot.layout), clips.map(clip => clip.layout))

@@ -1,0 +1,82 @@
+import ./calls { Event, generated, read_by_default }
+import ./pins { Pin }
+import ./timecode
+import ./track { pin, pins_of }
+import ./trims { seconds, trims_of }
+
+pub const log_a = "0:00 Ana joins / 0:00 Ben joins / 0:20-0:50 Ana speaks / 0:50-1:20 Ben speaks / 1:30 recording ends"
+
+pub const tide = "0:00 Ana joins / 0:00 Ben joins / 0:10-1:20 Ana speaks / 0:10-1:20 Ana shares / 0:30 Ana leaves / 0:40 Ana joins / 1:30 recording ends"
+
+// A slash separates the lines of the log.
+fn video(lines: Str, trimmed: [Span], pinned: [Pin] = []) -> Video {
+  call = read_by_default(lines.replace(" / ", "\n")).call
+  video_of(call, Pace {}, pins_of(pinned), trims_of(trimmed))
+}
+
+fn outline(clips: [Clip]) -> List<Text> {
+  clips.map(it => "{timecode.show_span(it.span)} {it.layout.name()}: {it.layout.cast()}")
+}
+
+test "the minimum time counts only kept time, so nobody is flashed up after a trim" {
+  made = video(log_a, [seconds(0, 47)])
+  expect outline(made.clips) == [
+    "0:00–0:06 Side by side: Ana, Ben",
+    "0:06–0:33 Single face: Ben",
+    "0:33–0:43 Side by side: Ana, Ben",
+  ]
+
+  expect made.recorded_clips().map(it => it.span.from) == [47_000, 53_000, 80_000]
+}
+
+test "the kept part of some speech may be an interjection" {
+  expect outline(video(log_a, [seconds(0, 49)]).clips) == [
+    "0:00–0:06 Spotlight: Ben, Ana",
+    "0:06–0:31 Single face: Ben",
+    "0:31–0:41 Side by side: Ben, Ana",
+  ]
+}
+
+test "a layout runs across a seam, and is two pieces in the recording's time" {
+  made = video(tide, [seconds(28, 42)])
+  expect outline(made.clips)[1] == "0:10–1:06 Slides + face: Ana’s screen, Ana"
+  expect made.recorded_clips()[1..3].map(it => it.span) == [seconds(10, 28), seconds(42, 80)]
+}
+
+test "a dropout that's trimmed changes nothing, even just before a listener leaves" {
+  steady = "0:00 Ana joins / 0:00 Ben joins / 0:00 Cy joins / 0:10-1:20 Ana shares / 0:10-1:20 Ben speaks / 0:45 Cy leaves / 1:30 recording ends"
+  trimmed = [seconds(each(0, 28), 42)]
+  expect video("{steady} / 0:30 Ana leaves / 0:40 Ana joins", trimmed) == video(steady, trimmed)
+}
+
+test "a reconnection in a trim still ends a share that has no range" {
+  lines = "0:00 Ana joins / 0:00 Ana shares / 0:30 Ana joins / 0:30 Ana leaves / 1:00 Ana leaves"
+  expect outline(video(lines, [seconds(28, 42)]).clips)
+    == ["0:00–0:28 Slides only: Ana’s screen", "0:28–0:46 Single face: Ana"]
+}
+
+test "a pin keeps its kept parts, and only they can have an empty seat" {
+  lines = "{log_a} / 0:40 Ben leaves / 0:50 Ben joins"
+  until = each(49, 50)
+  made = video(lines, [seconds(40, until)], [pin(30, 60, ["Ben", "Ana"])])
+  [pinned] = made.clips.filter(it => it.origin is :pinned) else panic("there's one pin")
+  expect pinned.span == seconds(30, 100 - until) and pinned.layout.cast() == "Ben, Ana"
+  expect pinned.has_empty_seat(made.call) == (until == 49)
+}
+
+test "a pin past the end of the log still sets the demo's length while it's trimmed" {
+  expect outline(video("0:00-0:15 Ana joins", [seconds(25, 45)], [pin(30, 40, ["Ana"])]).clips)
+    == ["0:00–0:15 Single face: Ana", "0:15–0:25 Empty frame: "]
+}
+
+test "with no trims, the call and the track are as they were recorded" (
+  events: List<Event>,
+  pace: Pace,
+  from: u8,
+) {
+  call = generated(events)
+  pins = pins_of([pin(from / 2, from / 2 + 9, ["cy", "ana"])])
+  made = video_of(call, pace, pins, Trims())
+  expect made.call == call and made.clips == track.build(call, pace, pins)
+  expect made.recorded_clips() == made.clips
+}
