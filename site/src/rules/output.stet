@@ -2,6 +2,7 @@
 import csv
 import json { Json }
 import ./call { Call, Kind, Source }
+import ./finished
 import ./library { Demo }
 import ./log
 import ./log_entries
@@ -36,7 +37,11 @@ data TileSpan {
 }
 
 data TileTrack { person: Text, kind: Kind, spans: List<TileSpan> }
-data DemoTracks { title: Text, length_ms: Time, tiles: List<TileTrack> }
+
+// A range of the finished video, which begins at `source_ms` in the recording.
+data KeptRange { from_ms: Time, to_ms: Time, source_ms: Time }
+
+data DemoTracks { title: Text, length_ms: Time, kept: List<KeptRange>, tiles: List<TileTrack> }
 data Document { frame_width: Int, frame_height: Int, demos: List<DemoTracks> }
 Document is Json
 
@@ -104,7 +109,10 @@ fn tracks_of(demo: Demo) -> DemoTracks {
   claim every tile in result.tiles {
     every span in tile.spans {
       every at in span.from_ms..span.to_ms {
-        may_appear(entries, tile.source(), start_of(entries) + at)
+        any range in result.kept {
+          range.has(at)
+            and may_appear(entries, tile.source(), start_of(entries) + range.source_of(at))
+        }
       }
     }
   }
@@ -113,32 +121,36 @@ fn tracks_of(demo: Demo) -> DemoTracks {
 
   // Outside the pins, there's a picture whenever anyone is in the call.
   claim every feed in log.read(demo.log, demo.pace.interjection).call.feeds {
-    every at in feed.span.from..feed.span.to {
-      is_lit(result.tiles, at) or any pin in demo.overrides.pins.list { pin.span.has(at) }
+    every range in result.kept {
+      every at in range.from_ms..range.to_ms {
+        not feed.span.has(range.source_of(at))
+          or is_lit(result.tiles, at)
+          or any pin in demo.overrides.pins.list { pin.span.has(range.source_of(at)) }
+      }
     }
   }
 
-  call = log.read(demo.log, demo.pace.interjection).call
-  clips = demo.overrides.build_track(call, demo.pace)
-  all = motion.segments(call, clips, demo.pace.glide)
+  recorded = log.read(demo.log, demo.pace.interjection).call
+  video = finished.video_of(recorded, demo.pace, demo.overrides.pins, demo.trims)
+  all = motion.segments(video.call, video.clips, demo.pace.glide)
   tiles = tiles_of(all)
-  proof only_who_is_there_is_written(tiles, all, call)
-  proof holds_are_written_apart(tiles, all, track.end_of(clips))
+  proof only_who_is_there_is_written(tiles, all, video.call)
+  proof holds_are_written_apart(tiles, all, track.end_of(video.clips))
   proof light_is_written(tiles, all)
-  spec respelled = demo.overrides.pins.spelled_as(call.people)
-  proof unpinned_moments_are_lit(call, demo.pace, respelled)
-  prove every kept in respelled.list {
-    any pin in demo.overrides.pins.list { pin.span == kept.span }
-  }
+  spec shown = demo.overrides.pins.spelled_as(recorded.people).in_finished_time(video.kept)
+  proof unpinned_moments_are_lit(video.call, demo.pace, shown, video.kept.length())
+  kept = video.kept.ranges.map(it => KeptRange {
+    from_ms: it.from,
+    to_ms: it.to(),
+    source_ms: it.source.from,
+  })
 
-  prove every feed in call.feeds {
-    every at in feed.span.from..feed.span.to {
-      is_lit(tiles, at) or any kept in respelled.list { kept.span.has(at) }
-    }
-  }
-
-  DemoTracks { title: demo.name(), length_ms: track.end_of(clips), tiles }
+  DemoTracks { title: demo.name(), length_ms: video.kept.length(), kept, tiles }
 }
+
+spec fn KeptRange.has(self, at: Int) -> Bool { @from_ms <= at < @to_ms }
+
+spec fn KeptRange.source_of(self, at: Int) -> Int { @source_ms + at - @from_ms }
 
 spec fn TileTrack.source(self) -> Source { Source { person: @person, kind: @kind } }
 

@@ -1,10 +1,12 @@
 import ./calls { Event }
 import ./demos { Edit, apply, clips_of }
+import ./finished { log_a, tide }
 import ./overrides { Overrides }
 import ./pace
 import ./pins { Pin }
 import ./readings { dropout, duo }
 import ./span { Span }
+import ./trims { seconds, trims_of }
 
 // Ida has the frame, makes room for Jo at 0:10, and leaves along with Jo at 0:20.
 const duet = "0:00-0:20 Ida joins\n0:10-0:20 Jo joins"
@@ -27,6 +29,7 @@ test "the JSON names each of its figures" {
   whole = `{"x":0,"y":0,"width":1920,"height":1080,"opacity":100}`
   expect written.words().list().join("")
     == `{"frame_width":1920,"frame_height":1080,"demos":[{"title":"Solo","length_ms":9000,`
+      + `"kept":[{"from_ms":0,"to_ms":9000,"source_ms":0}],`
       + `"tiles":[{"person":"Ida","kind":"face","spans":[{"from_ms":1000,"to_ms":9000,`
       + `"easing":"hold","layer":0,"start":`
       + whole
@@ -327,5 +330,117 @@ test "the export has someone's face and slides on both sides of a dropout, and n
     })
 
     expect shown == if 30_000 <= at < 40_000 { 0 } else { 2 }
+  }
+}
+
+fn trimmed(lines: Str, spans: [Span]) -> Demo { Demo { ..demo_of(lines), trims: trims_of(spans) } }
+
+fn kept_of(demo: Demo) -> List<Text> {
+  tracks_of(demo).kept.map(it => "{it.from_ms},{it.to_ms},{it.source_ms}")
+}
+
+fn spans_of(demo: Demo, label: Str) -> List<Text> {
+  tracks_of(demo).tiles
+    .filter(tile => Source { person: tile.person, kind: tile.kind }.label() == label)
+    .flat_map(tile => tile.spans.map(it => "{it.from_ms}-{it.to_ms} {it.easing.name}"))
+}
+
+test "the export is in the finished video's time" {
+  expect kept_of(demo_of(log_a)) == ["0,90000,0"]
+  demo = trimmed(log_a, [seconds(0, 20), seconds(80, 90)])
+  expect tracks_of(demo).length_ms == 60_000 and kept_of(demo) == ["0,60000,20000"]
+  expect spans_of(demo, "Ana") == ["0-30000 hold", "30000-30800 smoothstep"]
+  expect spans_of(demo, "Ben") == ["30000-30800 smoothstep", "30800-60000 hold"]
+}
+
+test "a glide runs across a seam" {
+  demo = trimmed(log_a, [Span { from: 50_300, to: 55_000 }])
+  expect spans_of(demo, "Ben")[2] == "50000-50800 smoothstep"
+}
+
+test "slides hold across a dropout that's trimmed" {
+  expect spans_of(trimmed(tide, [seconds(28, 42)]), "Ana’s screen")
+    == ["10000-10800 smoothstep", "10800-66000 hold"]
+}
+
+test "someone who's still away after a trim has left at its seam" {
+  demo = trimmed(tide, [seconds(28, 37)])
+  expect exported(demo).has("28000-34000 Ben: 1920x1080 at 0,0 100%")
+  for tile in tracks_of(demo).tiles.filter(it => it.person == "Ana") {
+    expect not tile.spans.any(it => it.from_ms < 34_000 and 28_000 < it.to_ms)
+  }
+}
+
+test "a leave in a trim happens at its seam, and a visit in one never happens" {
+  demo = trimmed("{log_a} / 1:00 Ben leaves / 0:57-1:05 Cy joins", [seconds(55, 70)])
+  rows = exported(demo)
+  expect rows[rows.size - 4..] == [
+    "50800-55000 Ben: 1408x792 at 23,144 100%",
+    "50800-55000 Ana: 448x252 at 1449,414 100%",
+    "55000-55800 Ana: 448x252 at 1449,414 100% → 1920x1080 at 0,0 100%",
+    "55800-75000 Ana: 1920x1080 at 0,0 100%",
+  ]
+
+  expect spans_of(demo, "Ben").has("50000-50800 smoothstep")
+  expect tracks_of(demo).tiles.map(it => it.person) == ["Ana", "Ben"]
+}
+
+test "a pin holds its seats across a seam" {
+  var demo = trimmed(log_a, [seconds(40, 50)])
+  demo.overrides.pin(track.pin(30, 60, ["Ben", "Ana"]))
+  expect exported(demo).filter(row => row.starts_with("30000-"))
+    == ["30000-50000 Ben: 928x522 at 23,279 100%", "30000-50000 Ana: 928x522 at 969,279 100%"]
+}
+
+test "a pin that's under a trim makes no difference" {
+  var demo = trimmed(log_a, [seconds(30, 45)])
+  unpinned = write([demo], :json)
+  demo.overrides.pin(track.pin(35, 40, ["Ben"]))
+  expect write([demo], :json) == unpinned
+  expect exported(demo).has("20800-35000 Ana: 1408x792 at 23,144 100%")
+}
+
+test "a demo of which nothing is left has no tiles" {
+  tracks = tracks_of(trimmed(log_a.replace("1:30", "0:15"), [seconds(0, 20)]))
+  expect tracks.length_ms == 0 and tracks.tiles == [] and tracks.kept == []
+}
+
+test "a video can end while nobody is in the call" {
+  demo = trimmed("0:00-0:20 Ana joins / 0:40-1:00 Ana joins", [seconds(30, 60)])
+  expect tracks_of(demo).length_ms == 30_000 and kept_of(demo) == ["0,30000,0"]
+  expect exported(demo) == ["0-20000 Ana: 1920x1080 at 0,0 100%"]
+}
+
+test "a trimmed export has each untrimmed moment in turn, and nobody whom a replay has away" (
+  events: List<Event>,
+  changes: List<Edit>,
+  chosen: Pace,
+  cuts: List<(u8, u8)>,
+) {
+  set_time_limit(120s)
+  spans =
+    cuts.map(((at, length)) => Span { from: Int(at) * 500, to: (Int(at) + length % 32 + 1) * 500 })
+  whole = edited(events, changes, chosen)
+  (length, tracks) =
+    (tracks_of(whole).length_ms, tracks_of(Demo { ..whole, trims: trims_of(spans) }))
+
+  // Every time here is a whole number of tenths of a second.
+  tenths =
+    List.filled_by(length / 100, it => it * 100).filter(at => not spans.any(it => it.has(at)))
+  expect tracks.length_ms == tenths.size * 100
+  for index, recorded in tenths {
+    at = index * 100
+    [range] = tracks.kept.filter(it => it.from_ms <= at < it.to_ms) else panic("one range has it")
+    expect range.source_ms + at - range.from_ms == recorded
+  }
+
+  for tile in tracks.tiles {
+    for span in tile.spans {
+      for at in span.from_ms..span.to_ms by 500 {
+        expect is_logged_as_there(events, tile.person, tile.kind.name, tenths[at / 100])
+      }
+
+      expect is_logged_as_there(events, tile.person, tile.kind.name, tenths[(span.to_ms - 1) / 100])
+    }
   }
 }

@@ -37,9 +37,9 @@ proof fn light_is_written(tiles: [TileTrack], all: [Segment]) {
   }
 }
 
-proof fn unpinned_moments_are_lit(call: Call, pace: Pace, pins: Pins) {
+proof fn unpinned_moments_are_lit(call: Call, pace: Pace, pins: Pins, length: Time) {
   require call.is_consistent()
-  claim if track.build(call, pace, pins) returns clips {
+  claim if track.build(call, pace, pins, length: length) returns clips {
     if motion.segments(call, clips, pace.glide) returns all {
       every feed in call.feeds {
         every at in feed.span.from..feed.span.to {
@@ -50,7 +50,7 @@ proof fn unpinned_moments_are_lit(call: Call, pace: Pace, pins: Pins) {
     }
   }
 
-  if track.build(call, pace, pins) returns clips {
+  if track.build(call, pace, pins, length: length) returns clips {
     if motion.segments(call, clips, pace.glide) returns all {
       prove every segment in all {
         every clip in clips {
