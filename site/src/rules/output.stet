@@ -16,9 +16,10 @@ import ./track
 
 part proofs/output
 
-pub table Format | label: Str {
-  json           | "JSON"
-  csv            | "CSV"
+pub table Format | label: Str  | contents: Str | extension: Str {
+  json           | "JSON"      | "layouts"     | "json"
+  csv            | "CSV"       | "layouts"     | "csv"
+  edit_list      | "Edit list" | "edit list"   | "csv"
 }
 
 type Easing = hold | smoothstep
@@ -56,6 +57,7 @@ pub fn write(demos: [Demo], format: Format) -> Text {
   match format {
     :json => json.pretty(json.encode(document))
     :csv => as_csv(document)
+    :edit_list => as_edit_list(document)
   }
 }
 
@@ -280,6 +282,18 @@ fn as_csv(document: Document) -> Text {
   writer.take_text()
 }
 
+fn as_edit_list(document: Document) -> Text {
+  var writer = csv.Writer.for_people(',')
+  writer.write_row(["demo", "from_ms", "to_ms", "source_ms"])
+  for demo in document.demos {
+    for range in demo.kept {
+      writer.write_row([demo.title, "{range.from_ms}", "{range.to_ms}", "{range.source_ms}"])
+    }
+  }
+
+  writer.take_text()
+}
+
 fn TileSpan.cells(self) -> List<Text> {
   timing: List<Text> = ["{@from_ms}", "{@to_ms}", @easing.name, "{@layer}"]
   timing + @start.cells() + @end.cells()
@@ -295,6 +309,6 @@ pub fn file_name(title: Str, format: Format) -> Text {
     if byte >= 128 or byte is 'a'..='z' | '0'..='9' { byte } else { u8(' ') }
   })
 
-  words = "{spaced.utf8_lossy()} layouts"
-  "{words.words().list().join("-")}.{format.name}"
+  words = "{spaced.utf8_lossy()} {format.contents}"
+  "{words.words().list().join("-")}.{format.extension}"
 }

@@ -444,3 +444,24 @@ test "a trimmed export has each untrimmed moment in turn, and nobody whom a repl
     }
   }
 }
+
+test "the edit list has each demo's kept ranges, under the titles of the tiles' CSV" {
+  all = [
+    Demo { ..trimmed(tide, [seconds(28, 42)]), title: "Tide" },
+    Demo { ..trimmed(log_a, [seconds(0, 90)]), title: "Tide" },
+    Demo { ..demo_of(log_a), title: "Tide" },
+    Demo { ..demo_of(log_a), title: "=1,2" },
+  ]
+
+  rows = csv.rows(write(all, :edit_list), ',')
+  expect rows.map(row => row.join(",")) == [
+    "demo,from_ms,to_ms,source_ms",
+    "Tide,0,28000,0",
+    "Tide,28000,76000,42000",
+    "Tide (3),0,90000,0",
+    "'=1,2,0,90000,0",
+  ]
+
+  expect Set.of(rows.map(row => row[0]))
+    == Set.of(csv.rows(write(all, :csv), ',').map(row => row[0]))
+}

@@ -25,8 +25,14 @@ pub view ExportDialog(on.close) {
       <IconButton icon={icons.x} label="Close" on.click={on.close()}/>
     </header>
     <p class="muted">
-      "Rectangles are in pixels of a {frame_width} × {frame_height} frame. In each of its spans, "
-      "a tile holds still or eases from its start to its end. At any other time it’s hidden."
+      if @format is :edit_list {
+        "Each row is a range of the finished video, and where it begins in the recording, so that "
+        "the sound can be cut to match."
+      } else {
+        "Rectangles are in pixels of a {frame_width} × {frame_height} frame. In each of its spans, "
+        "a tile holds still or eases from its start to its end. At any other time it’s hidden. "
+        "Times are the finished video’s."
+      }
     </p>
     <div class="row">
       <div class="segmented" role="group" aria-label="Which demos">

@@ -20,3 +20,12 @@ test "the download has what was pinned, for this demo or for all of them" {
   expect all.text().contains("Imani") and all.text().contains("Chloe")
   expect not one.text().contains("Imani")
 }
+
+test "the edit list has its own file name" {
+  tab = open_tab("/")
+  for button in ["Export", "Edit list", "Download"] { tab.click(button) }
+
+  [list] = tab.downloads() else panic("there's one download")
+  expect list.name == "tidewatch-example-edit-list.csv"
+  expect list.text().replace("\"", "").lines()[1..] == ["Tidewatch (example),0,180000,0"]
+}
