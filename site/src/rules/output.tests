@@ -424,10 +424,12 @@ test "a trimmed export has each untrimmed moment in turn, and nobody whom a repl
   (length, tracks) =
     (tracks_of(whole).length_ms, tracks_of(Demo { ..whole, trims: trims_of(spans) }))
 
-  // Every time here is a whole number of tenths of a second.
-  tenths =
-    List.filled_by(length / 100, it => it * 100).filter(at => not spans.any(it => it.has(at)))
-  expect tracks.length_ms == tenths.size * 100
+  // The log and the trims keep to tenths of a second, but a pin may end the demo partway through
+  // one.
+  tenths = List
+    .filled_by(length.ceil_div(100), it => it * 100)
+    .filter(at => not spans.any(it => it.has(at)))
+  expect tracks.length_ms == tenths.sum(at => min(100, length - at))
   for index, recorded in tenths {
     at = index * 100
     [range] = tracks.kept.filter(it => it.from_ms <= at < it.to_ms) else panic("one range has it")

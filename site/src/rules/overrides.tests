@@ -1,10 +1,14 @@
 import ./calls { trio }
+import ./finished
 import ./pace { Pace }
 import ./timecode
+import ./trims { seconds, trims_of }
 
-fn pieces(overrides: Overrides) -> List<Clip> {
+fn pieces(overrides: Overrides, trimmed: [Span] = []) -> List<Clip> {
   call = trio(["0:00-1:00 Ana speaks", "1:00-2:00 Ben speaks"])
-  overrides.pieces_of(track.build(call, Pace {}, overrides.pins))
+  overrides.pieces_of(
+    finished.video_of(call, Pace {}, overrides.pins, trims_of(trimmed)).recorded_clips()
+  )
 }
 
 fn outline(overrides: Overrides) -> List<Text> {
@@ -58,4 +62,70 @@ test "moving a cut into the pin after it keeps the rest of that pin" {
   overrides.pin(track.pin(10, 30, ["Cy"]))
   overrides.move_cut(pieces(overrides)[0], pieces(overrides)[1], 15_000)
   expect outline(overrides) == ["0:00! Ana", "0:15! Cy", "0:30 Ana", "1:00 Ben"]
+}
+
+// Cy is pinned from 0:10 to 0:50, and a trim from 0:20 to 0:30 divides that into two pieces.
+fn divided_pin() -> (Overrides, List<Clip>) {
+  var overrides = Overrides()
+  overrides.pin(track.pin(10, 50, ["Cy"]))
+  (overrides, pieces(overrides, [seconds(20, 30)]))
+}
+
+test "unpinning or changing one piece of a pin leaves the rest of it" {
+  var (overrides, clips) = divided_pin()
+  overrides.unpin(clips[1].span)
+  expect outline(overrides) == ["0:00 Ana", "0:20! Cy", "0:50 Ana", "1:00 Ben"]
+  overrides.pin(track.pin(30, 50, ["Ben"]))
+  expect outline(overrides) == ["0:00 Ana", "0:20! Cy", "0:30! Ben", "0:50 Ana", "1:00 Ben"]
+}
+
+test "splitting, joining or moving a cut leaves no cut at the edge of a trim" {
+  var (overrides, clips) = divided_pin()
+  overrides.move_cut(clips[0], clips[1], 8000)
+  overrides.move_cut(clips[2], clips[3], 52_000)
+  expect overrides.pins.list == [track.pin(8, 52, ["Cy"])]
+  overrides.split(pieces(overrides, [seconds(20, 30)])[1], 15_000)
+  expect overrides.pins.list == [track.pin(8, 15, ["Cy"]), track.pin(15, 52, ["Cy"])]
+  clips = pieces(overrides, [seconds(20, 30)])
+  overrides.join(clips[1], clips[2])
+  expect overrides.pins.list == [track.pin(8, 52, ["Cy"])]
+}
+
+type Step = pin(name: calls.Who) | unpin | split | join | move_cut(percent: u8)
+
+test "what's pinned under a trim stays there through every edit" (steps: List<(u8, Step)>) {
+  trimmed = [seconds(20, 30), seconds(45, 65)]
+  var overrides = Overrides()
+  for one in [track.pin(10, 50, ["Cy"]), track.pin(52, 55, ["ana"]), track.pin(60, 80, ["ben"])] {
+    overrides.pin(one)
+  }
+
+  before = copy overrides.pins
+  for (pick, step) in steps {
+    clips = pieces(overrides, trimmed)
+    clip = clips[Int(pick) % clips.size]
+    next = clips.first_where(it => it.span.from == clip.span.to)
+    match step {
+      :pin(who) => overrides.pin(Pin { ..track.pin(0, 1, [who.name]), span: clip.span })
+      :unpin => overrides.unpin(clip.span)
+      :split => if clip.span.length() > 1 {
+        overrides.split(clip, (clip.span.from + clip.span.to) / 2)
+      }
+      :join => if next is some(right) and overrides.can_join(clip, right) {
+        overrides.join(clip, right)
+      }
+      :move_cut(percent) => if next is some(right) {
+        overrides.move_cut(
+          clip,
+          right,
+          clip.span.from + 1 + (right.span.to - clip.span.from - 2) * percent / 255,
+        )
+      }
+    }
+  }
+
+  for at in [20_000, 29_999, 45_000, 49_999, 50_000, 52_000, 55_000, 60_000, 64_999] {
+    expect overrides.pins.list.first_where(it => it.span.has(at))?.layout
+      == before.list.first_where(it => it.span.has(at))?.layout
+  }
 }

@@ -2,7 +2,7 @@
 import json { Json }
 import ./kept { Kept }
 import ./layout { Layout }
-import ./span { Span }
+import ./span { Span, Time }
 
 pub data Pin { span: Span, layout: Layout }
 
@@ -28,20 +28,34 @@ pub fn Pins.in_finished_time(self, kept: Kept) -> Pins {
   Pins { list: @list.filter_map(pin => Pin { ..pin, span: try kept.finished_span(pin.span) }) }
 }
 
-// Removes each pin that has any time in the span.
+// Unpins the span. A pin that reaches beyond it, as under a trim, keeps the rest.
 pub fn Pins.clear(edit self, span: Span) {
-  claim @list == (old @list).filter(pin => not pin.span.overlaps(span))
+  claim every pin: Pin { @list.has(pin) == (old self).leaves(pin, span) }
 
-  @list.retain(pin => not pin.span.overlaps(span))
+  @list = @before(span.from) + @after(span.to)
 }
 
-// Adds the pin, in place of any that it overlaps.
+// Adds the pin, in place of whatever was pinned in its span.
 pub fn Pins.put(edit self, pin: Pin) {
-  claim @list.has(pin)
-  claim every other in old @list { other.span.overlaps(pin.span) or @list.has(other) }
-  claim every other in @list { other == pin or (old @list).has(other) }
+  claim every other: Pin { @list.has(other) == (other == pin or (old self).leaves(other, pin.span)) }
 
-  before = @list.filter(other => other.span.to <= pin.span.from)
-  after = @list.filter(other => pin.span.to <= other.span.from)
-  @list = before + [pin] + after
+  @list = @before(pin.span.from) + [pin] + @after(pin.span.to)
+}
+
+// Whether `rest` is all that one of the pins has before the span, or all that it has after it.
+pub spec fn Pins.leaves(self, rest: Pin, span: Span) -> Bool {
+  any pin in @list {
+    (from, to) = (rest.span.from, rest.span.to)
+    rest.layout == pin.layout
+      and ((from == pin.span.from and to == min(pin.span.to, span.from))
+        or (from == max(pin.span.from, span.to) and to == pin.span.to))
+  }
+}
+
+fn Pins.before(self, at: Time) -> List<Pin> {
+  @list.filter_map(pin => Pin { ..pin, span: try Span.between(pin.span.from, min(pin.span.to, at)) })
+}
+
+fn Pins.after(self, at: Time) -> List<Pin> {
+  @list.filter_map(pin => Pin { ..pin, span: try Span.between(max(pin.span.from, at), pin.span.to) })
 }
