@@ -1,6 +1,7 @@
 // Demos that an organizer has edited, for other tests to use.
 import ./call { Kind, Source }
 import ./calls
+import ./finished
 import ./layout { Layout }
 import ./library { Demo }
 import ./log
@@ -10,7 +11,8 @@ import ./span { Span }
 import ./track
 
 pub fn clips_of(demo: Demo) -> List<track.Clip> {
-  demo.overrides.build_track(log.read(demo.log, demo.pace.interjection).call, demo.pace)
+  call = log.read(demo.log, demo.pace.interjection).call
+  finished.video_of(call, demo.pace, demo.overrides.pins, demo.trims).recorded_clips()
 }
 
 // `clip` picks one of the track's layouts, and times are in tenths of a second.

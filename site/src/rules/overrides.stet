@@ -1,9 +1,7 @@
 // What an organizer has done to a track by hand. The track itself is never stored, but is always
 // built again from the log and these.
 import json { Json }
-import ./call { Call }
 import ./layout { Layout }
-import ./pace { Pace }
 import ./pins { Pin, Pins }
 import ./span { Span, Time }
 import ./track { Clip }
@@ -14,15 +12,6 @@ pub type Overrides { pub readonly pins: Pins = Pins(), pub readonly splits: List
 pub Overrides is Json
 
 pub fn Overrides.new() -> Overrides { Overrides {} }
-
-// A pin is saved with the names that the log had at the time, whose capitals may have changed.
-pub fn Overrides.build_track(self, call: Call, pace: Pace) -> List<Clip> {
-  claim every pin in @pins.list {
-    result.has(Clip { span: pin.span, layout: pin.layout.spelled_as(call.people), origin: :pinned })
-  }
-
-  track.build(call, pace, @pins.spelled_as(call.people))
-}
 
 pub fn Overrides.pieces_of(self, clips: [Clip]) -> List<Clip> {
   clips.flat_map(clip => clip.span.cut_at(@splits).map(span => Clip { ..clip, span }))

@@ -37,7 +37,9 @@ pub fn Pins.clear(edit self, span: Span) {
 
 // Adds the pin, in place of whatever was pinned in its span.
 pub fn Pins.put(edit self, pin: Pin) {
-  claim every other: Pin { @list.has(other) == (other == pin or (old self).leaves(other, pin.span)) }
+  claim every other: Pin {
+    @list.has(other) == (other == pin or (old self).leaves(other, pin.span))
+  }
 
   @list = @before(pin.span.from) + [pin] + @after(pin.span.to)
 }
@@ -53,9 +55,15 @@ pub spec fn Pins.leaves(self, rest: Pin, span: Span) -> Bool {
 }
 
 fn Pins.before(self, at: Time) -> List<Pin> {
-  @list.filter_map(pin => Pin { ..pin, span: try Span.between(pin.span.from, min(pin.span.to, at)) })
+  @list.filter_map(pin => Pin {
+    ..pin,
+    span: try Span.between(pin.span.from, min(pin.span.to, at)),
+  })
 }
 
 fn Pins.after(self, at: Time) -> List<Pin> {
-  @list.filter_map(pin => Pin { ..pin, span: try Span.between(max(pin.span.from, at), pin.span.to) })
+  @list.filter_map(pin => Pin {
+    ..pin,
+    span: try Span.between(max(pin.span.from, at), pin.span.to),
+  })
 }

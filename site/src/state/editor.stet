@@ -1,8 +1,8 @@
-// All that follows from the demo that's open. The track is rebuilt whenever the log, the pace or
-// the pins change, so it's never out of date.
+// All that follows from the demo that's open. The track is rebuilt whenever the log, the pace, the
+// pins or the trims change, so it's never out of date.
+import ../rules/finished
 import ../rules/log
 import ../rules/motion
-import ../rules/track
 import ./cuts
 import ./store
 
@@ -10,6 +10,7 @@ import ./store
 pub live log_text = store.demo.log
 pub live pace = store.demo.pace
 pub live overrides = cuts.previewed
+pub live trims = store.demo.trims
 
 live interjection = @pace.interjection
 live reading = log.read(@log_text, @interjection)
@@ -17,7 +18,10 @@ pub live call = @reading.call
 pub live problems = @reading.problems
 pub live loose_zero = @reading.loose_zero
 
-live built = @overrides.build_track(@call, @pace)
-pub live clips = @overrides.pieces_of(@built)
-pub live length = track.end_of(@built)
-pub live segments = motion.segments(@call, @built, @pace.glide)
+// These are in the recording's time, like the log and the playhead.
+pub live length = finished.recorded_length(@call, @overrides.pins)
+pub live clips = @overrides.pieces_of(@video.recorded_clips())
+
+// These are in the finished video's time.
+pub live video = finished.video_of(@call, @pace, @overrides.pins, @trims)
+pub live segments = motion.segments(@video.call, @video.clips, @pace.glide)

@@ -15,7 +15,11 @@ pub live playhead: Time = min(@position, editor.length)
 // The very end belongs to no clip, so the last frame is shown there.
 pub live shown_at: Time = max(0, min(@position, editor.length - 1))
 
+// The playhead is in either a clip or a trim.
 pub live clip = editor.clips.first_where(it => it.span.has(@shown_at))
+pub live trim = editor.trims.list.first_where(it => it.has(@shown_at) and editor.length > 0)
+
+// The clip's neighbors, unless a trim is in between.
 pub live previous_clip = editor.clips.first_where(it => it.span.to == @clip?.span.from)
 pub live next_clip = editor.clips.first_where(it => it.span.from == @clip?.span.to)
 
@@ -24,8 +28,12 @@ pub fn seek(at: Int) { @position = at.clamp(0, max_time) }
 pub fn pause() { @is_playing = false }
 
 pub fn toggle() {
-  if @playhead == editor.length { @position = 0 }
-  @is_playing = not @is_playing
+  if @is_playing { return pause() }
+  kept = editor.video.kept
+  if kept.length() == 0 { return }
+  at = kept.finished_time(@playhead)
+  seek(kept.recorded_time(if at == kept.length() { 0 } else { at }))
+  @is_playing = true
 }
 
 pub fn set_speed(chosen: Int) { @speed = chosen }
@@ -33,16 +41,29 @@ pub fn set_speed(chosen: Int) { @speed = chosen }
 // Goes to a moment of the span at which its tiles have settled, unless the playhead is at one. At
 // its very start, a layout still looks like the one before.
 pub fn show(span: Span) {
-  settled = editor.segments.filter(it => it.is_settled).filter_map(it => it.span.shared_with(span))
+  kept = editor.video.kept
+  shown = kept.finished_span(span) else return seek(span.from)
+  settled = editor.segments
+    .filter(it => it.is_settled)
+    .filter_map(it => it.span.shared_with(shown))
+    .flat_map(it => kept.recorded_spans(it))
   if not settled.any(it => it.has(@playhead)) { seek(settled.first()?.from else span.from) }
 }
 
 pub fn go_to_previous_clip() {
-  if @previous_clip is some(clip) { show(clip.span) } else { seek(0) }
+  if editor.clips.last_where(it => it.span.to <= @shown_at) is some(clip) {
+    show(clip.span)
+  } else {
+    seek(0)
+  }
 }
 
 pub fn go_to_next_clip() {
-  if @next_clip is some(clip) { show(clip.span) } else { seek(editor.length) }
+  if editor.clips.first_where(it => it.span.from > @shown_at) is some(clip) {
+    show(clip.span)
+  } else {
+    seek(editor.length)
+  }
 }
 
 task rewind_for_another_demo {
@@ -62,7 +83,11 @@ task play {
     // A hidden tab gets no frames, and shouldn't jump ahead when it's shown again.
     elapsed = (now.round() - last_frame.round()).to_int_clamped(0, 250)
     last_frame = now
-    seek(min(@playhead + elapsed * @speed, editor.length))
-    if @playhead == editor.length { pause() }
+
+    // It runs on the finished video's clock, and so skips the trims.
+    kept = editor.video.kept
+    at = min(kept.finished_time(@playhead) + elapsed * @speed, kept.length())
+    seek(kept.recorded_time(at))
+    if at == kept.length() { pause() }
   }
 }

@@ -34,6 +34,7 @@ pub view Clips() {
   </ol>
   for index in 1..editor.clips.size {
     (left, right) = (editor.clips[index - 1], editor.clips[index])
+    if left.span.to != right.span.from { continue }
     <div
       class="cut"
       class.selected={left == playback.clip or right == playback.clip}

@@ -5,11 +5,11 @@ import uploads
 import extra/data_table
 import widgets/dialog
 import widgets/toasts
+import ../rules/finished
 import ../rules/library { Demo }
 import ../rules/log
 import ../rules/span { Time }
 import ../rules/timecode
-import ../rules/track
 import ../state/store
 import ./controls { IconButton }
 
@@ -31,16 +31,16 @@ Row is fields.Fields
 
 fn row_for(demo: Demo) -> Row {
   log.Reading { call, problems, .. } = log.read(demo.log, demo.pace.interjection)
-  clips = demo.overrides.build_track(call, demo.pace)
+  video = finished.video_of(call, demo.pace, demo.overrides.pins, demo.trims)
   Row {
     id: demo.id,
     title: demo.name(),
     is_done: demo.is_done,
-    length: track.end_of(clips),
+    length: video.kept.length(),
     people: call.people.size,
-    layouts: demo.overrides.pieces_of(clips).size,
+    layouts: demo.overrides.pieces_of(video.recorded_clips()).size,
     pins: demo.overrides.pins.list.size,
-    problems: problems.size + clips.count(clip => clip.has_empty_seat(call)),
+    problems: problems.size + video.clips.count(clip => clip.has_empty_seat(video.call)),
   }
 }
 
@@ -97,9 +97,9 @@ action delete(id: Int) {
 view Table(on.open: Int) {
   live rows = store.demos.map(row_for)
   live columns = [
-    data_table.column("title", "Demo", width: 230),
+    data_table.column("title", "Demo", width: 180),
     data_table.column("is_done", "Status", width: 95),
-    data_table.column("length", "Length", width: 90),
+    data_table.column("length", "Finished length", width: 140),
     data_table.column("people", "People", width: 90),
     data_table.column("layouts", "Layouts", width: 95),
     data_table.column("pins", "Pinned", width: 90),

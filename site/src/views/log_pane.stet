@@ -40,7 +40,7 @@ pub view LogPane() {
     if editor.loose_zero is some(zero) {
       <p class="zero-note">
         "0:00 is {show_clock(zero)}, the time of the earliest line. An earlier line would move "
-        "everything but the pins. A “recording starts” line prevents that."
+        "everything but the pins and trims. A “recording starts” line prevents that."
       </p>
     }
     <Problems on.pick={go_to_line(value)}/>

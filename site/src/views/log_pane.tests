@@ -106,7 +106,7 @@ test "the help says how lines with the same time count, and what 14:02 means" {
 
 fn note_on(clock_time: Str) -> List<Text> {
   [
-    "0:00 is {clock_time}, the time of the earliest line. An earlier line would move everything but the pins. A “recording starts” line prevents that.",
+    "0:00 is {clock_time}, the time of the earliest line. An earlier line would move everything but the pins and trims. A “recording starts” line prevents that.",
   ]
 }
 

@@ -7,13 +7,16 @@ import ../state/playback
 import ./art
 
 pub view Stage() {
-  live segment = editor.segments.first_where(it => it.span.has(playback.shown_at))
+  live at = editor.video.kept.finished_time(playback.shown_at)
+  live segment = editor.segments.first_where(it => it.span.has(@at))
 
   <div class="surround">
     <div class="stage" class.playing={playback.is_playing} role="group" aria-label="Preview">
-      if @segment is some(segment) {
+      if playback.trim is not none {
+        <p>"Trimmed"</p>
+      } else if @segment is some(segment) {
         for move in segment.moves key move.source {
-          <Tile source={move.source} pose={move.pose_at(playback.shown_at, segment.span)}/>
+          <Tile source={move.source} pose={move.pose_at(@at, segment.span)}/>
         }
         if segment.moves.is_empty() { <p>"Nobody is on screen."</p> }
       } else {

@@ -12,6 +12,7 @@ import ./controls { IconButton }
 import ./lanes
 import ./pace_sliders { PaceSliders }
 import ./scale
+import ./trim_marks { Shading }
 
 const max_zoom = 64
 const snap_pixels = 5.0
@@ -70,6 +71,7 @@ pub view Timeline() {
         >
           <div class="top"><Ruler/><Clips/></div>
           for person in editor.call.people { <lanes.Lane person={person}/> }
+          <Shading/>
           <div id="playhead" style.left="{scale.percent(playback.playhead)}%"></div>
         </div>
       </div>

@@ -2,7 +2,7 @@
 
 .play { border-radius: 50%; background: var(--foreground); color: var(--background) }
 
-.clock {
+.clock, .finished {
   margin: 0 0.5rem;
   color: var(--muted-foreground);
   font-variant-numeric: tabular-nums;
@@ -10,6 +10,10 @@
 }
 
 b { color: var(--foreground); font-size: 1.1rem }
+
+.finished b { font-size: inherit }
+
+.alert { margin: 0 }
 
 select { width: auto }
 

@@ -16,7 +16,7 @@ pub view Transport() {
     <button
       class="icon play"
       aria-label={if playback.is_playing { "Pause" } else { "Play" }}
-      disabled={editor.length == 0}
+      disabled={editor.video.kept.length() == 0}
       on.click={playback.toggle()}
     >
       <Icon name={if playback.is_playing { icons.pause } else { icons.play }}/>
@@ -30,11 +30,17 @@ pub view Transport() {
       <b>{timecode.show_tenths(playback.playhead)}</b>
       " / {timecode.show_tenths(editor.length)}"
     </p>
+    <p class="finished">"Finished length " <b>{timecode.show(editor.video.kept.length())}</b></p>
     <select aria-label="Speed" value={playback.speed} on.change={playback.set_speed(value)}>
       for speed in playback.speeds { <option value={speed}>"{speed}×"</option> }
     </select>
     <Edits/>
   </div>
+  if editor.length > 0 and editor.video.kept.length() == 0 {
+    <p class="alert warning" role="alert">
+      "Nothing is left of this demo, because all of it is trimmed."
+    </p>
+  }
 }
 
 view Edits() {

@@ -1,0 +1,22 @@
+.trims { position: absolute; inset: 0; z-index: 2; margin: 0; padding: 0; list-style: none; pointer-events: none }
+
+.trim {
+  container-type: inline-size;
+  inset-block: 0;
+  min-width: 2px;
+  background: repeating-linear-gradient(135deg, #ff8b7d40 0 2px, transparent 2px 9px), #0b0b1099;
+  box-shadow: inset 1px 0 #ff8b7d, inset -1px 0 #ff8b7d;
+}
+
+.trim[aria-current="true"] { box-shadow: inset 0 0 0 2px #ff8b7d }
+
+span {
+  display: block;
+  margin-top: var(--ruler-height);
+  color: #ffc4bc;
+  font-size: 11px;
+  line-height: var(--clips-height);
+  text-align: center;
+}
+
+@container (width < 56px) { span { display: none } }

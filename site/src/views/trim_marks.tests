@@ -1,0 +1,76 @@
+import test_tabs { css, wait }
+import ../rules/finished { log_a, tide }
+import ./pages { clock, current, labels_in, open_saved, paste_log, scrub_to, seconds_of }
+
+with test_tabs
+
+test "a trim is shaded across every lane, and divides its layout into pieces" {
+  tab = open_saved(tide, [(28, 42), (85, 200), (300, 310)])
+  expect labels_in(tab, ".trims") == ["Trimmed 0:28–0:42", "Trimmed 1:25–3:20"]
+  expect seconds_of(tab, ".trim:first-child") == (28, 42)
+  expect seconds_of(tab, ".trim:last-child") == (85, 90)
+  (shade, tracks) = (tab.bounding_box(css(".trim:first-child")), tab.bounding_box(css("#tracks")))
+  expect shade.y == tracks.y and shade.height == tracks.height
+  expect labels_in(tab, "ol[aria-label=Layouts]")[1..3]
+    == ["0:10–0:28 Slides + face: Ana’s screen, Ana", "0:42–1:20 Slides + face: Ana’s screen, Ana"]
+
+  expect tab.count(css(".cut")) == 2
+}
+
+test "the finished length is beside the clock and in the list, and an older demo has no trims" {
+  trimmed = each(false, true)
+  tab = open_saved(log_a, if trimmed { [(0, 20), (80, 90)] } else { [] })
+  length = if trimmed { "1:00" } else { "1:30" }
+  expect tab.texts(css(".clock, .finished")) == ["0:00.0 / 1:30.0", "Finished length {length}"]
+  tab.click("Demos")
+  expect tab.texts(css("tbody td"))[2] == length
+}
+
+test "the preview has no tiles in a trim, and shows the finished video outside one" {
+  tab = open_saved(log_a, [(0, 20), (80, 90)])
+  scrub_to(tab, 5.0)
+  expect tab.texts(css(".stage")) == ["Trimmed"] and tab.count(css(".tile")) == 0
+  for (second, tiles) in [(20.0, "Ana"), (49.0, "Ana"), (50.4, "Ana, Ben"), (51.0, "Ben")] {
+    scrub_to(tab, second)
+    expect tab.texts(css(".tile")).join(", ") == tiles
+  }
+}
+
+test "playing skips the trims, stops where the video ends, and starts again where it begins" {
+  tab = open_saved(log_a, [(0, 20), (24, 76), (80, 90)])
+  tab.set_frame_rate(5)
+  tab.click("Play")
+  expect clock(tab) == "0:20.0"
+  wait(5500ms)
+  expect clock(tab).starts_with("1:17")
+  wait(4s)
+  expect clock(tab) == "1:20.0"
+  tab.click("Play")
+  expect clock(tab) == "0:20.0"
+}
+
+test "the buttons step over a trim, and Join and the fields don't cross one" {
+  tab = open_saved(tide, [(28, 42)])
+  scrub_to(tab, 20.0)
+  tab.click("Pin")
+  expect tab.is_disabled("To")
+  tab.click("Next layout")
+  tab.click("Pin")
+  expect clock(tab) == "0:42.0" and tab.is_disabled("Join") and tab.is_disabled("From")
+  tab.type("To", "0:35")
+  tab.press("enter")
+  expect tab.is_visible("Give a time between 0:42 and 1:30.")
+  tab.click("Previous layout")
+  expect current(tab) == "0:10–0:28 Slides + face: Ana’s screen, Ana"
+}
+
+test "the page says when nothing is left, and the trim keeps its times" {
+  tab = open_saved(log_a, [(0, 20)])
+  (text, warning) =
+    (tab.value("Log"), "Nothing is left of this demo, because all of it is trimmed.")
+  paste_log(tab, text.replace("1:30", "0:15"))
+  expect tab.is_visible(warning) and tab.is_disabled("Play")
+  expect tab.texts(css(".finished")) == ["Finished length 0:00"]
+  paste_log(tab, text)
+  expect not tab.is_visible(warning) and labels_in(tab, ".trims") == ["Trimmed 0:00–0:20"]
+}
