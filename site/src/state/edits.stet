@@ -3,12 +3,13 @@ import ../rules/layout { Layout }
 import ../rules/overrides { Overrides }
 import ../rules/pins { Pin }
 import ../rules/span { Time }
+import ../rules/track { Clip }
 import ./editor
 import ./playback
 import ./store
 
 // A split goes where the clock says, which shows tenths of a second.
-live split_at: Time = playback.playhead / 100 * 100
+pub live split_at: Time = playback.playhead / 100 * 100
 
 pub live is_pinned = playback.clip?.origin == :pinned
 pub live has_any = editor.overrides != Overrides()
@@ -41,10 +42,10 @@ pub fn toggle_pin() {
 
 // Playing stops, so that the next edit is to this same range.
 pub fn pin(layout: Layout) {
-  span = playback.clip?.span else return
-  store.change_overrides(overrides => overrides.pin(Pin { span, layout }))
+  piece = Clip { ..(playback.clip else return), layout }
+  store.change_overrides(overrides => overrides.pin(Pin { span: overrides.whole_of(piece), layout }))
   playback.pause()
-  playback.show(span)
+  playback.show(piece.span)
 }
 
 pub fn clear_all() { store.change_overrides(overrides => overrides = Overrides()) }

@@ -6,6 +6,7 @@ import ./editor
 import ./edits
 import ./playback
 import ./store
+import ./trimming
 
 pub table Action | keys: Str     | label: Str {
   play           | "space"       | "Play or pause"
@@ -20,6 +21,10 @@ pub table Action | keys: Str     | label: Str {
   split          | "s"           | "Split"
   join           | "j"           | "Join"
   pin            | "p"           | "Pin or unpin"
+  trim | "t" | "Trim this layout"
+  trim_before | "i" | "Trim all before the playhead"
+  trim_after | "o" | "Trim all after the playhead"
+  restore | "r" | "Restore this trim"
   undo           | "mod+z"       | "Undo"
   redo           | "mod+shift+z" | "Redo"
 }
@@ -71,6 +76,10 @@ fn run(chosen: Action) {
     :split => edits.split()
     :join => edits.join()
     :pin => edits.toggle_pin()
+    :trim => trimming.trim_layout()
+    :trim_before => trimming.trim_before()
+    :trim_after => trimming.trim_after()
+    :restore => trimming.restore()
     :undo => store.undo()
     :redo => store.redo()
   }

@@ -26,4 +26,5 @@ p { margin: 0; font-size: 0.85rem }
 .shapes button:disabled { opacity: 0.35 }
 .shapes button:enabled[aria-pressed="true"] { background: #3d3880; box-shadow: inset 0 0 0 1.5px #a79dff }
 
+.restore { justify-self: start }
 .clear { justify-self: start; font-size: 0.8rem }

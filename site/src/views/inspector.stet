@@ -7,6 +7,7 @@ import ../rules/track { Clip, Origin }
 import ../state/editor
 import ../state/edits
 import ../state/playback
+import ../state/trimming
 import ./range_fields { RangeFields }
 import ./thumbnail { Thumbnail }
 import ./tile_list { TileList }
@@ -41,6 +42,22 @@ pub view Inspector() {
           "Clear all of this demo’s pins and splits"
         </button>
       }
+    } else if playback.trim is some(trim) {
+      <header>
+        <h2>"Trim"</h2>
+        <span class="length">{timecode.show_seconds(trim.length())}</span>
+      </header>
+      <p class="why">
+        "This is left out of the finished video. Whatever is pinned under it stays."
+      </p>
+      <button
+        class="restore"
+        data-tip="Put this range back in the video"
+        data-tip-keys="R"
+        on.click={trimming.restore()}
+      >
+        "Restore"
+      </button>
     } else {
       <h2>"No layouts yet"</h2>
       <p class="why">"Once someone joins in the log, you can change their layout here."</p>

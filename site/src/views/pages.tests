@@ -53,6 +53,12 @@ pub fn open_saved(lines: Str, trimmed: [(Int, Int)] = []) -> BrowserTab {
   tab
 }
 
+pub fn layouts(tab: BrowserTab) -> List<Text> { labels_in(tab, "ol[aria-label=Layouts]") }
+
+pub fn trims(tab: BrowserTab) -> List<Text> {
+  labels_in(tab, ".trims").map(label => label.replace("Trimmed ", ""))
+}
+
 // The label of each of a parent's children.
 pub fn labels_in(tab: BrowserTab, parent: Str) -> List<Text> {
   List.filled_by(tab.count(css("{parent} > *")), index => {

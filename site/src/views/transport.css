@@ -17,6 +17,7 @@ b { color: var(--foreground); font-size: 1.1rem }
 
 select { width: auto }
 
-.edits { display: flex; gap: 0.35rem; margin-left: auto }
+.tools { display: flex; flex: auto; flex-wrap: wrap; justify-content: space-between; gap: 0.5rem }
+.edits { display: flex; gap: 0.35rem }
 
 .pinned { border-color: var(--pin); color: var(--pin) }

@@ -4,6 +4,7 @@ import ../rules/timecode
 import ../state/editor
 import ../state/edits
 import ../state/playback
+import ../state/trimming
 import ./controls { IconButton }
 
 pub view Transport() {
@@ -34,7 +35,7 @@ pub view Transport() {
     <select aria-label="Speed" value={playback.speed} on.change={playback.set_speed(value)}>
       for speed in playback.speeds { <option value={speed}>"{speed}×"</option> }
     </select>
-    <Edits/>
+    <div class="tools"><TrimButtons/><Edits/></div>
   </div>
   if editor.length > 0 and editor.video.kept.length() == 0 {
     <p class="alert warning" role="alert">
@@ -70,6 +71,35 @@ view Edits() {
     >
       <Icon name={icons.pin}/>
       if edits.is_pinned { "Unpin" } else { "Pin" }
+    </button>
+  </div>
+}
+
+view TrimButtons() {
+  <div class="edits">
+    <button
+      disabled={editor.length == 0}
+      data-tip="Leave out everything before the playhead"
+      data-tip-keys="I"
+      on.click={trimming.trim_before()}
+    >
+      "Trim before"
+    </button>
+    <button
+      disabled={playback.clip is none}
+      data-tip="Leave out the layout under the playhead"
+      data-tip-keys="T"
+      on.click={trimming.trim_layout()}
+    >
+      "Trim layout"
+    </button>
+    <button
+      disabled={editor.length == 0}
+      data-tip="Leave out everything after the playhead"
+      data-tip-keys="O"
+      on.click={trimming.trim_after()}
+    >
+      "Trim after"
     </button>
   </div>
 }

@@ -1,17 +1,17 @@
 import test_tabs { css, wait }
 import ../rules/finished { log_a, tide }
-import ./pages { clock, current, labels_in, open_saved, paste_log, scrub_to, seconds_of }
+import ./pages { clock, current, layouts, open_saved, paste_log, scrub_to, seconds_of, trims }
 
 with test_tabs
 
 test "a trim is shaded across every lane, and divides its layout into pieces" {
   tab = open_saved(tide, [(28, 42), (85, 200), (300, 310)])
-  expect labels_in(tab, ".trims") == ["Trimmed 0:28–0:42", "Trimmed 1:25–3:20"]
+  expect trims(tab) == ["0:28–0:42", "1:25–3:20"]
   expect seconds_of(tab, ".trim:first-child") == (28, 42)
   expect seconds_of(tab, ".trim:last-child") == (85, 90)
   (shade, tracks) = (tab.bounding_box(css(".trim:first-child")), tab.bounding_box(css("#tracks")))
   expect shade.y == tracks.y and shade.height == tracks.height
-  expect labels_in(tab, "ol[aria-label=Layouts]")[1..3]
+  expect layouts(tab)[1..3]
     == ["0:10–0:28 Slides + face: Ana’s screen, Ana", "0:42–1:20 Slides + face: Ana’s screen, Ana"]
 
   expect tab.count(css(".cut")) == 2
@@ -72,5 +72,5 @@ test "the page says when nothing is left, and the trim keeps its times" {
   expect tab.is_visible(warning) and tab.is_disabled("Play")
   expect tab.texts(css(".finished")) == ["Finished length 0:00"]
   paste_log(tab, text)
-  expect not tab.is_visible(warning) and labels_in(tab, ".trims") == ["Trimmed 0:00–0:20"]
+  expect not tab.is_visible(warning) and trims(tab) == ["0:00–0:20"]
 }
