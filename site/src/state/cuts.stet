@@ -1,10 +1,14 @@
-// Moving the cut between two layouts, by typing its time or by dragging it.
+// Moving the cut between two layouts, or an end of a trim, by typing its time or by dragging it.
 import ../rules/overrides { Overrides }
 import ../rules/span { Time }
 import ../rules/track { Clip }
 import ./editor
 import ./playback
 import ./store
+import ./trimming
+
+// What can be moved. A layout has no cut where it meets a trim, or at either end of the track.
+pub type Edge = cut(left: Clip, right: Clip) | trim(trimming.End)
 
 // A drag leaves each neighbor at least this many milliseconds, so that it can still be grabbed.
 const sliver = 500

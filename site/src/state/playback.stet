@@ -42,7 +42,12 @@ pub fn set_speed(chosen: Int) { @speed = chosen }
 // its very start, a layout still looks like the one before.
 pub fn show(span: Span) {
   kept = editor.video.kept
-  shown = kept.finished_span(span) else return seek(span.from)
+  shown = kept.finished_span(span) else {
+    // It's a trim, so any moment will do.
+    if not span.has(@shown_at) { seek(span.from) }
+    return
+  }
+
   settled = editor.segments
     .filter(it => it.is_settled)
     .filter_map(it => it.span.shared_with(shown))

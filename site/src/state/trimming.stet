@@ -1,6 +1,7 @@
-// Making and restoring trims.
+// Making, moving and restoring trims.
 import widgets/toasts
-import ../rules/span { Time }
+import ../rules/span { Span, Time }
+import ../rules/trims { Refusal, Trims }
 import ./editor
 import ./edits
 import ./playback
@@ -22,12 +23,32 @@ pub fn trim_after() { add(@at, editor.length) }
 fn add(from: Time, to: Time) {
   playback.pause()
   trims = store.demo.trims.with_trim(from, to, editor.length) catch refusal {
-    toasts.show(refusal.reason, kind: :warning)
-    return
+    return explain(refusal)
   }
 
   store.set(:trims(trims))
 }
+
+// One end of a trim.
+pub data End { trim: Span, is_start: Bool }
+
+pub fn End.at(self) -> Time {
+  if @is_start { @trim.from } else { @trim.to }
+}
+
+// The trims as they'd be with that end at another time.
+pub fn End.moved(self, to: Time, trims: Trims, length: Time) -> Trims {
+  if to == @at() { return trims }
+  (from, until) = if @is_start { (to, @trim.to) } else { (@trim.from, to) }
+  trims.without(@trim).with_trim(from, until, length)
+}
+
+pub fn move(end: End, to: Time) -> Refusal? {
+  store.set(:trims(end.moved(to, store.demo.trims, editor.length) catch refusal { return refusal }))
+  none
+}
+
+pub fn explain(refusal: Refusal) { toasts.show(refusal.reason, kind: :warning) }
 
 pub fn restore() {
   trim = playback.trim else return

@@ -18,6 +18,11 @@ fn trim(tab: BrowserTab, from: F64, to: F64) {
   click_at(tab, (from + to) / 2.0, "Trim layout")
 }
 
+fn type_time(tab: BrowserTab, field: Str, time: Str) {
+  tab.type(field, time)
+  tab.press("enter")
+}
+
 fn exported(tab: BrowserTab) -> Text {
   for button in ["Export", "Download", "Close"] { tab.click(button) }
 
@@ -51,6 +56,9 @@ test "trims that touch become one, Undo parts them, and the last of the video ca
   expect trims(tab) == ["0:10–0:30"]
   tab.click("Undo")
   expect trims(tab) == ["0:10–0:20"]
+  scrub_to(tab, 15.0)
+  type_time(tab, "To", "0:10")
+  expect tab.is_visible("That trim would be empty.")
   click_at(tab, 20.0, "Trim before")
   tab.click("Trim after")
   expect trims(tab) == ["0:00–0:20"] and tab.is_visible("That trim would leave no video.")
@@ -85,12 +93,31 @@ fn pinned(tab: BrowserTab) -> List<Text> {
     .map(index => all[index])
 }
 
-test "a pin's pieces are edited separately, and what's under a trim comes back with it" {
+// Trims a range without splitting anything.
+fn trim_by_typing(tab: BrowserTab, from: F64, to: Str) {
+  click_at(tab, from, "Trim after")
+  type_time(tab, "To", to)
+}
+
+test "a pin is whole again when its trim is restored, but for a piece that was unpinned" {
   tab = open_pinned(30.0, 60.0, ["Ben", "Ana"])
-  click_at(tab, 40.0, "Trim after")
+  before = exported(tab)
+  trim_by_typing(tab, 40.0, "0:50")
+  expect pinned(tab) == ["0:30–0:40 Side by side: Ben, Ana", "0:50–1:00 Side by side: Ben, Ana"]
+  tab.click("Restore")
+  expect pinned(tab) == ["0:30–1:00 Side by side: Ben, Ana"] and exported(tab) == before
+  trim_by_typing(tab, 40.0, "0:50")
   click_at(tab, 35.0, "Unpin")
   click_at(tab, 45.0, "Restore")
   expect pinned(tab) == ["0:40–1:00 Side by side: Ben, Ana"]
+}
+
+test "pinning a piece of a layout leaves a pin that's under the trim in it" {
+  tab = open_pinned(35.0, 40.0, ["Ben"])
+  trim_by_typing(tab, 30.0, "0:45")
+  click_at(tab, 25.0, "Pin")
+  click_at(tab, 42.0, "Restore")
+  expect pinned(tab) == ["0:20–0:30 Spotlight: Ana, Ben", "0:35–0:40 Single face: Ben"]
 }
 
 test "choosing the shape that a piece of a pin already has changes nothing" {

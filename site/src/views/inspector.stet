@@ -22,7 +22,21 @@ pub view Inspector() {
         <span class="length">{timecode.show_seconds(clip.span.length())}</span>
       </header>
       <p class="why">{explanation(clip.origin)}</p>
-      <RangeFields clip={clip}/>
+    } else if playback.trim is some(trim) {
+      <header>
+        <h2>"Trim"</h2>
+        <span class="length">{timecode.show_seconds(trim.length())}</span>
+      </header>
+      <p class="why">
+        "This is left out of the finished video. Whatever is pinned under it stays."
+      </p>
+    } else {
+      <h2>"No layouts yet"</h2>
+      <p class="why">"Once someone joins in the log, you can change their layout here."</p>
+    }
+    // A layout and a trim share these fields, since one that's removed would lose what was typed.
+    if (playback.clip?.span else playback.trim) is some(span) { <RangeFields span={span}/> }
+    if playback.clip is some(clip) {
       <h3>"Change it to"</h3>
       <Shapes clip={clip}/>
       <h3>"Tiles"</h3>
@@ -37,19 +51,7 @@ pub view Inspector() {
           "A small seat is left empty, because its person moved up to the large one."
         </p>
       }
-      if edits.has_any {
-        <button class="link clear" on.click={edits.clear_all()}>
-          "Clear all of this demo’s pins and splits"
-        </button>
-      }
-    } else if playback.trim is some(trim) {
-      <header>
-        <h2>"Trim"</h2>
-        <span class="length">{timecode.show_seconds(trim.length())}</span>
-      </header>
-      <p class="why">
-        "This is left out of the finished video. Whatever is pinned under it stays."
-      </p>
+    } else if playback.trim is not none {
       <button
         class="restore"
         data-tip="Put this range back in the video"
@@ -58,9 +60,11 @@ pub view Inspector() {
       >
         "Restore"
       </button>
-    } else {
-      <h2>"No layouts yet"</h2>
-      <p class="why">"Once someone joins in the log, you can change their layout here."</p>
+    }
+    if edits.has_any and editor.length > 0 {
+      <button class="link clear" on.click={edits.clear_all()}>
+        "Clear all of this demo’s pins and splits"
+      </button>
     }
   </section>
 }

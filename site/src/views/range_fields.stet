@@ -1,36 +1,39 @@
-// The times at which a layout begins and ends, as fields.
+// The times at which the layout or the trim at the playhead begins and ends, as fields.
 import ../rules/span { Span, Time }
 import ../rules/timecode
 import ../rules/track { Clip }
-import ../state/cuts
+import ../state/cuts { Edge }
 import ../state/playback
 import ../state/store
+import ../state/trimming { End }
 
-pub view RangeFields(clip: Clip) {
+pub view RangeFields(span: Span) {
   <div class="range">
-    <CutField
+    <EdgeField
       label="From"
-      at={clip.span.from}
-      left={playback.previous_clip}
-      right={copy clip}
-      on.move={playback.show(Span { ..clip.span, from: value })}
+      at={span.from}
+      edge={edge_of(playback.trim, playback.previous_clip, playback.clip, is_start: true)}
+      on.move={playback.show(Span { ..span, from: value })}
     />
-    <CutField
+    <EdgeField
       label="To"
-      at={clip.span.to}
-      left={copy clip}
-      right={playback.next_clip}
-      on.move={playback.show(Span { ..clip.span, to: value })}
+      at={span.to}
+      edge={edge_of(playback.trim, playback.clip, playback.next_clip, is_start: false)}
+      on.move={playback.show(Span { ..span, to: value })}
     />
   </div>
 }
 
-// A press on the timeline selects another layout before the field loses the focus, so what's typed
-// is kept with the cut that it was typed for.
-type Draft { text: Text, left: Clip, right: Clip }
+fn edge_of(selected: Span?, left: Clip?, right: Clip?, is_start: Bool) -> Edge? {
+  if selected is some(trim) { return Edge.trim(End { trim, is_start }) }
+  Edge.cut(try left, try right)
+}
 
-// The two ends of the track have a layout on only one side, and can't be moved.
-view CutField(label: Str, at: Time, left: Clip?, right: Clip?, on.move: Time) {
+// A press on the timeline selects another layout before the field loses the focus, so what's typed
+// is kept with the edge that it was typed for.
+type Draft { text: Text, edge: Edge }
+
+view EdgeField(label: Str, at: Time, edge: Edge?, on.move: Time) {
   var text = timecode.show(at)
   var draft: Draft? = none
   var refusal: Text? = none
@@ -42,7 +45,7 @@ view CutField(label: Str, at: Time, left: Clip?, right: Clip?, on.move: Time) {
     @refusal = none
   }
 
-  // The two layouts that a time was typed for may be gone once the demo has changed.
+  // The edge that a time was typed for may be gone once the demo has changed.
   task drop_when_outdated {
     restart on store.demo
 
@@ -50,24 +53,35 @@ view CutField(label: Str, at: Time, left: Clip?, right: Clip?, on.move: Time) {
   }
 
   fn apply() {
-    Draft { text: typed, left: before, right: after } = @draft.take() else return
-    if timecode.parse(typed) is some(to) and cuts.move(before, after, to) {
-      @refusal = none
-      if left == before { on.move(to) }
-    } else {
-      @refusal =
-        "Give a time between {timecode.show(before.span.from)} and {timecode.show(after.span.to)}."
+    typed = @draft.take() else return
+    time = timecode.parse(typed.text)
+    is_selected = edge == typed.edge
+    @refusal = match typed.edge {
+      :cut(left, right) => if time is some(to) and cuts.move(left, right, to) {
+        none
+      } else {
+        "Give a time between {timecode.show(left.span.from)} and {timecode.show(right.span.to)}."
+      }
+      :trim(end) => if time is some(to) {
+        refused = trimming.move(end, to)
+        if refused is some(why) and not is_selected { trimming.explain(why) }
+        refused.map(why => Text(why.reason))
+      } else {
+        "Give a time, such as {timecode.show(end.at())}."
+      }
     }
+
+    if is_selected and @refusal is none and time is some(to) { on.move(to) }
   }
 
   <label>
     {label}
     <input
       value={edit @text}
-      disabled={left is none or right is none}
+      disabled={edge is none}
       aria-invalid={@refusal is not none}
       on.focus={playback.pause()}
-      on.input={@draft = Draft { text: value, left: left else return, right: right else return }}
+      on.input={@draft = Draft { text: value, edge: edge else return }}
       on.keydown.enter={apply()}
       on.blur={apply()}
     />

@@ -1,5 +1,6 @@
 import test_tabs { css, open_tab }
-import ./pages { current, paste_log, scrub_to }
+import ../rules/finished { log_a }
+import ./pages { current, layouts, open_saved, paste_log, scrub_to, trims }
 
 with test_tabs
 
@@ -55,4 +56,45 @@ test "a typed time is dropped once the demo has changed, so it can't undo that c
   saved = tab.stored(:unsent, "demos")
   tab.press("enter")
   expect tab.stored(:unsent, "demos") == saved and tab.value("To") == other.value("To")
+}
+
+test "typing a trim's end moves it, pins nothing, and keeps the trim selected" {
+  tab = open_saved(log_a, [(0, 47)])
+  expect layouts(tab).map(label => label.cut_text("–").0) == ["0:47", "0:53", "1:20"]
+  tab.type("To", "0:49")
+  tab.press("enter")
+  expect trims(tab) == ["0:00–0:49"] and layouts(tab)[0] == "0:49–0:55 Spotlight: Ben, Ana"
+  tab.type("From", "0:30")
+  tab.press("enter")
+  expect trims(tab) == ["0:30–0:49"] and tab.is_visible("Restore")
+  expect tab.count(css(".clip.pinned")) == 0
+}
+
+test "a typed time that would empty a trim or the video is refused with a reason" {
+  tab = open_saved(log_a, [(0, 10), (20, 90)])
+  for (typed, reason) in [
+    ("0:00", "That trim would be empty."),
+    ("0:20", "That trim would leave no video."),
+    ("soon", "Give a time, such as 0:10."),
+  ] {
+    tab.type("To", typed)
+    tab.press("enter")
+    expect tab.texts(css(".range p")) == [reason] and tab.is_disabled("Undo")
+  }
+
+  tab.type("To", "0:25")
+  scrub_to(tab, 15.0)
+  expect tab.has_text(css(".toast"), "That trim would leave no video.") and tab.is_disabled("Undo")
+}
+
+test "a time that's left by a click goes to what it was typed for, between a trim and a layout" {
+  tab = open_saved(log_a, [(5, 10)])
+  scrub_to(tab, 7.0)
+  tab.type("To", "0:12")
+  scrub_to(tab, each(2.0, 30.0))
+  expect trims(tab) == ["0:05–0:12"]
+  scrub_to(tab, 30.0)
+  tab.type("To", "0:55")
+  scrub_to(tab, 7.0)
+  expect layouts(tab)[2] == "0:20–0:55 Single face: Ana" and trims(tab) == ["0:05–0:12"]
 }
