@@ -10,7 +10,7 @@ import ./store
 pub live log_text = store.demo.log
 pub live pace = store.demo.pace
 pub live overrides = cuts.previewed
-pub live trims = store.demo.trims
+pub live trims = cuts.previewed_trims
 
 live interjection = @pace.interjection
 live reading = log.read(@log_text, @interjection)

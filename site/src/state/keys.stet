@@ -21,10 +21,10 @@ pub table Action | keys: Str     | label: Str {
   split          | "s"           | "Split"
   join           | "j"           | "Join"
   pin            | "p"           | "Pin or unpin"
-  trim | "t" | "Trim this layout"
-  trim_before | "i" | "Trim all before the playhead"
-  trim_after | "o" | "Trim all after the playhead"
-  restore | "r" | "Restore this trim"
+  trim           | "t"           | "Trim this layout"
+  trim_before    | "i"           | "Trim all before the playhead"
+  trim_after     | "o"           | "Trim all after the playhead"
+  restore        | "r"           | "Restore this trim"
   undo           | "mod+z"       | "Undo"
   redo           | "mod+shift+z" | "Redo"
 }

@@ -39,7 +39,7 @@ pub view Clips() {
       class="cut"
       class.selected={left == playback.clip or right == playback.clip}
       style.left="{scale.percent(right.span.from)}%"
-      on.pointerdown={if event.button == 0 { cuts.grab(left, right) }}
+      on.pointerdown={if event.button == 0 { cuts.grab(:cut(left, right)) }}
     ></div>
   }
 }

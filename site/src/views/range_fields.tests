@@ -91,6 +91,8 @@ test "a time that's left by a click goes to what it was typed for, between a tri
   tab = open_saved(log_a, [(5, 10)])
   scrub_to(tab, 7.0)
   tab.type("To", "0:12")
+
+  // The field is disabled for the layout that ends at the trim.
   scrub_to(tab, each(2.0, 30.0))
   expect trims(tab) == ["0:05–0:12"]
   scrub_to(tab, 30.0)

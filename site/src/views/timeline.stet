@@ -1,5 +1,5 @@
 // The timeline: a ruler, the layouts and a lane for each person. Dragging on it scrubs, unless the
-// drag begins on a cut.
+// drag begins on a cut or an end of a trim.
 import icons
 import page
 import ../rules/span { hour, second }
@@ -12,7 +12,7 @@ import ./controls { IconButton }
 import ./lanes
 import ./pace_sliders { PaceSliders }
 import ./scale
-import ./trim_marks { Shading }
+import ./trim_marks { Handles, Shading }
 
 const max_zoom = 64
 const snap_pixels = 5.0
@@ -69,7 +69,7 @@ pub view Timeline() {
           on.pointerup={release(is_interrupted: false)}
           on.pointercancel={release(is_interrupted: true)}
         >
-          <div class="top"><Ruler/><Clips/></div>
+          <div class="top"><Ruler/><Clips/><Handles/></div>
           for person in editor.call.people { <lanes.Lane person={person}/> }
           <Shading/>
           <div id="playhead" style.left="{scale.percent(playback.playhead)}%"></div>

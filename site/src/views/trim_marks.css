@@ -19,4 +19,10 @@ span {
   text-align: center;
 }
 
+/* Each is mostly outside its trim, so that both ends of a short one can be grabbed. */
+.handle { position: absolute; bottom: 5px; width: 10px; height: 60px; margin-left: -3px; cursor: col-resize }
+.handle.first { margin-left: -7px }
+.handle::after { content: ""; position: absolute; inset: 18px 3px; border-radius: 2px; background: #ff8b7d }
+.handle:hover::after { inset-block: 0 }
+
 @container (width < 56px) { span { display: none } }

@@ -1,6 +1,8 @@
-import test_tabs { css, wait }
+import test_tabs { BrowserTab, css, open_tab, wait }
 import ../rules/finished { log_a, tide }
-import ./pages { clock, current, layouts, open_saved, paste_log, scrub_to, seconds_of, trims }
+import ./pages {
+  clock, current, layouts, open_saved, paste_log, point_at_second, scrub_to, seconds_of, trims,
+}
 
 with test_tabs
 
@@ -73,4 +75,57 @@ test "the page says when nothing is left, and the trim keeps its times" {
   expect tab.texts(css(".finished")) == ["Finished length 0:00"]
   paste_log(tab, text)
   expect not tab.is_visible(warning) and trims(tab) == ["0:00–0:20"]
+}
+
+fn drag(tab: BrowserTab, from: F64, to: F64) {
+  point_at_second(tab, from)
+  tab.pointer_down()
+  point_at_second(tab, to)
+}
+
+test "a dragged end snaps to the log, pins nothing, and is one step to undo" {
+  tab = open_saved(log_a, [(10, 15), (30, 40)])
+  drag(tab, 40.0, 49.8)
+  expect trims(tab)[1] == "0:30–0:50" and tab.is_visible("Finished length 1:05")
+  tab.pointer_up()
+  drag(tab, 30.0, 12.0)
+  tab.pointer_up()
+  expect trims(tab) == ["0:10–0:50"] and tab.count(css(".clip.pinned")) == 0
+  tab.click("Undo")
+  expect trims(tab) == ["0:10–0:15", "0:30–0:50"]
+}
+
+test "a drag that would empty a trim or the video is refused with a reason" {
+  tab = open_saved(log_a, [(0, 10), (60, 70)])
+  (from, to, reason) =
+    each((70.0, 55.0, "That trim would be empty."), (10.0, 90.0, "That trim would leave no video."))
+  drag(tab, from, to)
+  tab.pointer_up()
+  expect tab.is_visible(reason) and trims(tab) == ["0:00–0:10", "1:00–1:10"]
+}
+
+test "a click on an end, even one that's beyond the demo's, changes nothing, and nor does Escape" {
+  tab = open_saved(log_a, [(70, 200)])
+  drag(tab, 90.0, 90.0)
+  tab.pointer_up()
+  drag(tab, 70.0, 60.0)
+  tab.press("escape")
+  tab.pointer_up()
+  expect trims(tab) == ["1:10–3:20"] and tab.is_disabled("Undo")
+}
+
+test "a cut can't be dragged into a trim" {
+  tab = open_saved(log_a, [(60, 70)])
+  drag(tab, 50.0, 65.0)
+  tab.pointer_up()
+  expect tab.attribute(css(".clip.pinned"), "aria-label") == "0:20–0:59.5 Single face: Ana"
+}
+
+test "a drag is dropped if another tab restores its trim meanwhile" {
+  tab = open_saved(log_a, [(0, 10)])
+  other = open_tab("/")
+  drag(tab, 10.0, 30.0)
+  other.click("Restore")
+  tab.pointer_up()
+  expect trims(tab) == [] and trims(other) == []
 }
