@@ -1,11 +1,14 @@
 // A lane of the timeline for each person, which shows what the log says about them.
+import ../rules/speech_bars
 import ../rules/timecode { show_span }
 import ../rules/turns
 import ../state/editor
 import ./art
 import ./scale { Bar }
 
-live all_turns = turns.of(editor.call)
+live recorded_turns = turns.of(editor.call)
+live finished_turns = turns.of(editor.video.call)
+live bars = speech_bars.of(@recorded_turns, @finished_turns, editor.trims, editor.video.kept, editor.pace)
 
 pub view Name(person: Str) {
   <p class="name" style.--hue={art.hue_of(person)}>{person}</p>
@@ -23,8 +26,8 @@ pub view Lane(person: Str) {
         :screen => <Bar span={feed.span} class="share" aria-label="Sharing {show_span(feed.span)}"/>
       }
     }
-    for turn in @all_turns.filter(it => it.person == person) key turn.span {
-      if turn.is_interjection(editor.pace) {
+    for turn in @bars.filter(it => it.person == person) key turn.span {
+      if turn.is_ignored {
         <Bar span={turn.span} class="ignored" aria-label="Ignored {show_span(turn.span)}"/>
       } else {
         <Bar span={turn.span} class="turn" aria-label="Speaking {show_span(turn.span)}"/>
@@ -34,7 +37,7 @@ pub view Lane(person: Str) {
 }
 
 pub view Legend() {
-  live ignored = @all_turns.count(turn => turn.is_interjection(editor.pace))
+  live ignored = @finished_turns.count(turn => turn.is_interjection(editor.pace))
 
   <p class="legend">
     <span><i class="turn"></i>"Speaking"</span>

@@ -1,7 +1,8 @@
 import test_tabs { BrowserTab, css, open_tab, wait }
 import ../rules/finished { log_a, tide }
 import ./pages {
-  clock, current, layouts, open_saved, paste_log, point_at_second, scrub_to, seconds_of, trims,
+  clock, current, labels_in, layouts, open_saved, paste_log, point_at_second, scrub_to, seconds_of,
+  trims,
 }
 
 with test_tabs
@@ -75,6 +76,15 @@ test "the page says when nothing is left, and the trim keeps its times" {
   expect tab.texts(css(".finished")) == ["Finished length 0:00"]
   paste_log(tab, text)
   expect not tab.is_visible(warning) and trims(tab) == ["0:00–0:20"]
+}
+
+test "a lane shows the kept part of a turn as ignored if it's an interjection" {
+  tab = open_saved("{log_a} / 0:10-0:11 Ben speaks", [(0, 49), (60, 70)])
+  expect labels_in(tab, ".lane[aria-label=Ana]")
+    == ["In the call 0:00–1:30", "Speaking 0:20–0:49", "Ignored 0:49–0:50"]
+  expect labels_in(tab, ".lane[aria-label=Ben]")
+    == ["In the call 0:00–1:30", "Ignored 0:10–0:11", "Speaking 0:50–1:20"]
+  expect tab.is_visible("1 interjection ignored")
 }
 
 fn drag(tab: BrowserTab, from: F64, to: F64) {
