@@ -97,7 +97,7 @@ action delete(id: Int) {
 view Table(on.open: Int) {
   live rows = store.demos.map(row_for)
   live columns = [
-    data_table.column("title", "Demo", width: 180),
+    data_table.column("title", "Demo", width: 230),
     data_table.column("is_done", "Status", width: 95),
     data_table.column("length", "Finished length", width: 140),
     data_table.column("people", "People", width: 90),

@@ -4,7 +4,7 @@
   container-type: inline-size;
   inset-block: 0;
   min-width: 2px;
-  background: repeating-linear-gradient(135deg, #ff8b7d40 0 2px, transparent 2px 9px), #0b0b1099;
+  background: repeating-linear-gradient(135deg, #ff8b7d40 0 2px, transparent 2px 9px), #0b0b1066;
   box-shadow: inset 1px 0 #ff8b7d, inset -1px 0 #ff8b7d;
 }
 
