@@ -48,6 +48,7 @@ pub data Call {
 // A call lasts until the last person has left it.
 pub fn Call.length(self) -> Time {
   claim every feed in @feeds { feed.span.to <= result }
+  claim result == 0 or any feed in @feeds { feed.span.to == result }
 
   var length: Time = 0
   for feed in @feeds { length = max(length, feed.span.to) }

@@ -7,10 +7,8 @@ pub data Range { source: Span, from: Time } where from <= source.from
 
 pub fn Range.to(self) -> Time { @from + @source.length() }
 
-// Whether this is where that moment of the finished video comes from.
-pub spec fn Range.plays(self, at: Int, recorded: Int) -> Bool {
-  @from <= at < @to() and recorded == @source.from + at - @from
-}
+// Where a moment of the range was in the recording.
+pub spec fn Range.source_of(self, at: Int) -> Int { @source.from + at - @from }
 
 pub type Kept { pub readonly ranges: List<Range> }
   // The finished video is the ranges, end to end and in the order in which they were recorded.
@@ -26,6 +24,9 @@ pub type Kept { pub readonly ranges: List<Range> }
 pub fn Kept.new(trims: Trims, length: Time) -> Kept {
   // Every untrimmed moment of the demo is kept, and no other.
   claim every at: Time { result.has(at) == (at < length and not trims.has(at)) }
+  claim if trims.list.is_empty() and length > 0 {
+    result.ranges is [only] and only.source == Span { from: 0, to: length }
+  }
 
   var ranges = List<Range>(), from: Time = 0
   for trim in trims.list {
@@ -54,26 +55,67 @@ pub spec fn Kept.has(self, recorded: Int) -> Bool {
 
 // A moment that's trimmed maps to its seam.
 pub fn Kept.finished_time(self, recorded: Time) -> Time {
+  claim result <= @length()
+  claim every range in @ranges {
+    every at in range.from..range.to() { (result <= at) == (recorded <= range.source_of(at)) }
+  }
+
   range = @ranges.last_where(it => it.source.from <= recorded) else return 0
   min(range.from + recorded - range.source.from, range.to())
 }
 
 // A seam maps to the moment after its trim, and the end to where the last range ends.
 pub fn Kept.recorded_time(self, finished: Time) -> Time {
+  claim finished >= @length() or any range in @ranges {
+    range.from <= finished < range.to() and result == range.source_of(finished)
+  }
+
   range = @ranges.last_where(it => it.from <= finished) else return 0
   range.source.from + min(finished - range.from, range.source.length())
 }
 
 // Where the kept parts of a span of the recording are in the finished video, if it has any.
 pub fn Kept.finished_span(self, recorded: Span) -> Span? {
+  claim every range in @ranges {
+    every at in range.from..range.to() {
+      (result is some(span) and span.has(at)) == recorded.has(range.source_of(at))
+    }
+  }
+
   Span.between(@finished_time(recorded.from), @finished_time(recorded.to))
 }
 
 // The parts of the recording that make up a span of the finished video.
 pub fn Kept.recorded_spans(self, finished: Span) -> List<Span> {
+  claim every span in result {
+    any range in @ranges { range.source.covers(span) }
+  }
+
+  claim every range in @ranges {
+    every at in range.from..range.to() {
+      finished.has(at) == any span in result { span.has(range.source_of(at)) }
+    }
+  }
+
   @ranges.filter_map(range => {
     shared = try finished.shared_with(Span { from: range.from, to: range.to() })
     skipped = range.source.from - range.from
     Span { from: shared.from + skipped, to: shared.to + skipped }
   })
+}
+
+pub proof fn keeps_order(kept: Kept) {
+  claim every earlier: Time {
+    every later: Time {
+      earlier > later or kept.finished_time(earlier) <= kept.finished_time(later)
+    }
+  }
+}
+
+pub proof fn has_no_gap(kept: Kept) {
+  claim every at in 0..kept.length() {
+    any range in kept.ranges { range.from <= at < range.to() }
+  }
+
+  prove every at in 0..kept.length() { kept.recorded_time(at) returns _ }
 }

@@ -2,7 +2,8 @@
 import csv
 import json { Json }
 import ./call { Call, Kind, Source }
-import ./finished
+import ./finished { Video, has_same_pictures }
+import ./kept { Kept, has_no_gap }
 import ./library { Demo }
 import ./log
 import ./log_entries
@@ -106,6 +107,17 @@ fn told_apart(names: [Text]) -> List<Text> {
 }
 
 fn tracks_of(demo: Demo) -> DemoTracks {
+  // Every untrimmed moment of the demo is in the finished video exactly once, in order, and no
+  // trimmed moment is.
+  claim are_end_to_end(result.kept, result.length_ms)
+  claim if log.read(demo.log, demo.pace.interjection) returns reading {
+    every at: Time {
+      is_kept(result.kept, at)
+        == (at < finished.recorded_length(reading.call, demo.overrides.pins)
+          and not demo.trims.has(at))
+    }
+  }
+
   // By the log's own lines, nobody appears before joining or after leaving.
   spec entries = log_entries.of(demo.log).0
   claim every tile in result.tiles {
@@ -136,23 +148,49 @@ fn tracks_of(demo: Demo) -> DemoTracks {
   video = finished.video_of(recorded, demo.pace, demo.overrides.pins, demo.trims)
   all = motion.segments(video.call, video.clips, demo.pace.glide)
   tiles = tiles_of(all)
+  kept = ranges_of(video.kept)
   proof only_who_is_there_is_written(tiles, all, video.call)
+  proof only_who_was_recorded_is_written(tiles, kept, video, recorded)
   proof holds_are_written_apart(tiles, all, track.end_of(video.clips))
   proof light_is_written(tiles, all)
   spec shown = demo.overrides.pins.spelled_as(recorded.people).in_finished_time(video.kept)
   proof unpinned_moments_are_lit(video.call, demo.pace, shown, video.kept.length())
-  kept = video.kept.ranges.map(it => KeptRange {
-    from_ms: it.from,
-    to_ms: it.to(),
-    source_ms: it.source.from,
-  })
+  prove every pin in shown.list {
+    any saved in demo.overrides.pins.list { video.kept.finished_span(saved.span) == pin.span }
+  }
 
+  prove every feed in video.call.feeds {
+    every at in feed.span.from..feed.span.to {
+      is_lit(tiles, at) or any pin in shown.list { pin.span.has(at) }
+    }
+  }
+
+  proof recorded_moments_are_lit(tiles, kept, video, recorded, demo.overrides.pins, shown)
   DemoTracks { title: demo.name(), length_ms: video.kept.length(), kept, tiles }
+}
+
+fn ranges_of(kept: Kept) -> List<KeptRange> {
+  claim are_written(result, kept)
+
+  kept.ranges.map(it => KeptRange { from_ms: it.from, to_ms: it.to(), source_ms: it.source.from })
 }
 
 spec fn KeptRange.has(self, at: Int) -> Bool { @from_ms <= at < @to_ms }
 
 spec fn KeptRange.source_of(self, at: Int) -> Int { @source_ms + at - @from_ms }
+
+spec fn is_kept(kept: [KeptRange], recorded: Int) -> Bool {
+  any range in kept { range.source_ms <= recorded < range.source_of(range.to_ms) }
+}
+
+// The ranges fill the finished video, and each was recorded after the one before.
+spec fn are_end_to_end(kept: [KeptRange], length: Time) -> Bool {
+  length == (kept.last()?.to_ms else 0) and every j, range in kept {
+    range.from_ms == (if j == 0 { 0 } else { kept[j - 1].to_ms })
+      and range.from_ms < range.to_ms
+      and every i in 0..j { kept[i].source_of(kept[i].to_ms) < range.source_ms }
+  }
+}
 
 spec fn TileTrack.source(self) -> Source { Source { person: @person, kind: @kind } }
 

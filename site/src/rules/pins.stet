@@ -1,6 +1,6 @@
 // The ranges whose layouts an organizer has fixed.
 import json { Json }
-import ./kept { Kept }
+import ./kept { Kept, keeps_order }
 import ./layout { Layout }
 import ./span { Span, Time }
 
@@ -25,6 +25,10 @@ pub fn Pins.spelled_as(self, people: [Text]) -> Pins {
 
 // The kept parts of each pin, which join up in the finished video.
 pub fn Pins.in_finished_time(self, kept: Kept) -> Pins {
+  claim result.list
+    == @list.filter_map(pin => Pin { ..pin, span: try kept.finished_span(pin.span) })
+
+  proof keeps_order(kept)
   Pins { list: @list.filter_map(pin => Pin { ..pin, span: try kept.finished_span(pin.span) }) }
 }
 

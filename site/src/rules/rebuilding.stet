@@ -7,9 +7,16 @@ import ./span { Time }
 import ./track
 
 // Each frame of a pin has its tiles at rest in their seats, apart from those who aren't there.
-pub proof fn a_pin_looks_as_it_was_pinned(call: Call, pace: Pace, pins: Pins, pin: Pin, at: Time) {
+pub proof fn a_pin_looks_as_it_was_pinned(
+  call: Call,
+  pace: Pace,
+  pins: Pins,
+  length: Time,
+  pin: Pin,
+  at: Time,
+) {
   require pins.list.has(pin) and pin.span.has(at) and not may_glide_from_a_pin(pins, pin, pace, at)
-  claim if track.build(call, pace, pins) returns clips {
+  claim if track.build(call, pace, pins, length: length) returns clips {
     if motion.segments(call, clips, pace.glide) returns all {
       any segment in all {
         segment.span.has(at) and segment.is_settled and motion.draws(segment, pin.layout, call)
@@ -17,7 +24,7 @@ pub proof fn a_pin_looks_as_it_was_pinned(call: Call, pace: Pace, pins: Pins, pi
     }
   }
 
-  if track.build(call, pace, pins) returns clips {
+  if track.build(call, pace, pins, length: length) returns clips {
     clips_never_overlap(clips)
     prove at < track.end_of(clips)
     prove every index, clip in clips {

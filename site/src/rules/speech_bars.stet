@@ -8,7 +8,13 @@ import ./turns { Turn }
 pub data SpeechBar { person: Text, span: Span, is_ignored: Bool }
 
 // Kept speech is ignored if the finished video ignores it. Under a trim, it's as it was recorded.
-pub fn of(recorded: [Turn], finished: [Turn], trims: Trims, kept: Kept, pace: Pace) -> List<SpeechBar> {
+pub fn of(
+  recorded: [Turn],
+  finished: [Turn],
+  trims: Trims,
+  kept: Kept,
+  pace: Pace,
+) -> List<SpeechBar> {
   trimmed = recorded.flat_map(turn => {
     bars_of(turn, trims.list.filter_map(trim => trim.shared_with(turn.span)), pace)
   })

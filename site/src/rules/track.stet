@@ -36,6 +36,7 @@ pub fn build(call: Call, pace: Pace, pins: Pins, length: Time = 0) -> List<Clip>
   // The clips follow one another from the start, until everyone has left.
   claim is_unbroken(result)
   claim every feed in call.feeds { feed.span.to <= end_of(result) }
+  claim end_of(result) == max(length, max(call.length(), pins.list.last()?.span.to else 0))
 
   // Whatever the log and the settings, each pinned range is there exactly as it was pinned.
   claim every pin in pins.list {
@@ -56,8 +57,13 @@ pub fn build(call: Call, pace: Pace, pins: Pins, length: Time = 0) -> List<Clip>
   for index, pin in pins.list {
     invariant is_unbroken(clips) and has_familiar_seats(clips)
     invariant end_of(clips) == if index == 0 { 0 } else { pins.list[index - 1].span.to }
+    invariant every i in 0..index { clips.has(clip_of(pins.list[i])) }
+    invariant every clip in clips { keeps_the_rules(clip, call, pace, pins.list) }
 
     while end_of(clips) < pin.span.from {
+      invariant every i in 0..index { clips.has(clip_of(pins.list[i])) }
+      invariant every clip in clips { keeps_the_rules(clip, call, pace, pins.list) }
+
       clips.push(clip_before(pins.list, index, clips, director, call, pace))
     }
 
@@ -65,6 +71,9 @@ pub fn build(call: Call, pace: Pace, pins: Pins, length: Time = 0) -> List<Clip>
   }
 
   while end_of(clips) < call.length() {
+    invariant every pin in pins.list { clips.has(clip_of(pin)) }
+    invariant every clip in clips { keeps_the_rules(clip, call, pace, pins.list) }
+
     clips.push(next_clip(clips, director, call, pace, latest_change: max_time))
   }
 

@@ -37,6 +37,7 @@ pub fn Trims.with_trim(self, from: Time, to: Time, length: Time) -> Trims {
   }
 
   if joined.from == 0 and joined.to >= length { fail Refusal.leaves_nothing }
+  prove not @has(joined.from - 1) and not @has(joined.to)
   before = @list.filter(it => it.to < from)
   after = @list.filter(it => to < it.from)
   Trims { list: before + [joined] + after }

@@ -26,7 +26,10 @@ pub live previewed = with_drag(store.demo.overrides, @drag)
 pub live previewed_trims = trims_with_drag(store.demo.trims, @drag, editor.length)
 
 fn with_drag(take overrides: Overrides, drag: Drag?) -> Overrides {
-  if drag is some(held) and held.edge is :cut(left, right) { overrides.move_cut(left, right, held.to) }
+  if drag is some(held) and held.edge is :cut(left, right) {
+    overrides.move_cut(left, right, held.to)
+  }
+
   overrides
 }
 
@@ -62,7 +65,8 @@ pub fn drag_to(at: Time, reach: Int) {
   is_back = (min(was, editor.length) - at).abs() <= reach
   wanted = if is_back { was } else { near.min_by(it => (it - at).abs()) else at }
   to = match held.edge {
-    :cut(left, right) => wanted.clamp(min(was, left.span.from + sliver), max(was, right.span.to - sliver))
+    :cut(left, right) =>
+      wanted.clamp(min(was, left.span.from + sliver), max(was, right.span.to - sliver))
     :trim(_) => wanted
   }
 

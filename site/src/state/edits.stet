@@ -43,7 +43,11 @@ pub fn toggle_pin() {
 // Playing stops, so that the next edit is to this same range.
 pub fn pin(layout: Layout) {
   piece = Clip { ..(playback.clip else return), layout }
-  store.change_overrides(overrides => overrides.pin(Pin { span: overrides.whole_of(piece), layout }))
+  store.change_overrides(overrides => overrides.pin(Pin {
+    span: overrides.whole_of(piece),
+    layout,
+  }))
+
   playback.pause()
   playback.show(piece.span)
 }

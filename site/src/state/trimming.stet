@@ -1,4 +1,4 @@
-// Making, moving and restoring trims.
+// Making, moving and restoring trims. None of that changes a pin or a split.
 import widgets/toasts
 import ../rules/span { Span, Time }
 import ../rules/trims { Refusal, Trims }
@@ -21,6 +21,8 @@ pub fn trim_after() { add(@at, editor.length) }
 
 // Playing stops, or the playhead would skip what has just been trimmed.
 fn add(from: Time, to: Time) {
+  claim never uses store.change_overrides
+
   playback.pause()
   trims = store.demo.trims.with_trim(from, to, editor.length) catch refusal {
     return explain(refusal)
@@ -44,6 +46,8 @@ pub fn End.moved(self, to: Time, trims: Trims, length: Time) -> Trims {
 }
 
 pub fn move(end: End, to: Time) -> Refusal? {
+  claim never uses store.change_overrides
+
   store.set(:trims(end.moved(to, store.demo.trims, editor.length) catch refusal { return refusal }))
   none
 }
@@ -51,6 +55,8 @@ pub fn move(end: End, to: Time) -> Refusal? {
 pub fn explain(refusal: Refusal) { toasts.show(refusal.reason, kind: :warning) }
 
 pub fn restore() {
+  claim never uses store.change_overrides
+
   trim = playback.trim else return
   store.set(:trims(store.demo.trims.without(trim)))
 }

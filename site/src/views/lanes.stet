@@ -8,7 +8,9 @@ import ./scale { Bar }
 
 live recorded_turns = turns.of(editor.call)
 live finished_turns = turns.of(editor.video.call)
-live bars = speech_bars.of(@recorded_turns, @finished_turns, editor.trims, editor.video.kept, editor.pace)
+
+live bars =
+  speech_bars.of(@recorded_turns, @finished_turns, editor.trims, editor.video.kept, editor.pace)
 
 pub view Name(person: Str) {
   <p class="name" style.--hue={art.hue_of(person)}>{person}</p>

@@ -73,3 +73,85 @@ proof fn unpinned_moments_are_lit(call: Call, pace: Pace, pins: Pins, length: Ti
     }
   }
 }
+
+spec fn are_written(written: [KeptRange], kept: Kept) -> Bool {
+  written.size == kept.ranges.size and every i, range in kept.ranges {
+    written[i].from_ms == range.from
+      and written[i].to_ms == range.to()
+      and written[i].source_ms == range.source.from
+  }
+}
+
+proof fn only_who_was_recorded_is_written(
+  tiles: [TileTrack],
+  kept: [KeptRange],
+  video: Video,
+  recorded: Call,
+) {
+  require are_written(kept, video.kept) and has_same_pictures(video.call, recorded, video.kept)
+  require every feed in video.call.feeds { feed.span.to <= video.kept.length() }
+  require every tile in tiles {
+    every span in tile.spans {
+      every at in span.from_ms..span.to_ms { video.call.is_there(tile.source(), at) }
+    }
+  }
+
+  claim every tile in tiles {
+    every span in tile.spans {
+      every at in span.from_ms..span.to_ms {
+        any range in kept {
+          range.has(at) and recorded.is_there(tile.source(), range.source_of(at))
+        }
+      }
+    }
+  }
+
+  has_no_gap(video.kept)
+}
+
+// `shown` is `saved` in the finished video's time.
+proof fn recorded_moments_are_lit(
+  tiles: [TileTrack],
+  kept: [KeptRange],
+  video: Video,
+  recorded: Call,
+  saved: Pins,
+  shown: Pins,
+) {
+  require are_written(kept, video.kept) and has_same_pictures(video.call, recorded, video.kept)
+  require every pin in shown.list {
+    any whole in saved.list { video.kept.finished_span(whole.span) == pin.span }
+  }
+
+  require every feed in video.call.feeds {
+    every at in feed.span.from..feed.span.to {
+      is_lit(tiles, at) or any pin in shown.list { pin.span.has(at) }
+    }
+  }
+
+  claim every feed in recorded.feeds {
+    every range in kept {
+      every at in range.from_ms..range.to_ms {
+        not feed.span.has(range.source_of(at))
+          or is_lit(tiles, at)
+          or any pin in saved.list { pin.span.has(range.source_of(at)) }
+      }
+    }
+  }
+
+  prove every feed in recorded.feeds {
+    every range in video.kept.ranges {
+      every at in range.from..range.to() {
+        not feed.span.has(range.source_of(at)) or video.call.is_there(feed.source, at)
+      }
+    }
+  }
+
+  prove every pin in shown.list {
+    every range in video.kept.ranges {
+      every at in range.from..range.to() {
+        not pin.span.has(at) or any whole in saved.list { whole.span.has(range.source_of(at)) }
+      }
+    }
+  }
+}
