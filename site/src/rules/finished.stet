@@ -125,6 +125,7 @@ fn bridged_feeds(feeds: [Feed], kept: Kept) -> List<Feed> {
   var bridged = List<Feed>()
   proof keeps_order(kept)
   for done, feed in feeds {
+    // Every gap that's left has kept time in it, so it's still a gap in the finished video.
     invariant if never_touch(feeds) { stay_apart(bridged, kept) }
     invariant not never_touch(feeds) or every earlier in bridged {
       every i in done..feeds.size {
@@ -132,6 +133,7 @@ fn bridged_feeds(feeds: [Feed], kept: Kept) -> List<Feed> {
       }
     }
 
+    // Only trimmed moments have been filled in.
     invariant every source: Source {
       every at: Time {
         not kept.has(at)

@@ -57,12 +57,10 @@ pub fn build(call: Call, pace: Pace, pins: Pins, length: Time = 0) -> List<Clip>
   for index, pin in pins.list {
     invariant is_unbroken(clips) and has_familiar_seats(clips)
     invariant end_of(clips) == if index == 0 { 0 } else { pins.list[index - 1].span.to }
-    invariant every i in 0..index { clips.has(clip_of(pins.list[i])) }
     invariant every clip in clips { keeps_the_rules(clip, call, pace, pins.list) }
 
     while end_of(clips) < pin.span.from {
       invariant every i in 0..index { clips.has(clip_of(pins.list[i])) }
-      invariant every clip in clips { keeps_the_rules(clip, call, pace, pins.list) }
 
       clips.push(clip_before(pins.list, index, clips, director, call, pace))
     }

@@ -19,7 +19,6 @@ proof fn is_one_feed(call: Call, source: Source, span: Span) {
   require never_touch(call.feeds) and every at in span.from..span.to { call.is_there(source, at) }
   claim call.has_picture(source, span)
 
-  prove call.is_there(source, span.from)
   prove every feed in call.feeds {
     feed.source != source or not call.is_there(source, feed.span.to)
   }

@@ -146,12 +146,4 @@ proof fn recorded_moments_are_lit(
       }
     }
   }
-
-  prove every pin in shown.list {
-    every range in video.kept.ranges {
-      every at in range.from..range.to() {
-        not pin.span.has(at) or any whole in saved.list { whole.span.has(range.source_of(at)) }
-      }
-    }
-  }
 }
