@@ -80,3 +80,40 @@ test "with no trims, the call and the track are as they were recorded" (
   expect made.call == call and made.clips == track.build(call, pace, pins)
   expect made.recorded_clips() == made.clips
 }
+
+// A line of a log, with its times in half seconds.
+data Line { who: calls.Who, is_share: Bool, at: u8, length: u8 }
+
+// Writes the log that the call would have had if the half seconds in `gone` had never happened.
+// Each person joins once, and the recording is 150 seconds long.
+fn rewritten(lines: [Line], gone: [Int]) -> Text {
+  stays: List<(Int, Int, Text)> = [
+    (0, 300, "ana joins"), (0, 200, "ben joins"), (40, 300, "cy joins"), (90, 120, "di joins"),
+  ]
+  doings: List<(Int, Int, Text)> = lines.map(it => {
+    verb = if it.is_share { "shares" } else { "speaks" }
+    (Int(it.at), Int(it.at) + it.length % 40 + 1, "{it.who.name} {verb}")
+  })
+
+  var text = ""
+  for (from, to, what) in (stays + doings).sorted_by(it => it.0) {
+    (start, end) = (from - gone.count(it => it < from), to - gone.count(it => it < to))
+    if start < end {
+      text.add("{timecode.show(start * 500)}-{timecode.show(end * 500)} {what}\n")
+    }
+  }
+
+  text
+}
+
+test "a trimmed track is that of a log in which the trimmed time never happened" (
+  lines: List<Line>,
+  cuts: List<(u8, u8)>,
+  pace: Pace,
+) {
+  spans =
+    cuts.map(((at, length)) => Span { from: Int(at) * 500, to: (Int(at) + length % 40 + 1) * 500 })
+  gone = List.filled_by(300, it => it).filter(at => spans.any(it => it.has(at * 500)))
+  made = video_of(read_by_default(rewritten(lines, [])).call, pace, Pins(), trims_of(spans))
+  expect made.clips == track.build(read_by_default(rewritten(lines, gone)).call, pace, Pins())
+}
