@@ -58,17 +58,20 @@ To find a finished time `t` in the recording, take the range with `from_ms` ≤ 
 
 ## The rules that it keeps
 
-These are **proved**, for any log, settings and pins, whenever the code returns an answer. Each says where its proof stops. The files are in site/src/rules.
+These are **proved**, for any log, settings, pins and trims, whenever the code returns an answer. Each says where its proof stops. Those about the track are in the finished video's time. The files are in site/src/rules.
 
-- **Nobody appears before joining or after leaving,** and no screen appears outside its share, even in a pin or a glide. That's proved of the exported spans, against the log's own lines (presence.stet, log.stet, motion.stet, output.stet). What a single line's words mean, and which lines are a reconnection, are only tested.
+- **Every untrimmed moment of the demo is in the finished video exactly once, in order, and no trimmed moment is.** That's proved of the export's `kept` and `length_ms` (kept.stet, output.stet). A demo lasts until everyone has left and its last pin is over. The edit list's text is only tested.
+- **In the finished video, a face or a screen has a picture just where it had one in the recording** (finished.stet). That speech, and which share is the newest, come through the trims in the same way is only tested, against a log in which the trimmed time never happened. So is that a demo with no trims has the call and the track that were recorded.
+- **A new trim takes out its own range and nothing else,** and is refused just when it has none of the demo or would leave none. Trims never touch, and restoring one leaves the others (trims.stet). Which range each control passes in, and moving an end, are only tested.
+- **Nobody appears before joining or after leaving,** and no screen appears outside its share, even in a pin or a glide. That's proved of the exported spans, against the log's own lines at the times that `kept` gives (presence.stet, log.stet, motion.stet, output.stet). What a single line's words mean, and which lines are a reconnection, are only tested.
 - **No line of the log is lost.** Each is blank, a comment, read as it's written or marked as a problem (log_entries.stet). Whoever joins is in the call until they leave or the recording ends (log.stet). Speech or a share that has a range gets all of it that its person is in the call for, until their own "stops" line (log.stet). That those with no range get all of their time, and that speech gets no more than its own, are only tested. Whatever falls outside the recording, or is ended just as it begins, is left out and isn't marked.
 - **Speech that's under the limit, and has a range or a stop of its own, never cuts short anyone else's** (log.stet). That's proved of where each line's speech ends. That the page passes in the slider's value is only tested.
 - **The clock time of 0:00 is reported just when a log has clock times and no "recording starts"** (log.stet). That the note shows it, and how it's written there, are only tested.
 - **Settled tiles never overlap,** in the export too (motion.stet, output.stet). Each seat is 16:9 and inside the frame (seats.stet), and no layout has anyone twice (layout.stet).
-- **An automatic layout lasts the minimum time,** counting its glides, unless it ends just as someone in it leaves or its share ends. It's never empty (track.stet).
-- **Rebuilding leaves each pinned range with the same times, tiles and seats** (track.stet), though a name's capitals follow the log (overrides.stet, layout.stet). In each of its frames, those tiles that are there are at rest in their seats (rebuilding.stet). That leaves out the glide between two pins that touch. It's only tested that speech and the other two sliders don't change that glide.
-- **Pinning, unpinning, splitting, joining or moving a cut keeps every pin outside the layouts that are being changed.** Split and Join change no moment's pinned layout, provided that the pins they're used on are still there, with the same capitals (overrides.stet).
-- **Changing the log, a slider, the title or Done leaves the pins and splits alone** (library.stet). The compiler checks that only the edits above and clearing them all can call the code that edits pins (app.stet). Undo, deleting a demo, and that each control calls the right one are only tested.
+- **An automatic layout lasts the minimum time,** counting its glides, unless it ends just as someone in it leaves or its share ends. It's never empty (track.stet). Only kept time counts, and a dropout that's wholly trimmed doesn't excuse a short one (finished.stet).
+- **Rebuilding leaves each pinned range with the same times, tiles and seats** (track.stet), less whatever is trimmed, though a name's capitals follow the log (finished.stet, layout.stet). In each of its frames, those tiles that are there are at rest in their seats (rebuilding.stet). That leaves out the glide between two pins that touch. It's only tested that speech and the other two sliders don't change that glide.
+- **Pinning, unpinning, splitting, joining or moving a cut keeps what's pinned at every moment outside the pieces that are being changed** (overrides.stet). That no piece on the timeline reaches under a trim is only tested. Split and Join change no moment's pinned layout, provided that the pins they're used on are still there, with the same capitals.
+- **Changing the trims, the log, a slider, the title or Done leaves the pins and splits alone,** and none of the others changes the trims, nor does any edit of the pins (library.stet). The compiler checks that only the edits above and clearing them all can call the code that edits pins (app.stet), and that trimming, moving a trim and restoring can't (../state/trimming.stet). Undo, deleting a demo, and that each control calls the right one are only tested.
 - **The track has no holes.** Whatever isn't automatic or pinned is either a time when nobody is in the call, or a short gap that borrows a pin's seats, as below (track.stet).
 - **Everyone in a layout who's there is drawn,** at every moment of the track. Once the tiles have settled, each is opaque and in its seat, and there are no others (motion.stet).
 - **Outside the pins, whenever anyone is in the call, a tile is at least half opaque.** Each layout there has a tile with a picture from start to end (track.stet). In any glide, one tile stays opaque or two add up to a whole (motion.stet, output.stet).
@@ -78,9 +81,9 @@ These are **proved**, for any log, settings and pins, whenever the code returns 
 - **In an automatic layout, people get back the seats that they had** the last time that the frame was divided in the same way, unless they move into or out of the large one (seating.stet, track.stet). That they stay near their old places in any other arrangement is only tested.
 - **The export has just the moves that the motion gives it,** and no two of its demos have the same title (output.stet). The JSON's names, the CSV's text, and that it's built with the demo's own pins and settings are only tested.
 
-These are also **only tested**: times, apart from the plain forms 1:05 and 14:01:05 (timecode.stet); the order of lines with the same time; the choice of layouts, and of which screen to show; and all of the page itself, including what the preview draws.
+These are also **only tested**: times, apart from the plain forms 1:05 and 14:01:05 (timecode.stet); the order of lines with the same time; the choice of layouts, and of which screen to show; and all of the page itself, including what the preview draws and what playing skips.
 
-These are **checked at run time**: that saved pins don't overlap, as they're loaded, and any index or range that the compiler couldn't prove. Nothing proves that the code never panics, or that it always ends.
+These are **checked at run time**: that saved pins don't overlap and saved trims don't touch, as they're loaded, and any index or range that the compiler couldn't prove. Nothing proves that the code never panics, or that it always ends.
 
 ## Where the rules meet
 
@@ -103,7 +106,10 @@ The brief leaves these open, and this is what the page does.
   - Each start moves one end. A range is over at its last time, so a start at just that time is a new one.
   - The leave still ends speech or a share that has no range. Whether someone is "already sharing" goes by the order as it's written, so a new connection can join and share before the old one stops and leaves.
 - **The recording ends.** That counts as everyone leaving. If it's started again, the demo runs from the first start to the last end, or to the end of the log if no end follows.
-- **The demo changes while a cut is being dragged or typed,** perhaps in another tab. That edit is dropped.
+- **The demo changes while a cut or a trim's end is being dragged or typed,** perhaps in another tab. That edit is dropped.
+- **A pin runs past the end of the log.** The demo lasts until the pin is over, even if the pin is under a trim.
+- **Someone's first arrival is trimmed.** It still sets their place in the order of stand-ins.
+- **A trim is wholly beyond the demo's end,** because the log has changed. It's kept, but isn't on the timeline until the demo reaches it again. A trim's end can be typed beyond the demo's, but its start can't.
 - **There are more than 16 tiles to show.** The screen and the speakers get seats first.
 
 ## Limits
@@ -116,6 +122,6 @@ The brief leaves these open, and this is what the page does.
 
 ## The code
 
-site/src/rules has no vars or views. A log goes through `log_entries`, `reconnections`, `log`, `turns`, `scenes`, `director` and `seating`, which propose, and then `track`, `stand_ins` and `motion`, which keep the rules. Their lemmas are in site/src/rules/proofs. site/src/state has the saved demos, the playhead and the edits, and site/src/views draws them.
+site/src/rules has no vars or views. A log goes through `log_entries`, `reconnections` and `log`, which read it, `kept` and `finished`, which take out the trims, `turns`, `scenes`, `director` and `seating`, which propose, and then `track`, `stand_ins` and `motion`, which keep the rules. Their lemmas are in site/src/rules/proofs. site/src/state has the saved demos, the playhead and the edits, and site/src/views draws them.
 
-The page uses Stet's look, icons, panes, code_view, data_table, sortable, undo, uploads, dialog, menus, toasts, tooltips and shortcuts. It leaves out three parts that come close. zoomable scales both ways and pans on a drag, where the timeline stretches only time and scrubs. MultiSelect can't put a layout's tiles in order. range_slider has two thumbs, and the timeline needs a handle on every cut.
+The page uses Stet's look, icons, panes, code_view, data_table, sortable, undo, uploads, dialog, menus, toasts, tooltips and shortcuts. It leaves out three parts that come close. zoomable scales both ways and pans on a drag, where the timeline stretches only time and scrubs. MultiSelect can't put a layout's tiles in order. range_slider has two thumbs, and the timeline needs a handle on every cut and on each end of every trim.
