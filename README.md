@@ -17,9 +17,10 @@ It's written in Stet, whose pages are experimental, and has been tried only in C
        3:00 Ana leaves
 
 2. **Play or scrub** the timeline. The sliders under it set the minimum time, how short an interjection is, and how long tiles glide.
-3. **Split and pin.** Choosing another shape, or changing a layout's tiles, pins it. Dragging a cut pins the side that grows. A split alone changes no layout.
-4. **Trim** the waiting out, as described [below](#trimming).
-5. **Export** one demo or all of them, as JSON or CSV, or as an edit list for the sound.
+3. **Mark the guests,** such as the judges, as described [below](#guests).
+4. **Split and pin.** Choosing another shape, or changing a layout's tiles, pins it. Dragging a cut pins the side that grows. A split alone changes no layout.
+5. **Trim** the waiting out, as described [below](#trimming).
+6. **Export** one demo or all of them, as JSON or CSV, or as an edit list for the sound.
 
 The track is rebuilt around the pins after every change, so there's no button for that. Work is saved in the browser, and there's Undo.
 
@@ -32,6 +33,18 @@ In such a log, a time with no AM or PM is read by the 24-hour clock. It's marked
 If a log has clock times and no "recording starts", adding an earlier line moves everything but the pins and trims. A note under the log says so, and says which clock time 0:00 is. It isn't counted as a problem.
 
 An export gives each tile a list of spans, from `from_ms` up to but not including `to_ms`, in a 1920 × 1080 frame. In a `hold` the tiles have settled. In a `smoothstep` they go from start to end by 3t² − 2t³, and may pass over each other, with the higher `layer` on top. Opacity is a percentage, and a tile is hidden outside its spans. A title that's repeated gets a number, as in "log (2)". In the CSV, a name such as `@ana` gets a `'` in front, so that a spreadsheet won't run it.
+
+## Guests
+
+The switch beside a name on the timeline marks that person as a **guest**, such as a judge, the host or a note-taking bot. Everyone else is the **team**. A guest's lane stays, and is marked "Guest".
+
+- **A guest who's only listening gives up their seat.** In automatic layouts, the team is arranged as if that guest weren't in the call.
+- **A guest who has the floor is shown as anybody else would be,** and so is a guest's shared screen. An interjection doesn't bring them on.
+- **"Change it to" leaves out guests who don't speak at all in that range,** where an interjection does count. A shape that's then short of people isn't offered. A guest can still be added under "Tiles".
+- **Among stand-ins who speak equally long,** the team comes before guests.
+- **A layout's explanation** doesn't say that everyone is shown if a guest is left out for any of it.
+
+Marks belong to one demo, and change no pin, split or trim. They're saved, Undo covers them, and "Clear all" leaves them. A mark goes by the name, whatever its capitals. If that name goes from the log, the mark does nothing until it's back.
 
 ## Trimming
 
@@ -92,7 +105,7 @@ The brief leaves these open, and this is what the page does.
 - **A pin has someone who isn't there,** perhaps because the log was corrected. The pin stays as it is, their seat is empty while they're away, and the timeline flags it.
 - **There's less than the minimum time before a pin.** No automatic layout is squeezed in, unless someone's leaving or the end of its share would cut it short anyway. The pin before runs on, or the next one's layout comes early.
 - **A borrowed tile has no picture for some of that gap.** For the whole gap, it's replaced by a stand-in: the face of someone who's in the call for all of it. The page says so, and flags only a seat that's still empty. Pins never get stand-ins.
-  - Whoever speaks longest in the gap comes first, and then whoever joined first. Interjections count, speech that's logged twice counts once, and someone who has rejoined counts from their first arrival.
+  - Whoever speaks longest in the gap comes first, then the team before guests, and then whoever joined first. Interjections count, speech that's logged twice counts once, and someone who has rejoined counts from their first arrival.
   - The large seat, if it needs one, gets the first of them, even from a small seat, which then needs one too. The other seats get, in order, those who have no seat yet.
   - If nobody is left, the seat keeps its borrowed tile, or is empty if its person moved up. Pinning the gap keeps it as it looks, and such a seat stays empty in a gap that borrows from that pin.
   - A pinned empty frame has no seats to lend, so the first stand-in gets the whole frame.
@@ -110,6 +123,8 @@ The brief leaves these open, and this is what the page does.
 - **A pin runs past the end of the log.** The demo lasts until the pin is over, even if the pin is under a trim.
 - **Someone's first arrival is trimmed.** It still sets their place in the order of stand-ins.
 - **A trim is wholly beyond the demo's end,** because the log has changed. It's kept, but isn't on the timeline until the demo reaches it again. A trim's end can be typed beyond the demo's, but its start can't.
+- **None of the team is in the call.** The guests are shown, so that the frame isn't black. That layout lasts the minimum time like any other, so a team that arrives sooner waits for it. If everyone is a guest, the track is as if nobody were.
+- **A guest stays after the team has left.** The team's last layouts are as if the call ended with them, unless that guest may still have the floor.
 - **There are more than 16 tiles to show.** The screen and the speakers get seats first.
 
 ## Limits
