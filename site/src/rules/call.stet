@@ -38,12 +38,16 @@ pub data Speech { person: Text, span: Span }
 pub data Share { person: Text, span: Span }
 
 // `people` is in the order in which they first joined, and `shares` in that of their lines' times.
+// `guests` are those of the people whom the organizer has marked, since a log doesn't say.
 pub data Call {
   people: List<Text> = [],
   feeds: List<Feed> = [],
   speech: List<Speech> = [],
   shares: List<Share> = [],
+  guests: List<Text> = [],
 }
+
+pub fn Call.is_guest(self, person: Str) -> Bool { @guests.has(person) }
 
 // A call lasts until the last person has left it.
 pub fn Call.length(self) -> Time {
@@ -57,7 +61,7 @@ pub fn Call.length(self) -> Time {
 }
 
 pub fn Call.without_speech(self) -> Call {
-  Call { people: @people, feeds: @feeds, shares: @shares }
+  Call { people: @people, feeds: @feeds, shares: @shares, guests: @guests }
 }
 
 pub fn Call.feeds_at(self, at: Time) -> List<Feed> { @feeds.filter(feed => feed.span.has(at)) }

@@ -11,7 +11,7 @@ import ./span { Span }
 import ./track
 
 pub fn clips_of(demo: Demo) -> List<track.Clip> {
-  call = log.read(demo.log, demo.pace.interjection).call
+  call = demo.guests.mark(log.read(demo.log, demo.pace.interjection).call)
   finished.video_of(call, demo.pace, demo.overrides.pins, demo.trims).recorded_clips()
 }
 

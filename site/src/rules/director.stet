@@ -36,7 +36,7 @@ pub fn Director.new(call: Call, pace: Pace) -> Director {
 
 // Two calls that differ only in their interjections get the same layouts and changes proposed.
 pub proof fn interjections_are_ignored(a: Call, b: Call, pace: Pace) {
-  require a.people == b.people and a.feeds == b.feeds and a.shares == b.shares
+  require a.people == b.people and a.feeds == b.feeds and a.shares == b.shares and a.guests == b.guests
   claim if Director(a, pace) returns first {
     if Director(b, pace) returns other {
       if turns.that_count(a, pace) == turns.that_count(b, pace) { first == other }

@@ -92,6 +92,7 @@ pub fn call_of(recorded: Call, kept: Kept) -> Call {
     }),
     shares: bridged_shares(recorded.shares, kept)
       .filter_map(it => Share { ..it, span: try kept.finished_span(it.span) }),
+    guests: recorded.guests,
   }
 
   proof stays_consistent(call, recorded, kept)

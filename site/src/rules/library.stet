@@ -1,5 +1,6 @@
 // The demos that an organizer is working on. This is what the browser saves.
 import json { Json }
+import ./guests { Guests }
 import ./overrides { Overrides }
 import ./pace { Pace }
 import ./trims { Trims }
@@ -11,6 +12,7 @@ pub data Demo {
   pace: Pace = Pace {},
   overrides: Overrides = Overrides(),
   trims: Trims = Trims(),
+  guests: Guests = Guests(),
   is_done: Bool = false,
 }
 
@@ -19,7 +21,13 @@ pub fn Demo.name(self) -> Text {
 }
 
 // A new value for any part of a demo but its overrides.
-pub type Detail = title(Text) | log(Text) | pace(Pace) | trims(Trims) | is_done(Bool)
+pub type Detail =
+  | title(Text)
+  | log(Text)
+  | pace(Pace)
+  | trims(Trims)
+  | guest(person: Text, is_guest: Bool)
+  | is_done(Bool)
 
 // The demos are in the order of their ids.
 pub type Library { pub readonly demos: List<Demo>, next_id: Int } where demos.size > 0
@@ -37,9 +45,10 @@ pub fn Library.get_or_first(self, id: Int) -> Demo {
 pub fn Library.set(edit self, id: Int, detail: Detail) {
   claim keeps_others(old @demos, @demos, id)
 
-  // Changing the log, a slider or the trims leaves the saved pins and splits alone.
+  // Changing the log, a slider, the trims or the guests leaves the saved pins and splits alone.
   claim every i, demo in old @demos { @demos[i].overrides == demo.overrides }
   claim every i, demo in old @demos { detail is :trims(_) or @demos[i].trims == demo.trims }
+  claim every i, demo in old @demos { detail is :guest(_, _) or @demos[i].guests == demo.guests }
 
   index = @demos.find_where(demo => demo.id == id) else return
   match detail {
@@ -47,13 +56,14 @@ pub fn Library.set(edit self, id: Int, detail: Detail) {
     :log(log) => @demos[index].log = log
     :pace(pace) => @demos[index].pace = pace
     :trims(trims) => @demos[index].trims = trims
+    :guest(person, is_guest) => @demos[index].guests.set(person, is_guest)
     :is_done(is_done) => @demos[index].is_done = is_done
   }
 }
 
 pub fn Library.change_overrides(edit self, id: Int, change: pure fn(edit Overrides)) {
   claim keeps_others(old @demos, @demos, id)
-  claim every i, demo in old @demos { @demos[i].trims == demo.trims }
+  claim every i, demo in old @demos { @demos[i].trims == demo.trims and @demos[i].guests == demo.guests }
 
   index = @demos.find_where(demo => demo.id == id) else return
   change(edit @demos[index].overrides)

@@ -144,7 +144,7 @@ fn tracks_of(demo: Demo) -> DemoTracks {
     }
   }
 
-  recorded = log.read(demo.log, demo.pace.interjection).call
+  recorded = demo.guests.mark(log.read(demo.log, demo.pace.interjection).call)
   video = finished.video_of(recorded, demo.pace, demo.overrides.pins, demo.trims)
   all = motion.segments(video.call, video.clips, demo.pace.glide)
   tiles = tiles_of(all)

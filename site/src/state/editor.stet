@@ -1,5 +1,5 @@
 // All that follows from the demo that's open. The track is rebuilt whenever the log, the pace, the
-// pins or the trims change, so it's never out of date.
+// pins, the trims or the guests change, so it's never out of date.
 import ../rules/finished
 import ../rules/log
 import ../rules/motion
@@ -12,9 +12,10 @@ pub live pace = store.demo.pace
 pub live overrides = cuts.previewed
 pub live trims = cuts.previewed_trims
 
+live guests = store.demo.guests
 live interjection = @pace.interjection
 live reading = log.read(@log_text, @interjection)
-pub live call = @reading.call
+pub live call = @guests.mark(@reading.call)
 pub live problems = @reading.problems
 pub live loose_zero = @reading.loose_zero
 

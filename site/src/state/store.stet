@@ -15,6 +15,7 @@ table burst_of(detail: Detail) -> Burst? {
   :title(_)   => :title
   :pace(_)    => :pace
   :trims(_)   => none
+  :guest(_, _) => none
   :is_done(_) => none
 }
 

@@ -31,7 +31,7 @@ Row is fields.Fields
 
 fn row_for(demo: Demo) -> Row {
   log.Reading { call, problems, .. } = log.read(demo.log, demo.pace.interjection)
-  video = finished.video_of(call, demo.pace, demo.overrides.pins, demo.trims)
+  video = finished.video_of(demo.guests.mark(call), demo.pace, demo.overrides.pins, demo.trims)
   Row {
     id: demo.id,
     title: demo.name(),
