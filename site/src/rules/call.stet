@@ -49,6 +49,10 @@ pub data Call {
 
 pub fn Call.is_guest(self, person: Str) -> Bool { @guests.has(person) }
 
+pub fn Call.is_guests_face(self, source: Source) -> Bool {
+  source.kind is :face and @is_guest(source.person)
+}
+
 // A call lasts until the last person has left it.
 pub fn Call.length(self) -> Time {
   claim every feed in @feeds { feed.span.to <= result }
@@ -62,6 +66,15 @@ pub fn Call.length(self) -> Time {
 
 pub fn Call.without_speech(self) -> Call {
   Call { people: @people, feeds: @feeds, shares: @shares, guests: @guests }
+}
+
+// Who would be there, and what they'd share, if none of the guests had come.
+pub fn Call.team(self) -> Call {
+  Call {
+    people: @people.filter(person => not @is_guest(person)),
+    feeds: @feeds.filter(feed => not @is_guest(feed.source.person)),
+    shares: @shares.filter(share => not @is_guest(share.person)),
+  }
 }
 
 pub fn Call.feeds_at(self, at: Time) -> List<Feed> { @feeds.filter(feed => feed.span.has(at)) }

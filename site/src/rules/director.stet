@@ -25,18 +25,21 @@ pub data Shot { layout: Layout, reason: Reason }
 
 // It hears of speech only through the scenes, so `call` has none. `moments` are the times at which
 // another layout might be wanted, in order.
-pub type Director { call: Call, pace: Pace, scenes: List<Scene>, moments: List<Time> }
+pub type Director { call: Call, team: Call, pace: Pace, scenes: List<Scene>, moments: List<Time> }
 
 pub fn Director.new(call: Call, pace: Pace) -> Director {
   all = scenes.of(call, pace)
   silent = call.without_speech()
   moments = all.map(scene => scene.span.from) + silent.comings_and_goings()
-  Director { call: silent, pace, scenes: all, moments: moments.sorted() }
+  Director { team: call.team(), call: silent, pace, scenes: all, moments: moments.sorted() }
 }
 
 // Two calls that differ only in their interjections get the same layouts and changes proposed.
 pub proof fn interjections_are_ignored(a: Call, b: Call, pace: Pace) {
-  require a.people == b.people and a.feeds == b.feeds and a.shares == b.shares and a.guests == b.guests
+  require a.people == b.people
+    and a.feeds == b.feeds
+    and a.shares == b.shares
+    and a.guests == b.guests
   claim if Director(a, pace) returns first {
     if Director(b, pace) returns other {
       if turns.that_count(a, pace) == turns.that_count(b, pace) { first == other }
@@ -81,12 +84,17 @@ fn Director.faces_at(self, at: Time) -> List<Source> {
   @call.feeds_at(at).map(feed => feed.source).filter(source => source.kind is :face)
 }
 
+fn Director.is_team_there(self, at: Time) -> Bool { @team.feeds.any(feed => feed.span.has(at)) }
+
 // The speakers come first, so they have seats however large the call is. A listener who's about to
-// leave is left out, since that would force another change.
+// leave is left out, since that would force another change. So is a guest who's listening, unless
+// there's none of the team to show.
 fn Director.everyone_at(self, at: Time, speakers: List<Source>) -> List<Source> {
-  soon = min(at + @pace.minimum, @call.length())
-  staying = @call.feeds_at(at).filter(feed => feed.source.kind is :face and feed.span.to >= soon)
-  speakers + if staying.is_empty() { @faces_at(at) } else { staying.map(feed => feed.source) }
+  audience: read Call = if @is_team_there(at) { @team } else { @call }
+  soon = min(at + @pace.minimum, audience.length())
+  present = audience.feeds_at(at).filter(feed => feed.source.kind is :face)
+  staying = present.filter(feed => feed.span.to >= soon)
+  speakers + (if staying.is_empty() { present } else { staying }).map(feed => feed.source)
 }
 
 // The first time from `earliest` up to `latest` at which it's worth leaving the layout.
