@@ -30,8 +30,19 @@ pub type Director { call: Call, team: Call, pace: Pace, scenes: List<Scene>, mom
 pub fn Director.new(call: Call, pace: Pace) -> Director {
   all = scenes.of(call, pace)
   silent = call.without_speech()
-  moments = all.map(scene => scene.span.from) + silent.comings_and_goings()
-  Director { team: call.team(), call: silent, pace, scenes: all, moments: moments.sorted() }
+  director = Director { team: silent.team(), call: silent, pace, scenes: all, moments: [] }
+  Director { ..director, moments: director.occasions().sorted() }
+}
+
+// A guest who comes or goes while only listening is no occasion for a change.
+fn Director.occasions(self) -> List<Time> {
+  comings_and_goings = @call.feeds.flat_map(feed => {
+    [feed.span.from, feed.span.to].filter(at => not @gives_up_seat(feed.source, at))
+  })
+
+  @scenes.map(scene => scene.span.from)
+    + @call.shares.flat_map(share => [share.span.from, share.span.to])
+    + comings_and_goings
 }
 
 // Two calls that differ only in their interjections get the same layouts and changes proposed.
@@ -49,7 +60,7 @@ pub proof fn interjections_are_ignored(a: Call, b: Call, pace: Pace) {
 
 // The best layout to begin at this time.
 pub fn Director.shot_at(self, at: Time) -> Shot {
-  ahead = @scenes.filter(scene => at < scene.span.to and scene.span.from < at + @pace.minimum)
+  ahead = @scenes_ahead(at)
   speakers = @faces_at(at).filter(it => ahead.any(scene => scene.speakers.has(it.person)))
   screen = scenes.screen_at(@call, at)
   reason =
@@ -64,6 +75,11 @@ pub fn Director.shot_at(self, at: Time) -> Shot {
   }
 
   Shot { layout, reason }
+}
+
+// The scenes that a layout would have to last through if it began at this time.
+fn Director.scenes_ahead(self, at: Time) -> List<Scene> {
+  @scenes.filter(scene => at < scene.span.to and scene.span.from < at + @pace.minimum)
 }
 
 fn reason_for(screen: Source?, speakers: [Source], is_long: Bool) -> Reason {
@@ -86,6 +102,13 @@ fn Director.faces_at(self, at: Time) -> List<Source> {
 
 fn Director.is_team_there(self, at: Time) -> Bool { @team.feeds.any(feed => feed.span.has(at)) }
 
+// Whether it's the face of a guest who's only listening, while there's a team to show.
+fn Director.gives_up_seat(self, source: Source, at: Time) -> Bool {
+  @call.is_guests_face(source)
+    and @is_team_there(at)
+    and not @scenes_ahead(at).any(scene => scene.speakers.has(source.person))
+}
+
 // The speakers come first, so they have seats however large the call is. A listener who's about to
 // leave is left out, since that would force another change. So is a guest who's listening, unless
 // there's none of the team to show.
@@ -106,11 +129,23 @@ pub fn Director.next_change(self, layout: Layout, earliest: Int, latest: Int) ->
   candidates.first_where(at => at <= latest and @is_worth_changing(layout, at))
 }
 
-// A layout that misses the screen or a speaker has to go. Otherwise a change has to last.
+// A layout that misses the screen or a speaker has to go, and so does one with a guest in the
+// team's way. Otherwise a change has to last.
 fn Director.is_worth_changing(self, layout: Layout, at: Time) -> Bool {
-  scene = @scenes.first_where(it => it.span.has(at)) else return false
   if @shot_at(at).layout.is_like(layout) { return false }
+
+  // Guests who stay on after the demo have no scene.
+  scene =
+    @scenes.first_where(it => it.span.has(at)) else return at + @pace.minimum <= @call.length()
   misses_screen = scene.screen is some(screen) and not layout.shows(screen)
   misses_speaker = @faces_at(at).any(it => scene.speakers.has(it.person) and not layout.shows(it))
-  misses_screen or misses_speaker or at + @pace.minimum <= scene.span.to
+  misses_screen
+    or misses_speaker
+    or layout.sources().any(source => @gives_up_seat(source, at))
+    or (at + @pace.minimum <= scene.span.to and not @would_delay_team(at))
+}
+
+// Whether the team would arrive before a layout of guests that began at this time could end.
+fn Director.would_delay_team(self, at: Time) -> Bool {
+  not @is_team_there(at) and @team.feeds.any(feed => at < feed.span.from < at + @pace.minimum)
 }

@@ -1,8 +1,13 @@
-import ./calls { trio }
+import ./call { Feed, Speech, face }
+import ./calls { Event, Who, trio }
 import ./demos { clips_of }
 import ./library { Demo }
 import ./output
+import ./pace { Pace }
+import ./pins { Pins }
+import ./span { Span }
 import ./timecode
+import ./track
 import ./trims { seconds, trims_of }
 
 pub fn guests_of(names: [Text]) -> Guests {
@@ -95,4 +100,77 @@ test "guests are shown while none of the team is there, and for the minimum time
     "0:06–0:30 Single face: Ana",
     "0:30–1:00 Side by side: Judy, Bot",
   ]
+}
+
+test "a guest's arrival isn't an occasion to change the team's layout" {
+  team = "0:00 Ana joins / 0:00 Ben joins / 0:00-0:30 Cy joins / 1:00 recording ends"
+  expect exported(demo_of("{team} / {each("0:27 Jo joins", "0:00-0:27 Jo joins")}", ["Jo"]))
+    == exported(demo_of(team))
+}
+
+test "a bot that stays on doesn't change how the team's demo ends" {
+  lines = "0:00-0:45 Ana joins / 0:00-0:45 Ben joins / 0:00 Bot joins / 0:00-0:30 Ana speaks / 0:30-0:40 Ben speaks / 2:00 recording ends"
+  expect outline(demo_of(lines, ["Bot"]))
+    == ["0:00–0:30 Single face: Ana", "0:30–0:45 Spotlight: Ben, Ana", "0:45–2:00 Single face: Bot"]
+}
+
+test "a guest who has the last word, and stays on, isn't beside the team before it" {
+  lines = "0:00-0:45 Ana joins / 0:00 Judy joins / 0:00-0:42 Ana speaks / 0:42-0:45 Judy speaks / 2:00 recording ends"
+  expect outline(demo_of(lines, ["Judy"]))[0] == "0:00–0:42 Single face: Ana"
+}
+
+test "guests make way as soon as the team arrives, however short the scene" {
+  lines = "0:00 Judy joins / 0:18 Ana joins / 0:20-0:50 Ana speaks / 0:50 recording ends"
+  expect outline(demo_of(lines, ["Judy"]))
+    == ["0:00–0:18 Single face: Judy", "0:18–0:50 Single face: Ana"]
+}
+
+test "a guest who arrives just before the team doesn't keep them waiting" {
+  lines = "0:00 Judy joins / 0:18 Jo joins / 0:20 Ana joins / 0:50 recording ends"
+  expect outline(demo_of(lines, ["Judy", "Jo"]))
+    == ["0:00–0:20 Single face: Judy", "0:20–0:50 Single face: Ana"]
+}
+
+test "a guest who joins and speaks in someone's scene is brought on as anybody would be" {
+  lines = "0:00 Ana joins / 0:00-0:20 Ana speaks / 0:20-0:22 Ben joins / 0:20-0:22 Ben speaks / 0:23 Judy joins / 0:23-0:26 Judy speaks / 0:26-1:00 Ana speaks"
+  expect outline(demo_of(lines, ["Judy"])).filter(it => it.contains("Judy"))
+    == outline(demo_of(lines)).filter(it => it.contains("Judy"))
+}
+
+// A stay and a remark that's too short to count, in half seconds.
+data Visit { at: u8, length: u8, remark_after: u8 }
+
+test "until the team leaves, silent guests make no difference to the track" (
+  events: List<Event>,
+  visits: List<Visit>,
+  marked: List<Who>,
+  pace: Pace,
+  ending: u8,
+) {
+  end = timecode.show(Int(ending) * 500 + 5000)
+  var lines = "0:00-{end} Ida joins\n{calls.log_of(events)}"
+  for who in Who.all { lines.add("{end} {who.name} leaves\n") }
+
+  plain = guests_of(marked.map(who => Text(who.name))).mark(calls.read_by_default(lines).call)
+  var visited = copy plain
+  for index, visit in visits {
+    (name, from) = ("Guest{index}", Int(visit.at) * 500)
+    span = Span { from, to: from + (Int(visit.length) + 1) * 500 }
+    visited.people.push(name)
+    visited.guests.push(name)
+    visited.feeds.push(Feed { source: face(name), span })
+    at = from + Int(visit.remark_after) * 500
+    remark = Span.between(at, max(0, min(span.to, at + pace.interjection - 1))) else continue
+    visited.speech.push(Speech { person: name, span: remark })
+  }
+
+  until = Int(ending) * 500 + 5000
+  expect track.build(visited, pace, Pins()).filter(clip => clip.span.to <= until)
+    == track.build(plain, pace, Pins()).filter(clip => clip.span.to <= until)
+}
+
+test "if everyone is a guest, the track is as if nobody were" (events: List<Event>, pace: Pace) {
+  call = calls.generated(events)
+  expect track.build(guests_of(call.people).mark(call), pace, Pins())
+    == track.build(call, pace, Pins())
 }

@@ -10,13 +10,13 @@ const pause = 8 * second
 
 pub data Scene { span: Span, screen: Source?, speakers: List<Text> }
 
-// The scenes follow one another from the start of the call to its end.
+// The scenes follow one another from the start of the call until the demo is over.
 pub fn of(call: Call, pace: Pace) -> List<Scene> {
   of_turns(call.without_speech(), turns.that_count(call, pace), pace)
 }
 
 fn of_turns(call: Call, spoken: [Turn], pace: Pace) -> List<Scene> {
-  whole = Span.between(0, call.length()) else return []
+  whole = Span.between(0, end_of_demo(call, spoken, pace)) else return []
   moments = call.comings_and_goings() + spoken.flat_map(turn => [turn.span.from, turn.span.to])
   beats = whole.cut_at(moments).map(span => {
     Scene {
@@ -33,6 +33,19 @@ fn of_turns(call: Call, spoken: [Turn], pace: Pace) -> List<Scene> {
 
   // A scene that's still short was cut off by a share or by the end, so it joins the one before.
   merge(lengthen(spells, pace), (_, next) => next.span.length() < pace.minimum)
+}
+
+// A demo is over when the team has left, however long a guest stays on, unless that guest is
+// sharing or may still have the floor. With no team, it lasts as long as the call.
+fn end_of_demo(call: Call, spoken: [Turn], pace: Pace) -> Time {
+  team_leaves = call.team().length()
+  if team_leaves == 0 { return call.length() }
+  last_words = spoken.filter(turn => turn.span.to + max(pause, pace.minimum) > team_leaves)
+  busy = call.feeds.filter(feed => {
+    feed.source.kind is :screen or last_words.any(turn => turn.person == feed.source.person)
+  })
+
+  max(team_leaves, busy.map(feed => feed.span.to).max() else 0)
 }
 
 // If several screens are being shared, the newest is the one that people are looking at.
