@@ -1,10 +1,11 @@
-import ./call { Feed, Speech, face }
+import ./call { Feed, Speech, face, screen }
 import ./calls { Event, Who, trio }
 import ./demos { clips_of }
+import ./layout { Layout }
 import ./library { Demo }
 import ./output
 import ./pace { Pace }
-import ./pins { Pins }
+import ./pins { Pin, Pins }
 import ./span { Span }
 import ./timecode
 import ./track
@@ -173,4 +174,14 @@ test "if everyone is a guest, the track is as if nobody were" (events: List<Even
   call = calls.generated(events)
   expect track.build(guests_of(call.people).mark(call), pace, Pins())
     == track.build(call, pace, Pins())
+}
+
+test "one of the team stands in for slides, though a guest joined first" {
+  lines =
+    "0:00 Judy joins / 0:00 Ana joins / 0:00 Ben joins / 0:03-0:30 Ana shares / 0:30 recording ends"
+  var demo = demo_of(lines)
+  demo.overrides.pin(Pin { span: seconds(3, 30), layout: Layout(:even, [screen("Ana")]) })
+  expect outline(demo)[0] == "0:00–0:03 Single face: Judy"
+  demo.guests.set("Judy", true)
+  expect outline(demo) == ["0:00–0:03 Single face: Ana", "0:03–0:30 Slides only: Ana’s screen"]
 }

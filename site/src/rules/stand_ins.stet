@@ -108,14 +108,21 @@ spec fn has_seat(layout: Layout, index: Int, source: Source) -> Bool {
   0 <= index < layout.seats.size and layout.seats[index] == source
 }
 
-// Whoever speaks longest in the gap comes first, and then whoever joined first.
+// Whoever speaks longest in the gap comes first, then the team before guests, and then whoever
+// joined first.
 spec fn comes_before(a: Text, b: Text, call: Call, gap: Span) -> Bool {
   has_joined_first = any j, later in call.people {
     later == b and any i in 0..j { call.people[i] == a }
   }
 
+  wins_a_tie = if call.is_guest(a) == call.is_guest(b) {
+    has_joined_first
+  } else {
+    call.is_guest(b)
+  }
+
   time_heard(a, call, gap) > time_heard(b, call, gap)
-    or (time_heard(a, call, gap) == time_heard(b, call, gap) and has_joined_first)
+    or (time_heard(a, call, gap) == time_heard(b, call, gap) and wins_a_tie)
 }
 
 // A borrowed tile's seat goes without a picture only if everyone who could take it has a seat.
@@ -137,8 +144,8 @@ spec fn can_stand_in(seat: Source?, call: Call, gap: Span) -> Bool {
   seat is some(source) and source.kind is :face and call.has_picture(source, gap)
 }
 
-// Those who are there for the whole gap, by how long they speak in it, and then by who joined
-// first.
+// Those who are there for the whole gap, by how long they speak in it, then the team before guests,
+// and then by who joined first.
 fn ranked(call: Call, gap: Span) -> List<Source> {
   claim every source in result { can_stand_in(source, call, gap) }
   claim result.is_empty() == every person in call.people { not call.has_picture(face(person), gap) }
@@ -153,7 +160,7 @@ fn ranked(call: Call, gap: Span) -> List<Source> {
   call.people
     .map(person => face(person))
     .filter(it => call.has_picture(it, gap))
-    .sorted_by(it => -time_heard(it.person, call, gap))
+    .sorted_by(it => (-time_heard(it.person, call, gap), call.is_guest(it.person)))
 }
 
 // A person's lines may overlap, and a moment that's in several of them counts once.

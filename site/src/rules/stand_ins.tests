@@ -3,8 +3,9 @@ import ./calls { trio }
 import ./seats { Style }
 
 // Who has each seat from 0:20 to 0:25.
-fn seated(style: Style, lent: [Source], events: [Text] = []) -> Text {
-  layout = fill(Layout(style, lent), trio(events), Span { from: 20_000, to: 25_000 })
+fn seated(style: Style, lent: [Source], events: [Text] = [], guests: [Text] = []) -> Text {
+  call = Call { ..trio(events), guests }
+  layout = fill(Layout(style, lent), call, Span { from: 20_000, to: 25_000 })
   layout.seats.map(seat => seat?.label() else "nobody").join(", ")
 }
 
@@ -31,6 +32,14 @@ test "speech that's logged twice counts once" {
 
 test "a tie goes to whoever joined first, even if they've dropped out since" {
   expect seated(:even, [slides], ["0:05 Ana leaves", "0:10 Ana joins", "0:01 Abe joins"]) == "Ana"
+}
+
+test "of those who speak equally long, the team comes before guests" {
+  lent = [face("Di"), face("Ed"), face("Flo")]
+  expect seated(:even, lent, guests: ["Ana"]) == "Ben, Cy, Ana"
+  expect seated(:even, lent, guests: ["Ben", "Ana"]) == "Cy, Ana, Ben"
+  talk: List<Text> = ["0:20-0:21 Ana speaks", "0:21-0:22 Cy speaks"]
+  expect seated(:even, lent, talk, guests: ["Ana"]) == "Cy, Ana, Ben"
 }
 
 test "someone who's there for only part of the gap doesn't stand in" {
