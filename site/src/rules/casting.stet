@@ -5,7 +5,17 @@ import ./span { Span }
 
 // Returns none if the range doesn't have the people or the screen that the shape needs.
 pub fn fill(shape: Shape, call: Call, span: Span) -> Layout? {
+  // A guest's face is offered only if they speak in the range.
+  claim if result is some(offer) {
+    every source in offer.sources() {
+      source.kind is :screen or not call.is_guest(source.person) or any speech in call.speech {
+        speech.person == source.person and speech.span.overlaps(span)
+      }
+    }
+  }
+
   faces = ranked(:face, call, span)
+    .filter(it => not call.is_guest(it.person) or time_speaking(it, call, span) > 0)
   slides = first(ranked(:screen, call, span), 1)
 
   // A listener who's there for only part of the range would leave an empty seat.

@@ -1,7 +1,7 @@
 import ./calls { trio }
 
-fn cast(shape: Shape, events: [Text]) -> Text? {
-  fill(shape, trio(events), Span { from: 20_000, to: 40_000 })?.cast()
+fn cast(shape: Shape, events: [Text], guests: [Text] = []) -> Text? {
+  fill(shape, Call { ..trio(events), guests }, Span { from: 20_000, to: 40_000 })?.cast()
 }
 
 test "whoever speaks most in the range comes first" {
@@ -20,4 +20,16 @@ test "a shape can't be had without its screen or its people" {
 test "a listener who leaves partway is shown only if the shape needs them" {
   expect cast(:spotlight, ["0:30 Ana leaves"]) == "Ben, Cy"
   expect cast(:grid, ["0:30 Ana leaves"]) == "Ben, Cy, Ana"
+}
+
+test "a guest is left out unless they speak in the range, however briefly" {
+  outside: List<Text> = ["0:00-0:20 Ana speaks", "0:40-0:50 Ana speaks"]
+  expect cast(:spotlight, outside, guests: ["Ana"]) == "Ben, Cy"
+  expect cast(:grid, outside, guests: ["Ana"]) is none
+  expect cast(:grid, ["0:39.9-0:40.1 Ana speaks"], guests: ["Ana"]) == "Ana, Ben, Cy"
+  expect cast(:single, [], guests: ["Ana", "Ben", "Cy"]) is none
+}
+
+test "a silent guest's screen is offered, without their face" {
+  expect cast(:slides_and_grid, ["0:00 Ana shares"], guests: ["Ana"]) == "Ana’s screen, Ben, Cy"
 }
