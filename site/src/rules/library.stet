@@ -63,7 +63,9 @@ pub fn Library.set(edit self, id: Int, detail: Detail) {
 
 pub fn Library.change_overrides(edit self, id: Int, change: pure fn(edit Overrides)) {
   claim keeps_others(old @demos, @demos, id)
-  claim every i, demo in old @demos { @demos[i].trims == demo.trims and @demos[i].guests == demo.guests }
+  claim every i, demo in old @demos {
+    @demos[i].trims == demo.trims and @demos[i].guests == demo.guests
+  }
 
   index = @demos.find_where(demo => demo.id == id) else return
   change(edit @demos[index].overrides)

@@ -11,12 +11,12 @@ const pantry_pal: Str = embed "../samples/pantry_pal.txt"
 type Burst = log | title | pace
 
 table burst_of(detail: Detail) -> Burst? {
-  :log(_)     => :log
-  :title(_)   => :title
-  :pace(_)    => :pace
-  :trims(_)   => none
+  :log(_)      => :log
+  :title(_)    => :title
+  :pace(_)     => :pace
+  :trims(_)    => none
   :guest(_, _) => none
-  :is_done(_) => none
+  :is_done(_)  => none
 }
 
 live saved = storage.slot("demos", examples(), area: :unsent, on.outside_change: forget_history())

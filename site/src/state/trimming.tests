@@ -1,6 +1,6 @@
 import test_tabs { BrowserTab, css }
 import ../rules/finished { log_a }
-import ../views/pages { layouts, open_saved, paste_log, scrub_to, trims }
+import ../views/pages { exported, layouts, open_saved, paste_log, scrub_to, trims }
 
 with test_tabs
 
@@ -21,12 +21,6 @@ fn trim(tab: BrowserTab, from: F64, to: F64) {
 fn type_time(tab: BrowserTab, field: Str, time: Str) {
   tab.type(field, time)
   tab.press("enter")
-}
-
-fn exported(tab: BrowserTab) -> Text {
-  for button in ["Export", "Download", "Close"] { tab.click(button) }
-
-  (tab.downloads().last() else panic("there's a download")).text().words().list().join("")
 }
 
 test "the opening and the ending can be trimmed, and that survives a reload" {

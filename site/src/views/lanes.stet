@@ -3,6 +3,7 @@ import ../rules/speech_bars
 import ../rules/timecode { show_span }
 import ../rules/turns
 import ../state/editor
+import ../state/store
 import ./art
 import ./scale { Bar }
 
@@ -13,11 +14,31 @@ live bars =
   speech_bars.of(@recorded_turns, @finished_turns, editor.trims, editor.video.kept, editor.pace)
 
 pub view Name(person: Str) {
-  <p class="name" style.--hue={art.hue_of(person)}>{person}</p>
+  live is_guest = editor.call.is_guest(person)
+
+  <div class="person" style.--hue={art.hue_of(person)}>
+    <input
+      type="checkbox"
+      role="switch"
+      aria-label="{person} is a guest"
+      data-tip="A guest gives up their seat to the team while they’re only listening"
+      checked={@is_guest}
+      on.change={store.set(:guest(person, checked))}
+    />
+    <div>
+      <p class="name">{person}</p>
+      if @is_guest { <p class="mark">"Guest"</p> }
+    </div>
+  </div>
 }
 
 pub view Lane(person: Str) {
-  <ul class="lane" aria-label={person} style.--hue={art.hue_of(person)}>
+  <ul
+    class="lane"
+    class.guest={editor.call.is_guest(person)}
+    aria-label={person}
+    style.--hue={art.hue_of(person)}
+  >
     for feed in editor.call.feeds.filter(it => it.source.person == person) key feed {
       match feed.source.kind {
         :face => <Bar

@@ -53,6 +53,13 @@ pub fn open_saved(lines: Str, trimmed: [(Int, Int)] = []) -> BrowserTab {
   tab
 }
 
+// The JSON that's downloaded, without its spaces.
+pub fn exported(tab: BrowserTab) -> Text {
+  for button in ["Export", "Download", "Close"] { tab.click(button) }
+
+  (tab.downloads().last() else panic("there's a download")).text().words().list().join("")
+}
+
 pub fn layouts(tab: BrowserTab) -> List<Text> { labels_in(tab, "ol[aria-label=Layouts]") }
 
 pub fn trims(tab: BrowserTab) -> List<Text> {

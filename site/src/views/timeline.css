@@ -6,7 +6,7 @@ section {
 }
 
 #scroller { max-height: 34dvh; overflow: auto; isolation: isolate; scrollbar-width: thin }
-#sheet { display: grid; grid-template-columns: clamp(4.5rem, 8vw, 7rem) 1fr; padding-right: 1rem }
+#sheet { display: grid; grid-template-columns: clamp(7rem, 8vw + 2.5rem, 9.5rem) 1fr; padding-right: 1rem }
 #names { position: sticky; left: 0; z-index: 3; padding: 0 0.4rem 0 1rem; background: var(--card) }
 #tracks { position: relative; margin-left: 6px; cursor: pointer; user-select: none }
 #tracks.dragging { cursor: col-resize }
@@ -21,6 +21,8 @@ p.top {
   line-height: var(--clips-height);
   white-space: nowrap;
 }
+
+p.top small { position: absolute; bottom: 0; left: 0; color: var(--muted-foreground); font: 11px/1 var(--font-sans) }
 
 .ruler { position: relative; height: var(--ruler-height); overflow: hidden; outline-offset: -2px }
 

@@ -58,7 +58,9 @@ pub view Timeline() {
     <div id="scroller">
       <div id="sheet" style.width="{@zoom * 100}%">
         <div id="names">
-          <p class="top">"Layouts"</p>
+          <p class="top">
+            "Layouts" if not editor.call.people.is_empty() { <small>"Guest?"</small> }
+          </p>
           for person in editor.call.people { <lanes.Name person={person}/> }
         </div>
         <div
