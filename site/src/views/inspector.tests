@@ -1,5 +1,5 @@
 import test_tabs { BrowserTab, css, open_tab, wait }
-import ./pages { clock, current, paste_log, scrub_to }
+import ./pages { clock, current, open_saved, paste_log, scrub_to }
 
 with test_tabs
 
@@ -109,4 +109,26 @@ test "a seat that someone moved up from is flagged, and stays empty if the gap i
 
   tab.click("Demos")
   expect tab.texts(css("tbody .warning")) == ["1"]
+}
+
+fn why(tab: BrowserTab) -> Text { tab.texts(css(".why")).join("") }
+
+test "a layout says that everyone is shown only if no guest is left out of any of it" {
+  tab = open_saved(
+    "0:00 Ana joins / 0:00 Ben joins / 0:08-0:30 Jo joins / 0:20-0:30 Ana speaks / 1:00 recording ends"
+  )
+
+  tab.click("Jo is a guest")
+  expect why(tab) == "Nobody has the floor, so only the team is shown."
+  tab.click("Next layout")
+  expect why(tab) == "One person speaks briefly, so the team stays in view."
+  tab.click("Next layout")
+  expect why(tab) == "Nobody has the floor, so everyone is shown."
+}
+
+test "a layout of guests doesn't say that it shows the team, or a guest whom it misses" {
+  tab = open_saved("0:00 Judy joins / 0:18 Jo joins / 0:20 Ana joins / 0:50 recording ends")
+  for name in ["Judy", "Jo"] { tab.click("{name} is a guest") }
+
+  expect why(tab) == "Nobody has the floor, and guests are shown while the team is away."
 }
