@@ -1,15 +1,19 @@
 import ./call { Feed, Speech, face, screen }
 import ./calls { Event, Who, trio }
 import ./demos { clips_of }
+import ./finished
 import ./layout { Layout }
 import ./library { Demo }
+import ./log
 import ./output
 import ./pace { Pace }
 import ./pins { Pin, Pins }
+import ./scenes
 import ./span { Span }
 import ./timecode
 import ./track
 import ./trims { seconds, trims_of }
+import ./turns
 
 pub fn guests_of(names: [Text]) -> Guests {
   var all = Guests()
@@ -184,4 +188,70 @@ test "one of the team stands in for slides, though a guest joined first" {
   expect outline(demo)[0] == "0:00–0:03 Single face: Judy"
   demo.guests.set("Judy", true)
   expect outline(demo) == ["0:00–0:03 Single face: Ana", "0:03–0:30 Slides only: Ana’s screen"]
+}
+
+fn marked_demo(events: [Event], marked: [Who], pace: Pace) -> Demo {
+  Demo { ..demo_of(calls.log_of(events), marked.map(who => Text(who.name))), pace }
+}
+
+test "in an edited demo, a guest who only interjects is in no automatic layout with the team" (
+  events: List<Event>,
+  marked: List<Who>,
+  changes: List<demos.Edit>,
+  trimmed_from: u8,
+  pace: Pace,
+) {
+  var demo = marked_demo(events, marked, pace)
+  for change in changes { demos.apply(edit demo, change) }
+
+  demo.trims = trims_of([seconds(trimmed_from, Int(trimmed_from) + 9)])
+  call = demo.guests.mark(log.read(demo.log, pace.interjection).call)
+  video = finished.video_of(call, pace, demo.overrides.pins, demo.trims)
+  speakers = turns.that_count(video.call, pace).map(turn => turn.person)
+  for clip in video.clips.filter(it => it.origin is :automatic(_)) {
+    sources = clip.layout.sources()
+    if sources.all(it => demo.guests.has(it.person)) { continue }
+    expect sources.all(it => {
+      it.kind is :screen or not demo.guests.has(it.person) or speakers.has(it.person)
+    })
+  }
+}
+
+test "once a layout has had its minimum time, a listening guest makes way for the team" (
+  events: List<Event>,
+  marked: List<Who>,
+  pace: Pace,
+) {
+  call = guests_of(marked.map(who => Text(who.name))).mark(calls.generated(events))
+  all = scenes.of(call, pace)
+  for clip in track.build(call, pace, Pins()) {
+    for at in clip.span.from + pace.minimum..clip.span.to by 500 {
+      if call.feeds.all(it => call.is_guest(it.source.person) or not it.span.has(at)) { continue }
+      near = all.filter(scene => at < scene.span.to and scene.span.from < at + pace.minimum)
+      for guest in call.guests.filter(name => clip.layout.shows(face(name))) {
+        expect near.any(scene => scene.speakers.has(guest))
+      }
+    }
+  }
+}
+
+test "when people take turns, a guest who has the floor is on screen" (
+  talk: List<(Who, u8, u8)>,
+  marked: List<Who>,
+  pace: Pace,
+) {
+  var events: List<Text> = ["0:00 Di joins"], at = 0
+  for (speaker, length, silence) in talk {
+    to = at + (Int(length) + 1) * 100
+    events.push("{timecode.show(at)}-{timecode.show(to)} {speaker.name} speaks")
+    at = to + Int(silence) * 100
+  }
+
+  call = guests_of(marked.map(who => Text(who.name))).mark(trio(events))
+  clips = track.build(call, pace, Pins())
+  for speech in call.speech.filter(it => it.span.length() >= pace.interjection) {
+    for clip in clips.filter(it => it.span.overlaps(speech.span)) {
+      expect clip.layout.shows(face(speech.person))
+    }
+  }
 }
