@@ -24,6 +24,8 @@ pub fn fill(shape: Shape, call: Call, span: Span) -> Layout? {
 }
 
 fn arrange(shape: Shape, slides: List<Source>, faces: List<Source>) -> Layout {
+  claim every source in result.sources() { slides.has(source) or faces.has(source) }
+
   match shape {
     :single => Layout(:even, first(faces, 1))
     :pair => Layout(:even, first(faces, 2))
@@ -46,12 +48,18 @@ pub fn available(call: Call, span: Span) -> List<Source> {
 }
 
 fn ranked(kind: Kind, call: Call, span: Span) -> List<Source> {
+  claim every source in result { source.kind == kind }
+
   available(call, span).filter(it => it.kind == kind).sorted_by(it => {
     (-time_speaking(it, call, span), not call.has_picture(it, span))
   })
 }
 
 fn time_speaking(source: Source, call: Call, span: Span) -> Int {
+  claim result <= 0 or any speech in call.speech {
+    speech.person == source.person and speech.span.overlaps(span)
+  }
+
   call.speech.sum(it => {
     if it.person == source.person { it.span.shared_with(span)?.length() else 0 } else { 0 }
   })

@@ -27,7 +27,19 @@ pub data Shot { layout: Layout, reason: Reason }
 // another layout might be wanted, in order.
 pub type Director { call: Call, team: Call, pace: Pace, scenes: List<Scene>, moments: List<Time> }
 
+// It has that call's guests and team, and hears only those who have the floor there.
+pub spec fn Director.is_for(self, call: Call, pace: Pace) -> Bool {
+  @call.guests == call.guests
+    and (every feed in call.feeds { call.is_guest(feed.source.person) or @team.feeds.has(feed) })
+    and (every feed in @team.feeds { not call.is_guest(feed.source.person) })
+    and every person: Text {
+      not scenes.has_speaker(@scenes, person) or turns.ever_has_floor(person, call, pace)
+    }
+}
+
 pub fn Director.new(call: Call, pace: Pace) -> Director {
+  claim result.is_for(call, pace)
+
   all = scenes.of(call, pace)
   silent = call.without_speech()
   director = Director { team: silent.team(), call: silent, pace, scenes: all, moments: [] }
@@ -60,8 +72,18 @@ pub proof fn interjections_are_ignored(a: Call, b: Call, pace: Pace) {
 
 // The best layout to begin at this time.
 pub fn Director.shot_at(self, at: Time) -> Shot {
+  // While any of the team is there, each face is one of theirs or a speaker's.
+  claim if @is_team_there(at) {
+    every source in result.layout.sources() {
+      source.kind is :screen
+        or scenes.has_speaker(@scenes, source.person)
+        or any feed in @team.feeds { feed.source == source }
+    }
+  }
+
   ahead = @scenes_ahead(at)
   speakers = @faces_at(at).filter(it => ahead.any(scene => scene.speakers.has(it.person)))
+  prove every speaker in speakers { scenes.has_speaker(@scenes, speaker.person) }
   screen = scenes.screen_at(@call, at)
   reason =
     reason_for(screen, speakers, is_long: ahead.any(it => it.span.length() >= monologue_length))
@@ -113,6 +135,12 @@ fn Director.gives_up_seat(self, source: Source, at: Time) -> Bool {
 // leave is left out, since that would force another change. So is a guest who's listening, unless
 // there's none of the team to show.
 fn Director.everyone_at(self, at: Time, speakers: List<Source>) -> List<Source> {
+  claim if @is_team_there(at) {
+    every source in result {
+      speakers.has(source) or any feed in @team.feeds { feed.source == source }
+    }
+  }
+
   audience: read Call = if @is_team_there(at) { @team } else { @call }
   soon = min(at + @pace.minimum, audience.length())
   present = audience.feeds_at(at).filter(feed => feed.source.kind is :face)

@@ -2,12 +2,14 @@
 // track that's built for them.
 import ./call { Call, Feed, Share, Source, Speech, face }
 import ./kept { Kept, has_no_gap, keeps_order }
+import ./layout { Layout }
 import ./log { never_touch }
 import ./pace { Pace }
 import ./pins { Pins }
 import ./span { Span, Time }
 import ./track { Clip }
 import ./trims { Trims }
+import ./turns
 
 part proofs/finished
 
@@ -37,6 +39,17 @@ pub fn video_of(recorded: Call, pace: Pace, pins: Pins, trims: Trims) -> Video {
     }
   }
 
+  // A guest whose face is beside the team in an automatic layout says more than an interjection in
+  // the finished video.
+  claim result.call.guests == recorded.guests and every clip in result.clips {
+    clip.origin is not :automatic(_) or track.spares_the_team(clip.layout, result.call, pace)
+  }
+
+  // So, by the recording, no such layout has the face of a guest who never speaks beside the team.
+  claim every clip in result.clips {
+    clip.origin is not :automatic(_) or has_no_silent_guest_beside_team(clip.layout, recorded)
+  }
+
   // The kept parts of each pin are one clip, with its tiles and seats.
   claim every pin in pins.list {
     if result.kept.finished_span(pin.span) is some(span) {
@@ -54,10 +67,19 @@ pub fn video_of(recorded: Call, pace: Pace, pins: Pins, trims: Trims) -> Video {
 
   kept = Kept(trims, recorded_length(recorded, pins))
   call = call_of(recorded, kept)
+  proof silent_guests_stay_off(call, recorded, pace)
 
   // A pin is saved with the names that the log had at the time, whose capitals may have changed.
   shown = pins.spelled_as(recorded.people).in_finished_time(kept)
   Video { clips: track.build(call, pace, shown, length: kept.length()), kept, call }
+}
+
+spec fn has_no_silent_guest_beside_team(layout: Layout, recorded: Call) -> Bool {
+  every guest in recorded.guests {
+    not layout.shows(face(guest))
+      or (any speech in recorded.speech { speech.person == guest })
+      or every source in layout.sources() { recorded.guests.has(source.person) }
+  }
 }
 
 // Each source has a picture in the finished video just where it had one in the recording.
@@ -79,7 +101,11 @@ pub fn Video.recorded_clips(self) -> List<Clip> {
 // Someone whose every moment is trimmed is still one of the people, with no feed.
 pub fn call_of(recorded: Call, kept: Kept) -> Call {
   claim has_same_pictures(result, recorded, kept)
-  claim result.length() <= kept.length()
+  claim result.length() <= kept.length() and result.guests == recorded.guests
+  claim every speech in result.speech {
+    any said in recorded.speech { said.person == speech.person }
+  }
+
   claim if never_touch(recorded.feeds) { never_touch(result.feeds) }
   claim if never_touch(recorded.feeds) and recorded.is_consistent() { result.is_consistent() }
 

@@ -12,10 +12,22 @@ pub data Scene { span: Span, screen: Source?, speakers: List<Text> }
 
 // The scenes follow one another from the start of the call until the demo is over.
 pub fn of(call: Call, pace: Pace) -> List<Scene> {
+  claim every person: Text {
+    not has_speaker(result, person) or turns.ever_has_floor(person, call, pace)
+  }
+
   of_turns(call.without_speech(), turns.that_count(call, pace), pace)
 }
 
+pub spec fn has_speaker(scenes: [Scene], person: Text) -> Bool {
+  any scene in scenes { scene.speakers.has(person) }
+}
+
 fn of_turns(call: Call, spoken: [Turn], pace: Pace) -> List<Scene> {
+  claim every person: Text {
+    not has_speaker(result, person) or any turn in spoken { turn.person == person }
+  }
+
   whole = Span.between(0, end_of_demo(call, spoken, pace)) else return []
   moments = call.comings_and_goings() + spoken.flat_map(turn => [turn.span.from, turn.span.to])
   beats = whole.cut_at(moments).map(span => {
@@ -50,6 +62,8 @@ fn end_of_demo(call: Call, spoken: [Turn], pace: Pace) -> Time {
 
 // If several screens are being shared, the newest is the one that people are looking at.
 pub fn screen_at(call: Call, at: Time) -> Source? {
+  claim if result is some(shared) { shared.kind is :screen }
+
   screen((try call.shares.last_where(share => share.span.has(at))).person)
 }
 
@@ -64,6 +78,10 @@ fn speakers_at(spoken: [Turn], at: Time, pace: Pace) -> List<Text> {
 
 // Joins neighbors that belong together, but never across a change of screen.
 fn merge(scenes: [Scene], belong_together: fn(Scene, Scene) -> Bool) -> List<Scene> {
+  claim every person: Text {
+    not has_speaker(result, person) or has_speaker(scenes, person)
+  }
+
   var merged = List<Scene>()
   for next in scenes {
     if edit merged.last() is some(last)
@@ -81,6 +99,10 @@ fn merge(scenes: [Scene], belong_together: fn(Scene, Scene) -> Bool) -> List<Sce
 // Gathers short spells into exchanges. One that's still too short takes time from the next spell,
 // and shows that spell's speakers too, so that nobody is heard without being seen.
 fn lengthen(spells: [Scene], pace: Pace) -> List<Scene> {
+  claim every person: Text {
+    not has_speaker(result, person) or has_speaker(spells, person)
+  }
+
   var scenes = List<Scene>(), is_in_exchange = false
   for spell in spells {
     var from = spell.span.from
@@ -99,6 +121,8 @@ fn lengthen(spells: [Scene], pace: Pace) -> List<Scene> {
 }
 
 fn Scene.run_into(edit self, next: Scene, until: Time) {
+  claim every person in @speakers { (old @speakers).has(person) or next.speakers.has(person) }
+
   @span = Span { from: @span.from, to: until }
   for person in next.speakers {
     if not @speakers.has(person) { @speakers.push(person) }

@@ -8,6 +8,7 @@ import ./pins { Pin, Pins }
 import ./seating
 import ./span { Span, Time, max_time }
 import ./stand_ins
+import ./turns
 
 pub type Origin =
   | automatic(Reason)
@@ -30,7 +31,9 @@ pub fn Clip.has_empty_seat(self, call: Call) -> Bool {
 // Whether a guest who's in the call for any of the clip has no seat in it.
 pub fn Clip.leaves_out_guests(self, call: Call) -> Bool {
   call.feeds.any(feed => {
-    call.is_guests_face(feed.source) and feed.span.overlaps(@span) and not @layout.shows(feed.source)
+    call.is_guests_face(feed.source)
+      and feed.span.overlaps(@span)
+      and not @layout.shows(feed.source)
   })
 }
 
@@ -122,7 +125,10 @@ spec fn keeps_the_rules(clip: Clip, call: Call, pace: Pace, pins: [Pin]) -> Bool
       is_cut_short = any feed in call.feeds { sources.has(feed.source) and feed.span.to == span.to }
       is_all_there = not clip.layout.seats.has(none)
         and every source in sources { call.has_picture(source, span) }
-      sources.size > 0 and is_all_there and (is_long_enough or is_cut_short)
+      sources.size > 0
+        and is_all_there
+        and (is_long_enough or is_cut_short)
+        and spares_the_team(clip.layout, call, pace)
     }
     :pinned => any pin in pins { pin.span == span and pin.layout == clip.layout }
     :borrowed(_) => not is_long_enough and any pin in pins {
@@ -135,6 +141,17 @@ spec fn keeps_the_rules(clip: Clip, call: Call, pace: Pace, pins: [Pin]) -> Bool
   }
 }
 
+// A guest whose face is beside any of the team, or their screens, has the floor at some time.
+pub spec fn spares_the_team(layout: Layout, call: Call, pace: Pace) -> Bool {
+  every guest in layout.sources() {
+    every other in layout.sources() {
+      not call.is_guests_face(guest)
+        or call.is_guest(other.person)
+        or turns.ever_has_floor(guest.person, call, pace)
+    }
+  }
+}
+
 // The next clip, when the pin at `index` lies ahead of it.
 fn clip_before(
   pins: [Pin],
@@ -144,6 +161,7 @@ fn clip_before(
   call: Call,
   pace: Pace,
 ) -> Clip {
+  proved require director.is_for(call, pace)
   require index < pins.size and end_of(clips) < pins[index].span.from
   claim result.span.from == end_of(clips) and result.span.to <= pins[index].span.from
   claim keeps_the_rules(result, call, pace, pins) and is_familiar(result, clips)
@@ -185,6 +203,7 @@ fn next_clip(
   pace: Pace,
   latest_change: Int,
 ) -> Clip {
+  proved require director.is_for(call, pace)
   require end_of(clips) < max_time
   claim result.span.from == end_of(clips) and keeps_the_rules(result, call, pace, [])
   claim not is_blacked_out(result, call) and is_familiar(result, clips)
@@ -194,7 +213,7 @@ fn next_clip(
   if feeds.is_empty() { return vacant(Span { from, to: next_arrival(call, from) }) }
 
   shot = director.shot_at(from)
-  layout = seating.settle(limited_to(feeds, shot.layout), clips.map(clip => clip.layout))
+  layout = seating.settle(limited_to(feeds, shot.layout, call), clips.map(clip => clip.layout))
   lost = first_to_end(feeds, layout).span.to
   change =
     director.next_change(layout, earliest: from + pace.minimum, latest: min(lost, latest_change))
@@ -205,16 +224,23 @@ fn next_arrival(call: Call, after: Time) -> Time {
   call.feeds.filter(feed => feed.span.from > after).map(feed => feed.span.from).min() else max_time
 }
 
-fn limited_to(feeds: [Feed], proposed: Layout) -> Layout {
+fn limited_to(feeds: [Feed], proposed: Layout, call: Call) -> Layout {
   claim every source in result.sources() {
     any feed in feeds { feed.source == source }
   }
 
   claim result.is_empty() == feeds.is_empty()
+  claim every source in result.sources() {
+    proposed.shows(source)
+      or not call.is_guest(source.person)
+      or every feed in feeds { call.is_guest(feed.source.person) }
+  }
 
   present = feeds.map(feed => feed.source)
   kept = proposed.sources().filter(source => present.has(source))
-  Layout(proposed.style, if kept.is_empty() { present } else { kept })
+  if not kept.is_empty() { return Layout(proposed.style, kept) }
+  team = present.filter(source => not call.is_guest(source.person))
+  Layout(proposed.style, if team.is_empty() { present } else { team })
 }
 
 fn first_to_end(feeds: [Feed], layout: Layout) -> Feed {

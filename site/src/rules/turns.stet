@@ -18,6 +18,17 @@ pub fn that_count(call: Call, pace: Pace) -> List<Turn> {
   of(call).filter(turn => not turn.is_interjection(pace))
 }
 
+// Whether the person ever says more than an interjection.
+pub spec fn ever_has_floor(person: Text, call: Call, pace: Pace) -> Bool {
+  any turn in that_count(call, pace) { turn.person == person }
+}
+
+pub proof fn only_speakers_have_the_floor(call: Call, pace: Pace) {
+  claim every person: Text {
+    not ever_has_floor(person, call, pace) or any speech in call.speech { speech.person == person }
+  }
+}
+
 // Returns the turns in the order in which they begin.
 pub fn of(call: Call) -> List<Turn> {
   // All speech is in a turn, so a line that reaches the limit is never ignored.

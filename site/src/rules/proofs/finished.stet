@@ -44,3 +44,22 @@ proof fn stays_consistent(call: Call, recorded: Call, kept: Kept) {
     }
   }
 }
+
+// Someone who never speaks in the recording never has the floor in the finished video.
+proof fn silent_guests_stay_off(call: Call, recorded: Call, pace: Pace) {
+  require call.guests == recorded.guests and every speech in call.speech {
+    any said in recorded.speech { said.person == speech.person }
+  }
+
+  claim every layout: Layout {
+    not track.spares_the_team(layout, call, pace)
+      or has_no_silent_guest_beside_team(layout, recorded)
+  }
+
+  turns.only_speakers_have_the_floor(call, pace)
+  prove every layout: Layout {
+    every guest in recorded.guests {
+      layout.shows(face(guest)) == layout.sources().has(face(guest))
+    }
+  }
+}
