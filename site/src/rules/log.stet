@@ -88,7 +88,7 @@ spec fn is_heard(call: Call, person: Text, at: Int) -> Bool {
   }
 }
 
-spec fn are_logged(feeds: [Feed], entries: [Entry], start: Int) -> Bool {
+pub spec fn are_logged(feeds: [Feed], entries: [Entry], start: Int) -> Bool {
   every feed in feeds {
     every at in start + feed.span.from..start + feed.span.to {
       may_appear(entries, feed.source, at)

@@ -7,6 +7,7 @@ import ./kept { Kept, has_no_gap }
 import ./library { Demo }
 import ./log
 import ./log_entries
+import ./log_line { Entry }
 import ./motion { Pose, Segment }
 import ./pace { Pace }
 import ./pins { Pins }
@@ -151,6 +152,7 @@ fn tracks_of(demo: Demo) -> DemoTracks {
   kept = ranges_of(video.kept)
   proof only_who_is_there_is_written(tiles, all, video.call)
   proof only_who_was_recorded_is_written(tiles, kept, video, recorded)
+  proof only_who_was_logged_is_written(tiles, kept, recorded, entries)
   proof holds_are_written_apart(tiles, all, track.end_of(video.clips))
   proof light_is_written(tiles, all)
   spec shown = demo.overrides.pins.spelled_as(recorded.people).in_finished_time(video.kept)

@@ -26,7 +26,6 @@ pub proof fn a_pin_looks_as_it_was_pinned(
 
   if track.build(call, pace, pins, length: length) returns clips {
     clips_never_overlap(clips)
-    prove at < track.end_of(clips)
     prove every index, clip in clips {
       if clip.span.has(at) {
         clip.layout == pin.layout and not motion.is_gliding(call, clips, index, pace.glide, at)

@@ -44,6 +44,8 @@ pub fn fill(borrowed: Layout, call: Call, gap: Span) -> Layout {
     is_filled = layout.seats[index] is some(source) and call.has_picture(source, gap)
     if is_filled or lent is none { continue }
     next = faces.first_where(it => not layout.shows(it)) else break
+
+    // Whoever comes before `next` has a seat already.
     prove every other in call.people {
       gives_way(other, next.person, call, gap) or layout.shows(face(other))
     }

@@ -73,6 +73,10 @@ pub fn build(call: Call, pace: Pace, pins: Pins, length: Time = 0) -> List<Clip>
     invariant end_of(clips) == if index == 0 { 0 } else { pins.list[index - 1].span.to }
     invariant every clip in clips { keeps_the_rules(clip, call, pace, pins.list) }
 
+    // No clip so far is black, unless it's pinned.
+    invariant not call.is_consistent()
+      or every clip in clips { clip.origin is :pinned or not is_blacked_out(clip, call) }
+
     while end_of(clips) < pin.span.from {
       invariant every i in 0..index { clips.has(clip_of(pins.list[i])) }
 
@@ -85,6 +89,10 @@ pub fn build(call: Call, pace: Pace, pins: Pins, length: Time = 0) -> List<Clip>
   while end_of(clips) < call.length() {
     invariant every pin in pins.list { clips.has(clip_of(pin)) }
     invariant every clip in clips { keeps_the_rules(clip, call, pace, pins.list) }
+
+    // The same goes for those after the last pin.
+    invariant not call.is_consistent()
+      or every clip in clips { clip.origin is :pinned or not is_blacked_out(clip, call) }
 
     clips.push(next_clip(clips, director, call, pace, latest_change: max_time))
   }

@@ -109,6 +109,41 @@ proof fn only_who_was_recorded_is_written(
   has_no_gap(video.kept)
 }
 
+proof fn only_who_was_logged_is_written(
+  tiles: [TileTrack],
+  kept: [KeptRange],
+  recorded: Call,
+  entries: [Entry],
+) {
+  require log.are_logged(recorded.feeds, entries, start_of(entries))
+  require every tile in tiles {
+    every span in tile.spans {
+      every at in span.from_ms..span.to_ms {
+        any range in kept {
+          range.has(at) and recorded.is_there(tile.source(), range.source_of(at))
+        }
+      }
+    }
+  }
+
+  claim every tile in tiles {
+    every span in tile.spans {
+      every at in span.from_ms..span.to_ms {
+        any range in kept {
+          range.has(at)
+            and may_appear(entries, tile.source(), start_of(entries) + range.source_of(at))
+        }
+      }
+    }
+  }
+
+  prove every source: Source {
+    every at: Int {
+      not recorded.is_there(source, at) or may_appear(entries, source, start_of(entries) + at)
+    }
+  }
+}
+
 // `shown` is `saved` in the finished video's time.
 proof fn recorded_moments_are_lit(
   tiles: [TileTrack],
