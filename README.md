@@ -71,7 +71,7 @@ To find a finished time `t` in the recording, take the range with `from_ms` ≤ 
 
 ## The rules that it keeps
 
-These are **proved**, for any log, settings, pins and trims, whenever the code returns an answer. Each says where its proof stops. Those about the track are in the finished video's time. The files are in site/src/rules.
+These are **proved**, for any log, settings, pins, trims and guests, whenever the code returns an answer. Each says where its proof stops. Those about the track are in the finished video's time. The files are in site/src/rules.
 
 - **Every untrimmed moment of the demo is in the finished video exactly once, in order, and no trimmed moment is.** That's proved of the export's `kept` and `length_ms` (kept.stet, output.stet). A demo lasts until everyone has left and its last pin is over. The edit list's text is only tested.
 - **In the finished video, a face or a screen has a picture just where it had one in the recording** (finished.stet). That speech, and which share is the newest, come through the trims in the same way is only tested, against a log in which the trimmed time never happened. So is that a demo with no trims has the call and the track that were recorded.
@@ -84,7 +84,10 @@ These are **proved**, for any log, settings, pins and trims, whenever the code r
 - **An automatic layout lasts the minimum time,** counting its glides, unless it ends just as someone in it leaves or its share ends. It's never empty (track.stet). Only kept time counts, and a dropout that's wholly trimmed doesn't excuse a short one (finished.stet).
 - **Rebuilding leaves each pinned range with the same times, tiles and seats** (track.stet), less whatever is trimmed, though a name's capitals follow the log (finished.stet, layout.stet). In each of its frames, those tiles that are there are at rest in their seats (rebuilding.stet). That leaves out the glide between two pins that touch. It's only tested that speech and the other two sliders don't change that glide.
 - **Pinning, unpinning, splitting, joining or moving a cut keeps what's pinned at every moment outside the pieces that are being changed** (overrides.stet). That no piece on the timeline reaches under a trim is only tested. Split and Join change no moment's pinned layout, provided that the pins they're used on are still there, with the same capitals.
-- **Changing the trims, the log, a slider, the title or Done leaves the pins and splits alone,** and none of the others changes the trims, nor does any edit of the pins (library.stet). The compiler checks that only the edits above and clearing them all can call the code that edits pins (app.stet), and that trimming, moving a trim and restoring can't (../state/trimming.stet). Undo, deleting a demo, and that each control calls the right one are only tested.
+- **Changing the trims, the guests, the log, a slider, the title or Done leaves the pins and splits alone,** and none of the others changes the trims or the guests, nor does any edit of the pins (library.stet). The compiler checks that only the edits above and clearing them all can call the code that edits pins (app.stet), and that trimming, moving a trim and restoring can't (../state/trimming.stet). Undo, deleting a demo, and that each control calls the right one are only tested.
+- **No automatic layout puts the face of a guest who never speaks beside the team,** or beside one of their screens. The same goes for a guest who has only interjections in the finished video (track.stet, finished.stet). That leaves out pins, the gaps that borrow their seats, and the glide from one layout to the next. It's only tested that a guest who does speak is shown just around their turns, that the team is arranged as if silent guests weren't there, and that a demo with no guests exports as it did before there were any.
+- **Marking or unmarking a name changes no other name's mark,** and the guests are just those in the log whose names are marked, whatever their capitals (guests.stet). That the page and the export use the demo's own marks is only tested.
+- **"Change it to" never brings on the face of a guest who's silent in that range** (casting.stet). Which shapes it offers is only tested.
 - **The track has no holes.** Whatever isn't automatic or pinned is either a time when nobody is in the call, or a short gap that borrows a pin's seats, as below (track.stet).
 - **Everyone in a layout who's there is drawn,** at every moment of the track. Once the tiles have settled, each is opaque and in its seat, and there are no others (motion.stet).
 - **Outside the pins, whenever anyone is in the call, a tile is at least half opaque.** Each layout there has a tile with a picture from start to end (track.stet). In any glide, one tile stays opaque or two add up to a whole (motion.stet, output.stet).
@@ -124,7 +127,9 @@ The brief leaves these open, and this is what the page does.
 - **Someone's first arrival is trimmed.** It still sets their place in the order of stand-ins.
 - **A trim is wholly beyond the demo's end,** because the log has changed. It's kept, but isn't on the timeline until the demo reaches it again. A trim's end can be typed beyond the demo's, but its start can't.
 - **None of the team is in the call.** The guests are shown, so that the frame isn't black. That layout lasts the minimum time like any other, so a team that arrives sooner waits for it. If everyone is a guest, the track is as if nobody were.
-- **A guest stays after the team has left.** The team's last layouts are as if the call ended with them, unless that guest may still have the floor.
+- **A guest stays after the team has left.** The team's last layouts are as if the call ended with them, unless that guest is sharing or may still have the floor. The demo still lasts until the guest leaves.
+- **A guest has finished speaking.** Like anybody, they keep the floor through a pause of under 8 s, and their layout lasts the minimum time. They then give up their seat, unless there's less than the minimum time before a pin.
+- **A layout already has a guest who's silent in its range,** perhaps because it's pinned. Its own shape is still pressed under "Change it to", and keeps its tiles.
 - **There are more than 16 tiles to show.** The screen and the speakers get seats first.
 
 ## Limits
@@ -132,11 +137,12 @@ The brief leaves these open, and this is what the page does.
 - **The Glide slider sets every glide,** including one between two pins, which plays in the second pin's first frames. A split near that pin's start may shorten it.
 - **`14:02` with no AM or PM is always minutes and seconds,** even beside `14:00:00`.
 - **A paused recording's gap is kept,** so if the video skips it, all that follows is late.
+- **A few words just before a share or the end put their speaker in the whole scene before.** That goes for a guest too, who's then on screen while still listening.
 - **A stand-in may be brief.** A gap of 0.2 s between two pinned screens shows a face for 0.2 s.
 - **The name is all that comes before the verb.** `Ana just joined`, `Ana - joins` and `Ben and Cy join` each make one person, and aren't marked.
 
 ## The code
 
-site/src/rules has no vars or views. A log goes through `log_entries`, `reconnections` and `log`, which read it, `kept` and `finished`, which take out the trims, `turns`, `scenes`, `director` and `seating`, which propose, and then `track`, `stand_ins` and `motion`, which keep the rules. Their lemmas are in site/src/rules/proofs. site/src/state has the saved demos, the playhead and the edits, and site/src/views draws them.
+site/src/rules has no vars or views. A log goes through `log_entries`, `reconnections` and `log`, which read it, `guests`, which marks its people, `kept` and `finished`, which take out the trims, `turns`, `scenes`, `director` and `seating`, which propose, and then `track`, `stand_ins` and `motion`, which keep the rules. Their lemmas are in site/src/rules/proofs. site/src/state has the saved demos, the playhead and the edits, and site/src/views draws them.
 
 The page uses Stet's look, icons, panes, code_view, data_table, sortable, undo, uploads, dialog, menus, toasts, tooltips and shortcuts. It leaves out three parts that come close. zoomable scales both ways and pans on a drag, where the timeline stretches only time and scrubs. MultiSelect can't put a layout's tiles in order. range_slider has two thumbs, and the timeline needs a handle on every cut and on each end of every trim.
