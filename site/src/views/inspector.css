@@ -1,4 +1,12 @@
-section { display: grid; align-content: start; gap: 0.5rem; height: 100%; padding: 1rem; overflow: auto }
+section {
+  display: grid;
+  grid-auto-rows: max-content;
+  align-content: start;
+  gap: 0.5rem;
+  height: 100%;
+  padding: 1rem;
+  overflow: auto;
+}
 
 header { display: flex; align-items: center; gap: 0.5rem }
 

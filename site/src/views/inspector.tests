@@ -132,3 +132,11 @@ test "a layout of guests doesn't say that it shows the team, or a guest whom it 
 
   expect why(tab) == "Nobody has the floor, and guests are shown while the team is away."
 }
+
+test "a long list of tiles doesn't cover the button that adds a guest" {
+  crowd = List.filled_by(14, number => "0:00 Participant {number} joins")
+  tab = open_saved("0:00 Judy joins / {crowd.join(" / ")}")
+  tab.click("Judy is a guest")
+  last = tab.bounding_box(css(".shown li:last-child"))
+  expect tab.bounding_box("Add Judy").y >= last.y + last.height
+}
