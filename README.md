@@ -71,35 +71,65 @@ To find a finished time `t` in the recording, take the range with `from_ms` ≤ 
 
 ## The rules that it keeps
 
-These are **proved**, for any log, settings, pins, trims and guests, whenever the code returns an answer. Each says where its proof stops. Those about the track are in the finished video's time. The files are in site/src/rules.
+Each rule in bold is **proved**, for any log, settings, pins, trims and guests. Its claims are in the files that it names, in site/src/rules. [REVIEWS.md](REVIEWS.md) has the known bugs, which are all outside these proofs.
 
-- **Every untrimmed moment of the demo is in the finished video exactly once, in order, and no trimmed moment is.** That's proved of the export's `kept` and `length_ms` (kept.stet, output.stet). A demo lasts until everyone has left and its last pin is over. The edit list's text is only tested.
-- **In the finished video, a face or a screen has a picture just where it had one in the recording** (finished.stet). That speech, and which share is the newest, come through the trims in the same way is only tested, against a log in which the trimmed time never happened. So is that a demo with no trims has the call and the track that were recorded.
-- **A new trim takes out its own range and nothing else,** and is refused just when it has none of the demo or would leave none. Trims never touch, and restoring one leaves the others (trims.stet). Which range each control passes in, and moving an end, are only tested.
-- **Nobody appears before joining or after leaving,** and no screen appears outside its share, even in a pin or a glide. That's proved of the exported spans, against the log's own lines at the times that `kept` gives (presence.stet, log.stet, motion.stet, output.stet). What a single line's words mean, and which lines are a reconnection, are only tested.
-- **No line of the log is lost.** Each is blank, a comment, read as it's written or marked as a problem (log_entries.stet). Whoever joins is in the call until they leave or the recording ends (log.stet). Speech or a share that has a range gets all of it that its person is in the call for, until their own "stops" line (log.stet). That those with no range get all of their time, and that speech gets no more than its own, are only tested. Whatever falls outside the recording, or is ended just as it begins, is left out and isn't marked.
-- **Speech that's under the limit, and has a range or a stop of its own, never cuts short anyone else's** (log.stet). That's proved of where each line's speech ends. That the page passes in the slider's value is only tested.
-- **The clock time of 0:00 is reported just when a log has clock times and no "recording starts"** (log.stet). That the note shows it, and how it's written there, are only tested.
-- **Settled tiles never overlap,** in the export too (motion.stet, output.stet). Each seat is 16:9 and inside the frame (seats.stet), and no layout has anyone twice (layout.stet).
-- **An automatic layout lasts the minimum time,** counting its glides, unless it ends just as someone in it leaves or its share ends. It's never empty (track.stet). Only kept time counts, and a dropout that's wholly trimmed doesn't excuse a short one (finished.stet).
-- **Rebuilding leaves each pinned range with the same times, tiles and seats** (track.stet), less whatever is trimmed, though a name's capitals follow the log (finished.stet, layout.stet). In each of its frames, those tiles that are there are at rest in their seats (rebuilding.stet). That leaves out the glide between two pins that touch. It's only tested that speech and the other two sliders don't change that glide.
-- **Pinning, unpinning, splitting, joining or moving a cut keeps what's pinned at every moment outside the pieces that are being changed** (overrides.stet). That no piece on the timeline reaches under a trim is only tested. Split and Join change no moment's pinned layout, provided that the pins they're used on are still there, with the same capitals.
-- **Changing the trims, the guests, the log, a slider, the title or Done leaves the pins and splits alone,** and none of the others changes the trims or the guests, nor does any edit of the pins (library.stet). The compiler checks that only the edits above and clearing them all can call the code that edits pins (app.stet), and that trimming, moving a trim and restoring can't (../state/trimming.stet). Undo, deleting a demo, and that each control calls the right one are only tested.
-- **No automatic layout puts the face of a guest who never speaks beside the team,** or beside one of their screens. The same goes for a guest who has only interjections in the finished video (track.stet, finished.stet). That leaves out pins, the gaps that borrow their seats, and the glide from one layout to the next. It's only tested that a guest who does speak is shown just around their turns, that the team is arranged as if silent guests weren't there, and that a demo with no guests exports as it did before there were any.
-- **Marking or unmarking a name changes no other name's mark,** and the guests are just those in the log whose names are marked, whatever their capitals (guests.stet). That the page and the export use the demo's own marks is only tested.
-- **"Change it to" never brings on the face of a guest who's silent in that range** (casting.stet). Which shapes it offers is only tested.
-- **The track has no holes.** Whatever isn't automatic or pinned is either a time when nobody is in the call, or a short gap that borrows a pin's seats, as below (track.stet).
-- **Everyone in a layout who's there is drawn,** at every moment of the track. Once the tiles have settled, each is opaque and in its seat, and there are no others (motion.stet).
-- **Outside the pins, whenever anyone is in the call, a tile is at least half opaque.** Each layout there has a tile with a picture from start to end (track.stet). In any glide, one tile stays opaque or two add up to a whole (motion.stet, output.stet).
-- **A change glides just when it should,** by the rules below, and is otherwise a plain cut (motion_rules.stet). The path that a tile takes is only tested.
-- **A stand-in is the face of someone who's there for the whole gap.** They're seated in the order below, and no borrowed tile goes without a picture while one is free. A borrowed tile that has a picture keeps its seat, unless it moves up to a large seat that has none (stand_ins.stet). Which pin lends its seats, and that the reader lists people by their first arrival, are only tested.
-- **Interjections make no difference to the layouts and changes that are proposed** (director.stet), and a line that reaches the limit never counts as one (turns.stet). That's once the log has been read, since an interjection's line can still lengthen the recording, end its own speaker's speech or, if it has no stop of its own, end someone else's. Adding up a turn's length, that the finished track is the same too, and that whoever has the floor is shown are only tested.
-- **In an automatic layout, people get back the seats that they had** the last time that the frame was divided in the same way, unless they move into or out of the large one (seating.stet, track.stet). That they stay near their old places in any other arrangement is only tested.
-- **The export has just the moves that the motion gives it,** and no two of its demos have the same title (output.stet). The JSON's names, the CSV's text, and that it's built with the demo's own pins and settings are only tested.
+These gaps apply to every rule:
 
-These are also **only tested**: times, apart from the plain forms 1:05 and 14:01:05 (timecode.stet); the order of lines with the same time; the choice of layouts, and of which screen to show; and all of the page itself, including what the preview draws and what playing skips.
+- What a line of the log means is **only tested**: its name, its verb, and its time, apart from the plain forms 1:05 and 14:01:05 (timecode.stet). So is the order of lines with the same time, including reconnections. If a line is misread, the rules hold for that wrong reading.
+- The choice of layouts is only tested, including which screen is shown and that whoever has the floor is shown.
+- The page itself is only tested: its controls, its preview, playing, saving, Undo and deleting a demo. So is that the page and the export use the demo's own pins, guests and sliders.
+- The JSON's field names, and the text of the CSV and the edit list, are only tested.
+- Nothing proves that the code never panics, or that it always ends. Some things are **checked at run time**: that saved pins don't overlap and saved trims don't touch, and any index or range that the compiler couldn't prove.
 
-These are **checked at run time**: that saved pins don't overlap and saved trims don't touch, as they're loaded, and any index or range that the compiler couldn't prove. Nothing proves that the code never panics, or that it always ends.
+### The log
+
+- **No line is skipped as the log is first read.** Each is blank, a comment, an event or a problem (log_entries.stet). It's only tested that good lines aren't taken for problems, and that every problem reaches the page. An event that's outside the recording, or ends just as it begins, is left out and isn't marked.
+- **Whoever joins is in the call until they leave or the recording ends** (log.stet).
+- **Speech or a share with a range counts for all of that range,** while its person is in the call, and until their own "stops" line (log.stet). It's only tested that those with no range get all of their time, and that speech gets no more than its own.
+- **An interjection with a range or a stop of its own never cuts short anyone else's speech.** That's proved of the step that finds where each line's speech ends (log.stet).
+- **The clock time of 0:00 is reported just when a log has clock times and no "recording starts"** (log.stet).
+
+### The layouts
+
+Times here are the finished video's, so trimmed time doesn't count.
+
+- **Nobody appears before joining or after leaving, and no screen appears outside its share.** That holds in pins and glides, and in the export (presence.stet, log.stet, motion.stet, output.stet).
+- **Settled tiles never overlap,** in the export too (motion.stet, output.stet). Each seat is 16:9 and inside the frame (seats.stet), and no layout has the same face or screen twice (layout.stet).
+- **An automatic layout is never empty, and lasts the minimum time unless someone in it leaves or its share ends** (track.stet, finished.stet). Its glides count toward that time. A dropout that's wholly trimmed doesn't count as leaving.
+- **The track has no holes.** Each moment is automatic, pinned, a time when nobody is in the call, or a short gap beside a pin (track.stet). Such a gap borrows the pin's seats, and is under the minimum time.
+- **A stand-in is someone who's in the call for the whole gap.** Stand-ins are seated in [the order below](#where-the-rules-meet), and no borrowed tile is left blank while one is free. A tile that has something to show keeps its seat, unless it moves up to a blank large one (stand_ins.stet). Which pin lends its seats, and who counts as having joined first, are only tested.
+- **Everyone in a layout is drawn while they're in the call.** Once the tiles have settled, each is opaque and in its seat, and there are no others (motion.stet).
+- **Outside the pins, the frame is never black while anyone is in the call.** Some tile is always at least half opaque (track.stet, motion.stet, output.stet).
+- **A change glides just when [the rules below](#where-the-rules-meet) say so,** and is otherwise a plain cut (motion_rules.stet). The path that a tile takes is only tested.
+- **Interjections make no difference to the layouts that are proposed** (director.stet), and a line that reaches "Ignore speech under" never counts as one (turns.stet). Adding up a run of short phrases, and that the final track is the same too, are only tested. An interjection's line can still change how the log is read: it may lengthen the recording, end its own speaker's speech or, if it has no stop, end someone else's.
+- **In an automatic layout, people get back the seats that they had** the last time that the frame was divided in the same way, unless they move into or out of the large one (seating.stet, track.stet). That they stay near their old places otherwise is only tested.
+- **The export has just the tiles and moves that were worked out for its track,** and no two of its demos have the same title (output.stet).
+
+### Pins
+
+- **Rebuilding leaves each pin with the same times, tiles and seats,** less whatever is trimmed, though a name's capitals follow the log (track.stet, finished.stet, layout.stet).
+- **A pin's tiles are at rest in their seats in every frame,** except where it follows another pin, directly or across a trim (rebuilding.stet). It may then begin with a glide. That speech and the other two sliders don't change that glide is only tested.
+- **Pinning, unpinning, splitting, joining or moving a cut changes nothing that's pinned outside the range being edited** (overrides.stet). That the timeline's pieces stop at a trim, so that what's under it is safe, is only tested.
+- **Split and Join change no pinned layout** (overrides.stet). The proof leaves out a pin whose names have since changed their capitals, or that has just been changed in another tab.
+- **Changing the log, a slider, the title, Done, the trims or the guests leaves the pins and splits alone.** Of all the edits, only trimming changes the trims, and only marking changes the guests (library.stet). The compiler checks that only the five edits above and "Clear all" can call the code that edits pins (../app.stet, ../state/trimming.stet).
+
+### Trims
+
+- **Every untrimmed moment of the demo is in the finished video exactly once, in order, and no trimmed moment is.** That's proved of the export's `kept` and `length_ms` (kept.stet, output.stet). A demo lasts until everyone has left and its last pin is over.
+- **At each kept moment, the same people are in the call, and the same screens are shared, as in the recording** (finished.stet). It's only tested that speech and the order of shares come through the trims too, and that a demo with no trims keeps its track.
+- **A new trim takes out its own range and nothing else.** It's refused just when it has none of the demo in it, or would leave none. Trims never touch, and restoring one leaves the others (trims.stet). Moving a trim's end is only tested.
+
+### The guests
+
+- **No automatic layout puts the face of a guest who never speaks, or only interjects, beside the team or their screens** (track.stet, finished.stet). That leaves out pins, the short gaps beside them, and glides. It doesn't stop silent guests from being shown *instead* of the team, which happens if the whole team drops out, however briefly.
+- **"Change it to" never brings on the face of a guest who's silent in that range** (casting.stet). Which shapes, people and screen it offers is otherwise only tested.
+- **The guests are just those in the log whose names are marked,** whatever their capitals, and changing one mark changes no other (guests.stet).
+
+The other rules for guests aren't proved:
+
+- A guest who does speak should be shown just around their turns. That's tested only in part, and **doesn't always hold**: a few seconds of speech can keep a guest on screen for minutes, as REVIEWS.md shows.
+- The team should be arranged as if silent guests weren't there. That's tested on generated demos, in which one of the team is in the call throughout.
+- That a demo with no guests exports as it did before is only tested.
 
 ## Where the rules meet
 
