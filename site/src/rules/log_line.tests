@@ -118,3 +118,79 @@ test "a word for stopping in a remark or a name stops nothing" {
 
 expect parse("0:01 Ana {each("share end", "sharing stopped by the host")}", 1).verb
   == :stops_sharing
+
+table Punctuation | text: Str {
+  space           | " "
+  comma           | ", "
+  full_stop       | ". "
+  dots            | "..."
+  colon           | ": "
+  exclamation     | "! "
+  question        | "?"
+  bracket         | " ("
+  tight_bracket   | "("
+  slash           | "/"
+  hyphen          | " - "
+  dash            | "—"
+}
+
+type RemarkWord = wifi | the | screen | has | stop | ended | starts | sharing | left
+
+// What the line says of Mary Ann, or "marked".
+fn meaning(event: Str) -> Text {
+  entry = parse("0:01 Mary Ann {event}", 1) catch _ { return "marked" }
+  if entry.person == "Mary Ann" { entry.verb.name } else { "someone else" }
+}
+
+test "the word after the activity decides, whatever punctuation and remark follow it" (
+  activity: Activity,
+  punctuation: Punctuation,
+  remark: List<RemarkWord>,
+) {
+  rest = punctuation.text + remark.map(word => Text(word.name)).join(" ")
+  for doing in activity.words.split_text(", ") {
+    for word in ["stops", "stopped", "ends", "ENDED", "has stopped"] {
+      expect meaning("{doing} {word}{rest}") == activity.ended.name
+    }
+
+    for word in ["stop", "End"] {
+      expect meaning("{doing} {word}{rest}")
+        == if remark.is_empty() { activity.ended.name } else { "marked" }
+    }
+
+    for word in ["stopwatch", "endless", "end-to-end", "end2end", "endémique", "slides"] {
+      expect meaning("{doing} {word}{rest}") == activity.begun.name
+    }
+  }
+}
+
+test "after a colon, only “stopped”, “ended” or a lone word for stopping ends the activity" {
+  for activity in Activity.all {
+    for doing in activity.words.split_text(", ") {
+      for remark in ["Stop me if I overrun", "stops (wifi died)", "end of the demo", "stopped!"] {
+        expect meaning("{doing}: {remark}") == activity.begun.name
+      }
+
+      for remark in ["stop", "end", "Stops.", "stopped by the host", "has ended"] {
+        expect meaning("{doing}: {remark}") == activity.ended.name
+      }
+    }
+  }
+}
+
+test "before the activity, “finished” is “stopped”, and a screen may be his, her or theirs" {
+  screens = each("screen", "his screen", "her screen", "Their screen")
+  for word in ["stopped", "finished", "finishes", "has finished"] {
+    expect meaning("{word} {each("speaking", "talking (at last)")}") == "stops_speaking"
+    for doing in ["sharing", "{screens} share", "{screens} sharing", "sharing {screens}"] {
+      expect meaning("{word} {doing}") == "stops_sharing"
+    }
+  }
+
+  expect meaning("started {screens} share") == "shares"
+  expect meaning("sharing {screens}") == "shares"
+  expect meaning("sharing {screens} stopped") == "stops_sharing"
+}
+
+expect meaning("stopped her car") == "marked"
+expect parse("0:01 Jo–Ann sharing stops—sorry", 1).person == "Jo-Ann"
