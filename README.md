@@ -24,7 +24,14 @@ It's written in Stet, whose pages are experimental, and has been tried only in C
 
 The track is rebuilt around the pins after every change, so there's no button for that. Work is saved in the browser, and there's Undo.
 
-Names that differ only in their capitals are one person, who's spelled as in their first line, in pins too. "Stop" may come before or after the activity, as in `Ana stops sharing` or `Ana sharing stopped`. Any other words after the verb are a remark.
+Names that differ only in their capitals are one person, who's spelled as in their first line, in pins too.
+
+A word for stopping may come before or after the activity, such as "sharing", "share" or "speaking". Any other words after the verb are a remark.
+
+- **Straight after the activity,** "stops", "stopped", "ends" or "ended" ends it, whatever punctuation or remark follows, as in `Ana sharing stops (wifi died)`.
+- **In that place, "stop" or "end"** ends it if no more words follow. If any do, as in `Ana share stop - thanks`, it's unclear, so the line is marked and doesn't count. A hyphenated word such as "end-to-end" is only a remark.
+- **After a colon,** as in `Ana speaking: Stop me if I overrun`, the rest is a remark. It ends the activity only if it begins with "stopped" or "ended", or is just one of those six words.
+- **Before the activity,** "finished" and "finishes" count as "stopped", as in `Ana finished sharing`. "His", "her" or "their" may come before "screen", as in `Ana stopped her screen share`.
 
 A clock time may have AM or PM, in either case, with or without a space or stops: `2:05 PM`, `2:05:30pm` or `2:05 p.m.` It's then an hour from 1 to 12, minutes, and perhaps seconds, and the demo counts from "recording starts", or else from the first event. If a range has only one AM or PM, that applies to both ends, so one that crosses noon or midnight needs both. A separate AM or PM with no other name before the verb is the name, as in `0:05 PM joins`.
 

@@ -28,13 +28,14 @@ pub table Unreadable | message: Str {
   no_clock_time      | "With AM or PM, write an hour from 1 to 12 and its minutes, as in 2:05 PM."
   no_verb            | "After the time, write a name and then joins, leaves, speaks or shares."
   needs_one_time     | "This happens at one time, so it can’t have a range."
+  unclear_stop       | "With more words after it, “stop” or “end” is unclear. Write “Ana sharing stops” to end something, or use a colon for a remark, as in “Ana speaking: Stop me”."
 }
 
 pub fn parse(text: Str, line: Size) -> Entry {
   claim if succeeds { result.line == line }
 
   words = words_of(text)
-  (times, event_start) = leading_times(words)
+  (times, event_start) = leading_times(words.map(word => with_hyphens(word)))
   (at, until, has_am_or_pm) = parse_times(times)
   (person, verb) = parse_event(words[event_start..]) else fail Unreadable.no_verb
   if until is not none and verb is not :joins | :speaks | :shares { fail Unreadable.needs_one_time }
@@ -47,12 +48,16 @@ fn words_of(text: Str) -> List<Text> {
   for letter in unicode.trim(text).chars {
     spaced.push_char(match letter {
       ',' | ';' | '"' | '[' | ']' | '|' | '\u{a0}' => ' '
-      '–' | '—' | '→' | '>' => '-'
       else => letter
     })
   }
 
   spaced.words().list().map(word => Text(word))
+}
+
+// A dash or an arrow is a hyphen in a range or a name, though only a hyphen makes two words one.
+fn with_hyphens(text: Str) -> Text {
+  text.replace("–", "-").replace("—", "-").replace("→", "-").replace(">", "-")
 }
 
 // The words that are about time, with each AM or PM joined to its time, and where the rest begin.
@@ -118,16 +123,17 @@ fn parse_time(digits: Str, half: Half?) -> Time {
 
 // The name is all that comes before the verb, which may be several words. The rest is a remark.
 fn parse_event(words: [Text]) -> (Text, Verb)? {
-  plain = words.map(word => without_stop(word).lower_ascii())
+  lower = words.map(word => word.lower_ascii())
+  plain = lower.map(word => without_stop(word))
   if plain is ["recording", word, ..] {
     if means_start(word) { return ("", :recording_starts) }
     if means_stop(word) { return ("", :recording_ends) }
   }
 
   for at in 1..plain.size {
-    verb = verb_for(plain[at], plain[at + 1..]) else continue
+    verb = verb_for(lower[at], without_owner(lower[at + 1..])) else continue
     name_end = if at > 1 and plain[at - 1] is "has" | "is" { at - 1 } else { at }
-    return (without_stop(words[..name_end].join(" ")), verb)
+    return (without_stop(with_hyphens(words[..name_end].join(" "))), verb)
   }
 
   none
@@ -135,27 +141,67 @@ fn parse_event(words: [Text]) -> (Text, Verb)? {
 
 fn without_stop(text: Str) -> Text { text.strip_suffix(":") else text.strip_suffix(".") else text }
 
-fn verb_for(word: Str, rest: [Text]) -> Verb? {
+// "her screen share" becomes "screen share".
+fn without_owner(words: [Text]) -> [Text] {
+  is_owned = words is ["his" | "her" | "their", thing, ..] and without_stop(thing) == "screen"
+  if is_owned { words[1..] } else { words }
+}
+
+fn verb_for(written: Str, rest: [Text]) -> Verb? {
+  word = without_stop(written)
   if plain_verb(word) is some(verb) {
     is_noun = word.ends_with("ing") or word is "speak" | "share"
-    return if is_noun and says_it_stopped(rest) { end_of(verb) } else { verb }
+    return if is_noun and says_it_stopped(written, rest) { end_of(verb) } else { verb }
   }
 
   // As in "started screen sharing".
-  next = try rest.first()
+  next = without_stop(try rest.first())
   activity = if next == "screen" { Verb.shares } else { try plain_verb(next) }
   if means_start(word) { return activity }
-  if means_stop(word) { end_of(activity) } else { none }
+  if means_stop(word) or word is "finished" | "finishes" { end_of(activity) } else { none }
 }
 
-// As in "share stop" or "sharing has ended at last", but not "speaking: Stop me if I overrun".
-fn says_it_stopped(rest: [Text]) -> Bool {
-  match rest.filter(word => word is not "screen" | "has" | "is") {
+// As in "share stop" or "sharing has ended, at last". It fails if the words could be read either
+// way.
+fn says_it_stopped(activity: Str, rest: [Text]) -> Bool {
+  at = rest.find_where(word => not is_filler(word)) else return false
+  if activity.ends_with(":") or rest[..at].any(word => word.ends_with(":")) {
+    return is_only_about_stopping(rest)
+  }
+
+  (word, remark) = cut_word(rest[at..].join(" "))
+  if word is "stop" | "end" and remark.char_list().any(is_in_word) {
+    // As in "sharing end-to-end tests".
+    if remark.char_list() is ['-', next, ..] and is_in_word(next) { return false }
+    fail Unreadable.unclear_stop
+  }
+
+  word == "end" or means_stop(word)
+}
+
+// What follows a colon is usually a remark, as in "speaking: Stop me if I overrun".
+fn is_only_about_stopping(rest: [Text]) -> Bool {
+  match rest.filter(word => not is_filler(word)).map(word => without_stop(word)) {
     ["stopped" | "ended", ..] | ["end"] => true
     [word] => means_stop(word)
     else => false
   }
 }
+
+fn is_filler(word: Str) -> Bool { without_stop(word) is "screen" | "has" | "is" }
+
+// The letters and digits that the text begins with, and all the rest.
+fn cut_word(text: Str) -> (Text, Text) {
+  var size = 0
+  for letter in text.chars {
+    if not is_in_word(letter) { break }
+    size += letter.utf8_size()
+  }
+
+  (text[..size], text[size..])
+}
+
+fn is_in_word(letter: Char) -> Bool { unicode.is_letter(letter) or unicode.is_digit(letter) }
 
 table end_of(activity: Verb) -> Verb? {
   :speaks => :stops_speaking
