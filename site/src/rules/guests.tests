@@ -36,11 +36,11 @@ test "unmarking someone takes their mark under any spelling, and leaves the othe
 // A slash separates the lines of a log.
 pub const log_b = "0:00 Judy joins / 0:00 Ana joins / 0:00 Ben joins / 0:20-0:50 Ana speaks / 0:50-1:00 Judy speaks / 1:00-1:10 Ben speaks / 1:30 recording ends"
 
-fn demo_of(lines: Str, guests: [Text] = []) -> Demo {
+pub fn demo_of(lines: Str, guests: [Text] = []) -> Demo {
   Demo { id: 1, title: "", log: lines.replace(" / ", "\n"), guests: guests_of(guests) }
 }
 
-fn outline(demo: Demo) -> List<Text> {
+pub fn outline(demo: Demo) -> List<Text> {
   clips_of(demo).map(it => "{timecode.show_span(it.span)} {it.layout.name()}: {it.layout.cast()}")
 }
 
@@ -190,7 +190,7 @@ test "one of the team stands in for slides, though a guest joined first" {
   expect outline(demo) == ["0:00–0:03 Single face: Ana", "0:03–0:30 Slides only: Ana’s screen"]
 }
 
-fn marked_demo(events: [Event], marked: [Who], pace: Pace) -> Demo {
+pub fn marked_demo(events: [Event], marked: [Who], pace: Pace) -> Demo {
   Demo { ..demo_of(calls.log_of(events), marked.map(who => Text(who.name))), pace }
 }
 

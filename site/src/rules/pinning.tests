@@ -1,0 +1,31 @@
+// What a pin does to the automatic layouts before it.
+import ./demos
+import ./guests { demo_of, outline }
+
+test "pinning a layout keeps the short share before it" {
+  var demo = demo_of(
+    "0:00 Ana joins / 0:00 Ben joins / 0:00-1:00 Ana speaks / 0:20-0:25 Ben shares / 1:00 recording ends"
+  )
+
+  demos.apply(edit demo, :pin_as_it_is(2))
+  expect demo.overrides.pins.list.map(pin => pin.span.from) == [25_000]
+  expect outline(demo) == [
+    "0:00–0:20 Single face: Ana",
+    "0:20–0:25 Slides + grid: Ben’s screen, Ana, Ben",
+    "0:25–1:00 Single face: Ana",
+  ]
+}
+
+test "pinning a layout keeps the brief speaker who leaves just before it" {
+  var demo = demo_of(
+    "0:00 Ana joins / 0:00 Ben joins / 0:00-0:20 Ana speaks / 0:20-0:25 Ben speaks / 0:25 Ben leaves / 0:25-1:00 Ana speaks / 1:00 recording ends"
+  )
+
+  demos.apply(edit demo, :pin_as_it_is(2))
+  expect demo.overrides.pins.list.map(pin => pin.span.from) == [25_000]
+  expect outline(demo) == [
+    "0:00–0:20 Single face: Ana",
+    "0:20–0:25 Side by side: Ana, Ben",
+    "0:25–1:00 Single face: Ana",
+  ]
+}
