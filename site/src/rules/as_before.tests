@@ -1,38 +1,8 @@
 // A demo with no guests exports exactly as it did before there were any.
 import codec
-import random
 import sha256
-import ./calls { Doing, Event, Who }
-import ./demos
-import ./library { Demo }
+import ./demos { drawn }
 import ./output { Format }
-import ./pace { Pace }
-import ./trims { seconds, trims_of }
-
-fn byte(edit rng: random.Rng, below: Int = 256) -> u8 { u8(rng.below(below)) }
-
-// A demo with its own log and pace, and perhaps some pins and a trim.
-fn drawn(seed: Int) -> Demo {
-  var rng = random.new(seed), events = List<Event>()
-  for _ in 0..rng.below(30) {
-    (who, doing) = (Who.all[rng.below(4)], Doing.all[rng.below(5)])
-    length = byte(edit rng, below: if doing is :joins { 256 } else { 50 })
-    events.push(Event { who, doing, at: byte(edit rng), length })
-  }
-
-  pace = Pace { minimum: 1000 * (1 + rng.below(12)), interjection: 500 * rng.below(8) }
-  var demo = Demo { id: seed, title: "", log: calls.log_of(events), pace }
-  for _ in 0..rng.below(4) {
-    demos.apply(edit demo, :move_cut(byte(edit rng), byte(edit rng)))
-  }
-
-  from = rng.below(120)
-  if rng.chance(0.5) {
-    demo.trims = trims_of([seconds(from, from + 1 + rng.below(20))])
-  }
-
-  demo
-}
 
 fn checksum(count: Size) -> Text {
   all = List.filled_by(count, drawn)

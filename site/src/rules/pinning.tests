@@ -1,6 +1,9 @@
 // What a pin does to the automatic layouts before it.
-import ./demos
-import ./guests { demo_of, outline }
+import ./calls { Who }
+import ./demos { video_of }
+import ./guests { demo_of, guests_of, outline }
+import ./pins { Pin }
+import ./span { Span }
 
 test "pinning a layout keeps the short share before it" {
   var demo = demo_of(
@@ -28,4 +31,22 @@ test "pinning a layout keeps the brief speaker who leaves just before it" {
     "0:20–0:25 Side by side: Ana, Ben",
     "0:25–1:00 Single face: Ana",
   ]
+}
+
+test "pinning a whole automatic layout, unchanged, changes no earlier layout" (
+  seed: u32,
+  marked: List<Who>,
+) {
+  var demo = demos.drawn(seed)
+  demo.guests = guests_of(marked.map(who => Text(who.name)))
+  video = video_of(demo)
+  for index, clip in video.clips {
+    if clip.origin is not :automatic(_) { continue }
+    pieces = video.kept.recorded_spans(clip.span)
+    span = Span { from: pieces[0].from, to: pieces[pieces.size - 1].to }
+    var pinned = copy demo
+    pinned.overrides.pin(Pin { span, layout: clip.layout })
+    expect video_of(pinned).clips.filter(it => it.span.from < clip.span.from)
+      == video.clips[..index]
+  }
 }
