@@ -120,6 +120,8 @@ Times here are the finished video's, so trimmed time doesn't count.
 - **Split and Join change no pinned layout** (overrides.stet). The proof leaves out a pin whose names have since changed their capitals, or that has just been changed in another tab.
 - **Changing the log, a slider, the title, Done, the trims or the guests leaves the pins and splits alone.** Of all the edits, only trimming changes the trims, and only marking changes the guests (library.stet). The compiler checks that only the five edits above and "Clear all" can call the code that edits pins (../app.stet, ../state/trimming.stet).
 
+Pinning a whole automatic layout, unchanged, changes no earlier layout's times or tiles. That isn't proved, but is tested on generated demos.
+
 ### Trims
 
 - **Every untrimmed moment of the demo is in the finished video exactly once, in order, and no trimmed moment is.** That's proved of the export's `kept` and `length_ms` (kept.stet, output.stet). A demo lasts until everyone has left and its last pin is over.
@@ -143,7 +145,7 @@ The other rules for guests aren't proved:
 The brief leaves these open, and this is what the page does.
 
 - **A pin has someone who isn't there,** perhaps because the log was corrected. The pin stays as it is, their seat is empty while they're away, and the timeline flags it.
-- **There's less than the minimum time before a pin.** No automatic layout is squeezed in, unless someone's leaving or the end of its share would cut it short anyway. The pin before runs on, or the next one's layout comes early.
+- **There's less than the minimum time before a pin.** No automatic layout is squeezed in, unless someone's leaving or the end of its share would cut it short anyway, by the time that the pin begins. The pin before runs on, or the next one's layout comes early.
 - **A borrowed tile has no picture for some of that gap.** For the whole gap, it's replaced by a stand-in: the face of someone who's in the call for all of it. The page says so, and flags only a seat that's still empty. Pins never get stand-ins.
   - Whoever speaks longest in the gap comes first, then the team before guests, and then whoever joined first. Interjections count, speech that's logged twice counts once, and someone who has rejoined counts from their first arrival.
   - The large seat, if it needs one, gets the first of them, even from a small seat, which then needs one too. The other seats get, in order, those who have no seat yet.

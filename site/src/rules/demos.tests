@@ -61,9 +61,7 @@ pub fn drawn(seed: Int) -> Demo {
 
   pace = Pace { minimum: 1000 * (1 + rng.below(12)), interjection: 500 * rng.below(8) }
   var demo = Demo { id: seed, title: "", log: calls.log_of(events), pace }
-  for _ in 0..rng.below(4) {
-    apply(edit demo, :move_cut(byte(edit rng), byte(edit rng)))
-  }
+  for _ in 0..rng.below(4) { apply(edit demo, :move_cut(byte(edit rng), byte(edit rng))) }
 
   from = rng.below(120)
   if rng.chance(0.5) {

@@ -149,12 +149,30 @@ fn Director.everyone_at(self, at: Time, speakers: List<Source>) -> List<Source> 
 }
 
 // The first time from `earliest` up to `latest` at which it's worth leaving the layout.
-pub fn Director.next_change(self, layout: Layout, earliest: Int, latest: Int) -> Time? {
+pub fn Director.next_change(
+  self,
+  layout: Layout,
+  earliest: Int,
+  latest: Int,
+  next_pin: Time?,
+) -> Time? {
   claim if result is some(at) { earliest <= at <= latest }
 
   first = try Time.of(earliest)
   candidates: List<Time> = [first] + @moments.filter(at => at > first)
-  candidates.first_where(at => at <= latest and @is_worth_changing(layout, at))
+  candidates.first_where(at => {
+    at <= latest
+      and (next_pin is not some(pin) or @has_room(at, until: pin))
+      and @is_worth_changing(layout, at)
+  })
+}
+
+// Whether a layout that began at this time could be over by `until`, either because it has had the
+// minimum time, or because someone in it leaves or its share ends.
+fn Director.has_room(self, at: Time, until: Time) -> Bool {
+  at + @pace.minimum <= until
+    or @call.feeds_at(at)
+      .any(feed => feed.span.to <= until and @shot_at(at).layout.shows(feed.source))
 }
 
 // A layout that misses the screen or a speaker has to go, and so does one with a guest in the

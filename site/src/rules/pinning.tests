@@ -4,6 +4,7 @@ import ./demos { video_of }
 import ./guests { demo_of, guests_of, outline }
 import ./pins { Pin }
 import ./span { Span }
+import ./trims { seconds }
 
 test "pinning a layout keeps the short share before it" {
   var demo = demo_of(
@@ -31,6 +32,17 @@ test "pinning a layout keeps the brief speaker who leaves just before it" {
     "0:20–0:25 Side by side: Ana, Ben",
     "0:25–1:00 Single face: Ana",
   ]
+}
+
+test "a short share just before a pin is shown, unless the pin would cut it shorter" {
+  var demo = demo_of("0:00 Ana joins / 0:00-1:00 Ana speaks / 0:20-0:23 Ana shares")
+  alone = demos.clips_of(demo)[0].layout
+  demo.overrides.pin(Pin { span: seconds(25, 60), layout: alone })
+  expect outline(demo)[1..3]
+    == ["0:20–0:23 Slides + face: Ana’s screen, Ana", "0:23–0:25 Single face: Ana"]
+
+  demo.overrides.pin(Pin { span: seconds(22, 60), layout: alone })
+  expect outline(demo) == ["0:00–0:22 Single face: Ana", "0:22–1:00 Single face: Ana"]
 }
 
 test "pinning a whole automatic layout, unchanged, changes no earlier layout" (

@@ -94,7 +94,7 @@ pub fn build(call: Call, pace: Pace, pins: Pins, length: Time = 0) -> List<Clip>
     invariant not call.is_consistent()
       or every clip in clips { clip.origin is :pinned or not is_blacked_out(clip, call) }
 
-    clips.push(next_clip(clips, director, call, pace, latest_change: max_time))
+    clips.push(next_clip(clips, director, call, pace, next_pin: none))
   }
 
   if Span.between(end_of(clips), length) is some(rest) { clips.push(vacant(rest)) }
@@ -176,7 +176,7 @@ fn clip_before(
   claim if call.is_consistent() { not is_blacked_out(result, call) }
 
   limit = pins[index].span.from
-  clip = next_clip(clips, director, call, pace, latest_change: limit - pace.minimum)
+  clip = next_clip(clips, director, call, pace, next_pin: limit)
   if clip.span.to <= limit { return clip }
 
   span = Span { from: clip.span.from, to: limit }
@@ -203,14 +203,8 @@ fn percent_filled(pin: Pin, span: Span, call: Call) -> Int {
   100 * sources.count(source => call.has_picture(source, span)) / max(sources.size, 1)
 }
 
-// After `latest_change`, the clip ends only if it has to.
-fn next_clip(
-  clips: [Clip],
-  director: Director,
-  call: Call,
-  pace: Pace,
-  latest_change: Int,
-) -> Clip {
+// The clip may run on into the next pin.
+fn next_clip(clips: [Clip], director: Director, call: Call, pace: Pace, next_pin: Time?) -> Clip {
   proved require director.is_for(call, pace)
   require end_of(clips) < max_time
   claim result.span.from == end_of(clips) and keeps_the_rules(result, call, pace, [])
@@ -223,8 +217,12 @@ fn next_clip(
   shot = director.shot_at(from)
   layout = seating.settle(limited_to(feeds, shot.layout, call), clips.map(clip => clip.layout))
   lost = first_to_end(feeds, layout).span.to
-  change =
-    director.next_change(layout, earliest: from + pace.minimum, latest: min(lost, latest_change))
+  change = director.next_change(
+    layout,
+    earliest: from + pace.minimum,
+    latest: min(lost, next_pin else lost),
+    next_pin: next_pin,
+  )
   Clip { span: Span { from, to: change else lost }, layout, origin: :automatic(shot.reason) }
 }
 
