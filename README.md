@@ -154,6 +154,9 @@ The brief leaves these open, and this is what the page does.
 - **A glide into a pin** ends before the pin begins, so a rebuild can't change the pin's first frames. Between two pins, it's at the start of the second, and follows the Glide slider. Any other glide begins with its layout, and none takes more than a third of the layout that it's in.
 - **A glide would pass through black.** A change glides only if the layouts on both sides each have a tile with a picture for the whole glide. Otherwise it's a plain cut, as it is from or to an empty frame. So outside the pins, whenever anyone is in the call, a tile is at least half opaque.
 - **A share starts too soon after a change.** The minimum time wins, and the slides wait.
+- **Someone begins speaking less than the minimum time before a share's start or end, or the demo's end.** Guest or not, they're brought on for just the last minimum time, so they change the long layout before it at most that early, and the slides don't wait for them.
+  - The layout before may be too short to give up that time. At a share's end or the demo's, it has its minimum time first. At a share's start, one layout covers both, and lasts less than twice the minimum time.
+  - If they join or leave so near a share's start that showing them would delay it, they aren't brought on before it.
 - **Several screens are shared at once.** The one whose line began last is shown, so sharing again takes the frame back. A share that resumes keeps the place of its line.
 - **Speech has no range and no stop.** It lasts until the next "speaks" line with no range. Someone else's line doesn't end it if their next line about speaking is a "stops speaking", less than "Ignore speech under" later. Leaving doesn't count as that stop.
 - **Someone drops out and comes back.** Speech or a share that has a range counts for all of it that they're in the call for, until their own "stops" line. Leaving ends one that has no range, and a "joins" range.
@@ -176,7 +179,6 @@ The brief leaves these open, and this is what the page does.
 - **The Glide slider sets every glide,** including one between two pins, which plays in the second pin's first frames. A split near that pin's start may shorten it.
 - **`14:02` with no AM or PM is always minutes and seconds,** even beside `14:00:00`.
 - **A paused recording's gap is kept,** so if the video skips it, all that follows is late.
-- **A few words just before a share or the end put their speaker in the whole scene before.** That goes for a guest too, who's then on screen while still listening.
 - **A stand-in may be brief.** A gap of 0.2 s between two pinned screens shows a face for 0.2 s.
 - **The name is all that comes before the verb.** `Ana just joined`, `Ana - joins` and `Ben and Cy join` each make one person, and aren't marked.
 

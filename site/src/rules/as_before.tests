@@ -12,5 +12,5 @@ fn checksum(count: Size) -> Text {
 // Only a ticket that changes the layouts or the export of a demo with no guests should change the
 // checksum.
 test "demos with no guests export as they did before" {
-  expect checksum(200) == "635fc29662296739c89ff9cc12b2078a5b468f35c5465d00279ee61de9e3df38"
+  expect checksum(200) == "601fc8cd4b2ebea61c906af9627f196c9064fed8cf46e85276bfd39ba78d0be3"
 }

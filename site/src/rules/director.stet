@@ -4,11 +4,8 @@ import ./call { Call, Source, face }
 import ./layout { Layout }
 import ./pace { Pace }
 import ./scenes { Scene }
-import ./span { Time, second }
+import ./span { Time }
 import ./turns
-
-// Someone who speaks alone for this long gets the whole frame.
-const monologue_length = 20 * second
 
 pub table Reason | explanation: Str {
   monologue      | "One person has the floor for a good while."
@@ -85,8 +82,7 @@ pub fn Director.shot_at(self, at: Time) -> Shot {
   speakers = @faces_at(at).filter(it => ahead.any(scene => scene.speakers.has(it.person)))
   prove every speaker in speakers { scenes.has_speaker(@scenes, speaker.person) }
   screen = scenes.screen_at(@call, at)
-  reason =
-    reason_for(screen, speakers, is_long: ahead.any(it => it.span.length() >= monologue_length))
+  reason = reason_for(screen, speakers, is_long: ahead.any(it => it.is_long))
   slides: List<Source> = if screen is some(shared) { [shared] } else { [] }
   everyone = @everyone_at(at, speakers)
   layout = match reason {
@@ -175,8 +171,8 @@ fn Director.has_room(self, at: Time, until: Time) -> Bool {
       .any(feed => feed.span.to <= until and @shot_at(at).layout.shows(feed.source))
 }
 
-// A layout that misses the screen or a speaker has to go, and so does one with a guest in the
-// team's way. Otherwise a change has to last.
+// A layout that misses the screen or a speaker has to go, though the slides don't wait for a
+// latecomer. So does one with a guest in the team's way. Otherwise a change has to last.
 fn Director.is_worth_changing(self, layout: Layout, at: Time) -> Bool {
   if @shot_at(at).layout.is_like(layout) { return false }
 
@@ -184,11 +180,23 @@ fn Director.is_worth_changing(self, layout: Layout, at: Time) -> Bool {
   scene =
     @scenes.first_where(it => it.span.has(at)) else return at + @pace.minimum <= @call.length()
   misses_screen = scene.screen is some(screen) and not layout.shows(screen)
-  misses_speaker = @faces_at(at).any(it => scene.speakers.has(it.person) and not layout.shows(it))
+  missed = @faces_at(at).filter(it => scene.speakers.has(it.person) and not layout.shows(it))
+  misses_speaker =
+    missed.any(it => not (scene.latecomers.has(it.person) and @would_delay_slides(at)))
   misses_screen
     or misses_speaker
     or layout.sources().any(source => @gives_up_seat(source, at))
     or (at + @pace.minimum <= scene.span.to and not @would_delay_team(at))
+}
+
+// Whether another screen would be shared before a layout that began at this time could end.
+fn Director.would_delay_slides(self, at: Time) -> Bool {
+  current = scenes.screen_at(@call, at)
+  @scenes_ahead(at).any(scene => {
+    scene.screen is not none
+      and scene.screen != current
+      and not @has_room(at, until: scene.span.from)
+  })
 }
 
 // Whether the team would arrive before a layout of guests that began at this time could end.

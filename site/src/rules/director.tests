@@ -1,4 +1,5 @@
 import ./calls { trio }
+import ./span { second }
 
 fn shot(events: [Text], seconds: Int) -> Text {
   layout = Director(trio(events), Pace {}).shot_at(seconds * second).layout

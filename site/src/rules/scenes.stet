@@ -1,6 +1,6 @@
 // Divides a call into scenes, which are long enough to be worth a layout each. Since the whole log
 // is known, a quick exchange can be one scene from its first word, which no live mixer could do.
-import ./call { Call, Source, screen }
+import ./call { Call, Source, face, screen }
 import ./pace { Pace }
 import ./span { Span, Time, second }
 import ./turns { Turn }
@@ -8,7 +8,18 @@ import ./turns { Turn }
 // A silence that's shorter than this belongs to whoever spoke last.
 const pause = 8 * second
 
-pub data Scene { span: Span, screen: Source?, speakers: List<Text> }
+// Someone who speaks alone for this long gets the whole frame.
+pub const monologue_length = 20 * second
+
+// `latecomers` first speak in its last minimum time, before a change of screen or the demo's end.
+// Part of a scene `is_long` if the whole is, unless only they speak in it.
+pub data Scene {
+  span: Span,
+  screen: Source?,
+  speakers: List<Text>,
+  latecomers: List<Text> = [],
+  is_long: Bool = false,
+}
 
 // The scenes follow one another from the start of the call until the demo is over.
 pub fn of(call: Call, pace: Pace) -> List<Scene> {
@@ -44,7 +55,81 @@ fn of_turns(call: Call, spoken: [Turn], pace: Pace) -> List<Scene> {
   })
 
   // A scene that's still short was cut off by a share or by the end, so it joins the one before.
-  merge(lengthen(spells, pace), (_, next) => next.span.length() < pace.minimum)
+  joined = merge(lengthen(spells, pace), (_, next) => next.span.length() < pace.minimum)
+  joined.flat_map(scene => {
+    own_spells = spells.filter(spell => spell.span.overlaps(scene.span))
+    divide(scene, own_spells, ending_of(scene, call, whole), call, pace)
+  })
+}
+
+// After a `cut_short` ending, when its share or the demo is over, a layout can't run on.
+type Ending = handover | new_slides | cut_short
+
+fn ending_of(scene: Scene, call: Call, demo: Span) -> Ending {
+  at = scene.span.to
+  if at == demo.to { return :cut_short }
+  if screen_at(call, at) == scene.screen { return :handover }
+  is_share_over =
+    scene.screen is some(shared) and call.feeds_at(at).all(feed => feed.source != shared)
+  if is_share_over { :cut_short } else { :new_slides }
+}
+
+// A latecomer belongs only to the scene's last part, which begins early enough to last the minimum
+// time.
+fn divide(scene: Scene, spells: [Scene], ending: Ending, call: Call, pace: Pace) -> List<Scene> {
+  claim every part in result {
+    every person in part.speakers { scene.speakers.has(person) }
+  }
+
+  last_call = scene.span.to - pace.minimum
+  latecomers = scene.speakers.filter(person => {
+    ending is not :handover
+      and scene.span.from <= last_call
+      and not is_heard(person, spells, scene.span.from, last_call + 1)
+  })
+
+  // If one of them left before the slides, the layout that followed would make the slides wait.
+  staying = call.feeds_at(scene.span.to).map(feed => feed.source)
+  cast = scene.speakers.filter(person => {
+    ending is not :new_slides or not latecomers.has(person) or staying.has(face(person))
+  })
+
+  visitors = cast.filter(person => latecomers.has(person))
+  scene.span.cut_at(cuts_for(visitors, scene.span, spells, ending, pace)).map(span => {
+    speakers = cast.filter(it => not visitors.has(it) or is_heard(it, spells, span.from, span.to))
+    are_all_late = not speakers.is_empty() and speakers.all(it => latecomers.has(it))
+    is_long = scene.span.length() >= monologue_length and not are_all_late
+    Scene { span, screen: scene.screen, speakers, latecomers, is_long }
+  })
+}
+
+// The times at which to bring the visitors on. If that leaves a part too short for a layout of its
+// own, the director looks ahead to the next.
+fn cuts_for(
+  visitors: [Text],
+  scene: Span,
+  spells: [Scene],
+  ending: Ending,
+  pace: Pace,
+) -> List<Time> {
+  last_call = scene.to - pace.minimum
+  var cuts = List<Time>(), from: Int = scene.from
+  for spell in spells {
+    wanted = min(spell.span.from, last_call)
+    unhurried = max(wanted, from + pace.minimum)
+    if visitors.any(it => spell.speakers.has(it) and not is_heard(it, spells, from, wanted)) {
+      // A last part that would be cut short anyway can wait for the one before.
+      at = if ending is :cut_short and unhurried <= spell.span.from { unhurried } else { wanted }
+      from = max(from, at)
+      cuts.push(from)
+    }
+  }
+
+  cuts
+}
+
+fn is_heard(person: Text, spells: [Scene], from: Int, to: Int) -> Bool {
+  spells.any(it => from < it.span.to and it.span.from < to and it.speakers.has(person))
 }
 
 // A demo is over when the team has left, however long a guest stays on, unless that guest is

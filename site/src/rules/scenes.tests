@@ -33,9 +33,9 @@ test "a quick exchange is one scene" {
     == ["0:00 Ana", "0:20 Ben+Cy", "0:32 Ana"]
 }
 
-test "a few words just before a share join the scene before" {
+test "a few words just before a share are in only the last minimum time of the scene before" {
   events: List<Text> = ["0:00-0:27 Ana speaks", "0:27-2:00 Ben speaks", "0:30 Ben shares"]
-  expect outline(events) == ["0:00 Ana+Ben", "0:30 Ben"]
+  expect outline(events) == ["0:00 Ana", "0:24 Ana+Ben", "0:30 Ben"]
 }
 
 test "scenes cover the call" (events: List<Event>, pace: Pace) {
