@@ -34,6 +34,7 @@ test "unmarking someone takes their mark under any spelling, and leaves the othe
 }
 
 // A slash separates the lines of a log.
+pub const three_join = "0:00 Judy joins / 0:00 Ana joins / 0:00 Ben joins"
 pub const log_b = "0:00 Judy joins / 0:00 Ana joins / 0:00 Ben joins / 0:20-0:50 Ana speaks / 0:50-1:00 Judy speaks / 1:00-1:10 Ben speaks / 1:30 recording ends"
 
 pub fn demo_of(lines: Str, guests: [Text] = []) -> Demo {
@@ -140,6 +141,29 @@ test "a guest who joins and speaks in someone's scene is brought on as anybody w
   lines = "0:00 Ana joins / 0:00-0:20 Ana speaks / 0:20-0:22 Ben joins / 0:20-0:22 Ben speaks / 0:23 Judy joins / 0:23-0:26 Judy speaks / 0:26-1:00 Ana speaks"
   expect outline(demo_of(lines, ["Judy"])).filter(it => it.contains("Judy"))
     == outline(demo_of(lines)).filter(it => it.contains("Judy"))
+}
+
+// Ana and Ben take turns of 5 s.
+fn short_turns(from: Int, count: Size) -> Text {
+  lines = List.filled_by(count, index => {
+    span = seconds(from + 5 * index, from + 5 * index + 5)
+    "{timecode.show_span(span)} {["Ana", "Ben"][index % 2]} speaks"
+  })
+
+  lines.join(" / ")
+}
+
+test "a guest who has spoken doesn't stay while the team takes short turns" {
+  lines = "{three_join} / 0:00-0:03 Judy speaks / {short_turns(3, 12)} / 1:03 recording ends"
+  expect outline(demo_of(lines, ["Judy"]))
+    == ["0:00–0:06 Grid: Judy, Ana, Ben", "0:06–1:03 Side by side: Ana, Ben"]
+  expect outline(demo_of(lines)) == ["0:00–1:03 Grid: Judy, Ana, Ben"]
+}
+
+test "a guest who speaks amid the team's short turns isn't there before her own" {
+  lines = "{three_join} / {short_turns(0, 12)} / 1:00-1:03 Judy speaks / {short_turns(63, 12)}"
+  expect outline(demo_of(lines, ["Judy"])).map(it => Text(it.cut_text(": ").0))
+    == ["0:00–1:00 Side by side", "1:00–1:06 Grid", "1:06–2:03 Side by side"]
 }
 
 // A stay and a remark that's too short to count, in half seconds.

@@ -1,14 +1,12 @@
 // Speech that begins just before a share's start or end, or the demo's end.
 import ./call { face, screen }
 import ./demos { clips_of }
-import ./guests { demo_of, outline }
+import ./guests { demo_of, outline, three_join }
 import ./layout { Layout }
 import ./library { Demo }
 import ./pace { Pace }
 import ./timecode { show }
 import ./track { Clip }
-
-const three_join = "0:00 Judy joins / 0:00 Ana joins / 0:00 Ben joins"
 
 test "a question that begins as the slides end doesn't put the judge beside them throughout" {
   lines = "{three_join} / 0:00-5:00 Ana shares / 0:00-4:57 Ana speaks / 4:57-5:30 Judy speaks / 5:30 recording ends"
