@@ -50,6 +50,11 @@ pub fn video_of(recorded: Call, pace: Pace, pins: Pins, trims: Trims) -> Video {
     clip.origin is not :automatic(_) or has_no_silent_guest_beside_team(clip.layout, recorded)
   }
 
+  // Nor does a guest who does speak stay on screen for long before or after.
+  claim every clip in result.clips {
+    clip.origin is not :automatic(_) or track.keeps_guests_near_their_turns(clip, result.call, pace)
+  }
+
   // The kept parts of each pin are one clip, with its tiles and seats.
   claim every pin in pins.list {
     if result.kept.finished_span(pin.span) is some(span) {

@@ -1,3 +1,4 @@
+import random
 import ./call { Feed, Speech, face, screen }
 import ./calls { Event, Who, trio }
 import ./demos { clips_of }
@@ -254,6 +255,39 @@ test "once a layout has had its minimum time, a listening guest makes way for th
       near = all.filter(scene => at < scene.span.to and scene.span.from < at + pace.minimum)
       for guest in call.guests.filter(name => clip.layout.shows(face(name))) {
         expect near.any(scene => scene.speakers.has(guest))
+      }
+    }
+  }
+}
+
+// A drawn demo in which Ana and Ben also take short turns, with a few by the guests Cy and Di.
+pub fn chatty(seed: Int) -> Demo {
+  var demo = Demo { ..demos.drawn(seed), guests: guests_of(["cy", "di"]) }
+  var rng = random.new(seed), from = 3000
+  demo.log.add("0:00 cy joins\n0:00 di joins\n")
+  for _ in 0..30 {
+    speaker = Who.all[rng.below(if rng.chance(0.3) { 4 } else { 2 })]
+    span = Span { from, to: from + 500 + rng.below(demo.pace.minimum) }
+    demo.log.add("{timecode.show_span(span)} {speaker.name} speaks\n")
+    from = span.to
+  }
+
+  demo
+}
+
+test "while the team is there, an automatic layout has a guest only near one of their turns" (
+  seed: u32,
+) {
+  demo = chatty(seed)
+  video = demos.video_of(demo)
+  (call, pace) = (video.call, demo.pace)
+  reach = 8000 + 2 * pace.minimum
+  for clip in video.clips.filter(it => it.origin is :automatic(_)) {
+    if call.team().feeds_at(clip.span.from).is_empty() { continue }
+    for guest in call.guests.filter(name => clip.layout.shows(face(name))) {
+      own = turns.that_count(call, pace).filter(turn => turn.person == guest)
+      for at in clip.span.from..clip.span.to by 100 {
+        expect own.any(turn => turn.span.from - reach <= at < turn.span.to + reach)
       }
     }
   }

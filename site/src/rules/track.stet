@@ -137,6 +137,7 @@ spec fn keeps_the_rules(clip: Clip, call: Call, pace: Pace, pins: [Pin]) -> Bool
         and is_all_there
         and (is_long_enough or is_cut_short)
         and spares_the_team(clip.layout, call, pace)
+        and keeps_guests_near_their_turns(clip, call, pace)
     }
     :pinned => any pin in pins { pin.span == span and pin.layout == clip.layout }
     :borrowed(_) => not is_long_enough and any pin in pins {
@@ -156,6 +157,19 @@ pub spec fn spares_the_team(layout: Layout, call: Call, pace: Pace) -> Bool {
       not call.is_guests_face(guest)
         or call.is_guest(other.person)
         or turns.ever_has_floor(guest.person, call, pace)
+    }
+  }
+}
+
+// Unless the team was away as the clip began, it has a guest's face only around their turns.
+pub spec fn keeps_guests_near_their_turns(clip: Clip, call: Call, pace: Pace) -> Bool {
+  is_team_away = every feed in call.feeds {
+    call.is_guest(feed.source.person) or not feed.span.has(clip.span.from)
+  }
+
+  is_team_away or every source in clip.layout.sources() {
+    not call.is_guests_face(source) or every at in clip.span.from..clip.span.to {
+      turns.is_near_a_turn(turns.that_count(call, pace), source.person, at, pace)
     }
   }
 }

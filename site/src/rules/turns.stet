@@ -23,6 +23,14 @@ pub spec fn ever_has_floor(person: Text, call: Call, pace: Pace) -> Bool {
   any turn in that_count(call, pace) { turn.person == person }
 }
 
+// Whether that moment is within 8 s plus twice the minimum time of one of the person's turns.
+pub spec fn is_near_a_turn(turns: [Turn], person: Text, at: Int, pace: Pace) -> Bool {
+  any turn in turns {
+    turn.person == person
+      and turn.span.from - 8000 - 2 * pace.minimum <= at < turn.span.to + 8000 + 2 * pace.minimum
+  }
+}
+
 pub proof fn only_speakers_have_the_floor(call: Call, pace: Pace) {
   claim every person: Text {
     not ever_has_floor(person, call, pace) or any speech in call.speech { speech.person == person }
