@@ -131,12 +131,13 @@ Pinning a whole automatic layout, unchanged, changes no earlier layout's times o
 ### The guests
 
 - **No automatic layout puts the face of a guest who never speaks, or only interjects, beside the team or their screens** (track.stet, finished.stet). That leaves out pins, the short gaps beside them, and glides. It doesn't stop silent guests from being shown *instead* of the team, which happens if the whole team drops out, however briefly.
+- **Unless the team was away as it began, an automatic layout shows a guest's face only within 8 s plus twice the minimum time of one of their turns** (track.stet, finished.stet). An interjection isn't a turn. That leaves out pins, the short gaps beside them, and the glide in which the face goes.
 - **"Change it to" never brings on the face of a guest who's silent in that range** (casting.stet). Which shapes, people and screen it offers is otherwise only tested.
 - **The guests are just those in the log whose names are marked,** whatever their capitals, and changing one mark changes no other (guests.stet).
 
 The other rules for guests aren't proved:
 
-- A guest who does speak should be shown just around their turns. That's tested only in part, and **doesn't always hold**: a few seconds of speech can keep a guest on screen for minutes, as REVIEWS.md shows.
+- A guest who has the floor should be shown, and usually goes well before that limit. That's tested.
 - The team should be arranged as if silent guests weren't there. That's tested on generated demos, in which one of the team is in the call throughout.
 - That a demo with no guests exports as it did before is only tested.
 
@@ -171,6 +172,8 @@ The brief leaves these open, and this is what the page does.
 - **None of the team is in the call.** The guests are shown, so that the frame isn't black. That layout lasts the minimum time like any other, so a team that arrives sooner waits for it. If everyone is a guest, the track is as if nobody were.
 - **A guest stays after the team has left.** The team's last layouts are as if the call ended with them, unless that guest is sharing or may still have the floor. The demo still lasts until the guest leaves.
 - **A guest has finished speaking.** Like anybody, they keep the floor through a pause of under 8 s, and their layout lasts the minimum time. They then give up their seat, unless there's less than the minimum time before a pin.
+  - In an exchange of short turns, they come on with their own, and go once they won't speak again for 8 s, or for the minimum time if that's longer. If a share or the exchange's end is less than the minimum time away, they stay until then.
+  - No layout keeps them past 8 s plus twice the minimum time. If they're alone in the call by then, the next layout may look the same.
 - **A layout already has a guest who's silent in its range,** perhaps because it's pinned. Its own shape is still pressed under "Change it to", and keeps its tiles.
 - **There are more than 16 tiles to show.** The screen and the speakers get seats first.
 

@@ -5,7 +5,7 @@ import ./layout { Layout }
 import ./pace { Pace }
 import ./scenes { Scene }
 import ./span { Time }
-import ./turns
+import ./turns { Turn }
 
 pub table Reason | explanation: Str {
   monologue      | "One person has the floor for a good while."
@@ -20,15 +20,26 @@ pub table Reason | explanation: Str {
 
 pub data Shot { layout: Layout, reason: Reason }
 
-// It hears of speech only through the scenes, so `call` has none. `moments` are the times at which
-// another layout might be wanted, in order.
-pub type Director { call: Call, team: Call, pace: Pace, scenes: List<Scene>, moments: List<Time> }
+// It hears of speech only through the scenes and the turns that count, so `call` has none.
+// `moments` are the times at which another layout might be wanted, in order.
+pub type Director {
+  call: Call,
+  team: Call,
+  pace: Pace,
+  scenes: List<Scene>,
+  spoken: List<Turn>,
+  moments: List<Time>,
+}
 
 // It has that call's guests and team, and hears only those who have the floor there.
 pub spec fn Director.is_for(self, call: Call, pace: Pace) -> Bool {
   @call.guests == call.guests
+    and @pace == pace
+    and @spoken == turns.that_count(call, pace)
     and (every feed in call.feeds { call.is_guest(feed.source.person) or @team.feeds.has(feed) })
-    and (every feed in @team.feeds { not call.is_guest(feed.source.person) })
+    and (every feed in @team.feeds {
+      call.feeds.has(feed) and not call.is_guest(feed.source.person)
+    })
     and every person: Text {
       not scenes.has_speaker(@scenes, person) or turns.ever_has_floor(person, call, pace)
     }
@@ -39,7 +50,15 @@ pub fn Director.new(call: Call, pace: Pace) -> Director {
 
   all = scenes.of(call, pace)
   silent = call.without_speech()
-  director = Director { team: silent.team(), call: silent, pace, scenes: all, moments: [] }
+  director = Director {
+    team: silent.team(),
+    call: silent,
+    pace,
+    scenes: all,
+    spoken: turns.that_count(call, pace),
+    moments: [],
+  }
+
   Director { ..director, moments: director.occasions().sorted() }
 }
 
@@ -73,13 +92,16 @@ pub fn Director.shot_at(self, at: Time) -> Shot {
   claim if @is_team_there(at) {
     every source in result.layout.sources() {
       source.kind is :screen
-        or scenes.has_speaker(@scenes, source.person)
+        or (scenes.has_speaker(@scenes, source.person) and @is_welcome(source, at))
         or any feed in @team.feeds { feed.source == source }
     }
   }
 
   ahead = @scenes_ahead(at)
-  speakers = @faces_at(at).filter(it => ahead.any(scene => scene.speakers.has(it.person)))
+  speakers = @faces_at(at).filter(it => {
+    ahead.any(scene => scene.speakers.has(it.person)) and @is_welcome(it, at)
+  })
+
   prove every speaker in speakers { scenes.has_speaker(@scenes, speaker.person) }
   screen = scenes.screen_at(@call, at)
   reason = reason_for(screen, speakers, is_long: ahead.any(it => it.is_long))
@@ -127,6 +149,42 @@ fn Director.gives_up_seat(self, source: Source, at: Time) -> Bool {
     and not @scenes_ahead(at).any(scene => scene.speakers.has(source.person))
 }
 
+// When a layout that begins at this time has to stop showing a guest's face. There's no such time
+// for any other source, or if the team is away.
+fn Director.welcome_ends(self, source: Source, at: Time) -> Int? {
+  claim (result is none) == not (@call.is_guests_face(source) and @is_team_there(at))
+  claim if result is some(end) {
+    every moment in at..end { turns.is_near_a_turn(@spoken, source.person, moment, @pace) }
+  }
+
+  if not (@call.is_guests_face(source) and @is_team_there(at)) { return none }
+
+  // That allows for a pause, a layout that begins as it ends, and a wait for a pin.
+  reach = scenes.pause + 2 * @pace.minimum
+  var end: Int = at
+  for turn in @spoken {
+    invariant every moment in at..end {
+      turns.is_near_a_turn(@spoken, source.person, moment, @pace)
+    }
+
+    if turn.person == source.person and turn.span.from - reach <= end {
+      end = max(end, turn.span.to + reach)
+    }
+  }
+
+  end
+}
+
+// Whether a layout that begins at this time may show the source for the minimum time.
+pub fn Director.is_welcome(self, source: Source, at: Time) -> Bool {
+  @welcome_ends(source, at) is not some(end) or at + @pace.minimum <= end
+}
+
+// The first time at which a guest in a layout that begins at this time would outstay their turns.
+pub fn Director.deadline(self, layout: Layout, at: Time) -> Int? {
+  layout.sources().filter_map(source => @welcome_ends(source, at)).min()
+}
+
 // The speakers come first, so they have seats however large the call is. A listener who's about to
 // leave is left out, since that would force another change. So is a guest who's listening, unless
 // there's none of the team to show.
@@ -171,8 +229,8 @@ fn Director.has_room(self, at: Time, until: Time) -> Bool {
       .any(feed => feed.span.to <= until and @shot_at(at).layout.shows(feed.source))
 }
 
-// A layout that misses the screen or a speaker has to go, though the slides don't wait for a
-// latecomer. So does one with a guest in the team's way. Otherwise a change has to last.
+// A layout that misses the screen or a speaker has to go, and so does one with a guest in the
+// team's way, though the slides don't wait for a scene's visitors. Otherwise a change has to last.
 fn Director.is_worth_changing(self, layout: Layout, at: Time) -> Bool {
   if @shot_at(at).layout.is_like(layout) { return false }
 
@@ -181,11 +239,9 @@ fn Director.is_worth_changing(self, layout: Layout, at: Time) -> Bool {
     @scenes.first_where(it => it.span.has(at)) else return at + @pace.minimum <= @call.length()
   misses_screen = scene.screen is some(screen) and not layout.shows(screen)
   missed = @faces_at(at).filter(it => scene.speakers.has(it.person) and not layout.shows(it))
-  misses_speaker =
-    missed.any(it => not (scene.latecomers.has(it.person) and @would_delay_slides(at)))
+  in_the_way = layout.sources().filter(source => @gives_up_seat(source, at))
   misses_screen
-    or misses_speaker
-    or layout.sources().any(source => @gives_up_seat(source, at))
+    or (missed + in_the_way).any(it => not scene.visitors.has(it.person) or not @would_delay_slides(at))
     or (at + @pace.minimum <= scene.span.to and not @would_delay_team(at))
 }
 

@@ -157,7 +157,7 @@ fn short_turns(from: Int, count: Size) -> Text {
 test "a guest who has spoken doesn't stay while the team takes short turns" {
   lines = "{three_join} / 0:00-0:03 Judy speaks / {short_turns(3, 12)} / 1:03 recording ends"
   expect outline(demo_of(lines, ["Judy"]))
-    == ["0:00–0:06 Grid: Judy, Ana, Ben", "0:06–1:03 Side by side: Ana, Ben"]
+    == ["0:00–0:06 Grid: Judy, Ana, Ben", "0:06–1:03 Side by side: Ben, Ana"]
   expect outline(demo_of(lines)) == ["0:00–1:03 Grid: Judy, Ana, Ben"]
 }
 
@@ -165,6 +165,18 @@ test "a guest who speaks amid the team's short turns isn't there before her own"
   lines = "{three_join} / {short_turns(0, 12)} / 1:00-1:03 Judy speaks / {short_turns(63, 12)}"
   expect outline(demo_of(lines, ["Judy"])).map(it => Text(it.cut_text(": ").0))
     == ["0:00–1:00 Side by side", "1:00–1:06 Grid", "1:06–2:03 Side by side"]
+}
+
+test "a guest who speaks again within 8 s keeps her seat through the team's short turns" {
+  lines = "{three_join} / 0:00-0:03 Judy speaks / {short_turns(3, 2)} / 0:13-0:16 Judy speaks / {short_turns(16, 6)}"
+  expect outline(demo_of(lines, ["Judy"]))
+    == ["0:00–0:16 Grid: Judy, Ana, Ben", "0:16–0:46 Side by side: Ben, Ana"]
+}
+
+test "a guest who's left alone after her talk gets a new layout, in which nobody has the floor" {
+  lines = "0:00 Judy joins / 0:00-0:25 Ana joins / 0:00-0:30 Judy speaks / 2:00 recording ends"
+  expect outline(demo_of(lines, ["Judy"]))
+    == ["0:00–0:50 Single face: Judy", "0:50–2:00 Single face: Judy"]
 }
 
 // A stay and a remark that's too short to count, in half seconds.
@@ -254,7 +266,10 @@ test "once a layout has had its minimum time, a listening guest makes way for th
       if call.feeds.all(it => call.is_guest(it.source.person) or not it.span.has(at)) { continue }
       near = all.filter(scene => at < scene.span.to and scene.span.from < at + pace.minimum)
       for guest in call.guests.filter(name => clip.layout.shows(face(name))) {
-        expect near.any(scene => scene.speakers.has(guest))
+        // The slides don't wait for a guest to leave a scene that she spoke in.
+        is_holding_on = near[0].visitors.has(guest)
+          and near.any(it => it.screen is not none and it.screen != near[0].screen)
+        expect near.any(scene => scene.speakers.has(guest)) or is_holding_on
       }
     }
   }

@@ -55,6 +55,12 @@ test "a long layout is safe from last words though its own last speaker began on
   expect outline(demo_of(lines, ["Judy"]))[0] == "0:00–1:05 Slides + grid: Ana’s screen, Ana, Ben"
 }
 
+test "last words don't delay the slides by taking a guest off" {
+  lines = "{three_join} / 0:00-0:03 Judy speaks / 0:03-0:07 Ben speaks / 0:07-0:10 Ana speaks / 0:10-0:30 Ana shares"
+  expect outline(demo_of(lines, ["Judy"]))
+    == ["0:00–0:10 Grid: Judy, Ana, Ben", "0:10–0:30 Slides only: Ana’s screen"]
+}
+
 type Before = silence | monologue | exchange
 type Ending = share_starts | share_ends | newer_share_starts | demo_ends
 

@@ -6,18 +6,18 @@ import ./span { Span, Time, second }
 import ./turns { Turn }
 
 // A silence that's shorter than this belongs to whoever spoke last.
-const pause = 8 * second
+pub const pause = 8 * second
 
 // Someone who speaks alone for this long gets the whole frame.
 pub const monologue_length = 20 * second
 
-// `latecomers` first speak in its last minimum time, before a change of screen or the demo's end.
-// Part of a scene `is_long` if the whole is, unless only they speak in it.
+// A scene is divided around its `visitors`, who are speakers only in the parts that they're heard
+// in. A part `is_long` if the whole is, unless only latecomers speak in it.
 pub data Scene {
   span: Span,
   screen: Source?,
   speakers: List<Text>,
-  latecomers: List<Text> = [],
+  visitors: List<Text> = [],
   is_long: Bool = false,
 }
 
@@ -74,8 +74,8 @@ fn ending_of(scene: Scene, call: Call, demo: Span) -> Ending {
   if is_share_over { :cut_short } else { :new_slides }
 }
 
-// A latecomer belongs only to the scene's last part, which begins early enough to last the minimum
-// time.
+// The visitors are the guests, if there's a team to show, and the latecomers, who first speak less
+// than the minimum time before a change of screen or the demo's end.
 fn divide(scene: Scene, spells: [Scene], ending: Ending, call: Call, pace: Pace) -> List<Scene> {
   claim every part in result {
     every person in part.speakers { scene.speakers.has(person) }
@@ -94,17 +94,20 @@ fn divide(scene: Scene, spells: [Scene], ending: Ending, call: Call, pace: Pace)
     ending is not :new_slides or not latecomers.has(person) or staying.has(face(person))
   })
 
-  visitors = cast.filter(person => latecomers.has(person))
+  is_team_there =
+    call.feeds.any(it => not call.is_guest(it.source.person) and it.span.overlaps(scene.span))
+  visitors =
+    cast.filter(person => latecomers.has(person) or (is_team_there and call.is_guest(person)))
   scene.span.cut_at(cuts_for(visitors, scene.span, spells, ending, pace)).map(span => {
     speakers = cast.filter(it => not visitors.has(it) or is_heard(it, spells, span.from, span.to))
     are_all_late = not speakers.is_empty() and speakers.all(it => latecomers.has(it))
     is_long = scene.span.length() >= monologue_length and not are_all_late
-    Scene { span, screen: scene.screen, speakers, latecomers, is_long }
+    Scene { span, screen: scene.screen, speakers, visitors, is_long }
   })
 }
 
-// The times at which to bring the visitors on. If that leaves a part too short for a layout of its
-// own, the director looks ahead to the next.
+// The times at which to bring the visitors on, or take them off. If latecomers leave a part too
+// short for a layout of its own, the director looks ahead to the next.
 fn cuts_for(
   visitors: [Text],
   scene: Span,
@@ -117,12 +120,23 @@ fn cuts_for(
   for spell in spells {
     wanted = min(spell.span.from, last_call)
     unhurried = max(wanted, from + pace.minimum)
-    if visitors.any(it => spell.speakers.has(it) and not is_heard(it, spells, from, wanted)) {
+    comes_on = visitors.any(it => spell.speakers.has(it) and not is_heard(it, spells, from, wanted))
+    goes_off = visitors.any(it => {
+      is_heard(it, spells, from, unhurried)
+        and not is_heard(it, spells, unhurried, unhurried + max(pause, pace.minimum))
+    })
+
+    at = if comes_on and spell.span.from > last_call and ending is not :handover {
       // A last part that would be cut short anyway can wait for the one before.
-      at = if ending is :cut_short and unhurried <= spell.span.from { unhurried } else { wanted }
-      from = max(from, at)
-      cuts.push(from)
+      if ending is :cut_short and unhurried <= spell.span.from { unhurried } else { wanted }
+    } else if (comes_on and wanted == unhurried) or (goes_off and unhurried <= last_call) {
+      unhurried
+    } else {
+      continue
     }
+
+    from = max(from, at)
+    cuts.push(from)
   }
 
   cuts

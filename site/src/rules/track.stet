@@ -237,7 +237,8 @@ fn next_clip(clips: [Clip], director: Director, call: Call, pace: Pace, next_pin
     latest: min(lost, next_pin else lost),
     next_pin: next_pin,
   )
-  Clip { span: Span { from, to: change else lost }, layout, origin: :automatic(shot.reason) }
+  to = min(change else lost, director.deadline(layout, from) else lost)
+  Clip { span: Span { from, to }, layout, origin: :automatic(shot.reason) }
 }
 
 fn next_arrival(call: Call, after: Time) -> Time {
