@@ -1,5 +1,5 @@
 import test_tabs { BrowserTab, css, open_tab, wait }
-import ./pages { clock, current, open_saved, paste_log, scrub_to }
+import ./pages { clock, current, layouts, open_saved, paste_log, scrub_to }
 
 with test_tabs
 
@@ -139,4 +139,23 @@ test "a long list of tiles doesn't cover the button that adds a guest" {
   tab.click("Judy is a guest")
   last = tab.bounding_box(css(".shown li:last-child"))
   expect tab.bounding_box("Add Judy").y >= last.y + last.height
+}
+
+const late_second = "0:00 Ana joins / 0:02 Ben joins / 0:04-0:31 Ana speaks / 3:20 recording ends"
+
+test "a long talk by someone who's alone on screen isn't explained as brief, with others in view" {
+  tab = open_saved(late_second)
+  expect layouts(tab) == ["0:00–0:31 Single face: Ana", "0:31–3:20 Side by side: Ana, Ben"]
+  scrub_to(tab, 10.0)
+  expect why(tab) == "One person has the floor for a good while."
+  scrub_to(tab, 60.0)
+  expect why(tab) == "Nobody has the floor, so everyone is shown."
+}
+
+test "a piece of a layout is explained as all of it is, in the finished video" {
+  tab = open_saved(late_second, [(10, 15)])
+  scrub_to(tab, 25.0)
+  tab.click("Split")
+  expect why(tab) == "One person has the floor for a good while."
+  expect why(open_saved(late_second, [(10, 20)])) == "One person speaks briefly."
 }
