@@ -1,7 +1,6 @@
 // Explains the layout at the playhead, and offers others in its place.
-import ../rules/call { Call }
 import ../rules/casting
-import ../rules/director { Reason }
+import ../rules/explanations
 import ../rules/layout { Layout, Shape }
 import ../rules/seating
 import ../rules/timecode
@@ -23,7 +22,7 @@ pub view Inspector() {
         <span class="badge" class.warning={edits.is_pinned}>{badge(clip.origin)}</span>
         <span class="length">{timecode.show_seconds(clip.span.length())}</span>
       </header>
-      <p class="why">{explanation(clip, editor.call)}</p>
+      <p class="why">{explanations.of(clip, editor.call)}</p>
     } else if playback.trim is some(trim) {
       <header>
         <h2>"Trim"</h2>
@@ -76,31 +75,6 @@ table badge(origin: Origin) -> Str {
   :pinned       => "Pinned"
   :borrowed(_)  => "Beside a pin"
   :vacant       => "Nobody here"
-}
-
-// A guest may join after a layout was chosen, so its reason alone can't say who's left out.
-table with_guests_left_out(reason: Reason, shows_team: Bool) -> Str {
-  :quiet  | true  => "Nobody has the floor, so only the team is shown."
-  :quiet  | false => "Nobody has the floor, and guests are shown while the team is away."
-  :remark | true  => "One person speaks briefly, so the team stays in view."
-  _       | _     => reason.explanation
-}
-
-fn explanation(clip: Clip, call: Call) -> Text {
-  match clip.origin {
-    :automatic(reason) => if clip.leaves_out_guests(call) {
-      with_guests_left_out(reason, clip.shows_team(call))
-    } else {
-      reason.explanation
-    }
-    :pinned => "This stays as it is when the log or the pace changes."
-    :borrowed(has_stand_ins) => if has_stand_ins {
-      "This is under the minimum time, so it has the seats of a pin beside it, with stand-ins for tiles that have no picture."
-    } else {
-      "This is under the minimum time, so it has the layout of a pin beside it."
-    }
-    :vacant => "The log has nobody in the call at this time."
-  }
 }
 
 view Shapes(clip: Clip) {
