@@ -22,6 +22,8 @@ It's written in Stet, whose pages are experimental, and has been tried only in C
 5. **Trim** the waiting out, as described [below](#trimming).
 6. **Export** one demo or all of them, as JSON or CSV, or as an edit list for the sound.
 
+Each automatic layout has an explanation, which is about all of it in the finished video, whichever piece is selected. It doesn't say "briefly" of a turn that fills 20 s of the layout, or that everyone or the others are shown if anyone in the call, even a guest, is left out for any of it.
+
 The track is rebuilt around the pins after every change, so there's no button for that. Work is saved in the browser, and there's Undo.
 
 Names that differ only in their capitals are one person, who's spelled as in their first line, in pins too.
@@ -49,7 +51,6 @@ The switch beside a name on the timeline marks that person as a **guest**, such 
 - **A guest who has the floor is shown as anybody else would be,** and so is a guest's shared screen. An interjection doesn't bring them on.
 - **"Change it to" leaves out guests who don't speak at all in that range,** where an interjection does count. A shape that's then short of people isn't offered. A guest can still be added under "Tiles".
 - **Among stand-ins who speak equally long,** the team comes before guests.
-- **A layout's explanation** doesn't say that everyone is shown if a guest is left out for any of it.
 
 Marks belong to one demo, and change no pin, split or trim. They're saved, Undo covers them, and "Clear all" leaves them. A mark goes by the name, whatever its capitals. If that name goes from the log, the mark does nothing until it's back.
 
@@ -110,6 +111,7 @@ Times here are the finished video's, so trimmed time doesn't count.
 - **A change glides just when [the rules below](#where-the-rules-meet) say so,** and is otherwise a plain cut (motion_rules.stet). The path that a tile takes is only tested.
 - **Interjections make no difference to the layouts that are proposed** (director.stet), and a line that reaches "Ignore speech under" never counts as one (turns.stet). Adding up a run of short phrases, and that the final track is the same too, are only tested. An interjection's line can still change how the log is read: it may lengthen the recording, end its own speaker's speech or, if it has no stop, end someone else's.
 - **In an automatic layout, people get back the seats that they had** the last time that the frame was divided in the same way, unless they move into or out of the large one (seating.stet, track.stet). That they stay near their old places otherwise is only tested.
+- **An explanation never says "briefly" of a turn that fills 20 s of its layout, or that everyone, the others or the team are shown if one of them has no seat** (explanations.stet). What else it says is only tested.
 - **The export has just the tiles and moves that were worked out for its track,** and no two of its demos have the same title (output.stet).
 
 ### Pins

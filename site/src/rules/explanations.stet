@@ -1,17 +1,46 @@
 // Says why a layout is as it is.
 import ./call { Call }
 import ./director { Reason }
+import ./scenes { monologue_length }
 import ./track { Clip }
 import ./turns
 
-// A guest may join after a layout was chosen, so its reason alone can't say who's left out.
-table with_guests_left_out(reason: Reason, shows_team: Bool) -> Str {
-  :quiet  | true  => "Nobody has the floor, so only the team is shown."
-  :quiet  | false => "Nobody has the floor, and guests are shown while the team is away."
-  :remark | true  => "One person speaks briefly, so the team stays in view."
-  _       | _     => reason.explanation
+// Those who have no seat, though they're in the call for some of a layout.
+type LeftOut = nobody | only_guests | some_of_the_team
+
+fn left_out_of(clip: Clip, call: Call) -> LeftOut {
+  unseated = call.feeds.filter(feed => {
+    feed.source.kind is :face
+      and feed.span.overlaps(clip.span)
+      and not clip.layout.shows(feed.source)
+  })
+
+  if unseated.is_empty() { return :nobody }
+  if unseated.all(feed => call.is_guest(feed.source.person)) {
+    :only_guests
+  } else {
+    :some_of_the_team
+  }
 }
 
+fn has_long_turn(clip: Clip, call: Call) -> Bool {
+  turns.of(call).any(
+    turn => turn.span.shared_with(clip.span) is some(part) and part.length() >= monologue_length
+  )
+}
+
+table wording(reason: Reason, left_out: LeftOut, shows_team: Bool) -> Str {
+  _       | :nobody           | _     => reason.explanation
+  :quiet  | _                 | false => "Nobody has the floor, and guests are shown while the team is away."
+  :quiet  | :only_guests      | true  => "Nobody has the floor, so only the team is shown."
+  :quiet  | :some_of_the_team | true  => "Nobody has the floor."
+  :remark | :only_guests      | true  => "One person speaks briefly, so the team stays in view."
+  :remark | _                 | _     => "One person speaks briefly."
+  _       | _                 | _     => reason.explanation
+}
+
+// The clip is a whole one, in the finished video's time. Its reason is only why it began, and
+// people may join or go on speaking after that.
 pub fn of(clip: Clip, call: Call) -> Text {
   claim if result.contains("briefly") {
     every turn in turns.of(call) {
@@ -32,11 +61,8 @@ pub fn of(clip: Clip, call: Call) -> Text {
   }
 
   match clip.origin {
-    :automatic(reason) => if clip.leaves_out_guests(call) {
-      with_guests_left_out(reason, clip.shows_team(call))
-    } else {
-      reason.explanation
-    }
+    :automatic(:remark) if has_long_turn(clip, call) => Reason.monologue.explanation
+    :automatic(reason) => wording(reason, left_out_of(clip, call), clip.shows_team(call))
     :pinned => "This stays as it is when the log or the pace changes."
     :borrowed(has_stand_ins) => if has_stand_ins {
       "This is under the minimum time, so it has the seats of a pin beside it, with stand-ins for tiles that have no picture."

@@ -28,15 +28,6 @@ pub fn Clip.has_empty_seat(self, call: Call) -> Bool {
   @layout.seats.has(none) or not @absent(call).is_empty()
 }
 
-// Whether a guest who's in the call for any of the clip has no seat in it.
-pub fn Clip.leaves_out_guests(self, call: Call) -> Bool {
-  call.feeds.any(feed => {
-    call.is_guests_face(feed.source)
-      and feed.span.overlaps(@span)
-      and not @layout.shows(feed.source)
-  })
-}
-
 pub fn Clip.shows_team(self, call: Call) -> Bool {
   @layout.sources().any(source => not call.is_guest(source.person))
 }

@@ -19,6 +19,10 @@ pub live shown_at: Time = max(0, min(@position, editor.length - 1))
 pub live clip = editor.clips.first_where(it => it.span.has(@shown_at))
 pub live trim = editor.trims.list.first_where(it => it.has(@shown_at) and editor.length > 0)
 
+// All of the layout that the clip is a piece of, in the finished video's time.
+pub live whole_clip =
+  editor.video.clips.first_where(it => it.span.has(editor.video.kept.finished_time(@shown_at)))
+
 // The clip's neighbors, unless a trim is in between.
 pub live previous_clip = editor.clips.first_where(it => it.span.to == @clip?.span.from)
 pub live next_clip = editor.clips.first_where(it => it.span.from == @clip?.span.to)
