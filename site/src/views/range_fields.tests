@@ -1,4 +1,4 @@
-import test_tabs { css, open_tab }
+import test_tabs { BrowserTab, css, open_tab }
 import ../rules/finished { log_a }
 import ./pages { current, layouts, open_saved, paste_log, scrub_to, trims }
 
@@ -99,4 +99,34 @@ test "a time that's left by a click goes to what it was typed for, between a tri
   tab.type("To", "0:55")
   scrub_to(tab, 7.0)
   expect layouts(tab)[2] == "0:20–0:55 Single face: Ana" and trims(tab) == ["0:05–0:12"]
+}
+
+const two_talks =
+  "0:00 Ana joins\n0:00 Ben joins\n0:20-0:50 Ana speaks\n0:50-1:20 Ben speaks\n1:30 recording ends"
+
+// The log is pasted, so that the browser has that to undo.
+fn open_pasted() -> BrowserTab {
+  tab = open_saved("")
+  tab.paste("Log", two_talks)
+  scrub_to(tab, 25.0)
+  tab
+}
+
+test "the keys undo a cut's time once it's entered, and only its text before that" {
+  set_time_limit(120s)
+  tab = open_pasted()
+  tab.type("To", "1:00")
+  tab.press("enter")
+  tab.press("ctrl+z")
+  expect current(tab) == "0:20–0:50 Single face: Ana" and tab.value("To") == "0:50"
+  scrub_to(tab, 26.0)
+  expect current(tab) == "0:20–0:50 Single face: Ana" and tab.count(css(".clip.pinned")) == 0
+  tab.press_in("To", "ctrl+shift+z")
+  expect current(tab) == "0:20–1:00 Single face: Ana" and tab.value("To") == "1:00"
+
+  tab.type("To", "1:05")
+  for _ in 0..10 { tab.press("ctrl+z") }
+
+  expect tab.value("Log") == two_talks and tab.value("To") == "1:00"
+  expect current(tab) == "0:20–1:00 Single face: Ana"
 }
