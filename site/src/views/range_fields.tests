@@ -1,3 +1,4 @@
+import random
 import test_tabs { BrowserTab, css, open_tab }
 import ../rules/finished { log_a }
 import ./pages { current, layouts, open_saved, paste_log, scrub_to, trims }
@@ -105,8 +106,8 @@ const two_talks =
   "0:00 Ana joins\n0:00 Ben joins\n0:20-0:50 Ana speaks\n0:50-1:20 Ben speaks\n1:30 recording ends"
 
 // The log is pasted, so that the browser has that to undo.
-fn open_pasted() -> BrowserTab {
-  tab = open_saved("")
+fn open_pasted(trimmed: [(Int, Int)] = []) -> BrowserTab {
+  tab = open_saved("", trimmed)
   tab.paste("Log", two_talks)
   scrub_to(tab, 25.0)
   tab
@@ -129,4 +130,54 @@ test "the keys undo a cut's time once it's entered, and only its text before tha
 
   expect tab.value("Log") == two_talks and tab.value("To") == "1:00"
   expect current(tab) == "0:20–1:00 Single face: Ana"
+}
+
+// The playhead is at 0:25, in a layout or a trim from 0:20 to 0:50.
+table Field | label: Str | times: List<Text> {
+  from      | "From"     | ["0:20", "0:12", "0:17", "0:22"]
+  to        | "To"       | ["0:50", "0:44", "0:55", "1:00"]
+}
+
+type Step = types | enters | undoes | redoes
+
+test "in any order, the keys act as the buttons do, or on just the text that's being typed" {
+  set_time_limit(120s)
+  (field, is_trim) = (each(Field.from, Field.to), each(false, true))
+  tab = open_pasted(if is_trim { [(20, 50)] } else { [] })
+  tab.focus(field.label)
+  var rng = random.new(2 * Int(field) + if is_trim { 1 } else { 0 })
+  var entered: List<Text> = [field.times[0]], now = 0, typed: Text? = none, is_typed_shown = false
+  for _ in 0..24 {
+    match Step.all[rng.below(4)] {
+      :types => {
+        time = field.times.filter(it => it != entered[now])[rng.below(3)]
+        tab.type(field.label, time)
+        typed = time
+        is_typed_shown = true
+      }
+      :enters => {
+        tab.press("enter")
+        if typed.take() is some(time) and is_typed_shown {
+          entered.truncate(now + 1)
+          entered.push(time)
+          now += 1
+        }
+      }
+      :undoes => {
+        // One more would take back the paste, as the button does.
+        if typed is none and now == 0 { continue }
+        tab.press("ctrl+z")
+        if typed is none { now -= 1 } else { is_typed_shown = false }
+      }
+      :redoes => {
+        tab.press("ctrl+shift+z")
+        if typed is none { now = min(now + 1, entered.size - 1) } else { is_typed_shown = true }
+      }
+    }
+
+    expect tab.value(field.label)
+      == if is_typed_shown { typed else entered[now] } else { entered[now] }
+    expect (if is_trim { trims(tab)[0] } else { current(tab) else "" }).contains(entered[now])
+    expect tab.is_disabled("Redo") == (now == entered.size - 1) and tab.value("Log") == two_talks
+  }
 }
