@@ -24,7 +24,7 @@ It's written in Stet, whose pages are experimental, and has been tried only in C
 
 Each automatic layout has an explanation, which is about all of it in the finished video, whichever piece is selected. It doesn't say "briefly" of a turn that fills 20 s of the layout, or that everyone or the others are shown if anyone in the call, even a guest, is left out for any of it.
 
-The track is rebuilt around the pins after every change, so there's no button for that. Work is saved in the browser, and there's Undo.
+The track is rebuilt around the pins after every change, so there's no button for that. Work is saved in the browser, and there's Undo. In a cut's or a trim's "From" and "To", Ctrl+Z and Ctrl+Shift+Z do what the Undo and Redo buttons do. While a time has been typed but not entered, or has been refused, they only take that text back and restore it.
 
 Names that differ only in their capitals are one person, who's spelled as in their first line, in pins too.
 

@@ -46,6 +46,11 @@ pub fn press(event: KeyEvent) {
   }
 }
 
+// Undo or Redo, for a field that deals with those itself. The browser then doesn't act on the key.
+pub fn history_action(event: KeyEvent) -> Action? {
+  @listener.press(KeyEvent { ..event, in_text_field: false }, @commands.filter(it => it.id is :undo | :redo))
+}
+
 // Someone who has tabbed to a button expects Space to press it. Someone who has just clicked it
 // expects Space to play.
 fn is_for_focused_control(key: Str) -> Bool {
@@ -62,7 +67,7 @@ fn has_focus(selector: Str) -> Bool {
   Window.find(selector, "id").any(((_, is_focused)) => is_focused)
 }
 
-fn run(chosen: Action) {
+pub fn run(chosen: Action) {
   match chosen {
     :play => playback.toggle()
     :back => playback.seek(playback.playhead - second)

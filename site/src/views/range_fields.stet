@@ -3,6 +3,7 @@ import ../rules/span { Span, Time }
 import ../rules/timecode
 import ../rules/track { Clip }
 import ../state/cuts { Edge }
+import ../state/keys
 import ../state/playback
 import ../state/store
 import ../state/trimming { End }
@@ -31,7 +32,7 @@ fn edge_of(selected: Span?, left: Clip?, right: Clip?, is_start: Bool) -> Edge? 
 
 // A press on the timeline selects another layout before the field loses the focus, so what's typed
 // is kept with the edge that it was typed for.
-type Draft { text: Text, edge: Edge }
+type Draft { text: Text, edge: Edge, is_undone: Bool = false }
 
 view EdgeField(label: Str, at: Time, edge: Edge?, on.move: Time) {
   var text = timecode.show(at)
@@ -54,6 +55,7 @@ view EdgeField(label: Str, at: Time, edge: Edge?, on.move: Time) {
 
   fn apply() {
     typed = @draft.take() else return
+    if typed.is_undone { return }
     time = timecode.parse(typed.text)
     is_selected = edge == typed.edge
     @refusal = match typed.edge {
@@ -74,6 +76,30 @@ view EdgeField(label: Str, at: Time, edge: Edge?, on.move: Time) {
     if is_selected and @refusal is none and time is some(to) { on.move(to) }
   }
 
+  // The browser's own history runs across every field, and would go on from here into the log. A
+  // time that was refused hasn't been entered, so that's still only text.
+  fn undo_or_redo(chosen: keys.Action) {
+    if @draft is none and @refusal is none {
+      @text = timecode.show(at)
+      return keys.run(chosen)
+    }
+
+    typed = copy (@draft else Draft { text: @text, edge: edge else return })
+    is_undone = chosen is :undo
+    @draft = Draft { ..typed, is_undone }
+    @text = if is_undone { timecode.show(at) } else { typed.text }
+    @refusal = none
+  }
+
+  // That history can also reach this field from another one, or from a menu.
+  fn notice_input(typed: Text, input_type: Str) {
+    match input_type {
+      "historyUndo" => undo_or_redo(:undo)
+      "historyRedo" => undo_or_redo(:redo)
+      else => @draft = Draft { text: typed, edge: edge else return }
+    }
+  }
+
   <label>
     {label}
     <input
@@ -81,7 +107,8 @@ view EdgeField(label: Str, at: Time, edge: Edge?, on.move: Time) {
       disabled={edge is none}
       aria-invalid={@refusal is not none}
       on.focus={playback.pause()}
-      on.input={@draft = Draft { text: value, edge: edge else return }}
+      on.input={notice_input(value, event.input_type)}
+      on.keydown={undo_or_redo(keys.history_action(event) else return)}
       on.keydown.enter={apply()}
       on.blur={apply()}
     />

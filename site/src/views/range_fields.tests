@@ -132,6 +132,26 @@ test "the keys undo a cut's time once it's entered, and only its text before tha
   expect current(tab) == "0:20–1:00 Single face: Ana"
 }
 
+test "an entered time is undone as a whole, though the focus has gone to another field" {
+  tab = open_pasted()
+  tab.type("To", "1:00")
+  tab.press("enter")
+  tab.press_in("Log", "ctrl+z")
+  expect current(tab) == "0:20–0:50 Single face: Ana" and tab.value("To") == "0:50"
+  scrub_to(tab, 26.0)
+  expect tab.count(css(".clip.pinned")) == 0 and tab.value("Log") == two_talks
+}
+
+test "a time that was refused is still only text to the keys" {
+  tab = open_pasted()
+  tab.type("To", "soon")
+  tab.press("enter")
+  for _ in 0..2 { tab.press("ctrl+z") }
+
+  expect tab.value("To") == "0:50" and tab.count(css(".range p")) == 0
+  expect tab.value("Log") == two_talks
+}
+
 // The playhead is at 0:25, in a layout or a trim from 0:20 to 0:50.
 table Field | label: Str | times: List<Text> {
   from      | "From"     | ["0:20", "0:12", "0:17", "0:22"]
