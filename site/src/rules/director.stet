@@ -177,11 +177,24 @@ fn Director.welcome_ends(self, source: Source, at: Time) -> Int? {
 
 // Whether a layout that begins at this time may show the source for the minimum time.
 pub fn Director.is_welcome(self, source: Source, at: Time) -> Bool {
+  claim result or (@call.is_guests_face(source) and @is_team_there(at))
+
   @welcome_ends(source, at) is not some(end) or at + @pace.minimum <= end
 }
 
 // The first time at which a guest in a layout that begins at this time would outstay their turns.
 pub fn Director.deadline(self, layout: Layout, at: Time) -> Int? {
+  claim if result is some(end) and every source in layout.sources() { @is_welcome(source, at) } {
+    at + @pace.minimum <= end
+  }
+
+  claim every source in layout.sources() {
+    if @call.is_guests_face(source) and @is_team_there(at) {
+      result is some(end)
+        and every moment in at..end { turns.is_near_a_turn(@spoken, source.person, moment, @pace) }
+    }
+  }
+
   layout.sources().filter_map(source => @welcome_ends(source, at)).min()
 }
 
@@ -241,7 +254,9 @@ fn Director.is_worth_changing(self, layout: Layout, at: Time) -> Bool {
   missed = @faces_at(at).filter(it => scene.speakers.has(it.person) and not layout.shows(it))
   in_the_way = layout.sources().filter(source => @gives_up_seat(source, at))
   misses_screen
-    or (missed + in_the_way).any(it => not scene.visitors.has(it.person) or not @would_delay_slides(at))
+    or (missed + in_the_way).any(
+      it => not scene.visitors.has(it.person) or not @would_delay_slides(at)
+    )
     or (at + @pace.minimum <= scene.span.to and not @would_delay_team(at))
 }
 

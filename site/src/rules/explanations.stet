@@ -9,6 +9,14 @@ import ./turns
 type LeftOut = nobody | only_guests | some_of_the_team
 
 fn left_out_of(clip: Clip, call: Call) -> LeftOut {
+  claim every feed in call.feeds {
+    if feed.source.kind is :face
+        and feed.span.overlaps(clip.span)
+        and not clip.layout.shows(feed.source) {
+      result is :some_of_the_team or (result is :only_guests and call.is_guest(feed.source.person))
+    }
+  }
+
   unseated = call.feeds.filter(feed => {
     feed.source.kind is :face
       and feed.span.overlaps(clip.span)
@@ -24,9 +32,8 @@ fn left_out_of(clip: Clip, call: Call) -> LeftOut {
 }
 
 fn has_long_turn(clip: Clip, call: Call) -> Bool {
-  turns.of(call).any(
-    turn => turn.span.shared_with(clip.span) is some(part) and part.length() >= monologue_length
-  )
+  turns.of(call)
+    .any(turn => (turn.span.shared_with(clip.span)?.length() else 0) >= monologue_length)
 }
 
 table wording(reason: Reason, left_out: LeftOut, shows_team: Bool) -> Str {
@@ -53,11 +60,25 @@ pub fn of(clip: Clip, call: Call) -> Text {
     if feed.source.kind is :face
         and feed.span.overlaps(clip.span)
         and not clip.layout.shows(feed.source) {
-      not result.contains("everyone")
-        and not result.contains("the others")
-        and (call.is_guest(feed.source.person)
-          or not (result.contains("team is shown") or result.contains("team stays")))
+      not says_all_are_shown(result)
+        and (call.is_guest(feed.source.person) or not says_team_is_shown(result))
     }
+  }
+
+  // The prover reads each sentence once, and then needs only to know which is chosen.
+  prove every reason: Reason {
+    every left_out: LeftOut {
+      every shows_team: Bool {
+        said = wording(reason, left_out, shows_team)
+        (reason is :remark or not said.contains("briefly"))
+          and (left_out is :nobody or not says_all_are_shown(said))
+          and (left_out is not :some_of_the_team or not says_team_is_shown(said))
+      }
+    }
+  }
+
+  prove has_long_turn(clip, call) or every turn in turns.of(call) {
+    min(turn.span.to, clip.span.to) - max(turn.span.from, clip.span.from) < 20_000
   }
 
   match clip.origin {
@@ -71,4 +92,12 @@ pub fn of(clip: Clip, call: Call) -> Text {
     }
     :vacant => "The log has nobody in the call at this time."
   }
+}
+
+spec fn says_all_are_shown(said: Str) -> Bool {
+  said.contains("everyone") or said.contains("the others")
+}
+
+spec fn says_team_is_shown(said: Str) -> Bool {
+  said.contains("team is shown") or said.contains("team stays")
 }

@@ -56,9 +56,17 @@ fn of_turns(call: Call, spoken: [Turn], pace: Pace) -> List<Scene> {
 
   // A scene that's still short was cut off by a share or by the end, so it joins the one before.
   joined = merge(lengthen(spells, pace), (_, next) => next.span.length() < pace.minimum)
-  joined.flat_map(scene => {
+  divide_all(joined, spells, whole, call, pace)
+}
+
+fn divide_all(scenes: [Scene], spells: [Scene], demo: Span, call: Call, pace: Pace) -> List<Scene> {
+  claim every person: Text {
+    not has_speaker(result, person) or has_speaker(scenes, person)
+  }
+
+  scenes.flat_map(scene => {
     own_spells = spells.filter(spell => spell.span.overlaps(scene.span))
-    divide(scene, own_spells, ending_of(scene, call, whole), call, pace)
+    divide(scene, own_spells, ending_of(scene, call, demo), call, pace)
   })
 }
 

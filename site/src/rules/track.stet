@@ -221,6 +221,9 @@ fn next_clip(clips: [Clip], director: Director, call: Call, pace: Pace, next_pin
 
   shot = director.shot_at(from)
   layout = seating.settle(limited_to(feeds, shot.layout, call), clips.map(clip => clip.layout))
+  prove seating.keeps_seats(layout, clips.map(it => it.layout))
+  prove spares_the_team(layout, call, pace)
+  prove every source in layout.sources() { director.is_welcome(source, from) }
   lost = first_to_end(feeds, layout).span.to
   change = director.next_change(
     layout,
@@ -229,7 +232,11 @@ fn next_clip(clips: [Clip], director: Director, call: Call, pace: Pace, next_pin
     next_pin: next_pin,
   )
   to = min(change else lost, director.deadline(layout, from) else lost)
-  Clip { span: Span { from, to }, layout, origin: :automatic(shot.reason) }
+  prove to == lost or from + pace.minimum <= to
+  clip = Clip { span: Span { from, to }, layout, origin: :automatic(shot.reason) }
+  prove is_familiar(clip, clips)
+  prove keeps_guests_near_their_turns(clip, call, pace)
+  clip
 }
 
 fn next_arrival(call: Call, after: Time) -> Time {

@@ -48,7 +48,10 @@ pub fn press(event: KeyEvent) {
 
 // Undo or Redo, for a field that deals with those itself. The browser then doesn't act on the key.
 pub fn history_action(event: KeyEvent) -> Action? {
-  @listener.press(KeyEvent { ..event, in_text_field: false }, @commands.filter(it => it.id is :undo | :redo))
+  @listener.press(
+    KeyEvent { ..event, in_text_field: false },
+    @commands.filter(it => it.id is :undo | :redo),
+  )
 }
 
 // Someone who has tabbed to a button expects Space to press it. Someone who has just clicked it

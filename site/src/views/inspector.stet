@@ -22,7 +22,9 @@ pub view Inspector() {
         <span class="badge" class.warning={edits.is_pinned}>{badge(clip.origin)}</span>
         <span class="length">{timecode.show_seconds(clip.span.length())}</span>
       </header>
-      if playback.whole_clip is some(whole) { <p class="why">{explanations.of(whole, editor.video.call)}</p> }
+      if playback.whole_clip is some(whole) {
+        <p class="why">{explanations.of(whole, editor.video.call)}</p>
+      }
     } else if playback.trim is some(trim) {
       <header>
         <h2>"Trim"</h2>
