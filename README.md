@@ -9,7 +9,7 @@ It's written in Stet, whose pages are experimental, and has been tried only in C
 
 ## Using it
 
-1. **Paste a log,** or drop twenty of them on the list under Demos. A line that makes no sense is marked, and the rest still count. "How to write it" has the other forms, such as clock times.
+1. **Paste a log,** or drop twenty of them on the dashed strip under Demos. A line that makes no sense is marked, and the rest still count. "How to write it" has the other forms, such as clock times.
 
        0:00 Ana joins
        0:04-0:31 Ana speaks
@@ -79,12 +79,12 @@ To find a finished time `t` in the recording, take the range with `from_ms` ≤ 
 
 ## The rules that it keeps
 
-Each rule in bold is **proved**, for any log, settings, pins, trims and guests. Its claims are in the files that it names, in site/src/rules. [REVIEWS.md](REVIEWS.md) has the known bugs, which are all outside these proofs.
+Each rule in bold is **proved**, for any log, settings, pins, trims and guests. Its claims are in the files that it names, in site/src/rules. The known bugs are under [Limits](#limits), and are all outside these proofs.
 
 These gaps apply to every rule:
 
 - What a line of the log means is **only tested**: its name, its verb, and its time, apart from the plain forms 1:05 and 14:01:05 (timecode.stet). So is the order of lines with the same time, including reconnections. If a line is misread, the rules hold for that wrong reading.
-- The choice of layouts is only tested, including which screen is shown and that whoever has the floor is shown.
+- The choice of layouts is only tested, including which screen is shown, that whoever has the floor is shown, and how early a few last words change a layout.
 - The page itself is only tested: its controls, its preview, playing, saving, Undo and deleting a demo. So is that the page and the export use the demo's own pins, guests and sliders.
 - The JSON's field names, and the text of the CSV and the edit list, are only tested.
 - Nothing proves that the code never panics, or that it always ends. Some things are **checked at run time**: that saved pins don't overlap and saved trims don't touch, and any index or range that the compiler couldn't prove.
@@ -141,7 +141,7 @@ The other rules for guests aren't proved:
 
 - A guest who has the floor should be shown, and usually goes well before that limit. That's tested.
 - The team should be arranged as if silent guests weren't there. That's tested on generated demos, in which one of the team is in the call throughout.
-- That a demo with no guests exports as it did before is only tested.
+- That the rules for guests leave the export of a demo with none alone is only tested.
 
 ## Where the rules meet
 
@@ -181,14 +181,40 @@ The brief leaves these open, and this is what the page does.
 
 ## Limits
 
-- **The Glide slider sets every glide,** including one between two pins, which plays in the second pin's first frames. A split near that pin's start may shorten it.
-- **`14:02` with no AM or PM is always minutes and seconds,** even beside `14:00:00`.
-- **A paused recording's gap is kept,** so if the video skips it, all that follows is late.
-- **A stand-in may be brief.** A gap of 0.2 s between two pinned screens shows a face for 0.2 s.
+These are the known bugs and gaps. [REVIEWS.md](REVIEWS.md) has inputs for most of them.
+
+### In the log
+
 - **The name is all that comes before the verb.** `Ana just joined`, `Ana - joins` and `Ben and Cy join` each make one person, and aren't marked.
+- **Chat lines can count as events,** unmarked. `1:00 Ben: left side is the map` takes Ben out of the call.
+- **"Finished" stops nothing after the activity.** `Ana sharing finished` starts a share, unmarked.
+- **A line that's marked for its name can still count.** The misspelled `Bne speaks` ends Ana's speech if that has no range, and `30:00 Bne leaves` stretches a demo that has no "recording ends".
+- **`14:02` with no AM or PM is always minutes and seconds,** even beside `14:00:00`, so someone may be shown before they join.
+- **A 12-hour clock with no AM or PM turns a demo inside out at one o'clock.** `1:00:10` comes before `12:58:00`, and isn't marked.
+- **A reconnection ends a share that has no range.** The slides don't return, and nothing is marked.
+- **A paused recording's gap is kept,** so if the video skips it, all that follows is late.
+
+### In the layouts
+
+- **In a round of turns that are each under the minimum time, nobody after the sixteenth speaker is shown.**
+- **A lone presenter's brief dropout shows the silent guests for the minimum time,** though the presenter is back.
+- **A bot that stays on after the team has the frame to itself** until the recording ends.
+- **A silent guest can stand in beside the team,** in a short gap beside a pin.
+- **A stand-in may be brief.** A gap of 0.2 s between two pinned screens shows a face for 0.2 s.
+- **A pin's first frames can change.** The Glide slider sets every glide, including one between two pins, which plays at the start of the second. Trimming out what's between two pins puts a glide there too, and a split near that pin's start may shorten it.
+- **An explanation gives the reason that its layout began with.** It can say that nobody has the floor although someone, alone on screen, goes on to speak.
+
+### In the page
+
+- **"Change it to" can swap the screen that's being presented for an older share's.**
+- **"Slides + face" takes whoever speaks most, even a judge who only interjects,** in place of a silent presenter. If nobody speaks, it takes the first of the team to join.
+- **A log that's dropped on the rows of the list of demos isn't added,** and the browser opens it. Only the dashed strip below them takes it.
+- **A click on the outermost pixel of a trim's handle moves that end,** with no drag.
+- **In the log and the title, Ctrl+Z is the browser's own,** and can run on from one into the other. The Undo button takes that back.
+- **Very large logs are slow.** With one of 980 KB, an edit takes about 10 s, and twenty of 300 KB overfill the browser's storage.
 
 ## The code
 
-site/src/rules has no vars or views. A log goes through `log_entries`, `reconnections` and `log`, which read it, `guests`, which marks its people, `kept` and `finished`, which take out the trims, `turns`, `scenes`, `director` and `seating`, which propose, and then `track`, `stand_ins` and `motion`, which keep the rules. Their lemmas are in site/src/rules/proofs. site/src/state has the saved demos, the playhead and the edits, and site/src/views draws them.
+site/src/rules has no vars or views. A log goes through `log_entries`, `reconnections` and `log`, which read it, `guests`, which marks its people, `kept` and `finished`, which take out the trims, `turns`, `scenes`, `director` and `seating`, which propose, and then `track`, `stand_ins` and `motion`, which keep the rules. Their lemmas are in site/src/rules/proofs, and `explanations` says why each layout is as it is. site/src/state has the saved demos, the playhead and the edits, and site/src/views draws them.
 
 The page uses Stet's look, icons, panes, code_view, data_table, sortable, undo, uploads, dialog, menus, toasts, tooltips and shortcuts. It leaves out three parts that come close. zoomable scales both ways and pans on a drag, where the timeline stretches only time and scrubs. MultiSelect can't put a layout's tiles in order. range_slider has two thumbs, and the timeline needs a handle on every cut and on each end of every trim.

@@ -1,5 +1,7 @@
 # Reviews
 
+Each review is of the code at its commit. Limits, in README.md, lists what's still open.
+
 ## 2027-01-08, second review, at 6143d26
 
 Four more bugs, each seen in the built page in Chromium. The code is as it was in the review below, so its bugs stand too. This one looked at the keyboard, the pointer, what a pin does to its neighbors, and large calls. The settings are the defaults, and a slash separates a log's lines.
