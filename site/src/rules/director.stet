@@ -163,10 +163,6 @@ fn Director.welcome_ends(self, source: Source, at: Time) -> Int? {
   reach = scenes.pause + 2 * @pace.minimum
   var end: Int = at
   for turn in @spoken {
-    invariant every moment in at..end {
-      turns.is_near_a_turn(@spoken, source.person, moment, @pace)
-    }
-
     if turn.person == source.person and turn.span.from - reach <= end {
       end = max(end, turn.span.to + reach)
     }

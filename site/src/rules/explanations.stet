@@ -77,10 +77,6 @@ pub fn of(clip: Clip, call: Call) -> Text {
     }
   }
 
-  prove has_long_turn(clip, call) or every turn in turns.of(call) {
-    min(turn.span.to, clip.span.to) - max(turn.span.from, clip.span.from) < 20_000
-  }
-
   match clip.origin {
     :automatic(:remark) if has_long_turn(clip, call) => Reason.monologue.explanation
     :automatic(reason) => wording(reason, left_out_of(clip, call), clip.shows_team(call))

@@ -24,6 +24,9 @@ pub fn of(text: Str) -> (List<Entry>, List<Problem>) {
   reconnections.put_ends_first(edit entries)
   prove every entry in unsorted { is_as_written(entry, text) }
   prove accounts_for(text, text.lines().size, unsorted, problems)
+
+  // Sorting keeps the entries, and so their spellings.
+  prove are_spelled_alike(unsorted) and every entry in entries { unsorted.has(entry) }
   (entries, problems)
 }
 
