@@ -150,8 +150,10 @@ fn cuts_for(
   cuts
 }
 
+// The spells are in order.
 fn is_heard(person: Text, spells: [Scene], from: Int, to: Int) -> Bool {
-  spells.any(it => from < it.span.to and it.span.from < to and it.speakers.has(person))
+  later = spells[spells.partition_point(it => it.span.to <= from)..]
+  later[..later.partition_point(it => it.span.from < to)].any(it => it.speakers.has(person))
 }
 
 // A demo is over when the team has left, however long a guest stays on, unless that guest is
