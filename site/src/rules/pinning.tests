@@ -48,8 +48,9 @@ test "a short share just before a pin is shown, unless the pin would cut it shor
 test "pinning a whole automatic layout, unchanged, changes no earlier layout" (
   seed: u32,
   marked: List<Who>,
+  is_chatty: Bool,
 ) {
-  var demo = demos.drawn(seed)
+  var demo = if is_chatty { guests.chatty(seed) } else { demos.drawn(seed) }
   demo.guests = guests_of(marked.map(who => Text(who.name)))
   video = video_of(demo)
   for index, clip in video.clips {
