@@ -16,17 +16,23 @@ pub fn of(text: Str) -> (List<Entry>, List<Problem>) {
 
   var problems = List<Problem>()
   var entries = parse_lines(text, edit problems)
+  spec written = entries
   unify_names(edit entries)
   carry_past_midnight(edit entries)
+
+  // These steps keep the prover from looking into how a line is read.
+  prove are_spelled_alike(entries)
+  prove every i, entry in entries {
+    entry.line == written[i].line and means_the_same(entry, written[i])
+  }
+
+  prove every entry in entries { is_as_written(entry, text) }
   drop_wrong_times(edit entries, edit problems)
   spec unsorted = entries
   entries.sort_by(entry => entry.at)
   reconnections.put_ends_first(edit entries)
   prove every entry in unsorted { is_as_written(entry, text) }
   prove accounts_for(text, text.lines().size, unsorted, problems)
-
-  // Sorting keeps the entries, and so their spellings.
-  prove are_spelled_alike(unsorted) and every entry in entries { unsorted.has(entry) }
   (entries, problems)
 }
 
