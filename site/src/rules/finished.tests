@@ -1,4 +1,6 @@
 import ./calls { Event, generated, read_by_default }
+import ./demos
+import ./guests { demo_of, three_join }
 import ./pins { Pin }
 import ./timecode
 import ./track { pin, pins_of }
@@ -34,6 +36,18 @@ test "the kept part of some speech may be an interjection" {
     "0:00–0:06 Spotlight: Ben, Ana",
     "0:06–0:31 Single face: Ben",
     "0:31–0:41 Side by side: Ben, Ana",
+  ]
+}
+
+test "a trim that puts a guest's words just before the slides makes them last words" {
+  lines = "{three_join} / 0:00-1:00 Ana speaks / 1:00-1:03 Judy speaks / 1:03-1:30 Ana speaks / 1:30-2:00 Ana shares / 1:30-2:00 Ana speaks / 2:00 recording ends"
+  var demo = demo_of(lines, ["Judy"])
+  expect outline(demos.video_of(demo).clips)[1] == "1:00–1:06 Side by side: Judy, Ana"
+  demo.trims = trims_of([seconds(63, 90)])
+  expect outline(demos.video_of(demo).clips) == [
+    "0:00–0:57 Single face: Ana",
+    "0:57–1:03 Side by side: Judy, Ana",
+    "1:03–1:33 Slides + face: Ana’s screen, Ana",
   ]
 }
 

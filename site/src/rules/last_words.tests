@@ -4,6 +4,7 @@ import ./demos { clips_of }
 import ./guests { demo_of, outline, three_join }
 import ./layout { Layout }
 import ./library { Demo }
+import ./output
 import ./pace { Pace }
 import ./timecode { show }
 import ./track { Clip }
@@ -15,6 +16,24 @@ test "a question that begins as the slides end doesn't put the judge beside them
     "4:54–5:00 Slides + grid: Ana’s screen, Judy, Ana, Ben",
     "5:00–5:30 Single face: Judy",
   ]
+}
+
+test "last words come on for the demo's own minimum time" {
+  lines = "{three_join} / 0:00-5:00 Ana shares / 0:00-4:57 Ana speaks / 4:57-5:30 Judy speaks / 5:30 recording ends"
+  expect outline(Demo { ..demo_of(lines, ["Judy"]), pace: Pace { minimum: 15_000 } }) == [
+    "0:00–4:45 Slides + face: Ana’s screen, Ana",
+    "4:45–5:00 Slides + grid: Ana’s screen, Judy, Ana, Ben",
+    "5:00–5:30 Single face: Judy",
+  ]
+}
+
+test "someone who joins to speak just before the slides isn't shown, since they'd have to wait" {
+  demo = demo_of(
+    "0:00 Ana joins / 0:00-0:57 Ana speaks / 0:57 Ben joins / 0:57-1:00 Ben speaks / 1:00-1:30 Ana shares / 1:30 recording ends"
+  )
+
+  expect outline(demo) == ["0:00–1:00 Single face: Ana", "1:00–1:30 Slides only: Ana’s screen"]
+  expect not output.write([demo], :json).contains("Ben")
 }
 
 test "a “go ahead” neither takes the frame for the wait before it, nor delays the slides" {

@@ -1,9 +1,10 @@
 // What a pin does to the automatic layouts before it.
 import ./calls { Who }
 import ./demos { video_of }
-import ./guests { demo_of, guests_of, outline }
+import ./guests { demo_of, guests_of, outline, three_join }
 import ./pins { Pin }
 import ./span { Span }
+import ./track
 import ./trims { seconds }
 
 test "pinning a layout keeps the short share before it" {
@@ -43,6 +44,18 @@ test "a short share just before a pin is shown, unless the pin would cut it shor
 
   demo.overrides.pin(Pin { span: seconds(22, 60), layout: alone })
   expect outline(demo) == ["0:00–0:22 Single face: Ana", "0:22–1:00 Single face: Ana"]
+}
+
+test "a guest's layout runs on to a pin that's under the minimum time away" {
+  var demo = demo_of(
+    "{three_join} / 0:00-0:20 Ana speaks / 0:20-0:30 Judy speaks / 0:30-1:00 Ana speaks / 1:00 recording ends",
+    ["Judy"],
+  )
+
+  expect outline(demo)[1] == "0:20–0:30 Spotlight: Judy, Ana, Ben"
+  demo.overrides.pin(track.pin(33, 60, ["Ana"]))
+  expect outline(demo)[1] == "0:20–0:33 Spotlight: Judy, Ana, Ben"
+  expect demos.clips_of(demo)[1].origin is :automatic(_)
 }
 
 test "pinning a whole automatic layout, unchanged, changes no earlier layout" (

@@ -1,6 +1,7 @@
 // What the lines of a log mean for the layouts, from its text to the finished track.
 import ./calls { read_by_default }
 import ./demos { clips_of }
+import ./guests { demo_of }
 import ./library { Demo }
 import ./timecode
 
@@ -92,4 +93,22 @@ test "a share that starts and stops after the old connection has left is over" {
   reconnection = each("0:20 Ana joins / 0:20 Ana leaves", "0:20 Ana leaves / 0:20 Ana joins")
   expect slides(duo("0:00 Ana shares / {reconnection} / 0:20 Ana shares / 0:20 Ana stops sharing"))
     == ["0:00–0:20 Slides only: Ana’s screen"]
+}
+
+test "someone who has finished speaking gives up the frame" {
+  demo = demo_of(
+    "0:00 Ana joins / 0:00 Ben joins / 0:00 Ana speaks / 0:30 Ana finished speaking / 1:00 recording ends"
+  )
+
+  expect layouts(demo) == ["0:00–0:30 Single face: Ana", "0:30–1:00 Side by side: Ana, Ben"]
+  expect read_by_default(demo.log).problems == []
+}
+
+test "a share that began before the recording is shown until it's finished, by the clock" {
+  demo = demo_of(
+    "2:00 PM recording starts / 1:59 PM Ana joins / 1:59:30 PM Ana shares / 2:00:30 PM Ana finished sharing / 2:01 PM recording ends"
+  )
+
+  expect layouts(demo) == ["0:00–0:30 Slides only: Ana’s screen", "0:30–1:00 Single face: Ana"]
+  expect read_by_default(demo.log).problems == []
 }
