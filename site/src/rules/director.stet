@@ -239,7 +239,7 @@ fn Director.has_room(self, at: Time, until: Time) -> Bool {
 }
 
 // A layout that misses the screen or a speaker has to go, and so does one with a guest in the
-// team's way, though the slides don't wait for a scene's visitors. Otherwise a change has to last.
+// team's way, though the slides don't wait for latecomers or guests. Otherwise it has to last.
 fn Director.is_worth_changing(self, layout: Layout, at: Time) -> Bool {
   if @shot_at(at).layout.is_like(layout) { return false }
 
@@ -251,7 +251,7 @@ fn Director.is_worth_changing(self, layout: Layout, at: Time) -> Bool {
   in_the_way = layout.sources().filter(source => @gives_up_seat(source, at))
   misses_screen
     or (missed + in_the_way).any(
-      it => not scene.visitors.has(it.person) or not @would_delay_slides(at)
+      it => not scene.is_divided_around(it.person) or not @would_delay_slides(at)
     )
     or (at + @pace.minimum <= scene.span.to and not @would_delay_team(at))
 }

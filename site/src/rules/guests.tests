@@ -267,7 +267,7 @@ test "once a layout has had its minimum time, a listening guest makes way for th
       near = all.filter(scene => at < scene.span.to and scene.span.from < at + pace.minimum)
       for guest in call.guests.filter(name => clip.layout.shows(face(name))) {
         // The slides don't wait for a guest to leave a scene that she spoke in.
-        is_holding_on = near[0].visitors.has(guest)
+        is_holding_on = near[0].guests.has(guest)
           and near.any(it => it.screen is not none and it.screen != near[0].screen)
         expect near.any(scene => scene.speakers.has(guest)) or is_holding_on
       }

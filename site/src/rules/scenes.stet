@@ -1,7 +1,10 @@
-// Divides a call into scenes, which are long enough to be worth a layout each. Since the whole log
-// is known, a quick exchange can be one scene from its first word, which no live mixer could do.
-import ./call { Call, Source, face, screen }
+// Divides a call into scenes, each of which is worth a layout. Since the whole log is known, a
+// quick exchange can be one scene from its first word, which no live mixer could do. A scene may
+// still be under the minimum time, if a share or the demo's end cuts it off, or if it's a part that
+// scene_parts.stet has divided from a longer one. The director then looks ahead to the next.
+import ./call { Call, Source, screen }
 import ./pace { Pace }
+import ./scene_parts
 import ./span { Span, Time, second }
 import ./turns { Turn }
 
@@ -11,14 +14,23 @@ pub const pause = 8 * second
 // Someone who speaks alone for this long gets the whole frame.
 pub const monologue_length = 20 * second
 
-// A scene is divided around its `visitors`, who are speakers only in the parts that they're heard
-// in. A part `is_long` if the whole is, unless only latecomers speak in it.
+// For this long after their last word, someone may still have the floor: through a pause, or until
+// their layout has had the minimum time.
+pub fn grace_period(pace: Pace) -> Int { max(pause, pace.minimum) }
+
+// scene_parts.stet fills in the last three fields. `latecomers` and `guests` are those of the whole
+// scene that this is a part of, and each is among the `speakers` only of the parts they speak in.
 pub data Scene {
   span: Span,
   screen: Source?,
   speakers: List<Text>,
-  visitors: List<Text> = [],
+  latecomers: List<Text> = [],
+  guests: List<Text> = [],
   is_long: Bool = false,
+}
+
+pub fn Scene.is_divided_around(self, person: Str) -> Bool {
+  @latecomers.has(person) or @guests.has(person)
 }
 
 // The scenes follow one another from the start of the call until the demo is over.
@@ -64,96 +76,7 @@ fn divide_all(scenes: [Scene], spells: [Scene], demo: Span, call: Call, pace: Pa
     not has_speaker(result, person) or has_speaker(scenes, person)
   }
 
-  scenes.flat_map(scene => {
-    own_spells = spells.filter(spell => spell.span.overlaps(scene.span))
-    divide(scene, own_spells, ending_of(scene, call, demo), call, pace)
-  })
-}
-
-// After a `cut_short` ending, when its share or the demo is over, a layout can't run on.
-type Ending = handover | new_slides | cut_short
-
-fn ending_of(scene: Scene, call: Call, demo: Span) -> Ending {
-  at = scene.span.to
-  if at == demo.to { return :cut_short }
-  if screen_at(call, at) == scene.screen { return :handover }
-  is_share_over =
-    scene.screen is some(shared) and call.feeds_at(at).all(feed => feed.source != shared)
-  if is_share_over { :cut_short } else { :new_slides }
-}
-
-// The visitors are the guests, if there's a team to show, and the latecomers, who first speak less
-// than the minimum time before a change of screen or the demo's end.
-fn divide(scene: Scene, spells: [Scene], ending: Ending, call: Call, pace: Pace) -> List<Scene> {
-  claim every part in result {
-    every person in part.speakers { scene.speakers.has(person) }
-  }
-
-  last_call = scene.span.to - pace.minimum
-  latecomers = scene.speakers.filter(person => {
-    ending is not :handover
-      and scene.span.from <= last_call
-      and not is_heard(person, spells, scene.span.from, last_call + 1)
-  })
-
-  // If one of them left before the slides, the layout that followed would make the slides wait.
-  staying = call.feeds_at(scene.span.to).map(feed => feed.source)
-  cast = scene.speakers.filter(person => {
-    ending is not :new_slides or not latecomers.has(person) or staying.has(face(person))
-  })
-
-  is_team_there =
-    call.feeds.any(it => not call.is_guest(it.source.person) and it.span.overlaps(scene.span))
-  visitors =
-    cast.filter(person => latecomers.has(person) or (is_team_there and call.is_guest(person)))
-  scene.span.cut_at(cuts_for(visitors, scene.span, spells, ending, pace)).map(span => {
-    speakers = cast.filter(it => not visitors.has(it) or is_heard(it, spells, span.from, span.to))
-    are_all_late = not speakers.is_empty() and speakers.all(it => latecomers.has(it))
-    is_long = scene.span.length() >= monologue_length and not are_all_late
-    Scene { span, screen: scene.screen, speakers, visitors, is_long }
-  })
-}
-
-// The times at which to bring the visitors on, or take them off. If latecomers leave a part too
-// short for a layout of its own, the director looks ahead to the next.
-fn cuts_for(
-  visitors: [Text],
-  scene: Span,
-  spells: [Scene],
-  ending: Ending,
-  pace: Pace,
-) -> List<Time> {
-  last_call = scene.to - pace.minimum
-  var cuts = List<Time>(), from: Int = scene.from
-  for spell in spells {
-    wanted = min(spell.span.from, last_call)
-    unhurried = max(wanted, from + pace.minimum)
-    comes_on = visitors.any(it => spell.speakers.has(it) and not is_heard(it, spells, from, wanted))
-    goes_off = visitors.any(it => {
-      is_heard(it, spells, from, unhurried)
-        and not is_heard(it, spells, unhurried, unhurried + max(pause, pace.minimum))
-    })
-
-    at = if comes_on and spell.span.from > last_call and ending is not :handover {
-      // A last part that would be cut short anyway can wait for the one before.
-      if ending is :cut_short and unhurried <= spell.span.from { unhurried } else { wanted }
-    } else if (comes_on and wanted == unhurried) or (goes_off and unhurried <= last_call) {
-      unhurried
-    } else {
-      continue
-    }
-
-    from = max(from, at)
-    cuts.push(from)
-  }
-
-  cuts
-}
-
-// The spells are in order.
-fn is_heard(person: Text, spells: [Scene], from: Int, to: Int) -> Bool {
-  later = spells[spells.partition_point(it => it.span.to <= from)..]
-  later[..later.partition_point(it => it.span.from < to)].any(it => it.speakers.has(person))
+  scenes.flat_map(scene => scene_parts.of(scene, spells, demo, call, pace))
 }
 
 // A demo is over when the team has left, however long a guest stays on, unless that guest is
@@ -161,7 +84,7 @@ fn is_heard(person: Text, spells: [Scene], from: Int, to: Int) -> Bool {
 fn end_of_demo(call: Call, spoken: [Turn], pace: Pace) -> Time {
   team_leaves = call.team().length()
   if team_leaves == 0 { return call.length() }
-  last_words = spoken.filter(turn => turn.span.to + max(pause, pace.minimum) > team_leaves)
+  last_words = spoken.filter(turn => turn.span.to + grace_period(pace) > team_leaves)
   busy = call.feeds.filter(feed => {
     feed.source.kind is :screen or last_words.any(turn => turn.person == feed.source.person)
   })
