@@ -7,16 +7,16 @@ import ./scenes { Scene }
 import ./span { Time }
 import ./turns { Turn }
 
-pub table Reason | explanation: Str {
-  monologue      | "One person has the floor for a good while."
-  remark         | "One person speaks briefly, so the others stay in view."
-  conversation   | "Two people are talking with each other."
-  discussion     | "Several people are talking."
-  quiet          | "Nobody has the floor, so everyone is shown."
-  presenting     | "The presenter is talking over a shared screen."
-  questions      | "Others are talking while a screen is shared."
-  silent_demo    | "A screen is shared, and nobody has the floor."
-}
+// What's going on as a layout begins. explanations.stet puts it into words.
+pub type Reason =
+  | monologue
+  | remark
+  | conversation
+  | discussion
+  | quiet
+  | presenting
+  | questions
+  | silent_demo
 
 pub data Shot { layout: Layout, reason: Reason }
 

@@ -31,19 +31,31 @@ fn left_out_of(clip: Clip, call: Call) -> LeftOut {
   }
 }
 
+// A layout that began with a remark may turn out to have a monologue in it.
+fn in_hindsight(reason: Reason, clip: Clip, call: Call) -> Reason {
+  if reason is :remark and has_long_turn(clip, call) { :monologue } else { reason }
+}
+
 fn has_long_turn(clip: Clip, call: Call) -> Bool {
   turns.of(call)
     .any(turn => (turn.span.shared_with(clip.span)?.length() else 0) >= monologue_length)
 }
 
+// All that's said of automatic layouts.
 table wording(reason: Reason, left_out: LeftOut, shows_team: Bool) -> Str {
-  _       | :nobody           | _     => reason.explanation
-  :quiet  | _                 | false => "Nobody has the floor, and guests are shown while the team is away."
-  :quiet  | :only_guests      | true  => "Nobody has the floor, so only the team is shown."
-  :quiet  | :some_of_the_team | true  => "Nobody has the floor."
-  :remark | :only_guests      | true  => "One person speaks briefly, so the team stays in view."
-  :remark | _                 | _     => "One person speaks briefly."
-  _       | _                 | _     => reason.explanation
+  :monologue    | _                 | _     => "One person has the floor for a good while."
+  :remark       | :nobody           | _     => "One person speaks briefly, so the others stay in view."
+  :remark       | :only_guests      | true  => "One person speaks briefly, so the team stays in view."
+  :remark       | _                 | _     => "One person speaks briefly."
+  :conversation | _                 | _     => "Two people are talking with each other."
+  :discussion   | _                 | _     => "Several people are talking."
+  :quiet        | :nobody           | _     => "Nobody has the floor, so everyone is shown."
+  :quiet        | _                 | false => "Nobody has the floor, and guests are shown while the team is away."
+  :quiet        | :only_guests      | true  => "Nobody has the floor, so only the team is shown."
+  :quiet        | :some_of_the_team | true  => "Nobody has the floor."
+  :presenting   | _                 | _     => "The presenter is talking over a shared screen."
+  :questions    | _                 | _     => "Others are talking while a screen is shared."
+  :silent_demo  | _                 | _     => "A screen is shared, and nobody has the floor."
 }
 
 // The clip is a whole one, in the finished video's time. Its reason is only why it began, and
@@ -78,8 +90,8 @@ pub fn of(clip: Clip, call: Call) -> Text {
   }
 
   match clip.origin {
-    :automatic(:remark) if has_long_turn(clip, call) => Reason.monologue.explanation
-    :automatic(reason) => wording(reason, left_out_of(clip, call), clip.shows_team(call))
+    :automatic(reason) =>
+      wording(in_hindsight(reason, clip, call), left_out_of(clip, call), clip.shows_team(call))
     :pinned => "This stays as it is when the log or the pace changes."
     :borrowed(has_stand_ins) => if has_stand_ins {
       "This is under the minimum time, so it has the seats of a pin beside it, with stand-ins for tiles that have no picture."
