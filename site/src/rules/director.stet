@@ -1,11 +1,13 @@
-// Chooses a layout for each scene, and when to change to it. These are matters of taste. The rules
-// that must always hold are kept by track.stet, whatever is chosen here.
+// Chooses a layout for each scene, and when to change to it. That's mostly a matter of taste, since
+// track.stet keeps the rules that must always hold. But its rules on guests rest on the claim in
+// `shot_at`, and on the limit in guest_seats.stet.
 import ./call { Call, Source, face }
+import ./guest_seats { GuestSeats }
 import ./layout { Layout }
 import ./pace { Pace }
 import ./scenes { Scene }
 import ./span { Time }
-import ./turns { Turn }
+import ./turns
 
 // What's going on as a layout begins. explanations.stet puts it into words.
 pub type Reason =
@@ -24,10 +26,9 @@ pub data Shot { layout: Layout, reason: Reason }
 // `moments` are the times at which another layout might be wanted, in order.
 pub type Director {
   call: Call,
-  team: Call,
   pace: Pace,
   scenes: List<Scene>,
-  spoken: List<Turn>,
+  pub readonly guests: GuestSeats,
   moments: List<Time>,
 }
 
@@ -35,11 +36,7 @@ pub type Director {
 pub spec fn Director.is_for(self, call: Call, pace: Pace) -> Bool {
   @call.guests == call.guests
     and @pace == pace
-    and @spoken == turns.that_count(call, pace)
-    and (every feed in call.feeds { call.is_guest(feed.source.person) or @team.feeds.has(feed) })
-    and (every feed in @team.feeds {
-      call.feeds.has(feed) and not call.is_guest(feed.source.person)
-    })
+    and @guests.is_for(call, pace)
     and every person: Text {
       not scenes.has_speaker(@scenes, person) or turns.ever_has_floor(person, call, pace)
     }
@@ -48,14 +45,11 @@ pub spec fn Director.is_for(self, call: Call, pace: Pace) -> Bool {
 pub fn Director.new(call: Call, pace: Pace) -> Director {
   claim result.is_for(call, pace)
 
-  all = scenes.of(call, pace)
-  silent = call.without_speech()
   director = Director {
-    team: silent.team(),
-    call: silent,
+    call: call.without_speech(),
     pace,
-    scenes: all,
-    spoken: turns.that_count(call, pace),
+    scenes: scenes.of(call, pace),
+    guests: GuestSeats(call, pace),
     moments: [],
   }
 
@@ -65,7 +59,7 @@ pub fn Director.new(call: Call, pace: Pace) -> Director {
 // A guest who comes or goes while only listening is no occasion for a change.
 fn Director.occasions(self) -> List<Time> {
   comings_and_goings = @call.feeds.flat_map(feed => {
-    [feed.span.from, feed.span.to].filter(at => not @gives_up_seat(feed.source, at))
+    [feed.span.from, feed.span.to].filter(at => not @guests.gives_up_seat(feed.source, at, @scenes))
   })
 
   @scenes.map(scene => scene.span.from)
@@ -88,18 +82,18 @@ pub proof fn interjections_are_ignored(a: Call, b: Call, pace: Pace) {
 
 // The best layout to begin at this time.
 pub fn Director.shot_at(self, at: Time) -> Shot {
-  // While any of the team is there, each face is one of theirs or a speaker's.
-  claim if @is_team_there(at) {
+  // While any of the team is there, each face is one of theirs or a welcome speaker's.
+  claim if @guests.is_team_there(at) {
     every source in result.layout.sources() {
       source.kind is :screen
-        or (scenes.has_speaker(@scenes, source.person) and @is_welcome(source, at))
-        or any feed in @team.feeds { feed.source == source }
+        or (scenes.has_speaker(@scenes, source.person) and @guests.is_welcome(source, at))
+        or any feed in @guests.team.feeds { feed.source == source }
     }
   }
 
-  ahead = @scenes_ahead(at)
+  ahead = scenes.ahead(@scenes, at, @pace)
   speakers = @faces_at(at).filter(it => {
-    ahead.any(scene => scene.speakers.has(it.person)) and @is_welcome(it, at)
+    ahead.any(scene => scene.speakers.has(it.person)) and @guests.is_welcome(it, at)
   })
 
   prove every speaker in speakers { scenes.has_speaker(@scenes, speaker.person) }
@@ -115,11 +109,6 @@ pub fn Director.shot_at(self, at: Time) -> Shot {
   }
 
   Shot { layout, reason }
-}
-
-// The scenes that a layout would have to last through if it began at this time.
-fn Director.scenes_ahead(self, at: Time) -> List<Scene> {
-  @scenes.filter(scene => at < scene.span.to and scene.span.from < at + @pace.minimum)
 }
 
 fn reason_for(screen: Source?, speakers: [Source], is_long: Bool) -> Reason {
@@ -140,71 +129,16 @@ fn Director.faces_at(self, at: Time) -> List<Source> {
   @call.feeds_at(at).map(feed => feed.source).filter(source => source.kind is :face)
 }
 
-fn Director.is_team_there(self, at: Time) -> Bool { @team.feeds.any(feed => feed.span.has(at)) }
-
-// Whether it's the face of a guest who's only listening, while there's a team to show.
-fn Director.gives_up_seat(self, source: Source, at: Time) -> Bool {
-  @call.is_guests_face(source)
-    and @is_team_there(at)
-    and not @scenes_ahead(at).any(scene => scene.speakers.has(source.person))
-}
-
-// When a layout that begins at this time has to stop showing a guest's face. There's no such time
-// for any other source, or if the team is away.
-fn Director.welcome_ends(self, source: Source, at: Time) -> Int? {
-  claim (result is none) == not (@call.is_guests_face(source) and @is_team_there(at))
-  claim if result is some(end) {
-    every moment in at..end { turns.is_near_a_turn(@spoken, source.person, moment, @pace) }
-  }
-
-  if not (@call.is_guests_face(source) and @is_team_there(at)) { return none }
-
-  // That allows for a pause, a layout that begins as it ends, and a wait for a pin.
-  reach = scenes.pause + 2 * @pace.minimum
-  var end: Int = at
-  for turn in @spoken {
-    if turn.person == source.person and turn.span.from - reach <= end {
-      end = max(end, turn.span.to + reach)
-    }
-  }
-
-  end
-}
-
-// Whether a layout that begins at this time may show the source for the minimum time.
-pub fn Director.is_welcome(self, source: Source, at: Time) -> Bool {
-  claim result or (@call.is_guests_face(source) and @is_team_there(at))
-
-  @welcome_ends(source, at) is not some(end) or at + @pace.minimum <= end
-}
-
-// The first time at which a guest in a layout that begins at this time would outstay their turns.
-pub fn Director.deadline(self, layout: Layout, at: Time) -> Int? {
-  claim if result is some(end) and every source in layout.sources() { @is_welcome(source, at) } {
-    at + @pace.minimum <= end
-  }
-
-  claim every source in layout.sources() {
-    if @call.is_guests_face(source) and @is_team_there(at) {
-      result is some(end)
-        and every moment in at..end { turns.is_near_a_turn(@spoken, source.person, moment, @pace) }
-    }
-  }
-
-  layout.sources().filter_map(source => @welcome_ends(source, at)).min()
-}
-
 // The speakers come first, so they have seats however large the call is. A listener who's about to
-// leave is left out, since that would force another change. So is a guest who's listening, unless
-// there's none of the team to show.
+// leave is left out, since that would force another change.
 fn Director.everyone_at(self, at: Time, speakers: List<Source>) -> List<Source> {
-  claim if @is_team_there(at) {
+  claim if @guests.is_team_there(at) {
     every source in result {
-      speakers.has(source) or any feed in @team.feeds { feed.source == source }
+      speakers.has(source) or any feed in @guests.team.feeds { feed.source == source }
     }
   }
 
-  audience: read Call = if @is_team_there(at) { @team } else { @call }
+  audience = @guests.audience_at(at)
   soon = min(at + @pace.minimum, audience.length())
   present = audience.feeds_at(at).filter(feed => feed.source.kind is :face)
   staying = present.filter(feed => feed.span.to >= soon)
@@ -248,25 +182,20 @@ fn Director.is_worth_changing(self, layout: Layout, at: Time) -> Bool {
     @scenes.first_where(it => it.span.has(at)) else return at + @pace.minimum <= @call.length()
   misses_screen = scene.screen is some(screen) and not layout.shows(screen)
   missed = @faces_at(at).filter(it => scene.speakers.has(it.person) and not layout.shows(it))
-  in_the_way = layout.sources().filter(source => @gives_up_seat(source, at))
+  in_the_way = layout.sources().filter(source => @guests.gives_up_seat(source, at, @scenes))
   misses_screen
     or (missed + in_the_way).any(
       it => not scene.is_divided_around(it.person) or not @would_delay_slides(at)
     )
-    or (at + @pace.minimum <= scene.span.to and not @would_delay_team(at))
+    or (at + @pace.minimum <= scene.span.to and not @guests.would_delay_team(at))
 }
 
 // Whether another screen would be shared before a layout that began at this time could end.
 fn Director.would_delay_slides(self, at: Time) -> Bool {
   current = scenes.screen_at(@call, at)
-  @scenes_ahead(at).any(scene => {
+  scenes.ahead(@scenes, at, @pace).any(scene => {
     scene.screen is not none
       and scene.screen != current
       and not @has_room(at, until: scene.span.from)
   })
-}
-
-// Whether the team would arrive before a layout of guests that began at this time could end.
-fn Director.would_delay_team(self, at: Time) -> Bool {
-  not @is_team_there(at) and @team.feeds.any(feed => at < feed.span.from < at + @pace.minimum)
 }

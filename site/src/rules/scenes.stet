@@ -46,6 +46,11 @@ pub spec fn has_speaker(scenes: [Scene], person: Text) -> Bool {
   any scene in scenes { scene.speakers.has(person) }
 }
 
+// The scenes that a layout would have to last through if it began at this time.
+pub fn ahead(scenes: [Scene], at: Time, pace: Pace) -> List<Scene> {
+  scenes.filter(scene => at < scene.span.to and scene.span.from < at + pace.minimum)
+}
+
 fn of_turns(call: Call, spoken: [Turn], pace: Pace) -> List<Scene> {
   claim every person: Text {
     not has_speaker(result, person) or any turn in spoken { turn.person == person }

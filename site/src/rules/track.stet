@@ -223,7 +223,7 @@ fn next_clip(clips: [Clip], director: Director, call: Call, pace: Pace, next_pin
   layout = seating.settle(limited_to(feeds, shot.layout, call), clips.map(clip => clip.layout))
   prove seating.keeps_seats(layout, clips.map(it => it.layout))
   prove spares_the_team(layout, call, pace)
-  prove every source in layout.sources() { director.is_welcome(source, from) }
+  prove every source in layout.sources() { director.guests.is_welcome(source, from) }
   lost = first_to_end(feeds, layout).span.to
   change = director.next_change(
     layout,
@@ -231,7 +231,7 @@ fn next_clip(clips: [Clip], director: Director, call: Call, pace: Pace, next_pin
     latest: min(lost, next_pin else lost),
     next_pin: next_pin,
   )
-  to = min(change else lost, director.deadline(layout, from) else lost)
+  to = min(change else lost, director.guests.deadline(layout, from) else lost)
   prove to == lost or from + pace.minimum <= to
   clip = Clip { span: Span { from, to }, layout, origin: :automatic(shot.reason) }
   prove is_familiar(clip, clips)
