@@ -172,22 +172,27 @@ fn Director.has_room(self, at: Time, until: Time) -> Bool {
       .any(feed => feed.span.to <= until and @shot_at(at).layout.shows(feed.source))
 }
 
-// A layout that misses the screen or a speaker has to go, and so does one with a guest in the
-// team's way, though the slides don't wait for latecomers or guests. Otherwise it has to last.
+// A layout that shows the wrong things has to go. Any other change has to last.
 fn Director.is_worth_changing(self, layout: Layout, at: Time) -> Bool {
   if @shot_at(at).layout.is_like(layout) { return false }
 
   // Guests who stay on after the demo have no scene.
   scene =
     @scenes.first_where(it => it.span.has(at)) else return at + @pace.minimum <= @call.length()
-  misses_screen = scene.screen is some(screen) and not layout.shows(screen)
+  if scene.screen is some(screen) and not layout.shows(screen) { return true }
+  if @misplaced(layout, scene, at).any(it => @can_change_for(it.person, scene, at)) { return true }
+  at + @pace.minimum <= scene.span.to and not @guests.would_delay_team(at)
+}
+
+// The speakers whom the layout misses, and the guests in it who should give up their seats.
+fn Director.misplaced(self, layout: Layout, scene: Scene, at: Time) -> List<Source> {
   missed = @faces_at(at).filter(it => scene.speakers.has(it.person) and not layout.shows(it))
-  in_the_way = layout.sources().filter(source => @guests.gives_up_seat(source, at, @scenes))
-  misses_screen
-    or (missed + in_the_way).any(
-      it => not scene.is_divided_around(it.person) or not @would_delay_slides(at)
-    )
-    or (at + @pace.minimum <= scene.span.to and not @guests.would_delay_team(at))
+  missed + layout.sources().filter(source => @guests.gives_up_seat(source, at, @scenes))
+}
+
+// The slides don't wait for a scene's latecomer or guest to come on or go off.
+fn Director.can_change_for(self, person: Str, scene: Scene, at: Time) -> Bool {
+  not (scene.is_divided_around(person) and @would_delay_slides(at))
 }
 
 // Whether another screen would be shared before a layout that began at this time could end.
