@@ -2,7 +2,10 @@
 import ./call { Call }
 import ./log
 import ./pace { Pace }
+import ./span { Span, second }
 import ./timecode
+
+pub fn seconds(from: Int, to: Int) -> Span { Span { from: from * second, to: to * second } }
 
 pub fn read_by_default(text: Str) -> log.Reading { log.read(text, Pace {}.interjection) }
 

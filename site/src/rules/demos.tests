@@ -1,24 +1,78 @@
-// Demos that an organizer has edited, for other tests to use.
+// Demos, the edits that an organizer makes to them, and what they show, for other tests to use.
 import random
-import ./call { Kind, Source }
-import ./calls { Doing, Event, Who }
+import ./call { Call, Kind, Source, face }
+import ./calls { Doing, Event, Who, seconds }
 import ./finished
+import ./guests { Guests }
 import ./layout { Layout }
 import ./library { Demo }
 import ./log
+import ./motion { Pose, Segment }
 import ./pace { Pace }
-import ./pins { Pin }
+import ./pins { Pin, Pins }
 import ./seats
-import ./span { Span }
-import ./track
-import ./trims { seconds, trims_of }
+import ./span { Span, Time, max_time }
+import ./timecode
+import ./track { Clip }
+import ./trims { Trims }
+
+// A slash separates the lines of the log.
+pub fn demo_of(lines: Str, guests: [Text] = []) -> Demo {
+  Demo { id: 1, title: "", log: lines.replace(" / ", "\n"), guests: guests_of(guests) }
+}
+
+pub fn guests_of(names: [Text]) -> Guests {
+  var all = Guests()
+  for name in names { all.set(name, true) }
+
+  all
+}
+
+pub fn guests_among(marked: [Who]) -> Guests { guests_of(marked.map(who => Text(who.name))) }
+
+pub fn pin(from: u8, to: u8, names: [Text]) -> Pin {
+  Pin { span: seconds(from, to), layout: Layout(:even, names.map(name => face(name))) }
+}
+
+pub fn pins_of(list: [Pin]) -> Pins {
+  var all = Pins()
+  for one in list { all.put(one) }
+
+  all
+}
+
+pub fn trims_of(spans: [Span]) -> Trims {
+  var all = Trims()
+  for span in spans { all = all.with_trim(span.from, span.to, max_time) }
+
+  all
+}
 
 pub fn video_of(demo: Demo) -> finished.Video {
   call = demo.guests.mark(log.read(demo.log, demo.pace.interjection).call)
   finished.video_of(call, demo.pace, demo.overrides.pins, demo.trims)
 }
 
-pub fn clips_of(demo: Demo) -> List<track.Clip> { video_of(demo).recorded_clips() }
+pub fn clips_of(demo: Demo) -> List<Clip> { video_of(demo).recorded_clips() }
+
+// The demo's layouts, in the recording's time.
+pub fn outline(demo: Demo) -> List<Text> { described(clips_of(demo)) }
+
+pub fn described(clips: [Clip]) -> List<Text> {
+  clips.map(it => "{timecode.show_span(it.span)} {it.layout.name()}: {it.layout.cast()}")
+}
+
+pub fn motion_of(call: Call, pinned: [Pin] = [], pace: Pace = Pace {}) -> List<Segment> {
+  motion.segments(call, track.build(call, pace, pins_of(pinned)), pace.glide)
+}
+
+pub fn frame(all: [Segment], at: Time) -> List<Text> {
+  segment = all.first_where(it => it.span.has(at)) else return []
+  segment.moves.map(move => {
+    Pose { rect, opacity } = move.pose_at(at, segment.span)
+    "{move.source.label()} {rect.x},{rect.y} {rect.width}x{rect.height} {opacity}%"
+  })
+}
 
 // `clip` picks one of the track's layouts, and times are in tenths of a second.
 pub type Edit =
@@ -66,6 +120,21 @@ pub fn drawn(seed: Int) -> Demo {
   from = rng.below(120)
   if rng.chance(0.5) {
     demo.trims = trims_of([seconds(from, from + 1 + rng.below(20))])
+  }
+
+  demo
+}
+
+// A drawn demo in which Ana and Ben also take short turns, with a few by the guests Cy and Di.
+pub fn chatty(seed: Int) -> Demo {
+  var demo = Demo { ..drawn(seed), guests: guests_of(["cy", "di"]) }
+  var rng = random.new(seed), from = 3000
+  demo.log.add("0:00 cy joins\n0:00 di joins\n")
+  for _ in 0..30 {
+    speaker = Who.all[rng.below(if rng.chance(0.3) { 4 } else { 2 })]
+    span = Span { from, to: from + 500 + rng.below(demo.pace.minimum) }
+    demo.log.add("{timecode.show_span(span)} {speaker.name} speaks\n")
+    from = span.to
   }
 
   demo

@@ -1,6 +1,5 @@
 import ./calls { Who }
-import ./demos
-import ./guests { demo_of, guests_of, outline }
+import ./demos { demo_of, guests_among, outline }
 import ./library { Demo }
 
 test "a brief turn keeps the team in view, and no guest who's listening" {
@@ -26,11 +25,7 @@ test "no explanation calls a long turn brief, or overlooks someone who's left ou
   seed: u32,
   marked: List<Who>,
 ) {
-  video = demos.video_of(Demo {
-    ..demos.drawn(seed),
-    guests: guests_of(marked.map(who => Text(who.name))),
-  })
-
+  video = demos.video_of(Demo { ..demos.drawn(seed), guests: guests_among(marked) })
   for clip in video.clips {
     said = of(clip, video.call)
     if video.call.speech.any(it => (it.span.shared_with(clip.span)?.length() else 0) >= 20_000) {

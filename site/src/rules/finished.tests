@@ -1,10 +1,8 @@
-import ./calls { Event, generated, read_by_default }
-import ./demos
-import ./guests { demo_of, three_join }
+import ./calls { Event, generated, read_by_default, seconds }
+import ./demos { demo_of, described, pin, pins_of, trims_of }
+import ./guests { three_join }
 import ./pins { Pin }
 import ./timecode
-import ./track { pin, pins_of }
-import ./trims { seconds, trims_of }
 
 pub const log_a = "0:00 Ana joins / 0:00 Ben joins / 0:20-0:50 Ana speaks / 0:50-1:20 Ben speaks / 1:30 recording ends"
 
@@ -16,13 +14,9 @@ fn video(lines: Str, trimmed: [Span], pinned: [Pin] = []) -> Video {
   video_of(call, Pace {}, pins_of(pinned), trims_of(trimmed))
 }
 
-fn outline(clips: [Clip]) -> List<Text> {
-  clips.map(it => "{timecode.show_span(it.span)} {it.layout.name()}: {it.layout.cast()}")
-}
-
 test "the minimum time counts only kept time, so nobody is flashed up after a trim" {
   made = video(log_a, [seconds(0, 47)])
-  expect outline(made.clips) == [
+  expect described(made.clips) == [
     "0:00–0:06 Side by side: Ana, Ben",
     "0:06–0:33 Single face: Ben",
     "0:33–0:43 Side by side: Ana, Ben",
@@ -32,7 +26,7 @@ test "the minimum time counts only kept time, so nobody is flashed up after a tr
 }
 
 test "the kept part of some speech may be an interjection" {
-  expect outline(video(log_a, [seconds(0, 49)]).clips) == [
+  expect described(video(log_a, [seconds(0, 49)]).clips) == [
     "0:00–0:06 Spotlight: Ben, Ana",
     "0:06–0:31 Single face: Ben",
     "0:31–0:41 Side by side: Ben, Ana",
@@ -42,9 +36,9 @@ test "the kept part of some speech may be an interjection" {
 test "a trim that puts a guest's words just before the slides makes them last words" {
   lines = "{three_join} / 0:00-1:00 Ana speaks / 1:00-1:03 Judy speaks / 1:03-1:30 Ana speaks / 1:30-2:00 Ana shares / 1:30-2:00 Ana speaks / 2:00 recording ends"
   var demo = demo_of(lines, ["Judy"])
-  expect outline(demos.video_of(demo).clips)[1] == "1:00–1:06 Side by side: Judy, Ana"
+  expect described(demos.video_of(demo).clips)[1] == "1:00–1:06 Side by side: Judy, Ana"
   demo.trims = trims_of([seconds(63, 90)])
-  expect outline(demos.video_of(demo).clips) == [
+  expect described(demos.video_of(demo).clips) == [
     "0:00–0:57 Single face: Ana",
     "0:57–1:03 Side by side: Judy, Ana",
     "1:03–1:33 Slides + face: Ana’s screen, Ana",
@@ -53,7 +47,7 @@ test "a trim that puts a guest's words just before the slides makes them last wo
 
 test "a layout runs across a seam, and is two pieces in the recording's time" {
   made = video(tide, [seconds(28, 42)])
-  expect outline(made.clips)[1] == "0:10–1:06 Slides + face: Ana’s screen, Ana"
+  expect described(made.clips)[1] == "0:10–1:06 Slides + face: Ana’s screen, Ana"
   expect made.recorded_clips()[1..3].map(it => it.span) == [seconds(10, 28), seconds(42, 80)]
 }
 
@@ -65,7 +59,7 @@ test "a dropout that's trimmed changes nothing, even just before a listener leav
 
 test "a reconnection in a trim still ends a share that has no range" {
   lines = "0:00 Ana joins / 0:00 Ana shares / 0:30 Ana joins / 0:30 Ana leaves / 1:00 Ana leaves"
-  expect outline(video(lines, [seconds(28, 42)]).clips)
+  expect described(video(lines, [seconds(28, 42)]).clips)
     == ["0:00–0:28 Slides only: Ana’s screen", "0:28–0:46 Single face: Ana"]
 }
 
@@ -79,7 +73,7 @@ test "a pin keeps its kept parts, and only they can have an empty seat" {
 }
 
 test "a pin past the end of the log still sets the demo's length while it's trimmed" {
-  expect outline(video("0:00-0:15 Ana joins", [seconds(25, 45)], [pin(30, 40, ["Ana"])]).clips)
+  expect described(video("0:00-0:15 Ana joins", [seconds(25, 45)], [pin(30, 40, ["Ana"])]).clips)
     == ["0:00–0:15 Single face: Ana", "0:15–0:25 Empty frame: "]
 }
 

@@ -1,7 +1,6 @@
-import random
 import ./call { Feed, Speech, face, screen }
-import ./calls { Event, Who, trio }
-import ./demos { clips_of }
+import ./calls { Event, Who, seconds, trio }
+import ./demos { chatty, demo_of, guests_among, guests_of, outline, trims_of }
 import ./finished
 import ./layout { Layout }
 import ./library { Demo }
@@ -13,15 +12,7 @@ import ./scenes
 import ./span { Span }
 import ./timecode
 import ./track
-import ./trims { seconds, trims_of }
 import ./turns
-
-pub fn guests_of(names: [Text]) -> Guests {
-  var all = Guests()
-  for name in names { all.set(name, true) }
-
-  all
-}
 
 test "a mark goes by the name, whatever its capitals, and does nothing for one that's missing" {
   expect guests_of(["CY", "Di", "ana"]).mark(trio([])).guests == ["Ana", "Cy"]
@@ -37,14 +28,6 @@ test "unmarking someone takes their mark under any spelling, and leaves the othe
 // A slash separates the lines of a log.
 pub const three_join = "0:00 Judy joins / 0:00 Ana joins / 0:00 Ben joins"
 pub const log_b = "0:00 Judy joins / 0:00 Ana joins / 0:00 Ben joins / 0:20-0:50 Ana speaks / 0:50-1:00 Judy speaks / 1:00-1:10 Ben speaks / 1:30 recording ends"
-
-pub fn demo_of(lines: Str, guests: [Text] = []) -> Demo {
-  Demo { id: 1, title: "", log: lines.replace(" / ", "\n"), guests: guests_of(guests) }
-}
-
-pub fn outline(demo: Demo) -> List<Text> {
-  clips_of(demo).map(it => "{timecode.show_span(it.span)} {it.layout.name()}: {it.layout.cast()}")
-}
 
 fn exported(demo: Demo) -> Text { output.write([demo], :json) }
 
@@ -193,7 +176,7 @@ test "until the team leaves, silent guests make no difference to the track" (
   var lines = "0:00-{end} Ida joins\n{calls.log_of(events)}"
   for who in Who.all { lines.add("{end} {who.name} leaves\n") }
 
-  plain = guests_of(marked.map(who => Text(who.name))).mark(calls.read_by_default(lines).call)
+  plain = guests_among(marked).mark(calls.read_by_default(lines).call)
   var visited = copy plain
   for index, visit in visits {
     (name, from) = ("Guest{index}", Int(visit.at) * 500)
@@ -227,7 +210,7 @@ test "one of the team stands in for slides, though a guest joined first" {
   expect outline(demo) == ["0:00–0:03 Single face: Ana", "0:03–0:30 Slides only: Ana’s screen"]
 }
 
-pub fn marked_demo(events: [Event], marked: [Who], pace: Pace) -> Demo {
+fn marked_demo(events: [Event], marked: [Who], pace: Pace) -> Demo {
   Demo { ..demo_of(calls.log_of(events), marked.map(who => Text(who.name))), pace }
 }
 
@@ -259,7 +242,7 @@ test "once a layout has had its minimum time, a listening guest makes way for th
   marked: List<Who>,
   pace: Pace,
 ) {
-  call = guests_of(marked.map(who => Text(who.name))).mark(calls.generated(events))
+  call = guests_among(marked).mark(calls.generated(events))
   all = scenes.of(call, pace)
   for clip in track.build(call, pace, Pins()) {
     for at in clip.span.from + pace.minimum..clip.span.to by 500 {
@@ -273,21 +256,6 @@ test "once a layout has had its minimum time, a listening guest makes way for th
       }
     }
   }
-}
-
-// A drawn demo in which Ana and Ben also take short turns, with a few by the guests Cy and Di.
-pub fn chatty(seed: Int) -> Demo {
-  var demo = Demo { ..demos.drawn(seed), guests: guests_of(["cy", "di"]) }
-  var rng = random.new(seed), from = 3000
-  demo.log.add("0:00 cy joins\n0:00 di joins\n")
-  for _ in 0..30 {
-    speaker = Who.all[rng.below(if rng.chance(0.3) { 4 } else { 2 })]
-    span = Span { from, to: from + 500 + rng.below(demo.pace.minimum) }
-    demo.log.add("{timecode.show_span(span)} {speaker.name} speaks\n")
-    from = span.to
-  }
-
-  demo
 }
 
 test "while the team is there, an automatic layout has a guest only near one of their turns" (
@@ -320,7 +288,7 @@ test "when people take turns, a guest who has the floor is on screen" (
     at = to + Int(silence) * 100
   }
 
-  call = guests_of(marked.map(who => Text(who.name))).mark(trio(events))
+  call = guests_among(marked).mark(trio(events))
   clips = track.build(call, pace, Pins())
   for speech in call.speech.filter(it => it.span.length() >= pace.interjection) {
     for clip in clips.filter(it => it.span.overlaps(speech.span)) {

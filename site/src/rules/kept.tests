@@ -1,4 +1,5 @@
-import ./trims { seconds, trims_of }
+import ./calls { seconds }
+import ./demos { trims_of }
 
 test "a time maps to the finished video and back, and a trimmed one maps to its seam" {
   kept = Kept(trims_of([seconds(0, 5), seconds(28, 42), seconds(80, 200)]), 90_000)

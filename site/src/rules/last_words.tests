@@ -1,7 +1,7 @@
 // Speech that begins just before a share's start or end, or the demo's end.
 import ./call { face, screen }
-import ./demos { clips_of }
-import ./guests { demo_of, outline, three_join }
+import ./demos { clips_of, demo_of, outline }
+import ./guests { three_join }
 import ./layout { Layout }
 import ./library { Demo }
 import ./output

@@ -1,20 +1,7 @@
 import ./calls { Event, generated, trio }
+import ./demos { frame, motion_of, pin, pins_of }
 import ./pace { Pace }
-import ./pins { Pin }
 import ./timecode
-import ./track { pin, pins_of }
-
-pub fn motion_of(call: Call, pinned: [Pin] = [], pace: Pace = Pace {}) -> List<Segment> {
-  segments(call, track.build(call, pace, pins_of(pinned)), pace.glide)
-}
-
-pub fn frame(all: [Segment], at: Time) -> List<Text> {
-  segment = all.first_where(it => it.span.has(at)) else return []
-  segment.moves.map(move => {
-    Pose { rect, opacity } = move.pose_at(at, segment.span)
-    "{move.source.label()} {rect.x},{rect.y} {rect.width}x{rect.height} {opacity}%"
-  })
-}
 
 test "a tile that stays glides, and one that arrives fades in" {
   all = motion_of(trio([]), [pin(0, 10, ["Ana"]), pin(10, 20, ["Ben", "Ana"])])

@@ -1,12 +1,11 @@
-import ./calls { Event }
-import ./demos { Edit, apply, clips_of }
+import ./calls { Event, seconds }
+import ./demos { Edit, apply, clips_of, demo_of, trims_of }
 import ./finished { log_a, tide }
 import ./overrides { Overrides }
 import ./pace
 import ./pins { Pin }
 import ./readings { dropout, duo }
 import ./span { Span }
-import ./trims { seconds, trims_of }
 
 // Ida has the frame, makes room for Jo at 0:10, and leaves along with Jo at 0:20.
 const duet = "0:00-0:20 Ida joins\n0:10-0:20 Jo joins"
@@ -55,7 +54,7 @@ test "no exported tile is shown while absent, or is held over another" (
   chosen: pace.Pace,
 ) {
   var overrides = Overrides()
-  overrides.pin(track.pin(2, 30, ["di", "ben", "cy"]))
+  overrides.pin(demos.pin(2, 30, ["di", "ben", "cy"]))
   tiles =
     tracks_of(Demo { id: 1, title: "", log: calls.log_of(events), pace: chosen, overrides }).tiles
   call = calls.generated(events)
@@ -79,9 +78,6 @@ test "the last millisecond of a glide isn't called a hold, though nothing moves 
   spans = tracks_of(Demo { id: 1, title: "", log: text }).tiles.flat_map(tile => tile.spans)
   expect spans.filter(it => it.from_ms == 30_799).map(it => it.easing) == [:smoothstep, :smoothstep]
 }
-
-// A slash separates the lines of the log.
-fn demo_of(lines: Str) -> Demo { Demo { id: 1, title: "", log: lines.replace(" / ", "\n") } }
 
 fn with_first_cut_at(take demo: Demo, at: Time) -> Demo {
   clips = clips_of(demo)
@@ -387,7 +383,7 @@ test "a leave in a trim happens at its seam, and a visit in one never happens" {
 
 test "a pin holds its seats across a seam" {
   var demo = trimmed(log_a, [seconds(40, 50)])
-  demo.overrides.pin(track.pin(30, 60, ["Ben", "Ana"]))
+  demo.overrides.pin(demos.pin(30, 60, ["Ben", "Ana"]))
   expect exported(demo).filter(row => row.starts_with("30000-"))
     == ["30000-50000 Ben: 928x522 at 23,279 100%", "30000-50000 Ana: 928x522 at 969,279 100%"]
 }
@@ -395,7 +391,7 @@ test "a pin holds its seats across a seam" {
 test "a pin that's under a trim makes no difference" {
   var demo = trimmed(log_a, [seconds(30, 45)])
   unpinned = write([demo], :json)
-  demo.overrides.pin(track.pin(35, 40, ["Ben"]))
+  demo.overrides.pin(demos.pin(35, 40, ["Ben"]))
   expect write([demo], :json) == unpinned
   expect exported(demo).has("20800-35000 Ana: 1408x792 at 23,144 100%")
 }

@@ -1,11 +1,9 @@
 // What a pin does to the automatic layouts before it.
-import ./calls { Who }
-import ./demos { video_of }
-import ./guests { demo_of, guests_of, outline, three_join }
+import ./calls { Who, seconds }
+import ./demos { demo_of, guests_among, outline, video_of }
+import ./guests { three_join }
 import ./pins { Pin }
 import ./span { Span }
-import ./track
-import ./trims { seconds }
 
 test "pinning a layout keeps the short share before it" {
   var demo = demo_of(
@@ -53,7 +51,7 @@ test "a guest's layout runs on to a pin that's under the minimum time away" {
   )
 
   expect outline(demo)[1] == "0:20–0:30 Spotlight: Judy, Ana, Ben"
-  demo.overrides.pin(track.pin(33, 60, ["Ana"]))
+  demo.overrides.pin(demos.pin(33, 60, ["Ana"]))
   expect outline(demo)[1] == "0:20–0:33 Spotlight: Judy, Ana, Ben"
   expect demos.clips_of(demo)[1].origin is :automatic(_)
 }
@@ -63,8 +61,8 @@ test "pinning a whole automatic layout, unchanged, changes no earlier layout" (
   marked: List<Who>,
   is_chatty: Bool,
 ) {
-  var demo = if is_chatty { guests.chatty(seed) } else { demos.drawn(seed) }
-  demo.guests = guests_of(marked.map(who => Text(who.name)))
+  var demo = if is_chatty { demos.chatty(seed) } else { demos.drawn(seed) }
+  demo.guests = guests_among(marked)
   video = video_of(demo)
   for index, clip in video.clips {
     if clip.origin is not :automatic(_) { continue }

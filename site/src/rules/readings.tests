@@ -1,9 +1,7 @@
 // What the lines of a log mean for the layouts, from its text to the finished track.
 import ./calls { read_by_default }
-import ./demos { clips_of }
-import ./guests { demo_of }
+import ./demos { demo_of, outline }
 import ./library { Demo }
-import ./timecode
 
 // Ana and Ben join a call of 1:30, in which these things happen. A slash separates the lines.
 pub fn duo(lines: Str) -> Demo {
@@ -12,16 +10,10 @@ pub fn duo(lines: Str) -> Demo {
   Demo { id: 1, title: "", log: text }
 }
 
-fn layouts(demo: Demo) -> List<Text> {
-  clips_of(demo).map(clip => {
-    "{timecode.show_span(clip.span)} {clip.layout.name()}: {clip.layout.cast()}"
-  })
-}
-
 pub const dropout = "0:30 Ana leaves / 0:40 Ana joins"
 
 test "a talk over slides carries on after a dropout" {
-  expect layouts(duo("0:10-1:20 Ana speaks / 0:10-1:20 Ana shares / {dropout}")) == [
+  expect outline(duo("0:10-1:20 Ana speaks / 0:10-1:20 Ana shares / {dropout}")) == [
     "0:00–0:10 Side by side: Ana, Ben",
     "0:10–0:30 Slides + face: Ana’s screen, Ana",
     "0:30–0:40 Single face: Ben",
@@ -30,7 +22,7 @@ test "a talk over slides carries on after a dropout" {
   ]
 }
 
-fn slides(demo: Demo) -> List<Text> { layouts(demo).filter(it => it.contains("screen")) }
+fn slides(demo: Demo) -> List<Text> { outline(demo).filter(it => it.contains("screen")) }
 
 test "a share with a range resumes until it's stopped, and one with none doesn't resume" {
   rest = "{dropout} / 1:00 Ana stops sharing"
@@ -55,12 +47,12 @@ pub fn ben_stops_at(time: Str) -> Demo {
 const ana_then_ben: List<Text> = ["0:00–1:00 Single face: Ana", "1:00–1:30 Single face: Ben"]
 
 test "a yeah with a stop of its own doesn't take the speaker off" {
-  expect layouts(ben_stops_at(each("0:20", "0:21", "0:21.999"))) == ana_then_ben
+  expect outline(ben_stops_at(each("0:20", "0:21", "0:21.999"))) == ana_then_ben
 }
 
 test "speech that reaches the limit ends the speaker's, until the limit is raised" {
   var demo = ben_stops_at("0:22")
-  expect layouts(demo) == [
+  expect outline(demo) == [
     "0:00–0:20 Single face: Ana",
     "0:20–0:26 Spotlight: Ben, Ana",
     "0:26–1:00 Side by side: Ben, Ana",
@@ -68,12 +60,12 @@ test "speech that reaches the limit ends the speaker's, until the limit is raise
   ]
 
   demo.pace.interjection = 3000
-  expect layouts(demo) == ana_then_ben
+  expect outline(demo) == ana_then_ben
 }
 
 test "someone who reconnects stays in the call, whichever of the two lines is first" {
   lines = each("0:30 Ana joins / 0:30 Ana leaves", "0:30 Ana leaves / 0:30 Ana joins")
-  expect layouts(duo(lines)) == ["0:00–1:30 Side by side: Ana, Ben"]
+  expect outline(duo(lines)) == ["0:00–1:30 Side by side: Ana, Ben"]
 }
 
 test "slides carry on when their share is started again just before it's stopped" {
@@ -100,7 +92,7 @@ test "someone who has finished speaking gives up the frame" {
     "0:00 Ana joins / 0:00 Ben joins / 0:00 Ana speaks / 0:30 Ana finished speaking / 1:00 recording ends"
   )
 
-  expect layouts(demo) == ["0:00–0:30 Single face: Ana", "0:30–1:00 Side by side: Ana, Ben"]
+  expect outline(demo) == ["0:00–0:30 Single face: Ana", "0:30–1:00 Side by side: Ana, Ben"]
   expect read_by_default(demo.log).problems == []
 }
 
@@ -109,6 +101,6 @@ test "a share that began before the recording is shown until it's finished, by t
     "2:00 PM recording starts / 1:59 PM Ana joins / 1:59:30 PM Ana shares / 2:00:30 PM Ana finished sharing / 2:01 PM recording ends"
   )
 
-  expect layouts(demo) == ["0:00–0:30 Slides only: Ana’s screen", "0:30–1:00 Single face: Ana"]
+  expect outline(demo) == ["0:00–0:30 Slides only: Ana’s screen", "0:30–1:00 Single face: Ana"]
   expect read_by_default(demo.log).problems == []
 }

@@ -1,10 +1,10 @@
 import ./call { face, screen }
 import ./calls { Event, generated, trio }
-import ./demos { Edit }
+import ./demos { Edit, frame, motion_of, pin, pins_of }
 import ./layout { Layout }
 import ./library { Demo }
-import ./motion { Segment, frame, motion_of }
-import ./track { pin }
+import ./motion { Segment }
+import ./track
 
 // Ana has moved up to the large seat, and the small one is empty.
 fn with_empty_seat(from: u8, to: u8) -> Pin {
@@ -31,7 +31,7 @@ test "a pin's empty seat stays empty, though others are free to take it" (pace: 
 test "the stand-ins of a gap are never seen in the pins on either side" (pace: Pace) {
   (call, slow) = (any_talk(), Pace { ..pace, minimum: max(pace.minimum, 2001) })
   pinned = [pin(10, 20, ["Di", "Ana"]), pin(22, 30, ["Ben", "Di"])]
-  clips = track.build(call, slow, track.pins_of(pinned))
+  clips = track.build(call, slow, pins_of(pinned))
   expect clips.any(it => it.span.to == 22_000 and it.origin == :borrowed(has_stand_ins: true))
 
   all = motion_of(call, pinned, slow)

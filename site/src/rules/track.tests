@@ -1,19 +1,8 @@
 import ./call { Speech, face }
 import ./calls { Event, generated, read_by_default, trio }
+import ./demos { pin, pins_of }
 import ./span { second }
 import ./timecode
-
-pub fn pin(from: u8, to: u8, names: [Text]) -> Pin {
-  span = Span { from: Int(from) * second, to: Int(to) * second }
-  Pin { span, layout: Layout(:even, names.map(name => face(name))) }
-}
-
-pub fn pins_of(list: [Pin]) -> Pins {
-  var all = Pins()
-  for one in list { all.put(one) }
-
-  all
-}
 
 fn outline(call: Call, pinned: [Pin] = []) -> List<Text> {
   build(call, Pace {}, pins_of(pinned)).map(clip => {

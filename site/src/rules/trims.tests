@@ -1,13 +1,5 @@
-import ./span { max_time, second }
-
-pub fn seconds(from: Int, to: Int) -> Span { Span { from: from * second, to: to * second } }
-
-pub fn trims_of(spans: [Span]) -> Trims {
-  var all = Trims()
-  for span in spans { all = all.with_trim(span.from, span.to, max_time) }
-
-  all
-}
+import ./calls { seconds }
+import ./demos { trims_of }
 
 test "trims that touch or overlap become one" {
   expect trims_of([seconds(10, 20), seconds(20, 30)]).list == [seconds(10, 30)]
