@@ -1,9 +1,10 @@
 import json
-import test_tabs { BrowserTab, css, open_blank_tab, open_tab, wait }
-import ./rules/library { Demo, Library }
+import test_tabs { css, open_blank_tab, open_tab, wait }
+import ./rules/library { Demo }
+import ./rules/logs { with_line_breaks }
 import ./rules/pace { Pace }
 import ./rules/timecode
-import ./views/pages { paste_log, scrub_to }
+import ./views/pages { paste_log, saved_demo, scrub_to }
 
 with test_tabs
 
@@ -47,10 +48,6 @@ test "saved trims that touch aren't loaded" {
   }
 }
 
-fn saved_demo(tab: BrowserTab) -> Demo {
-  json.decode<Library>(tab.stored(:unsent, "demos") else panic("something was saved")).demos[0]
-}
-
 test "changing the log, a slider, the title or Done leaves the saved pins and splits alone" {
   tab = open_tab("/")
   for (second, button) in [(30.0, "Pin"), (75.0, "Split")] {
@@ -85,7 +82,7 @@ test "a saved pin stays as it was, though its log has a dropout, a yeah and a re
       "0:10-1:20 Ana shares / 0:30 Ana leaves / 0:40 Ana joins / 0:50 Ben joins / 0:50 Ben leaves",
     ],
   )
-  log = json.encode(lines.join(" / ").replace(" / ", "\n"))
+  log = json.encode(with_line_breaks(lines.join(" / ")))
   layout = `{"style":"even","sources":[{"person":"Ana","kind":"face"}]}`
   pins = `{"list":[{"span":{"from":50000,"to":70000},"layout":` + layout + `}]}`
   demo = `{"id":1,"title":"Mine","log":` + log + `,"overrides":{"pins":` + pins + `}}`

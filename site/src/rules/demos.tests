@@ -7,6 +7,7 @@ import ./guests { Guests }
 import ./layout { Layout }
 import ./library { Demo }
 import ./log
+import ./logs { with_line_breaks }
 import ./motion { Pose, Segment }
 import ./pace { Pace }
 import ./pins { Pin, Pins }
@@ -18,7 +19,19 @@ import ./trims { Trims }
 
 // A slash separates the lines of the log.
 pub fn demo_of(lines: Str, guests: [Text] = []) -> Demo {
-  Demo { id: 1, title: "", log: lines.replace(" / ", "\n"), guests: guests_of(guests) }
+  Demo { id: 1, title: "", log: with_line_breaks(lines), guests: guests_of(guests) }
+}
+
+// Ana and Ben join a call of 1:30, in which these things happen.
+pub fn duo(lines: Str) -> Demo {
+  demo = demo_of("0:00 Ana joins / 0:00 Ben joins / {lines} / 1:30 recording ends")
+  expect calls.read_by_default(demo.log).problems == []
+  demo
+}
+
+// Ben says something at 0:20, while Ana has the floor, and takes over at 1:00.
+pub fn ben_stops_at(time: Str) -> Demo {
+  duo("0:00 Ana speaks / 0:20 Ben speaks / {time} Ben stops speaking / 1:00 Ben speaks")
 }
 
 pub fn guests_of(names: [Text]) -> Guests {

@@ -1,21 +1,16 @@
 import ./calls { Event, generated, read_by_default, seconds }
 import ./demos { demo_of, described, pin, pins_of, trims_of }
-import ./guests { three_join }
+import ./logs { ana_then_ben, talk_with_dropout, three_join, with_line_breaks }
 import ./pins { Pin }
 import ./timecode
 
-pub const log_a = "0:00 Ana joins / 0:00 Ben joins / 0:20-0:50 Ana speaks / 0:50-1:20 Ben speaks / 1:30 recording ends"
-
-pub const tide = "0:00 Ana joins / 0:00 Ben joins / 0:10-1:20 Ana speaks / 0:10-1:20 Ana shares / 0:30 Ana leaves / 0:40 Ana joins / 1:30 recording ends"
-
-// A slash separates the lines of the log.
 fn video(lines: Str, trimmed: [Span], pinned: [Pin] = []) -> Video {
-  call = read_by_default(lines.replace(" / ", "\n")).call
+  call = read_by_default(with_line_breaks(lines)).call
   video_of(call, Pace {}, pins_of(pinned), trims_of(trimmed))
 }
 
 test "the minimum time counts only kept time, so nobody is flashed up after a trim" {
-  made = video(log_a, [seconds(0, 47)])
+  made = video(ana_then_ben, [seconds(0, 47)])
   expect described(made.clips) == [
     "0:00–0:06 Side by side: Ana, Ben",
     "0:06–0:33 Single face: Ben",
@@ -26,7 +21,7 @@ test "the minimum time counts only kept time, so nobody is flashed up after a tr
 }
 
 test "the kept part of some speech may be an interjection" {
-  expect described(video(log_a, [seconds(0, 49)]).clips) == [
+  expect described(video(ana_then_ben, [seconds(0, 49)]).clips) == [
     "0:00–0:06 Spotlight: Ben, Ana",
     "0:06–0:31 Single face: Ben",
     "0:31–0:41 Side by side: Ben, Ana",
@@ -46,7 +41,7 @@ test "a trim that puts a guest's words just before the slides makes them last wo
 }
 
 test "a layout runs across a seam, and is two pieces in the recording's time" {
-  made = video(tide, [seconds(28, 42)])
+  made = video(talk_with_dropout, [seconds(28, 42)])
   expect described(made.clips)[1] == "0:10–1:06 Slides + face: Ana’s screen, Ana"
   expect made.recorded_clips()[1..3].map(it => it.span) == [seconds(10, 28), seconds(42, 80)]
 }
@@ -64,7 +59,7 @@ test "a reconnection in a trim still ends a share that has no range" {
 }
 
 test "a pin keeps its kept parts, and only they can have an empty seat" {
-  lines = "{log_a} / 0:40 Ben leaves / 0:50 Ben joins"
+  lines = "{ana_then_ben} / 0:40 Ben leaves / 0:50 Ben joins"
   until = each(49, 50)
   made = video(lines, [seconds(40, until)], [pin(30, 60, ["Ben", "Ana"])])
   [pinned] = made.clips.filter(it => it.origin is :pinned) else panic("there's one pin")

@@ -5,6 +5,7 @@ import ./finished
 import ./layout { Layout }
 import ./library { Demo }
 import ./log
+import ./logs { ana_then_ben, question_from_judy, three_join }
 import ./output
 import ./pace { Pace }
 import ./pins { Pin, Pins }
@@ -25,14 +26,10 @@ test "unmarking someone takes their mark under any spelling, and leaves the othe
   expect all == guests_of(["Di"])
 }
 
-// A slash separates the lines of a log.
-pub const three_join = "0:00 Judy joins / 0:00 Ana joins / 0:00 Ben joins"
-pub const log_b = "0:00 Judy joins / 0:00 Ana joins / 0:00 Ben joins / 0:20-0:50 Ana speaks / 0:50-1:00 Judy speaks / 1:00-1:10 Ben speaks / 1:30 recording ends"
-
 fn exported(demo: Demo) -> Text { output.write([demo], :json) }
 
 test "a guest is shown only while she has the floor" {
-  expect outline(demo_of(log_b)) == [
+  expect outline(demo_of(question_from_judy)) == [
     "0:00–0:20 Grid: Judy, Ana, Ben",
     "0:20–0:50 Single face: Ana",
     "0:50–1:00 Spotlight: Judy, Ana, Ben",
@@ -40,7 +37,7 @@ test "a guest is shown only while she has the floor" {
     "1:10–1:30 Grid: Judy, Ana, Ben",
   ]
 
-  expect outline(demo_of(log_b, ["Judy"])) == [
+  expect outline(demo_of(question_from_judy, ["Judy"])) == [
     "0:00–0:20 Side by side: Ana, Ben",
     "0:20–0:50 Single face: Ana",
     "0:50–1:00 Spotlight: Judy, Ana, Ben",
@@ -50,10 +47,9 @@ test "a guest is shown only while she has the floor" {
 }
 
 test "a guest who comes, interjects and goes makes no difference" {
-  team = "0:00 Ana joins / 0:00 Ben joins / 0:20-0:50 Ana speaks / 0:50-1:20 Ben speaks / 1:30 recording ends"
-  all = team.replace("0:20-", "0:08-1:25 Jo joins / 0:12-0:13 Jo speaks / 0:20-")
+  all = ana_then_ben.replace("0:20-", "0:08-1:25 Jo joins / 0:12-0:13 Jo speaks / 0:20-")
   expect outline(demo_of(all))[1] == "0:08–0:20 Grid: Ana, Ben, Jo"
-  expect exported(demo_of(all, ["Jo"])) == exported(demo_of(team))
+  expect exported(demo_of(all, ["Jo"])) == exported(demo_of(ana_then_ben))
   expect outline(demo_of(all, ["Jo"])) == [
     "0:00–0:20 Side by side: Ana, Ben",
     "0:20–0:50 Single face: Ana",
@@ -73,9 +69,10 @@ test "a guest's screen is shown, but doesn't bring her face on" {
 }
 
 test "a guest whose speech is trimmed to an interjection isn't exported" {
-  written = exported(Demo { ..demo_of(log_b, ["Judy"]), trims: trims_of([seconds(51, 60)]) })
+  written =
+    exported(Demo { ..demo_of(question_from_judy, ["Judy"]), trims: trims_of([seconds(51, 60)]) })
   expect not written.contains("Judy") and written.contains(`"length_ms": 81000`)
-  expect exported(demo_of(log_b, ["Judy"])).contains("Judy")
+  expect exported(demo_of(question_from_judy, ["Judy"])).contains("Judy")
 }
 
 test "a guest doesn't get a seat because all of the team are about to leave" {

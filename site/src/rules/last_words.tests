@@ -1,9 +1,9 @@
 // Speech that begins just before a share's start or end, or the demo's end.
 import ./call { face, screen }
 import ./demos { clips_of, demo_of, outline }
-import ./guests { three_join }
 import ./layout { Layout }
 import ./library { Demo }
+import ./logs { three_join }
 import ./output
 import ./pace { Pace }
 import ./timecode { show }

@@ -1,4 +1,5 @@
 import ./calls { read_by_default }
+import ./logs { with_line_breaks }
 import ./timecode
 
 fn feeds(text: Str) -> List<Text> {
@@ -269,7 +270,7 @@ test "among times with AM or PM, one with neither is read as it was meant, or el
 
 // A slash separates lines that all have this time.
 fn all_at(time: Str, lines: Str) -> Text {
-  lines.split('/').list().map(line => "\n{time} {line.trim()}").join("")
+  with_line_breaks(lines).lines().map(line => "\n{time} {line}").join("")
 }
 
 test "a reconnection reads as if the leave came just before the join, whatever is between them" {

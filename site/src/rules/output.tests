@@ -1,10 +1,9 @@
 import ./calls { Event, seconds }
-import ./demos { Edit, apply, clips_of, demo_of, trims_of }
-import ./finished { log_a, tide }
+import ./demos { Edit, apply, clips_of, demo_of, duo, trims_of }
+import ./logs { ana_then_ben, dropout, talk_over_slides, talk_with_dropout }
 import ./overrides { Overrides }
 import ./pace
 import ./pins { Pin }
-import ./readings { dropout, duo }
 import ./span { Span }
 
 // Ida has the frame, makes room for Jo at 0:10, and leaves along with Jo at 0:20.
@@ -117,9 +116,6 @@ test "a face stands in for slides that haven't started" {
   expect exported(with_first_cut_at(demo, 4000), until: 30_000)
     == ["0-4000 Ana: 1920x1080 at 0,0 100%", "4000-30000 Ana’s screen: 1920x1080 at 0,0 100%"]
 }
-
-const talk_over_slides =
-  "0:00 Ana joins / 0:00-1:00 Ana speaks / 0:04-1:00 Ana shares / 1:20 recording ends"
 
 test "the speaker moves up to a large seat with no picture, and a listener takes hers" {
   demo = with_first_cut_at(demo_of("{talk_over_slides} / 0:00 Ben joins"), 4000)
@@ -342,25 +338,25 @@ fn spans_of(demo: Demo, label: Str) -> List<Text> {
 }
 
 test "the export is in the finished video's time" {
-  expect kept_of(demo_of(log_a)) == ["0,90000,0"]
-  demo = trimmed(log_a, [seconds(0, 20), seconds(80, 90)])
+  expect kept_of(demo_of(ana_then_ben)) == ["0,90000,0"]
+  demo = trimmed(ana_then_ben, [seconds(0, 20), seconds(80, 90)])
   expect tracks_of(demo).length_ms == 60_000 and kept_of(demo) == ["0,60000,20000"]
   expect spans_of(demo, "Ana") == ["0-30000 hold", "30000-30800 smoothstep"]
   expect spans_of(demo, "Ben") == ["30000-30800 smoothstep", "30800-60000 hold"]
 }
 
 test "a glide runs across a seam" {
-  demo = trimmed(log_a, [Span { from: 50_300, to: 55_000 }])
+  demo = trimmed(ana_then_ben, [Span { from: 50_300, to: 55_000 }])
   expect spans_of(demo, "Ben")[2] == "50000-50800 smoothstep"
 }
 
 test "slides hold across a dropout that's trimmed" {
-  expect spans_of(trimmed(tide, [seconds(28, 42)]), "Ana’s screen")
+  expect spans_of(trimmed(talk_with_dropout, [seconds(28, 42)]), "Ana’s screen")
     == ["10000-10800 smoothstep", "10800-66000 hold"]
 }
 
 test "someone who's still away after a trim has left at its seam" {
-  demo = trimmed(tide, [seconds(28, 37)])
+  demo = trimmed(talk_with_dropout, [seconds(28, 37)])
   expect exported(demo).has("28000-34000 Ben: 1920x1080 at 0,0 100%")
   for tile in tracks_of(demo).tiles.filter(it => it.person == "Ana") {
     expect not tile.spans.any(it => it.from_ms < 34_000 and 28_000 < it.to_ms)
@@ -368,7 +364,7 @@ test "someone who's still away after a trim has left at its seam" {
 }
 
 test "a leave in a trim happens at its seam, and a visit in one never happens" {
-  demo = trimmed("{log_a} / 1:00 Ben leaves / 0:57-1:05 Cy joins", [seconds(55, 70)])
+  demo = trimmed("{ana_then_ben} / 1:00 Ben leaves / 0:57-1:05 Cy joins", [seconds(55, 70)])
   rows = exported(demo)
   expect rows[rows.size - 4..] == [
     "50800-55000 Ben: 1408x792 at 23,144 100%",
@@ -382,14 +378,14 @@ test "a leave in a trim happens at its seam, and a visit in one never happens" {
 }
 
 test "a pin holds its seats across a seam" {
-  var demo = trimmed(log_a, [seconds(40, 50)])
+  var demo = trimmed(ana_then_ben, [seconds(40, 50)])
   demo.overrides.pin(demos.pin(30, 60, ["Ben", "Ana"]))
   expect exported(demo).filter(row => row.starts_with("30000-"))
     == ["30000-50000 Ben: 928x522 at 23,279 100%", "30000-50000 Ana: 928x522 at 969,279 100%"]
 }
 
 test "a pin that's under a trim makes no difference" {
-  var demo = trimmed(log_a, [seconds(30, 45)])
+  var demo = trimmed(ana_then_ben, [seconds(30, 45)])
   unpinned = write([demo], :json)
   demo.overrides.pin(demos.pin(35, 40, ["Ben"]))
   expect write([demo], :json) == unpinned
@@ -397,7 +393,7 @@ test "a pin that's under a trim makes no difference" {
 }
 
 test "a demo of which nothing is left has no tiles" {
-  tracks = tracks_of(trimmed(log_a.replace("1:30", "0:15"), [seconds(0, 20)]))
+  tracks = tracks_of(trimmed(ana_then_ben.replace("1:30", "0:15"), [seconds(0, 20)]))
   expect tracks.length_ms == 0 and tracks.tiles == [] and tracks.kept == []
 }
 
@@ -445,10 +441,10 @@ test "a trimmed export has each untrimmed moment in turn, and nobody whom a repl
 
 test "the edit list has each demo's kept ranges, under the titles of the tiles' CSV" {
   all = [
-    Demo { ..trimmed(tide, [seconds(28, 42)]), title: "Tide" },
-    Demo { ..trimmed(log_a, [seconds(0, 90)]), title: "Tide" },
-    Demo { ..demo_of(log_a), title: "Tide" },
-    Demo { ..demo_of(log_a), title: "=1,2" },
+    Demo { ..trimmed(talk_with_dropout, [seconds(28, 42)]), title: "Tide" },
+    Demo { ..trimmed(ana_then_ben, [seconds(0, 90)]), title: "Tide" },
+    Demo { ..demo_of(ana_then_ben), title: "Tide" },
+    Demo { ..demo_of(ana_then_ben), title: "=1,2" },
   ]
 
   rows = csv.rows(write(all, :edit_list), ',')

@@ -1,7 +1,7 @@
 // What a pin does to the automatic layouts before it.
 import ./calls { Who, seconds }
 import ./demos { demo_of, guests_among, outline, video_of }
-import ./guests { three_join }
+import ./logs { three_join }
 import ./pins { Pin }
 import ./span { Span }
 

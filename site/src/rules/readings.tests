@@ -1,16 +1,8 @@
 // What the lines of a log mean for the layouts, from its text to the finished track.
 import ./calls { read_by_default }
-import ./demos { demo_of, outline }
+import ./demos { ben_stops_at, demo_of, duo, outline }
 import ./library { Demo }
-
-// Ana and Ben join a call of 1:30, in which these things happen. A slash separates the lines.
-pub fn duo(lines: Str) -> Demo {
-  text = "0:00 Ana joins / 0:00 Ben joins / {lines} / 1:30 recording ends".replace(" / ", "\n")
-  expect read_by_default(text).problems == []
-  Demo { id: 1, title: "", log: text }
-}
-
-pub const dropout = "0:30 Ana leaves / 0:40 Ana joins"
+import ./logs { dropout }
 
 test "a talk over slides carries on after a dropout" {
   expect outline(duo("0:10-1:20 Ana speaks / 0:10-1:20 Ana shares / {dropout}")) == [
@@ -39,15 +31,10 @@ test "a share that resumes doesn't take the frame from a newer one" {
   ]
 }
 
-// Ben says something at 0:20, while Ana has the floor, and takes over at 1:00.
-pub fn ben_stops_at(time: Str) -> Demo {
-  duo("0:00 Ana speaks / 0:20 Ben speaks / {time} Ben stops speaking / 1:00 Ben speaks")
-}
-
-const ana_then_ben: List<Text> = ["0:00–1:00 Single face: Ana", "1:00–1:30 Single face: Ben"]
+const uninterrupted: List<Text> = ["0:00–1:00 Single face: Ana", "1:00–1:30 Single face: Ben"]
 
 test "a yeah with a stop of its own doesn't take the speaker off" {
-  expect outline(ben_stops_at(each("0:20", "0:21", "0:21.999"))) == ana_then_ben
+  expect outline(ben_stops_at(each("0:20", "0:21", "0:21.999"))) == uninterrupted
 }
 
 test "speech that reaches the limit ends the speaker's, until the limit is raised" {
@@ -60,7 +47,7 @@ test "speech that reaches the limit ends the speaker's, until the limit is raise
   ]
 
   demo.pace.interjection = 3000
-  expect outline(demo) == ana_then_ben
+  expect outline(demo) == uninterrupted
 }
 
 test "someone who reconnects stays in the call, whichever of the two lines is first" {

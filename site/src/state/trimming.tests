@@ -1,5 +1,5 @@
 import test_tabs { BrowserTab, css }
-import ../rules/finished { log_a }
+import ../rules/logs { ana_then_ben }
 import ../views/pages { exported, layouts, open_saved, paste_log, scrub_to, trims }
 
 with test_tabs
@@ -24,7 +24,7 @@ fn type_time(tab: BrowserTab, field: Str, time: Str) {
 }
 
 test "the opening and the ending can be trimmed, and that survives a reload" {
-  tab = open_saved(log_a)
+  tab = open_saved(ana_then_ben)
   click_at(tab, 20.0, "Trim before")
   click_at(tab, 80.0, "Trim after")
   tab.reload()
@@ -34,7 +34,7 @@ test "the opening and the ending can be trimmed, and that survives a reload" {
 }
 
 test "the keys trim and restore too" {
-  tab = open_saved(log_a)
+  tab = open_saved(ana_then_ben)
   for key in ["right", "i", ".", "t", "t", "end", "left", "o"] { tab.press(key) }
 
   expect trims(tab) == ["0:00–0:01", "0:20–0:50", "1:29–1:30"]
@@ -44,7 +44,7 @@ test "the keys trim and restore too" {
 }
 
 test "trims that touch become one, Undo parts them, and the last of the video can't be trimmed" {
-  tab = open_saved(log_a)
+  tab = open_saved(ana_then_ben)
   trim(tab, 10.0, 20.0)
   trim(tab, 20.0, 30.0)
   expect trims(tab) == ["0:10–0:30"]
@@ -68,7 +68,7 @@ test "there's nothing to trim before the start, or after an end that's between t
 
 // Opens log A with a saved pin of these people, and no trims.
 fn open_pinned(from: F64, to: F64, people: [Text]) -> BrowserTab {
-  tab = open_saved(log_a)
+  tab = open_saved(ana_then_ben)
   sources = people.map(person => `{"kind":"face","person":"` + person + `"}`).join(",")
   span = `{"from":` + (from * 1000.0).to_fixed(0) + `,"to":` + (to * 1000.0).to_fixed(0) + `}`
   pin = `{"span":` + span + `,"layout":{"style":"even","sources":[` + sources + `]}}`

@@ -1,4 +1,5 @@
 import test_tabs { BrowserTab, css, open_tab, wait }
+import ../rules/logs { talk_over_slides, with_line_breaks }
 import ./pages { clock, current, layouts, open_saved, paste_log, scrub_to }
 
 with test_tabs
@@ -68,13 +69,10 @@ test "pins from a log that was pasted over stay until they're cleared" {
   expect current(tab) == "0:00–0:30 Single face: Ida"
 }
 
-const talk_over_slides =
-  "0:00 Ana joins\n0:00-1:00 Ana speaks\n0:04-1:00 Ana shares\n1:20 recording ends"
-
 // Moves the second layout to begin at `from`, and goes to the gap that's left before it.
-fn open_gap(log: Str, from: Str) -> BrowserTab {
+fn open_gap(lines: Str, from: Str) -> BrowserTab {
   tab = open_tab("/")
-  paste_log(tab, log)
+  paste_log(tab, with_line_breaks(lines))
   tab.click("Next layout")
   tab.type("From", from)
   tab.press("enter")
@@ -83,13 +81,13 @@ fn open_gap(log: Str, from: Str) -> BrowserTab {
 }
 
 test "a gap says that it has stand-ins, and has no warning if they fill its seats" {
-  tab = open_gap("{talk_over_slides}\n0:00 Ben joins", "0:04")
+  tab = open_gap("{talk_over_slides} / 0:00 Ben joins", "0:04")
   expect current(tab) == "0:00–0:04 Spotlight: Ana, Ben"
   expect tab.texts(css(".tile")) == ["Ana", "Ben"]
   expect tab.has_text(css(".why"), "stand-ins")
   expect tab.count(css(".inspector .alert")) == 0 and tab.count(css(".clip .has-gap")) == 0
 
-  paste_log(tab, talk_over_slides.replace("0:04", "0:00"))
+  paste_log(tab, with_line_breaks(talk_over_slides).replace("0:04", "0:00"))
   expect tab.texts(css(".tile > span")) == ["Ana’s screen", "Ana"]
   expect tab.is_visible("Beside a pin") and not tab.has_text(css(".why"), "stand-ins")
 }

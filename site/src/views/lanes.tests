@@ -1,8 +1,7 @@
-import json
 import test_tabs { BrowserTab, css, open_tab }
-import ../rules/guests { log_b }
-import ../rules/library { Demo, Library }
-import ./pages { current, exported, layouts, open_saved, paste_log, scrub_to }
+import ../rules/library { Demo }
+import ../rules/logs { question_from_judy, with_line_breaks }
+import ./pages { current, exported, layouts, open_saved, paste_log, saved_demo, scrub_to }
 
 with test_tabs
 
@@ -14,7 +13,7 @@ fn guest_lanes(tab: BrowserTab) -> List<Text> {
 }
 
 test "a guest's mark pins nothing, survives a reload, and can be taken off and undone" {
-  tab = open_saved(log_b)
+  tab = open_saved(question_from_judy)
   unmarked = exported(tab)
   expect guest_lanes(tab) == [] and not tab.is_checked(judy)
   tab.click(judy)
@@ -37,19 +36,15 @@ test "a guest's mark pins nothing, survives a reload, and can be taken off and u
 }
 
 test "each mark is a step to undo, by the keys too" {
-  tab = open_saved(log_b)
+  tab = open_saved(question_from_judy)
   for name in ["Judy", "Ben"] { tab.click("{name} is a guest") }
 
   tab.press("ctrl+z")
   expect guest_lanes(tab) == ["Judy"] and not tab.is_checked("Ben is a guest")
 }
 
-fn saved_demo(tab: BrowserTab) -> Demo {
-  json.decode<Library>(tab.stored(:unsent, "demos") else panic("something was saved")).demos[0]
-}
-
 test "marking and unmarking change no pin, split or trim" {
-  tab = open_saved(log_b, [(80, 85)])
+  tab = open_saved(question_from_judy, [(80, 85)])
   for (second, button) in [(10.0, "Pin"), (30.0, "Split")] {
     scrub_to(tab, second)
     tab.click(button)
@@ -65,7 +60,7 @@ test "marking and unmarking change no pin, split or trim" {
 }
 
 test "a silent guest isn't offered but can be added, and Clear all leaves her mark" {
-  tab = open_saved(log_b)
+  tab = open_saved(question_from_judy)
   tab.click(judy)
   grid = css(".shapes button", text: "Grid")
   scrub_to(tab, 55.0)
@@ -83,9 +78,9 @@ test "a silent guest isn't offered but can be added, and Clear all leaves her ma
 }
 
 test "a mark goes by the name, waits for it to come back, and belongs to one demo" {
-  tab = open_saved(log_b)
+  tab = open_saved(question_from_judy)
   tab.click(judy)
-  text = log_b.replace(" / ", "\n")
+  text = with_line_breaks(question_from_judy)
   paste_log(tab, text.replace("Judy", "JUDY"))
   expect guest_lanes(tab) == ["JUDY"] and layouts(tab)[0] == "0:00–0:20 Side by side: Ana, Ben"
   paste_log(tab, text.lines().filter(line => not line.contains("Judy")).join("\n"))
@@ -101,7 +96,7 @@ test "a mark goes by the name, waits for it to come back, and belongs to one dem
 }
 
 test "marks that are made in two tabs are both kept" {
-  tab = open_saved(log_b)
+  tab = open_saved(question_from_judy)
   other = open_tab("/")
   tab.click(judy)
   other.click("Ben is a guest")

@@ -1,5 +1,5 @@
 import test_tabs { css, open_tab }
-import ../rules/readings { ben_stops_at }
+import ../rules/demos { ben_stops_at }
 import ./pages { clock, current, paste_log, scrub_to }
 
 with test_tabs

@@ -1,6 +1,8 @@
 // Steps and questions that the page tests share.
 import json
 import test_tabs { BrowserTab, css, open_tab }
+import ../rules/library { Demo, Library }
+import ../rules/logs { with_line_breaks }
 
 fn total_seconds(tab: BrowserTab) -> F64 {
   tab.attribute(css("#ruler"), "aria-valuemax")?.to_float() else panic("the ruler has a length")
@@ -46,11 +48,16 @@ pub fn paste_log(tab: BrowserTab, text: Str) {
 pub fn open_saved(lines: Str, trimmed: [(Int, Int)] = []) -> BrowserTab {
   spans = trimmed.map(((from, to)) => "\{\"from\":{from * 1000},\"to\":{to * 1000}}")
   trims = if spans.is_empty() { "" } else { `,"trims":{"list":[` + spans.join(",") + `]}` }
-  demo = `{"id":1,"title":"Tide","log":` + json.encode(lines.replace(" / ", "\n")) + trims + `}`
+  demo = `{"id":1,"title":"Tide","log":` + json.encode(with_line_breaks(lines)) + trims + `}`
   tab = open_tab("/")
   tab.store(:unsent, "demos", `{"next_id":2,"demos":[` + demo + `]}`)
   tab.reload()
   tab
+}
+
+// The first demo, as it's saved now.
+pub fn saved_demo(tab: BrowserTab) -> Demo {
+  json.decode<Library>(tab.stored(:unsent, "demos") else panic("something was saved")).demos[0]
 }
 
 // The JSON that's downloaded, without its spaces.

@@ -1,6 +1,6 @@
 import random
 import test_tabs { BrowserTab, css, open_tab }
-import ../rules/finished { log_a }
+import ../rules/logs { ana_then_ben, with_line_breaks }
 import ./pages { current, layouts, open_saved, paste_log, scrub_to, trims }
 
 with test_tabs
@@ -60,7 +60,7 @@ test "a typed time is dropped once the demo has changed, so it can't undo that c
 }
 
 test "typing a trim's end moves it, pins nothing, and keeps the trim selected" {
-  tab = open_saved(log_a, [(0, 47)])
+  tab = open_saved(ana_then_ben, [(0, 47)])
   expect layouts(tab).map(label => label.cut_text("–").0) == ["0:47", "0:53", "1:20"]
   tab.type("To", "0:49")
   tab.press("enter")
@@ -72,7 +72,7 @@ test "typing a trim's end moves it, pins nothing, and keeps the trim selected" {
 }
 
 test "a typed time that would empty a trim or the video is refused with a reason" {
-  tab = open_saved(log_a, [(0, 10), (20, 90)])
+  tab = open_saved(ana_then_ben, [(0, 10), (20, 90)])
   for (typed, reason) in [
     ("0:00", "That trim would be empty."),
     ("0:20", "That trim would leave no video."),
@@ -89,7 +89,7 @@ test "a typed time that would empty a trim or the video is refused with a reason
 }
 
 test "a time that's left by a click goes to what it was typed for, between a trim and a layout" {
-  tab = open_saved(log_a, [(5, 10)])
+  tab = open_saved(ana_then_ben, [(5, 10)])
   scrub_to(tab, 7.0)
   tab.type("To", "0:12")
 
@@ -102,13 +102,12 @@ test "a time that's left by a click goes to what it was typed for, between a tri
   expect layouts(tab)[2] == "0:20–0:55 Single face: Ana" and trims(tab) == ["0:05–0:12"]
 }
 
-const two_talks =
-  "0:00 Ana joins\n0:00 Ben joins\n0:20-0:50 Ana speaks\n0:50-1:20 Ben speaks\n1:30 recording ends"
+const pasted_log = with_line_breaks(ana_then_ben)
 
 // The log is pasted, so that the browser has that to undo.
 fn open_pasted(trimmed: [(Int, Int)] = []) -> BrowserTab {
   tab = open_saved("", trimmed)
-  tab.paste("Log", two_talks)
+  tab.paste("Log", pasted_log)
   scrub_to(tab, 25.0)
   tab
 }
@@ -128,7 +127,7 @@ test "the keys undo a cut's time once it's entered, and only its text before tha
   tab.type("To", "1:05")
   for _ in 0..10 { tab.press("ctrl+z") }
 
-  expect tab.value("Log") == two_talks and tab.value("To") == "1:00"
+  expect tab.value("Log") == pasted_log and tab.value("To") == "1:00"
   expect current(tab) == "0:20–1:00 Single face: Ana"
 }
 
@@ -139,7 +138,7 @@ test "an entered time is undone as a whole, though the focus has gone to another
   tab.press_in("Log", "ctrl+z")
   expect current(tab) == "0:20–0:50 Single face: Ana" and tab.value("To") == "0:50"
   scrub_to(tab, 26.0)
-  expect tab.count(css(".clip.pinned")) == 0 and tab.value("Log") == two_talks
+  expect tab.count(css(".clip.pinned")) == 0 and tab.value("Log") == pasted_log
 }
 
 test "a time that was refused is still only text to the keys" {
@@ -149,7 +148,7 @@ test "a time that was refused is still only text to the keys" {
   for _ in 0..2 { tab.press("ctrl+z") }
 
   expect tab.value("To") == "0:50" and tab.count(css(".range p")) == 0
-  expect tab.value("Log") == two_talks
+  expect tab.value("Log") == pasted_log
 }
 
 // The playhead is at 0:25, in a layout or a trim from 0:20 to 0:50.
@@ -198,6 +197,6 @@ test "in any order, the keys act as the buttons do, or on just the text that's b
     expect tab.value(field.label)
       == if is_typed_shown { typed else entered[now] } else { entered[now] }
     expect (if is_trim { trims(tab)[0] } else { current(tab) else "" }).contains(entered[now])
-    expect tab.is_disabled("Redo") == (now == entered.size - 1) and tab.value("Log") == two_talks
+    expect tab.is_disabled("Redo") == (now == entered.size - 1) and tab.value("Log") == pasted_log
   }
 }
