@@ -141,7 +141,7 @@ The other rules for guests aren't proved:
 
 - A guest who has the floor should be shown, and usually goes well before that limit. That's tested.
 - The team should be arranged as if silent guests weren't there. That's tested on generated demos, in which one of the team is in the call throughout.
-- That the rules for guests leave the export of a demo with none alone is only tested.
+- A checksum notices any change to the exports of 200 generated demos with no guests. It doesn't say that they're right.
 
 ## Where the rules meet
 

@@ -1,8 +1,10 @@
 // What the lines of a log mean for the layouts, from its text to the finished track.
+import ./call { screen }
 import ./calls { read_by_default }
-import ./demos { ben_stops_at, demo_of, duo, outline }
+import ./demos { ben_stops_at, clips_of, demo_of, duo, outline }
 import ./library { Demo }
 import ./logs { dropout }
+import ./timecode
 
 test "a talk over slides carries on after a dropout" {
   expect outline(duo("0:10-1:20 Ana speaks / 0:10-1:20 Ana shares / {dropout}")) == [
@@ -72,6 +74,38 @@ test "a share that starts and stops after the old connection has left is over" {
   reconnection = each("0:20 Ana joins / 0:20 Ana leaves", "0:20 Ana leaves / 0:20 Ana joins")
   expect slides(duo("0:00 Ana shares / {reconnection} / 0:20 Ana shares / 0:20 Ana stops sharing"))
     == ["0:00–0:20 Slides only: Ana’s screen"]
+}
+
+// The problems in a log of Ana's share, and the times at which her screen is shown.
+fn share_between(start: Str, stop: Str) -> (List<Text>, List<Text>) {
+  demo = demo_of("0:00 Ana joins / 0:10 {start} / 0:40 {stop} / 2:00 recording ends")
+  shown = clips_of(demo).filter(it => it.layout.shows(screen("Ana")))
+  (
+    read_by_default(demo.log).problems.map(it => "{it.line}: {it.message}"),
+    shown.map(it => timecode.show_span(it.span)),
+  )
+}
+
+test "a line that stops a share takes the screen off, whatever remark it has" {
+  stop = each(
+    "Ana sharing stops (wifi died)",
+    "Ana sharing ends for questions",
+    "Ana sharing stopped!",
+    "Ana share stop",
+    "Ana finished sharing",
+    "Ana stopped her screen share",
+  )
+
+  (problems, shown) = share_between(each("Ana shares", "Ana started her screen share"), stop)
+  expect problems == [] and shown == ["0:10–0:40"]
+}
+
+test "a line that may or may not stop a share is marked, and doesn't count" {
+  (problems, shown) = share_between("Ana shares", "Ana share stop - thanks")
+  expect shown == ["0:10–2:00"]
+  expect problems == [
+    "3: With more words after it, “stop” or “end” is unclear. Write “Ana sharing stops” to end something, or use a colon for a remark, as in “Ana speaking: Stop me”.",
+  ]
 }
 
 test "someone who has finished speaking gives up the frame" {

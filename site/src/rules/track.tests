@@ -175,35 +175,3 @@ test "the screen that's shown is from the latest line whose share is still going
     }
   }
 }
-
-// The problems in a log of Ana's share, and the times at which her screen is shown.
-fn share_between(start: Str, stop: Str) -> (List<Text>, List<Text>) {
-  reading = read_by_default("0:00 Ana joins\n0:10 {start}\n0:40 {stop}\n2:00 recording ends")
-  slides = build(reading.call, Pace {}, Pins()).filter(it => it.layout.shows(call.screen("Ana")))
-  (
-    reading.problems.map(it => "{it.line}: {it.message}"),
-    slides.map(it => timecode.show_span(it.span)),
-  )
-}
-
-test "a line that stops a share takes the screen off, whatever remark it has" {
-  stop = each(
-    "Ana sharing stops (wifi died)",
-    "Ana sharing ends for questions",
-    "Ana sharing stopped!",
-    "Ana share stop",
-    "Ana finished sharing",
-    "Ana stopped her screen share",
-  )
-
-  (problems, shown) = share_between(each("Ana shares", "Ana started her screen share"), stop)
-  expect problems == [] and shown == ["0:10–0:40"]
-}
-
-test "a line that may or may not stop a share is marked, and doesn't count" {
-  (problems, shown) = share_between("Ana shares", "Ana share stop - thanks")
-  expect shown == ["0:10–2:00"]
-  expect problems == [
-    "3: With more words after it, “stop” or “end” is unclear. Write “Ana sharing stops” to end something, or use a colon for a remark, as in “Ana speaking: Stop me”.",
-  ]
-}
