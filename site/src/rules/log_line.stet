@@ -93,7 +93,7 @@ fn with_plain_half(text: Str) -> Text { text.lower_ascii().replace(".m.", "m").r
 
 // Takes off an AM or a PM that follows a digit. Some clocks put a narrow space between the two.
 fn cut_half(time: Str) -> (Text, Half?) {
-  plain = with_plain_half(without_stop(time))
+  plain = with_plain_half(without_period_or_colon(time))
   for half in Half.all {
     digits = unicode.trim(plain.strip_suffix(half.name) else continue)
     if digits.bytes.last() is some('0'..='9') { return (digits, half) }
@@ -124,71 +124,107 @@ fn parse_time(digits: Str, half: Half?) -> Time {
 // The name is all that comes before the verb, which may be several words. The rest is a remark.
 fn parse_event(words: [Text]) -> (Text, Verb)? {
   lower = words.map(word => word.lower_ascii())
-  plain = lower.map(word => without_stop(word))
+  plain = lower.map(word => without_period_or_colon(word))
   if plain is ["recording", word, ..] {
     if means_start(word) { return ("", :recording_starts) }
-    if means_stop(word) { return ("", :recording_ends) }
+    if StopWord.from_name(word)?.for_recording == true { return ("", :recording_ends) }
   }
 
   for at in 1..plain.size {
     verb = verb_for(lower[at], without_owner(lower[at + 1..])) else continue
     name_end = if at > 1 and plain[at - 1] is "has" | "is" { at - 1 } else { at }
-    return (without_stop(with_hyphens(words[..name_end].join(" "))), verb)
+    return (without_period_or_colon(with_hyphens(words[..name_end].join(" "))), verb)
   }
 
   none
 }
 
-fn without_stop(text: Str) -> Text { text.strip_suffix(":") else text.strip_suffix(".") else text }
+fn without_period_or_colon(text: Str) -> Text {
+  text.strip_suffix(":") else text.strip_suffix(".") else text
+}
 
 // "her screen share" becomes "screen share".
 fn without_owner(words: [Text]) -> [Text] {
-  is_owned = words is ["his" | "her" | "their", thing, ..] and without_stop(thing) == "screen"
+  is_owned =
+    words is ["his" | "her" | "their", thing, ..] and without_period_or_colon(thing) == "screen"
   if is_owned { words[1..] } else { words }
 }
 
+// `written` may be the activity itself, or a word for starting or stopping that comes before it.
 fn verb_for(written: Str, rest: [Text]) -> Verb? {
-  word = without_stop(written)
+  word = without_period_or_colon(written)
   if plain_verb(word) is some(verb) {
     is_noun = word.ends_with("ing") or word is "speak" | "share"
-    return if is_noun and says_it_stopped(written, rest) { end_of(verb) } else { verb }
+    if not is_noun { return verb }
+    return match sequel_to(written, rest) {
+      :stop => end_of(verb)
+      :remark => verb
+      :unclear => fail Unreadable.unclear_stop
+    }
   }
 
   // As in "started screen sharing".
-  next = without_stop(try rest.first())
+  next = without_period_or_colon(try rest.first())
   activity = if next == "screen" { Verb.shares } else { try plain_verb(next) }
   if means_start(word) { return activity }
-  if means_stop(word) or word is "finished" | "finishes" { end_of(activity) } else { none }
+  if StopWord.from_name(word)?.before == true { end_of(activity) } else { none }
 }
 
-// As in "share stop" or "sharing has ended, at last". It fails if the words could be read either
-// way.
-fn says_it_stopped(activity: Str, rest: [Text]) -> Bool {
-  at = rest.find_where(word => not is_filler(word)) else return false
+// When a word that comes after the activity ends it. It's alone if no more words follow.
+type Stops = always | if_alone | not_at_all
+
+// The words for stopping, and where each one counts: straight after the activity ("sharing stops"),
+// after a colon ("sharing: stopped"), before it ("finished sharing"), or in "recording ends".
+table StopWord | after: Stops | after_colon: Stops | before: Bool | for_recording: Bool {
+  stopped      | :always      | :always            | true         | true
+  ended        | :always      | :always            | true         | true
+  stops        | :always      | :if_alone          | true         | true
+  ends         | :always      | :if_alone          | true         | true
+  stop         | :if_alone    | :if_alone          | true         | true
+  end          | :if_alone    | :if_alone          | false        | false
+  finished     | :not_at_all  | :not_at_all        | true         | false
+  finishes     | :not_at_all  | :not_at_all        | true         | false
+}
+
+// What the words after an activity amount to. Having none is like having a remark.
+type Sequel = stop | remark | unclear
+
+fn sequel_to(activity: Str, rest: [Text]) -> Sequel {
+  at = rest.find_where(word => not is_filler(word)) else return :remark
   if activity.ends_with(":") or rest[..at].any(word => word.ends_with(":")) {
-    return is_only_about_stopping(rest)
+    sequel_after_colon(rest[at], rest[at + 1..])
+  } else {
+    sequel_straight_after(rest[at..].join(" "))
   }
+}
 
-  (word, remark) = cut_word(rest[at..].join(" "))
-  if word is "stop" | "end" and remark.char_list().any(is_in_word) {
-    // As in "sharing end-to-end tests".
-    if remark.char_list() is ['-', next, ..] and is_in_word(next) { return false }
-    fail Unreadable.unclear_stop
+// A word that has to be alone, and isn't, could be read either way, as in "share stop - thanks".
+fn sequel_straight_after(text: Str) -> Sequel {
+  (word, more) = cut_word(text)
+  match (StopWord.from_name(word)?.after else :not_at_all) {
+    :always => :stop
+    :if_alone if not more.char_list().any(is_in_word) => :stop
+    :if_alone if not continues_with_hyphen(more) => :unclear
+    else => :remark
   }
-
-  word == "end" or means_stop(word)
 }
 
 // What follows a colon is usually a remark, as in "speaking: Stop me if I overrun".
-fn is_only_about_stopping(rest: [Text]) -> Bool {
-  match rest.filter(word => not is_filler(word)).map(word => without_stop(word)) {
-    ["stopped" | "ended", ..] | ["end"] => true
-    [word] => means_stop(word)
-    else => false
+fn sequel_after_colon(word: Str, more: [Text]) -> Sequel {
+  match (StopWord.from_name(without_period_or_colon(word))?.after_colon else :not_at_all) {
+    :always => :stop
+    :if_alone if more.all(it => is_filler(it)) => :stop
+    else => :remark
   }
 }
 
-fn is_filler(word: Str) -> Bool { without_stop(word) is "screen" | "has" | "is" }
+// As in "sharing end-to-end tests", where "end" is only part of a word.
+fn continues_with_hyphen(more: Str) -> Bool {
+  more.char_list() is ['-', next, ..] and is_in_word(next)
+}
+
+// These may come between an activity and its word for stopping, as in "sharing has ended".
+fn is_filler(word: Str) -> Bool { without_period_or_colon(word) is "screen" | "has" | "is" }
 
 // The letters and digits that the text begins with, and all the rest.
 fn cut_word(text: Str) -> (Text, Text) {
@@ -210,8 +246,6 @@ table end_of(activity: Verb) -> Verb? {
 }
 
 fn means_start(word: Str) -> Bool { word is "start" | "starts" | "started" | "begins" | "began" }
-
-fn means_stop(word: Str) -> Bool { word is "stop" | "stops" | "stopped" | "ends" | "ended" }
 
 table plain_verb(word: Str) -> Verb? {
   "join" or "joins" or "joined" or "rejoins" or "rejoined" => :joins

@@ -194,3 +194,11 @@ test "before the activity, “finished” is “stopped”, and a screen may be 
 
 expect meaning("stopped her car") == "marked"
 expect parse("0:01 Jo–Ann sharing stops—sorry", 1).person == "Jo-Ann"
+
+test "“end” and “finished” each stop something in only some places" {
+  expect meaning("end sharing") == "someone else" and meaning("sharing end") == "stops_sharing"
+  expect meaning("sharing{each("", ":")} {each("finished", "finishes")}") == "shares"
+  expect parse("0:01 recording {each("end", "finished", "finishes")}", 1) fails :no_verb
+  expect parse("0:01 recording {each("stop", "stops", "stopped", "ends", "ended")}", 1).verb
+    == :recording_ends
+}
