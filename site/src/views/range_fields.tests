@@ -151,6 +151,41 @@ test "a time that was refused is still only text to the keys" {
   expect tab.value("Log") == pasted_log
 }
 
+test "a refused time can be restored by the keys, and its reason stays while it's corrected" {
+  tab = open_pasted()
+  reason: List<Text> = ["Give a time between 0:20 and 1:20."]
+  tab.type("To", "soon")
+  for key in ["enter", "ctrl+z", "ctrl+shift+z"] { tab.press(key) }
+
+  expect tab.value("To") == "soon" and tab.texts(css(".range p")) == []
+  tab.press("enter")
+  tab.type("To", "1:00")
+  expect tab.texts(css(".range p")) == reason
+  tab.press("enter")
+  expect tab.texts(css(".range p")) == [] and current(tab) == "0:20–1:00 Single face: Ana"
+}
+
+test "a time that's refused as it's left gives its reason beside the next layout's own time" {
+  tab = open_pasted()
+  tab.type("To", "soon")
+  scrub_to(tab, 60.0)
+  expect tab.texts(css(".range p")) == ["Give a time between 0:20 and 1:20."]
+  expect tab.value("To") == "1:20" and tab.count(css(".toast")) == 0
+  for key in ["ctrl+z", "ctrl+shift+z"] { tab.press_in("To", key) }
+
+  expect tab.value("To") == "1:20" and tab.texts(css(".range p")) == []
+  expect tab.value("Log") == pasted_log
+}
+
+test "a time that changes nothing stays as it was typed, but counts as entered" {
+  tab = open_pasted([(20, 50)])
+  tab.type("To", "0:50.0")
+  tab.press("enter")
+  expect tab.value("To") == "0:50.0" and trims(tab) == ["0:20–0:50"]
+  tab.press("ctrl+z")
+  expect tab.value("Log") == ""
+}
+
 // The playhead is at 0:25, in a layout or a trim from 0:20 to 0:50.
 table Field | label: Str | times: List<Text> {
   from      | "From"     | ["0:20", "0:12", "0:17", "0:22"]
