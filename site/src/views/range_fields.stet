@@ -6,6 +6,7 @@ import ../state/cuts { Edge }
 import ../state/keys
 import ../state/playback
 import ../state/store
+import ../state/time_drafts { Draft, Stage }
 import ../state/trimming { End }
 
 pub view RangeFields(span: Span) {
@@ -30,20 +31,15 @@ fn edge_of(selected: Span?, left: Clip?, right: Clip?, is_start: Bool) -> Edge? 
   Edge.cut(try left, try right)
 }
 
-// A press on the timeline selects another layout before the field loses the focus, so what's typed
-// is kept with the edge that it was typed for.
-type Draft { text: Text, edge: Edge, is_undone: Bool = false }
-
 view EdgeField(label: Str, at: Time, edge: Edge?, on.move: Time) {
-  var text = timecode.show(at)
   var draft: Draft? = none
-  var refusal: Text? = none
+  live text = @draft?.shown_text() else timecode.show(at)
+  live refusal = @draft?.refusal()
 
-  task start_over {
-    restart on at, store.demo
+  task follow_selection {
+    restart on at
 
-    @text = timecode.show(at)
-    @refusal = none
+    @draft = @draft?.after_selection_moves()
   }
 
   // The edge that a time was typed for may be gone once the demo has changed.
@@ -53,65 +49,64 @@ view EdgeField(label: Str, at: Time, edge: Edge?, on.move: Time) {
     @draft = none
   }
 
-  fn apply() {
-    typed = @draft.take() else return
-    if typed.is_undone { return }
-    time = timecode.parse(typed.text)
+  fn finish_typing() {
+    typed = copy (@draft else return)
+    match typed.stage {
+      :typed(_) | :left_behind => {
+        stage = enter(typed)
+
+        // The outcome goes with what the field shows by now, which may be another edge's time.
+        @draft = Draft { text: @text, edge: edge else typed.edge, stage }
+      }
+      :taken_back => @draft = none
+      :refused(_) | :accepted => {}
+    }
+  }
+
+  fn enter(typed: Draft) -> Stage {
     is_selected = edge == typed.edge
-    @refusal = match typed.edge {
-      :cut(left, right) => if time is some(to) and cuts.move(left, right, to) {
-        none
-      } else {
-        "Give a time between {timecode.show(left.span.from)} and {timecode.show(right.span.to)}."
-      }
-      :trim(end) => if time is some(to) {
-        refused = trimming.move(end, to)
-        if refused is some(why) and not is_selected { trimming.explain(why) }
-        refused.map(why => Text(why.reason))
-      } else {
-        "Give a time, such as {timecode.show(end.at())}."
-      }
+    to = typed.move_edge() catch why {
+      if why is :bad_trim(reason) and not is_selected { trimming.explain(reason) }
+      return :refused(why)
     }
 
-    if is_selected and @refusal is none and time is some(to) { on.move(to) }
+    if is_selected { on.move(to) }
+    :accepted
   }
 
-  // The browser's own history runs across every field, and would go on from here into the log. A
-  // time that was refused hasn't been entered, so that's still only text.
+  // The browser's own history runs across every field, and would go on from here into the log.
   fn undo_or_redo(chosen: keys.Action) {
-    if @draft is none and @refusal is none {
-      @text = timecode.show(at)
-      return keys.run(chosen)
+    if edit @draft is some(draft) and draft.stage is not :accepted {
+      draft.stage = if chosen is :undo { :taken_back } else { :typed(none) }
+    } else {
+      @draft = none
+      keys.run(chosen)
     }
-
-    typed = copy (@draft else Draft { text: @text, edge: edge else return })
-    is_undone = chosen is :undo
-    @draft = Draft { ..typed, is_undone }
-    @text = if is_undone { timecode.show(at) } else { typed.text }
-    @refusal = none
   }
 
-  // That history can also reach this field from another one, or from a menu.
+  // That history can also reach this field from another one, or from a menu. It has then changed
+  // the text already, and that's what Redo restores in place of a refused time.
   fn notice_input(typed: Text, input_type: Str) {
+    if edit @draft is some(draft) and draft.stage is :refused(_) { draft.text = typed }
     match input_type {
       "historyUndo" => undo_or_redo(:undo)
       "historyRedo" => undo_or_redo(:redo)
-      else => @draft = Draft { text: typed, edge: edge else return }
+      else => @draft = Draft { text: typed, edge: edge else return, stage: :typed(@refusal) }
     }
   }
 
   <label>
     {label}
     <input
-      value={edit @text}
+      value={@text}
       disabled={edge is none}
       aria-invalid={@refusal is not none}
       on.focus={playback.pause()}
       on.input={notice_input(value, event.input_type)}
       on.keydown={undo_or_redo(keys.history_action(event) else return)}
-      on.keydown.enter={apply()}
-      on.blur={apply()}
+      on.keydown.enter={finish_typing()}
+      on.blur={finish_typing()}
     />
   </label>
-  if @refusal is some(message) { <p class="danger" role="alert">{message}</p> }
+  if @refusal is some(refusal) { <p class="danger" role="alert">{refusal.message()}</p> }
 }

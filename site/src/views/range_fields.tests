@@ -177,6 +177,14 @@ test "a time that's refused as it's left gives its reason beside the next layout
   expect tab.value("Log") == pasted_log
 }
 
+test "a refused time is lost if it's undone from another field" {
+  tab = open_pasted()
+  tab.type("To", "soon")
+  tab.press_in("Log", "ctrl+z")
+  tab.press_in("To", "ctrl+shift+z")
+  expect tab.value("To") == "0:50" and tab.value("Log") == pasted_log
+}
+
 test "a time that changes nothing stays as it was typed, but counts as entered" {
   tab = open_pasted([(20, 50)])
   tab.type("To", "0:50.0")
