@@ -2,15 +2,15 @@
 import random
 import ./call { Call, Kind, Source, face }
 import ./calls { Doing, Event, Who, seconds }
-import ./finished
+import ./finished { Video }
 import ./guests { Guests }
 import ./layout { Layout }
 import ./library { Demo }
-import ./log
 import ./logs { with_line_breaks }
 import ./motion { Pose, Segment }
 import ./pace { Pace }
 import ./pins { Pin, Pins }
+import ./production
 import ./seats
 import ./span { Span, Time, max_time }
 import ./timecode
@@ -61,10 +61,7 @@ pub fn trims_of(spans: [Span]) -> Trims {
   all
 }
 
-pub fn video_of(demo: Demo) -> finished.Video {
-  call = demo.guests.mark(log.read(demo.log, demo.pace.interjection).call)
-  finished.video_of(call, demo.pace, demo.overrides.pins, demo.trims)
-}
+pub fn video_of(demo: Demo) -> Video { production.of(demo).video }
 
 pub fn clips_of(demo: Demo) -> List<Clip> { video_of(demo).recorded_clips() }
 

@@ -1,12 +1,15 @@
 import ./calls { Event, generated, read_by_default, seconds }
 import ./demos { demo_of, described, pin, pins_of, trims_of }
-import ./logs { ana_then_ben, talk_with_dropout, three_join, with_line_breaks }
+import ./logs { ana_then_ben, talk_with_dropout, three_join }
 import ./pins { Pin }
 import ./timecode
 
 fn video(lines: Str, trimmed: [Span], pinned: [Pin] = []) -> Video {
-  call = read_by_default(with_line_breaks(lines)).call
-  video_of(call, Pace {}, pins_of(pinned), trims_of(trimmed))
+  var demo = demo_of(lines)
+  demo.trims = trims_of(trimmed)
+  for one in pinned { demo.overrides.pin(one) }
+
+  demos.video_of(demo)
 }
 
 test "the minimum time counts only kept time, so nobody is flashed up after a trim" {

@@ -1,10 +1,8 @@
 import ./call { Feed, Speech, face, screen }
 import ./calls { Event, Who, seconds, trio }
 import ./demos { chatty, demo_of, guests_among, guests_of, outline, trims_of }
-import ./finished
 import ./layout { Layout }
 import ./library { Demo }
-import ./log
 import ./logs { ana_then_ben, question_from_judy, three_join }
 import ./output
 import ./pace { Pace }
@@ -222,8 +220,7 @@ test "in an edited demo, a guest who only interjects is in no automatic layout w
   for change in changes { demos.apply(edit demo, change) }
 
   demo.trims = trims_of([seconds(trimmed_from, Int(trimmed_from) + 9)])
-  call = demo.guests.mark(log.read(demo.log, pace.interjection).call)
-  video = finished.video_of(call, pace, demo.overrides.pins, demo.trims)
+  video = demos.video_of(demo)
   speakers = turns.that_count(video.call, pace).map(turn => turn.person)
   for clip in video.clips.filter(it => it.origin is :automatic(_)) {
     sources = clip.layout.sources()

@@ -12,6 +12,7 @@ import ./motion { Pose, Segment }
 import ./pace { Pace }
 import ./pins { Pins }
 import ./presence { may_appear, start_of }
+import ./production { Production }
 import ./seats { Rect, are_apart, frame_height, frame_width }
 import ./span { Time }
 import ./track
@@ -145,8 +146,7 @@ fn tracks_of(demo: Demo) -> DemoTracks {
     }
   }
 
-  recorded = demo.guests.mark(log.read(demo.log, demo.pace.interjection).call)
-  video = finished.video_of(recorded, demo.pace, demo.overrides.pins, demo.trims)
+  Production { recorded, video, .. } = production.of(demo)
   all = motion.segments(video.call, video.clips, demo.pace.glide)
   tiles = tiles_of(all)
   kept = ranges_of(video.kept)

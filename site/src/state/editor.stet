@@ -1,5 +1,6 @@
 // All that follows from the demo that's open. The track is rebuilt whenever the log, the pace, the
-// pins, the trims or the guests change, so it's never out of date.
+// pins, the trims or the guests change, so it's never out of date. These are the steps of
+// rules/production.stet, in stages.
 import ../rules/finished
 import ../rules/log
 import ../rules/motion

@@ -5,9 +5,8 @@ import uploads
 import extra/data_table
 import widgets/dialog
 import widgets/toasts
-import ../rules/finished
 import ../rules/library { Demo }
-import ../rules/log
+import ../rules/production { Production }
 import ../rules/span { Time }
 import ../rules/timecode
 import ../state/store
@@ -30,14 +29,13 @@ data Row {
 Row is fields.Fields
 
 fn row_for(demo: Demo) -> Row {
-  log.Reading { call, problems, .. } = log.read(demo.log, demo.pace.interjection)
-  video = finished.video_of(demo.guests.mark(call), demo.pace, demo.overrides.pins, demo.trims)
+  Production { recorded, problems, video } = production.of(demo)
   Row {
     id: demo.id,
     title: demo.name(),
     is_done: demo.is_done,
     length: video.kept.length(),
-    people: call.people.size,
+    people: recorded.people.size,
     layouts: demo.overrides.pieces_of(video.recorded_clips()).size,
     pins: demo.overrides.pins.list.size,
     problems: problems.size + video.clips.count(clip => clip.has_empty_seat(video.call)),
