@@ -4,9 +4,33 @@ import ./rules/library { Demo }
 import ./rules/logs { with_line_breaks }
 import ./rules/pace { Pace }
 import ./rules/timecode
-import ./views/pages { paste_log, saved_demo, scrub_to }
+import ./views/pages { layouts, paste_log, saved_demo, scrub_to }
 
 with test_tabs
+
+test "the example in README.md goes as it's shown" {
+  tab = open_tab("/")
+  for button in ["Demos", "New demo"] { tab.click(button) }
+
+  tab.type("Title", "Hello")
+  lines = "0:00 Ana joins / 0:00 Ben joins / 0:00-0:30 Ana speaks / 0:12-0:13 Ben speaks / 0:30-1:10 Ben shares / 0:30-1:10 Ben speaks / 1:30 recording ends"
+  paste_log(tab, with_line_breaks(lines))
+  expect layouts(tab) == [
+    "0:00–0:30 Single face: Ana",
+    "0:30–1:10 Slides + face: Ben’s screen, Ben",
+    "1:10–1:30 Side by side: Ana, Ben",
+  ]
+
+  tab.click(css(".shapes button", text: "Side by side"))
+  expect tab.texts(css(".clip.pinned")) == ["Side by side"]
+  for button in ["Export", "CSV", "Download"] { tab.click(button) }
+
+  expect tab.downloads()[0].text().lines()[..3] == [
+    "demo,person,kind,from_ms,to_ms,easing,layer,x,y,width,height,opacity,end_x,end_y,end_width,end_height,end_opacity",
+    "Hello,Ana,face,0,30000,hold,0,23,279,928,522,100,23,279,928,522,100",
+    "Hello,Ana,face,30000,30800,smoothstep,0,23,279,928,522,100,23,279,928,522,0",
+  ]
+}
 
 test "the page fits the window at any width" {
   tab = open_tab("/")
