@@ -161,6 +161,14 @@ fn tracks_of(demo: Demo) -> DemoTracks {
     any saved in demo.overrides.pins.list { video.kept.finished_span(saved.span) == pin.span }
   }
 
+  // Each unpinned moment is lit in the preview, and so in the export.
+  prove every feed in video.call.feeds {
+    every at in feed.span.from..feed.span.to {
+      shown.list.any(pin => pin.span.has(at))
+        or any segment in all { segment.span.has(at) and motion.is_lit(segment.moves) }
+    }
+  }
+
   prove every feed in video.call.feeds {
     every at in feed.span.from..feed.span.to {
       is_lit(tiles, at) or any pin in shown.list { pin.span.has(at) }
